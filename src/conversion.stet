@@ -1,0 +1,85 @@
+// What happens to one color: its channels are weighted into a gray, the toner-saving curve lightens
+// that gray on the page, and the copier darkens it again. A gray runs from 0, black, to 255, white.
+import ./color { Color, black, neutral, white }
+
+// A channel's share of the gray, in 256ths.
+pub type Share = Int where 0 <= it <= 256
+
+pub data Weights { red: Share, green: Share, blue: Share } where red + green + blue == 256
+
+// How far a curve moves a middle gray, in about hundredths of the way from black to white. Above
+// 25, the copier's curve would put the darkest grays out of order.
+pub type Strength = Int where 0 <= it <= 25
+
+// Turns a Strength into the fixed-point factor of its curve.
+pub const strength_scale = 10
+
+pub data Conversion { weights: Weights, saving: Strength }
+
+pub data Copier { darkening: Strength }
+
+// Rec. 601 brightness, with no toner-saving curve.
+pub const ordinary = Conversion { weights: Weights { red: 77, green: 150, blue: 29 }, saving: 0 }
+
+fn Weights.mix(self, color: Color) -> u8 {
+  u8((@red * color.red + @green * color.green + @blue * color.blue + 128) / 256)
+}
+
+// The toner-saving curve lifts dark grays most, since they take the most toner and the copier fills
+// them in. It hardly moves pale ones, which would otherwise fade into the paper.
+fn lighten(gray: u8, saving: Strength) -> u8 {
+  claim result >= gray
+
+  ink = 255 - Int(gray)
+  u8(gray + gray * ink * ink * saving * strength_scale / (1 << 23))
+}
+
+// The gray that's written on the page.
+pub fn Conversion.gray(self, color: Color) -> u8 {
+  claim if color == white { result == 255 }
+  claim if color == black { result == 0 }
+
+  lighten(@weights.mix(color), @saving)
+}
+
+// The gray that comes out of the copier. This is the usual parabola of dot gain: toner spreads at
+// the edges of halftone dots, and middle grays have the most edge.
+pub fn Copier.copied(self, gray: u8) -> u8 {
+  claim result <= gray
+  claim if gray == 255 { result == 255 }
+
+  ink = 255 - Int(gray)
+  u8(gray - gray * ink * @darkening * strength_scale / (1 << 16))
+}
+
+// No weighting changes a page that's already gray.
+pub proof fn grays_are_mixed_unchanged(weights: Weights, level: u8) {
+  claim weights.mix(neutral(level)) == level
+}
+
+// Shading is never turned inside out.
+pub proof fn shades_keep_their_order(conversion: Conversion, dark: Color, pale: Color) {
+  require dark.red <= pale.red, dark.green <= pale.green, dark.blue <= pale.blue
+  claim conversion.gray(dark) <= conversion.gray(pale)
+
+  lightening_keeps_order(
+    conversion.weights.mix(dark),
+    conversion.weights.mix(pale),
+    conversion.saving,
+  )
+}
+
+proof fn lightening_keeps_order(dark: u8, pale: u8, saving: Strength) {
+  require dark <= pale
+  claim lighten(dark, saving) <= lighten(pale, saving)
+
+  if dark < pale {
+    lightening_keeps_order(dark, pale - 1, saving)
+    prove lighten(pale - 1, saving) <= lighten(pale, saving) by { cases saving }
+  }
+}
+
+pub proof fn copies_keep_their_order(copier: Copier, dark: u8, pale: u8) {
+  require dark <= pale
+  claim copier.copied(dark) <= copier.copied(pale)
+}
