@@ -1,0 +1,68 @@
+// Reads binary PPM and PGM files, and writes PGM.
+import ./picture { GrayPicture, Picture, Side, Unreadable }
+
+// The value that stands for full brightness in a file.
+type MaxValue = Int where 1 <= it <= 65_535
+
+const digits = ascii_set("0123456789")
+const line_ends = ascii_set("\r\n")
+
+pub fn decode(file: [u8]) -> Picture {
+  is_color = file.starts_with("P6")
+  if not is_color and not file.starts_with("P5") { fail Unreadable.unknown_format }
+
+  var at: Size = 2
+  width = Side.of(read_number(file, edit at)) else fail Unreadable.bad_header
+  height = Side.of(read_number(file, edit at)) else fail Unreadable.bad_header
+  max_value = MaxValue.of(read_number(file, edit at)) else fail Unreadable.bad_header
+  separator = file.get(at) else fail Unreadable.cut_short
+  if not separator.is_space() { fail Unreadable.bad_header }
+
+  raster = file[at + 1..]
+  pixel_size = (if is_color { 3 } else { 1 }) * sample_size(max_value)
+  if raster.size / pixel_size < width * height { fail Unreadable.cut_short }
+  size = width * height * pixel_size
+  if not raster[size..].trim().is_empty() { fail Unreadable.extra_data }
+
+  levels = to_levels(raster[..size], max_value)
+  rgb = if is_color { levels } else { List.filled_by(3 * levels.size, i => levels[i / 3]) }
+  Picture { width, height, rgb }
+}
+
+pub fn encode(picture: GrayPicture) -> List<u8> {
+  concat(["P5\n{picture.width} {picture.height}\n255\n", picture.grays])
+}
+
+// Reads the header's next number, after any white space and comments.
+fn read_number(file: [u8], edit at: Size) -> Int {
+  loop {
+    byte = file.get(at) else fail Unreadable.cut_short
+    if byte == '#' {
+      at += file[at..].find_in(line_ends) else fail Unreadable.cut_short
+    } else if byte.is_space() {
+      at += 1
+    } else {
+      break
+    }
+  }
+
+  start = at
+  at = file.skip(start, digits)
+  file[start..at].to_int() else fail Unreadable.bad_header
+}
+
+fn sample_size(max_value: MaxValue) -> Int {
+  if max_value > 255 { 2 } else { 1 }
+}
+
+// Scales each sample to a level from 0 to 255.
+fn to_levels(raster: [u8], max_value: MaxValue) -> List<u8> {
+  if max_value == 255 { return copy raster }
+
+  size = sample_size(max_value)
+  List.filled_by(raster.size / size, i => {
+    sample = if size == 2 { Int(raster.load_be16(2 * i)) } else { Int(raster[i]) }
+    if sample > max_value { fail Unreadable.damaged }
+    u8((sample * 255 + max_value / 2) / max_value)
+  })
+}

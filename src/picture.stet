@@ -1,0 +1,25 @@
+// Pages in memory, whatever file format they came from.
+import ./color { Color }
+
+// PNG's limit on a width or a height.
+pub type Side = Int where 1 <= it < 1 << 31
+
+// The pixels run row by row from the top left, with three bytes each.
+pub data Picture { width: Side, height: Side, rgb: List<u8> }
+  where rgb.size % 3 == 0 and rgb.size / 3 == width * height
+
+pub data GrayPicture { width: Side, height: Side, grays: List<u8> }
+  where grays.size == width * height
+
+// Why a file isn't a page.
+pub table Unreadable | message: Str {
+  unknown_format     | "it isn't a binary PPM or PGM picture"
+  bad_header         | "its header is invalid"
+  cut_short          | "it's cut short"
+  damaged            | "its data is damaged"
+  extra_data         | "it has more data after the picture, and each page needs a file of its own"
+}
+
+pub fn color_at(rgb: [u8], index: Size) -> Color {
+  Color { red: rgb[3 * index], green: rgb[3 * index + 1], blue: rgb[3 * index + 2] }
+}
