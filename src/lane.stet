@@ -1,0 +1,45 @@
+// The arithmetic of conversion.stet again, in 16 bits, so that a vector holds 16 or 32 pixels.
+//
+// No value here passes 65,535. The wrapping operators only keep guards out of the vector loops, and
+// the claim at the end shows that they change nothing.
+import ./color { Color }
+import ./conversion { Conversion, Copier, strength_scale }
+
+pub type LaneConversion { red: u16, green: u16, blue: u16, saving: u16 }
+pub type LaneCopier { darkening: u16 }
+
+pub fn LaneConversion.new(conversion: Conversion) -> LaneConversion {
+  LaneConversion {
+    red: u16(conversion.weights.red),
+    green: u16(conversion.weights.green),
+    blue: u16(conversion.weights.blue),
+    saving: u16(conversion.saving * strength_scale),
+  }
+}
+
+pub fn LaneCopier.new(copier: Copier) -> LaneCopier {
+  LaneCopier { darkening: u16(copier.darkening * strength_scale) }
+}
+
+inline fn high_product(a: u16, b: u16) -> u16 { u16.wrap((u32(a) * u32(b)) >> 16) }
+
+pub inline fn LaneConversion.gray(self, red: u8, green: u8, blue: u8) -> u16 {
+  gray = (@red *% u16(red) +% @green *% u16(green) +% @blue *% u16(blue) +% 128) >> 8
+  ink = 255 -% gray
+  gray +% (high_product(gray *% ink, ink *% @saving) >> 7)
+}
+
+pub inline fn LaneCopier.copied(self, gray: u16) -> u16 {
+  gray -% high_product(gray *% (255 -% gray), @darkening)
+}
+
+pub proof fn a_lane_matches_the_plain_arithmetic(
+  conversion: Conversion,
+  copier: Copier,
+  color: Color,
+  gray: u8,
+) {
+  claim LaneConversion(conversion).gray(color.red, color.green, color.blue)
+    == conversion.gray(color)
+  claim LaneCopier(copier).copied(gray) == copier.copied(gray)
+}

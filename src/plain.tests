@@ -1,0 +1,20 @@
+// The plain version: one pixel at a time, in Ints, with none of the program's arithmetic.
+import sim
+import ./conversion { Conversion, Weights }
+import ./picture { Picture }
+
+pub fn gray(conversion: Conversion, red: Int, green: Int, blue: Int) -> Int {
+  weights = conversion.weights
+  mixed = (weights.red * red + weights.green * green + weights.blue * blue + 128) / 256
+  mixed + 10 * conversion.saving * mixed * (255 - mixed).pow(2) / 8_388_608
+}
+
+pub fn grays(picture: Picture, conversion: Conversion) -> List<u8> {
+  picture.rgb.chunks(3).map(pixel => u8(gray(conversion, pixel[0], pixel[1], pixel[2])))
+}
+
+pub fn any_conversion() -> Conversion {
+  red = Sim.below(257)
+  green = Sim.below(257 - red)
+  Conversion { weights: Weights { red, green, blue: 256 - red - green }, saving: Sim.below(26) }
+}

@@ -1,0 +1,30 @@
+// Pictures that several modules' tests share.
+import random
+import ./color { Color }
+import ./picture { Picture }
+
+// Ordinary brightness gives these two nearly the same gray.
+pub const mango = Color { red: 220, green: 50, blue: 40 }
+pub const leaf = Color { red: 40, green: 140, blue: 50 }
+
+pub fn painted(width: Int, height: Int, paint: fn(Int, Int) -> Color) -> Picture {
+  var rgb = List<u8>()
+  for y in 0..height {
+    for x in 0..width {
+      color = paint(x, y)
+      rgb.extend([color.red, color.green, color.blue])
+    }
+  }
+
+  Picture { width, height, rgb }
+}
+
+// A square of 4 by 4 pixels, in the middle of a page of 8 by 8.
+pub fn square(inside: Color, outside: Color) -> Picture {
+  painted(8, 8, (x, y) => if 2 <= x < 6 and 2 <= y < 6 { inside } else { outside })
+}
+
+pub fn noise(width: Int, height: Int, seed: u32) -> Picture {
+  var rng = random.new(seed)
+  Picture { width, height, rgb: List.filled_by(3 * width * height, _ => u8(rng.below(256))) }
+}
