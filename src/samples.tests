@@ -28,3 +28,7 @@ pub fn noise(width: Int, height: Int, seed: u32) -> Picture {
   var rng = random.new(seed)
   Picture { width, height, rgb: List.filled_by(3 * width * height, _ => u8(rng.below(256))) }
 }
+
+pub fn ppm(picture: Picture) -> List<u8> {
+  concat(["P6\n{picture.width} {picture.height}\n255\n", picture.rgb])
+}

@@ -1,0 +1,52 @@
+// These tests run the real main on a simulated machine.
+import server/scenarios { CommandResult, read_file_bytes, run_command, write_file }
+import ./color { black, white }
+import ./netpbm
+import ./samples { leaf, mango, ppm, square }
+
+fn with_book(scene: fn()) {
+  scenarios.run(main, autostart: false, () => {
+    write_file("mango.ppm", ppm(square(mango, leaf)))
+    write_file("words.ppm", ppm(square(black, white)))
+    scene()
+  })
+}
+
+fn written(path: Str) -> List<u8> { read_file_bytes(path) else panic("the page wasn't written") }
+
+fn refusal(message: Str) -> CommandResult {
+  CommandResult { exit_code: 1, stderr: "graybook: {message}\n" }
+}
+
+test "black print on white paper comes out unchanged" with scenarios {
+  with_book(() => {
+    expect run_command("mango.ppm words.ppm -o gray --saving 25").exit_code == 0
+    expect netpbm.decode(written("gray/words.pgm")) == square(black, white)
+  })
+}
+
+test "no page is overwritten" with scenarios {
+  with_book(() => {
+    write_file("cover.pgm", "P5 1 1 255\na")
+    expect run_command("cover.pgm -o .")
+      == refusal("cover.pgm would be overwritten, so choose another folder for --out")
+    expect written("cover.pgm") == "P5 1 1 255\na".bytes
+    expect run_command("mango.ppm old/Mango.ppm -o gray")
+      == refusal("mango.ppm and old/Mango.ppm would be written to the same file")
+  })
+}
+
+test "a missing or damaged page is reported" with scenarios {
+  with_book(() => {
+    write_file("torn.ppm", "P6 9 9 255\nabc")
+    expect run_command("mango.ppm torn.ppm -o gray")
+      == refusal("can't read torn.ppm: it's cut short")
+    expect run_command("lost.ppm -o gray") == refusal(`"lost.ppm": no such file or folder`)
+  })
+}
+
+test "a wrong command line exits with 2" with scenarios {
+  with_book(() => {
+    expect run_command(each("mango.ppm", "-o gray", "mango.ppm -o gray --saving 26")).exit_code == 2
+  })
+}

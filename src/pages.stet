@@ -1,0 +1,60 @@
+// The book's files: where each page is read from, and where its gray version goes.
+import cli
+import io
+import ./netpbm
+import ./picture { GrayPicture, Picture }
+
+pub type Page { source: Path, target: Path, pub readonly name: Text }
+
+pub type PageError =
+  | same_target(first: Text, second: Text)
+  | would_overwrite(name: Text)
+  | unreadable(name: Text, reason: picture.Unreadable)
+
+pub fn PageError.message(self) -> Text {
+  match self {
+    :same_target(first, second) => "{first} and {second} would be written to the same file"
+    :would_overwrite(name) => "{name} would be overwritten, so choose another folder for --out"
+    :unreadable(name, reason) => "can't read {name}: {reason.message}"
+  }
+}
+
+// Gives each file a target in `folder`, unless one would replace another or a color page.
+pub fn plan(files: [cli.File], folder: Path) -> List<Page> {
+  var pages = List<Page>(), names_by_target = Map<Text, Text>()
+  for file in files {
+    name = file.text()
+    target_name = "{stem(name)}.pgm"
+
+    // A memory stick takes A.pgm and a.pgm for one file.
+    key = target_name.lower_ascii()
+    if names_by_target.get(key) is some(first) { fail PageError.same_target(first, name) }
+    names_by_target[key] = name
+    pages.push(Page { source: file.path(), target: "{folder}/{target_name}", name })
+  }
+
+  for page in pages {
+    if io.is_within(page.source, folder)
+        and pages.any(other => io.is_same_file(page.source, other.target)) {
+      fail PageError.would_overwrite(page.name)
+    }
+  }
+
+  pages
+}
+
+pub fn Page.load(self) -> Picture {
+  file = io.read(@source)
+  netpbm.decode(file) catch reason { fail PageError.unreadable(@name, reason) }
+}
+
+pub fn Page.save(self, gray: GrayPicture) { io.save(@target, netpbm.encode(gray)) }
+
+// A file's name, without its folder or its extension.
+fn stem(path: Str) -> Str {
+  name = path.cut_last('/').1 else path
+  name.cut_last('.').0
+}
+
+expect stem(each("p.1.ppm", "../a.b/p.1.ppm")) == "p.1"
+expect stem(each("cover", "a.b/cover")) == "cover"
