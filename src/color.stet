@@ -6,3 +6,18 @@ pub const white = neutral(255)
 pub const black = neutral(0)
 
 pub fn neutral(level: u8) -> Color { Color { red: level, green: level, blue: level } }
+
+// The square of a distance that's measured in gray levels, so that two neutral colors are as far
+// apart as their levels. Weights of 2, 4 and 3 are a common stand-in for the eye's sensitivity.
+pub fn squared_distance(a: Color, b: Color) -> Int {
+  red = Int(a.red) - b.red
+  green = Int(a.green) - b.green
+  blue = Int(a.blue) - b.blue
+  (2 * red * red + 4 * green * green + 3 * blue * blue) / 9
+}
+
+// Whether a reader would take these for different colors at a glance.
+pub fn are_distinct(a: Color, b: Color) -> Bool { squared_distance(a, b) >= 32 * 32 }
+
+expect are_distinct(neutral(100), neutral(132))
+expect not are_distinct(neutral(100), neutral(131))

@@ -23,3 +23,9 @@ pub table Unreadable | message: Str {
 pub fn color_at(rgb: [u8], index: Size) -> Color {
   Color { red: rgb[3 * index], green: rgb[3 * index + 1], blue: rgb[3 * index + 2] }
 }
+
+pub fn Picture.at(self, x: Int, y: Int) -> Color {
+  require 0 <= x < @width, 0 <= y < @height
+
+  color_at(@rgb, y * @width + x)
+}

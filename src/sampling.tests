@@ -1,0 +1,39 @@
+import ./color { neutral }
+import ./samples { leaf, mango, painted, square }
+
+test "each side of an object is sampled" {
+  found = contrasts(square(mango, leaf))
+  expect found.size == 16
+  expect found.has(Contrast { first: leaf, second: mango, x: 2, y: 3 })
+  expect found.has(Contrast { first: mango, second: leaf, x: 3, y: 6 })
+}
+
+test "a flat page, a single pixel and gentle shading have no contrasts" {
+  expect contrasts(square(leaf, leaf)).is_empty()
+  expect contrasts(painted(1, 1, (_, _) => mango)).is_empty()
+  expect contrasts(painted(50, 2, (x, _) => neutral(u8(5 * x)))).is_empty()
+}
+
+test "a soft edge is one contrast, between the colors on either side of it" {
+  line = [
+    mango,
+    mango,
+    Color { red: 160, green: 80, blue: 43 },
+    Color { red: 100, green: 110, blue: 47 },
+    leaf,
+  ]
+  expect contrasts(painted(5, 1, (x, _) => line[x]))
+    == [Contrast { first: mango, second: leaf, x: 4, y: 0 }]
+  expect contrasts(painted(1, 5, (_, y) => line[y]))
+    == [Contrast { first: mango, second: leaf, x: 0, y: 4 }]
+}
+
+test "a thin line isn't taken for a soft edge" {
+  expect contrasts(painted(5, 1, (x, _) => if x == 2 { mango } else { leaf })).size == 2
+}
+
+test "an edge between the grid points of a large page is found in each of the grid's rows" {
+  found = contrasts(painted(600, 600, (x, _) => if x < 301 { mango } else { leaf }))
+  expect found
+    == List.filled_by(300, row => Contrast { first: mango, second: leaf, x: 302, y: u32(2 * row) })
+}
