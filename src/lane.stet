@@ -5,6 +5,11 @@
 import ./color { Color }
 import ./conversion { Conversion, Copier, strength_scale }
 
+pub const lanes = 32
+
+// A color in each lane, with the channels apart so that each is one vector load.
+pub type ColorRow { red: [u8; lanes], green: [u8; lanes], blue: [u8; lanes] }
+
 pub type LaneConversion { red: u16, green: u16, blue: u16, saving: u16 }
 pub type LaneCopier { darkening: u16 }
 
@@ -31,6 +36,20 @@ pub inline fn LaneConversion.gray(self, red: u8, green: u8, blue: u8) -> u16 {
 
 pub inline fn LaneCopier.copied(self, gray: u16) -> u16 {
   gray -% high_product(gray *% (255 -% gray), @darkening)
+}
+
+pub fn ColorRow.filled(level: u8) -> ColorRow {
+  ColorRow { red: [level; lanes], green: [level; lanes], blue: [level; lanes] }
+}
+
+pub fn ColorRow.set(edit self, lane: Int, color: Color) {
+  (@red[lane], @green[lane], @blue[lane]) = (color.red, color.green, color.blue)
+}
+
+pub inline fn ColorRow.gray(self, lane: Int, conversion: LaneConversion) -> u16 {
+  require 0 <= lane < lanes
+
+  conversion.gray(@red[lane], @green[lane], @blue[lane])
 }
 
 pub proof fn a_lane_matches_the_plain_arithmetic(

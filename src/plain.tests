@@ -1,7 +1,8 @@
 // The plain version: one pixel at a time, in Ints, with none of the program's arithmetic.
 import sim
-import ./conversion { Conversion, Weights }
+import ./conversion { Conversion, Copier, Weights }
 import ./picture { Picture }
+import ./sampling { Contrast }
 
 pub fn gray(conversion: Conversion, red: Int, green: Int, blue: Int) -> Int {
   weights = conversion.weights
@@ -11,6 +12,20 @@ pub fn gray(conversion: Conversion, red: Int, green: Int, blue: Int) -> Int {
 
 pub fn grays(picture: Picture, conversion: Conversion) -> List<u8> {
   picture.rgb.chunks(3).map(pixel => u8(gray(conversion, pixel[0], pixel[1], pixel[2])))
+}
+
+pub fn copied(copier: Copier, level: Int) -> Int {
+  level - 10 * copier.darkening * level * (255 - level) / 65_536
+}
+
+// How many contrasts come out of the copier fewer than `gap` levels apart.
+pub fn closer_than(gap: Int, contrasts: [Contrast], conversion: Conversion, copier: Copier) -> Int {
+  contrasts.count(contrast => {
+    (a, b) = (contrast.first, contrast.second)
+    first = copied(copier, gray(conversion, a.red, a.green, a.blue))
+    second = copied(copier, gray(conversion, b.red, b.green, b.blue))
+    (first - second).abs() < gap
+  })
 }
 
 pub fn any_conversion() -> Conversion {
