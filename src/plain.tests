@@ -18,6 +18,10 @@ pub fn copied(copier: Copier, level: Int) -> Int {
   level - 10 * copier.darkening * level * (255 - level) / 65_536
 }
 
+pub fn ink(picture: Picture, conversion: Conversion, copier: Copier) -> Int {
+  grays(picture, conversion).sum(level => 255 - copied(copier, level))
+}
+
 // How many contrasts come out of the copier fewer than `gap` levels apart.
 pub fn closer_than(gap: Int, contrasts: [Contrast], conversion: Conversion, copier: Copier) -> Int {
   contrasts.count(contrast => {
