@@ -1,0 +1,56 @@
+import ./color { Color, black, neutral, white }
+import ./palette { Palette }
+import ./picture { Picture }
+import ./plain
+import ./samples { leaf, mango, square }
+import ./sampling
+
+const usual_copier = Copier { darkening: 15 }
+
+fn trial_of(page: Picture, copier: Copier = usual_copier) -> Trial {
+  var contrasts = ContrastRows()
+  contrasts.extend(sampling.contrasts(page))
+  Trial { contrasts, palette: Palette.of(page).rows(), copier }
+}
+
+test "a mango stands out from its leaves, and the larger area gets the paler gray" {
+  (small, large) = each((mango, leaf), (leaf, mango))
+  trial = trial_of(square(small, large))
+  chosen = trial.choose(15)
+  expect trial.lost(ordinary) == 16
+  expect trial.lost(chosen) == 0
+  expect chosen.saving == 15
+  expect Int(chosen.gray(large)) - chosen.gray(small) > 40
+}
+
+test "a book with no color keeps the ordinary weights" {
+  expect trial_of(square(each(black, white), white)).choose(15)
+    == Conversion { ..ordinary, saving: 15 }
+}
+
+test "the saving is weakened if it would merge two grays" {
+  // A saving of 20 would print these as 199 and 215, and one of 15 prints them as 191 and 212.
+  page = square(neutral(170), neutral(202))
+  expect trial_of(page, Copier { darkening: 0 }).choose(25).saving == 15
+}
+
+// Neighbors that are only just distinct are the ones that a curve can merge.
+type Offset = u8 where it <= 60
+
+test "by the plain count, the choice loses no more than ordinary brightness" (
+  base: u8,
+  offsets: [[Offset; 3]; 5],
+  saving: Strength,
+  copier: Copier,
+) {
+  low = min(base, 195)
+  page = samples.painted(5, 1, (x, _) => {
+    Color { red: low + offsets[x][0], green: low + offsets[x][1], blue: low + offsets[x][2] }
+  })
+
+  contrasts = sampling.contrasts(page)
+  chosen = trial_of(page, copier).choose(saving)
+  lost = plain.closer_than(20, contrasts, chosen, copier)
+  expect lost <= plain.closer_than(20, contrasts, ordinary, copier)
+  expect lost <= plain.closer_than(20, contrasts, Conversion { ..ordinary, saving }, copier)
+}
