@@ -1,16 +1,16 @@
 import cli
-import cores
 import io
 import system
-import ./conversion { Conversion, Strength, ordinary }
+import ./book
+import ./conversion { Copier, Strength }
 import ./pages { PageError }
-import ./render
 
 // Converts a book's color pages to gray ones for a photocopier.
 data Options {
-  files: Files,           // every page of the book
-  out: cli.File,          // the folder to write the gray pages in
-  saving: Strength = 15,  // how much to lighten a middle gray to save toner, in percent
+  files: Files,              // every page of the book
+  out: cli.File,             // the folder to write the gray pages in
+  saving: Strength = 15,     // how much to lighten a middle gray to save toner, in percent
+  darkening: Strength = 15,  // how much the copier darkens a middle gray, in percent
 }
 
 type Files = List<cli.File> where it.size > 0
@@ -18,10 +18,11 @@ type Files = List<cli.File> where it.size > 0
 Options is cli.Cli { files as "PAGE", out as "-o --out FOLDER" }
 
 fn convert_book(options: Options) {
-  book = pages.plan(options.files, options.out.path())
-  chosen = Conversion { ..ordinary, saving: options.saving }
+  planned = pages.plan(options.files, options.out.path())
+  survey = book.survey(planned, Copier { darkening: options.darkening })
+  chosen = survey.trial.choose(options.saving)
   io.make_folders(options.out.path())
-  _ = cores.map(book, page => page.save(render.to_gray(page.load(), chosen)))
+  survey.write_pages(chosen)
 }
 
 fn main() -> u8 {

@@ -25,6 +25,19 @@ test "black print on white paper comes out unchanged" with scenarios {
   })
 }
 
+test "a color has one gray on every page, though each page alone would choose another"
+    with scenarios {
+  with_book(() => {
+    write_file("leaf.ppm", ppm(square(leaf, mango)))
+    expect run_command("mango.ppm leaf.ppm -o gray").exit_code == 0
+    first = netpbm.decode(written("gray/mango.pgm"))
+    (mango_gray, leaf_gray) = (first.at(3, 3), first.at(0, 0))
+    expect color.are_distinct(mango_gray, leaf_gray)
+    expect first == square(mango_gray, leaf_gray)
+    expect netpbm.decode(written("gray/leaf.pgm")) == square(leaf_gray, mango_gray)
+  })
+}
+
 test "no page is overwritten" with scenarios {
   with_book(() => {
     write_file("cover.pgm", "P5 1 1 255\na")
@@ -36,12 +49,13 @@ test "no page is overwritten" with scenarios {
   })
 }
 
-test "a missing or damaged page is reported" with scenarios {
+test "a missing or damaged page is reported before anything is written" with scenarios {
   with_book(() => {
     write_file("torn.ppm", "P6 9 9 255\nabc")
     expect run_command("mango.ppm torn.ppm -o gray")
       == refusal("can't read torn.ppm: it's cut short")
     expect run_command("lost.ppm -o gray") == refusal(`"lost.ppm": no such file or folder`)
+    expect read_file_bytes("gray/mango.pgm") is none
   })
 }
 

@@ -1,5 +1,6 @@
 // The book's files: where each page is read from, and where its gray version goes.
 import cli
+import crc
 import io
 import ./netpbm
 import ./picture { GrayPicture, Picture }
@@ -9,12 +10,14 @@ pub type Page { source: Path, target: Path, pub readonly name: Text }
 pub type PageError =
   | same_target(first: Text, second: Text)
   | would_overwrite(name: Text)
+  | changed(name: Text)
   | unreadable(name: Text, reason: picture.Unreadable)
 
 pub fn PageError.message(self) -> Text {
   match self {
     :same_target(first, second) => "{first} and {second} would be written to the same file"
     :would_overwrite(name) => "{name} would be overwritten, so choose another folder for --out"
+    :changed(name) => "{name} changed after it was sampled"
     :unreadable(name, reason) => "can't read {name}: {reason.message}"
   }
 }
@@ -43,8 +46,20 @@ pub fn plan(files: [cli.File], folder: Path) -> List<Page> {
   pages
 }
 
-pub fn Page.load(self) -> Picture {
+// Returns the picture, and a checksum of its file.
+pub fn Page.load(self) -> (Picture, u32) {
   file = io.read(@source)
+  (@decode(file), crc.crc32(0, file))
+}
+
+// Refuses a page that isn't the one that the conversion was chosen for.
+pub fn Page.load_again(self, checksum: u32) -> Picture {
+  file = io.read(@source)
+  if crc.crc32(0, file) != checksum { fail PageError.changed(@name) }
+  @decode(file)
+}
+
+fn Page.decode(self, file: [u8]) -> Picture {
   netpbm.decode(file) catch reason { fail PageError.unreadable(@name, reason) }
 }
 

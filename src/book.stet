@@ -1,0 +1,48 @@
+// The two passes over a book. Each reads the pages afresh, so only one page to a core is in memory.
+import cores
+import ./choice { Trial }
+import ./contrast_rows { ContrastRows }
+import ./conversion { Conversion, Copier }
+import ./pages { Page }
+import ./palette { Palette }
+import ./render
+import ./sampling { Contrast }
+
+pub data SampledPage { page: Page, checksum: u32, contrasts: List<Contrast> }
+
+pub data Survey { pages: List<SampledPage>, trial: Trial }
+
+type Gathered { pages: List<SampledPage>, palette: Palette }
+
+pub fn survey(book: [Page], copier: Copier) -> Survey {
+  gathered = cores.fold(
+    book,
+    :in_order,
+    Gathered { pages: [], palette: Palette() },
+    page => sample(page),
+    (edit so_far, take sampled) => {
+      so_far.palette.add_all(sampled.1)
+      so_far.pages.push(sampled.0)
+    },
+  )
+
+  var contrasts = ContrastRows()
+  for sampled in gathered.pages { contrasts.extend(sampled.contrasts) }
+  trial = Trial { contrasts, palette: gathered.palette.rows(), copier }
+  Survey { pages: gathered.pages, trial }
+}
+
+fn sample(page: Page) -> (SampledPage, Palette) {
+  (picture, checksum) = page.load()
+  (SampledPage { page, checksum, contrasts: sampling.contrasts(picture) }, Palette.of(picture))
+}
+
+pub fn Survey.write_pages(self, chosen: Conversion) {
+  // The whole book gets one conversion.
+  claim before render.to_gray(_, used) { used == chosen }
+
+  _ = cores.map(@pages, sampled => {
+    picture = sampled.page.load_again(sampled.checksum)
+    sampled.page.save(render.to_gray(picture, chosen))
+  })
+}
