@@ -2,15 +2,18 @@
 import cores
 import ./choice { Trial }
 import ./contrast_rows { ContrastRows }
-import ./conversion { Conversion, Copier }
+import ./conversion { Conversion, Copier, ordinary }
 import ./pages { Page }
 import ./palette { Palette }
 import ./render
 import ./sampling { Contrast }
+import ./toner
 
 pub data SampledPage { page: Page, checksum: u32, contrasts: List<Contrast> }
 
 pub data Survey { pages: List<SampledPage>, trial: Trial }
+
+pub data WrittenPage { name: Text, coverage: F64, ordinary_coverage: F64 }
 
 type Gathered { pages: List<SampledPage>, palette: Palette }
 
@@ -37,12 +40,17 @@ fn sample(page: Page) -> (SampledPage, Palette) {
   (SampledPage { page, checksum, contrasts: sampling.contrasts(picture) }, Palette.of(picture))
 }
 
-pub fn Survey.write_pages(self, chosen: Conversion) {
+pub fn Survey.write_pages(self, chosen: Conversion) -> List<WrittenPage> {
   // The whole book gets one conversion.
   claim before render.to_gray(_, used) { used == chosen }
 
-  _ = cores.map(@pages, sampled => {
+  cores.map(@pages, sampled => {
     picture = sampled.page.load_again(sampled.checksum)
     sampled.page.save(render.to_gray(picture, chosen))
+    WrittenPage {
+      name: sampled.page.name,
+      coverage: toner.coverage(picture, chosen, @trial.copier),
+      ordinary_coverage: toner.coverage(picture, ordinary, @trial.copier),
+    }
   })
 }

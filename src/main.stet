@@ -4,6 +4,7 @@ import system
 import ./book
 import ./conversion { Copier, Strength }
 import ./pages { PageError }
+import ./report
 
 // Converts a book's color pages to gray ones for a photocopier.
 data Options {
@@ -22,7 +23,10 @@ fn convert_book(options: Options) {
   survey = book.survey(planned, Copier { darkening: options.darkening })
   chosen = survey.trial.choose(options.saving)
   io.make_folders(options.out.path())
-  survey.write_pages(chosen)
+  written = survey.write_pages(chosen)
+
+  sections = [report.on_choice(survey.trial, chosen, options.saving), report.on_toner(written)]
+  io.write_stdout(sections.join("\n"))
 }
 
 fn main() -> u8 {

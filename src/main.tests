@@ -38,6 +38,28 @@ test "a color has one gray on every page, though each page alone would choose an
   })
 }
 
+test "the report on a page that's a quarter black" with scenarios {
+  with_book(() => {
+    expect run_command("words.ppm -o gray").stdout == """
+      Gray is 30.1% red, 58.6% green and 11.3% blue, the best of 562 weightings.
+      Contrasts lost: 0 of 16 sampled (ordinary brightness: 0)
+
+      Toner coverage on the copy:
+         25.0% (ordinary 25.0%)  words.ppm
+      One book takes about 5.0 of a cartridge's rated pages (ordinary brightness: 5.0).
+
+      """
+  })
+}
+
+test "the report says when the saving was lowered" with scenarios {
+  with_book(() => {
+    write_file("fog.ppm", ppm(square(color.neutral(170), color.neutral(202))))
+    printed = run_command("fog.ppm -o gray --saving 25 --darkening 0").stdout
+    expect printed.contains("The saving was lowered from 25 to 15 to keep contrasts.\n")
+  })
+}
+
 test "no page is overwritten" with scenarios {
   with_book(() => {
     write_file("cover.pgm", "P5 1 1 255\na")
