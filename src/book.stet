@@ -3,6 +3,7 @@ import cores
 import ./choice { Trial }
 import ./contrast_rows { ContrastRows }
 import ./conversion { Conversion, Copier, ordinary }
+import ./merges { Merges }
 import ./pages { Page }
 import ./palette { Palette }
 import ./render
@@ -38,6 +39,15 @@ pub fn survey(book: [Page], copier: Copier) -> Survey {
 fn sample(page: Page) -> (SampledPage, Palette) {
   (picture, checksum) = page.load()
   (SampledPage { page, checksum, contrasts: sampling.contrasts(picture) }, Palette.of(picture))
+}
+
+pub fn Survey.still_merged(self, chosen: Conversion) -> Merges {
+  var found = Merges()
+  for position, sampled in @pages {
+    found.add_page(position, sampled.contrasts, chosen, @trial.copier)
+  }
+
+  found
 }
 
 pub fn Survey.write_pages(self, chosen: Conversion) -> List<WrittenPage> {

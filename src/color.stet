@@ -7,6 +7,8 @@ pub const black = neutral(0)
 
 pub fn neutral(level: u8) -> Color { Color { red: level, green: level, blue: level } }
 
+pub fn Color.hex(self) -> Text { "#{@red.hex(2)}{@green.hex(2)}{@blue.hex(2)}" }
+
 // The square of a distance that's measured in gray levels, so that two neutral colors are as far
 // apart as their levels. Weights of 2, 4 and 3 are a common stand-in for the eye's sensitivity.
 pub fn squared_distance(a: Color, b: Color) -> Int {

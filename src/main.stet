@@ -12,6 +12,7 @@ data Options {
   out: cli.File,             // the folder to write the gray pages in
   saving: Strength = 15,     // how much to lighten a middle gray to save toner, in percent
   darkening: Strength = 15,  // how much the copier darkens a middle gray, in percent
+  pairs: Size = 10,          // list at most N pairs of colors that still merge
 }
 
 type Files = List<cli.File> where it.size > 0
@@ -25,7 +26,11 @@ fn convert_book(options: Options) {
   io.make_folders(options.out.path())
   written = survey.write_pages(chosen)
 
-  sections = [report.on_choice(survey.trial, chosen, options.saving), report.on_toner(written)]
+  sections = [
+    report.on_choice(survey.trial, chosen, options.saving),
+    report.on_toner(written),
+    report.on_merges(survey, chosen, options.pairs),
+  ]
   io.write_stdout(sections.join("\n"))
 }
 

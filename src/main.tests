@@ -48,6 +48,8 @@ test "the report on a page that's a quarter black" with scenarios {
          25.0% (ordinary 25.0%)  words.ppm
       One book takes about 5.0 of a cartridge's rated pages (ordinary brightness: 5.0).
 
+      No sampled colors merge.
+
       """
   })
 }
@@ -57,6 +59,19 @@ test "the report says when the saving was lowered" with scenarios {
     write_file("fog.ppm", ppm(square(color.neutral(170), color.neutral(202))))
     printed = run_command("fog.ppm -o gray --saving 25 --darkening 0").stdout
     expect printed.contains("The saving was lowered from 25 to 15 to keep contrasts.\n")
+  })
+}
+
+test "the report points out colors that no weighting keeps apart" with scenarios {
+  with_book(() => {
+    write_file("night.ppm", ppm(square(color.neutral(33), black)))
+    expect run_command("words.ppm night.ppm -o gray --darkening 25").stdout.ends_with("""
+      Colors that still merge:
+        #000000 and #212121: 16 contrasts on 1 page, as at (2, 2) in night.ppm
+
+      """)
+    printed = run_command("night.ppm -o gray --darkening 25 --pairs 0").stdout
+    expect printed.ends_with("merge:\n  Raise --pairs to list the other 16 contrasts.\n")
   })
 }
 

@@ -1,8 +1,9 @@
 // The words that the command prints.
 import printf
-import ./book { WrittenPage }
+import ./book { Survey, WrittenPage }
 import ./choice { Trial }
 import ./conversion { Conversion, Strength, ordinary }
+import ./merges { Merge }
 import ./toner
 
 pub fn on_choice(trial: Trial, chosen: Conversion, wanted_saving: Strength) -> Text {
@@ -31,6 +32,30 @@ pub fn on_toner(pages: [WrittenPage]) -> Text {
   text.add("One book takes about {used.to_fixed(1)} of a cartridge's rated pages ")
   text.add("(ordinary brightness: {usual.to_fixed(1)}).\n")
   text
+}
+
+pub fn on_merges(survey: Survey, chosen: Conversion, limit: Size) -> Text {
+  lost = survey.trial.lost(chosen)
+  if lost == 0 { return "No sampled colors merge.\n" }
+
+  listed = survey.still_merged(chosen).commonest(limit)
+  var text = "Colors that still merge:\n"
+  for merge in listed { text.add(on_merge(merge, survey)) }
+
+  unlisted = lost - listed.sum(merge => merge.count)
+  if unlisted > 0 {
+    text.add("  Raise --pairs to list the other {unlisted.with_noun("contrast", "contrasts")}.\n")
+  }
+
+  text
+}
+
+fn on_merge(merge: Merge, survey: Survey) -> Text {
+  example = merge.example
+  name = shown(survey.pages[merge.example_page].page.name)
+  "  {example.first.hex()} and {example.second.hex()}: "
+    + "{merge.count.with_noun("contrast", "contrasts")} on {merge.pages.size.with_noun("page", "pages")}, "
+    + "as at ({example.x}, {example.y}) in {name}\n"
 }
 
 fn share(in_256ths: Int) -> Text { percent(F64(in_256ths) / 256.0) }

@@ -1,0 +1,72 @@
+// Gathers the contrasts that are still lost into a few pairs of colors that a person can act on.
+import ./color { Color, are_distinct }
+import ./contrast_rows { visible_gap }
+import ./conversion { Conversion, Copier }
+import ./sampling { Contrast }
+
+// Lost contrasts between much the same two colors. Pages are positions in the book.
+pub data Merge { example: Contrast, example_page: Size, pages: Set<Size>, count: Int }
+
+// A scan has countless shades of each color. Counting them by coarse cells first leaves few enough
+// groups to compare with each other.
+pub type Merges { by_cells: Map<(Int, Int), Merge> }
+
+pub fn Merges.new() -> Merges { Merges { by_cells: Map() } }
+
+pub fn Merges.add_page(
+  edit self,
+  page: Size,
+  contrasts: [Contrast],
+  conversion: Conversion,
+  copier: Copier,
+) {
+  for contrast in contrasts {
+    if not is_lost(contrast, conversion, copier) { continue }
+
+    (a, b) = (cell(contrast.first), cell(contrast.second))
+    edit merge = @by_cells.get_or_insert_by((min(a, b), max(a, b)), () => Merge {
+      example: contrast,
+      example_page: page,
+      pages: Set(),
+      count: 0,
+    })
+
+    merge.count += 1
+    merge.pages.add(page)
+  }
+}
+
+// At most `limit` pairs, commonest first. Each takes in the smaller groups that look like it.
+pub fn Merges.commonest(self, limit: Size) -> List<Merge> {
+  var left = @by_cells.values().sorted_by(merge => merge.count), found = List<Merge>()
+  while found.size < limit {
+    var merge = left.pop() else break
+    for other in left {
+      if look_alike(merge.example, other.example) {
+        merge.count += other.count
+        merge.pages.add_all(other.pages)
+      }
+    }
+
+    left.retain(other => not look_alike(merge.example, other.example))
+    found.push(merge)
+  }
+
+  found.sorted_by(merge => -merge.count)
+}
+
+fn is_lost(contrast: Contrast, conversion: Conversion, copier: Copier) -> Bool {
+  first = copier.copied(conversion.gray(contrast.first))
+  second = copier.copied(conversion.gray(contrast.second))
+  (Int(first) - second).abs() < visible_gap
+}
+
+fn cell(color: Color) -> Int {
+  (Int(color.red) / 32 * 8 + color.green / 32) * 8 + color.blue / 32
+}
+
+fn look_alike(a: Contrast, b: Contrast) -> Bool {
+  [(b.first, b.second), (b.second, b.first)].any(((first, second)) => {
+    not are_distinct(a.first, first) and not are_distinct(a.second, second)
+  })
+}

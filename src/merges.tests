@@ -1,0 +1,33 @@
+import ./color { black, white }
+import ./conversion { ordinary }
+import ./plain
+import ./samples { leaf, mango, square }
+
+test "shades of one pair are reported together, and before a rarer pair" {
+  riper = Color { ..mango, red: 230 }
+  plum = Color { red: 150, green: 60, blue: 200 }
+  var merges = Merges()
+  for page, picture in [
+    square(plum, leaf),
+    square(mango, leaf),
+    square(black, white),
+    square(leaf, riper),
+  ] {
+    merges.add_page(page, sampling.contrasts(picture), ordinary, Copier { darkening: 15 })
+  }
+
+  found = merges.commonest(10)
+  expect found.map(merge => merge.count) == [32, 16]
+  expect found[0].pages.keys().sorted() == [1, 3]
+  expect found[1].example == Contrast { first: leaf, second: plum, x: 2, y: 2 }
+  expect merges.commonest(1).size == 1
+}
+
+test "each lost contrast is in exactly one pair" (seed: u32, copier: Copier) {
+  contrasts = sampling.contrasts(samples.noise(12, 12, seed))
+  conversion = plain.any_conversion()
+  var merges = Merges()
+  merges.add_page(0, contrasts, conversion, copier)
+  expect merges.commonest(contrasts.size).sum(merge => merge.count)
+    == plain.closer_than(20, contrasts, conversion, copier)
+}
