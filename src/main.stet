@@ -8,19 +8,22 @@ import ./report
 
 // Converts a book's color pages to gray ones for a photocopier.
 data Options {
-  files: Files,              // every page of the book
-  out: cli.File,             // the folder to write the gray pages in
-  saving: Strength = 15,     // how much to lighten a middle gray to save toner, in percent
-  darkening: Strength = 15,  // how much the copier darkens a middle gray, in percent
-  pairs: Size = 10,          // list at most N pairs of colors that still merge
+  files: Files,                 // every page of the book
+  out: cli.File,                // the folder to write the gray pages in
+  format: pages.Format = :png,  // the kind of file to write
+  saving: Strength = 15,        // how much to lighten a middle gray to save toner, in percent
+  darkening: Strength = 15,     // how much the copier darkens a middle gray, in percent
+  pairs: Size = 10,             // list at most N pairs of colors that still merge
 }
 
 type Files = List<cli.File> where it.size > 0
 
-Options is cli.Cli { files as "PAGE", out as "-o --out FOLDER" }
+Options is cli.Cli {
+  files as "PAGE", out as "-o --out FOLDER", format as "--format"
+}
 
 fn convert_book(options: Options) {
-  planned = pages.plan(options.files, options.out.path())
+  planned = pages.plan(options.files, options.out.path(), options.format)
   survey = book.survey(planned, Copier { darkening: options.darkening })
   chosen = survey.trial.choose(options.saving)
   io.make_folders(options.out.path())

@@ -20,7 +20,7 @@ fn refusal(message: Str) -> CommandResult {
 
 test "black print on white paper comes out unchanged" with scenarios {
   with_book(() => {
-    expect run_command("mango.ppm words.ppm -o gray --saving 25").exit_code == 0
+    expect run_command("mango.ppm words.ppm -o gray --format pgm --saving 25").exit_code == 0
     expect netpbm.decode(written("gray/words.pgm")) == square(black, white)
   })
 }
@@ -29,7 +29,7 @@ test "a color has one gray on every page, though each page alone would choose an
     with scenarios {
   with_book(() => {
     write_file("leaf.ppm", ppm(square(leaf, mango)))
-    expect run_command("mango.ppm leaf.ppm -o gray").exit_code == 0
+    expect run_command("mango.ppm leaf.ppm -o gray --format pgm").exit_code == 0
     first = netpbm.decode(written("gray/mango.pgm"))
     (mango_gray, leaf_gray) = (first.at(3, 3), first.at(0, 0))
     expect color.are_distinct(mango_gray, leaf_gray)
@@ -78,7 +78,7 @@ test "the report points out colors that no weighting keeps apart" with scenarios
 test "no page is overwritten" with scenarios {
   with_book(() => {
     write_file("cover.pgm", "P5 1 1 255\na")
-    expect run_command("cover.pgm -o .")
+    expect run_command("cover.pgm -o . --format pgm")
       == refusal("cover.pgm would be overwritten, so choose another folder for --out")
     expect written("cover.pgm") == "P5 1 1 255\na".bytes
     expect run_command("mango.ppm old/Mango.ppm -o gray")
@@ -92,7 +92,7 @@ test "a missing or damaged page is reported before anything is written" with sce
     expect run_command("mango.ppm torn.ppm -o gray")
       == refusal("can't read torn.ppm: it's cut short")
     expect run_command("lost.ppm -o gray") == refusal(`"lost.ppm": no such file or folder`)
-    expect read_file_bytes("gray/mango.pgm") is none
+    expect read_file_bytes("gray/mango.png") is none
   })
 }
 

@@ -4,8 +4,12 @@ import crc
 import io
 import ./netpbm
 import ./picture { GrayPicture, Picture }
+import ./png
 
-pub type Page { source: Path, target: Path, pub readonly name: Text }
+// A format that gray pages can be written in. Its name is its extension.
+pub type Format = png | pgm
+
+pub type Page { source: Path, target: Path, format: Format, pub readonly name: Text }
 
 pub type PageError =
   | same_target(first: Text, second: Text)
@@ -23,17 +27,17 @@ pub fn PageError.message(self) -> Text {
 }
 
 // Gives each file a target in `folder`, unless one would replace another or a color page.
-pub fn plan(files: [cli.File], folder: Path) -> List<Page> {
+pub fn plan(files: [cli.File], folder: Path, format: Format) -> List<Page> {
   var pages = List<Page>(), names_by_target = Map<Text, Text>()
   for file in files {
     name = file.text()
-    target_name = "{stem(name)}.pgm"
+    target_name = "{stem(name)}.{format.name}"
 
-    // A memory stick takes A.pgm and a.pgm for one file.
+    // A memory stick takes A.png and a.png for one file.
     key = target_name.lower_ascii()
     if names_by_target.get(key) is some(first) { fail PageError.same_target(first, name) }
     names_by_target[key] = name
-    pages.push(Page { source: file.path(), target: "{folder}/{target_name}", name })
+    pages.push(Page { source: file.path(), target: "{folder}/{target_name}", format, name })
   }
 
   for page in pages {
@@ -63,7 +67,14 @@ fn Page.decode(self, file: [u8]) -> Picture {
   netpbm.decode(file) catch reason { fail PageError.unreadable(@name, reason) }
 }
 
-pub fn Page.save(self, gray: GrayPicture) { io.save(@target, netpbm.encode(gray)) }
+pub fn Page.save(self, gray: GrayPicture) {
+  file = match @format {
+    :png => png.encode(gray)
+    :pgm => netpbm.encode(gray)
+  }
+
+  io.save(@target, file)
+}
 
 // A file's name, without its folder or its extension.
 fn stem(path: Str) -> Str {

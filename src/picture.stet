@@ -4,11 +4,14 @@ import ./color { Color }
 // PNG's limit on a width or a height.
 pub type Side = Int where 1 <= it < 1 << 31
 
+// The body of a PNG's pHYs chunk. It's passed on unread, so that a page prints at its old size.
+pub type Resolution = [u8; 9]
+
 // The pixels run row by row from the top left, with three bytes each.
-pub data Picture { width: Side, height: Side, rgb: List<u8> }
+pub data Picture { width: Side, height: Side, rgb: List<u8>, resolution: Resolution? = none }
   where rgb.size % 3 == 0 and rgb.size / 3 == width * height
 
-pub data GrayPicture { width: Side, height: Side, grays: List<u8> }
+pub data GrayPicture { width: Side, height: Side, grays: List<u8>, resolution: Resolution? = none }
   where grays.size == width * height
 
 // Why a file isn't a page.

@@ -11,7 +11,12 @@ pub fn to_gray(picture: Picture, conversion: Conversion) -> GrayPicture {
 
   var grays = List.filled(picture.width * picture.height, u8(0))
   convert_pixels(conversion, picture.rgb, edit grays)
-  GrayPicture { width: picture.width, height: picture.height, grays }
+  GrayPicture {
+    width: picture.width,
+    height: picture.height,
+    grays,
+    resolution: picture.resolution,
+  }
 }
 
 simd fn convert_pixels(conversion: Conversion, rgb: [u8], edit grays: [u8]) {
