@@ -64,7 +64,9 @@ pub fn Page.load_again(self, checksum: u32) -> Picture {
 }
 
 fn Page.decode(self, file: [u8]) -> Picture {
-  netpbm.decode(file) catch reason { fail PageError.unreadable(@name, reason) }
+  (if png.is_png(file) { png.decode(file) } else { netpbm.decode(file) }) catch reason {
+    fail PageError.unreadable(@name, reason)
+  }
 }
 
 pub fn Page.save(self, gray: GrayPicture) {

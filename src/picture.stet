@@ -16,7 +16,7 @@ pub data GrayPicture { width: Side, height: Side, grays: List<u8>, resolution: R
 
 // Why a file isn't a page.
 pub table Unreadable | message: Str {
-  unknown_format     | "it isn't a binary PPM or PGM picture"
+  unknown_format     | "it isn't a PNG, or a binary PPM or PGM"
   bad_header         | "its header is invalid"
   cut_short          | "it's cut short"
   damaged            | "its data is damaged"

@@ -1,9 +1,74 @@
-// Writes gray PNG files.
+// Reads PNG files, and writes gray ones.
 import crc
 import gzip
-import ./picture { GrayPicture }
+import ./picture { GrayPicture, Picture, Resolution, Side, Unreadable }
+import ./png_pixels { ColorType, Depth, Layout }
 
 const signature: [u8; 8] = [0x89, 'P', 'N', 'G', '\r', '\n', 0x1a, '\n']
+
+data Chunk { kind: Str, body: [u8] }
+
+pub fn is_png(file: [u8]) -> Bool { file.starts_with(signature) }
+
+pub fn decode(file: [u8]) -> Picture {
+  if not is_png(file) { fail Unreadable.unknown_format }
+
+  var at: Size = signature.size
+  var layout = read_header(read_chunk(file, edit at))
+  var compressed = List<u8>(), resolution: Resolution? = none
+  loop {
+    chunk = read_chunk(file, edit at)
+    match chunk.kind {
+      "PLTE" => layout.palette = chunk.body
+      "tRNS" => layout.transparency = chunk.body
+      "pHYs" => resolution = read_resolution(chunk.body)
+      "IDAT" => compressed.extend(chunk.body)
+      "IEND" => break
+      // Only a chunk whose name starts in lower case may be passed over.
+      else => if chunk.kind[0] is not 'a'..='z' { fail Unreadable.damaged }
+    }
+  }
+
+  size = layout.rows_size() else fail Unreadable.cut_short
+  rows = gzip.decompress(compressed, size, :zlib) catch _ { fail Unreadable.damaged }
+  if rows.size < size { fail Unreadable.cut_short }
+  Picture { width: layout.width, height: layout.height, rgb: layout.to_rgb(rows), resolution }
+}
+
+fn read_chunk(file: [u8], edit at: Size) -> Chunk {
+  size = file.be32(at) else fail Unreadable.cut_short
+  end = at + 8 + size
+  checksum = file.be32(end) else fail Unreadable.cut_short
+  contents = file[at + 4..end]
+  if crc.crc32(0, contents) != checksum { fail Unreadable.damaged }
+
+  at = end + 4
+  kind = contents[..4].utf8() else fail Unreadable.damaged
+  Chunk { kind, body: contents[4..] }
+}
+
+fn read_header(chunk: Chunk) -> Layout {
+  body = chunk.body
+  if chunk.kind != "IHDR" or body.size != 13 { fail Unreadable.bad_header }
+
+  width = Side.of(body.load_be32(0)) else fail Unreadable.bad_header
+  height = Side.of(body.load_be32(4)) else fail Unreadable.bad_header
+  depth = Depth.of(body[8]) else fail Unreadable.bad_header
+  color_type =
+    ColorType.all.first_where(kind => kind.code == body[9]) else fail Unreadable.bad_header
+  if not (color_type.min_depth <= depth <= color_type.max_depth) { fail Unreadable.bad_header }
+
+  // There's one method of compression and one of filtering, and interlacing is on or off.
+  if body[10..] is not [0, 0, 0 | 1] { fail Unreadable.bad_header }
+  Layout { width, height, color_type, depth, is_interlaced: body[12] == 1 }
+}
+
+fn read_resolution(body: [u8]) -> Resolution {
+  var resolution: Resolution = [0; 9]
+  if body.size != resolution.size { fail Unreadable.damaged }
+  resolution.copy_from(body)
+  resolution
+}
 
 pub fn encode(picture: GrayPicture) -> List<u8> {
   var file = concat([signature])
