@@ -17,10 +17,11 @@ pub fn contrasts(picture: Picture) -> List<Contrast> {
   step = max(1, (picture.width * picture.height).isqrt() / grid_side)
   var found = List<Contrast>()
   var last_in_columns: List<Color?> = List.filled(picture.width.ceil_div(step), none)
-  for y in 0..picture.height by step {
+  for row in 0..picture.height.ceil_div(step) {
     var last_in_row: Color? = none
     for column, edit last_in_column in last_in_columns {
-      x = column * step
+      x = staggered(column, row, step, picture.width)
+      y = staggered(row, column, step, picture.height)
       if is_on_soft_edge(picture, x, y, reach: step.ceil_div(3)) { continue }
 
       here = picture.at(x, y)
@@ -36,6 +37,13 @@ pub fn contrasts(picture: Picture) -> List<Contrast> {
   }
 
   found
+}
+
+// Where a grid point is along a side of `size` pixels. Each `turn` takes the next pixel of the
+// cell, or else a ruled line could lie between two rows of the grid, and be turned white unnoticed.
+fn staggered(cell: Int, turn: Int, step: Int, size: Int) -> Int {
+  start = cell * step
+  start + turn % min(step, size - start)
 }
 
 // Scanning and anti-aliasing mix two objects' colors along their edge. Passing over such a point

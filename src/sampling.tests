@@ -33,7 +33,18 @@ test "a thin line isn't taken for a soft edge" {
 }
 
 test "an edge between the grid points of a large page is found in each of the grid's rows" {
-  found = contrasts(painted(600, 600, (x, _) => if x < 301 { mango } else { leaf }))
-  expect found
-    == List.filled_by(300, row => Contrast { first: mango, second: leaf, x: 302, y: u32(2 * row) })
+  found = contrasts(painted(600, 600, (x, _) => if x < 302 { mango } else { leaf }))
+  expect found == List.filled_by(300, row => Contrast {
+    first: mango,
+    second: leaf,
+    x: u32(302 + row % 2),
+    y: u32(2 * row + 1),
+  })
+}
+
+test "a ruled line that's thinner than the grid's step is found" {
+  is_level = each(true, false)
+  page =
+    painted(601, 601, (x, y) => if (if is_level { y } else { x }) == 301 { mango } else { leaf })
+  expect contrasts(page).size >= 300
 }
