@@ -33,11 +33,15 @@ pub fn Trial.lost(self, conversion: Conversion) -> Int {
 // Saves as much of `wanted_saving` as it can without doing worse than ordinary brightness.
 pub fn Trial.choose(self, wanted_saving: Strength) -> Conversion {
   claim @lost(result) <= @lost(ordinary)
+  claim @lost(result) <= @lost(Conversion { ..ordinary, saving: wanted_saving })
   claim result.saving <= wanted_saving
 
   allowed = @lost(ordinary)
   var saving = wanted_saving
   while saving > 0 {
+    invariant saving == wanted_saving
+      or allowed < @lost(Conversion { ..ordinary, saving: wanted_saving })
+
     best = @best_with(saving)
     if @lost(best) <= allowed { return best }
     saving = max(saving - saving_step, 0)

@@ -17,6 +17,8 @@ pub fn decode(file: [u8]) -> Picture {
   var layout = read_header(read_chunk(file, edit at))
   var compressed = List<u8>(), resolution: Resolution? = none
   loop {
+    decreases file.size - at
+
     chunk = read_chunk(file, edit at)
     match chunk.kind {
       "PLTE" => layout.palette = chunk.body
@@ -36,6 +38,8 @@ pub fn decode(file: [u8]) -> Picture {
 }
 
 fn read_chunk(file: [u8], edit at: Size) -> Chunk {
+  claim if succeeds { old at < at <= file.size }
+
   size = file.be32(at) else fail Unreadable.cut_short
   end = at + 8 + size
   checksum = file.be32(end) else fail Unreadable.cut_short
