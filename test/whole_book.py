@@ -1,0 +1,115 @@
+#!/usr/bin/env python3
+"""Runs the built program, with its real vector instructions, against a plain version in Python."""
+import os
+import random
+import re
+import struct
+import subprocess
+import zlib
+from pathlib import Path
+
+MANGO, LEAF, WHITE, BLACK = bytes([220, 50, 40]), bytes([40, 140, 50]), b"\xff" * 3, b"\0" * 3
+ADAM7 = [(0, 0, 8, 8), (4, 0, 8, 8), (0, 4, 4, 8), (2, 0, 4, 4), (0, 2, 2, 4), (1, 0, 2, 2),
+         (0, 1, 1, 2)]
+
+
+def run(*arguments, exit_code=0):
+    done = subprocess.run([os.environ["PROGRAM"], *arguments], capture_output=True, text=True)
+    assert done.returncode == exit_code, done
+    return done.stdout
+
+
+def write_ppm(name, width, height, rgb):
+    Path(name).write_bytes(b"P6 %d %d 255\n" % (width, height) + rgb)
+
+
+def weights_in(report):
+    return [round(float(share) * 2.56) for share in re.findall(r"([\d.]+)%", report)[:3]]
+
+
+def lightened(gray, saving):
+    return gray + 10 * saving * gray * (255 - gray) ** 2 // 2**23
+
+
+def copied(gray, darkening):
+    return gray - 10 * darkening * gray * (255 - gray) // 2**16
+
+
+def chunk(kind, body):
+    return struct.pack(">I", len(body)) + kind + body + struct.pack(">I", zlib.crc32(kind + body))
+
+
+def filtered(kind, row, above):
+    out = bytearray([kind])
+    for byte, left, up, corner in zip(row, BLACK + row, above, BLACK + above):
+        paeth = min(left, up, corner, key=lambda guess: abs(left + up - corner - guess))
+        out.append((byte - [0, left, up, (left + up) // 2, paeth][kind]) % 256)
+    return out
+
+
+def every_color_gets_the_plain_gray():
+    rgb = bytearray(3 << 24)
+    rgb[0::3] = b"".join(bytes([red]) * 65536 for red in range(256))
+    rgb[1::3] = b"".join(bytes([green]) * 256 for green in range(256)) * 256
+    rgb[2::3] = bytes(range(256)) * 65536
+    write_ppm("all.ppm", 4096, 4096, rgb)
+    for wanted, darkening in [(0, 0), (15, 15), (25, 25)]:
+        report = run("all.ppm", "-o", "all", "--format", "pgm",
+                     f"--saving={wanted}", f"--darkening={darkening}")
+        red, green, blue = weights_in(report)
+        lowered = re.search(r"lowered from \d+ to (\d+)", report)
+        saving = int(lowered[1]) if lowered else wanted
+        by_sum = bytes(lightened((total + 128) // 256, saving) for total in range(255 * 256 + 1))
+        starts = [red * r + green * g for r in range(256) for g in range(256)]
+        expected = b"".join(by_sum[at:at + 256 * blue:blue] if blue else by_sum[at:at + 1] * 256
+                            for at in starts)
+        assert Path("all/all.pgm").read_bytes() == b"P5\n4096 4096\n255\n" + expected
+
+        ink = sum(expected.translate(bytes(255 - copied(gray, darkening) for gray in range(256))))
+        assert f" {100 * ink / (255 << 24):.1f}% (ordinary" in report, report
+
+
+def a_book_of_64_pages_of_a4_at_300_dpi():
+    picture = LEAF * 1000 + MANGO * 480 + LEAF * 1000
+    write_ppm("p0.ppm", 2480, 3508, picture * 2000 + (WHITE * 60 + BLACK * 20) * 31 * 1508)
+    for page in range(1, 64):
+        os.link("p0.ppm", f"p{page}.ppm")
+    report = run(*[f"p{page}.ppm" for page in range(64)], "-o", "book")
+    assert re.search(r"lost: 0 of [\d,]+ sampled \(ordinary brightness: [1-9]", report), report
+    assert len({Path(f"book/p{page}.png").read_bytes() for page in range(64)}) == 1
+
+
+def a_png_gives_the_same_page_as_a_ppm():
+    rng = random.Random(1)
+    levels = [0, 1, 2, 3, 100, 254, 255]
+    pixels = [[bytes(rng.choices(levels, k=3)) for _ in range(45)] for _ in range(37)]
+    write_ppm("plain.ppm", 45, 37, b"".join(b"".join(row) for row in pixels))
+    for is_interlaced, grids in enumerate([[(0, 0, 1, 1)], ADAM7]):
+        data = b""
+        for x, y, x_step, y_step in grids:
+            rows = [b"".join(row[x::x_step]) for row in pixels[y::y_step]]
+            for row, above in zip(rows, [bytes(len(rows[0]))] + rows):
+                data += filtered(rng.randrange(5), row, above)
+        header = struct.pack(">IIBBBBB", 45, 37, 8, 2, 0, 0, is_interlaced)
+        Path("packed.png").write_bytes(b"\x89PNG\r\n\x1a\n" + chunk(b"IHDR", header)
+                                       + chunk(b"IDAT", zlib.compress(data)) + chunk(b"IEND", b""))
+        run("plain.ppm", "packed.png", "-o", "both", "--format", "pgm")
+        assert Path("both/packed.pgm").read_bytes() == Path("both/plain.pgm").read_bytes()
+
+
+def no_link_leads_to_overwriting_a_page():
+    os.mkdir("color")
+    os.mkdir("linked")
+    write_ppm("color/a.png", 1, 1, MANGO)
+    os.symlink("color", "alias")
+    os.symlink("../color/a.png", "linked/a.png")
+    for page, out in [("color/a.png", "alias"), ("color/a.png", "linked"),
+                      ("linked/a.png", "color"), ("linked/a.png", "linked")]:
+        run(page, "-o", out, exit_code=1)
+        assert Path(page).read_bytes().endswith(MANGO)
+
+
+every_color_gets_the_plain_gray()
+a_book_of_64_pages_of_a4_at_300_dpi()
+a_png_gives_the_same_page_as_a_ppm()
+no_link_leads_to_overwriting_a_page()
