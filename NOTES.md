@@ -16,3 +16,25 @@
 4. The fast loops give exactly the pixels and the counts that the plain version gives.
 5. A darker shade never comes out lighter than a paler one.
 6. My color pages are never overwritten, and a damaged page is refused, not printed wrong.
+
+## Other rules
+- Only pure white and pure black are kept exact. A scan's off-white paper isn't bleached.
+- Neighbors are sampled on a staggered grid of about 300 by 300 points, or at every pixel of a small
+  page. A speck between the points can be missed. Mixed colors along a soft edge are passed over.
+- Two neighbors are a contrast if their colors are as far apart as grays that differ by 32 levels.
+  It's lost if their copies are under 20 levels apart, and faint if they're under 40.
+- Each sample counts once, so a long border matters more than a short one.
+- The weightings are ordinary brightness and every mix in 32nds. None is negative.
+- The fewest lost contrasts win, then the fewest faint ones, and then the least toner. Ordinary
+  brightness wins a complete tie.
+- The saving is lowered by 5 at a time, and only while the best weighting loses more contrasts than
+  ordinary brightness. The report then says so.
+- The chosen conversion may take more toner than ordinary brightness. The report shows both.
+- The toner estimate takes each picture to fill one sheet, and a rated page to be 5% covered.
+- Merging pairs that look alike are listed as one, commonest first. Pixels count from the top left.
+- Transparent pixels show white paper. Deeper samples are rounded to 8 bits, and color profiles are
+  ignored. A PNG's resolution is kept if the gray page is a PNG too.
+- Nothing is written until every page has been read. Pages are read twice, so a pipe won't do.
+- Each gray page replaces any older file of its name, whole. A run that fails while it writes can
+  leave old pages beside new ones, so run it again.
+- Two pages whose names differ only by folder, extension or ASCII case are refused.
