@@ -75,7 +75,7 @@ proof fn lightening_keeps_order(dark: u8, pale: u8, saving: Strength) {
 
   if dark < pale {
     lightening_keeps_order(dark, pale - 1, saving)
-    prove lighten(pale - 1, saving) <= lighten(pale, saving) by { cases saving }
+    prove lighten(pale - 1, saving) <= lighten(pale, saving)
   }
 }
 
