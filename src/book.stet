@@ -1,8 +1,8 @@
-// The two passes over a book. Each reads the pages afresh, so only one page to a core is in memory.
+// The passes over a book. Each reads the pages afresh, so only one page to a core is in memory.
 import cores
 import ./choice { Trial }
 import ./contrast_rows { ContrastRows }
-import ./conversion { Conversion, Copier, ordinary }
+import ./conversion { Conversion, Copier, Strength, ordinary }
 import ./merges { Merges }
 import ./pages { Page }
 import ./palette { Palette }
@@ -16,29 +16,38 @@ pub data Survey { pages: List<SampledPage>, trial: Trial }
 
 pub data WrittenPage { name: Text, coverage: F64, ordinary_coverage: F64 }
 
-type Gathered { pages: List<SampledPage>, palette: Palette }
-
 pub fn survey(book: [Page], copier: Copier) -> Survey {
-  gathered = cores.fold(
-    book,
-    :in_order,
-    Gathered { pages: [], palette: Palette() },
-    page => sample(page),
-    (edit so_far, take sampled) => {
-      so_far.palette.add_all(sampled.1)
-      so_far.pages.push(sampled.0)
-    },
-  )
+  sampled_pages = cores.map(book, page => {
+    (picture, checksum) = page.load()
+    SampledPage { page, checksum, contrasts: sampling.contrasts(picture) }
+  })
 
   var contrasts = ContrastRows()
-  for sampled in gathered.pages { contrasts.extend(sampled.contrasts) }
-  trial = Trial { contrasts, palette: gathered.palette.rows(), copier }
-  Survey { pages: gathered.pages, trial }
+  for sampled in sampled_pages { contrasts.extend(sampled.contrasts) }
+  Survey { pages: sampled_pages, trial: Trial { contrasts, copier } }
 }
 
-fn sample(page: Page) -> (SampledPage, Palette) {
-  (picture, checksum) = page.load()
-  (SampledPage { page, checksum, contrasts: sampling.contrasts(picture) }, Palette.of(picture))
+pub fn Survey.choose(self, saving: Strength) -> Conversion {
+  tested claim if succeeds { @trial.lost(result) <= @trial.lost(ordinary) }
+  tested claim if succeeds {
+    @trial.lost(result) <= @trial.lost(Conversion { ..ordinary, saving })
+  }
+
+  tested claim if succeeds { result.saving <= saving }
+
+  finalists = @trial.finalists(saving)
+  if finalists.size == 1 { return finalists[0] }
+  choice.cheapest(finalists, @palette().rows(), @trial.copier)
+}
+
+fn Survey.palette(self) -> Palette {
+  cores.fold(
+    @pages,
+    :any_order,
+    Palette(),
+    sampled => Palette.of(sampled.page.load_again(sampled.checksum)),
+    (edit so_far, take palette) => so_far.add_all(palette),
+  )
 }
 
 pub fn Survey.still_merged(self, chosen: Conversion) -> Merges {

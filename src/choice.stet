@@ -22,49 +22,60 @@ fn evenly_spaced_weights() -> List<Weights> {
 }
 
 // What the candidates are tried on.
-pub data Trial { contrasts: ContrastRows, palette: PaletteRows, copier: Copier }
-
-data Score { weights: Weights, losses: Losses, ink: Int }
+pub data Trial { contrasts: ContrastRows, copier: Copier }
 
 pub fn Trial.lost(self, conversion: Conversion) -> Int {
   @contrasts.losses(conversion, @copier).lost
 }
 
-// Saves as much of `wanted_saving` as it can without doing worse than ordinary brightness.
-pub fn Trial.choose(self, wanted_saving: Strength) -> Conversion {
-  claim @lost(result) <= @lost(ordinary)
-  claim @lost(result) <= @lost(Conversion { ..ordinary, saving: wanted_saving })
-  claim result.saving <= wanted_saving
+// The conversions that keep contrasts best, which is usually just one. They save as much of
+// `wanted_saving` as they can without doing worse than ordinary brightness.
+pub fn Trial.finalists(self, wanted_saving: Strength) -> List<Conversion> {
+  tested claim every found in result { @lost(found) <= @lost(ordinary) }
+  tested claim every found in result {
+    @lost(found) <= @lost(Conversion { ..ordinary, saving: wanted_saving })
+  }
+
+  tested claim every found in result { found.saving <= wanted_saving }
 
   allowed = @lost(ordinary)
   var saving = wanted_saving
   while saving > 0 {
-    invariant saving == wanted_saving
-      or allowed < @lost(Conversion { ..ordinary, saving: wanted_saving })
-
     best = @best_with(saving)
-    if @lost(best) <= allowed { return best }
+    if @lost(best[0]) <= allowed { return best }
     saving = max(saving - saving_step, 0)
   }
 
   @best_with(0)
 }
 
-// The fewest lost contrasts win, then the fewest faint ones, and then the least toner.
-fn Trial.best_with(self, saving: Strength) -> Conversion {
-  claim result.saving == saving
-  claim every weights in weightings { @lost(result) <= @lost(Conversion { weights, saving }) }
+fn Trial.best_with(self, saving: Strength) -> List<Conversion> {
+  tested claim every found in result { found.saving == saving }
+  tested claim every found in result {
+    every weights in weightings { @lost(found) <= @lost(Conversion { weights, saving }) }
+  }
 
-  scores = parallel.map(weightings, weights => @score(Conversion { weights, saving }))
-  best = scores.min_by(score => (score.losses.lost, score.losses.faint, score.ink))
-    else panic("there are always weightings")
-  Conversion { weights: best.weights, saving }
+  leaders(
+    parallel.map(weightings, weights => @contrasts.losses(Conversion { weights, saving }, @copier)),
+    saving,
+  )
 }
 
-fn Trial.score(self, conversion: Conversion) -> Score {
-  Score {
-    weights: conversion.weights,
-    losses: @contrasts.losses(conversion, @copier),
-    ink: @palette.ink(conversion, @copier),
+// The fewest lost contrasts win, and then the fewest faint ones. `scores` goes with `weightings`.
+fn leaders(scores: [Losses], saving: Strength) -> List<Conversion> {
+  best = scores.min_by(score => (score.lost, score.faint)) else panic("there are always weightings")
+  var found = List<Conversion>()
+  for i, score in scores {
+    if score == best { found.push(Conversion { weights: weightings[i], saving }) }
   }
+
+  found
+}
+
+// Toner settles a tie.
+pub fn cheapest(finalists: [Conversion], palette: PaletteRows, copier: Copier) -> Conversion {
+  tested claim finalists.has(result)
+
+  inks = parallel.map(finalists, conversion => palette.ink(conversion, copier))
+  finalists[inks.find_min_by(ink => ink) else panic("there's always a finalist")]
 }

@@ -10,13 +10,17 @@ const usual_copier = Copier { darkening: 15 }
 fn trial_of(page: Picture, copier: Copier = usual_copier) -> Trial {
   var contrasts = ContrastRows()
   contrasts.extend(sampling.contrasts(page))
-  Trial { contrasts, palette: Palette.of(page).rows(), copier }
+  Trial { contrasts, copier }
+}
+
+fn choose(page: Picture, saving: Strength, copier: Copier = usual_copier) -> Conversion {
+  cheapest(trial_of(page, copier).finalists(saving), Palette.of(page).rows(), copier)
 }
 
 test "a mango stands out from its leaves, and the larger area gets the paler gray" {
   (small, large) = each((mango, leaf), (leaf, mango))
   trial = trial_of(square(small, large))
-  chosen = trial.choose(15)
+  chosen = choose(square(small, large), 15)
   expect trial.lost(ordinary) == 16
   expect trial.lost(chosen) == 0
   expect chosen.saving == 15
@@ -24,14 +28,13 @@ test "a mango stands out from its leaves, and the larger area gets the paler gra
 }
 
 test "a book with no color keeps the ordinary weights" {
-  expect trial_of(square(each(black, white), white)).choose(15)
-    == Conversion { ..ordinary, saving: 15 }
+  expect choose(square(each(black, white), white), 15) == Conversion { ..ordinary, saving: 15 }
 }
 
 test "the saving is weakened if it would merge two grays" {
   // A saving of 20 would print these as 199 and 215, and one of 15 prints them as 191 and 212.
   page = square(neutral(170), neutral(202))
-  expect trial_of(page, Copier { darkening: 0 }).choose(25).saving == 15
+  expect choose(page, 25, Copier { darkening: 0 }).saving == 15
 }
 
 // Neighbors that are only just distinct are the ones that a curve can merge.
@@ -49,7 +52,7 @@ test "by the plain count, the choice loses no more than ordinary brightness" (
   })
 
   contrasts = sampling.contrasts(page)
-  chosen = trial_of(page, copier).choose(saving)
+  chosen = choose(page, saving, copier)
   lost = plain.closer_than(20, contrasts, chosen, copier)
   expect lost <= plain.closer_than(20, contrasts, ordinary, copier)
   expect lost <= plain.closer_than(20, contrasts, Conversion { ..ordinary, saving }, copier)

@@ -25,7 +25,7 @@ Options is cli.Cli {
 fn convert_book(options: Options) {
   planned = pages.plan(options.files, options.out.path(), options.format)
   survey = book.survey(planned, Copier { darkening: options.darkening })
-  chosen = survey.trial.choose(options.saving)
+  chosen = survey.choose(options.saving)
   io.make_folders(options.out.path())
   written = survey.write_pages(chosen)
 
