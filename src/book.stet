@@ -1,30 +1,38 @@
 // The passes over a book. Each reads the pages afresh, so only one page to a core is in memory.
 import cores
-import ./choice { Trial }
-import ./contrast_rows { ContrastRows }
+import ./at_risk { Repeated }
+import ./choice { PageTrial, Trial }
 import ./conversion { Conversion, Copier, Strength, ordinary }
 import ./merges { Merges }
 import ./pages { Page }
 import ./palette { Palette }
 import ./render
-import ./sampling { Contrast }
+import ./sampling
 import ./toner
 
-pub data SampledPage { page: Page, checksum: u32, contrasts: List<Contrast> }
+// `count` includes the contrasts that aren't at risk.
+pub data SampledPage { page: Page, checksum: u32, count: Size, at_risk: List<Repeated> }
 
-pub data Survey { pages: List<SampledPage>, trial: Trial }
+pub data Survey { pages: List<SampledPage>, trial: Trial, copier: Copier }
 
 pub data WrittenPage { name: Text, coverage: F64, ordinary_coverage: F64 }
 
-pub fn survey(book: [Page], copier: Copier) -> Survey {
-  sampled_pages = cores.map(book, page => {
-    (picture, checksum) = page.load()
-    SampledPage { page, checksum, contrasts: sampling.contrasts(picture) }
-  })
+pub fn survey(book: [Page], saving: Strength, copier: Copier) -> Survey {
+  var found = Survey { pages: [], trial: Trial { pages: [] }, copier }
+  for (sampled, trial) in take cores.map(book, page => sample(page, saving, copier)) {
+    found.pages.push(sampled)
+    found.trial.pages.push(trial)
+  }
 
-  var contrasts = ContrastRows()
-  for sampled in sampled_pages { contrasts.extend(sampled.contrasts) }
-  Survey { pages: sampled_pages, trial: Trial { contrasts, copier } }
+  found
+}
+
+fn sample(page: Page, saving: Strength, copier: Copier) -> (SampledPage, PageTrial) {
+  (picture, checksum) = page.load()
+  contrasts = sampling.contrasts(picture)
+  picked = at_risk.pick(contrasts, copier)
+  trial = PageTrial(picked, saving, copier)
+  (SampledPage { page, checksum, count: contrasts.size, at_risk: picked }, trial)
 }
 
 pub fn Survey.choose(self, saving: Strength) -> Conversion {
@@ -37,7 +45,7 @@ pub fn Survey.choose(self, saving: Strength) -> Conversion {
 
   finalists = @trial.finalists(saving)
   if finalists.size == 1 { return finalists[0] }
-  choice.cheapest(finalists, @palette().rows(), @trial.copier)
+  choice.cheapest(finalists, @palette().rows(), @copier)
 }
 
 fn Survey.palette(self) -> Palette {
@@ -52,9 +60,7 @@ fn Survey.palette(self) -> Palette {
 
 pub fn Survey.still_merged(self, chosen: Conversion) -> Merges {
   var found = Merges()
-  for position, sampled in @pages {
-    found.add_page(position, sampled.contrasts, chosen, @trial.copier)
-  }
+  for position, sampled in @pages { found.add_page(position, sampled.at_risk, chosen, @copier) }
 
   found
 }
@@ -68,8 +74,8 @@ pub fn Survey.write_pages(self, chosen: Conversion) -> List<WrittenPage> {
     sampled.page.save(render.to_gray(picture, chosen))
     WrittenPage {
       name: sampled.page.name,
-      coverage: toner.coverage(picture, chosen, @trial.copier),
-      ordinary_coverage: toner.coverage(picture, ordinary, @trial.copier),
+      coverage: toner.coverage(picture, chosen, @copier),
+      ordinary_coverage: toner.coverage(picture, ordinary, @copier),
     }
   })
 }

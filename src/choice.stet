@@ -1,5 +1,6 @@
 // Tries many conversions on a book, and chooses one for all of its pages.
 import parallel
+import ./at_risk { Repeated }
 import ./contrast_rows { ContrastRows, Losses }
 import ./conversion { Conversion, Copier, Strength, Weights, ordinary }
 import ./palette { PaletteRows }
@@ -21,11 +22,41 @@ fn evenly_spaced_weights() -> List<Weights> {
   all
 }
 
+// One page's contrasts. Every weighting is tried on them at once, with the saving that was asked
+// for, since that's nearly always the one that's used.
+pub type PageTrial {
+  contrasts: ContrastRows,
+  copier: Copier,
+  saving: Strength,
+  scores: List<Losses>,
+}
+
+pub fn PageTrial.new(contrasts: [Repeated], saving: Strength, copier: Copier) -> PageTrial {
+  rows = ContrastRows.of(contrasts)
+  scores = weightings.map(weights => rows.losses(Conversion { weights, saving }, copier))
+  PageTrial { contrasts: rows, copier, saving, scores }
+}
+
+fn PageTrial.losses(self, conversion: Conversion) -> Losses {
+  @contrasts.losses(conversion, @copier)
+}
+
+fn PageTrial.score(self, weighting: Size, saving: Strength) -> Losses {
+  if saving == @saving { return @scores[weighting] }
+  @losses(Conversion { weights: weightings[weighting], saving })
+}
+
 // What the candidates are tried on.
-pub data Trial { contrasts: ContrastRows, copier: Copier }
+pub data Trial { pages: List<PageTrial> }
 
 pub fn Trial.lost(self, conversion: Conversion) -> Int {
-  @contrasts.losses(conversion, @copier).lost
+  @pages.sum(page => page.losses(conversion).lost)
+}
+
+fn Trial.score(self, weighting: Size, saving: Strength) -> Losses {
+  var total = Losses {}
+  for page in @pages { total = total.plus(page.score(weighting, saving)) }
+  total
 }
 
 // The conversions that keep contrasts best, which is usually just one. They save as much of
@@ -55,10 +86,7 @@ fn Trial.best_with(self, saving: Strength) -> List<Conversion> {
     every weights in weightings { @lost(found) <= @lost(Conversion { weights, saving }) }
   }
 
-  leaders(
-    parallel.map(weightings, weights => @contrasts.losses(Conversion { weights, saving }, @copier)),
-    saving,
-  )
+  leaders(parallel.filled_by(weightings.size, weighting => @score(weighting, saving)), saving)
 }
 
 // The fewest lost contrasts win, and then the fewest faint ones. `scores` goes with `weightings`.

@@ -7,14 +7,12 @@ import ./sampling
 
 const usual_copier = Copier { darkening: 15 }
 
-fn trial_of(page: Picture, copier: Copier = usual_copier) -> Trial {
-  var contrasts = ContrastRows()
-  contrasts.extend(sampling.contrasts(page))
-  Trial { contrasts, copier }
+fn trial_of(page: Picture, saving: Strength = 15, copier: Copier = usual_copier) -> Trial {
+  Trial { pages: [PageTrial(at_risk.pick(sampling.contrasts(page), copier), saving, copier)] }
 }
 
 fn choose(page: Picture, saving: Strength, copier: Copier = usual_copier) -> Conversion {
-  cheapest(trial_of(page, copier).finalists(saving), Palette.of(page).rows(), copier)
+  cheapest(trial_of(page, saving, copier).finalists(saving), Palette.of(page).rows(), copier)
 }
 
 test "a mango stands out from its leaves, and the larger area gets the paler gray" {

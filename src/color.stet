@@ -7,6 +7,9 @@ pub const black = neutral(0)
 
 pub fn neutral(level: u8) -> Color { Color { red: level, green: level, blue: level } }
 
+// The color's three bytes, with red in the lowest.
+pub fn Color.packed(self) -> u32 { u32(@red) | u32(@green) << 8 | u32(@blue) << 16 }
+
 pub fn Color.hex(self) -> Text { "#{@red.hex(2)}{@green.hex(2)}{@blue.hex(2)}" }
 
 // The square of a distance that's measured in gray levels, so that two neutral colors are as far

@@ -1,36 +1,43 @@
 // Counts the sampled contrasts that a conversion would lose on the copier, 32 at a time.
+import ./at_risk { Repeated }
 import ./conversion { Conversion, Copier }
 import ./lane { ColorRow, LaneConversion, LaneCopier, lanes }
-import ./sampling { Contrast }
 
 // Two grays on a copy merge if they're fewer levels apart than `visible_gap`, and they're easy to
 // tell apart from `clear_gap` on.
 pub const visible_gap = 20
-const clear_gap = 40
+pub const clear_gap = 40
 
 // The `faint` contrasts include the `lost` ones.
 pub data Losses { lost: Int = 0, faint: Int = 0 }
 
-data PairRow { first: ColorRow, second: ColorRow }
+pub fn Losses.plus(self, other: Losses) -> Losses {
+  Losses { lost: @lost + other.lost, faint: @faint + other.faint }
+}
 
-// Black beside white is never faint, so it can fill the last row.
-const padding = PairRow { first: ColorRow.filled(0), second: ColorRow.filled(255) }
+data PairRow { first: ColorRow, second: ColorRow, counts: [u8; lanes] }
 
-// A lane counts in 16 bits.
-const rows_per_batch = 65_535
+const empty_row = PairRow {
+  first: ColorRow.filled(0),
+  second: ColorRow.filled(0),
+  counts: [0; lanes],
+}
 
-pub type ContrastRows { rows: List<PairRow> = [], pub readonly size: Size = 0 }
+// A lane counts in 16 bits, and one row adds at most 255.
+const rows_per_batch = 257
 
-pub fn ContrastRows.new() -> ContrastRows { ContrastRows {} }
+pub type ContrastRows { rows: List<PairRow> }
 
-pub fn ContrastRows.extend(edit self, contrasts: [Contrast]) {
-  for contrast in contrasts {
-    if @size % lanes == 0 { @rows.push(padding) }
-    edit row = @rows[@size / lanes]
-    row.first.set(@size % lanes, contrast.first)
-    row.second.set(@size % lanes, contrast.second)
-    @size += 1
+pub fn ContrastRows.of(contrasts: [Repeated]) -> ContrastRows {
+  var rows = List.filled(contrasts.size.ceil_div(lanes), empty_row)
+  for i, repeated in contrasts {
+    edit row = rows[i / lanes]
+    row.first.set(i % lanes, repeated.contrast.first)
+    row.second.set(i % lanes, repeated.contrast.second)
+    row.counts[i % lanes] = repeated.count
   }
+
+  ContrastRows { rows }
 }
 
 pub fn ContrastRows.losses(self, conversion: Conversion, copier: Copier) -> Losses {
@@ -56,11 +63,12 @@ simd fn add_losses(
       first = copier.copied(row.first.gray(k, conversion))
       second = copier.copied(row.second.gray(k, conversion))
       gap = max(first, second) - min(first, second)
-      lost[k] = lost[k] +% u16(gap < visible_gap)
-      faint[k] = faint[k] +% u16(gap < clear_gap)
+      count = u16(row.counts[k])
+      lost[k] = lost[k] +% (if gap < visible_gap { count } else { 0 })
+      faint[k] = faint[k] +% (if gap < clear_gap { count } else { 0 })
     }
   }
 
-  losses.lost += lost.sum(count => Int(count))
-  losses.faint += faint.sum(count => Int(count))
+  losses.lost += lost.sum(sum => Int(sum))
+  losses.faint += faint.sum(sum => Int(sum))
 }

@@ -9,7 +9,8 @@ pub data Weights { red: Share, green: Share, blue: Share } where red + green + b
 
 // How far a curve moves a middle gray, in about hundredths of the way from black to white. Above
 // 25, the copier's curve would put the darkest grays out of order.
-pub type Strength = Int where 0 <= it <= 25
+pub type Strength = Int where 0 <= it <= max_strength
+pub const max_strength = 25
 
 // Turns a Strength into the fixed-point factor of its curve.
 pub const strength_scale = 10

@@ -24,13 +24,13 @@ Options is cli.Cli {
 
 fn convert_book(options: Options) {
   planned = pages.plan(options.files, options.out.path(), options.format)
-  survey = book.survey(planned, Copier { darkening: options.darkening })
+  survey = book.survey(planned, options.saving, Copier { darkening: options.darkening })
   chosen = survey.choose(options.saving)
   io.make_folders(options.out.path())
   written = survey.write_pages(chosen)
 
   sections = [
-    report.on_choice(survey.trial, chosen, options.saving),
+    report.on_choice(survey, chosen, options.saving),
     report.on_toner(written),
     report.on_merges(survey, chosen, options.pairs),
   ]

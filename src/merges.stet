@@ -1,4 +1,5 @@
 // Gathers the contrasts that are still lost into a few pairs of colors that a person can act on.
+import ./at_risk { Repeated }
 import ./color { Color, are_distinct }
 import ./contrast_rows { visible_gap }
 import ./conversion { Conversion, Copier }
@@ -16,11 +17,12 @@ pub fn Merges.new() -> Merges { Merges { by_cells: Map() } }
 pub fn Merges.add_page(
   edit self,
   page: Size,
-  contrasts: [Contrast],
+  contrasts: [Repeated],
   conversion: Conversion,
   copier: Copier,
 ) {
-  for contrast in contrasts {
+  for repeated in contrasts {
+    contrast = repeated.contrast
     if not is_lost(contrast, conversion, copier) { continue }
 
     (a, b) = (cell(contrast.first), cell(contrast.second))
@@ -31,7 +33,7 @@ pub fn Merges.add_page(
       count: 0,
     })
 
-    merge.count += 1
+    merge.count += repeated.count
     merge.pages.add(page)
   }
 }

@@ -6,6 +6,7 @@ import ./samples { leaf, mango, square }
 test "shades of one pair are reported together, and before a rarer pair" {
   riper = Color { ..mango, red: 230 }
   plum = Color { red: 150, green: 60, blue: 200 }
+  copier = Copier { darkening: 15 }
   var merges = Merges()
   for page, picture in [
     square(plum, leaf),
@@ -13,7 +14,7 @@ test "shades of one pair are reported together, and before a rarer pair" {
     square(black, white),
     square(leaf, riper),
   ] {
-    merges.add_page(page, sampling.contrasts(picture), ordinary, Copier { darkening: 15 })
+    merges.add_page(page, at_risk.pick(sampling.contrasts(picture), copier), ordinary, copier)
   }
 
   found = merges.commonest(10)
@@ -27,7 +28,7 @@ test "each lost contrast is in exactly one pair" (seed: u32, copier: Copier) {
   contrasts = sampling.contrasts(samples.noise(12, 12, seed))
   conversion = plain.any_conversion()
   var merges = Merges()
-  merges.add_page(0, contrasts, conversion, copier)
+  merges.add_page(0, at_risk.pick(contrasts, copier), conversion, copier)
   expect merges.commonest(contrasts.size).sum(merge => merge.count)
     == plain.closer_than(20, contrasts, conversion, copier)
 }

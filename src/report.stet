@@ -1,12 +1,12 @@
 // The words that the command prints.
 import printf
 import ./book { Survey, WrittenPage }
-import ./choice { Trial }
+import ./choice
 import ./conversion { Conversion, Strength, ordinary }
 import ./merges { Merge }
 import ./toner
 
-pub fn on_choice(trial: Trial, chosen: Conversion, wanted_saving: Strength) -> Text {
+pub fn on_choice(survey: Survey, chosen: Conversion, wanted_saving: Strength) -> Text {
   weights = chosen.weights
   var text = "Gray is {share(weights.red)} red, {share(weights.green)} green and "
     + "{share(weights.blue)} blue, the best of {choice.weightings.size} weightings.\n"
@@ -14,9 +14,9 @@ pub fn on_choice(trial: Trial, chosen: Conversion, wanted_saving: Strength) -> T
     text.add("The saving was lowered from {wanted_saving} to {chosen.saving} to keep contrasts.\n")
   }
 
-  text.add("Contrasts lost: {trial.lost(chosen).with_commas()} ")
-  text.add("of {trial.contrasts.size.with_commas()} sampled ")
-  text.add("(ordinary brightness: {trial.lost(ordinary).with_commas()})\n")
+  text.add("Contrasts lost: {survey.trial.lost(chosen).with_commas()} ")
+  text.add("of {survey.pages.sum(page => page.count).with_commas()} sampled ")
+  text.add("(ordinary brightness: {survey.trial.lost(ordinary).with_commas()})\n")
   text
 }
 
