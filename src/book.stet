@@ -6,7 +6,8 @@ import ./conversion { Conversion, Copier, Strength, ordinary }
 import ./merges { Merges }
 import ./pages { Page }
 import ./palette { Palette }
-import ./render
+import ./picture { GrayPicture }
+import ./render { Renderer }
 import ./sampling
 import ./toner
 
@@ -67,15 +68,22 @@ pub fn Survey.still_merged(self, chosen: Conversion) -> Merges {
 
 pub fn Survey.write_pages(self, chosen: Conversion) -> List<WrittenPage> {
   // The whole book gets one conversion.
-  claim before render.to_gray(_, used) { used == chosen }
+  tested claim before Renderer.new(_, used, _) { used == chosen }
 
   cores.map(@pages, sampled => {
     picture = sampled.page.load_again(sampled.checksum)
-    sampled.page.save(render.to_gray(picture, chosen))
+    (width, height) = (picture.width, picture.height)
+    var renderer = Renderer(width, chosen, @copier), grays = List<u8>()
+    for row in picture.rgb.chunks(3 * width) {
+      renderer.add_row(row)
+      grays.extend(renderer.latest_grays())
+    }
+
+    sampled.page.save(GrayPicture { width, height, grays, resolution: picture.resolution })
     WrittenPage {
       name: sampled.page.name,
-      coverage: toner.coverage(picture, chosen, @copier),
-      ordinary_coverage: toner.coverage(picture, ordinary, @copier),
+      coverage: toner.coverage(renderer.ink.chosen, width * height),
+      ordinary_coverage: toner.coverage(renderer.ink.ordinary, width * height),
     }
   })
 }

@@ -28,8 +28,13 @@ pub fn LaneCopier.new(copier: Copier) -> LaneCopier {
 
 inline fn high_product(a: u16, b: u16) -> u16 { u16.wrap((u32(a) * u32(b)) >> 16) }
 
+// The gray before the toner-saving curve.
+pub inline fn LaneConversion.mix(self, red: u8, green: u8, blue: u8) -> u16 {
+  (@red *% u16(red) +% @green *% u16(green) +% @blue *% u16(blue) +% 128) >> 8
+}
+
 pub inline fn LaneConversion.gray(self, red: u8, green: u8, blue: u8) -> u16 {
-  gray = (@red *% u16(red) +% @green *% u16(green) +% @blue *% u16(blue) +% 128) >> 8
+  gray = @mix(red, green, blue)
   ink = 255 -% gray
   gray +% (high_product(gray *% ink, ink *% @saving) >> 7)
 }

@@ -1,15 +1,61 @@
 import ./color { black, white }
+import ./picture { Picture }
 import ./plain
-import ./samples
+import ./samples { square }
 
-test "pages of any width have the plain version's pixels" (width: u8, seed: u32) {
-  picture = samples.noise(Int(width) + 1, 3, seed)
+const usual_copier = Copier { darkening: 15 }
+
+fn rendered(page: Picture, conversion: Conversion, copier: Copier) -> (List<u8>, Ink) {
+  var renderer = Renderer(page.width, conversion, copier), grays = List<u8>()
+  for row in page.rgb.chunks(3 * page.width) {
+    renderer.add_row(row)
+    grays.extend(renderer.latest_grays())
+  }
+
+  (grays, renderer.ink)
+}
+
+fn coverage(page: Picture, conversion: Conversion, copier: Copier) -> F64 {
+  toner.coverage(rendered(page, conversion, copier).1.chosen, page.width * page.height)
+}
+
+test "pages of any width have the plain version's pixels and ink" (
+  width: u8,
+  seed: u32,
+  is_drawn: Bool,
+  copier: Copier,
+) {
+  page = if is_drawn {
+    samples.drawing(Int(width) + 1, 6, seed)
+  } else {
+    samples.noise(Int(width) + 1, 3, seed)
+  }
+
   conversion = plain.any_conversion()
-  expect to_gray(picture, conversion).grays == plain.grays(picture, conversion)
+  (grays, ink) = rendered(page, conversion, copier)
+  expect grays == plain.grays(page, conversion)
+  expect ink.chosen == plain.ink(page, conversion, copier)
+  expect ink.ordinary == plain.ink(page, ordinary, copier)
+}
+
+test "a change in any one byte of a row is noticed" {
+  var page = samples.painted(70, 2, (_, _) => white)
+  page.rgb[each(0..210)] = 0
+  expect rendered(page, ordinary, usual_copier).0 == plain.grays(page, ordinary)
 }
 
 test "paper stays white and print stays black" (is_print: [Bool; 70]) {
   picture = samples.painted(70, 1, (x, _) => if is_print[x] { black } else { white })
-  expect to_gray(picture, plain.any_conversion()).grays
+  expect rendered(picture, plain.any_conversion(), usual_copier).0
     == is_print.map(is_black => if is_black { u8(0) } else { 255 })
+}
+
+test "print covers its own area, on any copier" (conversion: Conversion, copier: Copier) {
+  expect coverage(square(white, white), conversion, copier) == 0.0
+  expect coverage(square(black, white), conversion, copier) == 0.25
+}
+
+test "a long row is counted whole" {
+  page = samples.painted(45_000, 2, (_, _) => black)
+  expect coverage(page, ordinary, usual_copier) == 1.0
 }

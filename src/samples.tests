@@ -32,3 +32,18 @@ pub fn noise(width: Int, height: Int, seed: u32) -> Picture {
 pub fn ppm(picture: Picture) -> List<u8> {
   concat(["P6\n{picture.width} {picture.height}\n255\n", picture.rgb])
 }
+
+// A few flat rectangles on white paper.
+pub fn drawing(width: Int, height: Int, seed: u32) -> Picture {
+  var rng = random.new(seed), page = painted(width, height, (_, _) => color.white)
+  for _ in 0..6 {
+    (left, top) = (rng.below(width), rng.below(height))
+    (right, bottom) = (left + rng.below(width - left), top + rng.below(height - top))
+    paint = List.filled_by(3, _ => u8(rng.below(6) * 51))
+    for y in top..=bottom {
+      for x in left..=right { page.rgb.chunk(y * width + x, 3).copy_from(paint) }
+    }
+  }
+
+  page
+}
