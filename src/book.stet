@@ -6,10 +6,8 @@ import ./conversion { Conversion, Copier, Strength, ordinary }
 import ./merges { Merges }
 import ./pages { Page }
 import ./palette { Palette }
-import ./picture { GrayPicture }
-import ./render { Renderer }
+import ./gray_page { GrayPageMaker }
 import ./sampling
-import ./toner
 
 // `count` includes the contrasts that aren't at risk.
 pub data SampledPage { page: Page, checksum: u32, count: Size, at_risk: List<Repeated> }
@@ -68,22 +66,18 @@ pub fn Survey.still_merged(self, chosen: Conversion) -> Merges {
 
 pub fn Survey.write_pages(self, chosen: Conversion) -> List<WrittenPage> {
   // The whole book gets one conversion.
-  tested claim before Renderer.new(_, used, _) { used == chosen }
+  tested claim before GrayPageMaker.new(_, _, used, _) { used == chosen }
 
   cores.map(@pages, sampled => {
     picture = sampled.page.load_again(sampled.checksum)
-    (width, height) = (picture.width, picture.height)
-    var renderer = Renderer(width, chosen, @copier), grays = List<u8>()
-    for row in picture.rgb.chunks(3 * width) {
-      renderer.add_row(row)
-      grays.extend(renderer.latest_grays())
-    }
-
-    sampled.page.save(GrayPicture { width, height, grays, resolution: picture.resolution })
+    var maker = GrayPageMaker(picture.sheet(), sampled.page.format, chosen, @copier)
+    for row in picture.rgb.chunks(3 * picture.width) { maker.add_row(row) }
+    gray = maker.finish()
+    sampled.page.save(gray.pieces)
     WrittenPage {
       name: sampled.page.name,
-      coverage: toner.coverage(renderer.ink.chosen, width * height),
-      ordinary_coverage: toner.coverage(renderer.ink.ordinary, width * height),
+      coverage: gray.coverage,
+      ordinary_coverage: gray.ordinary_coverage,
     }
   })
 }

@@ -1,5 +1,5 @@
 // Reads binary PPM and PGM files, and writes PGM.
-import ./picture { GrayPicture, Picture, Side, Unreadable }
+import ./picture { Picture, Sheet, Side, Unreadable }
 
 // The value that stands for full brightness in a file.
 type MaxValue = Int where 1 <= it <= 65_535
@@ -29,8 +29,11 @@ pub fn decode(file: [u8]) -> Picture {
   Picture { width, height, rgb }
 }
 
-pub fn encode(picture: GrayPicture) -> List<u8> {
-  concat(["P5\n{picture.width} {picture.height}\n255\n", picture.grays])
+// A PGM file that only lacks its grays, and has room for them.
+pub fn start_gray_file(sheet: Sheet) -> List<u8> {
+  var file = concat(["P5\n{sheet.width} {sheet.height}\n255\n"])
+  file.reserve_exact(sheet.width * sheet.height)
+  file
 }
 
 // Reads the header's next number, after any white space and comments.

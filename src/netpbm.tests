@@ -12,7 +12,7 @@ test "other depths are scaled so that white and black stay exact" {
 
 test "a gray page that's written reads back" (first: u8, rest: List<u8>) {
   grays = [first] + rest
-  picture = decode(encode(GrayPicture { width: 1, height: grays.size, grays }))
+  picture = decode(start_gray_file(Sheet { width: 1, height: grays.size }) + grays)
   expect picture == Picture { width: 1, height: grays.size, rgb: grays.flat_map(g => [g, g, g]) }
 }
 

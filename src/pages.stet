@@ -3,13 +3,13 @@ import cli
 import crc
 import io
 import ./netpbm
-import ./picture { GrayPicture, Picture }
+import ./picture { Picture }
 import ./png
 
 // A format that gray pages can be written in. Its name is its extension.
 pub type Format = png | pgm
 
-pub type Page { source: Path, target: Path, format: Format, pub readonly name: Text }
+pub type Page { source: Path, target: Path, pub readonly format: Format, pub readonly name: Text }
 
 pub type PageError =
   | same_target(first: Text, second: Text)
@@ -69,13 +69,8 @@ fn Page.decode(self, file: [u8]) -> Picture {
   }
 }
 
-pub fn Page.save(self, gray: GrayPicture) {
-  file = match @format {
-    :png => png.encode(gray)
-    :pgm => netpbm.encode(gray)
-  }
-
-  io.save(@target, file)
+pub fn Page.save(self, pieces: [List<u8>]) {
+  io.save_with(@target, add => for piece in pieces { add(piece) })
 }
 
 // A file's name, without its folder or its extension.

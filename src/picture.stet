@@ -11,8 +11,12 @@ pub type Resolution = [u8; 9]
 pub data Picture { width: Side, height: Side, rgb: List<u8>, resolution: Resolution? = none }
   where rgb.size % 3 == 0 and rgb.size / 3 == width * height
 
-pub data GrayPicture { width: Side, height: Side, grays: List<u8>, resolution: Resolution? = none }
-  where grays.size == width * height
+// What's known of a page before its pixels are read.
+pub data Sheet { width: Side, height: Side, resolution: Resolution? = none }
+
+pub fn Picture.sheet(self) -> Sheet {
+  Sheet { width: @width, height: @height, resolution: @resolution }
+}
 
 // Why a file isn't a page.
 pub table Unreadable | message: Str {

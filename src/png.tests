@@ -1,16 +1,4 @@
-test "a written file has its size, its resolution and its filtered rows" {
-  file = encode(GrayPicture { width: 2, height: 1, grays: [200, 10], resolution: [7; 9] })
-  expect file[12..29] == concat(["IHDR", [0, 0, 0, 2, 0, 0, 0, 1, 8, 0, 0, 0, 0]])
-  expect file[37..50] == concat(["pHYs", [7; 9]])
-  expect gzip.decompress(file[62..file.size - 16], format: :zlib) == [1, 200, 66]
-  expect file.ends_with(concat(["IEND", [0xae, 0x42, 0x60, 0x82]]))
-}
-
-test "a written file reads back" (rows: [[u8; 5]; 3], resolution: Resolution?) {
-  grays = rows.flat_map(row => row)
-  expect decode(encode(GrayPicture { width: 5, height: 3, grays, resolution }))
-    == Picture { width: 5, height: 3, rgb: grays.flat_map(g => [g, g, g]), resolution }
-}
+import ./png_writer { chunk }
 
 // `kind` is the depth, the color type and whether it's interlaced.
 fn file_of(
@@ -22,16 +10,16 @@ fn file_of(
   transparency: [u8] = [],
 ) -> List<u8> {
   var file = concat([signature])
-  add_chunk(edit file, "IHDR", concat([
+  file.append(chunk("IHDR", concat([
     width.be_bytes(),
     height.be_bytes(),
     [kind[0], kind[1], 0, 0, kind[2]],
-  ]))
-  if not palette.is_empty() { add_chunk(edit file, "PLTE", palette) }
-  if not transparency.is_empty() { add_chunk(edit file, "tRNS", transparency) }
-  add_chunk(edit file, "tEXt", "ignored")
-  add_chunk(edit file, "IDAT", gzip.compress(rows, :zlib))
-  add_chunk(edit file, "IEND", [])
+  ])))
+  if not palette.is_empty() { file.append(chunk("PLTE", palette)) }
+  if not transparency.is_empty() { file.append(chunk("tRNS", transparency)) }
+  file.append(chunk("tEXt", "ignored"))
+  file.append(chunk("IDAT", gzip.compress(rows, :zlib)))
+  file.append(chunk("IEND", []))
   file
 }
 

@@ -1,7 +1,7 @@
 // Finds what repeats in filtered rows. A drawing's are long runs of one byte, with short edges
 // between them that often recur in the next row or the next letter.
-import cpu/simd512
 import masks
+import cpu/simd512
 
 pub const min_length = 3
 const max_length = 258
@@ -90,7 +90,9 @@ inline fn shared_length(earlier: [u8], later: [u8]) -> Int {
 
   for start in 0..margin by 64 {
     differences = masks.bitmask_x64(k => earlier[start + k] != later[start + k])
-    if differences != 0 { return min(start + masks.first_set_bit(differences), max_length) }
+    if differences != 0 {
+      return min(start + masks.first_set_bit(differences), max_length)
+    }
   }
 
   max_length

@@ -1,0 +1,82 @@
+// Writes a gray PNG a row at a time.
+import crc
+import cpu/simd512
+import ./deflate { Deflater }
+import ./picture { Sheet }
+import ./png
+
+// Rows are compressed once there are this many bytes of them.
+const batch_bytes = 256 << 10
+
+const up_filter = 2
+
+// The file is kept in pieces, so that no long list has to grow. `rows` has the filtered rows that
+// are waiting, up to `waiting`.
+pub type PngWriter {
+  pieces: List<List<u8>>,
+  deflater: Deflater,
+  above: List<u8>,
+  rows: List<u8> = [],
+  waiting: Size = 0,
+}
+
+pub fn PngWriter.new(sheet: Sheet) -> PngWriter {
+  var start = concat([png.signature])
+
+  // The last five bytes say: 8 bits, gray, the standard compression and filters, not interlaced.
+  header = concat([u32(sheet.width).be_bytes(), u32(sheet.height).be_bytes(), [8, 0, 0, 0, 0]])
+  start.append(chunk("IHDR", header))
+  if sheet.resolution is some(resolution) { start.append(chunk("pHYs", resolution)) }
+  PngWriter { pieces: [start], deflater: Deflater(), above: List.filled(sheet.width, u8(0)) }
+}
+
+pub fn PngWriter.add_row(edit self, grays: [u8]) {
+  end = @waiting + 1 + grays.size
+  @rows.grow_to(end, 0)
+  @rows[@waiting] = filter(grays, @above, edit @rows[@waiting + 1..end])
+  @above.copy_from(grays)
+  @waiting = end
+  if @waiting >= batch_bytes {
+    @compress()
+    @add_data_chunk()
+  }
+}
+
+// Returns the whole file.
+pub fn PngWriter.finish(edit self) -> List<List<u8>> {
+  @compress()
+  @deflater.finish()
+  @add_data_chunk()
+  @pieces.push(chunk("IEND", []))
+  @pieces.take()
+}
+
+fn PngWriter.compress(edit self) {
+  @deflater.add(@rows[..@waiting])
+  @waiting = 0
+}
+
+fn PngWriter.add_data_chunk(edit self) {
+  edit pieces = @pieces
+  @deflater.drain(bytes => if not bytes.is_empty() { pieces.push(chunk("IDAT", bytes)) })
+}
+
+// Writes how `row` differs from what a filter predicts, and returns that filter's number.
+simd fn filter(row: [u8], above: [u8], edit errors: [u8]) -> u8 {
+  require above.size == row.size, errors.size == row.size
+
+  simd512.enable()
+  for x in 0..row.size { errors[x] = row[x] -% above[x] }
+  up_filter
+}
+
+pub fn chunk(kind: Str, body: [u8]) -> List<u8> {
+  var bytes = List<u8>()
+  bytes.reserve_exact(body.size + 12)
+  bytes.put_be32(u32(body.size))
+  bytes.extend(kind)
+  bytes.extend(body)
+  checksum = crc.crc32(0, bytes[4..])
+  bytes.put_be32(checksum)
+  bytes
+}
