@@ -1,6 +1,7 @@
 // Compresses a gray page's filtered rows as a zlib stream (RFC 1950 and 1951). It knows what such
 // rows look like, which makes it several times as fast on them as a general compressor.
 import gzip
+import ./grain
 import ./huffman { BitWriter, Bits, bits, join }
 import ./repeats { RepeatFinder, Token, distance_codes, length_codes }
 
@@ -27,6 +28,8 @@ pub fn Deflater.new() -> Deflater {
 // A repeat is only found within one call's `data`, so pass many rows at once.
 pub fn Deflater.add(edit self, data: [u8]) {
   @checksum = gzip.adler32_update(@checksum, data)
+  if grain.is_grainy(data) { return @write_grain(data) }
+
   @finder.tokenize(data, edit @tokens)
   if @tokens.size >= tokens_per_block { @write_tokens(is_last: false) }
 }
@@ -39,6 +42,16 @@ pub fn Deflater.finish(edit self) {
 
 // Hands over the part of the stream that's ready.
 pub fn Deflater.drain(edit self, receive: fn([u8])) { @out.drain(receive) }
+
+fn Deflater.write_grain(edit self, data: [u8]) {
+  if not @tokens.is_empty() { @write_tokens(is_last: false) }
+
+  // The last count is the end of the block's.
+  codes = huffman.codes_for(grain.sampled_counts(data).list() + [1], grain.max_code_size)
+  @write_header(codes, huffman.codes_for([0, 0], 1), is_last: false)
+  grain.write_bytes(edit @out, data, codes)
+  @out.add([codes[end_of_block]])
+}
 
 fn Deflater.write_tokens(edit self, is_last: Bool) {
   var head_counts = [u32(0); 512], distance_counts = [u32(0); 32]
@@ -67,16 +80,19 @@ const heads: List<Head> = List.filled_by(512, head => {
   length = head - 256 + repeats.min_length
   at = length_codes.find_last_where(code => code.base <= length) else panic("the first is 3")
   code = length_codes[at]
-  Head { symbol: first_length_symbol + at, extra: bits(u64(length - code.base), code.extra_size) }
+  Head {
+    symbol: first_length_symbol + at,
+    extra: bits(u64(length - code.base), u64(code.extra_size)),
+  }
 })
 
 const batch_size = 256
 
 simd fn write_coded(edit out: BitWriter, tokens: [Token], codes: [Bits], distances: [Bits]) {
-  var by_head = [u64(0); 512], by_distance = [u64(0); 32], extra_sizes = [0; 32]
+  var by_head = [u64(0); 512], by_distance = [u64(0); 32], extra_sizes = [u64(0); 32]
   for i, head in heads { by_head[i] = join(codes[head.symbol], head.extra) }
   for i, code in distance_codes {
-    (by_distance[i], extra_sizes[i]) = (distances[i], code.extra_size)
+    (by_distance[i], extra_sizes[i]) = (distances[i], u64(code.extra_size))
   }
 
   var coded = [u64(0); batch_size]

@@ -41,7 +41,10 @@ test "a repeat at the edge of a reader's reach reads back" {
 }
 
 test "a stream of several blocks reads back" {
+  blank = List.filled(3000, u8(0))
   expect reads_back([noise(tokens_per_block, 1), noise(9, 2)])
+  expect reads_back([blank, noise(3000, 1), blank, noise(3000, 2)])
+  expect reads_back([noise(tokens_per_block, 1) + blank.repeat(20), blank])
 }
 
 test "blank paper takes almost no room" {

@@ -5,9 +5,9 @@ pub const max_code_size = 15
 // Up to 56 bits, with the first lowest. The top byte has their number.
 pub type Bits = u64
 
-const max_bits_size = 56
+pub const max_bits_size = 56
 
-pub inline fn bits(value: u64, size: Int) -> Bits { value | u64.wrap(size) <<% max_bits_size }
+pub inline fn bits(value: u64, size: u64) -> Bits { value | size <<% max_bits_size }
 pub inline fn value_of(bits: Bits) -> u64 { bits & ((1 << max_bits_size) - 1) }
 pub inline fn size_of(bits: Bits) -> Int { Int(bits >> max_bits_size) }
 
@@ -95,7 +95,7 @@ fn canonical(sizes: [Int]) -> List<Bits> {
   sizes.map(size => {
     if size == 0 { return bits(0, 0) }
     next[size] += 1
-    bits(u64(next[size] - 1).reverse_bits() >> (64 - size), size)
+    bits(u64(next[size] - 1).reverse_bits() >> (64 - size), u64(size))
   })
 }
 
@@ -119,15 +119,15 @@ pub simd fn BitWriter.add(edit self, all: [Bits]) {
     pending |= value_of(next) <<% pending_size
     total = pending_size + size_of(next)
     bytes.store_le64(at, pending)
-    at += total / 8
+    at += total >> 3
     pending >>= total & 56
-    pending_size = total % 8
+    pending_size = total & 7
   }
 
   (@size, @pending, @pending_size) = (at, pending, pending_size)
 }
 
-pub fn BitWriter.fill_byte(edit self) { @add([bits(0, (8 - @pending_size) % 8)]) }
+pub fn BitWriter.fill_byte(edit self) { @add([bits(0, u64(8 - @pending_size) % 8)]) }
 
 // Hands over the whole bytes that were written since the last call.
 pub fn BitWriter.drain(edit self, receive: fn([u8])) {

@@ -1,5 +1,6 @@
 // Writes a gray PNG a row at a time.
 import crc
+import masks
 import cpu/simd512
 import ./deflate { Deflater }
 import ./picture { Sheet }
@@ -9,6 +10,7 @@ import ./png
 const batch_bytes = 256 << 10
 
 const up_filter = 2
+const average_filter = 3
 
 // The file is kept in pieces, so that no long list has to grow. `rows` has the filtered rows that
 // are waiting, up to `waiting`.
@@ -67,7 +69,22 @@ simd fn filter(row: [u8], above: [u8], edit errors: [u8]) -> u8 {
 
   simd512.enable()
   for x in 0..row.size { errors[x] = row[x] -% above[x] }
-  up_filter
+  if is_in_runs(errors) { return up_filter }
+
+  // Two neighbors' average has less grain than one of them.
+  errors[0] = row[0] -% above[0] / 2
+  for x in 1..row.size { errors[x] = row[x] -% u8((u16(row[x - 1]) + above[x]) / 2) }
+  average_filter
+}
+
+// Whether at least half of a sample of the bytes are the same as the next.
+inline fn is_in_runs(bytes: [u8]) -> Bool {
+  var balance = 0
+  for at in 0..bytes.size - 64 by 256 {
+    balance += masks.bitmask_x64(k => bytes[at + k] == bytes[at + k + 1]).count_ones() - 32
+  }
+
+  balance >= 0
 }
 
 pub fn chunk(kind: Str, body: [u8]) -> List<u8> {

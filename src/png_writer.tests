@@ -1,4 +1,5 @@
 import gzip
+import random
 import ./picture { Picture, Resolution }
 
 fn file_of(grays: [u8], width: Int, resolution: Resolution? = none) -> List<u8> {
@@ -19,6 +20,12 @@ test "a written file reads back" (rows: [[u8; 5]; 3], resolution: Resolution?) {
   grays = rows.flat_map(row => row)
   expect png.decode(file_of(grays, 5, resolution))
     == Picture { width: 5, height: 3, rgb: grays.flat_map(g => [g, g, g]), resolution }
+}
+
+test "grainy rows among flat ones read back" (seed: u32, is_grainy: [Bool; 12]) {
+  var rng = random.new(seed)
+  grays = List.filled_by(12 * 200, i => if is_grainy[i / 200] { u8(rng.below(256)) } else { 255 })
+  expect png.decode(file_of(grays, 200)).rgb == grays.flat_map(g => [g, g, g])
 }
 
 test "a page of several batches reads back" {
