@@ -7,7 +7,7 @@ import ./merges { Merges }
 import ./pages { Page }
 import ./palette { Palette }
 import ./gray_page { GrayPageMaker }
-import ./sampling
+import ./sampling { Sampler }
 
 // `count` includes the contrasts that aren't at risk.
 pub data SampledPage { page: Page, checksum: u32, count: Size, at_risk: List<Repeated> }
@@ -28,7 +28,9 @@ pub fn survey(book: [Page], saving: Strength, copier: Copier) -> Survey {
 
 fn sample(page: Page, saving: Strength, copier: Copier) -> (SampledPage, PageTrial) {
   (picture, checksum) = page.load()
-  contrasts = sampling.contrasts(picture)
+  var sampler = Sampler(picture.sheet())
+  for row in picture.rgb.chunks(3 * picture.width) { sampler.add_row(row) }
+  contrasts = sampler.found
   picked = at_risk.pick(contrasts, copier)
   trial = PageTrial(picked, saving, copier)
   (SampledPage { page, checksum, count: contrasts.size, at_risk: picked }, trial)

@@ -3,12 +3,11 @@ import ./palette { Palette }
 import ./picture { Picture }
 import ./plain
 import ./samples { leaf, mango, square }
-import ./sampling
 
 const usual_copier = Copier { darkening: 15 }
 
 fn trial_of(page: Picture, saving: Strength = 15, copier: Copier = usual_copier) -> Trial {
-  Trial { pages: [PageTrial(at_risk.pick(sampling.contrasts(page), copier), saving, copier)] }
+  Trial { pages: [PageTrial(at_risk.pick(samples.contrasts(page), copier), saving, copier)] }
 }
 
 fn choose(page: Picture, saving: Strength, copier: Copier = usual_copier) -> Conversion {
@@ -49,7 +48,7 @@ test "by the plain count, the choice loses no more than ordinary brightness" (
     Color { red: low + offsets[x][0], green: low + offsets[x][1], blue: low + offsets[x][2] }
   })
 
-  contrasts = sampling.contrasts(page)
+  contrasts = samples.contrasts(page)
   chosen = choose(page, saving, copier)
   lost = plain.closer_than(20, contrasts, chosen, copier)
   expect lost <= plain.closer_than(20, contrasts, ordinary, copier)

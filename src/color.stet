@@ -10,6 +10,10 @@ pub fn neutral(level: u8) -> Color { Color { red: level, green: level, blue: lev
 // The color's three bytes, with red in the lowest.
 pub fn Color.packed(self) -> u32 { u32(@red) | u32(@green) << 8 | u32(@blue) << 16 }
 
+pub fn Color.unpacked(bytes: u32) -> Color {
+  Color { red: u8.wrap(bytes), green: u8.wrap(bytes >> 8), blue: u8.wrap(bytes >> 16) }
+}
+
 pub fn Color.hex(self) -> Text { "#{@red.hex(2)}{@green.hex(2)}{@blue.hex(2)}" }
 
 // The square of a distance that's measured in gray levels, so that two neutral colors are as far
@@ -21,8 +25,25 @@ pub fn squared_distance(a: Color, b: Color) -> Int {
   (2 * red * red + 4 * green * green + 3 * blue * blue) / 9
 }
 
-// Whether a reader would take these for different colors at a glance.
-pub fn are_distinct(a: Color, b: Color) -> Bool { squared_distance(a, b) >= 32 * 32 }
+// Whether `squared_distance` would be at least `levels` squared, in a form that suits vectors.
+pub inline fn packed_are_apart(a: u32, b: u32, levels: u8) -> Bool {
+  red = squared_gap(a, b)
+  green = squared_gap(a >> 8, b >> 8)
+  blue = squared_gap(a >> 16, b >> 16)
+  2 * red + 4 * green + 3 * blue >= 9 * i32(levels) * i32(levels)
+}
+
+inline fn squared_gap(a: u32, b: u32) -> i32 {
+  gap = i32(a & 255) - i32(b & 255)
+  gap * gap
+}
+
+// A reader takes colors that are this far apart for different ones at a glance.
+pub const distinct_levels = 32
+
+pub fn are_distinct(a: Color, b: Color) -> Bool {
+  squared_distance(a, b) >= distinct_levels * distinct_levels
+}
 
 expect are_distinct(neutral(100), neutral(132))
 expect not are_distinct(neutral(100), neutral(131))

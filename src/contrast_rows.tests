@@ -1,10 +1,9 @@
 import ./conversion { ordinary }
 import ./plain
 import ./samples { leaf, mango }
-import ./sampling
 
 test "counts what the plain version counts" (width: u8, seed: u32, copier: Copier) {
-  var contrasts = sampling.contrasts(samples.noise(Int(width) + 1, 1, seed))
+  var contrasts = samples.contrasts(samples.noise(Int(width) + 1, 1, seed))
   contrasts.append(copy contrasts[..contrasts.size / 2])
   rows = ContrastRows.of(at_risk.pick(contrasts, copier))
   conversion = plain.any_conversion()

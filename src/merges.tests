@@ -14,7 +14,7 @@ test "shades of one pair are reported together, and before a rarer pair" {
     square(black, white),
     square(leaf, riper),
   ] {
-    merges.add_page(page, at_risk.pick(sampling.contrasts(picture), copier), ordinary, copier)
+    merges.add_page(page, at_risk.pick(samples.contrasts(picture), copier), ordinary, copier)
   }
 
   found = merges.commonest(10)
@@ -25,7 +25,7 @@ test "shades of one pair are reported together, and before a rarer pair" {
 }
 
 test "each lost contrast is in exactly one pair" (seed: u32, copier: Copier) {
-  contrasts = sampling.contrasts(samples.noise(12, 12, seed))
+  contrasts = samples.contrasts(samples.noise(12, 12, seed))
   conversion = plain.any_conversion()
   var merges = Merges()
   merges.add_page(0, at_risk.pick(contrasts, copier), conversion, copier)

@@ -1,5 +1,6 @@
 // The plain version: one pixel at a time, in Ints, with none of the program's arithmetic.
 import sim
+import ./color { Color, are_distinct, squared_distance }
 import ./conversion { Conversion, Copier, Weights }
 import ./picture { Picture }
 import ./sampling { Contrast }
@@ -36,4 +37,50 @@ pub fn any_conversion() -> Conversion {
   red = Sim.below(257)
   green = Sim.below(257 - red)
   Conversion { weights: Weights { red, green, blue: 256 - red - green }, saving: Sim.below(26) }
+}
+
+// Walks a grid, and compares each point with the one before it in its row and in its column.
+pub fn contrasts(picture: Picture, grid_side: Int = 300) -> List<Contrast> {
+  step = max(1, (picture.width * picture.height).isqrt() / grid_side)
+  var found = List<Contrast>()
+  var last_in_columns: List<Color?> = List.filled(picture.width.ceil_div(step), none)
+  for row in 0..picture.height.ceil_div(step) {
+    var last_in_row: Color? = none
+    for column, edit last_in_column in last_in_columns {
+      x = staggered(column, row, step, picture.width)
+      y = staggered(row, column, step, picture.height)
+      if is_on_soft_edge(picture, x, y, reach: step.ceil_div(3)) { continue }
+
+      here = picture.at(x, y)
+      for neighbor in [last_in_row, last_in_column] {
+        if neighbor is some(first) and are_distinct(first, here) {
+          found.push(Contrast { first, second: here, x: u32(x), y: u32(y) })
+        }
+      }
+
+      last_in_row = here
+      last_in_column = here
+    }
+  }
+
+  found
+}
+
+fn staggered(cell: Int, turn: Int, step: Int, size: Int) -> Int {
+  start = cell * step
+  start + turn % min(step, size - start)
+}
+
+fn is_on_soft_edge(picture: Picture, x: Int, y: Int, reach: Int) -> Bool {
+  here = picture.at(x, y)
+  left = picture.at(max(x - reach, 0), y)
+  right = picture.at(min(x + reach, picture.width - 1), y)
+  above = picture.at(x, max(y - reach, 0))
+  below = picture.at(x, min(y + reach, picture.height - 1))
+  is_between(left, here, right) or is_between(above, here, below)
+}
+
+fn is_between(start: Color, middle: Color, end: Color) -> Bool {
+  whole = squared_distance(start, end)
+  [start, end].all(side => 64 <= squared_distance(side, middle) < whole)
 }

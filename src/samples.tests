@@ -2,6 +2,7 @@
 import random
 import ./color { Color }
 import ./picture { Picture }
+import ./sampling { Contrast, Sampler }
 
 // Ordinary brightness gives these two nearly the same gray.
 pub const mango = Color { red: 220, green: 50, blue: 40 }
@@ -46,4 +47,11 @@ pub fn drawing(width: Int, height: Int, seed: u32) -> Picture {
   }
 
   page
+}
+
+// What the program's own sampler finds.
+pub fn contrasts(picture: Picture, grid_side: Int = sampling.usual_grid_side) -> List<Contrast> {
+  var sampler = Sampler(picture.sheet(), grid_side)
+  for row in picture.rgb.chunks(3 * picture.width) { sampler.add_row(row) }
+  sampler.found
 }

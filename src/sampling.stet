@@ -1,43 +1,21 @@
-// Finds the places on a page where two distinct colors meet.
-import ./color { Color, are_distinct, squared_distance }
-import ./picture { Picture }
+// Finds the places on a page where two distinct colors meet. It compares each point of a grid with
+// the one before it in its row and in its column, and sees the page's pixels only a row at a time.
+import masks
+import ./color { Color, distinct_levels, packed_are_apart, squared_distance }
+import ./picture { Sheet, Side, color_at }
 
 // Two distinct neighbors. `second` is at (x, y), and `first` is to its left or above it.
 pub data Contrast { first: Color, second: Color, x: u32, y: u32 }
 
 // A square page has at least this many grid points each way, whatever its resolution. On A4 they
 // are under a millimeter apart.
-const grid_side = 300
+pub const usual_grid_side = 300
 
 // A smaller distance between nearby pixels is a scan's grain or gentle shading, and not an edge.
 const grain = 8
 
-// Walks a grid, and compares each point with the one before it in its row and in its column.
-pub fn contrasts(picture: Picture) -> List<Contrast> {
-  step = max(1, (picture.width * picture.height).isqrt() / grid_side)
-  var found = List<Contrast>()
-  var last_in_columns: List<Color?> = List.filled(picture.width.ceil_div(step), none)
-  for row in 0..picture.height.ceil_div(step) {
-    var last_in_row: Color? = none
-    for column, edit last_in_column in last_in_columns {
-      x = staggered(column, row, step, picture.width)
-      y = staggered(row, column, step, picture.height)
-      if is_on_soft_edge(picture, x, y, reach: step.ceil_div(3)) { continue }
-
-      here = picture.at(x, y)
-      for neighbor in [last_in_row, last_in_column] {
-        if neighbor is some(first) and are_distinct(first, here) {
-          found.push(Contrast { first, second: here, x: u32(x), y: u32(y) })
-        }
-      }
-
-      last_in_row = here
-      last_in_column = here
-    }
-  }
-
-  found
-}
+// `reach` is how far a point looks each way for a soft edge.
+data Grid { width: Side, height: Side, step: Side, reach: Side, columns: Side }
 
 // Where a grid point is along a side of `size` pixels. Each `turn` takes the next pixel of the
 // cell, or else a ruled line could lie between two rows of the grid, and be turned white unnoticed.
@@ -46,19 +24,153 @@ fn staggered(cell: Int, turn: Int, step: Int, size: Int) -> Int {
   start + turn % min(step, size - start)
 }
 
+fn Grid.x(self, row: Int, column: Int) -> Int { staggered(column, row, @step, @width) }
+fn Grid.y(self, row: Int, column: Int) -> Int { staggered(row, column, @step, @height) }
+
+const lanes = 16
+
+// One row of the grid: the packed colors at its points, and within reach of them.
+data Points {
+  here: List<u32>,
+  left: List<u32>,
+  right: List<u32>,
+  above: List<u32>,
+  below: List<u32>,
+}
+
+// No packed color has this value.
+const unknown = u32.max_value()
+
+// A row of pixels has colors for up to three of the grid's rows, which take turns in `open`.
+pub type Sampler {
+  grid: Grid,
+  next_y: Size = 0,
+  open: [Points; 3],
+  rows_done: Size = 0,
+  last_in_columns: List<u32>,
+  pub readonly found: List<Contrast> = [],
+}
+
+pub fn Sampler.new(sheet: Sheet, grid_side: Int = usual_grid_side) -> Sampler {
+  (width, height) = (sheet.width, sheet.height)
+  step = max(1, (width * height).isqrt() / grid_side)
+  grid = Grid { width, height, step, reach: step.ceil_div(3), columns: width.ceil_div(step) }
+  blank = List.filled(grid.columns.round_up(lanes) + 1, unknown)
+  points = Points { here: blank, left: blank, right: blank, above: blank, below: blank }
+  Sampler { grid, open: [points, points, points], last_in_columns: blank }
+}
+
+pub fn Sampler.add_row(edit self, rgb: [u8]) {
+  (grid, y) = (@grid, @next_y)
+  (reach, last_y) = (grid.reach, grid.height - 1)
+  edit points = @open[y / grid.step % 3]
+  grid.gather(rgb, y, 0, edit points.here)
+  grid.gather(rgb, y, -reach, edit points.left)
+  grid.gather(rgb, y, reach, edit points.right)
+
+  // The page's first and last rows also stand for those that would be beyond it.
+  for lower in (if y == 0 { 0 } else { y + reach })..=min(y + reach, last_y) {
+    grid.gather(rgb, lower, 0, edit @open[lower / grid.step % 3].above)
+  }
+
+  for upper in max(y - reach, 0)..=(if y == last_y { y } else { y - reach }) {
+    grid.gather(rgb, upper, 0, edit @open[upper / grid.step % 3].below)
+    if upper == last_y or (upper + 1) % grid.step == 0 { @compare_row() }
+  }
+
+  @next_y += 1
+}
+
+// For each point whose own y is `y`, stores the color in `rgb` that's `shift` to the right of it.
+fn Grid.gather(self, rgb: [u8], y: Size, shift: Int, edit colors: [u32]) {
+  row = y / @step
+  apart = Side(min(@step, @height - row * @step))
+  var column = Size(y - row * @step)
+  var at = 3 * (column * @step + row % @step + shift)
+  (stride, last_column) = (3 * apart * @step, @columns - 1)
+  while column <= last_column {
+    if column < last_column and 0 <= at <= rgb.size - 4 {
+      colors[column] = rgb.load_le32(at) & 0xff_ffff
+    } else {
+      colors[column] = color_at(rgb, (@x(row, column) + shift).clamp(0, @width - 1)).packed()
+    }
+
+    column += apart
+    at += stride
+  }
+}
+
+// Looks closely at the few points of the next grid row that aren't plainly like their neighbors.
+fn Sampler.compare_row(edit self) {
+  row = @rows_done
+  edit points = @open[row % 3]
+  var latest = copy points.here
+  for column in doubtful_columns(points, @last_in_columns, @grid.columns) {
+    last_in_row = if column == 0 { unknown } else { points.here[column - 1] }
+    if points.is_on_soft_edge(column) {
+      points.here[column] = last_in_row
+      latest[column] = @last_in_columns[column]
+      continue
+    }
+
+    here = points.here[column]
+    for neighbor in [last_in_row, @last_in_columns[column]] {
+      if neighbor != unknown and packed_are_apart(neighbor, here, distinct_levels) {
+        @found.push(Contrast {
+          first: Color.unpacked(neighbor),
+          second: Color.unpacked(here),
+          x: u32(@grid.x(row, column)),
+          y: u32(@grid.y(row, column)),
+        })
+      }
+    }
+  }
+
+  @last_in_columns = latest
+  @rows_done += 1
+}
+
+// The points that may be on a soft edge or just after one, or that are distinct from a neighbor.
+simd fn doubtful_columns(points: Points, last_in_columns: [u32], columns: Size) -> List<Size> {
+  var found = List<Size>(), carried: u64 = 0
+  for start in 0..columns by lanes {
+    (here, next) = (points.here[start..][..lanes], points.here[start + 1..][..lanes])
+    across = apart(here, points.left[start..], grain) & apart(here, points.right[start..], grain)
+    down = apart(here, points.above[start..], grain) & apart(here, points.below[start..], grain)
+    following = (across | down | apart(here, next, distinct_levels)) << 1 | carried
+    var doubtful =
+      across | down | following & 0xffff | apart(here, last_in_columns[start..], distinct_levels)
+    carried = following >> lanes
+    while doubtful != 0 {
+      column = start + masks.first_set_bit(doubtful)
+      if column < columns { found.push(column) }
+      doubtful = masks.clear_first_set_bit(doubtful)
+    }
+  }
+
+  found
+}
+
+inline fn apart(a: [u32], b: [u32], levels: u8) -> u64 {
+  require a.size >= lanes, b.size >= lanes
+
+  masks.bitmask_x16(k => packed_are_apart(a[k], b[k], levels))
+}
+
 // Scanning and anti-aliasing mix two objects' colors along their edge. Passing over such a point
 // compares the objects themselves, where keeping it would report two weak contrasts that aren't
 // real.
-fn is_on_soft_edge(picture: Picture, x: Int, y: Int, reach: Int) -> Bool {
-  here = picture.at(x, y)
-  left = picture.at(max(x - reach, 0), y)
-  right = picture.at(min(x + reach, picture.width - 1), y)
-  above = picture.at(x, max(y - reach, 0))
-  below = picture.at(x, min(y + reach, picture.height - 1))
-  is_between(left, here, right) or is_between(above, here, below)
+fn Points.is_on_soft_edge(self, column: Size) -> Bool {
+  is_between(@left[column], @here[column], @right[column])
+    or is_between(@above[column], @here[column], @below[column])
 }
 
-fn is_between(start: Color, middle: Color, end: Color) -> Bool {
-  whole = squared_distance(start, end)
-  [start, end].all(side => grain * grain <= squared_distance(side, middle) < whole)
+fn is_between(start: u32, middle: u32, end: u32) -> Bool {
+  if not packed_are_apart(start, middle, grain) or not packed_are_apart(middle, end, grain) {
+    return false
+  }
+
+  (first, between, last) = (Color.unpacked(start), Color.unpacked(middle), Color.unpacked(end))
+  max(squared_distance(first, between), squared_distance(between, last))
+    < squared_distance(first, last)
 }

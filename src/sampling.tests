@@ -1,5 +1,6 @@
 import ./color { neutral }
-import ./samples { leaf, mango, painted, square }
+import ./plain
+import ./samples { contrasts, leaf, mango, painted, square }
 
 test "each side of an object is sampled" {
   found = contrasts(square(mango, leaf))
@@ -47,4 +48,21 @@ test "a ruled line that's thinner than the grid's step is found" {
   page =
     painted(601, 601, (x, y) => if (if is_level { y } else { x }) == 301 { mango } else { leaf })
   expect contrasts(page).size >= 300
+}
+
+type Small = u8 where 1 <= it <= 40
+
+test "any grid finds what the plain version finds, in the same order" (
+  width: Small,
+  height: Small,
+  grid_side: Small,
+  seed: u32,
+) {
+  // Pale noise is often within the grain, or close to being distinct.
+  var pale = samples.noise(width, height, seed)
+  for edit level in pale.rgb { level = 255 - level / u8(2 + seed % 16) }
+
+  for page in [samples.noise(width, height, seed), samples.drawing(width, height, seed), pale] {
+    expect contrasts(page, grid_side) == plain.contrasts(page, grid_side)
+  }
 }
