@@ -1,4 +1,4 @@
-// The passes over a book. Each reads the pages afresh, so only one page to a core is in memory.
+// The passes over a book. Each reads the pages afresh, a row at a time.
 import cores
 import ./at_risk { Repeated }
 import ./choice { PageTrial, Trial }
@@ -27,9 +27,7 @@ pub fn survey(book: [Page], saving: Strength, copier: Copier) -> Survey {
 }
 
 fn sample(page: Page, saving: Strength, copier: Copier) -> (SampledPage, PageTrial) {
-  (picture, checksum) = page.load()
-  var sampler = Sampler(picture.sheet())
-  for row in picture.rgb.chunks(3 * picture.width) { sampler.add_row(row) }
+  (sampler, checksum) = page.read(none, sheet => Sampler(sheet), Sampler.add_row)
   contrasts = sampler.found
   picked = at_risk.pick(contrasts, copier)
   trial = PageTrial(picked, saving, copier)
@@ -54,7 +52,7 @@ fn Survey.palette(self) -> Palette {
     @pages,
     :any_order,
     Palette(),
-    sampled => Palette.of(sampled.page.load_again(sampled.checksum)),
+    sampled => sampled.page.read(sampled.checksum, _ => Palette(), Palette.add_pixels).0,
     (edit so_far, take palette) => so_far.add_all(palette),
   )
 }
@@ -71,9 +69,11 @@ pub fn Survey.write_pages(self, chosen: Conversion) -> List<WrittenPage> {
   tested claim before GrayPageMaker.new(_, _, used, _) { used == chosen }
 
   cores.map(@pages, sampled => {
-    picture = sampled.page.load_again(sampled.checksum)
-    var maker = GrayPageMaker(picture.sheet(), sampled.page.format, chosen, @copier)
-    for row in picture.rgb.chunks(3 * picture.width) { maker.add_row(row) }
+    var maker = sampled.page.read(
+      sampled.checksum,
+      sheet => GrayPageMaker(sheet, sampled.page.format, chosen, @copier),
+      GrayPageMaker.add_row,
+    ).0
     gray = maker.finish()
     sampled.page.save(gray.pieces)
     WrittenPage {

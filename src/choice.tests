@@ -1,5 +1,4 @@
 import ./color { Color, black, neutral, white }
-import ./palette { Palette }
 import ./picture { Picture }
 import ./plain
 import ./samples { leaf, mango, square }
@@ -11,7 +10,11 @@ fn trial_of(page: Picture, saving: Strength = 15, copier: Copier = usual_copier)
 }
 
 fn choose(page: Picture, saving: Strength, copier: Copier = usual_copier) -> Conversion {
-  cheapest(trial_of(page, saving, copier).finalists(saving), Palette.of(page).rows(), copier)
+  cheapest(
+    trial_of(page, saving, copier).finalists(saving),
+    samples.palette_of(page).rows(),
+    copier,
+  )
 }
 
 test "a mango stands out from its leaves, and the larger area gets the paler gray" {

@@ -3,8 +3,9 @@ import cli
 import crc
 import io
 import ./netpbm
-import ./picture { Picture }
+import ./picture { Picture, Sheet }
 import ./png
+import ./png_stream { PngStream }
 
 // A format that gray pages can be written in. Its name is its extension.
 pub type Format = png | pgm
@@ -50,17 +51,43 @@ pub fn plan(files: [cli.File], folder: Path, format: Format) -> List<Page> {
   pages
 }
 
-// Returns the picture, and a checksum of its file.
-pub fn Page.load(self) -> (Picture, u32) {
+// Makes a value from the page's size by `start`, and has `add_row` add each row's RGB bytes to it.
+// Returns that, and a checksum of the file. If `earlier` is an earlier reading's checksum, it
+// refuses a page that isn't the one that the conversion was chosen for.
+pub fn Page.read<T: Owned>(
+  self,
+  earlier: u32?,
+  start: fn(Sheet) -> T,
+  add_row: fn(edit T, [u8]),
+) -> (T, u32) {
+  if take @stream(start, add_row) is some((made, checksum)) {
+    @check(checksum, earlier)
+    return (made, checksum)
+  }
+
   file = io.read(@source)
-  (@decode(file), crc.crc32(0, file))
+  checksum = crc.crc32(0, file)
+  @check(checksum, earlier)
+  picture = @decode(file)
+  var made = start(picture.sheet())
+  for row in picture.rgb.chunks(3 * picture.width) { add_row(edit made, row) }
+  (made, checksum)
 }
 
-// Refuses a page that isn't the one that the conversion was chosen for.
-pub fn Page.load_again(self, checksum: u32) -> Picture {
-  file = io.read(@source)
-  if crc.crc32(0, file) != checksum { fail PageError.changed(@name) }
-  @decode(file)
+// Is none if the file has to be read whole, which also reports any failure properly.
+fn Page.stream<T: Owned>(self, start: fn(Sheet) -> T, add_row: fn(edit T, [u8])) -> (T, u32)? {
+  {
+    if io.stat(@source)?.kind is not some(:file) { return none }
+    var stream = PngStream.open(@source), made = start(stream.sheet)
+    checksum = stream.read_rows(row => add_row(edit made, row))
+    some((made, checksum))
+  } catch _ {
+    none
+  }
+}
+
+fn Page.check(self, checksum: u32, earlier: u32?) {
+  if earlier is some(expected) and checksum != expected { fail PageError.changed(@name) }
 }
 
 fn Page.decode(self, file: [u8]) -> Picture {

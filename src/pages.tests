@@ -1,13 +1,33 @@
 import system { FakeDisk }
+import ./png_files { file_of }
+import ./png_writer
 
 with Fs, Disk, FileInfo, FileControl = FakeDisk.new()
 
-test "a page that changes between the two passes is refused" {
-  page = Page { source: "a.ppm", target: "a.pgm", format: :pgm, name: "a.ppm" }
-  io.save("a.ppm", "P6 1 1 255\nabc")
-  (picture, checksum) = page.load()
-  expect page.load_again(checksum) == picture
+const page = Page { source: "a", target: "a.pgm", format: :pgm, name: "a" }
 
-  io.save("a.ppm", "P6 1 1 255\nabd")
-  expect page.load_again(checksum) fails PageError.changed("a.ppm")
+fn pixels(earlier: u32? = none) -> (List<u8>, u32) {
+  page.read(earlier, _ => List<u8>(), (edit rgb, row) => rgb.extend(row))
+}
+
+test "a page that changes between the two passes is refused" {
+  (first, second) = each(
+    (concat(["P6 1 1 255\nabc"]), concat(["P6 1 1 255\nabd"])),
+    (file_of(1, 1, [8, 2, 0], "\0abc"), file_of(1, 1, [8, 2, 0], "\0abd")),
+    (file_of(1, 1, [8, 2, 0], "\0abc"), file_of(1, 1, [8, 2, 0], "\0ab")),
+  )
+  io.save("a", first)
+  (rgb, checksum) = pixels()
+  expect rgb == "abc".bytes
+  expect pixels(checksum).0 == rgb
+
+  io.save("a", second)
+  expect pixels(checksum) fails PageError.changed("a")
+}
+
+test "a page that turns out not to suit the stream is started again" {
+  file = file_of(1, 70, [8, 2, 0], "\0abc".repeat(70))
+  end = file.size - 12
+  io.save("a", concat([file[..end], png_writer.chunk("tRNS", "\0a\0b\0c"), file[end..]]))
+  expect pixels().0 == List.filled(3 * 70, u8(255))
 }

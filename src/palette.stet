@@ -3,7 +3,7 @@
 import ./color { Color }
 import ./conversion { Conversion, Copier }
 import ./lane { ColorRow, LaneConversion, LaneCopier, lanes }
-import ./picture { Picture, color_at }
+import ./picture { color_at }
 
 // The colors are divided into cubes of 8 by 8 by 8, and only the cubes in use take memory.
 const cube_size = 512
@@ -21,18 +21,15 @@ pub fn Palette.new() -> Palette {
 // Paper and flat colors are counted this many pixels at a time.
 const block_pixels = 32
 
-pub fn Palette.of(picture: Picture) -> Palette {
-  var palette = Palette()
-  for block in picture.rgb.chunks(3 * block_pixels) {
+pub fn Palette.add_pixels(edit self, rgb: [u8]) {
+  for block in rgb.chunks(3 * block_pixels) {
     is_flat = block[3..] == block[..block.size - 3]
     if is_flat {
-      palette.add(color_at(block, 0), block.size / 3)
+      @add(color_at(block, 0), block.size / 3)
     } else {
-      for i in 0..block.size / 3 { palette.add(color_at(block, i), 1) }
+      for i in 0..block.size / 3 { @add(color_at(block, i), 1) }
     }
   }
-
-  palette
 }
 
 pub fn Palette.add_all(edit self, other: Palette) {

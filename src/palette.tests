@@ -13,7 +13,7 @@ test "a book's ink is the plain version's, over every pixel" (
   flat = samples.painted(255, 1, (x, _) => if x < edge { left } else { right })
   book = [samples.noise(7, 9, seed), flat, flat]
   var palette = Palette()
-  for page in book { palette.add_all(Palette.of(page)) }
+  for page in book { palette.add_all(samples.palette_of(page)) }
 
   conversion = plain.any_conversion()
   expect palette.rows().ink(conversion, copier)

@@ -1,4 +1,4 @@
-// Reads PNG files.
+// Reads any PNG file, whole.
 import crc
 import gzip
 import ./picture { Picture, Resolution, Side, Unreadable }
@@ -6,7 +6,7 @@ import ./png_pixels { ColorType, Depth, Layout }
 
 pub const signature: [u8; 8] = [0x89, 'P', 'N', 'G', '\r', '\n', 0x1a, '\n']
 
-data Chunk { kind: Str, body: [u8] }
+pub data Chunk { kind: Str, body: [u8] }
 
 pub fn is_png(file: [u8]) -> Bool { file.starts_with(signature) }
 
@@ -26,8 +26,7 @@ pub fn decode(file: [u8]) -> Picture {
       "pHYs" => resolution = read_resolution(chunk.body)
       "IDAT" => compressed.extend(chunk.body)
       "IEND" => break
-      // Only a chunk whose name starts in lower case may be passed over.
-      else => if chunk.kind[0] is not 'a'..='z' { fail Unreadable.damaged }
+      else => if not may_be_passed_over(chunk.kind) { fail Unreadable.damaged }
     }
   }
 
@@ -36,6 +35,8 @@ pub fn decode(file: [u8]) -> Picture {
   if rows.size < size { fail Unreadable.cut_short }
   Picture { width: layout.width, height: layout.height, rgb: layout.to_rgb(rows), resolution }
 }
+
+pub fn may_be_passed_over(kind: Str) -> Bool { kind[0] is 'a'..='z' }
 
 fn read_chunk(file: [u8], edit at: Size) -> Chunk {
   claim if succeeds { old at < at <= file.size }
@@ -51,7 +52,7 @@ fn read_chunk(file: [u8], edit at: Size) -> Chunk {
   Chunk { kind, body: contents[4..] }
 }
 
-fn read_header(chunk: Chunk) -> Layout {
+pub fn read_header(chunk: Chunk) -> Layout {
   body = chunk.body
   if chunk.kind != "IHDR" or body.size != 13 { fail Unreadable.bad_header }
 
@@ -67,7 +68,7 @@ fn read_header(chunk: Chunk) -> Layout {
   Layout { width, height, color_type, depth, is_interlaced: body[12] == 1 }
 }
 
-fn read_resolution(body: [u8]) -> Resolution {
+pub fn read_resolution(body: [u8]) -> Resolution {
   var resolution: Resolution = [0; 9]
   if body.size != resolution.size { fail Unreadable.damaged }
   resolution.copy_from(body)

@@ -51,7 +51,7 @@ fn Layout.passes(self) -> List<Pass> {
   passes
 }
 
-fn Layout.bytes_for(self, pixels: Int) -> Int {
+pub fn Layout.bytes_for(self, pixels: Int) -> Int {
   (pixels * @color_type.channels * @depth).ceil_div(8)
 }
 
@@ -82,7 +82,7 @@ pub fn Layout.to_rgb(self, rows: [u8]) -> List<u8> {
 }
 
 // A filter predicts each byte from those above it and `step` to its left, and stores the error.
-fn unfilter(filter: u8, edit row: [u8], above: [u8], step: Int) {
+pub fn unfilter(filter: u8, edit row: [u8], above: [u8], step: Int) {
   require above.size == row.size, 1 <= step <= row.size
 
   match filter {
@@ -110,6 +110,10 @@ inline fn paeth(left: u8, above: u8, corner: u8) -> u8 {
   from_corner = (Int(left) + above - 2 * Int(corner)).abs()
   upper = if from_above <= from_corner { above } else { corner }
   if from_left <= min(from_above, from_corner) { left } else { upper }
+}
+
+pub fn Layout.paint_whole_row(self, row: [u8], edit rgb: [u8]) {
+  @paint_row(row, Pass { x: 0, y: 0, x_step: 1, y_step: 1, width: @width, height: 1 }, edit rgb)
 }
 
 fn Layout.paint_row(self, row: [u8], pass: Pass, edit rgb: [u8]) {

@@ -1,6 +1,7 @@
 // Pictures that several modules' tests share.
 import random
 import ./color { Color }
+import ./palette { Palette }
 import ./picture { Picture }
 import ./sampling { Contrast, Sampler }
 
@@ -54,4 +55,10 @@ pub fn contrasts(picture: Picture, grid_side: Int = sampling.usual_grid_side) ->
   var sampler = Sampler(picture.sheet(), grid_side)
   for row in picture.rgb.chunks(3 * picture.width) { sampler.add_row(row) }
   sampler.found
+}
+
+pub fn palette_of(picture: Picture) -> Palette {
+  var palette = Palette()
+  palette.add_pixels(picture.rgb)
+  palette
 }
