@@ -104,7 +104,7 @@ pub fn unfilter(filter: u8, edit row: [u8], above: [u8], step: Int) {
 }
 
 // Whichever neighbor is nearest to left + above - corner.
-inline fn paeth(left: u8, above: u8, corner: u8) -> u8 {
+pub inline fn paeth(left: u8, above: u8, corner: u8) -> u8 {
   from_left = (Int(above) - corner).abs()
   from_above = (Int(left) - corner).abs()
   from_corner = (Int(left) + above - 2 * Int(corner)).abs()
@@ -112,13 +112,16 @@ inline fn paeth(left: u8, above: u8, corner: u8) -> u8 {
   if from_left <= min(from_above, from_corner) { left } else { upper }
 }
 
+pub fn Layout.is_rgb_already(self) -> Bool {
+  @color_type is :rgb and @depth == 8 and @transparency.is_empty()
+}
+
 pub fn Layout.paint_whole_row(self, row: [u8], edit rgb: [u8]) {
   @paint_row(row, Pass { x: 0, y: 0, x_step: 1, y_step: 1, width: @width, height: 1 }, edit rgb)
 }
 
 fn Layout.paint_row(self, row: [u8], pass: Pass, edit rgb: [u8]) {
-  is_rgb_already = @color_type is :rgb and @depth == 8 and @transparency.is_empty()
-  if is_rgb_already and pass.x_step == 1 { return rgb.copy_from(row) }
+  if @is_rgb_already() and pass.x_step == 1 { return rgb.copy_from(row) }
 
   for i in 0..pass.width {
     color = @color_of(row, i)

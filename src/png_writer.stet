@@ -5,6 +5,7 @@ import cpu/simd512
 import ./deflate { Deflater }
 import ./picture { Sheet }
 import ./png
+import ./filters
 
 // Rows are compressed once there are this many bytes of them.
 const batch_bytes = 256 << 10
@@ -73,7 +74,7 @@ simd fn filter(row: [u8], above: [u8], edit errors: [u8]) -> u8 {
 
   // Two neighbors' average has less grain than one of them.
   errors[0] = row[0] -% above[0] / 2
-  for x in 1..row.size { errors[x] = row[x] -% u8((u16(row[x - 1]) + above[x]) / 2) }
+  for x in 1..row.size { errors[x] = row[x] -% filters.average(row[x - 1], above[x]) }
   average_filter
 }
 

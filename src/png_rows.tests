@@ -1,0 +1,43 @@
+import random
+import ./png_pixels { ColorType }
+
+fn decoded(layout: Layout, rows: [u8]) -> List<u8> {
+  var band = Band(layout), rgb = List<u8>()
+  for part in rows.chunks(band_rows * (1 + band.row_size)) {
+    var filtered = copy part
+    band.decode(edit filtered, row => rgb.extend(row))
+  }
+
+  rgb
+}
+
+const kinds: List<(ColorType, Int)> = [(:rgb, 8), (:rgb_alpha, 8), (:gray_alpha, 16)]
+
+test "grainy rows with any filters get the plain version's colors" (
+  width: u8,
+  height: u8,
+  seed: u32,
+) {
+  var rng = random.new(seed)
+  (color_type, depth) = kinds[rng.below(kinds.size)]
+  layout = Layout {
+    width: Int(width) % 40 + 1,
+    height: Int(height) % 140 + 16,
+    color_type,
+    depth,
+    is_interlaced: false,
+  }
+
+  stride = 1 + layout.bytes_for(layout.width)
+  spread = [3, 256][rng.below(2)]
+  rows = List.filled_by(layout.height * stride, i => {
+    if i % stride == 0 { u8(rng.below(5)) } else { u8.wrap(rng.below(spread) - 1) }
+  })
+
+  expect decoded(layout, rows) == layout.to_rgb(rows)
+}
+
+test "an unknown filter is refused" {
+  layout = Layout { width: 1, height: 20, color_type: :rgb, depth: 8, is_interlaced: false }
+  expect decoded(layout, [u8(4), 1, 2, 3].repeat(19) + [5, 1, 2, 3]) fails :damaged
+}
