@@ -6,32 +6,61 @@ import ./conversion { Conversion, Copier, Strength, ordinary }
 import ./merges { Merges }
 import ./pages { Page }
 import ./palette { Palette }
-import ./gray_page { GrayPageMaker }
+import ./forecast { Standings }
+import ./gray_page { GrayPage, GrayPageMaker }
 import ./sampling { Sampler }
 
 // `count` includes the contrasts that aren't at risk.
-pub data SampledPage { page: Page, checksum: u32, count: Size, at_risk: List<Repeated> }
+pub data SampledPage {
+  page: Page,
+  checksum: u32,
+  count: Size,
+  at_risk: List<Repeated>,
+  draft: GrayPage?,
+}
 
 pub data Survey { pages: List<SampledPage>, trial: Trial, copier: Copier }
 
 pub data WrittenPage { name: Text, coverage: F64, ordinary_coverage: F64 }
 
-pub fn survey(book: [Page], saving: Strength, copier: Copier) -> Survey {
+locked port Forecast = Standings { advice, add_page }
+
+// Keeps about `draft_room` bytes of drafts at most.
+pub fn survey(book: [Page], saving: Strength, copier: Copier, draft_room: Int) -> Survey {
   var found = Survey { pages: [], trial: Trial { pages: [] }, copier }
-  for (sampled, trial) in take cores.map(book, page => sample(page, saving, copier)) {
-    found.pages.push(sampled)
-    found.trial.pages.push(trial)
+  with Forecast = Standings(book.size, saving, draft_room) {
+    for (sampled, trial) in take cores.map(book, page => sample(page, copier)) {
+      found.pages.push(sampled)
+      found.trial.pages.push(trial)
+    }
   }
 
   found
 }
 
-fn sample(page: Page, saving: Strength, copier: Copier) -> (SampledPage, PageTrial) {
-  (sampler, checksum) = page.read(none, sheet => Sampler(sheet), Sampler.add_row)
-  contrasts = sampler.found
-  picked = at_risk.pick(contrasts, copier)
-  trial = PageTrial(picked, saving, copier)
-  (SampledPage { page, checksum, count: contrasts.size, at_risk: picked }, trial)
+type FirstReading { sampler: Sampler, drafter: GrayPageMaker? }
+
+fn FirstReading.add_row(edit self, rgb: [u8]) {
+  @sampler.add_row(rgb)
+  if edit @drafter is some(drafter) { drafter.add_row(rgb) }
+}
+
+fn sample(page: Page, copier: Copier) -> (SampledPage, PageTrial) {
+  advice = Forecast.advice()
+  var (reading, checksum) = page.read(
+    none,
+    sheet => FirstReading {
+      sampler: Sampler(sheet),
+      drafter: advice.draft_with.map(guess => GrayPageMaker(sheet, page.format, guess, copier)),
+    },
+    FirstReading.add_row,
+  )
+
+  draft = if edit reading.drafter is some(drafter) { some(drafter.finish()) } else { none }
+  picked = at_risk.pick(reading.sampler.found, copier)
+  trial = PageTrial(picked, advice.savings, copier)
+  Forecast.add_page(trial.known, draft?.size() else 0)
+  (SampledPage { page, checksum, count: reading.sampler.found.size, at_risk: picked, draft }, trial)
 }
 
 pub fn Survey.choose(self, saving: Strength) -> Conversion {
@@ -64,22 +93,37 @@ pub fn Survey.still_merged(self, chosen: Conversion) -> Merges {
   found
 }
 
-pub fn Survey.write_pages(self, chosen: Conversion) -> List<WrittenPage> {
+pub fn Survey.write_pages(edit self, chosen: Conversion) -> List<WrittenPage> {
   // The whole book gets one conversion.
-  tested claim before GrayPageMaker.new(_, _, used, _) { used == chosen }
+  tested claim before save(_, gray) { gray.conversion == chosen }
 
-  cores.map(@pages, sampled => {
-    var maker = sampled.page.read(
-      sampled.checksum,
-      sheet => GrayPageMaker(sheet, sampled.page.format, chosen, @copier),
-      GrayPageMaker.add_row,
-    ).0
-    gray = maker.finish()
-    sampled.page.save(gray.pieces)
-    WrittenPage {
-      name: sampled.page.name,
-      coverage: gray.coverage,
-      ordinary_coverage: gray.ordinary_coverage,
-    }
-  })
+  for edit sampled in @pages {
+    if sampled.draft?.conversion != chosen { sampled.draft = none }
+  }
+
+  cores.map(@pages, sampled => write_page(sampled, chosen, @copier))
+}
+
+fn write_page(sampled: SampledPage, chosen: Conversion, copier: Copier) -> WrittenPage {
+  page = sampled.page
+  if sampled.draft is some(draft) and draft.conversion == chosen {
+    page.check_unchanged(sampled.checksum)
+    return save(page, draft)
+  }
+
+  var maker = page.read(
+    sampled.checksum,
+    sheet => GrayPageMaker(sheet, page.format, chosen, copier),
+    GrayPageMaker.add_row,
+  ).0
+  save(page, maker.finish())
+}
+
+fn save(page: Page, gray: GrayPage) -> WrittenPage {
+  page.save(gray.pieces)
+  WrittenPage {
+    name: page.name,
+    coverage: gray.coverage,
+    ordinary_coverage: gray.ordinary_coverage,
+  }
 }

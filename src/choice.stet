@@ -22,28 +22,64 @@ fn evenly_spaced_weights() -> List<Weights> {
   all
 }
 
-// One page's contrasts. Every weighting is tried on them at once, with the saving that was asked
-// for, since that's nearly always the one that's used.
+pub fn next_saving(saving: Strength) -> Strength { max(saving - saving_step, 0) }
+
+// What each of the weightings loses at one saving. Ordinary brightness loses `allowed`.
+pub data Scores { saving: Strength, losses: List<Losses>, allowed: Int }
+
+pub fn Scores.blank(saving: Strength) -> Scores {
+  Scores { saving, losses: List.filled(weightings.size, Losses {}), allowed: 0 }
+}
+
+pub fn Scores.add(edit self, other: Scores) {
+  for i, edit losses in @losses { losses = losses.plus(other.losses[i]) }
+  @allowed += other.allowed
+}
+
+// The fewest lost contrasts win, and then the fewest faint ones.
+fn Scores.best(self) -> Losses {
+  @losses.min_by(losses => (losses.lost, losses.faint)) else panic("there are always weightings")
+}
+
+pub fn Scores.leaders(self) -> List<Conversion> {
+  best = @best()
+  var found = List<Conversion>()
+  for i, losses in @losses {
+    if losses == best {
+      found.push(Conversion { weights: weightings[i], saving: @saving })
+    }
+  }
+
+  found
+}
+
+// With no saving, ordinary brightness is itself among the weightings.
+pub fn Scores.will_do(self) -> Bool { @saving == 0 or @best().lost <= @allowed }
+
+// One page's contrasts, with their scores at the savings that seemed likely to be needed.
 pub type PageTrial {
   contrasts: ContrastRows,
   copier: Copier,
-  saving: Strength,
-  scores: List<Losses>,
+  pub readonly known: List<Scores> = [],
 }
 
-pub fn PageTrial.new(contrasts: [Repeated], saving: Strength, copier: Copier) -> PageTrial {
-  rows = ContrastRows.of(contrasts)
-  scores = weightings.map(weights => rows.losses(Conversion { weights, saving }, copier))
-  PageTrial { contrasts: rows, copier, saving, scores }
+pub fn PageTrial.new(contrasts: [Repeated], savings: [Strength], copier: Copier) -> PageTrial {
+  var trial = PageTrial { contrasts: ContrastRows.of(contrasts), copier }
+  trial.known = savings.map(saving => trial.scores(saving))
+  trial
 }
 
 fn PageTrial.losses(self, conversion: Conversion) -> Losses {
   @contrasts.losses(conversion, @copier)
 }
 
-fn PageTrial.score(self, weighting: Size, saving: Strength) -> Losses {
-  if saving == @saving { return @scores[weighting] }
-  @losses(Conversion { weights: weightings[weighting], saving })
+fn PageTrial.scores(self, saving: Strength) -> Scores {
+  if @known.first_where(scores => scores.saving == saving) is some(scores) { return scores }
+  Scores {
+    saving,
+    losses: weightings.map(weights => @losses(Conversion { weights, saving })),
+    allowed: @losses(ordinary).lost,
+  }
 }
 
 // What the candidates are tried on.
@@ -53,9 +89,9 @@ pub fn Trial.lost(self, conversion: Conversion) -> Int {
   @pages.sum(page => page.losses(conversion).lost)
 }
 
-fn Trial.score(self, weighting: Size, saving: Strength) -> Losses {
-  var total = Losses {}
-  for page in @pages { total = total.plus(page.score(weighting, saving)) }
+fn Trial.scores(self, saving: Strength) -> Scores {
+  var total = Scores.blank(saving)
+  for scores in parallel.map(@pages, page => page.scores(saving)) { total.add(scores) }
   total
 }
 
@@ -68,36 +104,13 @@ pub fn Trial.finalists(self, wanted_saving: Strength) -> List<Conversion> {
   }
 
   tested claim every found in result { found.saving <= wanted_saving }
-
-  allowed = @lost(ordinary)
-  var saving = wanted_saving
-  while saving > 0 {
-    best = @best_with(saving)
-    if @lost(best[0]) <= allowed { return best }
-    saving = max(saving - saving_step, 0)
-  }
-
-  @best_with(0)
-}
-
-fn Trial.best_with(self, saving: Strength) -> List<Conversion> {
-  tested claim every found in result { found.saving == saving }
   tested claim every found in result {
-    every weights in weightings { @lost(found) <= @lost(Conversion { weights, saving }) }
+    every weights in weightings { @lost(found) <= @lost(Conversion { ..found, weights }) }
   }
 
-  leaders(parallel.filled_by(weightings.size, weighting => @score(weighting, saving)), saving)
-}
-
-// The fewest lost contrasts win, and then the fewest faint ones. `scores` goes with `weightings`.
-fn leaders(scores: [Losses], saving: Strength) -> List<Conversion> {
-  best = scores.min_by(score => (score.lost, score.faint)) else panic("there are always weightings")
-  var found = List<Conversion>()
-  for i, score in scores {
-    if score == best { found.push(Conversion { weights: weightings[i], saving }) }
-  }
-
-  found
+  var scores = @scores(wanted_saving)
+  while not scores.will_do() { scores = @scores(next_saving(scores.saving)) }
+  scores.leaders()
 }
 
 // Toner settles a tie.

@@ -15,6 +15,8 @@ pub type GrayPage {
   pub readonly ordinary_coverage: F64,
 }
 
+pub fn GrayPage.size(self) -> Size { @pieces.sum(piece => piece.size) }
+
 type Writer = png(PngWriter) | pgm(List<u8>)
 
 pub type GrayPageMaker { sheet: Sheet, renderer: Renderer, writer: Writer }

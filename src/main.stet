@@ -1,6 +1,7 @@
 import cli
 import io
 import system
+import unix { Machine }
 import ./book
 import ./conversion { Copier, Strength }
 import ./pages { PageError }
@@ -22,9 +23,15 @@ Options is cli.Cli {
   files as "PAGE", out as "-o --out FOLDER", format as "--format"
 }
 
+// Drafts only save time, so they leave most of the memory to other programs.
+fn draft_room() -> Int {
+  if Machine.memory() is :ok(memory) { memory.available / 4 } else { 0 }
+}
+
 fn convert_book(options: Options) {
   planned = pages.plan(options.files, options.out.path(), options.format)
-  survey = book.survey(planned, options.saving, Copier { darkening: options.darkening })
+  copier = Copier { darkening: options.darkening }
+  var survey = book.survey(planned, options.saving, copier, draft_room())
   chosen = survey.choose(options.saving)
   io.make_folders(options.out.path())
   written = survey.write_pages(chosen)

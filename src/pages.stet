@@ -2,6 +2,7 @@
 import cli
 import crc
 import io
+import ./file_reader { FileReader }
 import ./netpbm
 import ./picture { Picture, Sheet }
 import ./png
@@ -84,6 +85,11 @@ fn Page.stream<T: Owned>(self, start: fn(Sheet) -> T, add_row: fn(edit T, [u8]))
   } catch _ {
     none
   }
+}
+
+pub fn Page.check_unchanged(self, earlier: u32) {
+  var reader = FileReader.open(@source)
+  @check(reader.finish(), earlier)
 }
 
 fn Page.check(self, checksum: u32, earlier: u32?) {

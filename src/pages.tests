@@ -31,3 +31,15 @@ test "a page that turns out not to suit the stream is started again" {
   io.save("a", concat([file[..end], png_writer.chunk("tRNS", "\0a\0b\0c"), file[end..]]))
   expect pixels().0 == List.filled(3 * 70, u8(255))
 }
+
+pub fn page_at(source: Path, target: Path) -> Page {
+  Page { source, target, format: :png, name: "a page" }
+}
+
+test "a failing disk never gives wrong pixels" {
+  io.save("a", file_of(1, 70, [8, 2, 0], "\0abc".repeat(70)))
+  simulate(() => {
+    (rgb, _) = pixels() catch io.Error(_) { return }
+    expect rgb == "abc".repeat(70).bytes
+  })
+}
