@@ -9,6 +9,7 @@ import ./palette { Palette }
 import ./forecast { Standings }
 import ./gray_page { GrayPage, GrayPageMaker }
 import ./sampling { Sampler }
+import ./writing { WrittenPage }
 
 // `count` includes the contrasts that aren't at risk.
 pub data SampledPage {
@@ -20,8 +21,6 @@ pub data SampledPage {
 }
 
 pub data Survey { pages: List<SampledPage>, trial: Trial, copier: Copier }
-
-pub data WrittenPage { name: Text, coverage: F64, ordinary_coverage: F64 }
 
 locked port Forecast = Standings { advice, add_page }
 
@@ -94,36 +93,10 @@ pub fn Survey.still_merged(self, chosen: Conversion) -> Merges {
 }
 
 pub fn Survey.write_pages(edit self, chosen: Conversion) -> List<WrittenPage> {
-  // The whole book gets one conversion.
-  tested claim before save(_, gray) { gray.conversion == chosen }
-
+  // Wrong drafts make room for the pages that replace them.
   for edit sampled in @pages {
     if sampled.draft?.conversion != chosen { sampled.draft = none }
   }
 
-  cores.map(@pages, sampled => write_page(sampled, chosen, @copier))
-}
-
-fn write_page(sampled: SampledPage, chosen: Conversion, copier: Copier) -> WrittenPage {
-  page = sampled.page
-  if sampled.draft is some(draft) and draft.conversion == chosen {
-    page.check_unchanged(sampled.checksum)
-    return save(page, draft)
-  }
-
-  var maker = page.read(
-    sampled.checksum,
-    sheet => GrayPageMaker(sheet, page.format, chosen, copier),
-    GrayPageMaker.add_row,
-  ).0
-  save(page, maker.finish())
-}
-
-fn save(page: Page, gray: GrayPage) -> WrittenPage {
-  page.save(gray.pieces)
-  WrittenPage {
-    name: page.name,
-    coverage: gray.coverage,
-    ordinary_coverage: gray.ordinary_coverage,
-  }
+  writing.write_pages(@pages, chosen, @copier)
 }

@@ -1,10 +1,11 @@
 // The words that the command prints.
 import printf
-import ./book { Survey, WrittenPage }
+import ./book { Survey }
 import ./choice
 import ./conversion { Conversion, Strength, ordinary }
 import ./merges { Merge }
 import ./toner
+import ./writing { WrittenPage }
 
 pub fn on_choice(survey: Survey, chosen: Conversion, wanted_saving: Strength) -> Text {
   weights = chosen.weights

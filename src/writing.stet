@@ -1,0 +1,69 @@
+// Writes the gray pages, from their drafts where those were right.
+import cores
+import ./book { SampledPage }
+import ./conversion { Conversion, Copier }
+import ./gray_page { GrayPage, GrayPageMaker }
+import ./pages { Page }
+
+pub data WrittenPage { name: Text, coverage: F64, ordinary_coverage: F64 }
+
+// One thread computes while the other waits for its file to be synced.
+const threads_per_core = 2
+
+pub fn write_pages(book: [SampledPage], chosen: Conversion, copier: Copier) -> List<WrittenPage> {
+  // The whole book gets one conversion.
+  tested claim before save(_, gray) { gray.conversion == chosen }
+
+  threads = min(threads_per_core * cores.count(), min(book.size, cores.most_threads))
+  with Work = Progress { written: List.filled(book.size, none) } {
+    cores.each(threads, _ => {
+      while Work.start_page() is some(position) {
+        Work.finish_page(position, write_page(book[position], chosen, copier))
+      }
+    })
+
+    Work.results()
+  }
+}
+
+locked port Work = Progress { start_page, finish_page, results }
+
+type Progress { written: List<WrittenPage?>, started: Size = 0 }
+
+fn Progress.start_page(edit self) -> Size? {
+  if @started == @written.size { return none }
+  @started += 1
+  @started - 1
+}
+
+fn Progress.finish_page(edit self, position: Size, take page: WrittenPage) {
+  @written[position] = page
+}
+
+fn Progress.results(self) -> List<WrittenPage> {
+  @written.map(page => page else panic("every page was written"))
+}
+
+fn write_page(sampled: SampledPage, chosen: Conversion, copier: Copier) -> WrittenPage {
+  page = sampled.page
+  if sampled.draft is some(draft) and draft.conversion == chosen {
+    page.check_unchanged(sampled.checksum)
+    return save(page, draft)
+  }
+
+  var maker = page.read(
+    sampled.checksum,
+    sheet => GrayPageMaker(sheet, page.format, chosen, copier),
+    GrayPageMaker.add_row,
+  ).0
+  save(page, maker.finish())
+}
+
+fn save(page: Page, gray: GrayPage) -> WrittenPage {
+  page.save(gray.pieces)
+  WrittenPage {
+    name: page.name,
+    coverage: gray.coverage,
+    ordinary_coverage: gray.ordinary_coverage,
+  }
+}
