@@ -34,7 +34,10 @@ pub inline fn LaneConversion.mix(self, red: u8, green: u8, blue: u8) -> u16 {
 }
 
 pub inline fn LaneConversion.gray(self, red: u8, green: u8, blue: u8) -> u16 {
-  gray = @mix(red, green, blue)
+  @lighten(@mix(red, green, blue))
+}
+
+pub inline fn LaneConversion.lighten(self, gray: u16) -> u16 {
   ink = 255 -% gray
   gray +% (high_product(gray *% ink, ink *% @saving) >> 7)
 }

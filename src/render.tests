@@ -56,6 +56,10 @@ test "print covers its own area, on any copier" (conversion: Conversion, copier:
 }
 
 test "a long row is counted whole" {
-  page = samples.painted(45_000, 2, (_, _) => black)
-  expect coverage(page, ordinary, usual_copier) == 1.0
+  (paint, expected) = each((black, 1.0), (white, 0.0))
+  var page = samples.painted(45_000, 2, (_, _) => paint)
+  expect coverage(page, ordinary, usual_copier) == expected
+  page.rgb[..3].fill(255 - paint.red)
+  expect rendered(page, ordinary, usual_copier).1.ordinary
+    == plain.ink(page, ordinary, usual_copier)
 }
