@@ -69,8 +69,10 @@ simd fn filter(row: [u8], above: [u8], edit errors: [u8]) -> u8 {
   require above.size == row.size, errors.size == row.size
 
   simd512.enable()
-  for x in 0..row.size { errors[x] = row[x] -% above[x] }
-  if is_in_runs(errors) { return up_filter }
+  if changes_in_runs(row, above) {
+    for x in 0..row.size { errors[x] = row[x] -% above[x] }
+    return up_filter
+  }
 
   // Two neighbors' average has less grain than one of them.
   errors[0] = row[0] -% above[0] / 2
@@ -78,11 +80,15 @@ simd fn filter(row: [u8], above: [u8], edit errors: [u8]) -> u8 {
   average_filter
 }
 
-// Whether at least half of a sample of the bytes are the same as the next.
-inline fn is_in_runs(bytes: [u8]) -> Bool {
+// Whether at least half of a sample of the pixels differ from the one above just as the next does.
+inline fn changes_in_runs(row: [u8], above: [u8]) -> Bool {
+  require above.size == row.size
+
   var balance = 0
-  for at in 0..bytes.size - 64 by 256 {
-    balance += masks.bitmask_x64(k => bytes[at + k] == bytes[at + k + 1]).count_ones() - 32
+  for at in 0..row.size - 64 by 256 {
+    alike =
+      masks.bitmask_x64(k => row[at + k] -% above[at + k] == row[at + k + 1] -% above[at + k + 1])
+    balance += alike.count_ones() - 32
   }
 
   balance >= 0

@@ -63,41 +63,63 @@ pub fn Sampler.new(sheet: Sheet, grid_side: Int = usual_grid_side) -> Sampler {
 pub fn Sampler.add_row(edit self, rgb: [u8]) {
   (grid, y) = (@grid, @next_y)
   (reach, last_y) = (grid.reach, grid.height - 1)
-  edit points = @open[y / grid.step % 3]
-  grid.gather(rgb, y, 0, edit points.here)
-  grid.gather(rgb, y, -reach, edit points.left)
-  grid.gather(rgb, y, reach, edit points.right)
+  line = grid.line(y)
+  edit points = @open[line.row % 3]
+  grid.gather(rgb, line, 0, edit points.here)
+  grid.gather(rgb, line, -reach, edit points.left)
+  grid.gather(rgb, line, reach, edit points.right)
 
   // The page's first and last rows also stand for those that would be beyond it.
   for lower in (if y == 0 { 0 } else { y + reach })..=min(y + reach, last_y) {
-    grid.gather(rgb, lower, 0, edit @open[lower / grid.step % 3].above)
+    below = grid.line(lower)
+    grid.gather(rgb, below, 0, edit @open[below.row % 3].above)
   }
 
   for upper in max(y - reach, 0)..=(if y == last_y { y } else { y - reach }) {
-    grid.gather(rgb, upper, 0, edit @open[upper / grid.step % 3].below)
-    if upper == last_y or (upper + 1) % grid.step == 0 { @compare_row() }
+    above = grid.line(upper)
+    grid.gather(rgb, above, 0, edit @open[above.row % 3].below)
+    if above.first + 1 == above.apart { @compare_row() }
   }
 
   @next_y += 1
 }
 
-// For each point whose own y is `y`, stores the color in `rgb` that's `shift` to the right of it.
-fn Grid.gather(self, rgb: [u8], y: Size, shift: Int, edit colors: [u32]) {
-  row = y / @step
-  apart = Side(min(@step, @height - row * @step))
-  var column = Size(y - row * @step)
-  var at = 3 * (column * @step + row % @step + shift)
-  (stride, last_column) = (3 * apart * @step, @columns - 1)
-  while column <= last_column {
-    if column < last_column and 0 <= at <= rgb.size - 4 {
-      colors[column] = rgb.load_le32(at) & 0xff_ffff
-    } else {
-      colors[column] = color_at(rgb, (@x(row, column) + shift).clamp(0, @width - 1)).packed()
-    }
+// The points that share a y. They're in one row of the grid, in columns that are evenly apart, and
+// `offset` pixels into their cells.
+data Line { row: Size, first: Size, apart: Side, offset: Size }
 
-    column += apart
+fn Grid.line(self, y: Size) -> Line {
+  row = y / @step
+  top = row * @step
+  Line { row, first: y - top, apart: min(@step, @height - top), offset: row % @step }
+}
+
+// For each of the line's points, stores the color in `rgb` that's `shift` to the right of it.
+fn Grid.gather(self, rgb: [u8], line: Line, shift: Int, edit colors: [u32]) {
+  var column: Int = line.first
+  if column == 0 {
+    colors[0] = @color_beside(rgb, line.row, 0, shift)
+    column = line.apart
+  }
+
+  // Only the first column and the last three can reach a side of the page.
+  edit inner = colors[..max(@columns - 3, 0)]
+  var at = 3 * (column * @step + line.offset + shift)
+  stride = 3 * line.apart * @step
+  while column < inner.size {
+    inner[column] = rgb.load_le32(at) & 0xff_ffff
+    column += line.apart
     at += stride
   }
+
+  while column < @columns {
+    colors[column] = @color_beside(rgb, line.row, column, shift)
+    column += line.apart
+  }
+}
+
+fn Grid.color_beside(self, rgb: [u8], row: Int, column: Int, shift: Int) -> u32 {
+  color_at(rgb, (@x(row, column) + shift).clamp(0, @width - 1)).packed()
 }
 
 // Looks closely at the few points of the next grid row that aren't plainly like their neighbors.

@@ -43,6 +43,12 @@ pub simd fn unfilter<n>(filtered: [u8], above: [u8], width: Size, edit out: [u8]
 
     top = above[n * x..][..tile_pixels * n]
     for pixel in 0..tile_pixels {
+      // There are too many rows for the processor to see that each is used in order.
+      for k in 4 * pixel..4 * pixel + 4 {
+        filtered.prefetch(k * (from_stride - n) + n * (x + 2 * tile_pixels))
+        out.prefetch(k * (to_stride - n) + n * (x + tile_pixels) - 1)
+      }
+
       for channel in 0..n {
         at = n * pixel + channel
         var up = [u8(0); lanes]
