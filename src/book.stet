@@ -17,21 +17,24 @@ pub data SampledPage {
   checksum: u32,
   count: Size,
   at_risk: List<Repeated>,
-  draft: GrayPage?,
+  draft: GrayPage? = none,
 }
 
 pub data Survey { pages: List<SampledPage>, trial: Trial, copier: Copier }
 
-locked port Forecast = Standings { advice, add_page }
+locked port Forecast = Standings { advice, add_page, keep, take_drafts }
 
 // Keeps about `draft_room` bytes of drafts at most.
 pub fn survey(book: [Page], saving: Strength, copier: Copier, draft_room: Int) -> Survey {
   var found = Survey { pages: [], trial: Trial { pages: [] }, copier }
   with Forecast = Standings(book.size, saving, draft_room) {
-    for (sampled, trial) in take cores.map(book, page => sample(page, copier)) {
+    positions = List.filled_by(book.size, position => position)
+    for (sampled, trial) in take cores.map(positions, at => sample(book[at], at, copier)) {
       found.pages.push(sampled)
       found.trial.pages.push(trial)
     }
+
+    for position, draft in take Forecast.take_drafts() { found.pages[position].draft = draft }
   }
 
   found
@@ -44,7 +47,7 @@ fn FirstReading.add_row(edit self, rgb: [u8]) {
   if edit @drafter is some(drafter) { drafter.add_row(rgb) }
 }
 
-fn sample(page: Page, copier: Copier) -> (SampledPage, PageTrial) {
+fn sample(page: Page, position: Size, copier: Copier) -> (SampledPage, PageTrial) {
   advice = Forecast.advice()
   var (reading, checksum) = page.read(
     none,
@@ -55,11 +58,11 @@ fn sample(page: Page, copier: Copier) -> (SampledPage, PageTrial) {
     FirstReading.add_row,
   )
 
-  draft = if edit reading.drafter is some(drafter) { some(drafter.finish()) } else { none }
+  if edit reading.drafter is some(drafter) { Forecast.keep(position, drafter.finish()) }
   picked = at_risk.pick(reading.sampler.found, copier)
   trial = PageTrial(picked, advice.savings, copier)
-  Forecast.add_page(trial.known, draft?.size() else 0)
-  (SampledPage { page, checksum, count: reading.sampler.found.size, at_risk: picked, draft }, trial)
+  Forecast.add_page(trial.known)
+  (SampledPage { page, checksum, count: reading.sampler.found.size, at_risk: picked }, trial)
 }
 
 pub fn Survey.choose(self, saving: Strength) -> Conversion {

@@ -2,15 +2,24 @@ import ./at_risk
 import ./choice { PageTrial }
 import ./color { neutral }
 import ./conversion { Copier }
-import ./picture { Picture }
+import ./gray_page { GrayPageMaker }
+import ./picture { Picture, Sheet }
 import ./samples { leaf, mango, square }
 
-fn Standings.see(edit self, page: Picture, times: Int, draft_size: Size = 0) {
+fn Standings.see(edit self, page: Picture, times: Int) {
   copier = Copier { darkening: 0 }
   picked = at_risk.pick(samples.contrasts(page), copier)
   for _ in 0..times {
-    @add_page(PageTrial(picked, @advice().savings, copier).known, draft_size)
+    @add_page(PageTrial(picked, @advice().savings, copier).known)
   }
+}
+
+// A draft of 12 bytes, by the conversion that's in the lead.
+fn Standings.draft(edit self, position: Size) {
+  guess = @leader else panic("there's no leader")
+  var maker = GrayPageMaker(Sheet { width: 1, height: 1 }, :pgm, guess, Copier { darkening: 0 })
+  maker.add_row([1, 2, 3])
+  @keep(position, maker.finish())
 }
 
 test "a leader is trusted once it has held for a few pages" {
@@ -23,11 +32,23 @@ test "a leader is trusted once it has held for a few pages" {
 }
 
 test "drafting stops when the room is used up" {
-  var standings = Standings(2, 15, 1000)
-  standings.see(square(mango, leaf), 1, draft_size: 999)
+  var standings = Standings(4, 15, 24)
+  standings.see(square(mango, leaf), 1)
+  standings.draft(1)
   expect standings.advice().draft_with is not none
-  standings.see(square(mango, leaf), 1, draft_size: 1)
+  standings.draft(2)
   expect standings.advice().draft_with is none
+  expect standings.take_drafts().map(draft => draft?.size()) == [none, 12, 12, none]
+}
+
+test "a draft is dropped once its conversion has been behind for long" {
+  (pages_behind, is_kept) = each((5, true), (6, false))
+  var standings = Standings(12, 15, 12)
+  standings.see(square(neutral(0), neutral(255)), 1)
+  standings.draft(0)
+  standings.see(square(mango, leaf), pages_behind)
+  expect (standings.advice().draft_with is none) == is_kept
+  expect (standings.take_drafts()[0] is not none) == is_kept
 }
 
 test "the guess follows a saving that has to be lowered" {
