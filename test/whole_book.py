@@ -27,6 +27,11 @@ def weights_in(report):
     return [round(float(share) * 2.56) for share in re.findall(r"([\d.]+)%", report)[:3]]
 
 
+def saving_in(report, wanted):
+    lowered = re.search(r"lowered from \d+ to (\d+)", report)
+    return int(lowered[1]) if lowered else wanted
+
+
 def lightened(gray, saving):
     return gray + 10 * saving * gray * (255 - gray) ** 2 // 2**23
 
@@ -39,9 +44,15 @@ def chunk(kind, body):
     return struct.pack(">I", len(body)) + kind + body + struct.pack(">I", zlib.crc32(kind + body))
 
 
-def filtered(kind, row, above):
-    out = bytearray([kind])
-    for byte, left, up, corner in zip(row, BLACK + row, above, BLACK + above):
+def write_png(name, width, height, data, color_type=2, is_interlaced=False):
+    header = struct.pack(">IIBBBBB", width, height, 8, color_type, 0, 0, is_interlaced)
+    Path(name).write_bytes(b"\x89PNG\r\n\x1a\n" + chunk(b"IHDR", header)
+                           + chunk(b"IDAT", zlib.compress(data)) + chunk(b"IEND", b""))
+
+
+def filtered(kind, row, above, pixel_size=3):
+    out, before = bytearray([kind]), bytes(pixel_size)
+    for byte, left, up, corner in zip(row, before + row, above, before + above):
         paeth = min(left, up, corner, key=lambda guess: abs(left + up - corner - guess))
         out.append((byte - [0, left, up, (left + up) // 2, paeth][kind]) % 256)
     return out
@@ -57,8 +68,7 @@ def every_color_gets_the_plain_gray():
         report = run("all.ppm", "-o", "all", "--format", "pgm",
                      f"--saving={wanted}", f"--darkening={darkening}")
         red, green, blue = weights_in(report)
-        lowered = re.search(r"lowered from \d+ to (\d+)", report)
-        saving = int(lowered[1]) if lowered else wanted
+        saving = saving_in(report, wanted)
         by_sum = bytes(lightened((total + 128) // 256, saving) for total in range(255 * 256 + 1))
         starts = [red * r + green * g for r in range(256) for g in range(256)]
         expected = b"".join(by_sum[at:at + 256 * blue:blue] if blue else by_sum[at:at + 1] * 256
@@ -90,11 +100,58 @@ def a_png_gives_the_same_page_as_a_ppm():
             rows = [b"".join(row[x::x_step]) for row in pixels[y::y_step]]
             for row, above in zip(rows, [bytes(len(rows[0]))] + rows):
                 data += filtered(rng.randrange(5), row, above)
-        header = struct.pack(">IIBBBBB", 45, 37, 8, 2, 0, 0, is_interlaced)
-        Path("packed.png").write_bytes(b"\x89PNG\r\n\x1a\n" + chunk(b"IHDR", header)
-                                       + chunk(b"IDAT", zlib.compress(data)) + chunk(b"IEND", b""))
+        write_png("packed.png", 45, 37, data, is_interlaced=is_interlaced)
         run("plain.ppm", "packed.png", "-o", "both", "--format", "pgm")
         assert Path("both/packed.pgm").read_bytes() == Path("both/plain.pgm").read_bytes()
+
+
+def grays_in_png(name, width):
+    file, at, data = Path(name).read_bytes(), 8, b""
+    while at < len(file):
+        (size,) = struct.unpack_from(">I", file, at)
+        kind, body = file[at + 4:at + 8], file[at + 8:at + 8 + size]
+        assert file[at:at + size + 12] == chunk(kind, body)
+        data += body if kind == b"IDAT" else b""
+        at += size + 12
+    data, grays = zlib.decompress(data), bytearray(width)
+    for start in range(0, len(data), width + 1):
+        left = 0
+        for error in data[start + 1:start + 1 + width]:
+            up = grays[-width]
+            left = (error + {2: up, 3: (left + up) // 2}[data[start]]) % 256
+            grays.append(left)
+    return grays[width:]
+
+
+def scanned_and_drawn_pngs_get_the_plain_grays():
+    rng, width, height, pages = random.Random(2), 333, 150, {}
+    for number in range(12):
+        is_scanned, size = number % 3 == 0, 3 + number % 2
+        rows = [bytearray(b"\xff" * size * width) for _ in range(height)]
+        for _ in range(8):
+            x, y, side = rng.randrange(250), rng.randrange(100), rng.randrange(1, 40)
+            alpha = bytes([rng.choice([255, 255, 99, 0])])
+            paint = (rng.choice([MANGO, LEAF, BLACK]) + alpha)[:size]
+            for down in range(side):
+                rows[y + down][size * x:size * (x + down + side)] = paint * (down + side)
+        if is_scanned:
+            rows = [bytearray(abs(byte - rng.randrange(9)) for byte in row) for row in rows]
+        kinds = range(5) if is_scanned else [2] * 20 + [4] * 20 + [0, 1, 3]
+        data = b"".join(filtered(rng.choice(kinds), row, above, size)
+                        for row, above in zip(rows, [bytes(size * width)] + rows))
+        write_png(f"s{number}.png", width, height, data, color_type={3: 2, 4: 6}[size])
+        pages[f"s{number}.png"] = [(*row[at:at + size], 255)[:4]
+                                   for row in rows for at in range(0, len(row), size)]
+
+    report = run(*pages, "-o", "streamed")
+    weights, saving = weights_in(report), saving_in(report, 15)
+    for name, pixels in pages.items():
+        gray_of = {}
+        for *levels, alpha in set(pixels):
+            on_paper = [255 - ((255 - level) * alpha + 127) // 255 for level in levels]
+            total = sum(weight * level for weight, level in zip(weights, on_paper))
+            gray_of[(*levels, alpha)] = lightened((total + 128) // 256, saving)
+        assert grays_in_png(f"streamed/{name}", width) == bytes(map(gray_of.get, pixels)), name
 
 
 def no_link_leads_to_overwriting_a_page():
@@ -112,4 +169,5 @@ def no_link_leads_to_overwriting_a_page():
 every_color_gets_the_plain_gray()
 a_book_of_64_pages_of_a4_at_300_dpi()
 a_png_gives_the_same_page_as_a_ppm()
+scanned_and_drawn_pngs_get_the_plain_grays()
 no_link_leads_to_overwriting_a_page()
