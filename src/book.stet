@@ -4,7 +4,7 @@ import ./at_risk { Repeated }
 import ./choice { PageTrial, Trial }
 import ./conversion { Conversion, Copier, Strength, ordinary }
 import ./merges { Merges }
-import ./pages { Page }
+import ./pages { Page, Reading }
 import ./palette { Palette }
 import ./forecast { Standings }
 import ./gray_page { GrayPage, GrayPageMaker }
@@ -14,7 +14,7 @@ import ./writing { WrittenPage }
 // `count` includes the contrasts that aren't at risk.
 pub data SampledPage {
   page: Page,
-  checksum: u32,
+  reading: Reading,
   count: Size,
   at_risk: List<Repeated>,
   draft: GrayPage? = none,
@@ -40,29 +40,29 @@ pub fn survey(book: [Page], saving: Strength, copier: Copier, draft_room: Int) -
   found
 }
 
-type FirstReading { sampler: Sampler, drafter: GrayPageMaker? }
+type FirstPass { sampler: Sampler, drafter: GrayPageMaker? }
 
-fn FirstReading.add_row(edit self, rgb: [u8]) {
+fn FirstPass.add_row(edit self, rgb: [u8]) {
   @sampler.add_row(rgb)
   if edit @drafter is some(drafter) { drafter.add_row(rgb) }
 }
 
 fn sample(page: Page, position: Size, copier: Copier) -> (SampledPage, PageTrial) {
   advice = Forecast.advice()
-  var (reading, checksum) = page.read(
+  var (pass, reading) = page.read(
     none,
-    sheet => FirstReading {
+    sheet => FirstPass {
       sampler: Sampler(sheet),
       drafter: advice.draft_with.map(guess => GrayPageMaker(sheet, page.format, guess, copier)),
     },
-    FirstReading.add_row,
+    FirstPass.add_row,
   )
 
-  if edit reading.drafter is some(drafter) { Forecast.keep(position, drafter.finish()) }
-  picked = at_risk.pick(reading.sampler.found, copier)
+  if edit pass.drafter is some(drafter) { Forecast.keep(position, drafter.finish()) }
+  picked = at_risk.pick(pass.sampler.found, copier)
   trial = PageTrial(picked, advice.savings, copier)
   Forecast.add_page(trial.known)
-  (SampledPage { page, checksum, count: reading.sampler.found.size, at_risk: picked }, trial)
+  (SampledPage { page, reading, count: pass.sampler.found.size, at_risk: picked }, trial)
 }
 
 pub fn Survey.choose(self, saving: Strength) -> Conversion {
@@ -83,7 +83,7 @@ fn Survey.palette(self) -> Palette {
     @pages,
     :any_order,
     Palette(),
-    sampled => sampled.page.read(sampled.checksum, _ => Palette(), Palette.add_pixels).0,
+    sampled => sampled.page.read(sampled.reading.checksum, _ => Palette(), Palette.add_pixels).0,
     (edit so_far, take palette) => so_far.add_all(palette),
   )
 }

@@ -5,7 +5,8 @@ import ./pages { PageError }
 import ./picture { Picture }
 import ./plain
 import ./png
-import ./samples { leaf, mango, ppm, square }
+import ./samples { leaf, mango, square }
+import ./png_files
 
 with Fs, Disk, FileInfo, FileControl = FakeDisk.new()
 
@@ -13,8 +14,8 @@ const usual_copier = Copier { darkening: 15 }
 
 fn surveyed(pictures: [Picture], draft_room: Int) -> Survey {
   book = List.filled_by(pictures.size, i => {
-    io.save("./{i}.ppm", ppm(pictures[i]))
-    pages.page_at("./{i}.ppm", "./{i}.png")
+    io.save("./{i}.in", png_files.of_picture(pictures[i]))
+    pages.page_at("./{i}.in", "./{i}.png")
   })
 
   survey(book, 15, usual_copier, draft_room)
@@ -42,7 +43,7 @@ test "a page that changes after it was drafted is refused" {
   chosen = found.choose(15)
   expect found.pages[7].draft?.conversion == chosen
 
-  io.save("7.ppm", ppm(square(white, black)))
+  io.save("7.in", png_files.of_picture(square(white, black)))
   expect found.write_pages(chosen) fails PageError.changed(_)
   expect not io.exists("7.png")
 }

@@ -52,18 +52,21 @@ pub fn plan(files: [cli.File], folder: Path, format: Format) -> List<Page> {
   pages
 }
 
+// How a file was read. One that wasn't streamed had all of its pixels in memory at once.
+pub data Reading { checksum: u32, is_streamed: Bool }
+
 // Makes a value from the page's size by `start`, and has `add_row` add each row's RGB bytes to it.
-// Returns that, and a checksum of the file. If `earlier` is an earlier reading's checksum, it
-// refuses a page that isn't the one that the conversion was chosen for.
+// Given an `earlier` reading's checksum, it refuses a page that isn't the one that the conversion
+// was chosen for.
 pub fn Page.read<T: Owned>(
   self,
   earlier: u32?,
   start: fn(Sheet) -> T,
   add_row: fn(edit T, [u8]),
-) -> (T, u32) {
+) -> (T, Reading) {
   if take @stream(start, add_row) is some((made, checksum)) {
     @check(checksum, earlier)
-    return (made, checksum)
+    return (made, Reading { checksum, is_streamed: true })
   }
 
   file = io.read(@source)
@@ -72,13 +75,13 @@ pub fn Page.read<T: Owned>(
   picture = @decode(file)
   var made = start(picture.sheet())
   for row in picture.rgb.chunks(3 * picture.width) { add_row(edit made, row) }
-  (made, checksum)
+  (made, Reading { checksum, is_streamed: false })
 }
 
 // Is none if the file has to be read whole, which also reports any failure properly.
 fn Page.stream<T: Owned>(self, start: fn(Sheet) -> T, add_row: fn(edit T, [u8])) -> (T, u32)? {
   {
-    if io.stat(@source)?.kind is not some(:file) { return none }
+    if not @is_plain_file() { return none }
     var stream = PngStream.open(@source), made = start(stream.sheet)
     checksum = stream.read_rows(row => add_row(edit made, row))
     some((made, checksum))
@@ -87,7 +90,12 @@ fn Page.stream<T: Owned>(self, start: fn(Sheet) -> T, add_row: fn(edit T, [u8]))
   }
 }
 
+// A pipe can't be read at an offset, or opened once more just to look at it.
+fn Page.is_plain_file(self) -> Bool { io.stat(@source)?.kind is some(:file) }
+
 pub fn Page.check_unchanged(self, earlier: u32) {
+  if not @is_plain_file() { return @check(crc.crc32(0, io.read(@source)), earlier) }
+
   var reader = FileReader.open(@source)
   @check(reader.finish(), earlier)
 }

@@ -6,7 +6,7 @@ with Fs, Disk, FileInfo, FileControl = FakeDisk.new()
 
 const page = Page { source: "a", target: "a.pgm", format: :pgm, name: "a" }
 
-fn pixels(earlier: u32? = none) -> (List<u8>, u32) {
+fn pixels(earlier: u32? = none) -> (List<u8>, Reading) {
   page.read(earlier, _ => List<u8>(), (edit rgb, row) => rgb.extend(row))
 }
 
@@ -17,12 +17,13 @@ test "a page that changes between the two passes is refused" {
     (file_of(1, 1, [8, 2, 0], "\0abc"), file_of(1, 1, [8, 2, 0], "\0ab")),
   )
   io.save("a", first)
-  (rgb, checksum) = pixels()
+  (rgb, reading) = pixels()
   expect rgb == "abc".bytes
-  expect pixels(checksum).0 == rgb
+  expect reading.is_streamed == png.is_png(first)
+  expect pixels(reading.checksum).0 == rgb
 
   io.save("a", second)
-  expect pixels(checksum) fails PageError.changed("a")
+  expect pixels(reading.checksum) fails PageError.changed("a")
 }
 
 test "a page that turns out not to suit the stream is started again" {

@@ -1,5 +1,6 @@
 // Builds PNG files for several modules' tests.
 import gzip
+import ./picture { Picture }
 import ./png { signature }
 import ./png_writer { chunk }
 
@@ -24,4 +25,9 @@ pub fn file_of(
   file.append(chunk("IDAT", gzip.compress(rows, :zlib)))
   file.append(chunk("IEND", []))
   file
+}
+
+pub fn of_picture(picture: Picture) -> List<u8> {
+  rows = picture.rgb.chunks(3 * picture.width).map(row => concat([[0], row])).flatten()
+  file_of(u32(picture.width), u32(picture.height), [8, 2, 0], rows)
 }

@@ -7,14 +7,17 @@ import ./pages { Page }
 
 pub data WrittenPage { name: Text, coverage: F64, ordinary_coverage: F64 }
 
-// One thread computes while the other waits for its file to be synced.
-const threads_per_core = 2
+// With two, one computes while the other waits for its file to be synced. But that isn't worth
+// holding twice as many whole pictures.
+fn threads_per_core(book: [SampledPage]) -> Int {
+  if book.all(sampled => sampled.reading.is_streamed) { 2 } else { 1 }
+}
 
 pub fn write_pages(book: [SampledPage], chosen: Conversion, copier: Copier) -> List<WrittenPage> {
   // The whole book gets one conversion.
   tested claim before save(_, gray) { gray.conversion == chosen }
 
-  threads = min(threads_per_core * cores.count(), min(book.size, cores.most_threads))
+  threads = min(threads_per_core(book) * cores.count(), min(book.size, cores.most_threads))
   with Work = Progress { written: List.filled(book.size, none) } {
     cores.each(threads, _ => {
       while Work.start_page() is some(position) {
@@ -47,12 +50,12 @@ fn Progress.results(self) -> List<WrittenPage> {
 fn write_page(sampled: SampledPage, chosen: Conversion, copier: Copier) -> WrittenPage {
   page = sampled.page
   if sampled.draft is some(draft) and draft.conversion == chosen {
-    page.check_unchanged(sampled.checksum)
+    page.check_unchanged(sampled.reading.checksum)
     return save(page, draft)
   }
 
   var maker = page.read(
-    sampled.checksum,
+    sampled.reading.checksum,
     sheet => GrayPageMaker(sheet, page.format, chosen, copier),
     GrayPageMaker.add_row,
   ).0
