@@ -66,12 +66,12 @@ fn sample(page: Page, position: Size, copier: Copier) -> (SampledPage, PageTrial
 }
 
 pub fn Survey.choose(self, saving: Strength) -> Conversion {
-  tested claim if succeeds { @trial.lost(result) <= @trial.lost(ordinary) }
-  tested claim if succeeds {
-    @trial.lost(result) <= @trial.lost(Conversion { ..ordinary, saving })
+  claim if succeeds { @trial.exactly_lost(result) <= @trial.exactly_lost(ordinary) }
+  claim if succeeds {
+    @trial.exactly_lost(result) <= @trial.exactly_lost(Conversion { ..ordinary, saving })
   }
 
-  tested claim if succeeds { result.saving <= saving }
+  claim if succeeds { result.saving <= saving }
 
   finalists = @trial.finalists(saving)
   if finalists.size == 1 { return finalists[0] }

@@ -26,96 +26,149 @@ pub fn next_saving(saving: Strength) -> Strength { max(saving - saving_step, 0) 
 
 // What each of the weightings loses at one saving. Ordinary brightness loses `allowed`.
 pub data Scores { saving: Strength, losses: List<Losses>, allowed: Int }
+  where losses.size == weightings.size
 
 pub fn Scores.blank(saving: Strength) -> Scores {
   Scores { saving, losses: List.filled(weightings.size, Losses {}), allowed: 0 }
 }
 
 pub fn Scores.add(edit self, other: Scores) {
-  for i, edit losses in @losses { losses = losses.plus(other.losses[i]) }
+  claim @saving == old @saving and @allowed == old @allowed + other.allowed
+  claim every i, losses in @losses { losses.lost == (old @losses)[i].lost + other.losses[i].lost }
+
+  @losses = List.filled_by(@losses.size, i => @losses[i].plus(other.losses[i]))
   @allowed += other.allowed
 }
 
 // The fewest lost contrasts win, and then the fewest faint ones.
 fn Scores.best(self) -> Losses {
+  claim every losses in @losses { result.lost <= losses.lost }
+
   @losses.min_by(losses => (losses.lost, losses.faint)) else panic("there are always weightings")
 }
 
 pub fn Scores.leaders(self) -> List<Conversion> {
-  best = @best()
-  var found = List<Conversion>()
-  for i, losses in @losses {
-    if losses == best {
-      found.push(Conversion { weights: weightings[i], saving: @saving })
-    }
+  claim every found in result {
+    found.saving == @saving
+      and any i, losses in @losses { found.weights == weightings[i] and losses == @best() }
   }
 
-  found
+  best = @best()
+  List
+    .filled_by(@losses.size, i => i)
+    .filter(i => @losses[i] == best)
+    .map(i => Conversion { weights: weightings[i], saving: @saving })
 }
 
 // With no saving, ordinary brightness is itself among the weightings.
 pub fn Scores.will_do(self) -> Bool { @saving == 0 or @best().lost <= @allowed }
 
 // One page's contrasts, with their scores at the savings that seemed likely to be needed.
-pub type PageTrial {
-  contrasts: ContrastRows,
-  copier: Copier,
-  pub readonly known: List<Scores> = [],
+pub type PageTrial { contrasts: ContrastRows, copier: Copier, pub readonly known: List<Scores> }
+  claim every scores in @known { are_true(scores, @contrasts, @copier) }
+
+spec fn are_true(scores: Scores, contrasts: ContrastRows, copier: Copier) -> Bool {
+  scores.allowed == contrasts.losses(ordinary, copier).lost and every i, losses in scores.losses {
+    losses == contrasts.losses(Conversion { weights: weightings[i], saving: scores.saving }, copier)
+  }
 }
 
-pub fn PageTrial.new(contrasts: [Repeated], savings: [Strength], copier: Copier) -> PageTrial {
-  var trial = PageTrial { contrasts: ContrastRows.of(contrasts), copier }
-  trial.known = savings.map(saving => trial.scores(saving))
-  trial
+fn score(contrasts: ContrastRows, saving: Strength, copier: Copier) -> Scores {
+  claim result.saving == saving and are_true(result, contrasts, copier)
+
+  Scores {
+    saving,
+    losses: weightings.map(weights => contrasts.losses(Conversion { weights, saving }, copier)),
+    allowed: contrasts.losses(ordinary, copier).lost,
+  }
 }
 
-fn PageTrial.losses(self, conversion: Conversion) -> Losses {
-  @contrasts.losses(conversion, @copier)
+pub fn PageTrial.new(picked: [Repeated], savings: [Strength], copier: Copier) -> PageTrial {
+  contrasts = ContrastRows.of(picked)
+  known = savings.map(saving => score(contrasts, saving, copier))
+  PageTrial { contrasts, copier, known }
+}
+
+fn PageTrial.lost(self, conversion: Conversion) -> Int {
+  @contrasts.losses(conversion, @copier).lost
 }
 
 fn PageTrial.scores(self, saving: Strength) -> Scores {
-  if @known.first_where(scores => scores.saving == saving) is some(scores) { return scores }
-  Scores {
-    saving,
-    losses: weightings.map(weights => @losses(Conversion { weights, saving })),
-    allowed: @losses(ordinary).lost,
+  claim result.saving == saving and result.allowed == @lost(ordinary)
+  claim every i, losses in result.losses {
+    losses.lost == @lost(Conversion { weights: weightings[i], saving })
   }
+
+  if @known.first_where(scores => scores.saving == saving) is some(scores) { return scores }
+  score(@contrasts, saving, @copier)
 }
 
 // What the candidates are tried on.
 pub data Trial { pages: List<PageTrial> }
 
+// The same as `lost`, for claims, where a sum can't overflow.
+pub spec fn Trial.exactly_lost(self, conversion: Conversion) -> Int {
+  @pages.sum(page => page.lost(conversion))
+}
+
 pub fn Trial.lost(self, conversion: Conversion) -> Int {
-  @pages.sum(page => page.losses(conversion).lost)
+  claim result == @exactly_lost(conversion)
+
+  @pages.sum(page => page.lost(conversion))
 }
 
 fn Trial.scores(self, saving: Strength) -> Scores {
+  claim result.saving == saving and result.allowed == @exactly_lost(ordinary)
+  claim every i, losses in result.losses {
+    losses.lost == @exactly_lost(Conversion { weights: weightings[i], saving })
+  }
+
   var total = Scores.blank(saving)
-  for scores in parallel.map(@pages, page => page.scores(saving)) { total.add(scores) }
+  for done, scores in parallel.map(@pages, page => page.scores(saving)) {
+    invariant total.saving == saving
+    invariant total.allowed == @pages[..done].sum(page => page.lost(ordinary))
+    invariant every i, losses in total.losses {
+      losses.lost
+        == @pages[..done].sum(page => page.lost(Conversion { weights: weightings[i], saving }))
+    }
+
+    total.add(scores)
+  }
+
   total
 }
 
 // The conversions that keep contrasts best, which is usually just one. They save as much of
 // `wanted_saving` as they can without doing worse than ordinary brightness.
 pub fn Trial.finalists(self, wanted_saving: Strength) -> List<Conversion> {
-  tested claim every found in result { @lost(found) <= @lost(ordinary) }
-  tested claim every found in result {
-    @lost(found) <= @lost(Conversion { ..ordinary, saving: wanted_saving })
+  claim every found in result { @exactly_lost(found) <= @exactly_lost(ordinary) }
+  claim every found in result {
+    @exactly_lost(found) <= @exactly_lost(Conversion { ..ordinary, saving: wanted_saving })
   }
 
-  tested claim every found in result { found.saving <= wanted_saving }
-  tested claim every found in result {
-    every weights in weightings { @lost(found) <= @lost(Conversion { ..found, weights }) }
+  claim every found in result { found.saving <= wanted_saving }
+  claim every found in result {
+    every weights in weightings {
+      @exactly_lost(found) <= @exactly_lost(Conversion { ..found, weights })
+    }
   }
 
-  var scores = @scores(wanted_saving)
-  while not scores.will_do() { scores = @scores(next_saving(scores.saving)) }
-  scores.leaders()
+  var saving = wanted_saving
+  loop {
+    invariant saving <= wanted_saving
+    invariant saving == wanted_saving
+      or @exactly_lost(ordinary) < @exactly_lost(Conversion { ..ordinary, saving: wanted_saving })
+
+    scores = @scores(saving)
+    prove scores.losses[0].lost == @exactly_lost(Conversion { ..ordinary, saving })
+    if scores.will_do() { return scores.leaders() }
+    saving = next_saving(saving)
+  }
 }
 
 // Toner settles a tie.
 pub fn cheapest(finalists: [Conversion], palette: PaletteRows, copier: Copier) -> Conversion {
-  tested claim finalists.has(result)
+  claim finalists.has(result)
 
   inks = parallel.map(finalists, conversion => palette.ink(conversion, copier))
   finalists[inks.find_min_by(ink => ink) else panic("there's always a finalist")]

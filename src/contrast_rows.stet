@@ -25,6 +25,7 @@ const empty_row = PairRow {
 
 // A lane counts in 16 bits, and one row adds at most 255.
 const rows_per_batch = 257
+const max_batch_count = 65_535 * lanes
 
 pub type ContrastRows { rows: List<PairRow> }
 
@@ -41,21 +42,25 @@ pub fn ContrastRows.of(contrasts: [Repeated]) -> ContrastRows {
 }
 
 pub fn ContrastRows.losses(self, conversion: Conversion, copier: Copier) -> Losses {
+  claim never panics
+  claim terminates
+
   var losses = Losses {}
-  for batch in @rows.chunks(rows_per_batch) {
-    add_losses(edit losses, batch, LaneConversion(conversion), LaneCopier(copier))
+  for i in 0..@rows.size.ceil_div(rows_per_batch) {
+    invariant 0 <= losses.lost <= i * max_batch_count and 0 <= losses.faint <= i * max_batch_count
+
+    batch = @rows.chunk_up_to(i, rows_per_batch)
+    losses = losses.plus(batch_losses(batch, LaneConversion(conversion), LaneCopier(copier)))
   }
 
   losses
 }
 
-simd fn add_losses(
-  edit losses: Losses,
-  rows: [PairRow],
-  conversion: LaneConversion,
-  copier: LaneCopier,
-) {
+simd fn batch_losses(rows: [PairRow], conversion: LaneConversion, copier: LaneCopier) -> Losses {
   require rows.size <= rows_per_batch
+  claim never panics
+  claim terminates
+  claim 0 <= result.lost <= max_batch_count and 0 <= result.faint <= max_batch_count
 
   var lost = [u16(0); lanes], faint = [u16(0); lanes]
   for row in rows {
@@ -69,6 +74,5 @@ simd fn add_losses(
     }
   }
 
-  losses.lost += lost.sum(sum => Int(sum))
-  losses.faint += faint.sum(sum => Int(sum))
+  Losses { lost: lost.sum(sum => Int(sum)), faint: faint.sum(sum => Int(sum)) }
 }

@@ -6,7 +6,7 @@ pub inline fn average(left: u8, above: u8) -> u8 { u8.wrap((u16(left) + u16(abov
 
 // The corner only wins if it's in the middle third of the way between the other two.
 pub inline fn paeth(left: u8, above: u8, corner: u8) -> u8 {
-  tested claim result == png_pixels.paeth(left, above, corner)
+  claim result == png_pixels.paeth(left, above, corner)
 
   (low, high) = (min(left, above), max(left, above))
   (rise, fall) = (high.saturating_sub(corner), corner.saturating_sub(low))

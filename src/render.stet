@@ -30,7 +30,7 @@ pub type Renderer {
     and changed.size == levels.size
     and grays.size == block_pixels * levels.size
     and rgb.size == 3 * grays.size
-  tested claim every i, gray in @grays { gray == @conversion.gray(color_at(@rgb, i)) }
+  claim every i, gray in @grays { gray == @conversion.gray(color_at(@rgb, i)) }
 
 pub fn Renderer.new(width: Side, conversion: Conversion, copier: Copier) -> Renderer {
   blocks = width.ceil_div(block_pixels)
@@ -53,13 +53,34 @@ pub fn Renderer.add_row(edit self, row: [u8]) {
   require row.size == 3 * @width
 
   // A pixel's gray is the plain version's, so it depends on nothing but the pixel's color.
-  tested claim every i, gray in @latest_grays() { gray == @conversion.gray(color_at(row, i)) }
+  claim every i, gray in @latest_grays() { gray == @conversion.gray(color_at(row, i)) }
+  claim @conversion == old @conversion and @width == old @width
 
+  spec old_rgb = @rgb
+  spec old_grays = @grays
   count = catch_up(edit @rgb, row, edit @changed)
   if count > 0 {
     conversion = LaneConversion(@conversion)
     mix(@changed[..count], @rgb, conversion, edit @levels)
+    spec mixed = @levels
     apply_curves(@changed[..count], conversion, LaneCopier(@copier), edit @levels, edit @grays)
+    prove every i, gray in @grays { gray == @conversion.gray(color_at(@rgb, i)) } by {
+      block = i / block_pixels
+      color = color_at(@rgb, i)
+      lane.a_lane_matches_the_plain_arithmetic(@conversion, @copier, color, 0)
+      prove (3 * i) / block_bytes == block
+        and (3 * i + 1) / block_bytes == block
+        and (3 * i + 2) / block_bytes == block
+      prove if lists(@changed[..count], block) { is_mixed(mixed[block], block, @rgb, conversion) }
+      prove if lists(@changed[..count], block) {
+        mixed[block].chosen[i % block_pixels] == conversion.mix(color.red, color.green, color.blue)
+      }
+
+      prove if not lists(@changed[..count], block) {
+        color == color_at(old_rgb, i) and gray == old_grays[i]
+      }
+    }
+
     @row_ink = total_ink(@levels)
   }
 
@@ -68,20 +89,28 @@ pub fn Renderer.add_row(edit self, row: [u8]) {
 
 // Copies `row` to the start of `rgb`, lists the blocks that this changes, and returns how many.
 simd fn catch_up(edit rgb: [u8], row: [u8], edit changed: [u32]) -> Size {
-  require row.size <= rgb.size
+  require row.size <= rgb.size, rgb.size == changed.size * block_bytes
+  claim rgb[..row.size] == row
+  claim result <= changed.size and rises(changed[..result])
+  claim every at, byte in rgb {
+    byte == (old rgb)[at] or lists(changed[..result], at / block_bytes)
+  }
 
   whole_blocks = row.size / block_bytes
   var count: Size = 0
   for block in 0..whole_blocks {
-    var changes = [u8(0); 64]
-    for part in 0..3 {
-      start = block * block_bytes + 64 * part
-      for k in 0..64 { changes[k] |= rgb[start + k] ^ row[start + k] }
-      for k in 0..64 { rgb[start + k] = row[start + k] }
+    invariant count <= block and rises(changed[..count])
+    invariant every listed in changed[..count] { listed < block }
+    invariant every at, byte in rgb {
+      byte == (if at < block * block_bytes { row[at] } else { (old rgb)[at] })
     }
 
-    changed[count] = u32.wrap(block)
-    count += Int(masks.bitmask_x64(k => changes[k] != 0) != 0)
+    invariant every at, byte in rgb {
+      byte == (old rgb)[at] or lists(changed[..count], at / block_bytes)
+    }
+
+    changed[count] = u32(block)
+    count += Int(copy_block(row.chunk(block, block_bytes), edit rgb.chunk(block, block_bytes)))
   }
 
   rest = whole_blocks * block_bytes
@@ -91,9 +120,37 @@ simd fn catch_up(edit rgb: [u8], row: [u8], edit changed: [u32]) -> Size {
   count + 1
 }
 
+spec fn rises(blocks: [u32]) -> Bool {
+  every i in 0..blocks.size {
+    every j in 0..i { blocks[j] < blocks[i] }
+  }
+}
+
+spec fn lists(blocks: [u32], block: Int) -> Bool {
+  any listed in blocks { listed == block }
+}
+
+// Returns whether that changed anything.
+inline fn copy_block(from: [u8], edit to: [u8]) -> Bool {
+  require from.size == block_bytes, to.size == block_bytes
+  claim to == from and (result or old to == from)
+
+  var changes = [u8(0); 64]
+  for k in 0..64 {
+    changes[k] = (to[k] ^ from[k]) | (to[64 + k] ^ from[64 + k]) | (to[128 + k] ^ from[128 + k])
+  }
+
+  for k in 0..block_bytes { to[k] = from[k] }
+  masks.bitmask_x64(k => changes[k] != 0) != 0
+}
+
 simd fn mix(blocks: [u32], rgb: [u8], conversion: LaneConversion, edit levels: [Levels]) {
+  claim every block in blocks { is_mixed(levels[block], block, rgb, conversion) }
+
   usual = LaneConversion(ordinary)
-  for block in blocks {
+  for done, block in blocks {
+    invariant every other in blocks[..done] { is_mixed(levels[other], other, rgb, conversion) }
+
     colors = rgb.chunk(block, block_bytes)
     edit mixed = levels[block]
     for k in 0..block_pixels {
@@ -104,6 +161,13 @@ simd fn mix(blocks: [u32], rgb: [u8], conversion: LaneConversion, edit levels: [
   }
 }
 
+spec fn is_mixed(levels: Levels, block: Int, rgb: [u8], conversion: LaneConversion) -> Bool {
+  0 <= block and (block + 1) * block_bytes <= rgb.size and every k in 0..block_pixels {
+    at = block * block_bytes + 3 * k
+    levels.chosen[k] == conversion.mix(rgb[at], rgb[at + 1], rgb[at + 2])
+  }
+}
+
 simd fn apply_curves(
   blocks: [u32],
   conversion: LaneConversion,
@@ -111,15 +175,52 @@ simd fn apply_curves(
   edit levels: [Levels],
   edit grays: [u8],
 ) {
-  for block in blocks {
-    edit on_page = grays.chunk(block, block_pixels)
-    edit level = levels[block]
-    for k in 0..block_pixels {
-      gray = conversion.lighten(level.chosen[k])
-      on_page[k] = u8.wrap(gray)
-      level.chosen[k] = copier.copied(gray)
-      level.ordinary[k] = copier.copied(level.ordinary[k])
+  require grays.size == block_pixels * levels.size
+  proved require rises(blocks)
+  claim every at, gray in grays {
+    gray
+      == if lists(blocks, at / block_pixels) {
+        u8.wrap(conversion.lighten((old levels)[at / block_pixels].chosen[at % block_pixels]))
+      } else {
+        (old grays)[at]
+      }
+  }
+
+  for done, block in blocks {
+    invariant every other in blocks[done..] {
+      other >= levels.size or levels[other] == (old levels)[other]
     }
+
+    invariant every at, gray in grays {
+      gray
+        == if lists(blocks[..done], at / block_pixels) {
+          u8.wrap(conversion.lighten((old levels)[at / block_pixels].chosen[at % block_pixels]))
+        } else {
+          (old grays)[at]
+        }
+    }
+
+    curve_block(conversion, copier, edit levels[block], edit grays.chunk(block, block_pixels))
+  }
+}
+
+inline fn curve_block(
+  conversion: LaneConversion,
+  copier: LaneCopier,
+  edit levels: Levels,
+  edit grays: [u8],
+) {
+  require grays.size == block_pixels
+  claim every k, gray in grays { gray == u8.wrap(conversion.lighten((old levels).chosen[k])) }
+
+  mixed = copy levels.chosen
+  for k in 0..block_pixels {
+    invariant every done in 0..k { grays[done] == u8.wrap(conversion.lighten(mixed[done])) }
+
+    gray = conversion.lighten(mixed[k])
+    grays[k] = u8.wrap(gray)
+    levels.chosen[k] = copier.copied(gray)
+    levels.ordinary[k] = copier.copied(levels.ordinary[k])
   }
 }
 

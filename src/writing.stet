@@ -15,7 +15,7 @@ fn threads_per_core(book: [SampledPage]) -> Int {
 
 pub fn write_pages(book: [SampledPage], chosen: Conversion, copier: Copier) -> List<WrittenPage> {
   // The whole book gets one conversion.
-  tested claim before save(_, gray) { gray.conversion == chosen }
+  claim before save(_, gray) { gray.conversion == chosen }
 
   threads = min(threads_per_core(book) * cores.count(), min(book.size, cores.most_threads))
   with Work = Progress { written: List.filled(book.size, none) } {
