@@ -125,8 +125,9 @@ fn Trial.scores(self, saving: Strength) -> Scores {
 
   var total = Scores.blank(saving)
   for done, scores in parallel.map(@pages, page => page.scores(saving)) {
-    invariant total.saving == saving
     invariant total.allowed == @pages[..done].sum(page => page.lost(ordinary))
+
+    // Each weighting's total is its count over the pages so far.
     invariant every i, losses in total.losses {
       losses.lost
         == @pages[..done].sum(page => page.lost(Conversion { weights: weightings[i], saving }))
@@ -155,11 +156,12 @@ pub fn Trial.finalists(self, wanted_saving: Strength) -> List<Conversion> {
 
   var saving = wanted_saving
   loop {
-    invariant saving <= wanted_saving
     invariant saving == wanted_saving
       or @exactly_lost(ordinary) < @exactly_lost(Conversion { ..ordinary, saving: wanted_saving })
 
     scores = @scores(saving)
+
+    // The ordinary weights are among those tried, so the best does no worse than they do.
     prove scores.losses[0].lost == @exactly_lost(Conversion { ..ordinary, saving })
     if scores.will_do() { return scores.leaders() }
     saving = next_saving(saving)

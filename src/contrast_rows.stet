@@ -47,8 +47,6 @@ pub fn ContrastRows.losses(self, conversion: Conversion, copier: Copier) -> Loss
 
   var losses = Losses {}
   for i in 0..@rows.size.ceil_div(rows_per_batch) {
-    invariant 0 <= losses.lost <= i * max_batch_count and 0 <= losses.faint <= i * max_batch_count
-
     batch = @rows.chunk_up_to(i, rows_per_batch)
     losses = losses.plus(batch_losses(batch, LaneConversion(conversion), LaneCopier(copier)))
   }

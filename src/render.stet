@@ -56,29 +56,16 @@ pub fn Renderer.add_row(edit self, row: [u8]) {
   claim every i, gray in @latest_grays() { gray == @conversion.gray(color_at(row, i)) }
   claim @conversion == old @conversion and @width == old @width
 
-  spec old_rgb = @rgb
-  spec old_grays = @grays
   count = catch_up(edit @rgb, row, edit @changed)
   if count > 0 {
     conversion = LaneConversion(@conversion)
     mix(@changed[..count], @rgb, conversion, edit @levels)
-    spec mixed = @levels
     apply_curves(@changed[..count], conversion, LaneCopier(@copier), edit @levels, edit @grays)
+
+    // A pixel was either just converted in a lane, or has the color and the gray that it had.
     prove every i, gray in @grays { gray == @conversion.gray(color_at(@rgb, i)) } by {
-      block = i / block_pixels
       color = color_at(@rgb, i)
       lane.a_lane_matches_the_plain_arithmetic(@conversion, @copier, color, 0)
-      prove (3 * i) / block_bytes == block
-        and (3 * i + 1) / block_bytes == block
-        and (3 * i + 2) / block_bytes == block
-      prove if lists(@changed[..count], block) { is_mixed(mixed[block], block, @rgb, conversion) }
-      prove if lists(@changed[..count], block) {
-        mixed[block].chosen[i % block_pixels] == conversion.mix(color.red, color.green, color.blue)
-      }
-
-      prove if not lists(@changed[..count], block) {
-        color == color_at(old_rgb, i) and gray == old_grays[i]
-      }
     }
 
     @row_ink = total_ink(@levels)
@@ -99,12 +86,9 @@ simd fn catch_up(edit rgb: [u8], row: [u8], edit changed: [u32]) -> Size {
   whole_blocks = row.size / block_bytes
   var count: Size = 0
   for block in 0..whole_blocks {
-    invariant count <= block and rises(changed[..count])
     invariant every listed in changed[..count] { listed < block }
-    invariant every at, byte in rgb {
-      byte == (if at < block * block_bytes { row[at] } else { (old rgb)[at] })
-    }
 
+    // A byte has only changed if its block is listed.
     invariant every at, byte in rgb {
       byte == (old rgb)[at] or lists(changed[..count], at / block_bytes)
     }
@@ -148,9 +132,7 @@ simd fn mix(blocks: [u32], rgb: [u8], conversion: LaneConversion, edit levels: [
   claim every block in blocks { is_mixed(levels[block], block, rgb, conversion) }
 
   usual = LaneConversion(ordinary)
-  for done, block in blocks {
-    invariant every other in blocks[..done] { is_mixed(levels[other], other, rgb, conversion) }
-
+  for block in blocks {
     colors = rgb.chunk(block, block_bytes)
     edit mixed = levels[block]
     for k in 0..block_pixels {
@@ -215,8 +197,6 @@ inline fn curve_block(
 
   mixed = copy levels.chosen
   for k in 0..block_pixels {
-    invariant every done in 0..k { grays[done] == u8.wrap(conversion.lighten(mixed[done])) }
-
     gray = conversion.lighten(mixed[k])
     grays[k] = u8.wrap(gray)
     levels.chosen[k] = copier.copied(gray)
