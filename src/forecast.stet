@@ -36,8 +36,9 @@ pub data Advice { savings: List<Strength>, draft_with: Conversion? }
 
 pub fn Standings.advice(self) -> Advice {
   is_trusted = @held_for >= pages_to_hold or fair_part * @pages_seen >= @book_size
+  lowest_needed = @leader?.saving else 0
   Advice {
-    savings: @totals.map(total => total.saving),
+    savings: @totals.map(total => total.saving).filter(saving => saving >= lowest_needed),
     draft_with: if is_trusted and @room > 0 { @leader } else { none },
   }
 }

@@ -57,3 +57,11 @@ test "the guess follows a saving that has to be lowered" {
   expect standings.advice().savings == [25, 20, 15]
   expect standings.advice().draft_with?.saving == 15
 }
+
+test "a lower saving isn't scored once the one that was asked for will do again" {
+  var standings = Standings(4, 25, 1000)
+  standings.see(square(neutral(170), neutral(202)), 1)
+  expect standings.advice().savings == [25, 20]
+  standings.see(square(mango, leaf), 1)
+  expect standings.advice().savings == [25]
+}
