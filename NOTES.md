@@ -5,8 +5,9 @@
   it's Rec. 601 brightness as any picture editor gives it, put through the same copier. If the curve
   would make every weighting lose more contrasts than that, the curve is weakened.
 - **Which comes first, contrast or toner?** Contrast. Among the weightings, toner only settles ties.
-- **Must each candidate visit each pixel?** Each candidate is applied to every distinct color in the
-  book, weighted by its number of pixels. That gives exactly the same totals, much sooner.
+- **Must each candidate visit each pixel?** We take it not to, where that can't change the answer.
+  Each candidate is applied to the sampled contrasts. Only those that tie for the lead are applied
+  to the whole book, by its distinct colors and their numbers of pixels, to compare their toner.
 - **Which files?** The spec names no format. We read PNG and binary PPM or PGM, one file to a page.
 
 ## Rules that must always hold
@@ -35,6 +36,8 @@
 - Transparent pixels show white paper. Deeper samples are rounded to 8 bits, and color profiles are
   ignored. A PNG's resolution is kept if the gray page is a PNG too.
 - Nothing is written until every page has been read. Pages are read twice, so a pipe won't do.
+- Gray pages are drafted in memory during the first reading, until they fill a quarter of the memory
+  that was available. That changes how long a run takes, but never what it writes.
 - Each gray page replaces any older file of its name, whole. A run that fails while it writes can
   leave old pages beside new ones, so run it again.
 - Two pages whose names differ only by folder, extension or ASCII case are refused.

@@ -3,11 +3,11 @@ import cores
 import ./at_risk { Repeated }
 import ./choice { PageTrial, Trial }
 import ./conversion { Conversion, Copier, Strength, ordinary }
+import ./forecast { Standings }
+import ./gray_page { GrayPage, GrayPageMaker }
 import ./merges { Merges }
 import ./pages { Page, Reading }
 import ./palette { Palette }
-import ./forecast { Standings }
-import ./gray_page { GrayPage, GrayPageMaker }
 import ./sampling { Sampler }
 import ./writing { WrittenPage }
 
@@ -91,7 +91,6 @@ fn Survey.palette(self) -> Palette {
 pub fn Survey.still_merged(self, chosen: Conversion) -> Merges {
   var found = Merges()
   for position, sampled in @pages { found.add_page(position, sampled.at_risk, chosen, @copier) }
-
   found
 }
 
