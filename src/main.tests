@@ -2,6 +2,7 @@
 import server/scenarios { CommandResult, read_file_bytes, run_command, write_file }
 import ./color { black, white }
 import ./netpbm
+import ./png_files
 import ./samples { leaf, mango, ppm, square }
 
 fn with_book(scene: fn()) {
@@ -93,6 +94,18 @@ test "a missing or damaged page is reported before anything is written" with sce
       == refusal("can't read torn.ppm: it's cut short")
     expect run_command("lost.ppm -o gray") == refusal(`"lost.ppm": no such file or folder`)
     expect read_file_bytes("gray/mango.png") is none
+  })
+}
+
+test "a height that only a header claims is refused, even while the page is being drafted"
+    with scenarios {
+  with_book(() => {
+    one_band = List.filled(64 * 2501, u8(0))
+    write_file("tall.png", png_files.file_of(20_000, 0x7fff_ffff, [1, 0, 0], one_band))
+    for i in 0..8 { write_file("{i}.ppm", ppm(square(black, white))) }
+    pages = List.filled_by(8, i => "{i}.ppm").join(" ")
+    expect run_command("{pages} tall.png -o gray --format {each("pgm", "png")}")
+      == refusal("can't read tall.png: it's cut short")
   })
 }
 

@@ -29,10 +29,13 @@ pub fn decode(file: [u8]) -> Picture {
   Picture { width, height, rgb }
 }
 
-// A PGM file that only lacks its grays, and has room for them.
+// A streamed page's height is only its header's word, so a larger file grows as its rows come.
+const max_reserved_bytes = 64 << 20
+
+// A PGM file that only lacks its grays.
 pub fn start_gray_file(sheet: Sheet) -> List<u8> {
   var file = concat(["P5\n{sheet.width} {sheet.height}\n255\n"])
-  file.reserve_exact(sheet.width * sheet.height)
+  file.reserve_exact(min(sheet.width * sheet.height, max_reserved_bytes))
   file
 }
 
