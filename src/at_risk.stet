@@ -3,7 +3,11 @@
 // left to try the candidates on.
 import ./color { Color, neutral }
 import ./contrast_rows { clear_gap }
-import ./conversion { Conversion, Copier, max_strength, ordinary }
+import ./conversion {
+  Conversion, Copier, a_gray_stays_within_its_channels, copies_keep_their_order, max_strength,
+  ordinary,
+}
+import ./rules { Printing, faint_below }
 import ./sampling { Contrast }
 
 // `count` contrasts between the same two colors, of which `contrast` was the first.
@@ -12,10 +16,33 @@ pub data Repeated { contrast: Contrast, count: u8 }
 // How many pairs of colors are remembered. One that's forgotten or full just gets a second entry.
 const slot_bits = 10
 
+// How many contrasts the entries stand for, of those that are printed under `limit` levels apart.
+pub spec fn weight(picked: [Repeated], printing: Printing, limit: Int) -> Int {
+  picked.sum(repeated => repeated.weight(printing, limit))
+}
+
+pub spec fn Repeated.weight(self, printing: Printing, limit: Int) -> Int {
+  if printing.gap(@contrast.first, @contrast.second) < limit { @count } else { 0 }
+}
+
+// Whatever the conversion, counting the entries is as good as counting all of the contrasts.
+pub spec fn stands_for(picked: [Repeated], contrasts: [Contrast], copier: Copier) -> Bool {
+  every conversion: Conversion {
+    printing = Printing { conversion, copier }
+    every limit in 0..=faint_below {
+      weight(picked, printing, limit) == printing.closer_than(limit, contrasts)
+    }
+  }
+}
+
 pub fn pick(contrasts: [Contrast], copier: Copier) -> List<Repeated> {
+  claim stands_for(result, contrasts, copier)
+
   extremes = Extremes(copier)
   var found = List<Repeated>(), positions = [Size(0); 1 << slot_bits]
-  for contrast in contrasts {
+  for done, contrast in contrasts {
+    invariant stands_for(found, contrasts[..done], copier)
+
     if extremes.keep_clear(contrast.first, contrast.second) { continue }
 
     edit position = positions[slot(contrast)]
@@ -41,25 +68,51 @@ fn Repeated.has_room_for(self, other: Contrast) -> Bool {
 }
 
 // The darkest and the palest that each mixed gray can come out of the copier, at any saving.
-type Extremes { darkest: [u8; 256], palest: [u8; 256] }
-
-fn Extremes.new(copier: Copier) -> Extremes {
-  lightest = Conversion { ..ordinary, saving: max_strength }
-  var extremes = Extremes { darkest: [0; 256], palest: [0; 256] }
-  for level in 0..256 {
-    extremes.darkest[level] = copier.copied(u8(level))
-    extremes.palest[level] = copier.copied(lightest.gray(neutral(u8(level))))
+type Extremes { copier: Copier, darkest: [u8; 256], palest: [u8; 256] }
+  claim every level in 0..256 {
+    @darkest[level] == @copier.copied(u8(level))
+      and @palest[level] == @copier.copied(lightest.gray(neutral(u8(level))))
   }
 
-  extremes
+const lightest = Conversion { ..ordinary, saving: max_strength }
+
+fn Extremes.new(copier: Copier) -> Extremes {
+  claim result.copier == copier
+
+  var darkest = [u8(0); 256], palest = [u8(0); 256]
+  for level in 0..256 {
+    darkest[level] = copier.copied(u8(level))
+    palest[level] = copier.copied(lightest.gray(neutral(u8(level))))
+  }
+
+  Extremes { copier, darkest, palest }
 }
 
 fn Extremes.keep_clear(self, a: Color, b: Color) -> Bool {
+  claim every conversion: Conversion {
+    if result {
+      Printing { conversion, copier: @copier }.gap(a, b) >= faint_below
+    }
+  } by {
+    bounds_hold(self, conversion, a)
+    bounds_hold(self, conversion, b)
+  }
+
   max(@least_gap(a, b), @least_gap(b, a)) >= clear_gap
 }
 
-// Any mix of a color's channels lies between the lowest and the highest of them.
 fn Extremes.least_gap(self, dark: Color, pale: Color) -> Int {
-  Int(@darkest[min(pale.red, min(pale.green, pale.blue))])
-    - @palest[max(dark.red, max(dark.green, dark.blue))]
+  Int(@darkest[pale.lowest()]) - @palest[dark.highest()]
+}
+
+// Any mix of a color's channels lies between the lowest and the highest of them.
+proof fn bounds_hold(extremes: Extremes, conversion: Conversion, color: Color) {
+  claim extremes.darkest[color.lowest()]
+    <= extremes.copier.copied(conversion.gray(color))
+    <= extremes.palest[color.highest()]
+
+  gray = conversion.gray(color)
+  a_gray_stays_within_its_channels(conversion, color, lightest)
+  copies_keep_their_order(extremes.copier, color.lowest(), gray)
+  copies_keep_their_order(extremes.copier, gray, lightest.gray(neutral(color.highest())))
 }

@@ -14,6 +14,9 @@ pub fn Color.unpacked(bytes: u32) -> Color {
   Color { red: u8.wrap(bytes), green: u8.wrap(bytes >> 8), blue: u8.wrap(bytes >> 16) }
 }
 
+pub fn Color.lowest(self) -> u8 { min(@red, min(@green, @blue)) }
+pub fn Color.highest(self) -> u8 { max(@red, max(@green, @blue)) }
+
 pub fn Color.hex(self) -> Text { "#{@red.hex(2)}{@green.hex(2)}{@blue.hex(2)}" }
 
 // The square of a distance that's measured in gray levels, so that two neutral colors are as far

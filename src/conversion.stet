@@ -70,6 +70,23 @@ pub proof fn shades_keep_their_order(conversion: Conversion, dark: Color, pale: 
   )
 }
 
+// A stronger saving may lift a gray further, but no higher than it would lift the highest channel.
+pub proof fn a_gray_stays_within_its_channels(
+  conversion: Conversion,
+  color: Color,
+  stronger: Conversion,
+) {
+  require conversion.saving <= stronger.saving
+  claim color.lowest() <= conversion.gray(color) <= stronger.gray(neutral(color.highest()))
+
+  shades_keep_their_order(conversion, neutral(color.lowest()), color)
+  shades_keep_their_order(conversion, color, neutral(color.highest()))
+  grays_are_mixed_unchanged(conversion.weights, color.lowest())
+  grays_are_mixed_unchanged(conversion.weights, color.highest())
+  grays_are_mixed_unchanged(stronger.weights, color.highest())
+  prove lighten(color.highest(), conversion.saving) <= lighten(color.highest(), stronger.saving)
+}
+
 proof fn lightening_keeps_order(dark: u8, pale: u8, saving: Strength) {
   require dark <= pale
   claim lighten(dark, saving) <= lighten(pale, saving)
