@@ -1,6 +1,7 @@
 import ./conversion { ordinary }
 import ./plain
 import ./samples { leaf, mango }
+import ./sampling { Contrast }
 
 test "counts what the plain version counts" (width: u8, seed: u32, copier: Copier) {
   var contrasts = samples.contrasts(samples.noise(Int(width) + 1, 1, seed))
@@ -14,10 +15,12 @@ test "counts what the plain version counts" (width: u8, seed: u32, copier: Copie
 }
 
 test "a count goes on past what a lane holds" {
-  var row = empty_row
-  row.first.set(0, mango)
-  row.second.set(0, leaf)
-  row.counts[0] = 255
-  rows = ContrastRows { rows: List.filled(600, row) }
+  // Only the first of each row's lanes counts for anything.
+  contrast = Contrast { first: mango, second: leaf, x: 0, y: 0 }
+  rows = ContrastRows.of(List.filled_by(600 * lanes, i => Repeated {
+    contrast,
+    count: if i % lanes == 0 { 255 } else { 0 },
+  }))
+
   expect rows.losses(ordinary, Copier { darkening: 15 }) == Losses { lost: 153_000, faint: 153_000 }
 }

@@ -1,9 +1,10 @@
 // The arithmetic of conversion.stet again, in 16 bits, so that a vector holds 16 or 32 pixels.
 //
 // No value here passes 65,535. The wrapping operators only keep guards out of the vector loops, and
-// the claim at the end shows that they change nothing.
+// the lemmas at the end show that they change nothing.
 import ./color { Color }
 import ./conversion { Conversion, Copier, strength_scale }
+import ./rules { Printing }
 
 pub const lanes = 32
 
@@ -54,10 +55,22 @@ pub fn ColorRow.set(edit self, lane: Int, color: Color) {
   (@red[lane], @green[lane], @blue[lane]) = (color.red, color.green, color.blue)
 }
 
-pub inline fn ColorRow.gray(self, lane: Int, conversion: LaneConversion) -> u16 {
+pub spec fn ColorRow.at(self, lane: Int) -> Color {
   require 0 <= lane < lanes
 
-  conversion.gray(@red[lane], @green[lane], @blue[lane])
+  Color { red: @red[lane], green: @green[lane], blue: @blue[lane] }
+}
+
+// The lane's gray on the copy.
+pub inline fn ColorRow.copied(
+  self,
+  lane: Int,
+  conversion: LaneConversion,
+  copier: LaneCopier,
+) -> u16 {
+  require 0 <= lane < lanes
+
+  copier.copied(conversion.gray(@red[lane], @green[lane], @blue[lane]))
 }
 
 pub proof fn a_lane_matches_the_plain_arithmetic(
@@ -69,4 +82,30 @@ pub proof fn a_lane_matches_the_plain_arithmetic(
   claim LaneConversion(conversion).gray(color.red, color.green, color.blue)
     == conversion.gray(color)
   claim LaneCopier(copier).copied(gray) == copier.copied(gray)
+}
+
+pub proof fn a_lane_is_printed_plainly(row: ColorRow, lane: Int, printing: Printing) {
+  require 0 <= lane < lanes
+  claim row.copied(lane, LaneConversion(printing.conversion), LaneCopier(printing.copier))
+    == printing.level(row.at(lane))
+
+  color = row.at(lane)
+  a_lane_matches_the_plain_arithmetic(
+    printing.conversion,
+    printing.copier,
+    color,
+    printing.conversion.gray(color),
+  )
+}
+
+// Adding to each lane adds as much to their total.
+pub proof fn sums_add_up(before: [u16], after: [u16], added: fn(Int) -> Int) {
+  require before.size == after.size
+  require every k in 0..after.size { after[k] == before[k] + added(k) }
+  claim after.sum(sum => Int(sum))
+    == before.sum(sum => Int(sum)) + range_list(0, after.size).sum(added)
+
+  if after.size > 0 {
+    sums_add_up(before[..after.size - 1], after[..after.size - 1], added)
+  }
 }

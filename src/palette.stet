@@ -109,9 +109,7 @@ simd fn batch_ink(rows: [CountedRow], conversion: LaneConversion, copier: LaneCo
   var sums = [u32(0); lanes]
   for row in rows {
     var ink = [u16(0); lanes]
-    for k in 0..lanes {
-      ink[k] = 255 -% copier.copied(row.colors.gray(k, conversion))
-    }
+    for k in 0..lanes { ink[k] = 255 -% row.colors.copied(k, conversion, copier) }
 
     for k in 0..lanes { sums[k] = sums[k] +% u32(ink[k]) *% u32(row.counts[k]) }
   }
