@@ -1,6 +1,5 @@
 // The passes over a book. Each reads the pages afresh, a row at a time.
 import cores
-import ./at_risk { Repeated }
 import ./choice { PageTrial, Trial }
 import ./conversion { Conversion, Copier, Strength, ordinary }
 import ./forecast { Standings }
@@ -8,36 +7,67 @@ import ./gray_page { GrayPage, GrayPageMaker }
 import ./merges { Merges }
 import ./pages { Page, Reading }
 import ./palette { Palette }
-import ./sampling { Sampler }
+import ./rules { Printing, lost_below }
+import ./sampling { Contrast, Sampler }
 import ./writing { WrittenPage }
 
-// `count` includes the contrasts that aren't at risk.
-pub data SampledPage {
-  page: Page,
-  reading: Reading,
-  count: Size,
-  at_risk: List<Repeated>,
-  draft: GrayPage? = none,
+// `contrasts` are all that the sampler found on the page, and `count` is their number.
+pub type SampledPage {
+  pub readonly page: Page,
+  pub readonly reading: Reading,
+  pub readonly contrasts: ProofOnly<List<Contrast>>,
+  pub readonly count: Size,
+  pub readonly draft: GrayPage? = none,
 }
+  claim @count == @contrasts.size
 
-pub data Survey { pages: List<SampledPage>, trial: Trial, copier: Copier }
+pub type Survey {
+  pub readonly pages: List<SampledPage>,
+  pub readonly trial: Trial,
+  pub readonly copier: Copier,
+}
+  // Every page's contrasts reach the trial, and are tried on the book's copier.
+  claim @trial.pages.size == @pages.size and every i, tried in @trial.pages {
+    tried.sampled == @pages[i].contrasts and tried.copier == @copier
+  }
+
+// How many of the book's sampled contrasts come out of the copier merged, by the plain count.
+pub spec fn Survey.lost(self, conversion: Conversion) -> Int {
+  claim result == @trial.exactly_lost(conversion)
+
+  @pages.sum(
+    page => Printing { conversion, copier: @copier }.closer_than(lost_below, page.contrasts)
+  )
+}
 
 locked port Forecast = Standings { advice, add_page, keep, take_drafts }
 
+spec fn are_of(pages: [SampledPage], book: [Page]) -> Bool {
+  pages.size == book.size and every i, sampled in pages { sampled.page == book[i] }
+}
+
 // Keeps about `draft_room` bytes of drafts at most.
 pub fn survey(book: [Page], saving: Strength, copier: Copier, draft_room: Int) -> Survey {
-  var found = Survey { pages: [], trial: Trial { pages: [] }, copier }
+  claim if succeeds { result.copier == copier and are_of(result.pages, book) }
+
+  var pages = List<SampledPage>(), trials = List<PageTrial>()
   with Forecast = Standings(book.size, saving, draft_room) {
     positions = List.filled_by(book.size, position => position)
-    for (sampled, trial) in take cores.map(positions, at => sample(book[at], at, copier)) {
-      found.pages.push(sampled)
-      found.trial.pages.push(trial)
+    for done, (sampled, trial) in take cores.map(positions, at => sample(book[at], at, copier)) {
+      invariant are_of(pages, book[..done])
+
+      pages.push(sampled)
+      trials.push(trial)
     }
 
-    for position, draft in take Forecast.take_drafts() { found.pages[position].draft = draft }
+    for position, draft in take Forecast.take_drafts() {
+      invariant are_of(pages, book)
+
+      pages[position].draft = draft
+    }
   }
 
-  found
+  Survey { pages, trial: Trial { pages: trials }, copier }
 }
 
 type FirstPass { sampler: Sampler, drafter: GrayPageMaker? }
@@ -48,6 +78,16 @@ fn FirstPass.add_row(edit self, rgb: [u8]) {
 }
 
 fn sample(page: Page, position: Size, copier: Copier) -> (SampledPage, PageTrial) {
+  claim if succeeds {
+    result.0.page == page and result.1.sampled == result.0.contrasts and result.1.copier == copier
+  }
+
+  claim if succeeds {
+    any Page.read<FirstPass>(source, _, _, _) returned read {
+      source == page and read.0.sampler.found == result.0.contrasts
+    }
+  }
+
   advice = Forecast.advice()
   var (pass, reading) = page.read(
     none,
@@ -59,17 +99,15 @@ fn sample(page: Page, position: Size, copier: Copier) -> (SampledPage, PageTrial
   )
 
   if edit pass.drafter is some(drafter) { Forecast.keep(position, drafter.finish()) }
-  picked = at_risk.pick(pass.sampler.found, copier)
-  trial = PageTrial(picked, advice.savings, copier)
+  found = pass.sampler.found
+  trial = PageTrial(found, advice.savings, copier)
   Forecast.add_page(trial.known)
-  (SampledPage { page, reading, count: pass.sampler.found.size, at_risk: picked }, trial)
+  (SampledPage { page, reading, contrasts: proof_only(found), count: found.size }, trial)
 }
 
 pub fn Survey.choose(self, saving: Strength) -> Conversion {
-  claim if succeeds { @trial.exactly_lost(result) <= @trial.exactly_lost(ordinary) }
-  claim if succeeds {
-    @trial.exactly_lost(result) <= @trial.exactly_lost(Conversion { ..ordinary, saving })
-  }
+  claim if succeeds { @lost(result) <= @lost(ordinary) }
+  claim if succeeds { @lost(result) <= @lost(Conversion { ..ordinary, saving }) }
 
   claim if succeeds { result.saving <= saving }
 
@@ -90,7 +128,7 @@ fn Survey.palette(self) -> Palette {
 
 pub fn Survey.still_merged(self, chosen: Conversion) -> Merges {
   var found = Merges()
-  for position, sampled in @pages { found.add_page(position, sampled.at_risk, chosen, @copier) }
+  for position, tried in @trial.pages { found.add_page(position, tried.at_risk, chosen, @copier) }
   found
 }
 

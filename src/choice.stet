@@ -1,9 +1,11 @@
 // Tries many conversions on a book, and chooses one for all of its pages.
 import parallel
-import ./at_risk { Repeated }
+import ./at_risk { Repeated, stands_for }
 import ./contrast_rows { ContrastRows, Losses }
 import ./conversion { Conversion, Copier, Strength, Weights, ordinary }
 import ./palette { PaletteRows }
+import ./rules { Printing, lost_below }
+import ./sampling { Contrast }
 
 const share_step = 8
 const saving_step = 5
@@ -63,8 +65,16 @@ pub fn Scores.leaders(self) -> List<Conversion> {
 // With no saving, ordinary brightness is itself among the weightings.
 pub fn Scores.will_do(self) -> Bool { @saving == 0 or @best().lost <= @allowed }
 
-// One page's contrasts, with their scores at the savings that seemed likely to be needed.
-pub type PageTrial { contrasts: ContrastRows, copier: Copier, pub readonly known: List<Scores> }
+// One page's contrasts, with their scores at the savings that seemed likely to be needed. Only
+// those that are at risk are kept.
+pub type PageTrial {
+  pub readonly sampled: ProofOnly<List<Contrast>>,
+  pub readonly at_risk: List<Repeated>,
+  contrasts: ContrastRows,
+  pub readonly copier: Copier,
+  pub readonly known: List<Scores>,
+}
+  claim stands_for(@at_risk, @sampled, @copier) and @contrasts.picked == @at_risk
   claim every scores in @known { are_true(scores, @contrasts, @copier) }
 
 spec fn are_true(scores: Scores, contrasts: ContrastRows, copier: Copier) -> Bool {
@@ -83,20 +93,29 @@ fn score(contrasts: ContrastRows, saving: Strength, copier: Copier) -> Scores {
   }
 }
 
-pub fn PageTrial.new(picked: [Repeated], savings: [Strength], copier: Copier) -> PageTrial {
+pub fn PageTrial.new(sampled: [Contrast], savings: [Strength], copier: Copier) -> PageTrial {
+  claim result.sampled == sampled and result.copier == copier
+
+  picked = at_risk.pick(sampled, copier)
   contrasts = ContrastRows.of(picked)
   known = savings.map(saving => score(contrasts, saving, copier))
-  PageTrial { contrasts, copier, known }
+  PageTrial { sampled: proof_only(sampled), at_risk: picked, contrasts, copier, known }
+}
+
+pub spec fn PageTrial.closer_than(self, limit: Int, conversion: Conversion) -> Int {
+  Printing { conversion, copier: @copier }.closer_than(limit, @sampled)
 }
 
 fn PageTrial.lost(self, conversion: Conversion) -> Int {
+  claim result == @closer_than(lost_below, conversion)
+
   @contrasts.losses(conversion, @copier).lost
 }
 
 fn PageTrial.scores(self, saving: Strength) -> Scores {
-  claim result.saving == saving and result.allowed == @lost(ordinary)
+  claim result.saving == saving and result.allowed == @closer_than(lost_below, ordinary)
   claim every i, losses in result.losses {
-    losses.lost == @lost(Conversion { weights: weightings[i], saving })
+    losses.lost == @closer_than(lost_below, Conversion { weights: weightings[i], saving })
   }
 
   if @known.first_where(scores => scores.saving == saving) is some(scores) { return scores }
@@ -106,9 +125,9 @@ fn PageTrial.scores(self, saving: Strength) -> Scores {
 // What the candidates are tried on.
 pub data Trial { pages: List<PageTrial> }
 
-// The same as `lost`, for claims, where a sum can't overflow.
+// The plain count, over all that was sampled on every page.
 pub spec fn Trial.exactly_lost(self, conversion: Conversion) -> Int {
-  @pages.sum(page => page.lost(conversion))
+  @pages.sum(page => page.closer_than(lost_below, conversion))
 }
 
 pub fn Trial.lost(self, conversion: Conversion) -> Int {
@@ -125,12 +144,14 @@ fn Trial.scores(self, saving: Strength) -> Scores {
 
   var total = Scores.blank(saving)
   for done, scores in parallel.map(@pages, page => page.scores(saving)) {
-    invariant total.allowed == @pages[..done].sum(page => page.lost(ordinary))
+    invariant total.allowed == @pages[..done].sum(page => page.closer_than(lost_below, ordinary))
 
     // Each weighting's total is its count over the pages so far.
     invariant every i, losses in total.losses {
-      losses.lost
-        == @pages[..done].sum(page => page.lost(Conversion { weights: weightings[i], saving }))
+      losses.lost == @pages[..done].sum(page => page.closer_than(lost_below, Conversion {
+        weights: weightings[i],
+        saving,
+      }))
     }
 
     total.add(scores)

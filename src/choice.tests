@@ -6,7 +6,7 @@ import ./samples { leaf, mango, square }
 const usual_copier = Copier { darkening: 15 }
 
 fn trial_of(page: Picture, saving: Strength = 15, copier: Copier = usual_copier) -> Trial {
-  Trial { pages: [PageTrial(at_risk.pick(samples.contrasts(page), copier), [saving], copier)] }
+  Trial { pages: [PageTrial(samples.contrasts(page), [saving], copier)] }
 }
 
 fn choose(page: Picture, saving: Strength, copier: Copier = usual_copier) -> Conversion {

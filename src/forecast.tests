@@ -1,4 +1,3 @@
-import ./at_risk
 import ./choice { PageTrial }
 import ./color { neutral }
 import ./conversion { Copier }
@@ -8,9 +7,9 @@ import ./samples { leaf, mango, square }
 
 fn Standings.see(edit self, page: Picture, times: Int) {
   copier = Copier { darkening: 0 }
-  picked = at_risk.pick(samples.contrasts(page), copier)
+  sampled = samples.contrasts(page)
   for _ in 0..times {
-    @add_page(PageTrial(picked, @advice().savings, copier).known)
+    @add_page(PageTrial(sampled, @advice().savings, copier).known)
   }
 }
 
