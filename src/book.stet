@@ -1,6 +1,6 @@
 // The passes over a book. Each reads the pages afresh, a row at a time.
 import cores
-import ./choice { PageTrial, Trial }
+import ./choice { PageTrial, Trial, weightings }
 import ./conversion { Conversion, Copier, Strength, ordinary }
 import ./forecast { Standings }
 import ./gray_page { GrayPage, GrayPageMaker }
@@ -109,7 +109,15 @@ pub fn Survey.choose(self, saving: Strength) -> Conversion {
   claim if succeeds { @lost(result) <= @lost(ordinary) }
   claim if succeeds { @lost(result) <= @lost(Conversion { ..ordinary, saving }) }
 
-  claim if succeeds { result.saving <= saving }
+  // The saving is only lowered, by 5 at a time, while every weighting would lose too much.
+  claim if succeeds { @trial.forces(result.saving, saving) }
+
+  // The fewest lost contrasts win, and then the fewest faint ones.
+  claim if succeeds {
+    weightings.has(result.weights) and every weights in weightings {
+      @trial.rank(result) <= @trial.rank(Conversion { ..result, weights })
+    }
+  }
 
   finalists = @trial.finalists(saving)
   if finalists.size == 1 { return finalists[0] }

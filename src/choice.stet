@@ -4,7 +4,7 @@ import ./at_risk { Repeated, stands_for }
 import ./contrast_rows { ContrastRows, Losses }
 import ./conversion { Conversion, Copier, Strength, Weights, ordinary }
 import ./palette { PaletteRows }
-import ./rules { Printing, lost_below }
+import ./rules { Printing, faint_below, lost_below }
 import ./sampling { Contrast }
 
 const share_step = 8
@@ -36,7 +36,10 @@ pub fn Scores.blank(saving: Strength) -> Scores {
 
 pub fn Scores.add(edit self, other: Scores) {
   claim @saving == old @saving and @allowed == old @allowed + other.allowed
-  claim every i, losses in @losses { losses.lost == (old @losses)[i].lost + other.losses[i].lost }
+  claim every i, losses in @losses {
+    losses.lost == (old @losses)[i].lost + other.losses[i].lost
+      and losses.faint == (old @losses)[i].faint + other.losses[i].faint
+  }
 
   @losses = List.filled_by(@losses.size, i => @losses[i].plus(other.losses[i]))
   @allowed += other.allowed
@@ -44,7 +47,8 @@ pub fn Scores.add(edit self, other: Scores) {
 
 // The fewest lost contrasts win, and then the fewest faint ones.
 fn Scores.best(self) -> Losses {
-  claim every losses in @losses { result.lost <= losses.lost }
+  claim @losses.has(result)
+  claim every losses in @losses { (result.lost, result.faint) <= (losses.lost, losses.faint) }
 
   @losses.min_by(losses => (losses.lost, losses.faint)) else panic("there are always weightings")
 }
@@ -55,11 +59,29 @@ pub fn Scores.leaders(self) -> List<Conversion> {
       and any i, losses in @losses { found.weights == weightings[i] and losses == @best() }
   }
 
+  claim every i, losses in @losses {
+    if losses == @best() {
+      result.has(Conversion { weights: weightings[i], saving: @saving })
+    }
+  }
+
+  claim if @losses[0] == @best() { result.first() == Conversion { ..ordinary, saving: @saving } }
+
   best = @best()
-  List
-    .filled_by(@losses.size, i => i)
-    .filter(i => @losses[i] == best)
-    .map(i => Conversion { weights: weightings[i], saving: @saving })
+  var leading = List<Conversion>()
+  for i, losses in @losses {
+    invariant if i > 0 and @losses[0] == best {
+      leading.first() == Conversion { ..ordinary, saving: @saving }
+    }
+
+    invariant i > 0 or leading.is_empty()
+
+    if losses == best {
+      leading.push(Conversion { weights: weightings[i], saving: @saving })
+    }
+  }
+
+  leading
 }
 
 // With no saving, ordinary brightness is itself among the weightings.
@@ -115,7 +137,9 @@ fn PageTrial.lost(self, conversion: Conversion) -> Int {
 fn PageTrial.scores(self, saving: Strength) -> Scores {
   claim result.saving == saving and result.allowed == @closer_than(lost_below, ordinary)
   claim every i, losses in result.losses {
-    losses.lost == @closer_than(lost_below, Conversion { weights: weightings[i], saving })
+    tried = Conversion { weights: weightings[i], saving }
+    losses.lost == @closer_than(lost_below, tried)
+      and losses.faint == @closer_than(faint_below, tried)
   }
 
   if @known.first_where(scores => scores.saving == saving) is some(scores) { return scores }
@@ -130,6 +154,26 @@ pub spec fn Trial.exactly_lost(self, conversion: Conversion) -> Int {
   @pages.sum(page => page.closer_than(lost_below, conversion))
 }
 
+pub spec fn Trial.exactly_faint(self, conversion: Conversion) -> Int {
+  @pages.sum(page => page.closer_than(faint_below, conversion))
+}
+
+// Lower is better.
+pub spec fn Trial.rank(self, conversion: Conversion) -> (Int, Int) {
+  (@exactly_lost(conversion), @exactly_faint(conversion))
+}
+
+// Whether the savings from `wanted` down to just above `saving` were all tried in vain.
+pub spec fn Trial.forces(self, saving: Int, wanted: Int) -> Bool {
+  0 <= saving <= wanted and (saving == 0 or (wanted - saving) % 5 == 0) and every higher: Strength {
+    if saving < higher <= wanted and (wanted - higher) % 5 == 0 {
+      every weights in weightings {
+        @exactly_lost(Conversion { weights, saving: higher }) > @exactly_lost(ordinary)
+      }
+    }
+  }
+}
+
 pub fn Trial.lost(self, conversion: Conversion) -> Int {
   claim result == @exactly_lost(conversion)
 
@@ -139,7 +183,7 @@ pub fn Trial.lost(self, conversion: Conversion) -> Int {
 fn Trial.scores(self, saving: Strength) -> Scores {
   claim result.saving == saving and result.allowed == @exactly_lost(ordinary)
   claim every i, losses in result.losses {
-    losses.lost == @exactly_lost(Conversion { weights: weightings[i], saving })
+    (losses.lost, losses.faint) == @rank(Conversion { weights: weightings[i], saving })
   }
 
   var total = Scores.blank(saving)
@@ -149,6 +193,13 @@ fn Trial.scores(self, saving: Strength) -> Scores {
     // Each weighting's total is its count over the pages so far.
     invariant every i, losses in total.losses {
       losses.lost == @pages[..done].sum(page => page.closer_than(lost_below, Conversion {
+        weights: weightings[i],
+        saving,
+      }))
+    }
+
+    invariant every i, losses in total.losses {
+      losses.faint == @pages[..done].sum(page => page.closer_than(faint_below, Conversion {
         weights: weightings[i],
         saving,
       }))
@@ -168,15 +219,26 @@ pub fn Trial.finalists(self, wanted_saving: Strength) -> List<Conversion> {
     @exactly_lost(found) <= @exactly_lost(Conversion { ..ordinary, saving: wanted_saving })
   }
 
-  claim every found in result { found.saving <= wanted_saving }
+  claim every found in result {
+    weightings.has(found.weights) and @forces(found.saving, wanted_saving)
+  }
+
+  // No weighting does better, and each one that does as well is a finalist too.
   claim every found in result {
     every weights in weightings {
-      @exactly_lost(found) <= @exactly_lost(Conversion { ..found, weights })
+      other = Conversion { ..found, weights }
+      @rank(found) <= @rank(other) and (@rank(found) != @rank(other) or result.has(other))
     }
+  }
+
+  claim every found in result {
+    usual = Conversion { ..ordinary, saving: found.saving }
+    if @rank(found) == @rank(usual) { result[0] == usual }
   }
 
   var saving = wanted_saving
   loop {
+    invariant @forces(saving, wanted_saving)
     invariant saving == wanted_saving
       or @exactly_lost(ordinary) < @exactly_lost(Conversion { ..ordinary, saving: wanted_saving })
 
