@@ -154,8 +154,18 @@ simd fn batch_losses(rows: [PairRow], conversion: Conversion, copier: Copier) ->
       faint[k] = faint[k] +% (if gap < clear_gap { count } else { 0 })
     }
 
-    proof lane.sums_add_up(lost_before, lost, k => row.lane_weight(k, printing, lost_below))
-    proof lane.sums_add_up(faint_before, faint, k => row.lane_weight(k, printing, faint_below))
+    proof lane.sums_add_up(
+      lost_before,
+      lost,
+      sum => Int(sum),
+      k => row.lane_weight(k, printing, lost_below),
+    )
+    proof lane.sums_add_up(
+      faint_before,
+      faint,
+      sum => Int(sum),
+      k => row.lane_weight(k, printing, faint_below),
+    )
   }
 
   Losses { lost: lost.sum(sum => Int(sum)), faint: faint.sum(sum => Int(sum)) }

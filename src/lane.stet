@@ -99,13 +99,16 @@ pub proof fn a_lane_is_printed_plainly(row: ColorRow, lane: Int, printing: Print
 }
 
 // Adding to each lane adds as much to their total.
-pub proof fn sums_add_up(before: [u16], after: [u16], added: fn(Int) -> Int) {
+pub proof fn sums_add_up<T: Exact>(
+  before: [T],
+  after: [T],
+  value: fn(T) -> Int,
+  added: fn(Int) -> Int,
+) {
   require before.size == after.size
-  require every k in 0..after.size { after[k] == before[k] + added(k) }
-  claim after.sum(sum => Int(sum))
-    == before.sum(sum => Int(sum)) + range_list(0, after.size).sum(added)
+  require every k in 0..after.size { value(after[k]) == value(before[k]) + added(k) }
+  claim after.sum(value) == before.sum(value) + range_list(0, after.size).sum(added)
 
-  if after.size > 0 {
-    sums_add_up(before[..after.size - 1], after[..after.size - 1], added)
-  }
+  last = after.size - 1
+  if last >= 0 { sums_add_up(before[..last], after[..last], value, added) }
 }

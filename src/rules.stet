@@ -1,5 +1,5 @@
-// What the claims mean by a count of contrasts. It goes one contrast at a time, has limits of its
-// own, and shares only the plain formulas in conversion.stet with the program.
+// What the claims mean by a count of contrasts or of ink. It goes one item at a time, has limits of
+// its own, and shares only the plain formulas in conversion.stet with the program.
 import ./color { Color }
 import ./conversion { Conversion, Copier }
 import ./sampling { Contrast }
@@ -20,3 +20,22 @@ pub spec fn Printing.gap(self, first: Color, second: Color) -> Int {
 pub spec fn Printing.closer_than(self, limit: Int, contrasts: [Contrast]) -> Int {
   contrasts.count(contrast => @gap(contrast.first, contrast.second) < limit)
 }
+
+// The color of the pixel whose RGB bytes start at `at`.
+pub spec fn pixel_at(rgb: [u8], at: Int) -> Color {
+  Color { red: rgb.get(at) else 0, green: rgb.get(at + 1) else 0, blue: rgb.get(at + 2) else 0 }
+}
+
+// A black pixel takes 255, and paper takes none.
+pub spec fn Printing.ink(self, color: Color) -> Int {
+  claim 0 <= result <= 255
+
+  255 - @level(color)
+}
+
+// The ink of the first `count` pixels.
+pub spec fn Printing.ink_up_to(self, rgb: [u8], count: Int) -> Int {
+  range_list(0, count).sum(i => @ink(pixel_at(rgb, 3 * i)))
+}
+
+pub spec fn Printing.total_ink(self, rgb: [u8]) -> Int { @ink_up_to(rgb, rgb.size / 3) }
