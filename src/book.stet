@@ -119,9 +119,33 @@ pub fn Survey.choose(self, saving: Strength) -> Conversion {
     }
   }
 
+  // Toner settles what's still tied, on the user's copier.
+  claim if succeeds {
+    every weights in weightings {
+      other = Conversion { ..result, weights }
+      if other != result and @trial.rank(other) == @trial.rank(result) {
+        any Survey.palette(survey) returned palette {
+          identical(survey, self) and wins_on_toner(result, other, palette, @copier)
+        }
+      }
+    }
+  }
+
   finalists = @trial.finalists(saving)
   if finalists.size == 1 { return finalists[0] }
   choice.cheapest(finalists, @palette().rows(), @copier)
+}
+
+// Ordinary brightness wins a complete tie.
+spec fn wins_on_toner(
+  chosen: Conversion,
+  other: Conversion,
+  palette: Palette,
+  copier: Copier,
+) -> Bool {
+  saved = palette.ink(Printing { conversion: other, copier })
+    - palette.ink(Printing { conversion: chosen, copier })
+  saved > 0 or (saved == 0 and other.weights != ordinary.weights)
 }
 
 fn Survey.palette(self) -> Palette {

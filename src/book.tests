@@ -1,6 +1,7 @@
 import io
 import system { FakeDisk }
-import ./color { black, white }
+import ./color { Color, black, neutral, white }
+import ./conversion { Weights }
 import ./pages { PageError }
 import ./picture { Picture }
 import ./plain
@@ -12,13 +13,18 @@ with Fs, Disk, FileInfo, FileControl = FakeDisk.new()
 
 const usual_copier = Copier { darkening: 15 }
 
-fn surveyed(pictures: [Picture], draft_room: Int) -> Survey {
+fn surveyed(
+  pictures: [Picture],
+  draft_room: Int,
+  saving: Strength = 15,
+  copier: Copier = usual_copier,
+) -> Survey {
   book = List.filled_by(pictures.size, i => {
     io.save("./{i}.in", png_files.of_picture(pictures[i]))
     pages.page_at("./{i}.in", "./{i}.png")
   })
 
-  survey(book, 15, usual_copier, draft_room)
+  survey(book, saving, copier, draft_room)
 }
 
 test "whatever was drafted, and in whatever order, each page gets the chosen conversion" {
@@ -46,4 +52,38 @@ test "a page that changes after it was drafted is refused" {
   io.save("7.in", png_files.of_picture(square(white, black)))
   expect found.write_pages(chosen) fails PageError.changed(_)
   expect not io.exists("7.png")
+}
+
+test "a tie is settled by the whole book's toner, on the user's copier" {
+  // Flat pages have no contrasts, so every weighting ties. A dark copier fills in the middle grays.
+  (darkening, winner) = each(
+    (0, Weights { red: 0, green: 256, blue: 0 }),
+    (25, Weights { red: 256, green: 0, blue: 0 }),
+  )
+  book = [Color { red: 255, green: 135, blue: 0 }, Color { red: 0, green: 135, blue: 0 }].map(
+    paint => square(paint, paint)
+  )
+  expect surveyed(book, 0, 0, Copier { darkening }).choose(0).weights == winner
+}
+
+// Neighbors that are only just distinct are the ones that a curve can merge.
+type Offset = u8 where it <= 60
+
+test "a book gets the plain version's choice" (
+  bases: [u8; 3],
+  offsets: [[[Offset; 3]; 2]; 3],
+  is_gray: Bool,
+  saving: Strength,
+  copier: Copier,
+) {
+  book = List.filled_by(3, page => samples.painted(2, 1, (x, _) => {
+    levels = offsets[page][x].map(offset => min(bases[page], 195) + offset)
+    if is_gray {
+      neutral(levels[0])
+    } else {
+      Color { red: levels[0], green: levels[1], blue: levels[2] }
+    }
+  }))
+
+  expect surveyed(book, 0, saving, copier).choose(saving) == plain.choose(book, saving, copier)
 }

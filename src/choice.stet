@@ -254,6 +254,13 @@ pub fn Trial.finalists(self, wanted_saving: Strength) -> List<Conversion> {
 // Toner settles a tie.
 pub fn cheapest(finalists: [Conversion], palette: PaletteRows, copier: Copier) -> Conversion {
   claim finalists.has(result)
+  spec least = palette.exact_ink(Printing { conversion: result, copier })
+  claim every conversion in finalists {
+    least <= palette.exact_ink(Printing { conversion, copier })
+  }
+
+  claim result == finalists[0]
+    or least < palette.exact_ink(Printing { conversion: finalists[0], copier })
 
   inks = parallel.map(finalists, conversion => palette.ink(conversion, copier))
   finalists[inks.find_min_by(ink => ink) else panic("there's always a finalist")]

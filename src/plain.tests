@@ -33,6 +33,37 @@ pub fn closer_than(gap: Int, contrasts: [Contrast], conversion: Conversion, copi
   })
 }
 
+// The choice as NOTES.md gives it, with every weighting tried on every page.
+pub fn choose(book: [Picture], wanted_saving: Int, copier: Copier) -> Conversion {
+  sampled = book.flat_map(page => contrasts(page))
+  brightness = Conversion { weights: Weights { red: 77, green: 150, blue: 29 }, saving: 0 }
+  var saving = wanted_saving
+  loop {
+    var candidates: List<Conversion> = [Conversion { ..brightness, saving }]
+    for red in 0..=256 by 8 {
+      for green in 0..=256 - red by 8 {
+        candidates.push(Conversion {
+          weights: Weights { red, green, blue: 256 - red - green },
+          saving,
+        })
+      }
+    }
+
+    best = candidates.min_by(
+      tried => (
+        closer_than(20, sampled, tried, copier),
+        closer_than(40, sampled, tried, copier),
+        book.sum(page => ink(page, tried, copier)),
+      )
+    ) else panic("there are candidates")
+    if closer_than(20, sampled, best, copier) <= closer_than(20, sampled, brightness, copier) {
+      return best
+    }
+
+    saving = max(saving - 5, 0)
+  }
+}
+
 pub fn any_conversion() -> Conversion {
   red = Sim.below(257)
   green = Sim.below(257 - red)
