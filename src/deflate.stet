@@ -12,7 +12,9 @@ const symbol_count = 286
 // A block's codes take about 160 bytes, which is little beside this many tokens.
 const tokens_per_block = 24_000
 
+// `input` is all that it has been given.
 pub type Deflater {
+  pub readonly input: ProofOnly<List<u8>> = proof_only([]),
   out: BitWriter,
   checksum: u32 = 1,
   finder: RepeatFinder,
@@ -27,6 +29,7 @@ pub fn Deflater.new() -> Deflater {
 
 // A repeat is only found within one call's `data`, so pass many rows at once.
 pub fn Deflater.add(edit self, data: [u8]) {
+  @input = proof_only(@input + data)
   @checksum = gzip.adler32_update(@checksum, data)
   if grain.is_grainy(data) { return @write_grain(data) }
 

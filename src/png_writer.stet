@@ -6,6 +6,7 @@ import ./deflate { Deflater }
 import ./picture { Sheet }
 import ./png
 import ./filters
+import ./png_rules { are_filtered, byte, is_undone, joined }
 
 // Rows are compressed once there are this many bytes of them.
 const batch_bytes = 256 << 10
@@ -14,29 +15,46 @@ const up_filter = 2
 const average_filter = 3
 
 // The file is kept in pieces, so that no long list has to grow. `rows` has the filtered rows that
-// are waiting, up to `waiting`.
+// are waiting, up to `waiting`. `grays` are all the rows so far, and `lines` are those rows
+// filtered.
 pub type PngWriter {
+  pub readonly sheet: Sheet,
+  pub readonly grays: ProofOnly<List<List<u8>>> = proof_only([]),
+  lines: ProofOnly<List<List<u8>>> = proof_only([]),
   pieces: List<List<u8>>,
   deflater: Deflater,
   above: List<u8>,
   rows: List<u8> = [],
   waiting: Size = 0,
 }
+  claim @above.size == @sheet.width
+    and every at in 0..@above.size { @above[at] == byte(@grays.last() else [], at) }
+  claim are_filtered(@lines, @grays, 1)
+  claim @waiting <= @rows.size and @deflater.input + @rows[..@waiting] == joined(@lines)
 
 pub fn PngWriter.new(sheet: Sheet) -> PngWriter {
+  claim result.sheet == sheet and result.grays.is_empty()
+
   var start = concat([png.signature])
 
   // The last five bytes say: 8 bits, gray, the standard compression and filters, not interlaced.
   header = concat([u32(sheet.width).be_bytes(), u32(sheet.height).be_bytes(), [8, 0, 0, 0, 0]])
   start.append(chunk("IHDR", header))
   if sheet.resolution is some(resolution) { start.append(chunk("pHYs", resolution)) }
-  PngWriter { pieces: [start], deflater: Deflater(), above: List.filled(sheet.width, u8(0)) }
+  PngWriter { sheet, pieces: [start], deflater: Deflater(), above: List.filled(sheet.width, u8(0)) }
 }
 
 pub fn PngWriter.add_row(edit self, grays: [u8]) {
+  require grays.size == @sheet.width
+  claim @grays == old @grays + [grays] and @sheet == old @sheet
+
   end = @waiting + 1 + grays.size
   @rows.grow_to(end, 0)
   @rows[@waiting] = filter(grays, @above, edit @rows[@waiting + 1..end])
+  spec line = @rows[@waiting..end]
+  prove @rows[..end] == (old @rows)[..@waiting] + line
+  @lines = proof_only(@lines + [line])
+  @grays = proof_only(@grays + [grays])
   @above.copy_from(grays)
   @waiting = end
   if @waiting >= batch_bytes {
@@ -67,6 +85,7 @@ fn PngWriter.add_data_chunk(edit self) {
 // Writes how `row` differs from what a filter predicts, and returns that filter's number.
 simd fn filter(row: [u8], above: [u8], edit errors: [u8]) -> u8 {
   require above.size == row.size, errors.size == row.size
+  claim result <= 4 and is_undone(result, errors, above, row, 1, row.size)
 
   simd512.enable()
   if changes_in_runs(row, above) {
