@@ -2,10 +2,14 @@ import cli
 import io
 import system
 import unix { Machine }
-import ./book
-import ./conversion { Copier, Strength }
+import ./book { Survey }
+import ./conversion { Conversion, Copier, Strength, ordinary }
 import ./pages { PageError }
 import ./report
+import ./writing
+
+// A file is only ever changed by saving a gray page.
+claim never uses files except [files.read, io.make_folders, writing.save]
 
 // Converts a book's color pages to gray ones for a photocopier.
 data Options {
@@ -28,7 +32,30 @@ fn draft_room() -> Int {
   if Machine.memory() is :ok(memory) { memory.available / 4 } else { 0 }
 }
 
+// Whether this is the one conversion that was chosen, for the user's saving and copier.
+spec fn was_chosen(conversion: Conversion, options: Options) -> Bool {
+  any Survey.choose(survey, saving) returned chosen {
+    chosen == conversion
+      and saving == options.saving
+      and survey.copier.darkening == options.darkening
+  }
+}
+
 fn convert_book(options: Options) {
+  // One conversion is chosen, and it's the one on every page and in the report.
+  claim Survey.choose.calls.size <= 1
+  claim before writing.save(_, gray) { was_chosen(gray.conversion, options) }
+  claim before report.on_choice(_, reported, _) { was_chosen(reported, options) }
+  claim before report.on_merges(_, reported, _) { was_chosen(reported, options) }
+
+  // Nothing is saved until the whole book has been sampled, or with a conversion that loses more of
+  // its contrasts than ordinary brightness.
+  claim before writing.save(_, gray) {
+    any book.survey(sampled, _, _, _) returned survey {
+      sampled.size == options.files.size and survey.lost(gray.conversion) <= survey.lost(ordinary)
+    }
+  }
+
   planned = pages.plan(options.files, options.out.path(), options.format)
   copier = Copier { darkening: options.darkening }
   var survey = book.survey(planned, options.saving, copier, draft_room())

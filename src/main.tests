@@ -2,6 +2,7 @@
 import server/scenarios { CommandResult, read_file_bytes, run_command, write_file }
 import ./color { black, white }
 import ./netpbm
+import ./png
 import ./png_files
 import ./samples { leaf, mango, ppm, square }
 
@@ -55,11 +56,14 @@ test "the report on a page that's a quarter black" with scenarios {
   })
 }
 
-test "the report says when the saving was lowered" with scenarios {
+test "the report says when the saving was lowered, and the page gets the lower one" with scenarios {
   with_book(() => {
     write_file("fog.ppm", ppm(square(color.neutral(170), color.neutral(202))))
     printed = run_command("fog.ppm -o gray --saving 25 --darkening 0").stdout
     expect printed.contains("The saving was lowered from 25 to 15 to keep contrasts.\n")
+
+    // A saving of 25 would print these as 206 and 218.
+    expect png.decode(written("gray/fog.png")) == square(color.neutral(191), color.neutral(212))
   })
 }
 

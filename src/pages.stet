@@ -30,6 +30,16 @@ pub fn PageError.message(self) -> Text {
 
 // Gives each file a target in `folder`, unless one would replace another or a color page.
 pub fn plan(files: [cli.File], folder: Path, format: Format) -> List<Page> {
+  claim if succeeds {
+    result.size == files.size
+      and every i, page in result { page.source == files[i].path() and page.format == format }
+  }
+
+  // The system said of each color page that it's outside the folder, or that it's no page's target.
+  claim if succeeds {
+    every page in result { is_out_of_the_way(page, result, folder) }
+  }
+
   var pages = List<Page>(), names_by_target = Map<Text, Text>()
   for file in files {
     name = file.text()
@@ -50,6 +60,11 @@ pub fn plan(files: [cli.File], folder: Path, format: Format) -> List<Page> {
   }
 
   pages
+}
+
+spec fn is_out_of_the_way(page: Page, book: [Page], folder: Path) -> Bool {
+  io.is_within(page.source, folder) returned false
+    or every other in book { io.is_same_file(page.source, other.target) returned false }
 }
 
 // How a file was read. One that wasn't streamed had all of its pixels in memory at once.
