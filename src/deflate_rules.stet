@@ -56,3 +56,45 @@ pub const distance_bases: [Int; 30] = [
 pub const distance_extras: [Int; 30] = [
   0, 0, 0, 0, 1, 1, 2, 2, 3, 3, 4, 4, 5, 5, 6, 6, 7, 7, 8, 8, 9, 9, 10, 10, 11, 11, 12, 12, 13, 13,
 ]
+
+// A number as a field of `count` bits, lowest first.
+pub spec fn field(value: u64, count: Int) -> [Bool] {
+  claim result.size == max(count, 0) and every k, bit in result { bit == has_bit(value, k) }
+
+  range_list(0, count).map(k => has_bit(value, k))
+}
+
+// Each byte's lowest bit comes first.
+pub spec fn bits_in(bytes: [u8]) -> [Bool] {
+  claim result.size == 8 * bytes.size
+    and every at, bit in result { bit == has_bit(bytes[at / 8], at % 8) }
+
+  range_list(0, 8 * bytes.size).map(at => has_bit(bytes[at / 8], at % 8))
+}
+
+pub proof fn bytes_join(first: [u8], second: [u8]) {
+  claim bits_in(first + second) == bits_in(first) + bits_in(second)
+}
+
+// The first code that has `size` bits, where `sizes` has each symbol's size, or 0 (section 3.2.2).
+pub spec fn first_code(sizes: [Int], size: Int) -> Int {
+  claim result >= 0
+
+  if size <= 1 { 0 } else { 2 * (first_code(sizes, size - 1) + sizes.count_of(size - 1)) }
+}
+
+// Whether the codes just use up all the strings of bits. Then none is the start of another.
+pub spec fn is_complete(sizes: [Int]) -> Bool {
+  (every size in sizes { 0 <= size <= 15 }) and first_code(sizes, 16) == 1 << 16
+}
+
+pub spec fn has_code(sizes: [Int], symbol: Int) -> Bool {
+  0 <= symbol < sizes.size and sizes[symbol] > 0
+}
+
+// A symbol's code, which is sent from its highest bit.
+pub spec fn code(sizes: [Int], symbol: Int) -> [Bool] {
+  if not has_code(sizes, symbol) { return [] }
+  size = sizes[symbol]
+  field(u64.wrap(first_code(sizes, size) + sizes[..symbol].count_of(size)), size).reversed()
+}

@@ -1,4 +1,5 @@
 // Builds Huffman codes in DEFLATE's form, and packs them into bytes.
+import ./deflate_rules { code, field, first_code, is_complete }
 
 pub const max_code_size = 15
 
@@ -11,16 +12,111 @@ pub inline fn bits(value: u64, size: u64) -> Bits { value | size <<% max_bits_si
 pub inline fn value_of(bits: Bits) -> u64 { bits & ((1 << max_bits_size) - 1) }
 pub inline fn size_of(bits: Bits) -> Int { Int(bits >> max_bits_size) }
 
-// The two together can't have more than 56 bits.
+// Whether it has no more bits than it says.
+pub spec fn is_clean(bits: Bits) -> Bool {
+  size_of(bits) <= max_bits_size and value_of(bits) >> size_of(bits) == 0
+}
+
+pub spec fn spelled(bits: Bits) -> [Bool] { field(value_of(bits), size_of(bits)) }
+pub spec fn all_spelled(all: [Bits]) -> [Bool] { all.flat_map(bits => spelled(bits)) }
+
+// Whether `bits` stands for just `wanted`.
+pub spec fn holds(bits: Bits, wanted: [Bool]) -> Bool { is_clean(bits) and spelled(bits) == wanted }
+
+pub spec fn all_hold(all: [Bits], wanted: [Bool]) -> Bool {
+  (every bits in all { is_clean(bits) }) and all_spelled(all) == wanted
+}
+
+pub proof fn a_field_is_held(value: u64, size: u64) {
+  require size <= max_bits_size, value >> Int(size) == 0
+  claim size_of(bits(value, size)) == size and holds(bits(value, size), field(value, Int(size)))
+
+  prove value_of(bits(value, size)) == value and size_of(bits(value, size)) == size by bits
+}
+
+// Shifting one field past another and merging them puts their bits in a row.
+pub proof fn fields_join(first: u64, first_size: Int, second: u64, second_size: Int) {
+  require 0 <= first_size, 0 <= second_size, first_size + second_size < 64
+  require first >> first_size == 0, second >> second_size == 0
+
+  spec both = first | second <<% first_size
+  claim both >> (first_size + second_size) == 0
+  claim field(both, first_size + second_size)
+    == field(first, first_size) + field(second, second_size)
+
+  prove every k in 0..64 {
+    has_bit(both, k)
+      == if k < first_size { has_bit(first, k) } else { has_bit(second, k - first_size) }
+  }
+}
+
 pub inline fn join(first: Bits, second: Bits) -> Bits {
+  claim if can_join(first, second) {
+    size_of(result) == size_of(first) + size_of(second)
+      and holds(result, spelled(first) + spelled(second))
+  } by {
+    joining_adds(first, second, result)
+  }
+
   first +% (value_of(second) <<% (size_of(first) & 63)) +% (second ^ value_of(second))
+}
+
+spec fn can_join(first: Bits, second: Bits) -> Bool {
+  is_clean(first) and is_clean(second) and size_of(first) + size_of(second) <= max_bits_size
+}
+
+proof fn parts_add_up(a: u64, b: u64, a_size: u64, b_size: u64) {
+  require a & b == 0, (a | b) >> max_bits_size == 0, a_size <= 56, b_size <= 56
+  claim bits(a, a_size) +% b +% (b_size <<% max_bits_size) == bits(a | b, a_size +% b_size) by bits
+}
+
+proof fn joining_adds(first: Bits, second: Bits, sum: Bits) {
+  require can_join(first, second)
+  require sum
+    == first +% (value_of(second) <<% (size_of(first) & 63)) +% (second ^ value_of(second))
+
+  spec size = size_of(first) + size_of(second)
+  claim size_of(sum) == size and holds(sum, spelled(first) + spelled(second))
+
+  moved = value_of(second) <<% size_of(first)
+  fields_join(value_of(first), size_of(first), value_of(second), size_of(second))
+  a_field_is_held(value_of(first) | moved, u64(size))
+  prove moved >> max_bits_size == 0 by bits
+  prove value_of(first) & moved == 0 by bits
+  prove first == bits(value_of(first), u64(size_of(first))) by bits
+  parts_add_up(value_of(first), moved, u64(size_of(first)), u64(size_of(second)))
+  prove second ^ value_of(second) == u64(size_of(second)) <<% max_bits_size by bits
+  prove first +% moved +% (u64(size_of(second)) <<% max_bits_size)
+    == bits(value_of(first) | moved, u64(size))
+}
+
+pub spec fn sizes_of(codes: [Bits]) -> [Int] { codes.map(bits => size_of(bits)) }
+
+// Whether these are the codes that a reader works out from their sizes.
+pub spec fn are_canonical(codes: [Bits]) -> Bool {
+  is_complete(sizes_of(codes))
+    and every symbol, bits in codes { holds(bits, code(sizes_of(codes), symbol)) }
 }
 
 // Gives a code of at most `limit` bits to each symbol that has a count. Two symbols get one even if
 // they aren't used, since some readers refuse a code with gaps.
 pub fn codes_for(counts: [u32], limit: Int) -> List<Bits> {
   require 1 <= limit <= max_code_size, 2 <= counts.size <= 1 << limit
+  claim result.size == counts.size and are_canonical(result)
+  claim every symbol, bits in result {
+    size_of(bits) <= limit and (counts[symbol] == 0 or size_of(bits) > 0)
+  }
 
+  // The sizes are checked here and in `canonical`, so how they're found needs no proof.
+  sizes = sizes_for(counts, limit)
+  for symbol, count in counts {
+    if not (min(Int(count), 1) <= sizes[symbol] <= limit) { panic("a symbol has no usable code") }
+  }
+
+  canonical(sizes)
+}
+
+fn sizes_for(counts: [u32], limit: Int) -> List<Int> {
   var used = List<Int>()
   for symbol, count in counts {
     if count > 0 { used.push(symbol) }
@@ -38,7 +134,7 @@ pub fn codes_for(counts: [u32], limit: Int) -> List<Bits> {
     done += how_many
   }
 
-  canonical(sizes)
+  sizes
 }
 
 // `weights` are in rising order.
@@ -85,18 +181,58 @@ fn leaf_depths(leaves: [Int]) -> List<Int> {
 
 // The codes that a reader works out from their sizes (RFC 1951, 3.2.2).
 fn canonical(sizes: [Int]) -> List<Bits> {
+  require every size in sizes { 0 <= size <= max_code_size }
+  claim sizes_of(result) == sizes and are_canonical(result)
+
   var next = [0; max_code_size + 2]
-  for size in sizes {
+  for done, size in sizes {
+    invariant every n in 0..next.size {
+      next[n] == if n < 2 { 0 } else { sizes[..done].count_of(n - 1) }
+    }
+
     if size > 0 { next[size + 1] += 1 }
   }
 
-  for size in 1..next.size { next[size] = 2 * (next[size - 1] + next[size]) }
+  for size in 1..next.size {
+    invariant every n in 0..next.size {
+      next[n] == if n < size or n < 2 { first_code(sizes, n) } else { sizes.count_of(n - 1) }
+    }
 
-  sizes.map(size => {
-    if size == 0 { return bits(0, 0) }
+    next[size] = 2 * (next[size - 1] + next[size])
+  }
+
+  if next[max_code_size + 1] != 2 << max_code_size { panic("the codes overlap or leave a gap") }
+
+  var codes = List.filled(sizes.size, bits(0, 0))
+  for symbol, size in sizes {
+    invariant every n in 1..next.size {
+      next[n] == first_code(sizes, n) + sizes[..symbol].count_of(n)
+    }
+
+    invariant every i, bits in codes {
+      if i < symbol { size_of(bits) == sizes[i] and holds(bits, code(sizes, i)) } else { bits == 0 }
+    }
+
+    if size == 0 { continue }
+    codes[symbol] = highest_first(u64(next[size]), size)
     next[size] += 1
-    bits(u64(next[size] - 1).reverse_bits() >> (64 - size), u64(size))
-  })
+  }
+
+  prove sizes_of(codes) == sizes
+  codes
+}
+
+pub fn highest_first(value: u64, size: Int) -> Bits {
+  require 1 <= size <= max_code_size
+  claim size_of(result) == size and holds(result, field(value, size).reversed())
+
+  turned = value.reverse_bits() >> (64 - size)
+  prove every k in 0..16 {
+    k >= size or has_bit(turned, k) == has_bit(value, size - 1 - k)
+  } by bits
+
+  proof a_field_is_held(turned, u64(size))
+  bits(turned, u64(size))
 }
 
 // `bytes` is kept longer than `size`, so that there's room to store a whole word.
