@@ -1,5 +1,6 @@
 // A scan's grain never repeats, so it's quicker and no larger to code each byte by itself.
-import ./huffman { BitWriter, Bits, bits }
+import ./deflate_rules { field }
+import ./huffman { BitWriter, Bits, all_hold, bits, is_clean, size_of, spelled }
 
 // A code and its size fit in 16 bits, and four codes fit in one Bits.
 pub const max_code_size = 12
@@ -38,11 +39,69 @@ const blocks_per_batch = 32
 // A byte for each byte, in four parts that a vector shuffle can read.
 type Table = [[u8; 64]; 4]
 
+spec fn code_of(byte: Int, codes: [Bits]) -> [Bool] { spelled(codes.get(byte) else 0) }
+
+// The codes of the bytes, in a row.
+pub spec fn coded_bytes(data: [u8], codes: [Bits]) -> [Bool] {
+  data.flat_map(byte => code_of(byte, codes))
+}
+
+// Whether `value` has `size` bits, which are the codes of `count` bytes from `start`.
+spec fn is_run(value: u64, size: Int, data: [u8], start: Int, count: Int, codes: [Bits]) -> Bool {
+  0 <= start <= start + count <= data.size
+    and 0 <= size <= min(max_code_size * count, 56)
+    and value >> size == 0
+    and field(value, size) == coded_bytes(data[start..start + count], codes)
+}
+
+// Joins the two runs of `count` bytes that begin at `start`.
+proof fn runs_join(
+  first: u64,
+  first_size: Int,
+  second: u64,
+  second_size: Int,
+  data: [u8],
+  start: Int,
+  count: Int,
+  codes: [Bits],
+) {
+  require is_run(first, first_size, data, start, count, codes)
+  require is_run(second, second_size, data, start + count, count, codes)
+  require first_size + second_size <= 56
+  claim is_run(
+    first | second <<% first_size,
+    first_size + second_size,
+    data,
+    start,
+    2 * count,
+    codes,
+  )
+
+  huffman.fields_join(first, first_size, second, second_size)
+  prove data[start..start + 2 * count]
+    == data[start..start + count] + data[start + count..start + 2 * count]
+}
+
+// Whether the tables have the first `count` codes, each in 12 bits with its size above it.
+spec fn tables_have(lows: Table, highs: Table, codes: [Bits], count: Int) -> Bool {
+  count <= min(codes.size, 256) and every byte in 0..count {
+    sized = u16(lows[byte / 64][byte % 64]) | u16(highs[byte / 64][byte % 64]) << 8
+    sized & 0xfff == huffman.value_of(codes[byte])
+      and sized >> 12 == size_of(codes[byte])
+      and is_clean(codes[byte])
+      and size_of(codes[byte]) <= max_code_size
+  }
+}
+
 // Writes `codes[byte]` for each byte of `data`.
 pub simd fn write_bytes(edit out: BitWriter, data: [u8], codes: [Bits]) {
+  proved require every code in codes { is_clean(code) and size_of(code) <= max_code_size }
+
   var lows: Table = [[0; 64]; 4], highs: Table = [[0; 64]; 4]
   for byte, code in codes[..256] {
-    sized = u16(huffman.value_of(code)) | u16(huffman.size_of(code)) << max_code_size
+    invariant tables_have(lows, highs, codes, byte)
+
+    sized = u16(huffman.value_of(code)) | u16(size_of(code)) << max_code_size
     (lows[byte / 64][byte % 64], highs[byte / 64][byte % 64]) = (u8.wrap(sized), u8(sized >> 8))
   }
 
@@ -51,7 +110,13 @@ pub simd fn write_bytes(edit out: BitWriter, data: [u8], codes: [Bits]) {
   for batch in data[..whole_size].chunks(block_size * blocks_per_batch) {
     var count: Size = 0
     for i in 0..batch.size / block_size {
-      count += code_block(batch.chunk(i, block_size), lows, highs, edit coded[count..count + 16])
+      count += code_block(
+        batch.chunk(i, block_size),
+        lows,
+        highs,
+        edit coded[count..count + 16],
+        proof_only(codes),
+      )
     }
 
     out.add(coded[..count])
@@ -62,51 +127,124 @@ pub simd fn write_bytes(edit out: BitWriter, data: [u8], codes: [Bits]) {
 
 // Joins the block's codes in eights, or in fours if some eight are too long, and returns how many
 // Bits that made.
-inline fn code_block(block: [u8], lows: Table, highs: Table, edit coded: [Bits]) -> Int {
+inline fn code_block(
+  block: [u8],
+  lows: Table,
+  highs: Table,
+  edit coded: [Bits],
+  codes: ProofOnly<List<Bits>>,
+) -> Int {
   require block.size == block_size, coded.size == 16
+  proved require tables_have(lows, highs, codes, 256)
+  claim 0 <= result <= 16 and all_hold(coded[..result], coded_bytes(block, codes))
 
   var bytes = [u8(0); block_size], singles = [u16(0); block_size]
   for k in 0..block_size { bytes[k] = block[k] }
   (low, high) = (look_up(lows, bytes), look_up(highs, bytes))
   for k in 0..block_size { singles[k] = u16(low[k]) | u16(high[k]) << 8 }
+  prove every k in 0..block_size {
+    is_run(singles[k] & 0xfff, singles[k] >> 12, block, k, 1, codes)
+  } by {
+    prove block[k..k + 1] == [block[k]]
+  }
 
   var twos = [u32(0); 32], two_sizes = [u32(0); 32]
   for k in 0..32 {
+    invariant every j in 0..k { is_run(twos[j], two_sizes[j], block, 2 * j, 2, codes) }
+
     both = u32(singles[2 * k]) | u32(singles[2 * k + 1]) << 16
     first_size = both >> 12 & 15
     twos[k] = (both & 0xfff) | (both >> 16 & 0xfff) <<% Int(first_size)
     two_sizes[k] = first_size +% (both >> 28)
+    spec (a, b) = (singles[2 * k], singles[2 * k + 1])
+    proof runs_join(a & 0xfff, a >> 12, b & 0xfff, b >> 12, block, 2 * k, 1, codes)
+    prove twos[k] == u64(a & 0xfff) | u64(b & 0xfff) <<% Int(a >> 12)
+      and two_sizes[k] == (a >> 12) + (b >> 12) by bits
   }
 
   var fours = [u64(0); 16], four_sizes = [u64(0); 16]
   for k in 0..16 {
+    invariant every j in 0..k {
+      is_run(fours[j], Int(four_sizes[j] & 63), block, 4 * j, 4, codes) and four_sizes[j] <= 48
+    }
+
     both = u64(twos[2 * k]) | u64(twos[2 * k + 1]) << 32
     sizes = u64(two_sizes[2 * k]) | u64(two_sizes[2 * k + 1]) << 32
     fours[k] = (both & 0xffff_ffff) | (both >> 32) <<% Int(sizes & 63)
     four_sizes[k] = (sizes & 63) +% (sizes >> 32)
+    spec (a, b, a_size, b_size) =
+      (twos[2 * k], twos[2 * k + 1], two_sizes[2 * k], two_sizes[2 * k + 1])
+    proof runs_join(a, a_size, b, b_size, block, 4 * k, 2, codes)
+    prove both & 0xffff_ffff == a
+      and both >> 32 == b
+      and sizes & 63 == a_size
+      and sizes >> 32 == b_size
   }
 
   var eight_sizes = [u64(0); 8]
   for k in 0..8 { eight_sizes[k] = four_sizes[2 * k] +% four_sizes[2 * k + 1] }
   var too_long: u8 = 0
   for k in 0..8 {
+    invariant every j in 0..k { too_long != 0 or eight_sizes[j] <= huffman.max_bits_size }
+
     too_long |= if eight_sizes[k] > huffman.max_bits_size { u8(1) << k } else { 0 }
   }
 
   if too_long != 0 {
-    for k in 0..16 { coded[k] = bits(fours[k], four_sizes[k]) }
+    for k in 0..16 {
+      invariant every j in 0..k { holds_run(coded[j], block, 4 * j, 4, codes) }
+
+      proof huffman.a_field_is_held(fours[k], four_sizes[k])
+      coded[k] = bits(fours[k], four_sizes[k])
+    }
+
+    proof runs_make_a_block(coded, block, 4, codes)
     return 16
   }
 
   for k in 0..8 {
+    invariant every j in 0..k { holds_run(coded[j], block, 8 * j, 8, codes) }
+
+    proof runs_join(
+      fours[2 * k],
+      Int(four_sizes[2 * k]),
+      fours[2 * k + 1],
+      Int(four_sizes[2 * k + 1]),
+      block,
+      8 * k,
+      4,
+      codes,
+    )
     eight = fours[2 * k] | fours[2 * k + 1] <<% Int(four_sizes[2 * k] & 63)
+    proof huffman.a_field_is_held(eight, eight_sizes[k])
     coded[k] = bits(eight, eight_sizes[k])
   }
 
+  proof runs_make_a_block(coded[..8], block, 8, codes)
   8
 }
 
+spec fn holds_run(run: Bits, data: [u8], start: Int, count: Int, codes: [Bits]) -> Bool {
+  0 <= start <= start + count <= data.size
+    and huffman.holds(run, coded_bytes(data[start..start + count], codes))
+}
+
+proof fn runs_make_a_block(runs: [Bits], data: [u8], count: Int, codes: [Bits]) {
+  require count is 4 | 8, count * runs.size <= data.size
+  require every j, run in runs { holds_run(run, data, count * j, count, codes) }
+  claim all_hold(runs, coded_bytes(data[..count * runs.size], codes))
+
+  last = runs.size - 1
+  if last >= 0 {
+    runs_make_a_block(runs[..last], data, count, codes)
+    prove data[..count * runs.size]
+      == data[..count * last] + data[count * last..count * last + count]
+  }
+}
+
 inline fn look_up(table: Table, bytes: [u8; block_size]) -> [u8; block_size] {
+  claim every k, byte in bytes { result[k] == table[byte / 64][byte % 64] }
+
   var found = [u8(0); block_size]
   for k in 0..block_size {
     at = Int(bytes[k] & 63)
