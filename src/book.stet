@@ -98,7 +98,7 @@ fn sample(page: Page, position: Size, copier: Copier) -> (SampledPage, PageTrial
     FirstPass.add_row,
   )
 
-  if edit pass.drafter is some(drafter) { Forecast.keep(position, drafter.finish()) }
+  if take pass.drafter is some(drafter) { Forecast.keep(position, drafter.finish()) }
   found = pass.sampler.found
   trial = PageTrial(found, advice.savings, copier)
   Forecast.add_page(trial.known)

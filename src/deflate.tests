@@ -7,9 +7,7 @@ fn compressed(pieces: [List<u8>]) -> List<u8> {
     deflater.drain(bytes => stream.extend(bytes))
   }
 
-  deflater.finish()
-  deflater.drain(bytes => stream.extend(bytes))
-  stream
+  stream + deflater.finish()
 }
 
 fn reads_back(pieces: [List<u8>]) -> Bool {

@@ -48,6 +48,15 @@ pub proof fn spellings_join(first: [Step], data: [u8], second: [Step], more: [u8
 }
 
 // The tables of section 3.2.5.
+pub const length_bases: [Int; 29] = [
+  3, 4, 5, 6, 7, 8, 9, 10, 11, 13, 15, 17, 19, 23, 27, 31, 35, 43, 51, 59, 67, 83, 99, 115, 131,
+  163, 195, 227, 258,
+]
+
+pub const length_extras: [Int; 29] = [
+  0, 0, 0, 0, 0, 0, 0, 0, 1, 1, 1, 1, 2, 2, 2, 2, 3, 3, 3, 3, 4, 4, 4, 4, 5, 5, 5, 5, 0,
+]
+
 pub const distance_bases: [Int; 30] = [
   1, 2, 3, 4, 5, 7, 9, 13, 17, 25, 33, 49, 65, 97, 129, 193, 257, 385, 513, 769, 1025, 1537, 2049,
   3073, 4097, 6145, 8193, 12_289, 16_385, 24_577,
@@ -97,4 +106,86 @@ pub spec fn code(sizes: [Int], symbol: Int) -> [Bool] {
   if not has_code(sizes, symbol) { return [] }
   size = sizes[symbol]
   field(u64.wrap(first_code(sizes, size) + sizes[..symbol].count_of(size)), size).reversed()
+}
+
+// The position of the range that `number` is in.
+pub spec fn range_of(number: Int, bases: [Int]) -> Int {
+  claim 0 <= result < max(bases.size, 1)
+
+  last = bases.size - 1
+  if last <= 0 { 0 } else if bases[last] <= number { last } else { range_of(number, bases[..last]) }
+}
+
+// A block with codes of its own, whose sizes it gives.
+pub spec data Block { sizes: List<Int>, distance_sizes: List<Int>, steps: List<Step> }
+
+pub spec fn Step.has_codes(self, sizes: [Int], distance_sizes: [Int]) -> Bool {
+  match self {
+    :literal(byte) => has_code(sizes, byte)
+    :repeat(length, distance) => has_code(sizes, 257 + range_of(length, length_bases))
+      and has_code(distance_sizes, range_of(distance, distance_bases))
+  }
+}
+
+pub spec fn Step.bits(self, sizes: [Int], distance_sizes: [Int]) -> [Bool] {
+  match self {
+    :literal(byte) => code(sizes, byte)
+    :repeat(length, distance) => {
+      (i, j) = (range_of(length, length_bases), range_of(distance, distance_bases))
+      code(sizes, 257 + i)
+        + field(u64.wrap(length - length_bases[i]), length_extras[i])
+        + code(distance_sizes, j)
+        + field(u64.wrap(distance - distance_bases[j]), distance_extras[j])
+    }
+  }
+}
+
+pub spec fn Block.is_valid(self) -> Bool {
+  257 <= @sizes.size <= 286
+    and 1 <= @distance_sizes.size <= 30
+    and is_complete(@sizes)
+    and is_complete(@distance_sizes)
+    and has_code(@sizes, 256)
+    and every step in @steps { step.has_codes(@sizes, @distance_sizes) }
+}
+
+// A header of section 3.2.7. It gives the sizes 16 to 18 no code, and the others one of four bits,
+// which makes each of those its own code.
+pub spec fn header(sizes: [Int], distance_sizes: [Int], is_last: Bool) -> [Bool] {
+  field(u64(is_last), 1)
+    + field(2, 2)
+    + field(u64.wrap(sizes.size - 257), 5)
+    + field(u64.wrap(distance_sizes.size - 1), 5)
+    + field(15, 4)
+    + range_list(0, 19).flat_map(i => field(if i < 3 { 0 } else { 4 }, 3))
+    + (sizes + distance_sizes).flat_map(size => field(u64.wrap(size), 4).reversed())
+}
+
+pub spec fn Block.bits(self, is_last: Bool) -> [Bool] {
+  header(@sizes, @distance_sizes, is_last)
+    + @steps.flat_map(step => step.bits(@sizes, @distance_sizes))
+    + code(@sizes, 256)
+}
+
+pub spec fn steps_in(blocks: [Block]) -> [Step] { blocks.flat_map(block => block.steps) }
+
+// How a zlib stream begins (RFC 1950), if more is to follow these blocks.
+pub spec fn opening(blocks: [Block]) -> [Bool] {
+  field(0x78, 8) + field(1, 8) + blocks.flat_map(block => block.bits(false))
+}
+
+// Nothing is claimed of the checksum, which comes from a library.
+pub spec data Zlib { blocks: List<Block>, last: Block, checksum: u32 }
+
+// Whether `stream` is made of these parts, and they stand for `data`.
+pub spec fn Zlib.explains(self, stream: [u8], data: [u8]) -> Bool {
+  body = opening(@blocks) + @last.bits(true)
+  bits_in(stream) == body + field(0, (8 - body.size % 8) % 8) + field(@checksum, 32)
+    and (every block in @blocks { block.is_valid() })
+    and @last.is_valid()
+    and spell(steps_in(@blocks) + @last.steps, data, data.size)
+}
+
+pub spec fn compresses(stream: [u8], data: [u8]) -> Bool {
+  any parts: Zlib { parts.explains(stream, data) }
 }

@@ -28,6 +28,8 @@ const sample_step = 53
 
 // Roughly how common each byte is. None has a count of 0, since the sample may have missed it.
 pub fn sampled_counts(data: [u8]) -> [u32; 256] {
+  claim every count in result { count > 0 }
+
   var counts = [u32(1); 256]
   for at in 0..data.size by sample_step { counts[Int(data[at])] += 1 }
   counts
@@ -35,11 +37,12 @@ pub fn sampled_counts(data: [u8]) -> [u32; 256] {
 
 const block_size = 64
 const blocks_per_batch = 32
+const batch_size = block_size * blocks_per_batch
 
 // A byte for each byte, in four parts that a vector shuffle can read.
 type Table = [[u8; 64]; 4]
 
-spec fn code_of(byte: Int, codes: [Bits]) -> [Bool] { spelled(codes.get(byte) else 0) }
+pub spec fn code_of(byte: Int, codes: [Bits]) -> [Bool] { spelled(codes.get(byte) else 0) }
 
 // The codes of the bytes, in a row.
 pub spec fn coded_bytes(data: [u8], codes: [Bits]) -> [Bool] {
@@ -96,6 +99,8 @@ spec fn tables_have(lows: Table, highs: Table, codes: [Bits], count: Int) -> Boo
 // Writes `codes[byte]` for each byte of `data`.
 pub simd fn write_bytes(edit out: BitWriter, data: [u8], codes: [Bits]) {
   proved require every code in codes { is_clean(code) and size_of(code) <= max_code_size }
+  claim out.written() == (old out).written() + coded_bytes(data, codes)
+    and out.drained == old out.drained
 
   var lows: Table = [[0; 64]; 4], highs: Table = [[0; 64]; 4]
   for byte, code in codes[..256] {
@@ -107,9 +112,19 @@ pub simd fn write_bytes(edit out: BitWriter, data: [u8], codes: [Bits]) {
 
   whole_size = data.size / block_size * block_size
   var coded = [u64(0); 16 * blocks_per_batch]
-  for batch in data[..whole_size].chunks(block_size * blocks_per_batch) {
+  var start: Size = 0
+  while start < whole_size {
+    invariant start <= whole_size and start % block_size == 0
+    invariant out.drained == old out.drained
+    invariant out.written() == (old out).written() + coded_bytes(data[..start], codes)
+
+    batch = data[start..min(start + batch_size, whole_size)]
     var count: Size = 0
     for i in 0..batch.size / block_size {
+      invariant count <= 16 * i
+        and all_hold(coded[..count], coded_bytes(batch[..i * block_size], codes))
+
+      spec (before, earlier) = (coded[..count], count)
       count += code_block(
         batch.chunk(i, block_size),
         lows,
@@ -117,12 +132,19 @@ pub simd fn write_bytes(edit out: BitWriter, data: [u8], codes: [Bits]) {
         edit coded[count..count + 16],
         proof_only(codes),
       )
+      prove coded[..count] == before + coded[earlier..count]
+      prove batch[..(i + 1) * block_size] == batch[..i * block_size] + batch.chunk(i, block_size)
     }
 
+    prove data[..start + batch.size] == data[..start] + batch
     out.add(coded[..count])
+    start += batch.size
   }
 
-  out.add(data[whole_size..].map(byte => codes[Int(byte)]))
+  rest = data[whole_size..].map(byte => codes[Int(byte)])
+  proof flat_map_same(rest, code => spelled(code), data[whole_size..], byte => code_of(byte, codes))
+  prove data == data[..whole_size] + data[whole_size..]
+  out.add(rest)
 }
 
 // Joins the block's codes in eights, or in fours if some eight are too long, and returns how many

@@ -43,10 +43,10 @@ pub fn GrayPageMaker.add_row(edit self, rgb: [u8]) {
   }
 }
 
-pub fn GrayPageMaker.finish(edit self) -> GrayPage {
-  pieces: List<List<u8>> = match edit @writer {
+pub fn GrayPageMaker.finish(take self) -> GrayPage {
+  pieces: List<List<u8>> = match take @writer {
     :png(writer) => writer.finish()
-    :pgm(file) => [file.take()]
+    :pgm(file) => [file]
   }
 
   pixels = @sheet.width * @sheet.height

@@ -1,5 +1,5 @@
 // Builds Huffman codes in DEFLATE's form, and packs them into bytes.
-import ./deflate_rules { code, field, first_code, is_complete }
+import ./deflate_rules { bits_in, bytes_join, code, field, first_code, is_complete }
 
 pub const max_code_size = 15
 
@@ -237,24 +237,51 @@ pub fn highest_first(value: u64, size: Int) -> Bits {
 
 // `bytes` is kept longer than `size`, so that there's room to store a whole word.
 pub type BitWriter {
+  pub readonly drained: ProofOnly<List<u8>> = proof_only([]),
   bytes: List<u8> = [],
   size: Size = 0,
   pending: u64 = 0,
   pending_size: UnderAByte = 0,
 }
+  claim @size <= @bytes.size and @pending >> @pending_size == 0
+
+// The whole bytes that haven't been drained.
+pub fn BitWriter.ready(self) -> [u8] { @bytes[..@size] }
+
+// Every bit that has been added.
+pub spec fn BitWriter.written(self) -> [Bool] {
+  bits_in(@drained) + bits_in(@ready()) + field(@pending, @pending_size)
+}
 
 type UnderAByte = Int where 0 <= it < 8
 
-pub fn BitWriter.new() -> BitWriter { BitWriter {} }
+pub fn BitWriter.new() -> BitWriter {
+  claim result.written().is_empty() and result.drained.is_empty()
+
+  BitWriter {}
+}
 
 pub simd fn BitWriter.add(edit self, all: [Bits]) {
+  proved require every next in all { is_clean(next) }
+  claim @written() == (old self).written() + all_spelled(all) and @drained == old @drained
+
+  spec before = bits_in(@ready()) + field(@pending, @pending_size)
   @bytes.grow_to(@size + 8 * all.size, 0)
   edit bytes = @bytes[..]
   var at = @size, pending = @pending, pending_size: UnderAByte = @pending_size
-  for next in all {
+  for done, next in all {
+    invariant at <= bytes.size and pending >> pending_size == 0
+    invariant bits_in(bytes[..at]) + field(pending, pending_size)
+      == before + all_spelled(all[..done])
+
+    proof fields_join(pending, pending_size, value_of(next), size_of(next))
     pending |= value_of(next) <<% pending_size
     total = pending_size + size_of(next)
+    spec kept = bytes[..at]
     bytes.store_le64(at, pending)
+    prove bytes[..at + total / 8] == kept + bytes[at..at + total / 8]
+    proof bytes_join(kept, bytes[at..at + total / 8])
+    proof whole_bytes_come_off(pending, total, bytes[at..at + total / 8])
     at += total >> 3
     pending >>= total & 56
     pending_size = total & 7
@@ -263,10 +290,50 @@ pub simd fn BitWriter.add(edit self, all: [Bits]) {
   (@size, @pending, @pending_size) = (at, pending, pending_size)
 }
 
-pub fn BitWriter.fill_byte(edit self) { @add([bits(0, u64(8 - @pending_size) % 8)]) }
+proof fn whole_bytes_come_off(word: u64, count: Int, stored: [u8]) {
+  require 0 <= count < 64, word >> count == 0, stored.size == count / 8
+  require every i, byte in stored { byte == u8.wrap(word >> (8 * i)) }
+
+  spec rest = word >> (count & 56)
+  claim rest >> (count & 7) == 0
+  claim bits_in(stored) + field(rest, count & 7) == field(word, count)
+
+  prove every k in 0..64 {
+    has_bit(word, k)
+      == if k < count / 8 * 8 {
+        has_bit(u8.wrap(word >> (8 * (k / 8))), k % 8)
+      } else {
+        has_bit(rest, k - count / 8 * 8)
+      }
+  }
+}
+
+pub proof fn whole_bytes_are_ready(out: BitWriter) {
+  require out.written().size % 8 == 0
+  claim out.written() == bits_in(out.drained + out.ready())
+
+  bytes_join(out.drained, out.ready())
+}
+
+pub fn BitWriter.add_field(edit self, value: u64, size: u64) {
+  proved require size <= max_bits_size and value >> Int(size) == 0
+  claim @written() == (old self).written() + field(value, Int(size)) and @drained == old @drained
+
+  proof a_field_is_held(value, size)
+  @add([bits(value, size)])
+}
+
+pub fn BitWriter.fill_byte(edit self) {
+  spec before = (old self).written()
+  claim @written() == before + field(0, (8 - before.size % 8) % 8) and @drained == old @drained
+
+  @add_field(0, u64(8 - @pending_size) % 8)
+}
 
 // Hands over the whole bytes that were written since the last call.
 pub fn BitWriter.drain(edit self, receive: fn([u8])) {
-  receive(@bytes[..@size])
+  receive(@ready())
+  proof bytes_join(@drained, @ready())
+  @drained = proof_only(@drained + @ready())
   @size = 0
 }

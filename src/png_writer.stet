@@ -64,12 +64,10 @@ pub fn PngWriter.add_row(edit self, grays: [u8]) {
 }
 
 // Returns the whole file.
-pub fn PngWriter.finish(edit self) -> List<List<u8>> {
+pub fn PngWriter.finish(take self) -> List<List<u8>> {
   @compress()
-  @deflater.finish()
-  @add_data_chunk()
-  @pieces.push(chunk("IEND", []))
-  @pieces.take()
+  PngWriter { pieces, deflater, .. } = take self
+  pieces + [chunk("IDAT", deflater.finish()), chunk("IEND", [])]
 }
 
 fn PngWriter.compress(edit self) {
