@@ -30,7 +30,7 @@ pub type Deflater {
   claim @out.written() == opening(@blocks) and every block in @blocks { block.is_valid() }
   claim spell(steps_in(@blocks) + steps(@tokens), @input, @input.size)
 
-// The part of the stream that has been handed over.
+// The part of the stream that has been drained.
 pub spec fn Deflater.drained(self) -> [u8] { @out.drained }
 
 pub fn Deflater.new() -> Deflater {
@@ -80,8 +80,14 @@ pub fn Deflater.finish(take self) -> List<u8> {
   copy out.ready()
 }
 
-// Hands over the part of the stream that's ready.
-pub fn Deflater.drain(edit self, receive: fn([u8])) { @out.drain(receive) }
+// The next part of the stream, which `drain` drops.
+pub fn Deflater.ready(self) -> [u8] { @out.ready() }
+
+pub fn Deflater.drain(edit self) {
+  claim @drained() == (old self).drained() + (old self).ready() and @input == old @input
+
+  @out.drain()
+}
 
 fn Deflater.flush_tokens(edit self) {
   claim @tokens.is_empty() and @input == old @input and @drained() == (old self).drained()

@@ -4,7 +4,8 @@ fn compressed(pieces: [List<u8>]) -> List<u8> {
   var deflater = Deflater(), stream = List<u8>()
   for piece in pieces {
     deflater.add(piece)
-    deflater.drain(bytes => stream.extend(bytes))
+    stream.extend(deflater.ready())
+    deflater.drain()
   }
 
   stream + deflater.finish()

@@ -187,5 +187,7 @@ pub spec fn Zlib.explains(self, stream: [u8], data: [u8]) -> Bool {
 }
 
 pub spec fn compresses(stream: [u8], data: [u8]) -> Bool {
+  opaque
+
   any parts: Zlib { parts.explains(stream, data) }
 }

@@ -1,11 +1,10 @@
 import random
 
 fn written(write: fn(edit BitWriter)) -> List<u8> {
-  var out = BitWriter(), all = List<u8>()
+  var out = BitWriter()
   write(edit out)
   out.fill_byte()
-  out.drain(bytes => all.extend(bytes))
-  all
+  copy out.ready()
 }
 
 test "the vector loop writes each byte's code" (seed: u32, size: u8, rarity: u8) {

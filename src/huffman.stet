@@ -330,9 +330,10 @@ pub fn BitWriter.fill_byte(edit self) {
   @add_field(0, u64(8 - @pending_size) % 8)
 }
 
-// Hands over the whole bytes that were written since the last call.
-pub fn BitWriter.drain(edit self, receive: fn([u8])) {
-  receive(@ready())
+// Drops the bytes that are ready.
+pub fn BitWriter.drain(edit self) {
+  claim @drained == old @drained + (old self).ready() and @written() == (old self).written()
+
   proof bytes_join(@drained, @ready())
   @drained = proof_only(@drained + @ready())
   @size = 0

@@ -22,9 +22,10 @@ test "a code has no gaps, and keeps to its limit however lopsided the counts are
 test "bits are packed from the low end of each byte" {
   var writer = BitWriter(), written = List<u8>()
   writer.add([bits(0b101, 3), join(bits(1, 6), bits(3, 2))])
-  writer.drain(bytes => written.extend(bytes))
+  written.extend(writer.ready())
+  writer.drain()
   writer.add([bits(1 << 55, 56)])
   writer.fill_byte()
-  writer.drain(bytes => written.extend(bytes))
+  written.extend(writer.ready())
   expect written == [0b1101, 0b110, 0, 0, 0, 0, 0, 0, 0b100]
 }

@@ -1,4 +1,7 @@
-// What the claims mean by PNG's filters, as section 9 of its standard gives them.
+// What the claims mean by a PNG file and its filters, as its standard gives them.
+import crc
+import ./deflate_rules { compresses }
+import ./picture { Sheet }
 
 spec fn paeth(left: u8, above: u8, corner: u8) -> u8 {
   estimate = Int(left) + above - corner
@@ -63,3 +66,36 @@ pub spec fn are_filtered(lines: [List<u8>], rows: [List<u8>], step: Int) -> Bool
 }
 
 pub spec fn joined(parts: [List<u8>]) -> [u8] { parts.flat_map(part => part) }
+
+pub spec fn chunk(kind: [u8], body: [u8]) -> [u8] {
+  opaque
+
+  big_endian_bytes(body.size, 4) + kind + body + big_endian_bytes(crc.crc32_of(0, kind + body), 4)
+}
+
+// The start of a file of 8-bit grays that isn't interlaced, up to the end of these data chunks.
+pub spec fn gray_opening(sheet: Sheet, bodies: [List<u8>]) -> [u8] {
+  size = big_endian_bytes(sheet.width, 4) + big_endian_bytes(sheet.height, 4)
+  [0x89, 0x50, 0x4e, 0x47, 0x0d, 0x0a, 0x1a, 0x0a]
+    + chunk("IHDR", size + [8, 0, 0, 0, 0])
+    + (if sheet.resolution is some(resolution) { chunk("pHYs", resolution) } else { [] })
+    + bodies.flat_map(body => chunk("IDAT", body))
+}
+
+pub proof fn one_more_chunk(sheet: Sheet, bodies: [List<u8>], body: [u8]) {
+  claim gray_opening(sheet, bodies + [body]) == gray_opening(sheet, bodies) + chunk("IDAT", body)
+}
+
+// The bodies of a file's data chunks, and the filtered rows that those hold.
+pub spec data GrayPng { bodies: List<List<u8>>, lines: List<List<u8>> }
+
+pub spec fn GrayPng.explains(self, file: [u8], sheet: Sheet, rows: [List<u8>]) -> Bool {
+  file == gray_opening(sheet, @bodies) + chunk("IEND", [])
+    and compresses(joined(@bodies), joined(@lines))
+    and are_filtered(@lines, rows, 1)
+}
+
+// Whether the file has the sheet's size and resolution in its header, and decodes to these rows.
+pub spec fn is_gray_png(file: [u8], sheet: Sheet, rows: [List<u8>]) -> Bool {
+  any parts: GrayPng { parts.explains(file, sheet, rows) }
+}

@@ -6,7 +6,7 @@ import ./deflate { Deflater }
 import ./picture { Sheet }
 import ./png
 import ./filters
-import ./png_rules { are_filtered, byte, is_undone, joined }
+import ./png_rules { GrayPng, are_filtered, byte, gray_opening, is_gray_png, is_undone, joined }
 
 // Rows are compressed once there are this many bytes of them.
 const batch_bytes = 256 << 10
@@ -16,11 +16,12 @@ const average_filter = 3
 
 // The file is kept in pieces, so that no long list has to grow. `rows` has the filtered rows that
 // are waiting, up to `waiting`. `grays` are all the rows so far, and `lines` are those rows
-// filtered.
+// filtered. `bodies` are those of the data chunks in `pieces`.
 pub type PngWriter {
   pub readonly sheet: Sheet,
   pub readonly grays: ProofOnly<List<List<u8>>> = proof_only([]),
   lines: ProofOnly<List<List<u8>>> = proof_only([]),
+  bodies: ProofOnly<List<List<u8>>> = proof_only([]),
   pieces: List<List<u8>>,
   deflater: Deflater,
   above: List<u8>,
@@ -31,6 +32,7 @@ pub type PngWriter {
     and every at in 0..@above.size { @above[at] == byte(@grays.last() else [], at) }
   claim are_filtered(@lines, @grays, 1)
   claim @waiting <= @rows.size and @deflater.input + @rows[..@waiting] == joined(@lines)
+  claim joined(@pieces) == gray_opening(@sheet, @bodies) and joined(@bodies) == @deflater.drained()
 
 pub fn PngWriter.new(sheet: Sheet) -> PngWriter {
   claim result.sheet == sheet and result.grays.is_empty()
@@ -39,8 +41,11 @@ pub fn PngWriter.new(sheet: Sheet) -> PngWriter {
 
   // The last five bytes say: 8 bits, gray, the standard compression and filters, not interlaced.
   header = concat([u32(sheet.width).be_bytes(), u32(sheet.height).be_bytes(), [8, 0, 0, 0, 0]])
+  prove header
+    == big_endian_bytes(sheet.width, 4) + big_endian_bytes(sheet.height, 4) + [8, 0, 0, 0, 0]
   start.append(chunk("IHDR", header))
   if sheet.resolution is some(resolution) { start.append(chunk("pHYs", resolution)) }
+  prove start == gray_opening(sheet, [])
   PngWriter { sheet, pieces: [start], deflater: Deflater(), above: List.filled(sheet.width, u8(0)) }
 }
 
@@ -65,19 +70,35 @@ pub fn PngWriter.add_row(edit self, grays: [u8]) {
 
 // Returns the whole file.
 pub fn PngWriter.finish(take self) -> List<List<u8>> {
+  claim is_gray_png(joined(result), (old self).sheet, (old self).grays)
+
   @compress()
-  PngWriter { pieces, deflater, .. } = take self
-  pieces + [chunk("IDAT", deflater.finish()), chunk("IEND", [])]
+  PngWriter { sheet, grays, lines, bodies, pieces, deflater, .. } = take self
+  spec (drained, input) = (deflater.drained(), deflater.input)
+  rest = deflater.finish()
+  proof png_rules.one_more_chunk(sheet, bodies, rest)
+  prove joined(bodies + [rest]) == drained + rest and joined(lines) == input
+  file = pieces + [chunk("IDAT", rest), chunk("IEND", [])]
+  prove joined(file) == gray_opening(sheet, bodies + [rest]) + png_rules.chunk("IEND", [])
+  prove GrayPng { bodies: bodies + [rest], lines }.explains(joined(file), sheet, grays)
+  file
 }
 
 fn PngWriter.compress(edit self) {
+  claim @waiting == 0 and @sheet == old @sheet and @grays == old @grays
+
   @deflater.add(@rows[..@waiting])
   @waiting = 0
 }
 
 fn PngWriter.add_data_chunk(edit self) {
-  edit pieces = @pieces
-  @deflater.drain(bytes => if not bytes.is_empty() { pieces.push(chunk("IDAT", bytes)) })
+  ready = @deflater.ready()
+  if ready.is_empty() { return }
+
+  @pieces.push(chunk("IDAT", ready))
+  proof png_rules.one_more_chunk(@sheet, @bodies, ready)
+  @bodies = proof_only(@bodies + [ready])
+  @deflater.drain()
 }
 
 // Writes how `row` differs from what a filter predicts, and returns that filter's number.
@@ -112,6 +133,8 @@ inline fn changes_in_runs(row: [u8], above: [u8]) -> Bool {
 }
 
 pub fn chunk(kind: Str, body: [u8]) -> List<u8> {
+  claim result == png_rules.chunk(kind, body)
+
   var bytes = List<u8>()
   bytes.reserve_exact(body.size + 12)
   bytes.put_be32(u32(body.size))
