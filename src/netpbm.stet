@@ -32,8 +32,14 @@ pub fn decode(file: [u8]) -> Picture {
 // A streamed page's height is only its header's word, so a larger file grows as its rows come.
 const max_reserved_bytes = 64 << 20
 
+pub spec fn gray_header(sheet: Sheet) -> [u8] {
+  "P5\n".bytes + signed_decimal(sheet.width) + " " + signed_decimal(sheet.height) + "\n255\n"
+}
+
 // A PGM file that only lacks its grays.
 pub fn start_gray_file(sheet: Sheet) -> List<u8> {
+  claim result == gray_header(sheet)
+
   var file = concat(["P5\n{sheet.width} {sheet.height}\n255\n"])
   file.reserve_exact(min(sheet.width * sheet.height, max_reserved_bytes))
   file

@@ -2,7 +2,8 @@
 import masks
 import ./conversion { Conversion, Copier, ordinary }
 import ./lane { LaneConversion, LaneCopier }
-import ./picture { Side, color_at }
+import ./picture { Side }
+import ./rules { pixel_at }
 import ./toner { Ink }
 
 // Most of a drawing's row is like the one above it, so only the blocks that differ are converted.
@@ -30,7 +31,7 @@ pub type Renderer {
     and changed.size == levels.size
     and grays.size == block_pixels * levels.size
     and rgb.size == 3 * grays.size
-  claim every i, gray in @grays { gray == @conversion.gray(color_at(@rgb, i)) }
+  claim every i, gray in @grays { gray == @conversion.gray(pixel_at(@rgb, 3 * i)) }
 
 pub fn Renderer.new(width: Side, conversion: Conversion, copier: Copier) -> Renderer {
   blocks = width.ceil_div(block_pixels)
@@ -53,7 +54,7 @@ pub fn Renderer.add_row(edit self, row: [u8]) {
   require row.size == 3 * @width
 
   // A pixel's gray is the plain version's, so it depends on nothing but the pixel's color.
-  claim every i, gray in @latest_grays() { gray == @conversion.gray(color_at(row, i)) }
+  claim every i, gray in @latest_grays() { gray == @conversion.gray(pixel_at(row, 3 * i)) }
   claim @conversion == old @conversion and @width == old @width
 
   count = catch_up(edit @rgb, row, edit @changed)
@@ -63,8 +64,8 @@ pub fn Renderer.add_row(edit self, row: [u8]) {
     apply_curves(@changed[..count], conversion, LaneCopier(@copier), edit @levels, edit @grays)
 
     // A pixel was either just converted in a lane, or has the color and the gray that it had.
-    prove every i, gray in @grays { gray == @conversion.gray(color_at(@rgb, i)) } by {
-      color = color_at(@rgb, i)
+    prove every i, gray in @grays { gray == @conversion.gray(pixel_at(@rgb, 3 * i)) } by {
+      color = pixel_at(@rgb, 3 * i)
       lane.a_lane_matches_the_plain_arithmetic(@conversion, @copier, color, 0)
     }
 

@@ -1,4 +1,4 @@
-// What the claims mean by a count of contrasts or of ink. It goes one item at a time, has limits of
+// What the claims mean by gray pages, contrasts and ink. It goes one item at a time, has limits of
 // its own, and shares only the plain formulas in conversion.stet with the program.
 import ./color { Color }
 import ./conversion { Conversion, Copier }
@@ -39,3 +39,11 @@ pub spec fn Printing.ink_up_to(self, rgb: [u8], count: Int) -> Int {
 }
 
 pub spec fn Printing.total_ink(self, rgb: [u8]) -> Int { @ink_up_to(rgb, rgb.size / 3) }
+
+// Whether each pixel of each row of `colors` has its plain gray in the same place in `grays`.
+pub spec fn are_grays_of(grays: [List<u8>], colors: [List<u8>], conversion: Conversion) -> Bool {
+  grays.size == colors.size and every y, row in grays {
+    3 * row.size == colors[y].size
+      and every x, gray in row { gray == conversion.gray(pixel_at(colors[y], 3 * x)) }
+  }
+}
