@@ -7,7 +7,7 @@ import ./png_rules { is_gray_png, joined }
 import ./png_writer { PngWriter }
 import ./render { Renderer }
 import ./rules { are_grays_of }
-import ./toner
+import ./toner { Ink }
 
 // The file is `pieces`, end to end. It was made from the rows of `colors`, which became `grays`.
 pub type GrayPage {
@@ -17,12 +17,13 @@ pub type GrayPage {
   grays: ProofOnly<List<List<u8>>>,
   pub readonly conversion: Conversion,
   pub readonly pieces: List<List<u8>>,
-  pub readonly coverage: F64,
-  pub readonly ordinary_coverage: F64,
+  pub readonly copier: Copier,
+  pub readonly ink: Ink,
 }
   // The gray page has the color page's size, and each pixel has its gray by the page's conversion.
   claim @grays.size == @sheet.height and every row in @grays { row.size == @sheet.width }
   claim are_grays_of(@grays, @colors, @conversion)
+  claim @ink.is_of(@colors, @conversion, @copier)
 
   // The file holds just those grays.
   claim match @format {
@@ -45,6 +46,7 @@ pub type GrayPageMaker {
   claim @renderer.width == @sheet.width
   claim @grays.size == @rows_done and every row in @grays { row.size == @sheet.width }
   claim are_grays_of(@grays, @colors, @renderer.conversion)
+  claim @renderer.ink.is_of(@colors, @renderer.conversion, @renderer.copier)
   claim match @writer {
     :png(writer) => writer.sheet == @sheet and writer.grays == @grays
     :pgm(file) => file == netpbm.gray_header(@sheet) + joined(@grays)
@@ -58,8 +60,8 @@ fn GrayPageMaker.format(self) -> Format {
 }
 
 // What stays the same from a maker's start to the page that it makes.
-pub spec fn GrayPageMaker.settings(self) -> (Sheet, Format, Conversion) {
-  (@sheet, @format(), @renderer.conversion)
+pub spec fn GrayPageMaker.settings(self) -> (Sheet, Format, Conversion, Copier) {
+  (@sheet, @format(), @renderer.conversion, @renderer.copier)
 }
 
 pub fn GrayPageMaker.new(
@@ -68,7 +70,7 @@ pub fn GrayPageMaker.new(
   conversion: Conversion,
   copier: Copier,
 ) -> GrayPageMaker {
-  claim result.settings() == (sheet, format, conversion) and result.colors.is_empty()
+  claim result.settings() == (sheet, format, conversion, copier) and result.colors.is_empty()
 
   writer: Writer = match format {
     :png => :png(PngWriter(sheet))
@@ -94,7 +96,8 @@ pub fn GrayPageMaker.add_row(edit self, rgb: [u8]) {
 
 pub fn GrayPageMaker.finish(take self) -> GrayPage {
   require @rows_done == @sheet.height
-  claim result.colors == @colors and (result.sheet, result.format, result.conversion) == @settings()
+  claim result.colors == @colors
+    and (result.sheet, result.format, result.conversion, result.copier) == @settings()
 
   format = @format()
   pieces: List<List<u8>> = match take @writer {
@@ -102,7 +105,6 @@ pub fn GrayPageMaker.finish(take self) -> GrayPage {
     :pgm(file) => [file]
   }
 
-  pixels = @sheet.width * @sheet.height
   GrayPage {
     sheet: @sheet,
     format,
@@ -110,7 +112,7 @@ pub fn GrayPageMaker.finish(take self) -> GrayPage {
     grays: @grays,
     conversion: @renderer.conversion,
     pieces,
-    coverage: toner.coverage(@renderer.ink.chosen, pixels),
-    ordinary_coverage: toner.coverage(@renderer.ink.ordinary, pixels),
+    copier: @renderer.copier,
+    ink: @renderer.ink,
   }
 }

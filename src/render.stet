@@ -3,7 +3,7 @@ import masks
 import ./conversion { Conversion, Copier, ordinary }
 import ./lane { LaneConversion, LaneCopier }
 import ./picture { Side }
-import ./rules { pixel_at }
+import ./rules { Printing, pixel_at }
 import ./toner { Ink }
 
 // Most of a drawing's row is like the one above it, so only the blocks that differ are converted.
@@ -18,7 +18,7 @@ data Levels { chosen: [u16; block_pixels], ordinary: [u16; block_pixels] }
 // scratch space for the positions of blocks.
 pub type Renderer {
   pub readonly conversion: Conversion,
-  copier: Copier,
+  pub readonly copier: Copier,
   pub readonly width: Side,
   rgb: List<u8>,
   grays: List<u8>,
@@ -32,9 +32,33 @@ pub type Renderer {
     and grays.size == block_pixels * levels.size
     and rgb.size == 3 * grays.size
   claim every i, gray in @grays { gray == @conversion.gray(pixel_at(@rgb, 3 * i)) }
+  claim every at in 3 * @width..@rgb.size { @rgb[at] == 255 }
+  claim every block, levels in @levels { is_printed(levels, block, @rgb, @conversion, @copier) }
+  claim @row_ink.is_of([@rgb[..3 * @width]], @conversion, @copier)
+
+spec fn is_printed(
+  levels: Levels,
+  block: Int,
+  rgb: [u8],
+  conversion: Conversion,
+  copier: Copier,
+) -> Bool {
+  every k in 0..block_pixels {
+    color = pixel_at(rgb, block * block_bytes + 3 * k)
+    levels.chosen[k] == Printing { conversion, copier }.level(color)
+      and levels.ordinary[k] == Printing { conversion: ordinary, copier }.level(color)
+  }
+}
 
 pub fn Renderer.new(width: Side, conversion: Conversion, copier: Copier) -> Renderer {
+  claim result.ink == Ink {}
+    and (result.width, result.conversion, result.copier) == (width, conversion, copier)
+
   blocks = width.ceil_div(block_pixels)
+  spec white_row = repeated_byte(255, 3 * width)
+  proof paper_takes_no_ink(Printing { conversion, copier }, white_row, 0, width)
+  proof paper_takes_no_ink(Printing { conversion: ordinary, copier }, white_row, 0, width)
+  prove List.filled(blocks * block_bytes, u8(255))[..3 * width] == white_row
   paper = Levels { chosen: [255; block_pixels], ordinary: [255; block_pixels] }
   Renderer {
     conversion,
@@ -55,12 +79,17 @@ pub fn Renderer.add_row(edit self, row: [u8]) {
 
   // A pixel's gray is the plain version's, so it depends on nothing but the pixel's color.
   claim every i, gray in @latest_grays() { gray == @conversion.gray(pixel_at(row, 3 * i)) }
-  claim @conversion == old @conversion and @width == old @width
+  claim @conversion == old @conversion and @copier == old @copier and @width == old @width
+  claim @ink.chosen
+    == old @ink.chosen + Printing { conversion: @conversion, copier: @copier }.total_ink(row)
+  claim @ink.ordinary
+    == old @ink.ordinary + Printing { conversion: ordinary, copier: @copier }.total_ink(row)
 
   count = catch_up(edit @rgb, row, edit @changed)
   if count > 0 {
     conversion = LaneConversion(@conversion)
     mix(@changed[..count], @rgb, conversion, edit @levels)
+    spec mixed = @levels
     apply_curves(@changed[..count], conversion, LaneCopier(@copier), edit @levels, edit @grays)
 
     // A pixel was either just converted in a lane, or has the color and the gray that it had.
@@ -69,7 +98,23 @@ pub fn Renderer.add_row(edit self, row: [u8]) {
       lane.a_lane_matches_the_plain_arithmetic(@conversion, @copier, color, 0)
     }
 
+    prove every block, levels in @levels {
+      is_printed(levels, block, @rgb, @conversion, @copier)
+    } by {
+      if lists(@changed[..count], block) {
+        a_curved_block_is_printed(mixed[block], levels, block, @rgb, @conversion, @copier)
+      } else {
+        prove every k in 0..block_pixels {
+          pixel_at(@rgb, block * block_bytes + 3 * k)
+            == pixel_at(old @rgb, block * block_bytes + 3 * k)
+        }
+      }
+    }
+
     @row_ink = total_ink(@levels)
+    proof levels_add_up(@levels, @levels.size, @rgb, @conversion, @copier)
+    proof padding_takes_no_ink(Printing { conversion: @conversion, copier: @copier }, @rgb, row)
+    proof padding_takes_no_ink(Printing { conversion: ordinary, copier: @copier }, @rgb, row)
   }
 
   @ink = @ink.plus(@row_ink)
@@ -78,7 +123,7 @@ pub fn Renderer.add_row(edit self, row: [u8]) {
 // Copies `row` to the start of `rgb`, lists the blocks that this changes, and returns how many.
 simd fn catch_up(edit rgb: [u8], row: [u8], edit changed: [u32]) -> Size {
   require row.size <= rgb.size, rgb.size == changed.size * block_bytes
-  claim rgb[..row.size] == row
+  claim rgb[..row.size] == row and rgb[row.size..] == (old rgb)[row.size..]
   claim result <= changed.size and rises(changed[..result])
   claim every at, byte in rgb {
     byte == (old rgb)[at] or lists(changed[..result], at / block_bytes)
@@ -131,6 +176,7 @@ inline fn copy_block(from: [u8], edit to: [u8]) -> Bool {
 
 simd fn mix(blocks: [u32], rgb: [u8], conversion: LaneConversion, edit levels: [Levels]) {
   claim every block in blocks { is_mixed(levels[block], block, rgb, conversion) }
+  claim every block, mixed in levels { lists(blocks, block) or mixed == (old levels)[block] }
 
   usual = LaneConversion(ordinary)
   for block in blocks {
@@ -148,6 +194,7 @@ spec fn is_mixed(levels: Levels, block: Int, rgb: [u8], conversion: LaneConversi
   0 <= block and (block + 1) * block_bytes <= rgb.size and every k in 0..block_pixels {
     at = block * block_bytes + 3 * k
     levels.chosen[k] == conversion.mix(rgb[at], rgb[at + 1], rgb[at + 2])
+      and levels.ordinary[k] == LaneConversion(ordinary).mix(rgb[at], rgb[at + 1], rgb[at + 2])
   }
 }
 
@@ -169,10 +216,10 @@ simd fn apply_curves(
       }
   }
 
+  claim are_curved(old levels, levels, blocks, conversion, copier)
+
   for done, block in blocks {
-    invariant every other in blocks[done..] {
-      other >= levels.size or levels[other] == (old levels)[other]
-    }
+    invariant are_curved(old levels, levels, blocks[..done], conversion, copier)
 
     invariant every at, gray in grays {
       gray
@@ -187,6 +234,58 @@ simd fn apply_curves(
   }
 }
 
+spec fn is_curved(
+  mixed: Levels,
+  copied: Levels,
+  conversion: LaneConversion,
+  copier: LaneCopier,
+) -> Bool {
+  every k in 0..block_pixels {
+    copied.chosen[k] == copier.copied(conversion.lighten(mixed.chosen[k]))
+      and copied.ordinary[k] == copier.copied(mixed.ordinary[k])
+  }
+}
+
+// Whether the listed blocks have been through the curves, and the others are as they were.
+spec fn are_curved(
+  before: [Levels],
+  after: [Levels],
+  blocks: [u32],
+  conversion: LaneConversion,
+  copier: LaneCopier,
+) -> Bool {
+  before.size == after.size and every block, levels in after {
+    if lists(blocks, block) {
+      is_curved(before[block], levels, conversion, copier)
+    } else {
+      levels == before[block]
+    }
+  }
+}
+
+proof fn a_curved_block_is_printed(
+  mixed: Levels,
+  copied: Levels,
+  block: Int,
+  rgb: [u8],
+  conversion: Conversion,
+  copier: Copier,
+) {
+  require is_mixed(mixed, block, rgb, LaneConversion(conversion))
+  require is_curved(mixed, copied, LaneConversion(conversion), LaneCopier(copier))
+  claim is_printed(copied, block, rgb, conversion, copier)
+
+  prove every k in 0..block_pixels {
+    color = pixel_at(rgb, block * block_bytes + 3 * k)
+    copied.chosen[k] == copier.copied(conversion.gray(color))
+      and copied.ordinary[k] == copier.copied(ordinary.gray(color))
+  } by {
+    color = pixel_at(rgb, block * block_bytes + 3 * k)
+    lane.a_lane_matches_the_plain_arithmetic(conversion, copier, color, conversion.gray(color))
+    lane.a_lane_matches_the_plain_arithmetic(ordinary, copier, color, ordinary.gray(color))
+  }
+}
+
 inline fn curve_block(
   conversion: LaneConversion,
   copier: LaneCopier,
@@ -195,6 +294,7 @@ inline fn curve_block(
 ) {
   require grays.size == block_pixels
   claim every k, gray in grays { gray == u8.wrap(conversion.lighten((old levels).chosen[k])) }
+  claim is_curved(old levels, levels, conversion, copier)
 
   mixed = copy levels.chosen
   for k in 0..block_pixels {
@@ -208,19 +308,35 @@ inline fn curve_block(
 // A lane adds up two levels from each block, in 16 bits.
 const blocks_per_batch = 128
 
+spec fn sum_of(lanes: [u16]) -> Int { lanes.sum(level => Int(level)) }
+spec fn chosen_sum(levels: [Levels]) -> Int { levels.sum(block => sum_of(block.chosen)) }
+spec fn ordinary_sum(levels: [Levels]) -> Int { levels.sum(block => sum_of(block.ordinary)) }
+
 simd fn total_ink(levels: [Levels]) -> Ink {
+  proved require every block in levels {
+    every k in 0..block_pixels { block.chosen[k] <= 255 and block.ordinary[k] <= 255 }
+  }
+
+  claim result.chosen == 255 * block_pixels * levels.size - chosen_sum(levels)
+  claim result.ordinary == 255 * block_pixels * levels.size - ordinary_sum(levels)
+
   black = 255 * block_pixels * levels.size
   var ink = Ink { chosen: black, ordinary: black }
-  for batch in levels.chunks(blocks_per_batch) {
-    var chosen = [u16(0); 32], usual = [u16(0); 32]
-    for block in batch {
-      for k in 0..32 {
-        chosen[k] = chosen[k] +% block.chosen[k] +% block.chosen[32 + k]
-      }
+  for i in 0..levels.size.ceil_div(blocks_per_batch) {
+    spec earlier = levels[..min(i * blocks_per_batch, levels.size)]
 
-      for k in 0..32 {
-        usual[k] = usual[k] +% block.ordinary[k] +% block.ordinary[32 + k]
-      }
+    invariant ink.chosen == black - chosen_sum(earlier)
+      and ink.ordinary == black - ordinary_sum(earlier)
+
+    batch = levels.chunk_up_to(i, blocks_per_batch)
+    var chosen = [u16(0); 32], usual = [u16(0); 32]
+    for done, block in batch {
+      invariant every k in 0..32 { chosen[k] <= 510 * done and usual[k] <= 510 * done }
+      invariant sum_of(chosen) == chosen_sum(batch[..done])
+        and sum_of(usual) == ordinary_sum(batch[..done])
+
+      add_halves(edit chosen, block.chosen)
+      add_halves(edit usual, block.ordinary)
     }
 
     ink.chosen -= lane_sum(chosen)
@@ -230,8 +346,78 @@ simd fn total_ink(levels: [Levels]) -> Ink {
   ink
 }
 
+inline fn add_halves(edit sums: [u16; 32], levels: [u16; block_pixels]) {
+  proved require every k in 0..32 { sums[k] + levels[k] + levels[32 + k] <= 65_535 }
+  claim every k in 0..32 { sums[k] == (old sums)[k] + levels[k] + levels[32 + k] }
+  claim sum_of(sums) == sum_of(old sums) + sum_of(levels)
+
+  for k in 0..32 { sums[k] = sums[k] +% levels[k] +% levels[32 + k] }
+  prove every n in 0..=32 {
+    sum_of(sums[..n]) == sum_of((old sums)[..n]) + sum_of(levels[..n]) + sum_of(levels[32..32 + n])
+  }
+}
+
 inline fn lane_sum(lanes: [u16; 32]) -> Int {
+  claim result == sum_of(lanes)
+
   var sum: u32 = 0
-  for k in 0..32 { sum = sum +% u32(lanes[k]) }
+  for k in 0..32 {
+    invariant sum == sum_of(lanes[..k]) and sum <= 65_535 * k
+
+    sum = sum +% u32(lanes[k])
+  }
+
   sum
+}
+
+proof fn levels_add_up(
+  levels: [Levels],
+  count: Int,
+  rgb: [u8],
+  conversion: Conversion,
+  copier: Copier,
+) {
+  require 0 <= count <= levels.size
+  require every block, copied in levels { is_printed(copied, block, rgb, conversion, copier) }
+
+  spec chosen = Printing { conversion, copier }
+  spec usual = Printing { conversion: ordinary, copier }
+  claim chosen.ink_up_to(rgb, block_pixels * count)
+    == 255 * block_pixels * count - chosen_sum(levels[..count])
+  claim usual.ink_up_to(rgb, block_pixels * count)
+    == 255 * block_pixels * count - ordinary_sum(levels[..count])
+
+  if count > 0 {
+    levels_add_up(levels, count - 1, rgb, conversion, copier)
+    a_block_adds_up(levels[count - 1].chosen, block_pixels * (count - 1), rgb, chosen)
+    a_block_adds_up(levels[count - 1].ordinary, block_pixels * (count - 1), rgb, usual)
+  }
+}
+
+proof fn a_block_adds_up(copied: [u16], first: Int, rgb: [u8], printing: Printing) {
+  require first >= 0,
+    every k, level in copied { level == printing.level(pixel_at(rgb, 3 * first + 3 * k)) }
+  claim printing.ink_up_to(rgb, first + copied.size)
+    == printing.ink_up_to(rgb, first) + 255 * copied.size - sum_of(copied)
+
+  if copied.size > 0 {
+    a_block_adds_up(copied[..copied.size - 1], first, rgb, printing)
+  }
+}
+
+proof fn paper_takes_no_ink(printing: Printing, rgb: [u8], first: Int, end: Int) {
+  require 0 <= first <= end, 3 * end <= rgb.size, every at in 3 * first..3 * end { rgb[at] == 255 }
+  claim printing.ink_up_to(rgb, end) == printing.ink_up_to(rgb, first)
+
+  if first < end { paper_takes_no_ink(printing, rgb, first, end - 1) }
+}
+
+proof fn padding_takes_no_ink(printing: Printing, padded: [u8], row: [u8]) {
+  require row.size % 3 == 0,
+    row.is_prefix_of(padded),
+    every at in row.size..padded.size { padded[at] == 255 }
+  claim printing.total_ink(padded) == printing.total_ink(row)
+
+  paper_takes_no_ink(printing, padded, row.size / 3, padded.size / 3)
+  prove every i in 0..row.size / 3 { pixel_at(padded, 3 * i) == pixel_at(row, 3 * i) }
 }

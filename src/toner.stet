@@ -1,8 +1,17 @@
 // Estimates the toner that a copy of a page takes.
+import ./conversion { Conversion, Copier }
+import ./rules { Printing }
 
 // The darkness of a copy, summed over its pixels, by the chosen conversion and by ordinary
 // brightness. A black pixel adds 255.
 pub data Ink { chosen: Int = 0, ordinary: Int = 0 }
+
+// Whether these are the plain totals over rows of RGB bytes.
+pub spec fn Ink.is_of(self, rows: [List<u8>], chosen: Conversion, copier: Copier) -> Bool {
+  @chosen == rows.sum(row => Printing { conversion: chosen, copier }.total_ink(row))
+    and @ordinary
+      == rows.sum(row => Printing { conversion: conversion.ordinary, copier }.total_ink(row))
+}
 
 pub fn Ink.plus(self, other: Ink) -> Ink {
   Ink { chosen: @chosen + other.chosen, ordinary: @ordinary + other.ordinary }

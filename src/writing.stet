@@ -4,6 +4,7 @@ import ./book { SampledPage }
 import ./conversion { Conversion, Copier }
 import ./gray_page { GrayPage, GrayPageMaker }
 import ./pages { Page }
+import ./toner
 
 pub data WrittenPage { name: Text, coverage: F64, ordinary_coverage: F64 }
 
@@ -64,9 +65,10 @@ fn write_page(sampled: SampledPage, chosen: Conversion, copier: Copier) -> Writt
 
 fn save(page: Page, gray: GrayPage) -> WrittenPage {
   page.save(gray.pieces)
+  pixels = gray.sheet.width * gray.sheet.height
   WrittenPage {
     name: page.name,
-    coverage: gray.coverage,
-    ordinary_coverage: gray.ordinary_coverage,
+    coverage: toner.coverage(gray.ink.chosen, pixels),
+    ordinary_coverage: toner.coverage(gray.ink.ordinary, pixels),
   }
 }
