@@ -1,6 +1,7 @@
 // Turns a PNG's decompressed rows into colors.
 import ./color { Color, neutral, white }
 import ./picture { Side, Unreadable, color_at }
+import ./png_rules { is_undone }
 
 pub table ColorType | code: u8 | channels: Int | min_depth: Int | max_depth: Int {
   gray              | 0        | 1             | 1              | 16
@@ -84,18 +85,30 @@ pub fn Layout.to_rgb(self, rows: [u8]) -> List<u8> {
 // A filter predicts each byte from those above it and `step` to its left, and stores the error.
 pub fn unfilter(filter: u8, edit row: [u8], above: [u8], step: Int) {
   require above.size == row.size, 1 <= step <= row.size
+  claim fails == (filter > 4)
+  claim if succeeds { is_undone(filter, old row, above, row, step, row.size) }
 
   match filter {
     0 => {}
-    1 => for i in step..row.size { row[i] = row[i] +% row[i - step] }
+    1 => for i in step..row.size {
+      invariant is_undone(1, old row, above, row, step, i) and row[i..] == (old row)[i..]
+
+      row[i] = row[i] +% row[i - step]
+    }
     2 => for i in 0..row.size { row[i] = row[i] +% above[i] }
     3 => {
       for i in 0..step { row[i] = row[i] +% above[i] / 2 }
-      for i in step..row.size { row[i] = row[i] +% u8((Int(row[i - step]) + above[i]) / 2) }
+      for i in step..row.size {
+        invariant is_undone(3, old row, above, row, step, i) and row[i..] == (old row)[i..]
+
+        row[i] = row[i] +% u8((Int(row[i - step]) + above[i]) / 2)
+      }
     }
     4 => {
       for i in 0..step { row[i] = row[i] +% above[i] }
       for i in step..row.size {
+        invariant is_undone(4, old row, above, row, step, i) and row[i..] == (old row)[i..]
+
         row[i] = row[i] +% paeth(row[i - step], above[i], above[i - step])
       }
     }
@@ -105,6 +118,8 @@ pub fn unfilter(filter: u8, edit row: [u8], above: [u8], step: Int) {
 
 // Whichever neighbor is nearest to left + above - corner.
 pub inline fn paeth(left: u8, above: u8, corner: u8) -> u8 {
+  claim result == png_rules.paeth(left, above, corner)
+
   from_left = (Int(above) - corner).abs()
   from_above = (Int(left) - corner).abs()
   from_corner = (Int(left) + above - 2 * Int(corner)).abs()

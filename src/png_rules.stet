@@ -3,7 +3,7 @@ import crc
 import ./deflate_rules { compresses }
 import ./picture { Sheet }
 
-spec fn paeth(left: u8, above: u8, corner: u8) -> u8 {
+pub spec fn paeth(left: u8, above: u8, corner: u8) -> u8 {
   estimate = Int(left) + above - corner
   (to_left, to_above, to_corner) =
     ((estimate - left).abs(), (estimate - above).abs(), (estimate - corner).abs())
@@ -62,6 +62,21 @@ pub spec fn are_filtered(lines: [List<u8>], rows: [List<u8>], step: Int) -> Bool
     line.size == 1 + rows[y].size
       and line[0] <= 4
       and is_undone(line[0], line[1..], above, rows[y], step, rows[y].size)
+  }
+}
+
+// A level that's mixed with white paper, to the nearest whole number.
+pub spec fn faded(level: u8, alpha: u8) -> Int {
+  claim if alpha == 255 { result == level }
+  claim if alpha == 0 or level == 255 { result == 255 }
+
+  255 - ((255 - Int(level)) * alpha + 127) / 255
+}
+
+// Whether the first `count` pixels of `rgb` are those of `rgba`, laid on white paper.
+pub spec fn shows_on_paper(rgba: [u8], rgb: [u8], count: Int) -> Bool {
+  every at in 0..3 * count {
+    byte(rgb, at) == faded(byte(rgba, at / 3 * 4 + at % 3), byte(rgba, at / 3 * 4 + 3))
   }
 }
 
