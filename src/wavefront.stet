@@ -4,7 +4,7 @@
 // itself. But if each row runs a pixel behind the one above, all of them can take a step together.
 // In this module `n` is the number of bytes in a pixel.
 import ./filters { average, paeth }
-import ./png_rules { byte, guess }
+import ./png_rules { byte, guess, is_undone }
 
 pub const lanes = 64
 
@@ -76,6 +76,29 @@ pub spec fn has_row(filtered: [u8], above: [u8], out: [u8], n: Int, width: Int, 
       == cell(filtered, from_stride, k, 1 + at)
         +% guess(cell(filtered, from_stride, k, 0), left, up, corner)
   }
+}
+
+pub proof fn a_row_is_undone(
+  filtered: [u8],
+  top: [u8],
+  out: [u8],
+  n: Int,
+  width: Int,
+  k: Int,
+  line: [u8],
+  above: [u8],
+  row: [u8],
+) {
+  spec from_stride = 1 + n * width
+  spec to_stride = n * (width + overrun)
+
+  require n is 3 | 4, width >= 0, k >= 0, has_row(filtered, top, out, n, width, k)
+  require (k + 1) * from_stride <= filtered.size,
+    line == filtered[k * from_stride..(k + 1) * from_stride]
+  require (k + 1) * to_stride <= out.size, row == out[k * to_stride..(k + 1) * to_stride]
+  require above == if k == 0 { top } else { out[(k - 1) * to_stride..k * to_stride] }
+
+  claim is_undone(line[0], line[1..], above, row, n, n * width)
 }
 
 proof fn lanes_are_rows(wave: Wave, out: [u8], end: Int, k: Int) {
