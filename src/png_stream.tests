@@ -97,3 +97,64 @@ test "any changed byte or missing end is noticed" {
     expect streamed(file[..at]) fails _
   }
 }
+
+// What can happen to a file before its chunks get their checksums, which then don't show it.
+type Mishap =
+  | split(u8, u8)
+  | insert(u8, Kind, List<u8>)
+  | remove(u8)
+  | repeat(u8)
+  | swap(u8, u8)
+  | flip(u8, u8, u8)
+
+table Kind     | text: Str {
+  header       | "IHDR"
+  palette      | "PLTE"
+  transparency | "tRNS"
+  resolution   | "pHYs"
+  pixels       | "IDAT"
+  end          | "IEND"
+  comment      | "tEXt"
+  unknown      | "ABCD"
+}
+
+type Mishaps = List<Mishap> where it.size <= 3
+
+fn Mishap.befall(self, edit chunks: List<(Kind, List<u8>)>) {
+  count = chunks.size
+  match self {
+    :split(i, at) => {
+      edit body = chunks[i % count].1
+      rest = body.split_off(at % (body.size + 1))
+      chunks.insert(i % count + 1, (chunks[i % count].0, rest))
+    }
+    :insert(i, kind, body) => chunks.insert(i % count, (kind, body))
+    :remove(i) => _ = chunks.remove(i % count)
+    :repeat(i) => chunks.insert(i % count, chunks[i % count])
+    :swap(i, j) => chunks.swap(i % count, j % count)
+    :flip(i, at, bit) => {
+      edit body = chunks[i % count].1
+      if not body.is_empty() { body[at % body.size] ^= 1 << Int(bit % 8) }
+    }
+  }
+}
+
+test "whatever streams is also accepted whole, as the same picture" (mishaps: Mishaps) {
+  var chunks: List<(Kind, List<u8>)> = [
+    (:header, [0, 0, 0, 1, 0, 0, 0, 66, 8, 3, 0, 0, 0]),
+    (:palette, [1, 2, 3, 4, 5, 6]),
+    (:transparency, [99]),
+    (:resolution, List.filled(9, u8(7))),
+    (:pixels, gzip.compress([u8(0), 0, 2, 1, 4, 0].repeat(22), :zlib)),
+    (:end, []),
+  ]
+  for mishap in mishaps { mishap.befall(edit chunks) }
+
+  file = concat([png.signature, chunks.flat_map(((kind, body)) => chunk(kind.text, body))])
+  picture = streamed(file) catch _ {
+    expect not mishaps.is_empty()
+    return
+  }
+
+  expect png.decode(file) == picture
+}
