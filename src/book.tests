@@ -54,6 +54,46 @@ test "a page that changes after it was drafted is refused" {
   expect not io.exists("7.png")
 }
 
+test "a page that changes is refused when it's read again, to settle a tie or to be written" {
+  var found = surveyed([square(black, white), square(white, black)], 0)
+  chosen = found.choose(15)
+  io.save("1.in", png_files.of_picture(square(mango, white)))
+  expect found.choose(15) fails PageError.changed(_)
+  expect found.write_pages(chosen) fails PageError.changed(_)
+  expect not io.exists("1.png")
+}
+
+test "each draft is saved as the page that it was made from" {
+  pictures = List.filled_by(12, i => square(neutral(u8(i)), white))
+  simulate(only: [], () => {
+    var found = surveyed(pictures, 1 << 20, saving: 0)
+    chosen = found.choose(0)
+    expect found.pages.count(sampled => sampled.draft?.conversion == chosen) >= 2
+    _ = found.write_pages(chosen)
+    for i, picture in pictures { expect png.decode(io.read("./{i}.png")) == picture }
+  })
+}
+
+test "a failing disk or a power cut leaves the color pages alone, and no gray page in part" {
+  pictures = [square(black, white), square(white, black)]
+  var found = surveyed(pictures, each(0, 1 << 20))
+  chosen = found.choose(15)
+  for i in 0..2 { io.save("./{i}.png", "older") }
+
+  var has_succeeded = false
+  simulate(() => {
+    _ = found.write_pages(chosen) catch io.Error(_) { return }
+    has_succeeded = true
+  })
+
+  Disk.restart(0)
+  for i, picture in pictures {
+    expect io.read("./{i}.in") == png_files.of_picture(picture)
+    gray = io.read("./{i}.png")
+    if has_succeeded or gray != "older".bytes { expect png.decode(gray) == picture }
+  }
+}
+
 test "a tie is settled by the whole book's toner, on the user's copier" {
   // Flat pages have no contrasts, so every weighting ties. A dark copier fills in the middle grays.
   (darkening, winner) = each(

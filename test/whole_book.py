@@ -154,6 +154,22 @@ def scanned_and_drawn_pngs_get_the_plain_grays():
         assert grays_in_png(f"streamed/{name}", width) == bytes(map(gray_of.get, pixels)), name
 
 
+def a_png_of_many_blocks_has_the_same_grays_as_a_pgm():
+    """Has zlib read what our compressor writes, as it turns from grain to repeats and back."""
+    rng, width = random.Random(3), 1021
+    tiles = [rng.randbytes(rng.randrange(3, 40)) * rng.randrange(1, 9) for _ in range(300)]
+    grain, size = bytes(250 + level % 5 for level in range(256)), 400 * width
+    grays = b""
+    for _ in range(2):
+        grays += b"".join(rng.choices(tiles, k=size // 20))[:size] + rng.randbytes(size)
+        grays += b"\xff" * size + rng.randbytes(size).translate(grain)
+    Path("mixed.pgm").write_bytes(b"P5\n%d %d\n255\n" % (width, len(grays) // width) + grays)
+    for kind in ["png", "pgm"]:
+        run("mixed.pgm", "-o", "mixed", "--format", kind, "--saving=0")
+    assert Path("mixed/mixed.pgm").read_bytes() == Path("mixed.pgm").read_bytes()
+    assert grays_in_png("mixed/mixed.png", width) == grays
+
+
 def no_link_leads_to_overwriting_a_page():
     os.mkdir("color")
     os.mkdir("linked")
@@ -170,4 +186,5 @@ every_color_gets_the_plain_gray()
 a_book_of_64_pages_of_a4_at_300_dpi()
 a_png_gives_the_same_page_as_a_ppm()
 scanned_and_drawn_pngs_get_the_plain_grays()
+a_png_of_many_blocks_has_the_same_grays_as_a_pgm()
 no_link_leads_to_overwriting_a_page()
