@@ -64,6 +64,9 @@ fn write_page(sampled: SampledPage, chosen: Conversion, copier: Copier) -> Writt
 }
 
 fn save(page: Page, gray: GrayPage) -> WrittenPage {
+  claim before Page.save(saved, pieces) { saved == page and pieces == gray.pieces }
+  claim if succeeds { Page.save returned _ }
+
   page.save(gray.pieces)
   pixels = gray.sheet.width * gray.sheet.height
   WrittenPage {
