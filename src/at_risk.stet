@@ -94,6 +94,7 @@ fn Extremes.keep_clear(self, a: Color, b: Color) -> Bool {
       Printing { conversion, copier: @copier }.gap(a, b) >= faint_below
     }
   } by {
+    // Each color's copy lies between the extremes for its channels.
     bounds_hold(self, conversion, a)
     bounds_hold(self, conversion, b)
   }

@@ -60,11 +60,7 @@ pub fn survey(book: [Page], saving: Strength, copier: Copier, draft_room: Int) -
       trials.push(trial)
     }
 
-    for position, draft in take Forecast.take_drafts() {
-      invariant are_of(pages, book)
-
-      pages[position].draft = draft
-    }
+    for position, draft in take Forecast.take_drafts() { pages[position].draft = draft }
   }
 
   Survey { pages, trial: Trial { pages: trials }, copier }

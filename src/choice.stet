@@ -74,8 +74,6 @@ pub fn Scores.leaders(self) -> List<Conversion> {
       leading.first() == Conversion { ..ordinary, saving: @saving }
     }
 
-    invariant i > 0 or leading.is_empty()
-
     if losses == best {
       leading.push(Conversion { weights: weightings[i], saving: @saving })
     }
@@ -188,18 +186,9 @@ fn Trial.scores(self, saving: Strength) -> Scores {
 
   var total = Scores.blank(saving)
   for done, scores in parallel.map(@pages, page => page.scores(saving)) {
-    invariant total.allowed == @pages[..done].sum(page => page.closer_than(lost_below, ordinary))
-
     // Each weighting's total is its count over the pages so far.
     invariant every i, losses in total.losses {
       losses.lost == @pages[..done].sum(page => page.closer_than(lost_below, Conversion {
-        weights: weightings[i],
-        saving,
-      }))
-    }
-
-    invariant every i, losses in total.losses {
-      losses.faint == @pages[..done].sum(page => page.closer_than(faint_below, Conversion {
         weights: weightings[i],
         saving,
       }))
@@ -239,6 +228,8 @@ pub fn Trial.finalists(self, wanted_saving: Strength) -> List<Conversion> {
   var saving = wanted_saving
   loop {
     invariant @forces(saving, wanted_saving)
+
+    // The saving is only lowered if it made ordinary brightness worse.
     invariant saving == wanted_saving
       or @exactly_lost(ordinary) < @exactly_lost(Conversion { ..ordinary, saving: wanted_saving })
 

@@ -160,12 +160,6 @@ simd fn batch_losses(rows: [PairRow], conversion: Conversion, copier: Copier) ->
       sum => Int(sum),
       k => row.lane_weight(k, printing, lost_below),
     )
-    proof lane.sums_add_up(
-      faint_before,
-      faint,
-      sum => Int(sum),
-      k => row.lane_weight(k, printing, faint_below),
-    )
   }
 
   Losses { lost: lost.sum(sum => Int(sum)), faint: faint.sum(sum => Int(sum)) }

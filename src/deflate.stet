@@ -225,8 +225,6 @@ proof fn heads_follow_the_standard(head: Int) {
 proof fn a_token_is_in_its_range(token: Token) {
   claim if token.step() is :repeat(_, distance) {
     range_of(distance, distance_bases) == token.distance_symbol()
-  } by {
-    cases token.distance_symbol()
   }
 }
 

@@ -41,7 +41,6 @@ pub proof fn spellings_join(first: [Step], data: [u8], second: [Step], more: [u8
 
   if second.last() is some(last) {
     spellings_join(first, data, second[..second.size - 1], more, end - last.size())
-    prove last.makes(data + more, data.size + end - last.size())
   } else {
     more_data_changes_nothing(first, data, data.size, more)
   }

@@ -115,7 +115,6 @@ pub simd fn write_bytes(edit out: BitWriter, data: [u8], codes: [Bits]) {
   var start: Size = 0
   while start < whole_size {
     invariant start <= whole_size and start % block_size == 0
-    invariant out.drained == old out.drained
     invariant out.written() == (old out).written() + coded_bytes(data[..start], codes)
 
     batch = data[start..min(start + batch_size, whole_size)]
@@ -143,7 +142,6 @@ pub simd fn write_bytes(edit out: BitWriter, data: [u8], codes: [Bits]) {
 
   rest = data[whole_size..].map(byte => codes[Int(byte)])
   proof flat_map_same(rest, code => spelled(code), data[whole_size..], byte => code_of(byte, codes))
-  prove data == data[..whole_size] + data[whole_size..]
   out.add(rest)
 }
 
@@ -166,8 +164,6 @@ inline fn code_block(
   for k in 0..block_size { singles[k] = u16(low[k]) | u16(high[k]) << 8 }
   prove every k in 0..block_size {
     is_run(singles[k] & 0xfff, singles[k] >> 12, block, k, 1, codes)
-  } by {
-    prove block[k..k + 1] == [block[k]]
   }
 
   var twos = [u32(0); 32], two_sizes = [u32(0); 32]
@@ -214,8 +210,6 @@ inline fn code_block(
 
   if too_long != 0 {
     for k in 0..16 {
-      invariant every j in 0..k { holds_run(coded[j], block, 4 * j, 4, codes) }
-
       proof huffman.a_field_is_held(fours[k], four_sizes[k])
       coded[k] = bits(fours[k], four_sizes[k])
     }
@@ -225,8 +219,6 @@ inline fn code_block(
   }
 
   for k in 0..8 {
-    invariant every j in 0..k { holds_run(coded[j], block, 8 * j, 8, codes) }
-
     proof runs_join(
       fours[2 * k],
       Int(four_sizes[2 * k]),

@@ -81,13 +81,9 @@ proof fn joining_adds(first: Bits, second: Bits, sum: Bits) {
   moved = value_of(second) <<% size_of(first)
   fields_join(value_of(first), size_of(first), value_of(second), size_of(second))
   a_field_is_held(value_of(first) | moved, u64(size))
-  prove moved >> max_bits_size == 0 by bits
-  prove value_of(first) & moved == 0 by bits
   prove first == bits(value_of(first), u64(size_of(first))) by bits
   parts_add_up(value_of(first), moved, u64(size_of(first)), u64(size_of(second)))
   prove second ^ value_of(second) == u64(size_of(second)) <<% max_bits_size by bits
-  prove first +% moved +% (u64(size_of(second)) <<% max_bits_size)
-    == bits(value_of(first) | moved, u64(size))
 }
 
 pub spec fn sizes_of(codes: [Bits]) -> [Int] { codes.map(bits => size_of(bits)) }
@@ -185,11 +181,7 @@ fn canonical(sizes: [Int]) -> List<Bits> {
   claim sizes_of(result) == sizes and are_canonical(result)
 
   var next = [0; max_code_size + 2]
-  for done, size in sizes {
-    invariant every n in 0..next.size {
-      next[n] == if n < 2 { 0 } else { sizes[..done].count_of(n - 1) }
-    }
-
+  for size in sizes {
     if size > 0 { next[size + 1] += 1 }
   }
 
@@ -218,7 +210,6 @@ fn canonical(sizes: [Int]) -> List<Bits> {
     next[size] += 1
   }
 
-  prove sizes_of(codes) == sizes
   codes
 }
 
@@ -297,22 +288,11 @@ proof fn whole_bytes_come_off(word: u64, count: Int, stored: [u8]) {
   spec rest = word >> (count & 56)
   claim rest >> (count & 7) == 0
   claim bits_in(stored) + field(rest, count & 7) == field(word, count)
-
-  prove every k in 0..64 {
-    has_bit(word, k)
-      == if k < count / 8 * 8 {
-        has_bit(u8.wrap(word >> (8 * (k / 8))), k % 8)
-      } else {
-        has_bit(rest, k - count / 8 * 8)
-      }
-  }
 }
 
 pub proof fn whole_bytes_are_ready(out: BitWriter) {
   require out.written().size % 8 == 0
   claim out.written() == bits_in(out.drained + out.ready())
-
-  bytes_join(out.drained, out.ready())
 }
 
 pub fn BitWriter.add_field(edit self, value: u64, size: u64) {
@@ -334,7 +314,6 @@ pub fn BitWriter.fill_byte(edit self) {
 pub fn BitWriter.drain(edit self) {
   claim @drained == old @drained + (old self).ready() and @written() == (old self).written()
 
-  proof bytes_join(@drained, @ready())
   @drained = proof_only(@drained + @ready())
   @size = 0
 }

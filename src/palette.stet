@@ -115,10 +115,6 @@ pub fn Palette.add_all(edit self, other: Palette) {
   }
 
   for done, cube in other.cubes {
-    invariant every printing: Printing {
-      @ink(printing) == (old self).ink(printing) + ink_in(other.cubes[..done], printing)
-    }
-
     for at, count in cube.counts {
       invariant every printing: Printing {
         @ink(printing)
@@ -141,8 +137,6 @@ inline fn Palette.add(edit self, color: Color, count: Int) {
   edit slot = @slots[slot_of(color)]
   if slot == 0 { slot = start_cube(edit @cubes, color) }
   spec before = @cubes[slot - 1]
-  prove before.corner == corner_of(color)
-  prove color_in_cube(before.corner, place_in_cube(color)) == color
   @cubes[slot - 1].counts[place_in_cube(color)] += count
   spec after = @cubes[slot - 1]
   prove every printing: Printing {
@@ -199,10 +193,6 @@ pub fn Palette.rows(self) -> PaletteRows {
 
   var rows = PaletteRows {}
   for done, cube in @cubes {
-    invariant every printing: Printing {
-      rows.exact_ink(printing) == ink_in(@cubes[..done], printing)
-    }
-
     for at, count in cube.counts {
       invariant every printing: Printing {
         rows.exact_ink(printing) == ink_in(@cubes[..done], printing) + cube.ink_up_to(at, printing)
@@ -243,8 +233,6 @@ fn PaletteRows.add_lane(edit self, color: Color, count: u16) {
     @rows.push(CountedRow { colors: ColorRow.filled(0), counts: [0; lanes] })
   }
 
-  prove every printing: Printing { ink_of(@rows, printing) == ink_of(old @rows, printing) }
-
   edit row = @rows[@used / lanes]
   spec before = row
   row.colors.set(k, color)
@@ -270,8 +258,6 @@ pub fn PaletteRows.ink(self, conversion: Conversion, copier: Copier) -> Int {
 
   var ink = 0
   for i in 0..@rows.size.ceil_div(rows_per_batch) {
-    invariant ink == ink_of(@rows[..min(i * rows_per_batch, @rows.size)], printing)
-
     ink += batch_ink(@rows.chunk_up_to(i, rows_per_batch), conversion, copier)
   }
 
@@ -291,8 +277,6 @@ simd fn batch_ink(rows: [CountedRow], conversion: Conversion, copier: Copier) ->
 
     var ink = [u16(0); lanes]
     for k in 0..lanes {
-      invariant every j in 0..k { ink[j] == printing.ink(row.colors.at(j)) }
-
       proof lane.a_lane_is_printed_plainly(row.colors, k, printing)
       ink[k] = 255 -% row.colors.copied(k, lane_conversion, lane_copier)
     }
@@ -305,8 +289,6 @@ simd fn batch_ink(rows: [CountedRow], conversion: Conversion, copier: Copier) ->
 
       sums[k] = sums[k] +% u32(ink[k]) *% u32(row.counts[k])
     }
-
-    proof lane.sums_add_up(before, sums, sum => Int(sum), k => row.ink_at(k, printing))
   }
 
   sums.sum(sum => Int(sum))

@@ -90,11 +90,7 @@ pub fn unfilter(filter: u8, edit row: [u8], above: [u8], step: Int) {
 
   match filter {
     0 => {}
-    1 => for i in step..row.size {
-      invariant is_undone(1, old row, above, row, step, i) and row[i..] == (old row)[i..]
-
-      row[i] = row[i] +% row[i - step]
-    }
+    1 => for i in step..row.size { row[i] = row[i] +% row[i - step] }
     2 => for i in 0..row.size { row[i] = row[i] +% above[i] }
     3 => {
       for i in 0..step { row[i] = row[i] +% above[i] / 2 }

@@ -97,8 +97,6 @@ pub fn PngStream.open(path: Path) -> PngStream {
 pub fn PngStream.read_rows(edit self, visit: fn([u8])) -> u32 {
   var band = Band(@layout)
   for y in 0..@sheet.height by band_rows {
-    invariant band.is_sound()
-
     if y > 0 { @fill_band(y) }
     band.decode(edit @filtered, visit)
   }

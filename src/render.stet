@@ -55,10 +55,6 @@ pub fn Renderer.new(width: Side, conversion: Conversion, copier: Copier) -> Rend
     and (result.width, result.conversion, result.copier) == (width, conversion, copier)
 
   blocks = width.ceil_div(block_pixels)
-  spec white_row = repeated_byte(255, 3 * width)
-  proof paper_takes_no_ink(Printing { conversion, copier }, white_row, 0, width)
-  proof paper_takes_no_ink(Printing { conversion: ordinary, copier }, white_row, 0, width)
-  prove List.filled(blocks * block_bytes, u8(255))[..3 * width] == white_row
   paper = Levels { chosen: [255; block_pixels], ordinary: [255; block_pixels] }
   Renderer {
     conversion,
@@ -220,15 +216,6 @@ simd fn apply_curves(
 
   for done, block in blocks {
     invariant are_curved(old levels, levels, blocks[..done], conversion, copier)
-
-    invariant every at, gray in grays {
-      gray
-        == if lists(blocks[..done], at / block_pixels) {
-          u8.wrap(conversion.lighten((old levels)[at / block_pixels].chosen[at % block_pixels]))
-        } else {
-          (old grays)[at]
-        }
-    }
 
     curve_block(conversion, copier, edit levels[block], edit grays.chunk(block, block_pixels))
   }
@@ -419,5 +406,4 @@ proof fn padding_takes_no_ink(printing: Printing, padded: [u8], row: [u8]) {
   claim printing.total_ink(padded) == printing.total_ink(row)
 
   paper_takes_no_ink(printing, padded, row.size / 3, padded.size / 3)
-  prove every i in 0..row.size / 3 { pixel_at(padded, 3 * i) == pixel_at(row, 3 * i) }
 }

@@ -47,8 +47,6 @@ pub spec fn go_on(earlier: [Token], tokens: [Token], data: [u8], end: Int) -> Bo
 proof fn one_more(earlier: [Token], tokens: [Token], data: [u8], at: Int, token: Token) {
   require go_on(earlier, tokens, data, at), token.step().makes(data, at)
   claim go_on(earlier, tokens + [token], data, at + token.step().size())
-
-  prove steps((tokens + [token])[earlier.size..]) == steps(tokens[earlier.size..]) + [token.step()]
 }
 
 // The byte, or from 256 on the repeat's length.
@@ -103,7 +101,6 @@ pub simd fn RepeatFinder.tokenize(edit self, data: [u8], edit tokens: List<Token
   simd512.enable()
   if data.is_empty() { return }
 
-  proof one_more(old tokens, tokens, data, 0, Token.of_byte(data[0]))
   tokens.push(Token.of_byte(data[0]))
   var at: Size = 1
   while at + margin <= data.size {
@@ -116,7 +113,6 @@ pub simd fn RepeatFinder.tokenize(edit self, data: [u8], edit tokens: List<Token
       distance = u16.wrap(at) -% seen
       seen = u16.wrap(at)
       if not (1 <= distance <= min(at, max_distance)) or data.load_le32(at - distance) != ahead {
-        proof one_more(old tokens, tokens, data, at, Token.of_byte(u8.wrap(ahead)))
         tokens.push(Token.of_byte(u8.wrap(ahead)))
         at += 1
         continue
@@ -140,8 +136,6 @@ inline fn shared_length(earlier: [u8], later: [u8]) -> Int {
   claim 0 <= result <= max_length and every i in 0..result { earlier[i] == later[i] }
 
   for start in 0..margin by 64 {
-    invariant every i in 0..min(start, margin) { earlier[i] == later[i] }
-
     differences = masks.bitmask_x64(k => earlier[start + k] != later[start + k])
     if differences != 0 {
       return min(start + masks.first_set_bit(differences), max_length)
@@ -162,8 +156,6 @@ fn tokenize_runs(
 
   var at = start
   while at < data.size {
-    invariant 1 <= at <= data.size and go_on(earlier, tokens, data, at)
-
     ahead = data[at..].first_items(max_length)
     length = ahead.find_where(byte => byte != data[at - 1]) else ahead.size
     if length >= min_length {

@@ -21,18 +21,12 @@ pub simd fn on_paper(rgba: [u8], pixels: Size, edit rgb: [u8]) {
     prove every at, level in from { all[at % 64] != 255 or level == 255 }
     translucent = masks.bitmask_x64(k => all[k] != 255)
     if translucent & 0x8888_8888_8888_8888 == 0 {
-      prove every k in 0..16 { not has_bit(translucent, 4 * k + 3) } by bits
-      prove every k in 0..16 { all[4 * k + 3] == 255 }
-      prove every k in 0..block_pixels { from[4 * k + 3] == 255 } by {
-        prove all[4 * (k % 16) + 3] == 255
-      }
-
+      // Every fourth byte is an alpha, so the whole block is opaque.
+      prove every k in 0..block_pixels { from[4 * k + 3] == 255 }
       drop_alpha(from, edit to)
     } else {
       fade(from, edit to)
     }
-
-    prove shows_on_paper(from, to, block_pixels)
   }
 }
 
@@ -41,8 +35,6 @@ inline fn drop_alpha(from: [u8], edit to: [u8]) {
   claim every at, level in to { level == from[at / 3 * 4 + at % 3] }
 
   for part in 0..3 {
-    invariant every at in 0..64 * part { to[at] == from[at / 3 * 4 + at % 3] }
-
     var first = [u8(0); 64], second = [u8(0); 64], kept = [u8(0); 64]
     for k in 0..64 { first[k] = from[64 * part + k] }
     for k in 0..64 { second[k] = from[64 * part + 64 + k] }
@@ -60,8 +52,6 @@ inline fn fade(from: [u8], edit to: [u8]) {
   claim shows_on_paper(from, to, block_pixels)
 
   for k in 0..block_pixels {
-    invariant shows_on_paper(from, to, k)
-
     alpha = from[4 * k + 3]
     to[3 * k] = faded(from[4 * k], alpha)
     to[3 * k + 1] = faded(from[4 * k + 1], alpha)

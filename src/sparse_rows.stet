@@ -45,8 +45,6 @@ pub simd fn unfilter<n>(filter: u8, errors: [u8], above: [u8], edit row: [u8]) {
     0 => row.copy_from(errors)
     1 => in_order<n>(1, errors, above, edit row)
     2 => for at in 0..size by 64 {
-      invariant every i in 0..min(at, size) { row[i] == above[i] +% errors[i] }
-
       for k in 0..64 { row[at + k] = above[at + k] +% errors[at + k] }
     }
     3 => in_order<n>(3, errors, above, edit row)
@@ -59,11 +57,9 @@ pub simd fn unfilter<n>(filter: u8, errors: [u8], above: [u8], edit row: [u8]) {
 
         found = nonzero_bytes(errors, at)
         if found == 0 {
-          proof no_error_means_no_change(errors, above, row, n, at, at + 64)
           at += 64
         } else {
           start = (at + masks.first_set_bit(found)) / n * n
-          proof no_error_means_no_change(errors, above, row, n, at, start)
           at = follow_change<n>(errors, above, edit row, start)
         }
       }
@@ -74,19 +70,6 @@ pub simd fn unfilter<n>(filter: u8, errors: [u8], above: [u8], edit row: [u8]) {
 // Whether the row is the same as the one above from `start` on.
 spec fn rests_from(start: Int, above: [u8], row: [u8]) -> Bool {
   every at in max(start, 0)..row.size { byte(row, at) == byte(above, at) }
-}
-
-proof fn no_error_means_no_change(
-  errors: [u8],
-  above: [u8],
-  row: [u8],
-  step: Int,
-  start: Int,
-  end: Int,
-) {
-  require step > 0, start >= 0, above.size == row.size, rests_from(start - step, above, row)
-  require every at in start..end { byte(errors, at) == 0 }
-  claim every at in start..end { is_undone_at(4, errors, above, row, step, at) }
 }
 
 inline fn nonzero_bytes(bytes: [u8], at: Size) -> u64 {
@@ -103,7 +86,6 @@ inline fn in_order<n>(filter: u8, errors: [u8], above: [u8], edit row: [u8]) {
 
   var left = [u8(0); n]
   for at in 0..row.size - slack by n {
-    invariant is_undone(filter, errors, above, row, n, at)
     invariant every k in 0..n { left[k] == byte(row, at - n + k) }
 
     for k in 0..n {

@@ -112,13 +112,6 @@ proof fn lanes_are_rows(wave: Wave, out: [u8], end: Int, k: Int) {
     every at in 0..n * wave.width {
       cell(out, n * (wave.width + overrun), row, at) == wave.value(row, at + n * row)
     }
-  } by {
-    prove cell(out, n * (wave.width + overrun), row, at)
-      == cell(out, n * (wave.width + overrun) - n, row, at + n * row)
-  }
-
-  prove every at in 0..n * wave.width {
-    wave.error(k, at + n * k) == cell(wave.filtered, 1 + n * wave.width, k, 1 + at)
   }
 }
 
@@ -156,6 +149,7 @@ pub simd fn unfilter<n>(filtered: [u8], above: [u8], width: Size, edit out: [u8]
   var tile = [[u8(0); lanes]; tile_pixels * n]
   var x: Size = 0
   while x < width + lanes - 1 {
+    // All before this tile is stored, and the lanes carry in their left and corner neighbors.
     invariant x % tile_pixels == 0 and wave.is_stored(out, to_stride - n, n * x)
     invariant every c in 0..n {
       wave.is_in(lefts[c], 0, n * x + c - n) and wave.is_in(corners[c], 1, n * x + c - 2 * n)
@@ -203,9 +197,7 @@ pub simd fn unfilter<n>(filtered: [u8], above: [u8], width: Size, edit out: [u8]
 
         spec here = n * x + at
         prove wave.is_in(up, 1, here - n)
-        spec earlier = lefts
         for k in 0..lanes {
-          invariant every c in 0..n { c == channel or lefts[c] == earlier[c] }
           invariant every j in 0..lanes {
             lefts[channel][j] == wave.value(j, if j < k { here } else { here - n })
           }
@@ -225,8 +217,6 @@ pub simd fn unfilter<n>(filtered: [u8], above: [u8], width: Size, edit out: [u8]
     }
 
     for part in 0..n {
-      invariant wave.is_stored(out, to_stride - n, n * x + 16 * part)
-
       spec before = out
       to_rows(tile.chunk(part, 16), to_stride - n, edit out[n * x + 16 * part..])
       proof more_is_stored(
@@ -301,11 +291,8 @@ proof fn more_is_stored(
   prove every k in 0..lanes {
     every at in 0..start + 16 { cell(after, stride, k, at) == wave.value(k, at) }
   } by {
-    if at >= start {
-      prove cell(after, stride, k, at) == cell(after[start..], stride, k, at - start)
-    } else if k > 0 {
+    if at < start and k > 0 {
       prove cell(after, stride, k, at) == cell(after[start..], stride, k - 1, stride + at - start)
-      prove cell(before, stride, k, at) == cell(before[start..], stride, k - 1, stride + at - start)
     }
   }
 }
@@ -383,9 +370,6 @@ inline fn store_quarter(vector: Vector, start: Int, edit rows: [u8], stride: Str
   }
 
   for k in 0..16 { rows[row * stride + k] = vector[start + k] }
-  prove every k in 0..lanes {
-    k == row or (k + 1) * stride <= row * stride or (row + 1) * stride <= k * stride
-  }
 }
 
 // Transposes the four squares of 16 by 16 bytes that lie side by side in `vectors`.
