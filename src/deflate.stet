@@ -1,5 +1,7 @@
 // Compresses a gray page's filtered rows as a zlib stream (RFC 1950 and 1951). It knows what such
 // rows look like, which makes it several times as fast on them as a general compressor.
+part proofs/deflate
+
 import gzip
 import ./deflate_rules {
   Block, Step, Zlib, code, compresses, distance_bases, distance_extras, field, has_code, header,
@@ -208,23 +210,6 @@ spec fn extra_of(head: Int) -> [Bool] {
     []
   } else {
     field(u64.wrap(head - 253 - length_bases[i]), length_extras[i])
-  }
-}
-
-proof fn heads_follow_the_standard(head: Int) {
-  require 0 <= head < 512
-  claim heads[head].symbol == symbol_of(head)
-  claim holds(heads[head].extra, extra_of(head)) and size_of(heads[head].extra) <= 5
-
-  (extra, i) = (heads[head].extra, range_of(head - 253, length_bases))
-  prove huffman.is_clean(extra)
-    and size_of(extra) == (if head < 256 { 0 } else { length_extras[i] })
-  prove head < 256 or huffman.value_of(extra) == head - 253 - length_bases[i]
-}
-
-proof fn a_token_is_in_its_range(token: Token) {
-  claim if token.step() is :repeat(_, distance) {
-    range_of(distance, distance_bases) == token.distance_symbol()
   }
 }
 

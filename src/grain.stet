@@ -1,4 +1,6 @@
 // A scan's grain never repeats, so it's quicker and no larger to code each byte by itself.
+part proofs/grain
+
 import ./deflate_rules { field }
 import ./huffman { BitWriter, Bits, all_hold, bits, is_clean, size_of, spelled }
 
@@ -55,34 +57,6 @@ spec fn is_run(value: u64, size: Int, data: [u8], start: Int, count: Int, codes:
     and 0 <= size <= min(max_code_size * count, 56)
     and value >> size == 0
     and field(value, size) == coded_bytes(data[start..start + count], codes)
-}
-
-// Joins the two runs of `count` bytes that begin at `start`.
-proof fn runs_join(
-  first: u64,
-  first_size: Int,
-  second: u64,
-  second_size: Int,
-  data: [u8],
-  start: Int,
-  count: Int,
-  codes: [Bits],
-) {
-  require is_run(first, first_size, data, start, count, codes)
-  require is_run(second, second_size, data, start + count, count, codes)
-  require first_size + second_size <= 56
-  claim is_run(
-    first | second <<% first_size,
-    first_size + second_size,
-    data,
-    start,
-    2 * count,
-    codes,
-  )
-
-  huffman.fields_join(first, first_size, second, second_size)
-  prove data[start..start + 2 * count]
-    == data[start..start + count] + data[start + count..start + 2 * count]
 }
 
 // Whether the tables have the first `count` codes, each in 12 bits with its size above it.
@@ -241,19 +215,6 @@ inline fn code_block(
 spec fn holds_run(run: Bits, data: [u8], start: Int, count: Int, codes: [Bits]) -> Bool {
   0 <= start <= start + count <= data.size
     and huffman.holds(run, coded_bytes(data[start..start + count], codes))
-}
-
-proof fn runs_make_a_block(runs: [Bits], data: [u8], count: Int, codes: [Bits]) {
-  require count is 4 | 8, count * runs.size <= data.size
-  require every j, run in runs { holds_run(run, data, count * j, count, codes) }
-  claim all_hold(runs, coded_bytes(data[..count * runs.size], codes))
-
-  last = runs.size - 1
-  if last >= 0 {
-    runs_make_a_block(runs[..last], data, count, codes)
-    prove data[..count * runs.size]
-      == data[..count * last] + data[count * last..count * last + count]
-  }
 }
 
 inline fn look_up(table: Table, bytes: [u8; block_size]) -> [u8; block_size] {
