@@ -135,7 +135,7 @@ fn leaf_depths(leaves: [Int]) -> List<Int> {
 
 // The codes that a reader works out from their sizes (RFC 1951, 3.2.2).
 fn canonical(sizes: [Int]) -> List<Bits> {
-  require every size in sizes { 0 <= size <= max_code_size }
+  proved require every size in sizes { 0 <= size <= max_code_size }
   claim sizes_of(result) == sizes and are_canonical(result)
 
   var next = [0; max_code_size + 2]
