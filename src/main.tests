@@ -40,6 +40,21 @@ test "a color has one gray on every page, though each page alone would choose an
   })
 }
 
+test "a page that was drafted gets the same file and toner as one that wasn't" with scenarios {
+  with_book(() => {
+    // The first page is read before there's any guess, and the last once the guess is trusted.
+    names = List.filled_by(10, i => "{i}.ppm")
+    for name in names { write_file(name, ppm(square(mango, leaf))) }
+    format = each("pgm", "png")
+    printed = run_command("{names.join(" ")} -o gray --format {format} --darkening 25").stdout
+    expect written("gray/9.{format}") == written("gray/0.{format}")
+
+    first_line =
+      printed.lines().first_where(line => line.ends_with("0.ppm")) else panic("it's listed")
+    expect printed.contains(first_line.replace("0.ppm", "9.ppm"))
+  })
+}
+
 test "the report on a page that's a quarter black" with scenarios {
   with_book(() => {
     expect run_command("words.ppm -o gray").stdout == """
