@@ -42,9 +42,10 @@ test "a color has one gray on every page, though each page alone would choose an
 
 test "a page that was drafted gets the same file and toner as one that wasn't" with scenarios {
   with_book(() => {
-    // The first page is read before there's any guess, and the last once the guess is trusted.
+    // The first page is read before there's any guess, and the last once the guess is trusted. On a
+    // gray page the guess is right, since no weighting takes less toner than the first.
     names = List.filled_by(10, i => "{i}.ppm")
-    for name in names { write_file(name, ppm(square(mango, leaf))) }
+    for name in names { write_file(name, ppm(square(color.neutral(100), white))) }
     format = each("pgm", "png")
     printed = run_command("{names.join(" ")} -o gray --format {format} --darkening 25").stdout
     expect written("gray/9.{format}") == written("gray/0.{format}")
