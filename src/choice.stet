@@ -203,6 +203,7 @@ fn Trial.scores(self, saving: Strength) -> Scores {
 // The conversions that keep contrasts best, which is usually just one. They save as much of
 // `wanted_saving` as they can without doing worse than ordinary brightness.
 pub fn Trial.finalists(self, wanted_saving: Strength) -> List<Conversion> {
+  claim result.size > 0
   claim every found in result { @exactly_lost(found) <= @exactly_lost(ordinary) }
   claim every found in result {
     @exactly_lost(found) <= @exactly_lost(Conversion { ..ordinary, saving: wanted_saving })

@@ -56,6 +56,8 @@ fn convert_book(options: Options) {
     }
   }
 
+  claim if succeeds { writing.write_pages returned _ }
+
   planned = pages.plan(options.files, options.out.path(), options.format)
   copier = Copier { darkening: options.darkening }
   var survey = book.survey(planned, options.saving, copier, draft_room())
