@@ -40,30 +40,57 @@ were drafted with a guess at the winning weights, which saves decoding them agai
 PPM, PGM and interlaced PNG pages are read whole, and take about 50 MB more for each core.
 
 ## What's proved
-- Each pixel of a converted row gets the gray that the plain formula gives its color, including
-  where the vector loops skip what's the same as in the row above.
-- A page is only saved if it's marked with the book's chosen weights and curve, so a draft from a
-  wrong guess never is.
-- That formula keeps pure white at 255 and pure black at 0.
-- A color that's no brighter than another in any channel never gets a lighter gray, on the page or
-  in the copier model.
-- By the program's own count of lost contrasts, the chosen conversion loses no more than ordinary
-  brightness does, either with the requested toner saving or with none. The scores that are saved
-  for each page agree with that count.
+The claims are stated in the plain terms of src/rules.stet, src/png_rules.stet and
+src/deflate_rules.stet. They're about calls that return, so they don't rule out a crash.
+
+**Grays**
+- The plain formula keeps pure white at 255 and pure black at 0. A color that's no brighter than
+  another in any channel never gets a lighter gray, on the page or in the copier model.
+- One conversion is chosen in a run, for your saving and copier. Every saved page was made with it,
+  drafted or not, and the report is given the same one.
+- A gray page has each of the color rows that it was given, once and in order. Every pixel has the
+  plain formula's gray, and the page's toner totals are the plain ones.
+- Its file has the width and height that the reader reported, and just those grays. For a PNG, that
+  covers the chunks, the filters and the compressor, but not zlib's final checksum.
+
+**The choice**
+- The chosen conversion loses no more contrasts than ordinary brightness does, with the requested
+  toner saving or with none. That's by a plain count over all that the sampler found on every page,
+  so screening contrasts, grouping repeats and counting in vectors change nothing.
+- The saving is only lowered while every weighting would lose more than ordinary brightness.
+- At that saving, the fewest lost contrasts win, then the fewest faint ones, and then the least
+  toner on your copier, over the pixels that were counted. Ordinary brightness wins a complete tie.
+
+**Reading and saving**
+- Given a PNG's decompressed lines, the streaming reader undoes each one's filter as the standard
+  says, in order, whichever of its loops it takes. Rows of 8-bit RGB with no transparent color keep
+  their colors, and those of 8-bit RGBA are laid on white paper.
+- Nothing is saved until every page has been sampled, and no file is changed but by saving a page.
+
+## What's checked on every run
+- No color page would be overwritten, going by what the system says of the paths before the start.
+- A page's CRC-32 hasn't changed since it was sampled.
+- Each gray page got as many rows as its height, and every page was written.
+- Each block's Huffman codes have no gap or overlap, and cover every symbol that it uses.
+
+The first two refuse the book. The others could only fail by a bug, which would stop the run.
 
 ## What's only tested
-- That count, which leaves out contrasts that are clear under every conversion, and the totals of
-  toner. Both are compared with the plain version in src/plain.tests.
-- Which neighbors are sampled, which is compared with a plain version too.
-- How ties are settled, and how merging pairs are grouped.
-- That a page's converted rows and its mark reach its file, so that one color has one gray there.
-- Reading and writing files, and the report. The streaming PNG reader is compared with the plain
-  one in src/png.stet. test/whole_book.py also compares the built program's grays with a version in
-  Python, for all 16 million colors and for scanned and drawn PNGs.
+- Getting from a file to its rows: a PNG's chunks, checksums and decompression, interlacing, the
+  colors of other kinds of PNG, PPM and PGM, and refusing damage. The streaming reader is compared
+  with the whole one, and that one's pixels with an independent encoder's.
+- That those rows reach the sampler, the toner count and the gray page, that a draft is saved as its
+  own page, in the right format and with the right copier's toner, and that the file reaches the
+  disk.
+- Which neighbors are sampled, and that the list has all 562 weightings. The sampler and the choice
+  for a whole book are compared with the plain versions in src/plain.tests.
+- How merging pairs are grouped, and the report's words and percentages.
+- That the formula and the claims' idea of a PNG are the right ones. test/whole_book.py compares the
+  built program's grays with a version in Python, for all 16 million colors and for scanned and
+  drawn PNGs, and has zlib read what it writes.
 
-Each run checks that no color page would be overwritten, and that no page has changed since it was
-sampled. The copier model is the textbook curve of dot gain. Neither it nor the thresholds in
-NOTES.md were measured on a real copier, so try a page on yours.
+The copier model is the textbook curve of dot gain. Neither it nor the thresholds in NOTES.md were
+measured on a real copier, so try a page on yours.
 
 ## Where things are
 src/book.stet runs the passes over the pages. Each module's opening comment says more.
@@ -77,3 +104,4 @@ src/book.stet runs the passes over the pages. Each module's opening comment says
 | Choosing, guessing the choice early, and settling a tie | choice, forecast, palette |
 | Making and saving a gray page | render, gray_page, png_writer, writing |
 | Compressing it | deflate, repeats, grain, huffman |
+| What the claims mean, and longer lemmas | rules, png_rules, deflate_rules, proofs/ |
