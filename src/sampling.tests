@@ -50,6 +50,15 @@ test "a ruled line that's thinner than the grid's step is found" {
   expect contrasts(page).size >= 300
 }
 
+test "a slanting line across a page of A4 is found" {
+  orange = Color { red: 255, green: 200, blue: 0 }
+  page = painted(2480, 3508, (x, y) => {
+    if 300 <= y < 2300 and 2502 <= x + y < 2508 { orange } else { color.white }
+  })
+
+  expect contrasts(page).size >= 100
+}
+
 type Small = u8 where 1 <= it <= 40
 
 test "any grid finds what the plain version finds, in the same order" (
