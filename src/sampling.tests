@@ -59,6 +59,29 @@ test "a slanting line across a page of A4 is found" {
   expect contrasts(page).size >= 100
 }
 
+type Step = Int where 2 <= it <= 9
+
+table Direction | x_factor: Int | y_factor: Int {
+  level         | 0             | 1
+  upright       | 1             | 0
+  rising        | 1             | 1
+  falling       | 1             | -1
+}
+
+test "a level, upright or diagonal hairline is found wherever it lies" (
+  step: Step,
+  direction: Direction,
+  shift: u8,
+) {
+  side = 5 * step * step
+  across = (direction.x_factor + direction.y_factor) * side / 2 + shift % (step * step)
+  page = painted(side, side, (x, y) => {
+    if direction.x_factor * x + direction.y_factor * y == across { mango } else { leaf }
+  })
+
+  expect not contrasts(page, grid_side: side / step).is_empty()
+}
+
 type Small = u8 where 1 <= it <= 40
 
 test "any grid finds what the plain version finds, in the same order" (
