@@ -21,7 +21,9 @@
 ## Other rules
 - Only pure white and pure black are kept exact. A scan's off-white paper isn't bleached.
 - Neighbors are sampled on a staggered grid of about 300 by 300 points, or at every pixel of a small
-  page. A speck between the points can be missed. Mixed colors along a soft edge are passed over.
+  page. Any level, upright or diagonal hairline that's 4 cm long on A4 at 300 dpi meets a point. A
+  speck, a shorter stroke or a hairline at another slope can be missed.
+- Mixed colors along a soft edge are passed over.
 - Two neighbors are a contrast if their colors are as far apart as grays that differ by 32 levels.
   It's lost if their copies are under 20 levels apart, and faint if they're under 40.
 - Each sample counts once, so a long border matters more than a short one.

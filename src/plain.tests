@@ -78,7 +78,7 @@ pub fn contrasts(picture: Picture, grid_side: Int = 300) -> List<Contrast> {
   for row in 0..picture.height.ceil_div(step) {
     var last_in_row: Color? = none
     for column, edit last_in_column in last_in_columns {
-      x = staggered(column, row, step, picture.width)
+      x = staggered(column, 2 * row + row / step, step, picture.width)
       y = staggered(row, column, step, picture.height)
       if is_on_soft_edge(picture, x, y, reach: step.ceil_div(3)) { continue }
 

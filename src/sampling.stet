@@ -24,7 +24,12 @@ fn staggered(cell: Int, turn: Int, step: Int, size: Int) -> Int {
   start + turn % min(step, size - start)
 }
 
-fn Grid.x(self, row: Int, column: Int) -> Int { staggered(column, row, @step, @width) }
+// Columns take one turn each. If rows did too, the points would line up along the diagonals, with
+// gaps between them. So they take two, and one more after every `step` rows to reach the pixels
+// that were passed over.
+fn Grid.turn(self, row: Int) -> Int { 2 * row + row / @step }
+
+fn Grid.x(self, row: Int, column: Int) -> Int { staggered(column, @turn(row), @step, @width) }
 fn Grid.y(self, row: Int, column: Int) -> Int { staggered(row, column, @step, @height) }
 
 const lanes = 16
@@ -91,7 +96,7 @@ data Line { row: Size, first: Size, apart: Side, offset: Size }
 fn Grid.line(self, y: Size) -> Line {
   row = y / @step
   top = row * @step
-  Line { row, first: y - top, apart: min(@step, @height - top), offset: row % @step }
+  Line { row, first: y - top, apart: min(@step, @height - top), offset: @turn(row) % @step }
 }
 
 // For each of the line's points, stores the color in `rgb` that's `shift` to the right of it.

@@ -38,7 +38,7 @@ test "an edge between the grid points of a large page is found in each of the gr
   expect found == List.filled_by(300, row => Contrast {
     first: mango,
     second: leaf,
-    x: u32(302 + row % 2),
+    x: u32(302 + row / 2 % 2),
     y: u32(2 * row + 1),
   })
 }
