@@ -182,9 +182,18 @@ def no_link_leads_to_overwriting_a_page():
         assert Path(page).read_bytes().endswith(MANGO)
 
 
+def a_named_pipe_is_refused_and_not_waited_for():
+    os.mkfifo("pipe.ppm")
+    done = subprocess.run([os.environ["PROGRAM"], "pipe.ppm", "-o", "piped"],
+                          capture_output=True, text=True, timeout=30)
+    assert (done.returncode, done.stderr) == (1, "graybook: pipe.ppm isn't an ordinary file\n"), done
+    assert not Path("piped").exists()
+
+
 every_color_gets_the_plain_gray()
 a_book_of_64_pages_of_a4_at_300_dpi()
 a_png_gives_the_same_page_as_a_ppm()
 scanned_and_drawn_pngs_get_the_plain_grays()
 a_png_of_many_blocks_has_the_same_grays_as_a_pgm()
 no_link_leads_to_overwriting_a_page()
+a_named_pipe_is_refused_and_not_waited_for()
