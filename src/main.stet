@@ -11,6 +11,14 @@ import ./writing
 // A file is only ever changed by saving a gray page.
 claim never uses files except [files.read, io.make_folders, writing.save]
 
+// Pages are read more than once, which with a pipe would wait forever or give other bytes.
+claim before io.open(path) { was_seen_as_a_file(path) }
+claim before io.read(path, _) { was_seen_as_a_file(path) }
+
+spec fn was_seen_as_a_file(path: Path) -> Bool {
+  any io.stat(asked) returned some(stat) { asked == path and stat.kind is :file }
+}
+
 // Converts a book's color pages to gray ones for a photocopier.
 data Options {
   files: Files,                 // every page of the book
