@@ -37,7 +37,7 @@
 - Merging pairs that look alike are listed as one, commonest first. Pixels count from the top left.
 - Transparent pixels show white paper. Deeper samples are rounded to 8 bits, and color profiles are
   ignored. A PNG's resolution is kept if the gray page is a PNG too.
-- Nothing is written until every page has been read. Pages are read twice, so a pipe won't do.
+- Nothing is written until every page has been read. Pages are read twice, so a pipe is refused.
 - Gray pages are drafted in memory during the first reading, until they fill a quarter of the memory
   that was available. That changes how long a run takes, but never what it writes.
 - Each gray page replaces any older file of its name, whole. A run that fails while it writes can

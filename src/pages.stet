@@ -16,6 +16,7 @@ pub type Page { source: Path, target: Path, pub readonly format: Format, pub rea
 pub type PageError =
   | same_target(first: Text, second: Text)
   | would_overwrite(name: Text)
+  | not_a_file(name: Text)
   | changed(name: Text)
   | unreadable(name: Text, reason: picture.Unreadable)
 
@@ -23,6 +24,7 @@ pub fn PageError.message(self) -> Text {
   match self {
     :same_target(first, second) => "{first} and {second} would be written to the same file"
     :would_overwrite(name) => "{name} would be overwritten, so choose another folder for --out"
+    :not_a_file(name) => "{name} isn't an ordinary file"
     :changed(name) => "{name} changed after it was sampled"
     :unreadable(name, reason) => "can't read {name}: {reason.message}"
   }
@@ -79,6 +81,7 @@ pub fn Page.read<T: Owned>(
   start: fn(Sheet) -> T,
   add_row: fn(edit T, [u8]),
 ) -> (T, Reading) {
+  @check_is_file()
   if take @stream(start, add_row) is some((made, checksum)) {
     @check(checksum, earlier)
     return (made, Reading { checksum, is_streamed: true })
@@ -96,7 +99,6 @@ pub fn Page.read<T: Owned>(
 // Is none if the file has to be read whole, which also reports any failure properly.
 fn Page.stream<T: Owned>(self, start: fn(Sheet) -> T, add_row: fn(edit T, [u8])) -> (T, u32)? {
   {
-    if not @is_plain_file() { return none }
     var stream = PngStream.open(@source), made = start(stream.sheet)
     checksum = stream.read_rows(row => add_row(edit made, row))
     some((made, checksum))
@@ -105,12 +107,14 @@ fn Page.stream<T: Owned>(self, start: fn(Sheet) -> T, add_row: fn(edit T, [u8]))
   }
 }
 
-// A pipe can't be read at an offset, or opened once more just to look at it.
-fn Page.is_plain_file(self) -> Bool { io.stat(@source)?.kind is some(:file) }
+// Pages are read more than once, so a pipe or a device won't do.
+fn Page.check_is_file(self) {
+  stat = io.stat(@source) else fail io.error(@source, :missing)
+  if stat.kind is not :file { fail PageError.not_a_file(@name) }
+}
 
 pub fn Page.check_unchanged(self, earlier: u32) {
-  if not @is_plain_file() { return @check(crc.crc32(0, io.read(@source)), earlier) }
-
+  @check_is_file()
   var reader = FileReader.open(@source)
   @check(reader.finish(), earlier)
 }
