@@ -107,6 +107,18 @@ test "no page is overwritten" with scenarios {
   })
 }
 
+test "no page is lost on a disk that takes two spellings for one name" with scenarios {
+  with_book(() => {
+    // In the last pair, the second accent is a character of its own.
+    (first, second) = each(("Ñame", "ñame"), ("caf\u{e9}", "cafe\u{301}"))
+    scenarios.main_host().edit_disk(disk => disk.ignores_case = true)
+    write_file("a/{first}.ppm", ppm(square(mango, leaf)))
+    write_file("b/{second}.ppm", ppm(square(black, white)))
+    expect run_command("a/{first}.ppm b/{second}.ppm -o gray")
+      == refusal("a/{first}.ppm and b/{second}.ppm would be written to the same file")
+  })
+}
+
 test "a missing or damaged page is reported before anything is written" with scenarios {
   with_book(() => {
     write_file("torn.ppm", "P6 9 9 255\nabc")
