@@ -42,4 +42,5 @@
   that was available. That changes how long a run takes, but never what it writes.
 - Each gray page replaces any older file of its name, whole. A run that fails while it writes can
   leave old pages beside new ones, so run it again.
-- Two pages whose names differ only by folder, extension or ASCII case are refused.
+- Two pages are refused if their names differ only by folder, extension, case, leading spaces or
+  how an accent is encoded.

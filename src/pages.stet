@@ -2,6 +2,7 @@
 import cli
 import crc
 import io
+import unicode
 import ./file_reader { FileReader }
 import ./netpbm
 import ./picture { Picture, Sheet }
@@ -47,8 +48,8 @@ pub fn plan(files: [cli.File], folder: Path, format: Format) -> List<Page> {
     name = file.text()
     target_name = "{stem(name)}.{format.name}"
 
-    // A memory stick takes A.png and a.png for one file.
-    key = target_name.lower_ascii()
+    // A memory stick takes É.png and é.png for one file, and a Mac both ways to encode the accent.
+    key = unicode.name_key(target_name)
     if names_by_target.get(key) is some(first) { fail PageError.same_target(first, name) }
     names_by_target[key] = name
     pages.push(Page { source: file.path(), target: "{folder}/{target_name}", format, name })
