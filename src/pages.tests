@@ -1,4 +1,4 @@
-import system { FakeDisk }
+import system { FakeDisk, FakeEnv }
 import ./png_files { file_of }
 import ./png_writer
 
@@ -43,4 +43,17 @@ test "a failing disk never gives wrong pixels" {
     (rgb, _) = pixels() catch io.Error(_) { return }
     expect rgb == "abc".repeat(70).bytes
   })
+}
+
+data Named { files: List<cli.File> }
+
+Named is cli.Cli { files as "PAGE" }
+
+test "a long book inside the output folder is planned without comparing every two pages"
+    with Env = FakeEnv { trusts_arguments: true } {
+  names = List.filled_by(50, i => "scans/{i}.png")
+  for name in names { Fs.files[name] = [] }
+  Env.arguments = names
+  expect plan(cli.read<Named>("graybook").files, ".", :png).size == 50
+  expect Fs.stat_path.calls.size + FileInfo.stat.calls.size <= 2 * 50
 }
