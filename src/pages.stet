@@ -43,6 +43,10 @@ pub fn plan(files: [cli.File], folder: Path, format: Format) -> List<Page> {
     every page in result { is_out_of_the_way(page, result, folder) }
   }
 
+  // However long the book is, and wherever it is, the disk is asked twice for each page at most.
+  claim never uses files except [io.stat]
+  claim io.stat.calls.size <= 2 * files.size
+
   var pages = List<Page>(), names_by_target = Map<Text, Text>()
   for file in files {
     name = file.text()
