@@ -38,9 +38,11 @@ pub fn plan(files: [cli.File], folder: Path, format: Format) -> List<Page> {
       and every i, page in result { page.source == files[i].path() and page.format == format }
   }
 
-  // The system said of each color page that it's outside the folder, or that it's no page's target.
+  // The system said of each color page that it isn't the file at any page's target.
   claim if succeeds {
-    every page in result { is_out_of_the_way(page, result, folder) }
+    every page in result {
+      every other in result { were_seen_apart(page.source, other.target) }
+    }
   }
 
   // However long the book is, and wherever it is, the disk is asked twice for each page at most.
@@ -59,9 +61,17 @@ pub fn plan(files: [cli.File], folder: Path, format: Format) -> List<Page> {
     pages.push(Page { source: file.path(), target: "{folder}/{target_name}", format, name })
   }
 
-  for page in pages {
-    if io.is_within(page.source, folder)
-        and pages.any(other => io.is_same_file(page.source, other.target)) {
+  var replaced = Set<FileId>()
+  for done, page in pages {
+    invariant every other in pages[..done] { is_missing_or_among(other.target, replaced) }
+
+    if io.stat(page.target) is some(stat) { replaced.add(id_of(stat)) }
+  }
+
+  for done, page in pages {
+    invariant every other in pages[..done] { is_not_among(other.source, replaced) }
+
+    if io.stat(page.source) is some(stat) and replaced.has(id_of(stat)) {
       fail PageError.would_overwrite(page.name)
     }
   }
@@ -69,9 +79,29 @@ pub fn plan(files: [cli.File], folder: Path, format: Format) -> List<Page> {
   pages
 }
 
-spec fn is_out_of_the_way(page: Page, book: [Page], folder: Path) -> Bool {
-  io.is_within(page.source, folder) returned false
-    or every other in book { io.is_same_file(page.source, other.target) returned false }
+spec fn is_missing_or_among(path: Path, ids: Set<FileId>) -> Bool {
+  any io.stat(asked) returned found {
+    asked == path and (if found is some(stat) { ids.has(id_of(stat)) })
+  }
+}
+
+spec fn is_not_among(path: Path, ids: Set<FileId>) -> Bool {
+  any io.stat(asked) returned found {
+    asked == path and (if found is some(stat) { not ids.has(id_of(stat)) })
+  }
+}
+
+// What a file is known by, whichever path leads to it.
+data FileId { device: Int, inode: Int }
+
+fn id_of(stat: io.Stat) -> FileId { FileId { device: stat.device, inode: stat.inode } }
+
+spec fn were_seen_apart(source: Path, target: Path) -> Bool {
+  any io.stat(first) returned at_source {
+    first == source and any io.stat(second) returned at_target {
+      second == target and not (at_source is some(a) and at_target is some(b) and a.is_same_file(b))
+    }
+  }
 }
 
 // How a file was read. One that wasn't streamed had all of its pixels in memory at once.
