@@ -9,6 +9,21 @@
   Each candidate is applied to the sampled contrasts. Only those that tie for the lead are applied
   to the whole book, by its distinct colors and their numbers of pixels, to compare their toner.
 - **Which files?** The spec names no format. We read PNG and binary PPM or PGM, one file to a page.
+  What follows a PNG's end is ignored, even a second picture, and so is an Exif orientation.
+- **How pale may a color get to save toner?** When toner settles a tie, it takes the palest grays
+  that leave no more contrasts faint. So in a book of black and red print, the red (#dc1e1e) gets a
+  gray of 224, where ordinary brightness gives 87. A tint too pale to be a contrast (#ffffcd), or a
+  speck that wasn't sampled, can turn pure white. The report warns of neither. A tie could instead
+  go to the weighting that's nearest to ordinary brightness, which would take more toner.
+- **Should a scan's off-white paper be bleached?** We keep only pure white exact. Cream paper
+  (#faf0cd) got a gray of 229 on one page, which then took 17% toner to ordinary brightness's 12%.
+  An option could name the paper's color.
+- **May a gray page replace a color file that isn't in the run?** It does, without asking, since it
+  can't tell one from an older gray page: `graybook a.ppm -o .` replaces a color a.png. It could
+  instead refuse to replace any file that isn't gray.
+- **Should a run that fails while it writes leave the old book whole?** It leaves old pages beside
+  new ones, so one color can have two grays in the folder until a run succeeds. Saving all or
+  nothing would take room for both books.
 
 ## Rules that must always hold
 1. White paper stays exactly white, and black print stays exactly black.
@@ -16,7 +31,8 @@
 3. The chosen conversion never loses more sampled contrasts than ordinary brightness does.
 4. The fast loops give exactly the pixels and the counts that the plain version gives.
 5. A darker shade never comes out lighter than a paler one.
-6. My color pages are never overwritten, and a damaged page is refused, not printed wrong.
+6. The color pages that I name are never overwritten, and a damaged page is refused, not printed
+   wrong.
 
 ## Other rules
 - Only pure white and pure black are kept exact. A scan's off-white paper isn't bleached.

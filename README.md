@@ -54,6 +54,9 @@ src/deflate_rules.stet. They're about calls that return, so they don't rule out 
   covers the chunks, the filters and the compressor, but not zlib's final checksum.
 
 **The choice**
+
+These are about the contrasts that were sampled. A speck or a very pale tint isn't among them, and
+can fade into the paper without being reported.
 - The chosen conversion loses no more contrasts than ordinary brightness does, with the requested
   toner saving or with none. That's by a plain count over all that the sampler found on every page,
   so screening contrasts, grouping repeats and counting in vectors change nothing.
@@ -68,12 +71,14 @@ src/deflate_rules.stet. They're about calls that return, so they don't rule out 
 - Nothing is saved until every page has been sampled, and no file is changed but by saving a page.
 
 ## What's checked on every run
-- No color page would be overwritten, going by what the system says of the paths before the start.
-- A page's CRC-32 hasn't changed since it was sampled.
+- No page that you named would be overwritten, going by what the system says before the start. Any
+  other file with a gray page's name is replaced.
+- No two pages would be saved under one name.
+- Each page is an ordinary file, and its CRC-32 hasn't changed since it was sampled.
 - Each gray page got as many rows as its height, and every page was written.
 - Each block's Huffman codes have no gap or overlap, and cover every symbol that it uses.
 
-The first two refuse the book. The others could only fail by a bug, which would stop the run.
+The first three refuse the book. The others could only fail by a bug, which would stop the run.
 
 ## What's only tested
 - Getting from a file to its rows: a PNG's chunks, checksums and decompression, interlacing, the
