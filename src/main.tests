@@ -1,6 +1,6 @@
 // These tests run the real main on a simulated machine.
 import server/scenarios { CommandResult, read_file_bytes, run_command, write_file }
-import ./color { black, white }
+import ./color { Color, black, white }
 import ./netpbm
 import ./png
 import ./png_files
@@ -69,6 +69,101 @@ test "the report on a page that's a quarter black" with scenarios {
       No sampled colors merge.
 
       """
+  })
+}
+
+// A page that's one pixel high, with each of the colors twice.
+fn stripes(colors: [Color]) -> List<u8> {
+  ppm(samples.painted(2 * colors.size, 1, (x, _) => colors[x / 2]))
+}
+
+fn grays_in(path: Str) -> List<u8> { png.decode(written(path)).rgb.chunks(3).map(rgb => rgb[0]) }
+
+const red_print = Color { red: 0xdc, green: 0x1e, blue: 0x1e }
+const blue_print = Color { red: 0x1e, green: 0x46, blue: 0xd2 }
+
+test "red print stays dark enough to read" with scenarios {
+  with_book(() => {
+    write_file("words.ppm", stripes([white, black, white, red_print, white]))
+    expect run_command("words.ppm -o out") == CommandResult {
+      stdout: """
+        Gray is 30.1% red, 58.6% green and 11.3% blue, the best of 562 weightings.
+        Contrasts lost: 0 of 4 sampled (ordinary brightness: 0)
+
+        Toner coverage on the copy:
+           32.7% (ordinary 35.8%)  words.ppm
+        One book takes about 6.5 of a cartridge's rated pages (ordinary brightness: 7.2).
+
+        No sampled colors merge.
+
+        """,
+    }
+
+    expect grays_in("out/words.png") == [255, 255, 0, 0, 255, 255, 130, 130, 255, 255]
+  })
+}
+
+test "blue print stays dark too, and a pale tint doesn't turn white" with scenarios {
+  with_book(() => {
+    tint = Color { ..white, blue: 0xcd }
+    write_file("words.ppm", stripes([white, black, white, blue_print, white]))
+    write_file("tint.ppm", ppm(samples.painted(4, 1, (x, _) => [white, tint, tint, white][x])))
+    expect run_command("words.ppm tint.ppm -o out") == CommandResult {
+      stdout: """
+        Gray is 30.1% red, 58.6% green and 11.3% blue, the best of 562 weightings.
+        Contrasts lost: 0 of 4 sampled (ordinary brightness: 0)
+
+        Toner coverage on the copy:
+           33.6% (ordinary 36.5%)  words.ppm
+            1.8% (ordinary  1.8%)  tint.ppm
+        One book takes about 7.1 of a cartridge's rated pages (ordinary brightness: 7.7).
+
+        No sampled colors merge.
+
+        """,
+    }
+
+    expect grays_in("out/words.png") == [255, 255, 0, 0, 255, 255, 117, 117, 255, 255]
+    expect grays_in("out/tint.png") == [255, 249, 249, 255]
+  })
+}
+
+test "the nearest weighting that keeps a contrast wins, and toner decides between those as near"
+    with scenarios {
+  with_book(() => {
+    (fruit, foliage) =
+      (Color { red: 190, green: 55, blue: 40 }, Color { red: 35, green: 135, blue: 55 })
+    write_file("mango.ppm", stripes([white, foliage, fruit, foliage, white]))
+    expect run_command("mango.ppm -o out") == CommandResult {
+      stdout: """
+        Gray is 12.5% red, 75.0% green and 12.5% blue, the best of 562 weightings.
+        Contrasts lost: 0 of 4 sampled (ordinary brightness: 2)
+
+        Toner coverage on the copy:
+           35.5% (ordinary 45.6%)  mango.ppm
+        One book takes about 7.1 of a cartridge's rated pages (ordinary brightness: 9.1).
+
+        No sampled colors merge.
+
+        """,
+    }
+
+    sky = Color { red: 100, green: 150, blue: 250 }
+    write_file("sky.ppm", stripes(List.filled(6, sky)))
+    expect run_command("mango.ppm sky.ppm -o out") == CommandResult {
+      stdout: """
+        Gray is 12.5% red, 71.9% green and 15.6% blue, the best of 562 weightings.
+        Contrasts lost: 0 of 4 sampled (ordinary brightness: 2)
+
+        Toner coverage on the copy:
+           35.8% (ordinary 45.6%)  mango.ppm
+           38.8% (ordinary 56.9%)  sky.ppm
+        One book takes about 14.9 of a cartridge's rated pages (ordinary brightness: 20.5).
+
+        No sampled colors merge.
+
+        """,
+    }
   })
 }
 
