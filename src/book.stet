@@ -115,13 +115,27 @@ pub fn Survey.choose(self, saving: Strength) -> Conversion {
     }
   }
 
-  // Toner settles what's still tied, on the user's copier.
+  // Colors only get unusual grays for the sake of contrasts, and no more unusual than those need.
+  claim if succeeds and result.weights != ordinary.weights {
+    @trial.rank(result) < @trial.rank(Conversion { ..ordinary, saving: result.saving })
+  }
+
+  claim if succeeds {
+    every weights in weightings {
+      if weights.distance() < result.weights.distance() {
+        @trial.rank(result) < @trial.rank(Conversion { ..result, weights })
+      }
+    }
+  }
+
+  // Toner settles what's still tied, on the user's copier, and then red and green do.
   claim if succeeds {
     every weights in weightings {
       other = Conversion { ..result, weights }
-      if other != result and @trial.rank(other) == @trial.rank(result) {
+      is_as_near = weights.distance() == result.weights.distance()
+      if other != result and is_as_near and @trial.rank(other) == @trial.rank(result) {
         any Survey.palette(survey) returned palette {
-          identical(survey, self) and wins_on_toner(result, other, palette, @copier)
+          identical(survey, self) and wins_tie(result, other, palette, @copier)
         }
       }
     }
@@ -132,16 +146,9 @@ pub fn Survey.choose(self, saving: Strength) -> Conversion {
   choice.cheapest(finalists, @palette().rows(), @copier)
 }
 
-// Ordinary brightness wins a complete tie.
-spec fn wins_on_toner(
-  chosen: Conversion,
-  other: Conversion,
-  palette: Palette,
-  copier: Copier,
-) -> Bool {
-  saved = palette.ink(Printing { conversion: other, copier })
-    - palette.ink(Printing { conversion: chosen, copier })
-  saved > 0 or (saved == 0 and other.weights != ordinary.weights)
+spec fn wins_tie(chosen: Conversion, other: Conversion, palette: Palette, copier: Copier) -> Bool {
+  (palette.ink(Printing { conversion: chosen, copier }), chosen.weights.red, chosen.weights.green)
+    < (palette.ink(Printing { conversion: other, copier }), other.weights.red, other.weights.green)
 }
 
 fn Survey.palette(self) -> Palette {

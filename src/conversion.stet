@@ -22,6 +22,16 @@ pub data Copier { darkening: Strength }
 // Rec. 601 brightness, with no toner-saving curve.
 pub const ordinary = Conversion { weights: Weights { red: 77, green: 150, blue: 29 }, saving: 0 }
 
+// How far these are from ordinary brightness, in 256ths.
+pub fn Weights.distance(self) -> Int {
+  claim result >= 0 and (result == 0) == (self == ordinary.weights)
+
+  usual = ordinary.weights
+  (@red - usual.red).abs() + (@green - usual.green).abs() + (@blue - usual.blue).abs()
+}
+
+expect Weights { red: 32, green: 192, blue: 32 }.distance() == 90
+
 fn Weights.mix(self, color: Color) -> u8 {
   u8((@red * color.red + @green * color.green + @blue * color.blue + 128) / 256)
 }

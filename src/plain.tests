@@ -33,6 +33,10 @@ pub fn closer_than(gap: Int, contrasts: [Contrast], conversion: Conversion, copi
   })
 }
 
+fn distance(weights: Weights) -> Int {
+  (weights.red - 77).abs() + (weights.green - 150).abs() + (weights.blue - 29).abs()
+}
+
 // The choice as NOTES.md gives it, with every weighting tried on every page.
 pub fn choose(book: [Picture], wanted_saving: Int, copier: Copier) -> Conversion {
   sampled = book.flat_map(page => contrasts(page))
@@ -53,7 +57,9 @@ pub fn choose(book: [Picture], wanted_saving: Int, copier: Copier) -> Conversion
       tried => (
         closer_than(20, sampled, tried, copier),
         closer_than(40, sampled, tried, copier),
+        distance(tried.weights),
         book.sum(page => ink(page, tried, copier)),
+        (tried.weights.red, tried.weights.green),
       )
     ) else panic("there are candidates")
     if closer_than(20, sampled, best, copier) <= closer_than(20, sampled, brightness, copier) {
