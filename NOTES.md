@@ -6,15 +6,10 @@
   would make every weighting lose more contrasts than that, the curve is weakened.
 - **Which comes first, contrast or toner?** Contrast. Among the weightings, toner only settles ties.
 - **Must each candidate visit each pixel?** We take it not to, where that can't change the answer.
-  Each candidate is applied to the sampled contrasts. Only those that tie for the lead are applied
+  Each candidate is applied to the sampled contrasts. Only those that are still tied are applied
   to the whole book, by its distinct colors and their numbers of pixels, to compare their toner.
 - **Which files?** The spec names no format. We read PNG and binary PPM or PGM, one file to a page.
   What follows a PNG's end is ignored, even a second picture, and so is an Exif orientation.
-- **How pale may a color get to save toner?** When toner settles a tie, it takes the palest grays
-  that leave no more contrasts faint. So in a book of black and red print, the red (#dc1e1e) gets a
-  gray of 224, where ordinary brightness gives 87. A tint too pale to be a contrast (#ffffcd), or a
-  speck that wasn't sampled, can turn pure white. The report warns of neither. A tie could instead
-  go to the weighting that's nearest to ordinary brightness, which would take more toner.
 - **Should a scan's off-white paper be bleached?** We keep only pure white exact. Cream paper
   (#faf0cd) got a gray of 229 on one page, which then took 17% toner to ordinary brightness's 12%.
   An option could name the paper's color.
@@ -33,6 +28,8 @@
 5. A darker shade never comes out lighter than a paler one.
 6. The color pages that I name are never overwritten, and a damaged page is refused, not printed
    wrong.
+7. A book gets ordinary weights unless others keep more contrasts from being lost or faint, and then
+   the nearest that do best.
 
 ## Other rules
 - Only pure white and pure black are kept exact. A scan's off-white paper isn't bleached.
@@ -44,8 +41,11 @@
   It's lost if their copies are under 20 levels apart, and faint if they're under 40.
 - Each sample counts once, so a long border matters more than a short one.
 - The weightings are ordinary brightness and every mix in 32nds. None is negative.
-- The fewest lost contrasts win, then the fewest faint ones, and then the least toner. Ordinary
-  brightness wins a complete tie.
+- The fewest lost contrasts win, then the fewest faint ones, and then the nearest to ordinary
+  brightness. After that the least toner wins, over the whole book and on the user's copier, then the
+  least red, and then the least green.
+- A weighting's distance is the sum of its three differences from 77 red, 150 green and 29 blue, in
+  256ths, each without its sign. So 32, 192, 32 is 90 away.
 - The saving is lowered by 5 at a time, and only while the best weighting loses more contrasts than
   ordinary brightness. The report then says so.
 - The chosen conversion may take more toner than ordinary brightness. The report shows both.

@@ -9,19 +9,25 @@ contrasts. It also estimates toner use, and points out the colors that still mer
 
     $ stet build -o tmp/graybook
     $ tmp/graybook sample/*.png --out tmp/gray
-    Gray is 0.0% red, 87.5% green and 12.5% blue, the best of 562 weightings.
+    Gray is 3.1% red, 81.3% green and 15.6% blue, the best of 562 weightings.
     Contrasts lost: 0 of 8,626 sampled (ordinary brightness: 1,531)
 
     Toner coverage on the copy:
-       16.3% (ordinary 23.8%)  sample/fish.png
-       18.5% (ordinary 24.8%)  sample/mango.png
-    One book takes about 7.0 of a cartridge's rated pages (ordinary brightness: 9.7).
+       16.4% (ordinary 23.8%)  sample/fish.png
+       19.0% (ordinary 24.8%)  sample/mango.png
+    One book takes about 7.1 of a cartridge's rated pages (ordinary brightness: 9.7).
 
     No sampled colors merge.
 
 Name all of a book's pages in one run, as PNG or binary PPM or PGM files. Export a PDF or JPEG pages
 to one of those first. A pair that still merges is listed with a page and a pixel where it occurs,
 so that you can recolor or outline it.
+
+Of the weightings that keep contrasts best, the nearest to ordinary brightness wins, so red print
+(#dc1e1e) on white gets a gray of 130. But a book can still get an extreme weighting because it
+keeps more contrasts, and its colored print can then be pale. If a dark red (#c80000) borders both
+#505050 and #141414 in a picture, that book's red print gets 178. The report doesn't warn of this,
+so look at a page of colored print before you copy it.
 
 | Option | Default | Meaning |
 |-|-|-|
@@ -61,8 +67,10 @@ can fade into the paper without being reported.
   toner saving or with none. That's by a plain count over all that the sampler found on every page,
   so screening contrasts, grouping repeats and counting in vectors change nothing.
 - The saving is only lowered while every weighting would lose more than ordinary brightness.
-- At that saving, the fewest lost contrasts win, then the fewest faint ones, and then the least
-  toner on your copier, over the pixels that were counted. Ordinary brightness wins a complete tie.
+- At that saving, the fewest lost contrasts win, then the fewest faint ones, and then the weighting
+  that's nearest to ordinary brightness. So a book gets the ordinary weights unless others do better.
+- Among those that are equally near, the least toner on your copier wins, over the pixels that were
+  counted. Then the least red does, and then the least green.
 
 **Reading and saving**
 - Given a PNG's decompressed lines, the streaming reader undoes each one's filter as the standard
@@ -87,8 +95,9 @@ The first three refuse the book. The others could only fail by a bug, which woul
 - That those rows reach the sampler, the toner count and the gray page, that a draft is saved as its
   own page, in the right format and with the right copier's toner, and that the file reaches the
   disk.
-- Which neighbors are sampled, and that the list has all 562 weightings. The sampler and the choice
-  for a whole book are compared with the plain versions in src/plain.tests.
+- Which neighbors are sampled, that the list has all 562 weightings, and the formula for their
+  distance from ordinary brightness. The sampler and the choice for a whole book are compared with
+  the plain versions in src/plain.tests.
 - How merging pairs are grouped, and the report's words and percentages.
 - That the formula and the claims' idea of a PNG are the right ones. test/whole_book.py compares the
   built program's grays with a version in Python, for all 16 million colors and for scanned and

@@ -141,9 +141,9 @@ pub fn Survey.choose(self, saving: Strength) -> Conversion {
     }
   }
 
-  finalists = @trial.finalists(saving)
-  if finalists.size == 1 { return finalists[0] }
-  choice.cheapest(finalists, @palette().rows(), @copier)
+  tied = choice.nearest(@trial.finalists(saving))
+  if tied.size == 1 { return tied[0] }
+  choice.cheapest(tied, @palette().rows(), @copier)
 }
 
 spec fn wins_tie(chosen: Conversion, other: Conversion, palette: Palette, copier: Copier) -> Bool {

@@ -27,6 +27,9 @@ fn surveyed(
   survey(book, saving, copier, draft_room)
 }
 
+// With no saving, three weightings that are equally near keep these colors apart.
+fn three_way_tie() -> Picture { square(Color { ..black, green: 200 }, neutral(145)) }
+
 test "whatever was drafted, and in whatever order, each page gets the chosen conversion" {
   // The first pages lead to a guess that the later ones overturn.
   pictures = [square(black, white), square(black, white), square(mango, leaf), square(leaf, mango)]
@@ -55,10 +58,10 @@ test "a page that changes after it was drafted is refused" {
 }
 
 test "a page that changes is refused when it's read again, to settle a tie or to be written" {
-  var found = surveyed([square(black, white), square(white, black)], 0)
-  chosen = found.choose(15)
+  var found = surveyed([three_way_tie(), square(white, black)], 0, saving: 0)
+  chosen = found.choose(0)
   io.save("1.in", png_files.of_picture(square(mango, white)))
-  expect found.choose(15) fails PageError.changed(_)
+  expect found.choose(0) fails PageError.changed(_)
   expect found.write_pages(chosen) fails PageError.changed(_)
   expect not io.exists("1.png")
 }
@@ -95,15 +98,21 @@ test "a failing disk or a power cut leaves the color pages alone, and no gray pa
 }
 
 test "a tie is settled by the whole book's toner, on the user's copier" {
-  // Flat pages have no contrasts, so every weighting ties. A dark copier fills in the middle grays.
+  // More blue would lighten a dark page, and more red a pale one. A dark copier fills in dark
+  // grays.
   (darkening, winner) = each(
-    (0, Weights { red: 0, green: 256, blue: 0 }),
-    (25, Weights { red: 256, green: 0, blue: 0 }),
+    (0, Weights { red: 80, green: 128, blue: 48 }),
+    (25, Weights { red: 96, green: 128, blue: 32 }),
   )
-  book = [Color { red: 255, green: 135, blue: 0 }, Color { red: 0, green: 135, blue: 0 }].map(
-    paint => square(paint, paint)
-  )
+  (dark, pale) = (Color { ..black, blue: 255 }, Color { ..white, blue: 55 })
+  book = [square(dark, dark), three_way_tie(), square(pale, pale)]
   expect surveyed(book, 0, 0, Copier { darkening }).choose(0).weights == winner
+}
+
+test "no page is read again for its toner if one weighting is nearest" {
+  found = surveyed([square(mango, white)], 0)
+  io.remove("0.in")
+  expect found.choose(15) == Conversion { ..ordinary, saving: 15 }
 }
 
 // Neighbors that are only just distinct are the ones that a curve can merge.

@@ -10,7 +10,6 @@ import ./sampling { Contrast }
 const share_step = 8
 const saving_step = 5
 
-// Ordinary brightness comes first, so that it wins a complete tie.
 pub const weightings: List<Weights> = [ordinary.weights] + evenly_spaced_weights()
 
 fn evenly_spaced_weights() -> List<Weights> {
@@ -65,15 +64,9 @@ pub fn Scores.leaders(self) -> List<Conversion> {
     }
   }
 
-  claim if @losses[0] == @best() { result.first() == Conversion { ..ordinary, saving: @saving } }
-
   best = @best()
   var leading = List<Conversion>()
   for i, losses in @losses {
-    invariant if i > 0 and @losses[0] == best {
-      leading.first() == Conversion { ..ordinary, saving: @saving }
-    }
-
     if losses == best {
       leading.push(Conversion { weights: weightings[i], saving: @saving })
     }
@@ -221,11 +214,6 @@ pub fn Trial.finalists(self, wanted_saving: Strength) -> List<Conversion> {
     }
   }
 
-  claim every found in result {
-    usual = Conversion { ..ordinary, saving: found.saving }
-    if @rank(found) == @rank(usual) { result[0] == usual }
-  }
-
   var saving = wanted_saving
   loop {
     invariant @forces(saving, wanted_saving)
@@ -243,17 +231,35 @@ pub fn Trial.finalists(self, wanted_saving: Strength) -> List<Conversion> {
   }
 }
 
-// Toner settles a tie.
-pub fn cheapest(finalists: [Conversion], palette: PaletteRows, copier: Copier) -> Conversion {
-  claim finalists.has(result)
-  spec least = palette.exact_ink(Printing { conversion: result, copier })
-  claim every conversion in finalists {
-    least <= palette.exact_ink(Printing { conversion, copier })
+// Those that are nearest to ordinary brightness, so that no color is paler or darker without need.
+pub fn nearest(tied: [Conversion]) -> List<Conversion> {
+  claim result.size > 0 and every found in result { tied.has(found) }
+  claim every found in result {
+    every other in tied {
+      found.weights.distance() <= other.weights.distance()
+        and (found.weights.distance() < other.weights.distance() or result.has(other))
+    }
   }
 
-  claim result == finalists[0]
-    or least < palette.exact_ink(Printing { conversion: finalists[0], copier })
+  least = tied.map(found => found.weights.distance()).min() else panic("there's always a finalist")
+  tied.filter(found => found.weights.distance() == least)
+}
 
-  inks = parallel.map(finalists, conversion => palette.ink(conversion, copier))
-  finalists[inks.find_min_by(ink => ink) else panic("there's always a finalist")]
+// What settles a tie between conversions that are equally near. Lower is better.
+pub spec fn cost(conversion: Conversion, palette: PaletteRows, copier: Copier) -> (Int, Int, Int) {
+  weights = conversion.weights
+  (palette.exact_ink(Printing { conversion, copier }), weights.red, weights.green)
+}
+
+pub fn cheapest(tied: [Conversion], palette: PaletteRows, copier: Copier) -> Conversion {
+  claim tied.has(result)
+  claim every other in tied {
+    cost(result, palette, copier) <= cost(other, palette, copier)
+  }
+
+  costs = parallel.map(tied, conversion => {
+    (palette.ink(conversion, copier), conversion.weights.red, conversion.weights.green)
+  })
+
+  tied[costs.find_min_by(key => key) else panic("there's always a finalist")]
 }

@@ -11,24 +11,35 @@ fn trial_of(page: Picture, saving: Strength = 15, copier: Copier = usual_copier)
 
 fn choose(page: Picture, saving: Strength, copier: Copier = usual_copier) -> Conversion {
   cheapest(
-    trial_of(page, saving, copier).finalists(saving),
+    nearest(trial_of(page, saving, copier).finalists(saving)),
     samples.palette_of(page).rows(),
     copier,
   )
 }
 
-test "a mango stands out from its leaves, and the larger area gets the paler gray" {
+test "a mango stands out from its leaves, by the nearest weights, whichever area is larger" {
   (small, large) = each((mango, leaf), (leaf, mango))
   trial = trial_of(square(small, large))
   chosen = choose(square(small, large), 15)
   expect trial.lost(ordinary) == 16
   expect trial.lost(chosen) == 0
-  expect chosen.saving == 15
-  expect Int(chosen.gray(large)) - chosen.gray(small) > 40
+  expect chosen == Conversion { weights: Weights { red: 120, green: 112, blue: 24 }, saving: 15 }
+  expect (chosen.gray(mango), chosen.gray(leaf)) == (165, 128)
 }
 
 test "a book with no color keeps the ordinary weights" {
   expect choose(square(each(black, white), white), 15) == Conversion { ..ordinary, saving: 15 }
+}
+
+test "where toner ties too, the least red wins, and then the least green" {
+  // Trading red for green doesn't change a blue's gray, and nor does green for blue a red's.
+  (paint, level, winner) = each(
+    (Color { ..black, blue: 255 }, 20, Weights { red: 56, green: 144, blue: 56 }),
+    (Color { ..black, red: 200 }, 80, Weights { red: 48, green: 152, blue: 56 }),
+  )
+  page = square(paint, neutral(u8(level)))
+  expect nearest(trial_of(page).finalists(15)).size > 1
+  expect choose(page, 15).weights == winner
 }
 
 test "the saving is weakened if it would merge two grays" {

@@ -50,7 +50,7 @@ pub fn Standings.add_page(edit self, scores: [Scores]) {
 
   var leader: Conversion? = none
   if @totals.first_where(total => total.will_do()) is some(total) {
-    leader = total.leaders()[0]
+    leader = choice.nearest(total.leaders())[0]
   } else {
     lowest = @totals[@totals.size - 1].saving
     @totals.push(Scores.blank(choice.next_saving(lowest)))

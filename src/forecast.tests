@@ -1,6 +1,6 @@
 import ./choice { PageTrial }
 import ./color { neutral }
-import ./conversion { Copier }
+import ./conversion { Copier, Weights }
 import ./gray_page { GrayPageMaker }
 import ./picture { Picture, Sheet }
 import ./samples { leaf, mango, square }
@@ -28,6 +28,12 @@ test "a leader is trusted once it has held for a few pages" {
   standings.see(square(mango, leaf), 1)
   guess = standings.advice().draft_with else panic("there's no guess")
   expect (Int(guess.gray(mango)) - guess.gray(leaf)).abs() >= 40
+}
+
+test "of the weightings that keep contrasts best, the nearest is guessed" {
+  var standings = Standings(4, 15, 1000)
+  standings.see(square(mango, leaf), 1)
+  expect standings.advice().draft_with?.weights == Weights { red: 32, green: 176, blue: 48 }
 }
 
 test "drafting stops when the room is used up" {

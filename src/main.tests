@@ -43,7 +43,7 @@ test "a color has one gray on every page, though each page alone would choose an
 test "a page that was drafted gets the same file and toner as one that wasn't" with scenarios {
   with_book(() => {
     // The first page is read before there's any guess, and the last once the guess is trusted. On a
-    // gray page the guess is right, since no weighting takes less toner than the first.
+    // gray page the guess is right, since no weighting does better than the ordinary one.
     names = List.filled_by(10, i => "{i}.ppm")
     for name in names { write_file(name, ppm(square(color.neutral(100), white))) }
     format = each("pgm", "png")

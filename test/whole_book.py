@@ -3,8 +3,10 @@
 import os
 import random
 import re
+import shutil
 import struct
 import subprocess
+import textwrap
 import zlib
 from pathlib import Path
 
@@ -56,6 +58,14 @@ def filtered(kind, row, above, pixel_size=3):
         paeth = min(left, up, corner, key=lambda guess: abs(left + up - corner - guess))
         out.append((byte - [0, left, up, (left + up) // 2, paeth][kind]) % 256)
     return out
+
+
+def the_readme_example_runs_as_shown():
+    project = Path(__file__).resolve().parent.parent
+    shutil.copytree(project / "sample", "sample")
+    report = run(*sorted(map(str, Path("sample").glob("*.png"))), "--out", "tmp/gray")
+    shown = textwrap.indent("$ tmp/graybook sample/*.png --out tmp/gray\n" + report, "    ")
+    assert shown in (project / "README.md").read_text(), report
 
 
 def every_color_gets_the_plain_gray():
@@ -190,6 +200,7 @@ def a_named_pipe_is_refused_and_not_waited_for():
     assert not Path("piped").exists()
 
 
+the_readme_example_runs_as_shown()
 every_color_gets_the_plain_gray()
 a_book_of_64_pages_of_a4_at_300_dpi()
 a_png_gives_the_same_page_as_a_ppm()
