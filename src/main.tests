@@ -202,6 +202,64 @@ test "no page is overwritten" with scenarios {
   })
 }
 
+fn in_the_way(name: Str) -> CommandResult {
+  refusal("{name} isn't a gray picture, so move it or choose another folder for --out")
+}
+
+test "a color original that isn't in the run is left alone" with scenarios {
+  with_book(() => {
+    original = png_files.of_picture(square(mango, leaf))
+    write_file("scans/mango.png", original)
+    write_file("masters/mango.png", original)
+    expect run_command("scans/mango.png -o masters") == in_the_way("masters/mango.png")
+    expect written("masters/mango.png") == original
+  })
+}
+
+fn with_two_pages(scene: fn()) {
+  with_book(() => {
+    write_file("a.ppm", stripes([white, black, white, red_print, white]))
+    write_file("b.ppm", ppm(samples.painted(4, 1, (x, _) => [white, black, black, white][x])))
+    scene()
+  })
+}
+
+test "a color picture or a text under the last page's name refuses the whole book" with scenarios {
+  with_two_pages(() => {
+    (format, older) =
+      each(("pgm", "P6\n2 1\n51\n,\u{6}\u{6}\u{8}\u{1c}\n"), ("png", "Order 40 copies.\n"))
+    write_file("out/b.{format}", older)
+    expect run_command("a.ppm b.ppm -o out --format {format}") == in_the_way("out/b.{format}")
+    expect written("out/b.{format}") == older.bytes
+    expect run_command("out/a.{format} -o again")
+      == refusal("\"out/a.{format}\": no such file or folder")
+  })
+}
+
+test "an old gray page is replaced, and other files in the folder don't matter" with scenarios {
+  with_two_pages(() => {
+    write_file("out/a.pgm", "P5\n2 1\n255\nAB")
+    write_file("out/b.png", "Order 40 copies.\n")
+    expect run_command("a.ppm b.ppm -o out --format pgm") == CommandResult {
+      stdout: """
+        Gray is 30.1% red, 58.6% green and 11.3% blue, the best of 562 weightings.
+        Contrasts lost: 0 of 6 sampled (ordinary brightness: 0)
+
+        Toner coverage on the copy:
+           32.7% (ordinary 35.8%)  a.ppm
+           50.0% (ordinary 50.0%)  b.ppm
+        One book takes about 16.5 of a cartridge's rated pages (ordinary brightness: 17.2).
+
+        No sampled colors merge.
+
+        """,
+    }
+
+    expect netpbm.decode(written("out/a.pgm")).width == 10
+    expect written("out/b.png") == "Order 40 copies.\n".bytes
+  })
+}
+
 test "no page is lost on a disk that takes two spellings for one name" with scenarios {
   with_book(() => {
     // In the last pair, the second accent is a character of its own.
