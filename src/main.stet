@@ -6,10 +6,15 @@ import ./book { Survey }
 import ./conversion { Conversion, Copier, Strength, ordinary }
 import ./pages { PageError }
 import ./report
+import ./rules { was_seen_free_or_gray }
 import ./writing
 
 // A file is only ever changed by saving a gray page.
 claim never uses files except [files.read, io.make_folders, writing.save]
+claim never uses files except [files.read, io.make_folders, io.save_with]
+
+// Only a gray picture is ever replaced, going by a look that's taken as its page is saved.
+claim before io.save_with(path, _, _) inside pages.Page.save { was_seen_free_or_gray(path) }
 
 // Pages are read more than once, which with a pipe would wait forever or give other bytes.
 claim before io.open(path) { was_seen_as_a_file(path) }

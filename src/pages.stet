@@ -8,6 +8,7 @@ import ./netpbm
 import ./picture { Picture, Sheet }
 import ./png
 import ./png_stream { PngStream }
+import ./rules { was_seen_free_or_gray }
 
 // A format that gray pages can be written in. Its name is its extension.
 pub type Format = png | pgm
@@ -43,6 +44,11 @@ pub fn plan(files: [cli.File], folder: Path, format: Format) -> List<Page> {
     every page in result {
       every other in result { were_seen_apart(page.source, other.target) }
     }
+  }
+
+  // Before any page is written, each one's name was found to be free, or a gray picture's.
+  claim if succeeds {
+    every page in result { was_seen_free_or_gray(page.target) }
   }
 
   // However long the book is, and wherever it is, the disk is asked twice for each page at most.

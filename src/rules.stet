@@ -1,5 +1,8 @@
-// What the claims mean by gray pages, contrasts and ink. It goes one item at a time, has limits of
-// its own, and shares only the plain formulas in conversion.stet with the program.
+// What the claims mean by gray pages, contrasts, ink and a file that may be replaced. It goes one
+// item at a time, has limits of its own, and shares only the plain formulas in conversion.stet with
+// the program.
+import file_details
+import io
 import ./color { Color }
 import ./conversion { Conversion, Copier }
 import ./sampling { Contrast }
@@ -46,4 +49,26 @@ pub spec fn are_grays_of(grays: [List<u8>], colors: [List<u8>], conversion: Conv
     3 * row.size == colors[y].size
       and every x, gray in row { gray == conversion.gray(pixel_at(colors[y], 3 * x)) }
   }
+}
+
+// Whether nothing had this name, or else an ordinary file did whose first bytes said gray.
+pub spec fn was_seen_free_or_gray(path: Path) -> Bool {
+  any file_details.metadata(asked, follows_link) returned found {
+    asked == path
+      and not follows_link
+      and (if found is some(there) {
+        there.kind is :file and any io.File.read_exact(file, at, _) returned some(start) {
+          file.name == path.display() and at == 0 and says_gray(start)
+        }
+      })
+  }
+}
+
+// A binary PGM's magic number, or a PNG's header with the color type for gray with no alpha.
+pub spec fn says_gray(start: [u8]) -> Bool {
+  start.starts_with("P5")
+    or (start.size > 25
+      and start[..8] == [0x89, 0x50, 0x4e, 0x47, 0x0d, 0x0a, 0x1a, 0x0a]
+      and start[12..16] == "IHDR".bytes
+      and start[25] == 0)
 }
