@@ -37,8 +37,13 @@ so look at a page of colored print before you copy it.
 | `--darkening 0..25` | 15 | The copier's darkening: 15 if a 50% gray comes out like a 65% one |
 | `--pairs N` | 10 | How many merging pairs to list |
 
-It exits with 0 even if colors still merge, with 1 if a page can't be read or written, and with 2
-for a wrong command line.
+A gray page only replaces a gray picture: an ordinary file that begins as a binary PGM, or as a PNG
+whose header says gray with no alpha. Anything else under a gray page's name refuses the whole book,
+so move it or choose another folder. A gray original that isn't in the run can't be told from an old
+gray page, and is replaced, so keep those out of the folder.
+
+It exits with 0 even if colors still merge, with 1 if a page can't be read or written or a file is
+in the way, and with 2 for a wrong command line.
 
 On four cores, 128 pages of A4 at 300 dpi take 2 to 3.5 seconds and about 350 MB as scanned PNGs,
 and half a second and 50 MB as PNGs from a drawing program. Most of that memory is gray pages that
@@ -68,7 +73,8 @@ can fade into the paper without being reported.
   so screening contrasts, grouping repeats and counting in vectors change nothing.
 - The saving is only lowered while every weighting would lose more than ordinary brightness.
 - At that saving, the fewest lost contrasts win, then the fewest faint ones, and then the weighting
-  that's nearest to ordinary brightness. So a book gets the ordinary weights unless others do better.
+  that's nearest to ordinary brightness. So a book gets the ordinary weights unless others do
+  better.
 - Among those that are equally near, the least toner on your copier wins, over the pixels that were
   counted. Then the least red does, and then the least green.
 
@@ -77,10 +83,13 @@ can fade into the paper without being reported.
   says, in order, whichever of its loops it takes. Rows of 8-bit RGB with no transparent color keep
   their colors, and those of 8-bit RGBA are laid on white paper.
 - Nothing is saved until every page has been sampled, and no file is changed but by saving a page.
+- A page is only saved after a look at its name, as part of that save, has found nothing there, or
+  an ordinary file that starts with P5 or has a PNG header that says gray with no alpha. Planning
+  the book takes the same look for every page. Another program could still put a file there in the
+  moment between the look and the end of the save.
 
 ## What's checked on every run
-- No page that you named would be overwritten, going by what the system says before the start. Any
-  other file with a gray page's name is replaced.
+- No page that you named would be overwritten, going by what the system says before the start.
 - No two pages would be saved under one name.
 - Each page is an ordinary file, and its CRC-32 hasn't changed since it was sampled.
 - Each gray page got as many rows as its height, and every page was written.
@@ -98,6 +107,8 @@ The first three refuse the book. The others could only fail by a bug, which woul
 - Which neighbors are sampled, that the list has all 562 weightings, and the formula for their
   distance from ordinary brightness. The sampler and the choice for a whole book are compared with
   the plain versions in src/plain.tests.
+- That a text which starts with P5 or a damaged header is refused too, that a gray picture isn't,
+  and which file a refusal names.
 - How merging pairs are grouped, and the report's words and percentages.
 - That the formula and the claims' idea of a PNG are the right ones. test/whole_book.py compares the
   built program's grays with a version in Python, for all 16 million colors and for scanned and
@@ -116,6 +127,6 @@ src/book.stet runs the passes over the pages. Each module's opening comment says
 | Reading any page whole | png, png_pixels, netpbm |
 | Finding and counting contrasts | sampling, at_risk, contrast_rows, merges |
 | Choosing, guessing the choice early, and settling a tie | choice, forecast, palette |
-| Making and saving a gray page | render, gray_page, png_writer, writing |
+| Making and saving a gray page | render, gray_page, png_writer, writing, replacing |
 | Compressing it | deflate, repeats, grain, huffman |
 | What the claims mean, and longer lemmas | rules, png_rules, deflate_rules, proofs/ |

@@ -66,6 +66,15 @@ test "a page that changes is refused when it's read again, to settle a tie or to
   expect not io.exists("1.png")
 }
 
+test "a color picture that takes a page's name after the start isn't replaced" {
+  var found = surveyed(List.filled(8, square(black, white)), each(0, 1 << 20))
+  chosen = found.choose(15)
+  original = png_files.of_picture(square(mango, leaf))
+  io.save("7.png", original)
+  expect found.write_pages(chosen) fails PageError.in_the_way(_)
+  expect io.read("7.png") == original
+}
+
 test "each draft is saved as the page that it was made from" {
   pictures = List.filled_by(12, i => square(neutral(u8(i)), white))
   simulate(only: [], () => {
@@ -81,11 +90,16 @@ test "a failing disk or a power cut leaves the color pages alone, and no gray pa
   pictures = [square(black, white), square(white, black)]
   var found = surveyed(pictures, each(0, 1 << 20))
   chosen = found.choose(15)
-  for i in 0..2 { io.save("./{i}.png", "older") }
+  older = "P5 1 1 255\na"
+  for i in 0..2 { io.save("./{i}.png", older) }
 
   var has_succeeded = false
   simulate(() => {
-    _ = found.write_pages(chosen) catch io.Error(_) { return }
+    _ = found.write_pages(chosen) catch e {
+      expect e is io.Error(_) | PageError(:unreadable_target(_))
+      return
+    }
+
     has_succeeded = true
   })
 
@@ -93,7 +107,7 @@ test "a failing disk or a power cut leaves the color pages alone, and no gray pa
   for i, picture in pictures {
     expect io.read("./{i}.in") == png_files.of_picture(picture)
     gray = io.read("./{i}.png")
-    if has_succeeded or gray != "older".bytes { expect png.decode(gray) == picture }
+    if has_succeeded or gray != older.bytes { expect png.decode(gray) == picture }
   }
 }
 

@@ -1,4 +1,5 @@
 import cli
+import file_details
 import io
 import system
 import unix { Machine }
@@ -22,6 +23,9 @@ claim before io.read(path, _) { was_seen_as_a_file(path) }
 
 spec fn was_seen_as_a_file(path: Path) -> Bool {
   any io.stat(asked) returned some(stat) { asked == path and stat.kind is :file }
+    or any file_details.metadata(asked, _) returned some(found) {
+      asked == path and found.kind is :file
+    }
 }
 
 // Converts a book's color pages to gray ones for a photocopier.

@@ -236,6 +236,42 @@ test "a color picture or a text under the last page's name refuses the whole boo
   })
 }
 
+test "the first file that's in the way is named, and a page of the run before any" with scenarios {
+  with_two_pages(() => {
+    for name in ["a", "b"] { write_file("out/{name}.png", "") }
+    expect run_command("a.ppm b.ppm -o out") == in_the_way("out/a.png")
+    expect run_command("b.ppm a.ppm -o out") == in_the_way("out/b.png")
+
+    write_file("out/c.png", ppm(square(mango, leaf)))
+    expect run_command("a.ppm out/c.png -o out")
+      == refusal("out/c.png would be overwritten, so choose another folder for --out")
+  })
+}
+
+test "a file that can't be read is in the way, even if it's gray" with scenarios {
+  with_two_pages(() => {
+    scenarios.main_host().edit_disk(disk => {
+      disk.write_file("out/b.png", "P5 1 1 255\na")
+      with Fs, Disk, FileInfo, FileControl = edit disk { file_details.chmod("out/b.png", 0o200) }
+    })
+
+    expect run_command("a.ppm b.ppm -o out") == refusal(
+      "can't read out/b.png: access is denied, so move it or choose another folder for --out"
+    )
+    expect read_file_bytes("out/a.png") is none
+  })
+}
+
+test "a book can be converted again, into the same folder" with scenarios {
+  with_two_pages(() => {
+    format = each("png", "pgm")
+    expect run_command("a.ppm b.ppm -o out --format {format} --saving 0").exit_code == 0
+    first = written("out/a.{format}")
+    expect run_command("a.ppm b.ppm -o out --format {format}").exit_code == 0
+    expect written("out/a.{format}") != first
+  })
+}
+
 test "an old gray page is replaced, and other files in the folder don't matter" with scenarios {
   with_two_pages(() => {
     write_file("out/a.pgm", "P5\n2 1\n255\nAB")

@@ -7,7 +7,10 @@ type MaxValue = Int where 1 <= it <= 65_535
 const digits = ascii_set("0123456789")
 const line_ends = ascii_set("\r\n")
 
-pub fn decode(file: [u8]) -> Picture {
+// The raster starts `size` bytes into the file.
+data Header { is_color: Bool, width: Side, height: Side, max_value: MaxValue, size: Size }
+
+fn read_header(file: [u8]) -> Header {
   is_color = file.starts_with("P6")
   if not is_color and not file.starts_with("P5") { fail Unreadable.unknown_format }
 
@@ -17,8 +20,29 @@ pub fn decode(file: [u8]) -> Picture {
   max_value = MaxValue.of(read_number(file, edit at)) else fail Unreadable.bad_header
   separator = file.get(at) else fail Unreadable.cut_short
   if not separator.is_space() { fail Unreadable.bad_header }
+  Header { is_color, width, height, max_value, size: at + 1 }
+}
 
-  raster = file[at + 1..]
+pub fn ends_in_header(start: [u8]) -> Bool {
+  _ = read_header(start) catch reason { return reason is :cut_short }
+  false
+}
+
+// Whether a file begins as a binary PGM. A text can start with P5 too, so one that ends inside its
+// header has to look like what's left of a gray page.
+pub fn says_gray(start: [u8]) -> Bool {
+  if not start.starts_with("P5") or start.get(2) is some('0'..='9') { return false }
+
+  _ = read_header(start) catch reason {
+    return reason is :cut_short and start.starts_with("P5\n") and not start.has('#')
+  }
+
+  true
+}
+
+pub fn decode(file: [u8]) -> Picture {
+  Header { is_color, width, height, max_value, size: header_size } = read_header(file)
+  raster = file[header_size..]
   pixel_size = (if is_color { 3 } else { 1 }) * sample_size(max_value)
   if raster.size / pixel_size < width * height { fail Unreadable.cut_short }
   size = width * height * pixel_size

@@ -8,6 +8,7 @@ import ./netpbm
 import ./picture { Picture, Sheet }
 import ./png
 import ./png_stream { PngStream }
+import ./replacing
 import ./rules { was_seen_free_or_gray }
 
 // A format that gray pages can be written in. Its name is its extension.
@@ -18,6 +19,8 @@ pub type Page { source: Path, target: Path, pub readonly format: Format, pub rea
 pub type PageError =
   | same_target(first: Text, second: Text)
   | would_overwrite(name: Text)
+  | in_the_way(target: Text)
+  | unreadable_target(cause: io.Error)
   | not_a_file(name: Text)
   | changed(name: Text)
   | unreadable(name: Text, reason: picture.Unreadable)
@@ -26,13 +29,18 @@ pub fn PageError.message(self) -> Text {
   match self {
     :same_target(first, second) => "{first} and {second} would be written to the same file"
     :would_overwrite(name) => "{name} would be overwritten, so choose another folder for --out"
+    :in_the_way(target) =>
+      "{target} isn't a gray picture, so move it or choose another folder for --out"
+    :unreadable_target(cause) =>
+      "can't read {cause.unquoted()}, so move it or choose another folder for --out"
     :not_a_file(name) => "{name} isn't an ordinary file"
     :changed(name) => "{name} changed after it was sampled"
     :unreadable(name, reason) => "can't read {name}: {reason.message}"
   }
 }
 
-// Gives each file a target in `folder`, unless one would replace another or a color page.
+// Gives each file a target in `folder`, unless one would replace another, a page of the book or
+// anything but a gray picture.
 pub fn plan(files: [cli.File], folder: Path, format: Format) -> List<Page> {
   claim if succeeds {
     result.size == files.size
@@ -51,9 +59,10 @@ pub fn plan(files: [cli.File], folder: Path, format: Format) -> List<Page> {
     every page in result { was_seen_free_or_gray(page.target) }
   }
 
-  // However long the book is, and wherever it is, the disk is asked twice for each page at most.
-  claim never uses files except [io.stat]
-  claim io.stat.calls.size <= 2 * files.size
+  // However long the book is, and wherever it is, a page takes two stats and one look at its
+  // target.
+  claim never uses files except [io.stat, Page.check_target]
+  claim io.stat.calls.size <= 2 * files.size and Page.check_target.calls.size <= files.size
 
   var pages = List<Page>(), names_by_target = Map<Text, Text>()
   for file in files {
@@ -71,7 +80,12 @@ pub fn plan(files: [cli.File], folder: Path, format: Format) -> List<Page> {
   for done, page in pages {
     invariant every other in pages[..done] { is_missing_or_among(other.target, replaced) }
 
-    if io.stat(page.target) is some(stat) { replaced.add(id_of(stat)) }
+    found = io.stat(page.target) catch e {
+      check_targets(pages)  // This may be a link that can't be followed, which is in the way too.
+      fail e
+    }
+
+    if found is some(stat) { replaced.add(id_of(stat)) }
   }
 
   for done, page in pages {
@@ -82,7 +96,20 @@ pub fn plan(files: [cli.File], folder: Path, format: Format) -> List<Page> {
     }
   }
 
+  check_targets(pages)
   pages
+}
+
+fn check_targets(pages: [Page]) {
+  for page in pages { page.check_target() }
+}
+
+fn Page.check_target(self) {
+  may_replace = replacing.is_free_or_gray(@target) catch replacing.CantRead { cause } {
+    fail PageError.unreadable_target(cause)
+  }
+
+  if not may_replace { fail PageError.in_the_way(@target.display()) }
 }
 
 spec fn is_missing_or_among(path: Path, ids: Set<FileId>) -> Bool {
@@ -171,6 +198,7 @@ fn Page.decode(self, file: [u8]) -> Picture {
 }
 
 pub fn Page.save(self, pieces: [List<u8>]) {
+  @check_target()  // A file may have been put there while the book was being read.
   io.save_with(@target, add => for piece in pieces { add(piece) })
 }
 

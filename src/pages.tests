@@ -55,5 +55,5 @@ test "a long book inside the output folder is planned without comparing every tw
   for name in names { Fs.files[name] = [] }
   Env.arguments = names
   expect plan(cli.read<Named>("graybook").files, ".", :png).size == 50
-  expect Fs.stat_path.calls.size + FileInfo.stat.calls.size <= 2 * 50
+  expect Fs.stat_path.calls.size + FileInfo.stat.calls.size <= 3 * 50
 }

@@ -6,9 +6,21 @@ import ./png_pixels { ColorType, Depth, Layout }
 
 pub const signature: [u8; 8] = [0x89, 'P', 'N', 'G', '\r', '\n', 0x1a, '\n']
 
+const color_type_at = 25
+
 pub data Chunk { kind: Str, body: [u8] }
 
 pub fn is_png(file: [u8]) -> Bool { file.starts_with(signature) }
+
+// Whether a file's header says gray with no alpha. It may be cut short after that, but not damaged.
+pub fn says_gray(start: [u8]) -> Bool {
+  if not is_png(start) or start.get(color_type_at) != ColorType.gray.code { return false }
+  if not start[signature.size..].starts_with("\0\0\0\rIHDR") { return false }
+
+  var at: Size = signature.size
+  _ = read_header(read_chunk(start, edit at)) catch reason { return reason is :cut_short }
+  true
+}
 
 pub fn decode(file: [u8]) -> Picture {
   if not is_png(file) { fail Unreadable.unknown_format }

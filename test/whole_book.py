@@ -1,5 +1,6 @@
 #!/usr/bin/env python3
 """Runs the built program, with its real vector instructions, against a plain version in Python."""
+import functools
 import os
 import random
 import re
@@ -200,6 +201,24 @@ def a_named_pipe_is_refused_and_not_waited_for():
     assert not Path("piped").exists()
 
 
+def nothing_but_a_gray_picture_is_replaced():
+    write_ppm("a.ppm", 1, 1, MANGO)
+    write_ppm("b.ppm", 1, 1, LEAF)
+    makers = [os.mkfifo, os.mkdir, lambda name: write_png(name, 1, 1, b"\0" + WHITE)]
+    makers += [functools.partial(os.symlink, to) for to in ["a.png", "b.png", "none", "../a.ppm"]]
+    for number, make in enumerate(makers):
+        out = Path(f"kept{number}")
+        run("a.ppm", "-o", out)
+        make(out / "b.png")
+        before = {path: (path.lstat().st_ino, path.lstat().st_mtime_ns) for path in out.iterdir()}
+        done = subprocess.run([os.environ["PROGRAM"], "a.ppm", "b.ppm", "-o", out],
+                              capture_output=True, text=True, timeout=30)
+        assert (done.returncode, done.stdout) == (1, ""), done
+        assert f"graybook: {out}/b.png isn't a gray picture, so move it" in done.stderr, done
+        assert before == {path: (path.lstat().st_ino, path.lstat().st_mtime_ns)
+                          for path in out.iterdir()}
+
+
 the_readme_example_runs_as_shown()
 every_color_gets_the_plain_gray()
 a_book_of_64_pages_of_a4_at_300_dpi()
@@ -208,3 +227,4 @@ scanned_and_drawn_pngs_get_the_plain_grays()
 a_png_of_many_blocks_has_the_same_grays_as_a_pgm()
 no_link_leads_to_overwriting_a_page()
 a_named_pipe_is_refused_and_not_waited_for()
+nothing_but_a_gray_picture_is_replaced()
