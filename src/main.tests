@@ -243,7 +243,16 @@ test "the first file that's in the way is named, and a page of the run before an
     expect run_command("b.ppm a.ppm -o out") == in_the_way("out/b.png")
 
     write_file("out/c.png", ppm(square(mango, leaf)))
-    expect run_command("a.ppm out/c.png -o out")
+    scenarios.main_host().edit_disk(disk => {
+      with Fs, Disk, FileInfo, FileControl = edit disk {
+        file_details.make_symlink("loop.png", "out/loop.png")
+      }
+    })
+
+    write_file("loop.ppm", ppm(square(black, white)))
+    expect run_command("a.ppm loop.ppm -o out") == in_the_way("out/a.png")
+    expect run_command("loop.ppm a.ppm -o out") == in_the_way("out/loop.png")
+    expect run_command("{each("a.ppm", "loop.ppm")} out/c.png -o out")
       == refusal("out/c.png would be overwritten, so choose another folder for --out")
   })
 }

@@ -59,8 +59,7 @@ pub fn plan(files: [cli.File], folder: Path, format: Format) -> List<Page> {
     every page in result { was_seen_free_or_gray(page.target) }
   }
 
-  // However long the book is, and wherever it is, a page takes two stats and one look at its
-  // target.
+  // However long the book is, and wherever it is, each page takes two stats and one check at most.
   claim never uses files except [io.stat, Page.check_target]
   claim io.stat.calls.size <= 2 * files.size and Page.check_target.calls.size <= files.size
 
@@ -76,13 +75,15 @@ pub fn plan(files: [cli.File], folder: Path, format: Format) -> List<Page> {
     pages.push(Page { source: file.path(), target: "{folder}/{target_name}", format, name })
   }
 
-  var replaced = Set<FileId>()
+  // A target that can't be looked up may be a link, which is refused below in its turn.
+  var replaced = Set<FileId>(), failure: io.Error? = none
   for done, page in pages {
-    invariant every other in pages[..done] { is_missing_or_among(other.target, replaced) }
+    invariant failure is not none
+      or every other in pages[..done] { is_missing_or_among(other.target, replaced) }
 
     found = io.stat(page.target) catch e {
-      check_targets(pages)  // This may be a link that can't be followed, which is in the way too.
-      fail e
+      if failure is none { failure = e }
+      continue
     }
 
     if found is some(stat) { replaced.add(id_of(stat)) }
@@ -96,12 +97,9 @@ pub fn plan(files: [cli.File], folder: Path, format: Format) -> List<Page> {
     }
   }
 
-  check_targets(pages)
-  pages
-}
-
-fn check_targets(pages: [Page]) {
   for page in pages { page.check_target() }
+  if failure is some(e) { fail e }
+  pages
 }
 
 fn Page.check_target(self) {
