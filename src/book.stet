@@ -142,6 +142,18 @@ pub fn Survey.choose(self, saving: Strength) -> Conversion {
   }
 
   tied = choice.nearest(@trial.finalists(saving))
+
+  // Every weighting that does as well, and is as near, is still in the running.
+  prove every found in tied {
+    every weights in weightings {
+      other = Conversion { ..found, weights }
+      if weights.distance() == found.weights.distance()
+          and @trial.rank(other) == @trial.rank(found) {
+        tied.has(other)
+      }
+    }
+  }
+
   if tied.size == 1 { return tied[0] }
   choice.cheapest(tied, @palette().rows(), @copier)
 }
