@@ -1,18 +1,24 @@
 # Notes
 
 ## Open questions
-- **Is a file that ends inside its header a gray picture?** Only if what's left says so: a PNG that
-  has reached its color type, or a PGM that has P5 on a line of its own and then just numbers. A
-  text such as "P5 is the room", or a header that's invalid or fails its checksum, refuses the book.
-- **Is a symbolic link to a gray picture an ordinary file?** We take it not to be, since a page is
-  never saved through a link. Any link under a gray page's name refuses the book.
+- **Does "in either case" cover `auto`?** We take it to be about the hex digits, so `AUTO` is a wrong
+  command line, as `--format PNG` is.
+- **Is a cleaned book refused if it would lose too much with no saving, but not with the saving that
+  was asked for?** That can happen, since the saving spreads dark grays apart. We convert it: the
+  saving is lowered as before, and the book is only refused if that ends at 0 in vain.
+- **Do transparent pixels count toward `--paper auto`?** We count them as the white that they show,
+  so a wide transparent margin can mislead it, as a scanner's white lid can.
 
 ## Rules that must always hold
-1. White paper stays exactly white, and black print stays exactly black.
-2. One color gets the same gray throughout the book.
-3. The chosen conversion never loses more sampled contrasts than ordinary brightness does.
+1. White paper stays exactly white, and black print stays exactly black. With cleaning, a pixel
+   that's at or above the top in every channel comes out exactly white, and one that's at or below
+   the bottom in every channel exactly black.
+2. One color gets the same gray throughout the book, cleaned or not.
+3. The chosen conversion never loses more sampled contrasts than ordinary brightness does. A cleaned
+   book never loses more of its unerased contrasts than ordinary brightness does on the uncleaned
+   scan.
 4. The fast loops give exactly the pixels and the counts that the plain version gives.
-5. A darker shade never comes out lighter than a paler one.
+5. A darker shade never comes out lighter than a paler one, cleaned or not.
 6. The pages that I name are never overwritten, gray or not, and a damaged page is refused, not
    printed wrong.
 7. A book gets ordinary weights unless others keep more contrasts from being lost or faint, and then
@@ -20,9 +26,21 @@
 8. Converting a book never replaces a file that isn't a gray picture.
 
 ## Other rules
-- Ordinary brightness is Rec. 601's, with no toner-saving curve, put through the same copier.
-- Only pure white and pure black are kept exact. A scan's off-white paper isn't bleached unasked,
-  though it can then take more toner than with ordinary brightness.
+- Ordinary brightness is Rec. 601's, with no cleaning and no toner-saving curve, put through the
+  same copier.
+- Without `--paper` or `--print`, only pure white and pure black are kept exact. A scan's off-white
+  paper isn't bleached unasked, though it can then take more toner than with ordinary brightness.
+- Cleaning changes each channel before it's weighted. The top is the paper's channel less the grain,
+  or 255 without `--paper`. The bottom is the print's plus the grain, or 0 without `--print`. A value
+  becomes 255 × (value − bottom) / (top − bottom), rounded to the nearest with halves up, or 255 from
+  the top up and 0 from the bottom down.
+- `auto` finds one color for the book, from every pixel that's within its option's limits in all
+  three channels. Each channel is their middle value, or the lower of two. With no such pixel, paper
+  is pure white and print is pure black.
+- Contrasts are sampled, and merging pairs are listed, in the scanned colors. Every weighting is
+  judged on the cleaned ones, for contrasts and for toner.
+- A contrast is erased if both of its colors clean to pure white, or both to pure black. The report
+  counts those and points to the first, in the pages' order. They count in no other figure.
 - Neighbors are sampled on a staggered grid of about 300 by 300 points, or at every pixel of a small
   page. Any level, upright or diagonal hairline that's 4 cm long on A4 at 300 dpi meets a point. A
   speck, a shorter stroke or a hairline at another slope can be missed.
@@ -39,7 +57,9 @@
 - A weighting's distance is the sum of its three differences from 77 red, 150 green and 29 blue, in
   256ths, each without its sign. So 32, 192, 32 is 90 away.
 - The saving is lowered by 5 at a time, and only while the best weighting loses more contrasts than
-  ordinary brightness. The report then says so.
+  ordinary brightness. The report then says so. If it still loses more with no saving, which takes
+  cleaning, the book is refused with both counts, and nothing is written or printed on standard
+  output.
 - The chosen conversion may take more toner than ordinary brightness. The report shows both.
 - The toner estimate takes each picture to fill one sheet, and a rated page to be 5% covered.
 - Merging pairs that look alike are listed as one, commonest first. Pixels count from the top left.
@@ -47,12 +67,18 @@
   a second picture, and so is an Exif orientation.
 - Transparent pixels show white paper. Deeper samples are rounded to 8 bits, and color profiles are
   ignored. A PNG's resolution is kept if the gray page is a PNG too.
-- Nothing is written until every page has been read. Pages are read twice, so a pipe is refused.
-- Gray pages are drafted in memory during the first reading, until they fill a quarter of the memory
+- Nothing is written until every page has been read. Pages are read twice, and once more for `auto`,
+  so a pipe is refused, and so is a page that changes in between.
+- Gray pages are drafted in memory as the book is sampled, until they fill a quarter of the memory
   that was available. That changes how long a run takes, but never what it writes.
 - A gray picture is known by its header alone, and not by its extension or its pixels. So one that
   was cut short is replaced, and a color picture whose pixels are all gray isn't. Nor is a text, an
   empty or unreadable file, a folder or a pipe. Other files in the folder don't matter.
+- A file that ends inside its header is a gray picture only if what's left says so: a PNG that has
+  reached its color type, or a PGM that has P5 on a line of its own and then just numbers. A text
+  such as "P5 is the room", or a header that's invalid or fails its checksum, refuses the book.
+- A page is never saved through a symbolic link. Any link under a gray page's name refuses the book,
+  even one to a gray picture.
 - A file that's in the way refuses the book before any page is written, with nothing on standard
   output. The first in the pages' order is named, unless a page of the run would be overwritten,
   which is reported first. One that appears during the run stops it when its page is to be saved.
