@@ -1,5 +1,7 @@
-// What happens to one color: its channels are weighted into a gray, the toner-saving curve lightens
-// that gray on the page, and the copier darkens it again. A gray runs from 0, black, to 255, white.
+// What happens to one color: its channels are cleaned and weighted into a gray, the toner-saving
+// curve lightens that gray on the page, and the copier darkens it again. A gray runs from 0, black,
+// to 255, white.
+import ./cleaning { Cleaning, stretching_keeps_order, uncleaned }
 import ./color { Color, black, neutral, white }
 
 // A channel's share of the gray, in 256ths.
@@ -15,11 +17,11 @@ pub const max_strength = 25
 // Turns a Strength into the fixed-point factor of its curve.
 pub const strength_scale = 10
 
-pub data Conversion { weights: Weights, saving: Strength }
+pub data Conversion { weights: Weights, saving: Strength, cleaning: Cleaning = uncleaned }
 
 pub data Copier { darkening: Strength }
 
-// Rec. 601 brightness, with no toner-saving curve.
+// Rec. 601 brightness, with no cleaning and no toner-saving curve.
 pub const ordinary = Conversion { weights: Weights { red: 77, green: 150, blue: 29 }, saving: 0 }
 
 // How far these are from ordinary brightness, in 256ths.
@@ -49,8 +51,14 @@ fn lighten(gray: u8, saving: Strength) -> u8 {
 pub fn Conversion.gray(self, color: Color) -> u8 {
   claim if color == white { result == 255 }
   claim if color == black { result == 0 }
+  claim if @cleaning.is_paper(color) { result == 255 }
+  claim if @cleaning.is_print(color) { result == 0 }
 
-  lighten(@weights.mix(color), @saving)
+  @gray_of_cleaned(@cleaning.clean(color))
+}
+
+pub fn Conversion.gray_of_cleaned(self, cleaned: Color) -> u8 {
+  lighten(@weights.mix(cleaned), @saving)
 }
 
 // The gray that comes out of the copier. This is the usual parabola of dot gain: toner spreads at
@@ -73,6 +81,17 @@ pub proof fn shades_keep_their_order(conversion: Conversion, dark: Color, pale: 
   require dark.red <= pale.red, dark.green <= pale.green, dark.blue <= pale.blue
   claim conversion.gray(dark) <= conversion.gray(pale)
 
+  cleaning = conversion.cleaning
+  stretching_keeps_order(cleaning.red, dark.red, pale.red)
+  stretching_keeps_order(cleaning.green, dark.green, pale.green)
+  stretching_keeps_order(cleaning.blue, dark.blue, pale.blue)
+  cleaned_shades_keep_their_order(conversion, cleaning.clean(dark), cleaning.clean(pale))
+}
+
+proof fn cleaned_shades_keep_their_order(conversion: Conversion, dark: Color, pale: Color) {
+  require dark.red <= pale.red, dark.green <= pale.green, dark.blue <= pale.blue
+  claim conversion.gray_of_cleaned(dark) <= conversion.gray_of_cleaned(pale)
+
   lightening_keeps_order(
     conversion.weights.mix(dark),
     conversion.weights.mix(pale),
@@ -87,10 +106,12 @@ pub proof fn a_gray_stays_within_its_channels(
   stronger: Conversion,
 ) {
   require conversion.saving <= stronger.saving
-  claim color.lowest() <= conversion.gray(color) <= stronger.gray(neutral(color.highest()))
+  claim color.lowest()
+    <= conversion.gray_of_cleaned(color)
+    <= stronger.gray_of_cleaned(neutral(color.highest()))
 
-  shades_keep_their_order(conversion, neutral(color.lowest()), color)
-  shades_keep_their_order(conversion, color, neutral(color.highest()))
+  cleaned_shades_keep_their_order(conversion, neutral(color.lowest()), color)
+  cleaned_shades_keep_their_order(conversion, color, neutral(color.highest()))
   grays_are_mixed_unchanged(conversion.weights, color.lowest())
   grays_are_mixed_unchanged(conversion.weights, color.highest())
   grays_are_mixed_unchanged(stronger.weights, color.highest())

@@ -2,24 +2,45 @@
 //
 // No value here passes 65,535. The wrapping operators only keep guards out of the vector loops, and
 // the lemmas at the end show that they change nothing.
+import ./cleaning { Span, uncleaned }
 import ./color { Color }
 import ./conversion { Conversion, Copier, strength_scale }
 import ./rules { Printing }
 
 pub const lanes = 32
 
-// A color in each lane, with the channels apart so that each is one vector load.
+// A color in each lane, with the channels apart so that each is one vector load. Many conversions
+// are tried on a row, so its colors are cleaned once, before they're put in.
 pub type ColorRow { red: [u8; lanes], green: [u8; lanes], blue: [u8; lanes] }
 
-pub type LaneConversion { red: u16, green: u16, blue: u16, saving: u16 }
+// Vectors can't divide, so `inverse` stands for 65,536 / `width`.
+type LaneSpan { bottom: u16, top: u16, width: u16, inverse: u16 }
+type LaneCleaning { red: LaneSpan, green: LaneSpan, blue: LaneSpan }
+
+pub type LaneConversion { red: u16, green: u16, blue: u16, saving: u16, cleaning: LaneCleaning? }
 pub type LaneCopier { darkening: u16 }
 
+fn LaneSpan.new(span: Span) -> LaneSpan {
+  width = u16(span.top - span.bottom)
+  LaneSpan { bottom: span.bottom, top: span.top, width, inverse: 65_535 / width }
+}
+
 pub fn LaneConversion.new(conversion: Conversion) -> LaneConversion {
+  spans = conversion.cleaning
   LaneConversion {
     red: u16(conversion.weights.red),
     green: u16(conversion.weights.green),
     blue: u16(conversion.weights.blue),
     saving: u16(conversion.saving * strength_scale),
+    cleaning: if spans != uncleaned {
+      LaneCleaning {
+        red: LaneSpan(spans.red),
+        green: LaneSpan(spans.green),
+        blue: LaneSpan(spans.blue),
+      }
+    } else {
+      none
+    },
   }
 }
 
@@ -29,13 +50,23 @@ pub fn LaneCopier.new(copier: Copier) -> LaneCopier {
 
 inline fn high_product(a: u16, b: u16) -> u16 { u16.wrap((u32(a) * u32(b)) >> 16) }
 
-// The gray before the toner-saving curve.
-pub inline fn LaneConversion.mix(self, red: u8, green: u8, blue: u8) -> u16 {
-  (@red *% u16(red) +% @green *% u16(green) +% @blue *% u16(blue) +% 128) >> 8
+inline fn LaneSpan.stretch(self, value: u8) -> u16 {
+  scaled = 255 *% (min(max(u16(value), @bottom), @top) -% @bottom) +% (@width >> 1)
+
+  // This is the quotient or one less, and the remainder says which.
+  quotient = high_product(scaled, @inverse)
+  if scaled -% quotient *% @width >= @width { quotient +% 1 } else { quotient }
 }
 
-pub inline fn LaneConversion.gray(self, red: u8, green: u8, blue: u8) -> u16 {
-  @lighten(@mix(red, green, blue))
+// The mix of channels that need no cleaning, or have had it.
+inline fn LaneConversion.weigh(self, red: u16, green: u16, blue: u16) -> u16 {
+  (@red *% red +% @green *% green +% @blue *% blue +% 128) >> 8
+}
+
+// The gray before the toner-saving curve.
+pub inline fn LaneConversion.mix(self, red: u8, green: u8, blue: u8) -> u16 {
+  spans = @cleaning else return @weigh(red, green, blue)
+  @weigh(spans.red.stretch(red), spans.green.stretch(green), spans.blue.stretch(blue))
 }
 
 pub inline fn LaneConversion.lighten(self, gray: u16) -> u16 {
@@ -61,6 +92,13 @@ pub spec fn ColorRow.at(self, lane: Int) -> Color {
   Color { red: @red[lane], green: @green[lane], blue: @blue[lane] }
 }
 
+pub spec fn ColorRow.level(self, lane: Int, printing: Printing) -> Int {
+  require 0 <= lane < lanes
+  claim 0 <= result <= 255
+
+  printing.copier.copied(printing.conversion.gray_of_cleaned(@at(lane)))
+}
+
 // The lane's gray on the copy.
 pub inline fn ColorRow.copied(
   self,
@@ -70,7 +108,17 @@ pub inline fn ColorRow.copied(
 ) -> u16 {
   require 0 <= lane < lanes
 
-  copier.copied(conversion.gray(@red[lane], @green[lane], @blue[lane]))
+  copier.copied(conversion.lighten(conversion.weigh(@red[lane], @green[lane], @blue[lane])))
+}
+
+proof fn a_lane_is_stretched_plainly(span: Span, value: u8) {
+  claim LaneSpan(span).stretch(value) == span.stretch(value)
+}
+
+proof fn a_lane_is_weighted_plainly(conversion: Conversion, cleaned: Color) {
+  spec in_lanes = LaneConversion(conversion)
+  claim in_lanes.lighten(in_lanes.weigh(cleaned.red, cleaned.green, cleaned.blue))
+    == conversion.gray_of_cleaned(cleaned)
 }
 
 pub proof fn a_lane_matches_the_plain_arithmetic(
@@ -79,22 +127,28 @@ pub proof fn a_lane_matches_the_plain_arithmetic(
   color: Color,
   gray: u8,
 ) {
-  claim LaneConversion(conversion).gray(color.red, color.green, color.blue)
-    == conversion.gray(color)
+  spec in_lanes = LaneConversion(conversion)
+  claim in_lanes.lighten(in_lanes.mix(color.red, color.green, color.blue)) == conversion.gray(color)
   claim LaneCopier(copier).copied(gray) == copier.copied(gray)
+
+  a_lane_is_stretched_plainly(conversion.cleaning.red, color.red)
+  a_lane_is_stretched_plainly(conversion.cleaning.green, color.green)
+  a_lane_is_stretched_plainly(conversion.cleaning.blue, color.blue)
+  a_lane_is_weighted_plainly(conversion, conversion.cleaning.clean(color))
 }
 
 pub proof fn a_lane_is_printed_plainly(row: ColorRow, lane: Int, printing: Printing) {
   require 0 <= lane < lanes
   claim row.copied(lane, LaneConversion(printing.conversion), LaneCopier(printing.copier))
-    == printing.level(row.at(lane))
+    == row.level(lane, printing)
 
   color = row.at(lane)
+  a_lane_is_weighted_plainly(printing.conversion, color)
   a_lane_matches_the_plain_arithmetic(
     printing.conversion,
     printing.copier,
     color,
-    printing.conversion.gray(color),
+    printing.conversion.gray_of_cleaned(color),
   )
 }
 

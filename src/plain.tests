@@ -1,13 +1,24 @@
 // The plain version: one pixel at a time, in Ints, with none of the program's arithmetic.
 import sim
+import ./cleaning { Cleaning, Span, uncleaned }
 import ./color { Color, are_distinct, squared_distance }
 import ./conversion { Conversion, Copier, Weights }
 import ./picture { Picture }
 import ./sampling { Contrast }
 
+pub fn cleaned(span: Span, value: Int) -> Int {
+  (bottom, top) = (Int(span.bottom), Int(span.top))
+  if value >= top { return 255 }
+  if value <= bottom { return 0 }
+  (2 * 255 * (value - bottom) + top - bottom) / (2 * (top - bottom))
+}
+
 pub fn gray(conversion: Conversion, red: Int, green: Int, blue: Int) -> Int {
-  weights = conversion.weights
-  mixed = (weights.red * red + weights.green * green + weights.blue * blue + 128) / 256
+  (weights, spans) = (conversion.weights, conversion.cleaning)
+  total = weights.red * cleaned(spans.red, red)
+    + weights.green * cleaned(spans.green, green)
+    + weights.blue * cleaned(spans.blue, blue)
+  mixed = (total + 128) / 256
   mixed + 10 * conversion.saving * mixed * (255 - mixed).pow(2) / 8_388_608
 }
 
@@ -70,10 +81,24 @@ pub fn choose(book: [Picture], wanted_saving: Int, copier: Copier) -> Conversion
   }
 }
 
-pub fn any_conversion() -> Conversion {
+fn any_span() -> Span {
+  Span { bottom: u8(Sim.below(111)), top: u8(120 + Sim.below(136)) }
+}
+
+// None, or any that a command line can ask for.
+pub fn any_cleaning() -> Cleaning {
+  if Sim.below(2) == 0 { return uncleaned }
+  Cleaning { red: any_span(), green: any_span(), blue: any_span() }
+}
+
+pub fn any_conversion(cleaning: Cleaning = uncleaned) -> Conversion {
   red = Sim.below(257)
   green = Sim.below(257 - red)
-  Conversion { weights: Weights { red, green, blue: 256 - red - green }, saving: Sim.below(26) }
+  Conversion {
+    weights: Weights { red, green, blue: 256 - red - green },
+    saving: Sim.below(26),
+    cleaning,
+  }
 }
 
 // Walks a grid, and compares each point with the one before it in its row and in its column.

@@ -31,7 +31,7 @@ test "pages of any width have the plain version's pixels and ink" (
     samples.noise(Int(width) + 1, 3, seed)
   }
 
-  conversion = plain.any_conversion()
+  conversion = plain.any_conversion(plain.any_cleaning())
   (grays, ink) = rendered(page, conversion, copier)
   expect grays == plain.grays(page, conversion)
   expect ink.chosen == plain.ink(page, conversion, copier)
@@ -46,7 +46,7 @@ test "a change in any one byte of a row is noticed" {
 
 test "paper stays white and print stays black" (is_print: [Bool; 70]) {
   picture = samples.painted(70, 1, (x, _) => if is_print[x] { black } else { white })
-  expect rendered(picture, plain.any_conversion(), usual_copier).0
+  expect rendered(picture, plain.any_conversion(plain.any_cleaning()), usual_copier).0
     == is_print.map(is_black => if is_black { u8(0) } else { 255 })
 }
 
