@@ -1,6 +1,7 @@
 // Picks out the sampled contrasts that some conversion might merge, or leave faint. Print on paper
 // is clear under all of them, and flat colors meet in the same way thousands of times, so few are
 // left to try the candidates on.
+import ./cleaning { Cleaning }
 import ./color { Color, neutral }
 import ./contrast_rows { clear_gap }
 import ./conversion {
@@ -25,25 +26,36 @@ pub spec fn Repeated.weight(self, printing: Printing, limit: Int) -> Int {
   if printing.gap(@contrast.first, @contrast.second) < limit { @count } else { 0 }
 }
 
-// Whatever the conversion, counting the entries is as good as counting all of the contrasts.
-pub spec fn stands_for(picked: [Repeated], contrasts: [Contrast], copier: Copier) -> Bool {
+// Whatever the weights and the saving, counting the entries is as good as counting all of the
+// contrasts.
+pub spec fn stands_for(
+  picked: [Repeated],
+  contrasts: [Contrast],
+  cleaning: Cleaning,
+  copier: Copier,
+) -> Bool {
   every conversion: Conversion {
     printing = Printing { conversion, copier }
     every limit in 0..=faint_below {
-      weight(picked, printing, limit) == printing.closer_than(limit, contrasts)
+      if conversion.cleaning == cleaning {
+        weight(picked, printing, limit) == printing.closer_than(limit, contrasts)
+      }
     }
   }
 }
 
-pub fn pick(contrasts: [Contrast], copier: Copier) -> List<Repeated> {
-  claim stands_for(result, contrasts, copier)
+// The entries keep their scanned colors.
+pub fn pick(contrasts: [Contrast], cleaning: Cleaning, copier: Copier) -> List<Repeated> {
+  claim stands_for(result, contrasts, cleaning, copier)
 
   extremes = Extremes(copier)
   var found = List<Repeated>(), positions = [Size(0); 1 << slot_bits]
   for done, contrast in contrasts {
-    invariant stands_for(found, contrasts[..done], copier)
+    invariant stands_for(found, contrasts[..done], cleaning, copier)
 
-    if extremes.keep_clear(contrast.first, contrast.second) { continue }
+    if extremes.keep_clear(cleaning.clean(contrast.first), cleaning.clean(contrast.second)) {
+      continue
+    }
 
     edit position = positions[slot(contrast)]
     if edit found.get(position) is some(earlier) and earlier.has_room_for(contrast) {
@@ -71,7 +83,7 @@ fn Repeated.has_room_for(self, other: Contrast) -> Bool {
 type Extremes { copier: Copier, darkest: [u8; 256], palest: [u8; 256] }
   claim every level in 0..256 {
     @darkest[level] == @copier.copied(u8(level))
-      and @palest[level] == @copier.copied(lightest.gray(neutral(u8(level))))
+      and @palest[level] == @copier.copied(lightest.gray_of_cleaned(neutral(u8(level))))
   }
 
 const lightest = Conversion { ..ordinary, saving: max_strength }
@@ -82,16 +94,18 @@ fn Extremes.new(copier: Copier) -> Extremes {
   var darkest = [u8(0); 256], palest = [u8(0); 256]
   for level in 0..256 {
     darkest[level] = copier.copied(u8(level))
-    palest[level] = copier.copied(lightest.gray(neutral(u8(level))))
+    palest[level] = copier.copied(lightest.gray_of_cleaned(neutral(u8(level))))
   }
 
   Extremes { copier, darkest, palest }
 }
 
+// The colors have been cleaned.
 fn Extremes.keep_clear(self, a: Color, b: Color) -> Bool {
   claim every conversion: Conversion {
+    printing = Printing { conversion, copier: @copier }
     if result {
-      Printing { conversion, copier: @copier }.gap(a, b) >= faint_below
+      (printing.level_of_cleaned(a) - printing.level_of_cleaned(b)).abs() >= faint_below
     }
   } by {
     // Each color's copy lies between the extremes for its channels.
@@ -109,11 +123,11 @@ fn Extremes.least_gap(self, dark: Color, pale: Color) -> Int {
 // Any mix of a color's channels lies between the lowest and the highest of them.
 proof fn bounds_hold(extremes: Extremes, conversion: Conversion, color: Color) {
   claim extremes.darkest[color.lowest()]
-    <= extremes.copier.copied(conversion.gray(color))
+    <= extremes.copier.copied(conversion.gray_of_cleaned(color))
     <= extremes.palest[color.highest()]
 
-  gray = conversion.gray(color)
+  gray = conversion.gray_of_cleaned(color)
   a_gray_stays_within_its_channels(conversion, color, lightest)
   copies_keep_their_order(extremes.copier, color.lowest(), gray)
-  copies_keep_their_order(extremes.copier, gray, lightest.gray(neutral(color.highest())))
+  copies_keep_their_order(extremes.copier, gray, lightest.gray_of_cleaned(neutral(color.highest())))
 }

@@ -155,7 +155,7 @@ pub fn Survey.choose(self, saving: Strength) -> Conversion {
   }
 
   if tied.size == 1 { return tied[0] }
-  choice.cheapest(tied, @palette().rows(), @copier)
+  choice.cheapest(tied, @palette().rows(ordinary.cleaning), @copier)
 }
 
 spec fn wins_tie(chosen: Conversion, other: Conversion, palette: Palette, copier: Copier) -> Bool {

@@ -87,7 +87,7 @@ pub type PageTrial {
   pub readonly copier: Copier,
   pub readonly known: List<Scores>,
 }
-  claim stands_for(@at_risk, @sampled, @copier) and @contrasts.picked == @at_risk
+  claim stands_for(@at_risk, @sampled, ordinary.cleaning, @copier) and @contrasts.picked == @at_risk
   claim every scores in @known { are_true(scores, @contrasts, @copier) }
 
 spec fn are_true(scores: Scores, contrasts: ContrastRows, copier: Copier) -> Bool {
@@ -109,8 +109,8 @@ fn score(contrasts: ContrastRows, saving: Strength, copier: Copier) -> Scores {
 pub fn PageTrial.new(sampled: [Contrast], savings: [Strength], copier: Copier) -> PageTrial {
   claim result.sampled == sampled and result.copier == copier
 
-  picked = at_risk.pick(sampled, copier)
-  contrasts = ContrastRows.of(picked)
+  picked = at_risk.pick(sampled, ordinary.cleaning, copier)
+  contrasts = ContrastRows.of(picked, ordinary.cleaning)
   known = savings.map(saving => score(contrasts, saving, copier))
   PageTrial { sampled: proof_only(sampled), at_risk: picked, contrasts, copier, known }
 }

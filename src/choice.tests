@@ -12,7 +12,7 @@ fn trial_of(page: Picture, saving: Strength = 15, copier: Copier = usual_copier)
 fn choose(page: Picture, saving: Strength, copier: Copier = usual_copier) -> Conversion {
   cheapest(
     nearest(trial_of(page, saving, copier).finalists(saving)),
-    samples.palette_of(page).rows(),
+    samples.palette_of(page).rows(ordinary.cleaning),
     copier,
   )
 }

@@ -1,5 +1,6 @@
 // Counts the sampled contrasts that a conversion would lose on the copier, 32 at a time.
 import ./at_risk { Repeated }
+import ./cleaning { Cleaning }
 import ./conversion { Conversion, Copier }
 import ./lane { ColorRow, LaneConversion, LaneCopier, lanes }
 import ./rules { Printing, faint_below, lost_below }
@@ -31,7 +32,9 @@ const max_batch_count = 65_535 * lanes
 spec fn PairRow.lane_weight(self, k: Int, printing: Printing, limit: Int) -> Int {
   claim 0 <= result <= 255
 
-  if 0 <= k < lanes and printing.gap(@first.at(k), @second.at(k)) < limit { @counts[k] } else { 0 }
+  if not (0 <= k < lanes) { return 0 }
+  gap = printing.level_of_cleaned(@first.at(k)) - printing.level_of_cleaned(@second.at(k))
+  if gap.abs() < limit { @counts[k] } else { 0 }
 }
 
 spec fn PairRow.weight(self, printing: Printing, limit: Int) -> Int {
@@ -42,13 +45,13 @@ spec fn weight(rows: [PairRow], printing: Printing, limit: Int) -> Int {
   rows.sum(row => row.weight(printing, limit))
 }
 
-// The lanes hold `picked` in order, and any after those count for nothing.
-spec fn holds(rows: [PairRow], picked: [Repeated]) -> Bool {
+// The lanes hold `picked` cleaned and in order, and any after those count for nothing.
+spec fn holds(rows: [PairRow], picked: [Repeated], cleaning: Cleaning) -> Bool {
   every r, row in rows {
     every k in 0..lanes {
       if picked.get(r * lanes + k) is some(repeated) {
-        row.first.at(k) == repeated.contrast.first
-          and row.second.at(k) == repeated.contrast.second
+        row.first.at(k) == cleaning.clean(repeated.contrast.first)
+          and row.second.at(k) == cleaning.clean(repeated.contrast.second)
           and row.counts[k] == repeated.count
       } else {
         row.counts[k] == 0
@@ -57,26 +60,31 @@ spec fn holds(rows: [PairRow], picked: [Repeated]) -> Bool {
   }
 }
 
-pub type ContrastRows { rows: List<PairRow>, pub readonly picked: ProofOnly<List<Repeated>> }
-  claim @rows.size == @picked.size.ceil_div(lanes) and holds(@rows, @picked)
+pub type ContrastRows {
+  rows: List<PairRow>,
+  pub readonly picked: ProofOnly<List<Repeated>>,
+  pub readonly cleaning: Cleaning,
+}
+  claim @rows.size == @picked.size.ceil_div(lanes) and holds(@rows, @picked, @cleaning)
 
-pub fn ContrastRows.of(contrasts: [Repeated]) -> ContrastRows {
-  claim result.picked == contrasts
+pub fn ContrastRows.of(contrasts: [Repeated], cleaning: Cleaning) -> ContrastRows {
+  claim result.picked == contrasts and result.cleaning == cleaning
 
   var rows = List.filled(contrasts.size.ceil_div(lanes), empty_row)
   for i, repeated in contrasts {
-    invariant holds(rows, contrasts[..i])
+    invariant holds(rows, contrasts[..i], cleaning)
 
     edit row = rows[i / lanes]
-    row.first.set(i % lanes, repeated.contrast.first)
-    row.second.set(i % lanes, repeated.contrast.second)
+    row.first.set(i % lanes, cleaning.clean(repeated.contrast.first))
+    row.second.set(i % lanes, cleaning.clean(repeated.contrast.second))
     row.counts[i % lanes] = repeated.count
   }
 
-  ContrastRows { rows, picked: proof_only(contrasts) }
+  ContrastRows { rows, picked: proof_only(contrasts), cleaning }
 }
 
 pub fn ContrastRows.losses(self, conversion: Conversion, copier: Copier) -> Losses {
+  proved require conversion.cleaning == @cleaning
   claim never panics
   claim terminates
   spec printing = Printing { conversion, copier }
@@ -100,7 +108,7 @@ pub fn ContrastRows.losses(self, conversion: Conversion, copier: Copier) -> Loss
 }
 
 proof fn rows_weigh_the_same(all: ContrastRows, count: Int, printing: Printing, limit: Int) {
-  require 0 <= count <= all.rows.size
+  require 0 <= count <= all.rows.size, printing.conversion.cleaning == all.cleaning
   claim weight(all.rows[..count], printing, limit)
     == at_risk.weight(all.picked[..min(count * lanes, all.picked.size)], printing, limit)
 

@@ -92,13 +92,6 @@ pub spec fn ColorRow.at(self, lane: Int) -> Color {
   Color { red: @red[lane], green: @green[lane], blue: @blue[lane] }
 }
 
-pub spec fn ColorRow.level(self, lane: Int, printing: Printing) -> Int {
-  require 0 <= lane < lanes
-  claim 0 <= result <= 255
-
-  printing.copier.copied(printing.conversion.gray_of_cleaned(@at(lane)))
-}
-
 // The lane's gray on the copy.
 pub inline fn ColorRow.copied(
   self,
@@ -140,7 +133,7 @@ pub proof fn a_lane_matches_the_plain_arithmetic(
 pub proof fn a_lane_is_printed_plainly(row: ColorRow, lane: Int, printing: Printing) {
   require 0 <= lane < lanes
   claim row.copied(lane, LaneConversion(printing.conversion), LaneCopier(printing.copier))
-    == row.level(lane, printing)
+    == printing.level_of_cleaned(row.at(lane))
 
   color = row.at(lane)
   a_lane_is_weighted_plainly(printing.conversion, color)

@@ -14,7 +14,12 @@ test "shades of one pair are reported together, and before a rarer pair" {
     square(black, white),
     square(leaf, riper),
   ] {
-    merges.add_page(page, at_risk.pick(samples.contrasts(picture), copier), ordinary, copier)
+    merges.add_page(
+      page,
+      at_risk.pick(samples.contrasts(picture), ordinary.cleaning, copier),
+      ordinary,
+      copier,
+    )
   }
 
   found = merges.commonest(10)
@@ -26,9 +31,9 @@ test "shades of one pair are reported together, and before a rarer pair" {
 
 test "each lost contrast is in exactly one pair" (seed: u32, copier: Copier) {
   contrasts = samples.contrasts(samples.noise(12, 12, seed))
-  conversion = plain.any_conversion()
+  conversion = plain.any_conversion(plain.any_cleaning())
   var merges = Merges()
-  merges.add_page(0, at_risk.pick(contrasts, copier), conversion, copier)
+  merges.add_page(0, at_risk.pick(contrasts, conversion.cleaning, copier), conversion, copier)
   expect merges.commonest(contrasts.size).sum(merge => merge.count)
     == plain.closer_than(20, contrasts, conversion, copier)
 }

@@ -1,5 +1,6 @@
 // Counts the pixels of each color. A color always gets the same gray, so converting it once stands
 // for converting all of its pixels, and a book has far fewer colors than pixels.
+import ./cleaning { Cleaning }
 import ./color { Color }
 import ./conversion { Conversion, Copier }
 import ./lane { ColorRow, LaneConversion, LaneCopier, lanes }
@@ -165,7 +166,11 @@ data CountedRow { colors: ColorRow, counts: [u16; lanes] }
 spec fn CountedRow.ink_at(self, k: Int, printing: Printing) -> Int {
   claim 0 <= result <= 255 * max_lane_count
 
-  if 0 <= k < lanes { @counts[k] * printing.ink(@colors.at(k)) } else { 0 }
+  if 0 <= k < lanes {
+    @counts[k] * (255 - printing.level_of_cleaned(@colors.at(k)))
+  } else {
+    0
+  }
 }
 
 spec fn CountedRow.ink(self, printing: Printing) -> Int {
@@ -174,7 +179,8 @@ spec fn CountedRow.ink(self, printing: Printing) -> Int {
 
 spec fn ink_of(rows: [CountedRow], printing: Printing) -> Int { rows.sum(row => row.ink(printing)) }
 
-// A palette that's laid out for vectors. A color with too many pixels for one lane takes several.
+// A palette that's cleaned and laid out for vectors. A color with too many pixels for one lane
+// takes several.
 pub type PaletteRows { rows: List<CountedRow> = [], used: Size = 0 }
   claim @rows.size == @used.ceil_div(lanes)
   claim every k in 0..lanes {
@@ -188,44 +194,55 @@ const max_lane_count = 65_535
 // A lane adds up ink in 32 bits, and one row adds at most 255 times `max_lane_count`.
 const rows_per_batch = 256
 
-pub fn Palette.rows(self) -> PaletteRows {
-  claim every printing: Printing { result.exact_ink(printing) == @ink(printing) }
+pub fn Palette.rows(self, cleaning: Cleaning) -> PaletteRows {
+  claim every printing: Printing {
+    if printing.conversion.cleaning == cleaning { result.exact_ink(printing) == @ink(printing) }
+  }
 
   var rows = PaletteRows {}
   for done, cube in @cubes {
     for at, count in cube.counts {
       invariant every printing: Printing {
-        rows.exact_ink(printing) == ink_in(@cubes[..done], printing) + cube.ink_up_to(at, printing)
+        if printing.conversion.cleaning == cleaning {
+          rows.exact_ink(printing)
+            == ink_in(@cubes[..done], printing) + cube.ink_up_to(at, printing)
+        }
       }
 
-      if count > 0 { rows.add(color_in_cube(cube.corner, at), count) }
+      if count > 0 {
+        rows.add(cleaning.clean(color_in_cube(cube.corner, at)), count)
+      }
     }
   }
 
   rows
 }
 
-fn PaletteRows.add(edit self, color: Color, count: Int) {
+fn PaletteRows.add(edit self, cleaned: Color, count: Int) {
   proved require count >= 0
   claim every printing: Printing {
-    @exact_ink(printing) == (old self).exact_ink(printing) + count * printing.ink(color)
+    @exact_ink(printing)
+      == (old self).exact_ink(printing) + count * (255 - printing.level_of_cleaned(cleaned))
   }
 
   var left = count
   while left > 0 {
     invariant left >= 0 and every printing: Printing {
-      @exact_ink(printing) == (old self).exact_ink(printing) + (count - left) * printing.ink(color)
+      @exact_ink(printing)
+        == (old self).exact_ink(printing)
+          + (count - left) * (255 - printing.level_of_cleaned(cleaned))
     }
 
     part = min(left, max_lane_count)
-    @add_lane(color, u16(part))
+    @add_lane(cleaned, u16(part))
     left -= part
   }
 }
 
-fn PaletteRows.add_lane(edit self, color: Color, count: u16) {
+fn PaletteRows.add_lane(edit self, cleaned: Color, count: u16) {
   claim every printing: Printing {
-    @exact_ink(printing) == (old self).exact_ink(printing) + count * printing.ink(color)
+    @exact_ink(printing)
+      == (old self).exact_ink(printing) + count * (255 - printing.level_of_cleaned(cleaned))
   }
 
   k = @used % lanes
@@ -235,10 +252,10 @@ fn PaletteRows.add_lane(edit self, color: Color, count: u16) {
 
   edit row = @rows[@used / lanes]
   spec before = row
-  row.colors.set(k, color)
+  row.colors.set(k, cleaned)
   row.counts[k] = count
   prove every printing: Printing {
-    row.ink(printing) == before.ink(printing) + count * printing.ink(color)
+    row.ink(printing) == before.ink(printing) + count * (255 - printing.level_of_cleaned(cleaned))
   } by {
     sum_differs_at(
       range_list(0, lanes),

@@ -15,8 +15,8 @@ test "a book's ink is the plain version's, over every pixel" (
   var palette = Palette()
   for page in book { palette.add_all(samples.palette_of(page)) }
 
-  conversion = plain.any_conversion()
-  expect palette.rows().ink(conversion, copier)
+  conversion = plain.any_conversion(plain.any_cleaning())
+  expect palette.rows(conversion.cleaning).ink(conversion, copier)
     == book.sum(page => plain.ink(page, conversion, copier))
 }
 
@@ -24,5 +24,5 @@ test "a count and a sum go on past what a lane holds" {
   count = each(65_535, 65_536, 5_000_000_000)
   var palette = Palette()
   palette.add(black, count)
-  expect palette.rows().ink(ordinary, Copier { darkening: 15 }) == 255 * count
+  expect palette.rows(ordinary.cleaning).ink(ordinary, Copier { darkening: 15 }) == 255 * count
 }

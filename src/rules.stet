@@ -16,6 +16,13 @@ pub data Printing { conversion: Conversion, copier: Copier }
 
 pub spec fn Printing.level(self, color: Color) -> Int { @copier.copied(@conversion.gray(color)) }
 
+// The same, of a color that has already had the conversion's cleaning.
+pub spec fn Printing.level_of_cleaned(self, cleaned: Color) -> Int {
+  claim 0 <= result <= 255
+
+  @copier.copied(@conversion.gray_of_cleaned(cleaned))
+}
+
 pub spec fn Printing.gap(self, first: Color, second: Color) -> Int {
   (@level(first) - @level(second)).abs()
 }
