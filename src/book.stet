@@ -1,6 +1,7 @@
 // The passes over a book. Each reads the pages afresh, a row at a time.
 import cores
 import ./choice { PageTrial, Trial, weightings }
+import ./cleaning { Cleaning }
 import ./conversion { Conversion, Copier, Strength, ordinary }
 import ./forecast { Standings }
 import ./gray_page { GrayPage, GrayPageMaker }
@@ -47,13 +48,24 @@ spec fn are_of(pages: [SampledPage], book: [Page]) -> Bool {
 }
 
 // Keeps about `draft_room` bytes of drafts at most.
-pub fn survey(book: [Page], saving: Strength, copier: Copier, draft_room: Int) -> Survey {
-  claim if succeeds { result.copier == copier and are_of(result.pages, book) }
+pub fn survey(
+  book: [Page],
+  saving: Strength,
+  cleaning: Cleaning,
+  copier: Copier,
+  draft_room: Int,
+) -> Survey {
+  claim if succeeds {
+    result.trial.cleaning == cleaning and result.copier == copier and are_of(result.pages, book)
+  }
 
   var pages = List<SampledPage>(), trials = List<PageTrial>()
-  with Forecast = Standings(book.size, saving, draft_room) {
+  with Forecast = Standings(book.size, saving, cleaning, draft_room) {
     positions = List.filled_by(book.size, position => position)
-    for done, (sampled, trial) in take cores.map(positions, at => sample(book[at], at, copier)) {
+    for done, (sampled, trial) in take cores.map(
+      positions,
+      at => sample(book[at], at, cleaning, copier),
+    ) {
       invariant are_of(pages, book[..done])
 
       pages.push(sampled)
@@ -63,7 +75,7 @@ pub fn survey(book: [Page], saving: Strength, copier: Copier, draft_room: Int) -
     for position, draft in take Forecast.take_drafts() { pages[position].draft = draft }
   }
 
-  Survey { pages, trial: Trial { pages: trials }, copier }
+  Survey { pages, trial: Trial { pages: trials, cleaning }, copier }
 }
 
 type FirstPass { sampler: Sampler, drafter: GrayPageMaker? }
@@ -73,7 +85,12 @@ fn FirstPass.add_row(edit self, rgb: [u8]) {
   if edit @drafter is some(drafter) { drafter.add_row(rgb) }
 }
 
-fn sample(page: Page, position: Size, copier: Copier) -> (SampledPage, PageTrial) {
+fn sample(
+  page: Page,
+  position: Size,
+  cleaning: Cleaning,
+  copier: Copier,
+) -> (SampledPage, PageTrial) {
   claim if succeeds {
     result.0.page == page and result.1.sampled == result.0.contrasts and result.1.copier == copier
   }
@@ -96,14 +113,23 @@ fn sample(page: Page, position: Size, copier: Copier) -> (SampledPage, PageTrial
 
   if take pass.drafter is some(drafter) { Forecast.keep(position, drafter.finish()) }
   found = pass.sampler.found
-  trial = PageTrial(found, advice.savings, copier)
+  trial = PageTrial(found, advice.savings, cleaning, copier)
   Forecast.add_page(trial.known)
   (SampledPage { page, reading, contrasts: proof_only(found), count: found.size }, trial)
 }
 
 pub fn Survey.choose(self, saving: Strength) -> Conversion {
   claim if succeeds { @lost(result) <= @lost(ordinary) }
-  claim if succeeds { @lost(result) <= @lost(Conversion { ..ordinary, saving }) }
+  claim if succeeds {
+    @lost(result) <= @lost(Conversion { ..result, weights: ordinary.weights, saving })
+  }
+
+  claim if succeeds { result.cleaning == @trial.cleaning }
+
+  // A book is only refused if it's cleaned, and no weighting will do at any saving down to none.
+  claim if fails choice.LosesTooMuch {
+    @trial.cleaning != ordinary.cleaning and @trial.forces(0, saving) and @trial.is_in_vain(0)
+  }
 
   // The saving is only lowered, by 5 at a time, while every weighting would lose too much.
   claim if succeeds { @trial.forces(result.saving, saving) }
@@ -117,7 +143,7 @@ pub fn Survey.choose(self, saving: Strength) -> Conversion {
 
   // Colors only get unusual grays for the sake of contrasts, and no more unusual than those need.
   claim if succeeds and result.weights != ordinary.weights {
-    @trial.rank(result) < @trial.rank(Conversion { ..ordinary, saving: result.saving })
+    @trial.rank(result) < @trial.rank(Conversion { ..result, weights: ordinary.weights })
   }
 
   claim if succeeds {
@@ -155,7 +181,7 @@ pub fn Survey.choose(self, saving: Strength) -> Conversion {
   }
 
   if tied.size == 1 { return tied[0] }
-  choice.cheapest(tied, @palette().rows(ordinary.cleaning), @copier)
+  choice.cheapest(tied, @palette().rows(@trial.cleaning), @copier)
 }
 
 spec fn wins_tie(chosen: Conversion, other: Conversion, palette: Palette, copier: Copier) -> Bool {

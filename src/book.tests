@@ -1,5 +1,7 @@
 import io
 import system { FakeDisk }
+import ./choice { LosesTooMuch }
+import ./cleaning { uncleaned }
 import ./color { Color, black, neutral, white }
 import ./conversion { Weights }
 import ./pages { PageError }
@@ -12,19 +14,22 @@ import ./png_files
 with Fs, Disk, FileInfo, FileControl = FakeDisk.new()
 
 const usual_copier = Copier { darkening: 15 }
+const cream = Color { red: 0xf0, green: 0xeb, blue: 0xdc }
+const soot = Color { red: 0x28, green: 0x23, blue: 0x28 }
 
 fn surveyed(
   pictures: [Picture],
   draft_room: Int,
   saving: Strength = 15,
   copier: Copier = usual_copier,
+  cleaning: Cleaning = uncleaned,
 ) -> Survey {
   book = List.filled_by(pictures.size, i => {
     io.save("./{i}.in", png_files.of_picture(pictures[i]))
     pages.page_at("./{i}.in", "./{i}.png")
   })
 
-  survey(book, saving, copier, draft_room)
+  survey(book, saving, cleaning, copier, draft_room)
 }
 
 // With no saving, three weightings that are equally near keep these colors apart.
@@ -34,10 +39,11 @@ test "whatever was drafted, and in whatever order, each page gets the chosen con
   // The first pages lead to a guess that the later ones overturn.
   pictures = [square(black, white), square(black, white), square(mango, leaf), square(leaf, mango)]
   draft_room = each(0, 1, 1 << 20)
+  cleaning = each(uncleaned, plain.cleaning_for(cream, soot, 10))
   simulate(only: [], () => {
-    var found = surveyed(pictures, draft_room)
+    var found = surveyed(pictures, draft_room, cleaning: cleaning)
     chosen = found.choose(15)
-    expect found.trial.lost(chosen) == 0
+    expect found.trial.lost(chosen) == 0 and chosen.cleaning == cleaning
     written = found.write_pages(chosen)
     for i, picture in pictures {
       expect png.decode(io.read("./{i}.png")).rgb
@@ -129,6 +135,22 @@ test "no page is read again for its toner if one weighting is nearest" {
   expect found.choose(15) == Conversion { ..ordinary, saving: 15 }
 }
 
+test "a book is refused if cleaning loses more than ordinary brightness, even with no saving" {
+  // Ordinary brightness loses the dark page's contrasts too.
+  book = [square(neutral(215), white), square(neutral(33), black)]
+  cleaning = plain.cleaning_for(neutral(230), black, 10)
+  saving = each(0, 3)
+  expect surveyed(book, 0, saving, Copier { darkening: 25 }, cleaning)
+    .choose(saving) fails LosesTooMuch { lost: 32, allowed: 16 }
+}
+
+test "a cleaned book that only the saving keeps readable isn't refused" {
+  book = [square(neutral(50), black)]
+  found = surveyed(book, 0, cleaning: plain.cleaning_for(white, neutral(25), 0))
+  expect found.choose(15).saving == 15
+  expect found.choose(0) fails LosesTooMuch { lost: 16, allowed: 0 }
+}
+
 // Neighbors that are only just distinct are the ones that a curve can merge.
 type Offset = u8 where it <= 60
 
@@ -148,5 +170,13 @@ test "a book gets the plain version's choice" (
     }
   }))
 
-  expect surveyed(book, 0, saving, copier).choose(saving) == plain.choose(book, saving, copier)
+  for cleaning in [uncleaned, plain.any_cleaning()] {
+    chosen = some(
+      surveyed(book, 0, saving, copier, cleaning).choose(saving)
+    ) catch LosesTooMuch(_) {
+      none
+    }
+
+    expect chosen == plain.choose(book, saving, cleaning, copier)
+  }
 }

@@ -1,6 +1,7 @@
 // Tries many conversions on a book, and chooses one for all of its pages.
 import parallel
 import ./at_risk { Repeated, stands_for }
+import ./cleaning { Cleaning, uncleaned }
 import ./contrast_rows { ContrastRows, Losses }
 import ./conversion { Conversion, Copier, Strength, Weights, ordinary }
 import ./palette { PaletteRows }
@@ -52,15 +53,16 @@ fn Scores.best(self) -> Losses {
   @losses.min_by(losses => (losses.lost, losses.faint)) else panic("there are always weightings")
 }
 
-pub fn Scores.leaders(self) -> List<Conversion> {
+pub fn Scores.leaders(self, cleaning: Cleaning) -> List<Conversion> {
   claim every found in result {
     found.saving == @saving
+      and found.cleaning == cleaning
       and any i, losses in @losses { found.weights == weightings[i] and losses == @best() }
   }
 
   claim every i, losses in @losses {
     if losses == @best() {
-      result.has(Conversion { weights: weightings[i], saving: @saving })
+      result.has(Conversion { weights: weightings[i], saving: @saving, cleaning })
     }
   }
 
@@ -68,51 +70,80 @@ pub fn Scores.leaders(self) -> List<Conversion> {
   var leading = List<Conversion>()
   for i, losses in @losses {
     if losses == best {
-      leading.push(Conversion { weights: weightings[i], saving: @saving })
+      leading.push(Conversion { weights: weightings[i], saving: @saving, cleaning })
     }
   }
 
   leading
 }
 
-// With no saving, ordinary brightness is itself among the weightings.
-pub fn Scores.will_do(self) -> Bool { @saving == 0 or @best().lost <= @allowed }
+pub fn Scores.will_do(self) -> Bool { @best().lost <= @allowed }
 
 // One page's contrasts, with their scores at the savings that seemed likely to be needed. Only
-// those that are at risk are kept.
+// those that are at risk after cleaning are kept. Ordinary brightness loses `allowed`, uncleaned.
 pub type PageTrial {
   pub readonly sampled: ProofOnly<List<Contrast>>,
   pub readonly at_risk: List<Repeated>,
   contrasts: ContrastRows,
+  allowed: Int,
+  pub readonly cleaning: Cleaning,
   pub readonly copier: Copier,
   pub readonly known: List<Scores>,
 }
-  claim stands_for(@at_risk, @sampled, ordinary.cleaning, @copier) and @contrasts.picked == @at_risk
-  claim every scores in @known { are_true(scores, @contrasts, @copier) }
+  claim stands_for(@at_risk, @sampled, @cleaning, @copier)
+  claim @contrasts.picked == @at_risk and @contrasts.cleaning == @cleaning
+  claim @allowed
+    == Printing { conversion: ordinary, copier: @copier }.closer_than(lost_below, @sampled)
+  claim every scores in @known { are_true(scores, @contrasts, @allowed, @copier) }
 
-spec fn are_true(scores: Scores, contrasts: ContrastRows, copier: Copier) -> Bool {
-  scores.allowed == contrasts.losses(ordinary, copier).lost and every i, losses in scores.losses {
-    losses == contrasts.losses(Conversion { weights: weightings[i], saving: scores.saving }, copier)
+spec fn are_true(scores: Scores, contrasts: ContrastRows, allowed: Int, copier: Copier) -> Bool {
+  scores.allowed == allowed and every i, losses in scores.losses {
+    tried = Conversion {
+      weights: weightings[i],
+      saving: scores.saving,
+      cleaning: contrasts.cleaning,
+    }
+
+    losses == contrasts.losses(tried, copier)
   }
 }
 
-fn score(contrasts: ContrastRows, saving: Strength, copier: Copier) -> Scores {
-  claim result.saving == saving and are_true(result, contrasts, copier)
+fn score(contrasts: ContrastRows, allowed: Int, saving: Strength, copier: Copier) -> Scores {
+  claim result.saving == saving and are_true(result, contrasts, allowed, copier)
 
-  Scores {
-    saving,
-    losses: weightings.map(weights => contrasts.losses(Conversion { weights, saving }, copier)),
-    allowed: contrasts.losses(ordinary, copier).lost,
-  }
+  cleaning = contrasts.cleaning
+  losses =
+    weightings.map(weights => contrasts.losses(Conversion { weights, saving, cleaning }, copier))
+  Scores { saving, losses, allowed }
 }
 
-pub fn PageTrial.new(sampled: [Contrast], savings: [Strength], copier: Copier) -> PageTrial {
-  claim result.sampled == sampled and result.copier == copier
+pub fn PageTrial.new(
+  sampled: [Contrast],
+  savings: [Strength],
+  cleaning: Cleaning,
+  copier: Copier,
+) -> PageTrial {
+  claim result.sampled == sampled and result.cleaning == cleaning and result.copier == copier
 
-  picked = at_risk.pick(sampled, ordinary.cleaning, copier)
-  contrasts = ContrastRows.of(picked, ordinary.cleaning)
-  known = savings.map(saving => score(contrasts, saving, copier))
-  PageTrial { sampled: proof_only(sampled), at_risk: picked, contrasts, copier, known }
+  picked = at_risk.pick(sampled, cleaning, copier)
+  contrasts = ContrastRows.of(picked, cleaning)
+  allowed = if cleaning == uncleaned {
+    contrasts.losses(ordinary, copier).lost
+  } else {
+    ContrastRows.of(at_risk.pick(sampled, uncleaned, copier), uncleaned)
+      .losses(ordinary, copier).lost
+  }
+
+  known = savings.map(saving => score(contrasts, allowed, saving, copier))
+  PageTrial {
+    sampled: proof_only(sampled),
+    at_risk: picked,
+    contrasts,
+    allowed,
+    cleaning,
+    copier,
+    known,
+  }
 }
 
 pub spec fn PageTrial.closer_than(self, limit: Int, conversion: Conversion) -> Int {
@@ -120,6 +151,7 @@ pub spec fn PageTrial.closer_than(self, limit: Int, conversion: Conversion) -> I
 }
 
 fn PageTrial.lost(self, conversion: Conversion) -> Int {
+  require conversion.cleaning == @cleaning
   claim result == @closer_than(lost_below, conversion)
 
   @contrasts.losses(conversion, @copier).lost
@@ -128,17 +160,22 @@ fn PageTrial.lost(self, conversion: Conversion) -> Int {
 fn PageTrial.scores(self, saving: Strength) -> Scores {
   claim result.saving == saving and result.allowed == @closer_than(lost_below, ordinary)
   claim every i, losses in result.losses {
-    tried = Conversion { weights: weightings[i], saving }
+    tried = Conversion { weights: weightings[i], saving, cleaning: @cleaning }
     losses.lost == @closer_than(lost_below, tried)
       and losses.faint == @closer_than(faint_below, tried)
   }
 
   if @known.first_where(scores => scores.saving == saving) is some(scores) { return scores }
-  score(@contrasts, saving, @copier)
+  score(@contrasts, @allowed, saving, @copier)
 }
 
 // What the candidates are tried on.
-pub data Trial { pages: List<PageTrial> }
+pub data Trial { pages: List<PageTrial>, cleaning: Cleaning }
+  where every page in pages { page.cleaning == cleaning }
+
+// Even with no saving, the best weighting loses `lost` contrasts of the cleaned book, which is more
+// than the `allowed` that ordinary brightness loses of the scan.
+pub data LosesTooMuch { lost: Int, allowed: Int }
 
 // The plain count, over all that was sampled on every page.
 pub spec fn Trial.exactly_lost(self, conversion: Conversion) -> Int {
@@ -157,11 +194,14 @@ pub spec fn Trial.rank(self, conversion: Conversion) -> (Int, Int) {
 // Whether the savings from `wanted` down to just above `saving` were all tried in vain.
 pub spec fn Trial.forces(self, saving: Int, wanted: Int) -> Bool {
   0 <= saving <= wanted and (saving == 0 or (wanted - saving) % 5 == 0) and every higher: Strength {
-    if saving < higher <= wanted and (wanted - higher) % 5 == 0 {
-      every weights in weightings {
-        @exactly_lost(Conversion { weights, saving: higher }) > @exactly_lost(ordinary)
-      }
-    }
+    if saving < higher <= wanted and (wanted - higher) % 5 == 0 { @is_in_vain(higher) }
+  }
+}
+
+// Whether every weighting loses more than ordinary brightness at this saving.
+pub spec fn Trial.is_in_vain(self, saving: Strength) -> Bool {
+  every weights in weightings {
+    @exactly_lost(Conversion { weights, saving, cleaning: @cleaning }) > @exactly_lost(ordinary)
   }
 }
 
@@ -171,10 +211,18 @@ pub fn Trial.lost(self, conversion: Conversion) -> Int {
   @pages.sum(page => page.lost(conversion))
 }
 
+// What ordinary brightness loses, with no cleaning.
+pub fn Trial.allowed(self) -> Int {
+  claim result == @exactly_lost(ordinary)
+
+  @pages.sum(page => page.allowed)
+}
+
 fn Trial.scores(self, saving: Strength) -> Scores {
   claim result.saving == saving and result.allowed == @exactly_lost(ordinary)
   claim every i, losses in result.losses {
-    (losses.lost, losses.faint) == @rank(Conversion { weights: weightings[i], saving })
+    (losses.lost, losses.faint)
+      == @rank(Conversion { weights: weightings[i], saving, cleaning: @cleaning })
   }
 
   var total = Scores.blank(saving)
@@ -184,6 +232,7 @@ fn Trial.scores(self, saving: Strength) -> Scores {
       losses.lost == @pages[..done].sum(page => page.closer_than(lost_below, Conversion {
         weights: weightings[i],
         saving,
+        cleaning: @cleaning,
       }))
     }
 
@@ -196,21 +245,31 @@ fn Trial.scores(self, saving: Strength) -> Scores {
 // The conversions that keep contrasts best, which is usually just one. They save as much of
 // `wanted_saving` as they can without doing worse than ordinary brightness.
 pub fn Trial.finalists(self, wanted_saving: Strength) -> List<Conversion> {
-  claim result.size > 0
-  claim every found in result { @exactly_lost(found) <= @exactly_lost(ordinary) }
-  claim every found in result {
-    @exactly_lost(found) <= @exactly_lost(Conversion { ..ordinary, saving: wanted_saving })
+  spec usual = Conversion { ..ordinary, saving: wanted_saving, cleaning: @cleaning }
+  claim fails == (@forces(0, wanted_saving) and @is_in_vain(0))
+  claim if @cleaning == uncleaned { succeeds }
+  claim if succeeds {
+    result.size > 0 and every found in result {
+      @exactly_lost(found) <= @exactly_lost(ordinary)
+        and @exactly_lost(found) <= @exactly_lost(usual)
+    }
   }
 
-  claim every found in result {
-    weightings.has(found.weights) and @forces(found.saving, wanted_saving)
+  claim if succeeds {
+    every found in result {
+      weightings.has(found.weights)
+        and found.cleaning == @cleaning
+        and @forces(found.saving, wanted_saving)
+    }
   }
 
   // No weighting does better, and each one that does as well is a finalist too.
-  claim every found in result {
-    every weights in weightings {
-      other = Conversion { ..found, weights }
-      @rank(found) <= @rank(other) and (@rank(found) != @rank(other) or result.has(other))
+  claim if succeeds {
+    every found in result {
+      every weights in weightings {
+        other = Conversion { ..found, weights }
+        @rank(found) <= @rank(other) and (@rank(found) != @rank(other) or result.has(other))
+      }
     }
   }
 
@@ -218,15 +277,18 @@ pub fn Trial.finalists(self, wanted_saving: Strength) -> List<Conversion> {
   loop {
     invariant @forces(saving, wanted_saving)
 
-    // The saving is only lowered if it made ordinary brightness worse.
-    invariant saving == wanted_saving
-      or @exactly_lost(ordinary) < @exactly_lost(Conversion { ..ordinary, saving: wanted_saving })
+    // The saving is only lowered if the ordinary weights lose too much with it.
+    invariant saving == wanted_saving or @exactly_lost(ordinary) < @exactly_lost(usual)
 
     scores = @scores(saving)
 
     // The ordinary weights are among those tried, so the best does no worse than they do.
-    prove scores.losses[0].lost == @exactly_lost(Conversion { ..ordinary, saving })
-    if scores.will_do() { return scores.leaders() }
+    prove scores.losses[0].lost == @exactly_lost(Conversion { ..usual, saving })
+    if scores.will_do() { return scores.leaders(@cleaning) }
+    if saving == 0 {
+      fail LosesTooMuch { lost: scores.best().lost, allowed: scores.allowed }
+    }
+
     saving = next_saving(saving)
   }
 }

@@ -6,13 +6,16 @@ import ./samples { leaf, mango, square }
 const usual_copier = Copier { darkening: 15 }
 
 fn trial_of(page: Picture, saving: Strength = 15, copier: Copier = usual_copier) -> Trial {
-  Trial { pages: [PageTrial(samples.contrasts(page), [saving], copier)] }
+  Trial {
+    pages: [PageTrial(samples.contrasts(page), [saving], uncleaned, copier)],
+    cleaning: uncleaned,
+  }
 }
 
 fn choose(page: Picture, saving: Strength, copier: Copier = usual_copier) -> Conversion {
   cheapest(
     nearest(trial_of(page, saving, copier).finalists(saving)),
-    samples.palette_of(page).rows(ordinary.cleaning),
+    samples.palette_of(page).rows(uncleaned),
     copier,
   )
 }

@@ -4,6 +4,7 @@
 // Reading a page takes most of the time, and a page that's drafted with the right guess as it's
 // sampled needn't be read again. A guess changes no answer: a wrong draft is just thrown away.
 import ./choice { Scores }
+import ./cleaning { Cleaning }
 import ./conversion { Conversion, Strength }
 import ./gray_page { GrayPage }
 
@@ -19,6 +20,7 @@ data Pile { drafts: List<(Size, GrayPage)> = [], last_led: Size }
 // how many more bytes of drafts may be kept.
 pub type Standings {
   book_size: Size,
+  cleaning: Cleaning,
   room: Int,
   totals: List<Scores>,
   pages_seen: Size = 0,
@@ -27,8 +29,13 @@ pub type Standings {
   piles: Map<Conversion, Pile> = Map(),
 }
 
-pub fn Standings.new(book_size: Size, saving: Strength, room: Int) -> Standings {
-  Standings { book_size, room, totals: [Scores.blank(saving)] }
+pub fn Standings.new(
+  book_size: Size,
+  saving: Strength,
+  cleaning: Cleaning,
+  room: Int,
+) -> Standings {
+  Standings { book_size, cleaning, room, totals: [Scores.blank(saving)] }
 }
 
 // What to do with the next page: which savings to score it at, and what to draft it with.
@@ -50,10 +57,10 @@ pub fn Standings.add_page(edit self, scores: [Scores]) {
 
   var leader: Conversion? = none
   if @totals.first_where(total => total.will_do()) is some(total) {
-    leader = choice.nearest(total.leaders())[0]
+    leader = choice.nearest(total.leaders(@cleaning))[0]
   } else {
     lowest = @totals[@totals.size - 1].saving
-    @totals.push(Scores.blank(choice.next_saving(lowest)))
+    if lowest > 0 { @totals.push(Scores.blank(choice.next_saving(lowest))) }
   }
 
   @held_for = if leader == @leader { @held_for + 1 } else { 0 }

@@ -4,6 +4,7 @@ import io
 import system
 import unix { Machine }
 import ./book { Survey }
+import ./choice { LosesTooMuch }
 import ./conversion { Conversion, Copier, Strength, ordinary }
 import ./pages { PageError }
 import ./report
@@ -68,7 +69,7 @@ fn convert_book(options: Options) {
   // Nothing is saved until the whole book has been sampled, or with a conversion that loses more of
   // its contrasts than ordinary brightness.
   claim before writing.save(_, gray) {
-    any book.survey(sampled, _, _, _) returned survey {
+    any book.survey(sampled, _, _, _, _) returned survey {
       sampled.size == options.files.size and survey.lost(gray.conversion) <= survey.lost(ordinary)
     }
   }
@@ -77,7 +78,7 @@ fn convert_book(options: Options) {
 
   planned = pages.plan(options.files, options.out.path(), options.format)
   copier = Copier { darkening: options.darkening }
-  var survey = book.survey(planned, options.saving, copier, draft_room())
+  var survey = book.survey(planned, options.saving, ordinary.cleaning, copier, draft_room())
   chosen = survey.choose(options.saving)
   io.make_folders(options.out.path())
   written = survey.write_pages(chosen)
@@ -95,6 +96,8 @@ fn main() -> u8 {
   convert_book(options) catch e {
     return match e {
       PageError(error) => io.report(1, "graybook: {system.unquoted_line(error.message())}")
+      LosesTooMuch(refusal) =>
+        io.report(1, "graybook: {system.unquoted_line(report.on_refusal(refusal))}")
       io.Error(error) => io.report(1, "graybook: {error}")
     }
   }

@@ -6,6 +6,14 @@ import ./conversion { Conversion, Copier, Weights }
 import ./picture { Picture }
 import ./sampling { Contrast }
 
+pub fn cleaning_for(paper: Color, print: Color, grain: u8) -> Cleaning {
+  Cleaning {
+    red: Span { bottom: print.red + grain, top: paper.red - grain },
+    green: Span { bottom: print.green + grain, top: paper.green - grain },
+    blue: Span { bottom: print.blue + grain, top: paper.blue - grain },
+  }
+}
+
 pub fn cleaned(span: Span, value: Int) -> Int {
   (bottom, top) = (Int(span.bottom), Int(span.top))
   if value >= top { return 255 }
@@ -48,18 +56,25 @@ fn distance(weights: Weights) -> Int {
   (weights.red - 77).abs() + (weights.green - 150).abs() + (weights.blue - 29).abs()
 }
 
-// The choice as NOTES.md gives it, with every weighting tried on every page.
-pub fn choose(book: [Picture], wanted_saving: Int, copier: Copier) -> Conversion {
+// The choice as NOTES.md gives it, with every weighting tried on every page. It's none if the book
+// is refused.
+pub fn choose(
+  book: [Picture],
+  wanted_saving: Int,
+  cleaning: Cleaning,
+  copier: Copier,
+) -> Conversion? {
   sampled = book.flat_map(page => contrasts(page))
   brightness = Conversion { weights: Weights { red: 77, green: 150, blue: 29 }, saving: 0 }
   var saving = wanted_saving
   loop {
-    var candidates: List<Conversion> = [Conversion { ..brightness, saving }]
+    var candidates: List<Conversion> = [Conversion { ..brightness, saving, cleaning }]
     for red in 0..=256 by 8 {
       for green in 0..=256 - red by 8 {
         candidates.push(Conversion {
           weights: Weights { red, green, blue: 256 - red - green },
           saving,
+          cleaning,
         })
       }
     }
@@ -77,6 +92,7 @@ pub fn choose(book: [Picture], wanted_saving: Int, copier: Copier) -> Conversion
       return best
     }
 
+    if saving == 0 { return none }
     saving = max(saving - 5, 0)
   }
 }

@@ -1,8 +1,8 @@
 // The words that the command prints.
 import printf
 import ./book { Survey }
-import ./choice
-import ./conversion { Conversion, Strength, ordinary }
+import ./choice { LosesTooMuch }
+import ./conversion { Conversion, Strength }
 import ./merges { Merge }
 import ./toner
 import ./writing { WrittenPage }
@@ -17,8 +17,13 @@ pub fn on_choice(survey: Survey, chosen: Conversion, wanted_saving: Strength) ->
 
   text.add("Contrasts lost: {survey.trial.lost(chosen).with_commas()} ")
   text.add("of {survey.pages.sum(page => page.count).with_commas()} sampled ")
-  text.add("(ordinary brightness: {survey.trial.lost(ordinary).with_commas()})\n")
+  text.add("(ordinary brightness: {survey.trial.allowed().with_commas()})\n")
   text
+}
+
+pub fn on_refusal(refusal: LosesTooMuch) -> Text {
+  "cleaning would lose {refusal.lost.with_noun("contrast", "contrasts")} where ordinary brightness "
+    + "loses {refusal.allowed.with_commas()}, so try a smaller --grain or other colors"
 }
 
 pub fn on_toner(pages: [WrittenPage]) -> Text {
