@@ -8,16 +8,20 @@ import ./gray_page { GrayPage, GrayPageMaker }
 import ./merges { Merges }
 import ./pages { Page, Reading }
 import ./palette { Palette }
-import ./rules { Printing, lost_below }
+import ./rules { Printing, is_erased, lost_below }
 import ./sampling { Contrast, Sampler }
 import ./writing { WrittenPage }
 
-// `contrasts` are all that the sampler found on the page, and `count` is their number.
+// The contrasts on a page that cleaning erased.
+pub data Erased { count: Size, first: Contrast }
+
+// `contrasts` are all the others that the sampler found on the page, and `count` is their number.
 pub type SampledPage {
   pub readonly page: Page,
   pub readonly reading: Reading,
   pub readonly contrasts: ProofOnly<List<Contrast>>,
   pub readonly count: Size,
+  pub readonly erased: Erased?,
   pub readonly draft: GrayPage? = none,
 }
   claim @count == @contrasts.size
@@ -32,7 +36,7 @@ pub type Survey {
     tried.sampled == @pages[i].contrasts and tried.copier == @copier
   }
 
-// How many of the book's sampled contrasts come out of the copier merged, by the plain count.
+// How many of the book's unerased contrasts come out of the copier merged, by the plain count.
 pub spec fn Survey.lost(self, conversion: Conversion) -> Int {
   claim result == @trial.exactly_lost(conversion)
 
@@ -97,7 +101,9 @@ fn sample(
 
   claim if succeeds {
     any Page.read<FirstPass>(source, _, _, _) returned read {
-      source == page and read.0.sampler.found == result.0.contrasts
+      source == page
+        and result.0.contrasts
+          == read.0.sampler.found.filter(contrast => not is_erased(contrast, cleaning))
     }
   }
 
@@ -112,10 +118,24 @@ fn sample(
   )
 
   if take pass.drafter is some(drafter) { Forecast.keep(position, drafter.finish()) }
-  found = pass.sampler.found
+  (found, erased) = erase(pass.sampler.found, cleaning)
   trial = PageTrial(found, advice.savings, cleaning, copier)
   Forecast.add_page(trial.known)
-  (SampledPage { page, reading, contrasts: proof_only(found), count: found.size }, trial)
+  (SampledPage { page, reading, contrasts: proof_only(found), count: found.size, erased }, trial)
+}
+
+// Returns the contrasts that are left, and what became of the others.
+fn erase(found: [Contrast], cleaning: Cleaning) -> (List<Contrast>, Erased?) {
+  claim result.0 == found.filter(contrast => not is_erased(contrast, cleaning))
+  claim result.0.size + (result.1?.count else 0) == found.size
+
+  left = found.filter(contrast => not cleaning.erases(contrast.first, contrast.second))
+  if left.size == found.size { return (left, none) }
+
+  first = found.first_where(contrast => cleaning.erases(contrast.first, contrast.second))
+    else panic("one was left out")
+  erased = Erased { count: found.size - left.size, first }
+  (left, erased)
 }
 
 pub fn Survey.choose(self, saving: Strength) -> Conversion {

@@ -151,6 +151,27 @@ test "a cleaned book that only the saving keeps readable isn't refused" {
   expect found.choose(0) fails LosesTooMuch { lost: 16, allowed: 0 }
 }
 
+test "a contrast within the paper or the print is erased, and counts for nothing else" {
+  cleaning = plain.cleaning_for(neutral(210), soot, 10)
+  book = [square(soot, cream), square(neutral(200), white), square(neutral(33), black)]
+  found = surveyed(book, 0, 15, Copier { darkening: 25 }, cleaning)
+  expect found.pages.map(page => page.count) == [16, 0, 0]
+  expect found.pages.map(page => page.erased?.count) == [none, 16, 16]
+  expect found.pages[1].erased?.first == Contrast { first: white, second: neutral(200), x: 2, y: 2 }
+
+  // Ordinary brightness loses the last page's contrasts, which mustn't excuse losing others.
+  expect found.trial.allowed() == 0
+}
+
+test "a contrast isn't erased if one channel of one color is left between bottom and top" {
+  cleaning = plain.cleaning_for(neutral(210), neutral(40), 10)
+  (nearly, pure) =
+    each((Color { ..neutral(200), blue: 199 }, white), (Color { ..neutral(50), red: 51 }, black))
+  found = surveyed([square(nearly, pure)], 0, cleaning: cleaning)
+  expect found.pages[0].erased is none
+  expect found.choose(15) fails LosesTooMuch { lost: 16, allowed: 0 }
+}
+
 // Neighbors that are only just distinct are the ones that a curve can merge.
 type Offset = u8 where it <= 60
 

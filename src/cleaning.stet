@@ -49,6 +49,11 @@ pub fn Cleaning.is_print(self, color: Color) -> Bool {
   color.red <= @red.bottom and color.green <= @green.bottom and color.blue <= @blue.bottom
 }
 
+// Whether a contrast between these is only one within the paper, or within the print.
+pub fn Cleaning.erases(self, a: Color, b: Color) -> Bool {
+  (@is_paper(a) and @is_paper(b)) or (@is_print(a) and @is_print(b))
+}
+
 pub proof fn stretching_keeps_order(span: Span, dark: u8, pale: u8) {
   require dark <= pale
   claim span.stretch(dark) <= span.stretch(pale)

@@ -52,6 +52,16 @@ pub fn closer_than(gap: Int, contrasts: [Contrast], conversion: Conversion, copi
   })
 }
 
+fn is_erased(contrast: Contrast, spans: Cleaning) -> Bool {
+  levels = [contrast.first, contrast.second].flat_map(color => [
+    cleaned(spans.red, color.red),
+    cleaned(spans.green, color.green),
+    cleaned(spans.blue, color.blue),
+  ])
+
+  levels.all(level => level == 255) or levels.all(level => level == 0)
+}
+
 fn distance(weights: Weights) -> Int {
   (weights.red - 77).abs() + (weights.green - 150).abs() + (weights.blue - 29).abs()
 }
@@ -64,7 +74,8 @@ pub fn choose(
   cleaning: Cleaning,
   copier: Copier,
 ) -> Conversion? {
-  sampled = book.flat_map(page => contrasts(page))
+  sampled =
+    book.flat_map(page => contrasts(page)).filter(contrast => not is_erased(contrast, cleaning))
   brightness = Conversion { weights: Weights { red: 77, green: 150, blue: 29 }, saving: 0 }
   var saving = wanted_saving
   loop {

@@ -4,6 +4,8 @@ import ./book { Survey }
 import ./choice { LosesTooMuch }
 import ./conversion { Conversion, Strength }
 import ./merges { Merge }
+import ./pages { Page }
+import ./sampling { Contrast }
 import ./toner
 import ./writing { WrittenPage }
 
@@ -18,7 +20,19 @@ pub fn on_choice(survey: Survey, chosen: Conversion, wanted_saving: Strength) ->
   text.add("Contrasts lost: {survey.trial.lost(chosen).with_commas()} ")
   text.add("of {survey.pages.sum(page => page.count).with_commas()} sampled ")
   text.add("(ordinary brightness: {survey.trial.allowed().with_commas()})\n")
-  text
+  text + on_erased(survey)
+}
+
+fn on_erased(survey: Survey) -> Text {
+  for sampled in survey.pages {
+    if sampled.erased is some(erased) {
+      count = survey.pages.sum(page => page.erased?.count else 0)
+      return "Erased as paper or print: {count.with_noun("contrast", "contrasts")}, "
+        + "{place(erased.first, sampled.page)}\n"
+    }
+  }
+
+  ""
 }
 
 pub fn on_refusal(refusal: LosesTooMuch) -> Text {
@@ -58,10 +72,13 @@ pub fn on_merges(survey: Survey, chosen: Conversion, limit: Size) -> Text {
 
 fn on_merge(merge: Merge, survey: Survey) -> Text {
   example = merge.example
-  name = shown(survey.pages[merge.example_page].page.name)
   "  {example.first.hex()} and {example.second.hex()}: "
     + "{merge.count.with_noun("contrast", "contrasts")} on {merge.pages.size.with_noun("page", "pages")}, "
-    + "as at ({example.x}, {example.y}) in {name}\n"
+    + "{place(example, survey.pages[merge.example_page].page)}\n"
+}
+
+fn place(contrast: Contrast, page: Page) -> Text {
+  "as at ({contrast.x}, {contrast.y}) in {shown(page.name)}"
 }
 
 fn share(in_256ths: Int) -> Text { percent(F64(in_256ths) / 256.0) }

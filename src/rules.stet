@@ -1,9 +1,10 @@
 // What the claims mean by gray pages, contrasts, ink and a file that may be replaced. It goes one
-// item at a time, has limits of its own, and shares only the plain formulas in conversion.stet with
-// the program.
+// item at a time, has limits of its own, and shares only the plain formulas in conversion.stet and
+// cleaning.stet with the program.
 import file_details
 import io
-import ./color { Color }
+import ./cleaning { Cleaning }
+import ./color { Color, black, white }
 import ./conversion { Conversion, Copier }
 import ./sampling { Contrast }
 
@@ -29,6 +30,12 @@ pub spec fn Printing.gap(self, first: Color, second: Color) -> Int {
 
 pub spec fn Printing.closer_than(self, limit: Int, contrasts: [Contrast]) -> Int {
   contrasts.count(contrast => @gap(contrast.first, contrast.second) < limit)
+}
+
+// Whether both of its colors clean to pure white, or both to pure black.
+pub spec fn is_erased(contrast: Contrast, cleaning: Cleaning) -> Bool {
+  (first, second) = (cleaning.clean(contrast.first), cleaning.clean(contrast.second))
+  first == second and (first == white or first == black)
 }
 
 // The color of the pixel whose RGB bytes start at `at`.
