@@ -19,6 +19,19 @@ pub fn Color.highest(self) -> u8 { max(@red, max(@green, @blue)) }
 
 pub fn Color.hex(self) -> Text { "#{@red.hex(2)}{@green.hex(2)}{@blue.hex(2)}" }
 
+// Reads six hex digits, with or without a # before them.
+pub fn Color.from_hex(text: Str) -> Color? {
+  digits = text.trim_prefix("#")
+  if digits.size != 6 { return none }
+  number = try digits.parse_digits(16)
+  Color { red: u8(number / 65_536), green: u8(number / 256 % 256), blue: u8(number % 256) }
+}
+
+expect Color.from_hex(each("f0EB0c", "#F0eb0C")) == Color { red: 0xf0, green: 0xeb, blue: 0x0c }
+
+expect Color.from_hex(each("", "#", "fff", "f0ebdc0", "##f0ebdc", "0xf0eb", "+f0ebd", "f0ebdg"))
+  is none
+
 // The square of a distance that's measured in gray levels, so that two neutral colors are as far
 // apart as their levels. Weights of 2, 4 and 3 are a common stand-in for the eye's sensitivity.
 pub fn squared_distance(a: Color, b: Color) -> Int {

@@ -9,6 +9,7 @@ import ./conversion { Conversion, Copier, Strength, ordinary }
 import ./pages { PageError }
 import ./report
 import ./rules { was_seen_free_or_gray }
+import ./scan_colors { AskedPaper, AskedPrint, Grain, ScanColors, usual_grain }
 import ./writing
 
 // A file is only ever changed by saving a gray page.
@@ -37,12 +38,19 @@ data Options {
   saving: Strength = 15,        // how much to lighten a middle gray to save toner, in percent
   darkening: Strength = 15,     // how much the copier darkens a middle gray, in percent
   pairs: Size = 10,             // list at most N pairs of colors that still merge
-}
+  paper: AskedPaper?,           // make this color white: six hex digits, each channel 150 or more
+  print: AskedPrint?,           // make this color black: six hex digits, each channel 80 or less
+  grain: Grain?,                // how far the scanner strays from those colors (default: 10)
+} where grain is none or paper is not none or print is not none, "--grain needs --paper or --print"
 
 type Files = List<cli.File> where it.size > 0
 
 Options is cli.Cli {
-  files as "PAGE", out as "-o --out FOLDER", format as "--format"
+  files as "PAGE",
+  out as "-o --out FOLDER",
+  format as "--format",
+  paper as "--paper COLOR",
+  print as "--print COLOR"
 }
 
 // Drafts only save time, so they leave most of the memory to other programs.
@@ -78,13 +86,19 @@ fn convert_book(options: Options) {
 
   planned = pages.plan(options.files, options.out.path(), options.format)
   copier = Copier { darkening: options.darkening }
-  var survey = book.survey(planned, options.saving, ordinary.cleaning, copier, draft_room())
+  colors = ScanColors {
+    paper: options.paper?.named,
+    print: options.print?.named,
+    grain: options.grain else usual_grain,
+  }
+
+  var survey = book.survey(planned, options.saving, colors.cleaning(), copier, draft_room())
   chosen = survey.choose(options.saving)
   io.make_folders(options.out.path())
   written = survey.write_pages(chosen)
 
   sections = [
-    report.on_choice(survey, chosen, options.saving),
+    report.on_colors(colors) + report.on_choice(survey, chosen, options.saving),
     report.on_toner(written),
     report.on_merges(survey, chosen, options.pairs),
   ]

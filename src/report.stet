@@ -6,8 +6,21 @@ import ./conversion { Conversion, Strength }
 import ./merges { Merge }
 import ./pages { Page }
 import ./sampling { Contrast }
+import ./scan_colors { ScanColors }
 import ./toner
 import ./writing { WrittenPage }
+
+// Is empty if the book wasn't cleaned.
+pub fn on_colors(colors: ScanColors) -> Text {
+  named = match (colors.paper, colors.print) {
+    (some(paper), some(print)) => "Paper is {paper.hex()} and print is {print.hex()}"
+    (some(paper), none) => "Paper is {paper.hex()}"
+    (none, some(print)) => "Print is {print.hex()}"
+    (none, none) => return ""
+  }
+
+  "{named}, with a grain of {colors.grain}.\n"
+}
 
 pub fn on_choice(survey: Survey, chosen: Conversion, wanted_saving: Strength) -> Text {
   weights = chosen.weights
