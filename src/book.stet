@@ -1,5 +1,6 @@
 // The passes over a book. Each reads the pages afresh, a row at a time.
 import cores
+import ./census { Census }
 import ./choice { PageTrial, Trial, weightings }
 import ./cleaning { Cleaning }
 import ./conversion { Conversion, Copier, Strength, ordinary }
@@ -51,9 +52,25 @@ spec fn are_of(pages: [SampledPage], book: [Page]) -> Bool {
   pages.size == book.size and every i, sampled in pages { sampled.page == book[i] }
 }
 
-// Keeps about `draft_room` bytes of drafts at most.
+// Counts every page's pale and dark pixels. Each page's checksum is returned too, for `survey`.
+pub fn take_census(book: [Page]) -> (Census, List<u32>) {
+  cores.fold(
+    book,
+    :in_order,
+    (Census(), List<u32>()),
+    page => page.read(none, _ => Census(), Census.add_pixels),
+    (edit so_far, take read) => {
+      so_far.0.add_all(read.0)
+      so_far.1.push(read.1.checksum)
+    },
+  )
+}
+
+// `checksums` is empty unless the pages were read before. Keeps about `draft_room` bytes of drafts
+// at most.
 pub fn survey(
   book: [Page],
+  checksums: [u32],
   saving: Strength,
   cleaning: Cleaning,
   copier: Copier,
@@ -68,7 +85,7 @@ pub fn survey(
     positions = List.filled_by(book.size, position => position)
     for done, (sampled, trial) in take cores.map(
       positions,
-      at => sample(book[at], at, cleaning, copier),
+      at => sample(book[at], checksums.get(at), at, cleaning, copier),
     ) {
       invariant are_of(pages, book[..done])
 
@@ -91,6 +108,7 @@ fn FirstPass.add_row(edit self, rgb: [u8]) {
 
 fn sample(
   page: Page,
+  earlier: u32?,
   position: Size,
   cleaning: Cleaning,
   copier: Copier,
@@ -109,7 +127,7 @@ fn sample(
 
   advice = Forecast.advice()
   var (pass, reading) = page.read(
-    none,
+    earlier,
     sheet => FirstPass {
       sampler: Sampler(sheet),
       drafter: advice.draft_with.map(guess => GrayPageMaker(sheet, page.format, guess, copier)),

@@ -17,6 +17,13 @@ const usual_copier = Copier { darkening: 15 }
 const cream = Color { red: 0xf0, green: 0xeb, blue: 0xdc }
 const soot = Color { red: 0x28, green: 0x23, blue: 0x28 }
 
+fn saved(pictures: [Picture]) -> List<Page> {
+  List.filled_by(pictures.size, i => {
+    io.save("./{i}.in", png_files.of_picture(pictures[i]))
+    pages.page_at("./{i}.in", "./{i}.png")
+  })
+}
+
 fn surveyed(
   pictures: [Picture],
   draft_room: Int,
@@ -24,12 +31,7 @@ fn surveyed(
   copier: Copier = usual_copier,
   cleaning: Cleaning = uncleaned,
 ) -> Survey {
-  book = List.filled_by(pictures.size, i => {
-    io.save("./{i}.in", png_files.of_picture(pictures[i]))
-    pages.page_at("./{i}.in", "./{i}.png")
-  })
-
-  survey(book, saving, cleaning, copier, draft_room)
+  survey(saved(pictures), [], saving, cleaning, copier, draft_room)
 }
 
 // With no saving, three weightings that are equally near keep these colors apart.
@@ -70,6 +72,24 @@ test "a page that changes is refused when it's read again, to settle a tie or to
   expect found.choose(0) fails PageError.changed(_)
   expect found.write_pages(chosen) fails PageError.changed(_)
   expect not io.exists("1.png")
+}
+
+test "the census is of every page, in whatever order they're read" {
+  pictures = List.filled_by(5, i => samples.noise(8, 8, u32(i)))
+  book = saved(pictures)
+  simulate(only: [], () => {
+    (census, checksums) = take_census(book)
+    expect census.paper() == plain.middle_color(pictures, 150, 255)
+    expect census.print() == plain.middle_color(pictures, 0, 80)
+    expect survey(book, checksums, 15, uncleaned, usual_copier, 0).pages.size == 5
+  })
+}
+
+test "a page that changes after the census is refused" {
+  book = saved([square(soot, cream), square(cream, soot)])
+  (_, checksums) = take_census(book)
+  io.save("1.in", png_files.of_picture(square(mango, white)))
+  expect survey(book, checksums, 15, uncleaned, usual_copier, 0) fails PageError.changed(_)
 }
 
 test "a color picture that takes a page's name after the start isn't replaced" {

@@ -4,12 +4,13 @@ import io
 import system
 import unix { Machine }
 import ./book { Survey }
+import ./census { Census }
 import ./choice { LosesTooMuch }
 import ./conversion { Conversion, Copier, Strength, ordinary }
 import ./pages { PageError }
 import ./report
 import ./rules { was_seen_free_or_gray }
-import ./scan_colors { AskedPaper, AskedPrint, Grain, ScanColors, usual_grain }
+import ./scan_colors { Asked, AskedPaper, AskedPrint, Grain, ScanColors, usual_grain }
 import ./writing
 
 // A file is only ever changed by saving a gray page.
@@ -38,8 +39,8 @@ data Options {
   saving: Strength = 15,        // how much to lighten a middle gray to save toner, in percent
   darkening: Strength = 15,     // how much the copier darkens a middle gray, in percent
   pairs: Size = 10,             // list at most N pairs of colors that still merge
-  paper: AskedPaper?,           // make this color white: six hex digits, each channel 150 or more
-  print: AskedPrint?,           // make this color black: six hex digits, each channel 80 or less
+  paper: AskedPaper?,           // the paper's color, to make white: auto or six hex digits
+  print: AskedPrint?,           // the print's color, to make black: auto or six hex digits
   grain: Grain?,                // how far the scanner strays from those colors (default: 10)
 } where grain is none or paper is not none or print is not none, "--grain needs --paper or --print"
 
@@ -77,7 +78,7 @@ fn convert_book(options: Options) {
   // Nothing is saved until the whole book has been sampled, or with a conversion that loses more of
   // its contrasts than ordinary brightness.
   claim before writing.save(_, gray) {
-    any book.survey(sampled, _, _, _, _) returned survey {
+    any book.survey(sampled, _, _, _, _, _) returned survey {
       sampled.size == options.files.size and survey.lost(gray.conversion) <= survey.lost(ordinary)
     }
   }
@@ -86,13 +87,22 @@ fn convert_book(options: Options) {
 
   planned = pages.plan(options.files, options.out.path(), options.format)
   copier = Copier { darkening: options.darkening }
+  needs_census =
+    options.paper is some(Asked { named: none }) or options.print is some(Asked { named: none })
+  (census, checksums) = if needs_census {
+    book.take_census(planned)
+  } else {
+    (Census(), List<u32>())
+  }
+
   colors = ScanColors {
-    paper: options.paper?.named,
-    print: options.print?.named,
+    paper: options.paper.map(asked => asked.named else census.paper()),
+    print: options.print.map(asked => asked.named else census.print()),
     grain: options.grain else usual_grain,
   }
 
-  var survey = book.survey(planned, options.saving, colors.cleaning(), copier, draft_room())
+  var survey =
+    book.survey(planned, checksums, options.saving, colors.cleaning(), copier, draft_room())
   chosen = survey.choose(options.saving)
   io.make_folders(options.out.path())
   written = survey.write_pages(chosen)

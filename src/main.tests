@@ -448,6 +448,61 @@ test "nothing is written if cleaning would lose a cloud that the scan shows" wit
   })
 }
 
+test "auto finds one paper and one print for the whole book, a channel at a time" with scenarios {
+  with_book(() => {
+    write_row("a.ppm", [0xf0ebdc, 0xf5e1d7, 0x281e2d, 0x23281e, 0xebf0e1, 0xebf0e1])
+    write_row("b.ppm", twice([0x96c8f0, 0x501914, 0x91c8f0, 0x551914]))
+    expect run_command("a.ppm b.ppm -o out --paper auto --print auto --grain 5") == CommandResult {
+      stdout: """
+        Paper is #ebe1e1 and print is #281914, with a grain of 5.
+        Gray is 30.1% red, 58.6% green and 11.3% blue, the best of 562 weightings.
+        Contrasts lost: 0 of 5 sampled (ordinary brightness: 0)
+
+        Toner coverage on the copy:
+           32.7% (ordinary 38.9%)  a.ppm
+           59.0% (ordinary 64.3%)  b.ppm
+        One book takes about 18.3 of a cartridge's rated pages (ordinary brightness: 20.6).
+
+        No sampled colors merge.
+
+        """,
+    }
+
+    expect grays_in("out/a.png") == [255, 254, 6, 16, 255, 255]
+    expect grays_in("out/b.png") == [214, 214, 28, 28, 213, 213, 34, 34]
+  })
+}
+
+test "auto takes print to be pure black in a book that has none" with scenarios {
+  with_book(() => {
+    write_row("mango.ppm", twice([0xf0ebdc, 0xdc3228, 0x288c32, 0xf0ebdc]))
+    expect run_command("mango.ppm -o out --print auto --grain 0 --format pgm") == CommandResult {
+      stdout: """
+        Print is #000000, with a grain of 0.
+        Gray is 46.9% red, 43.8% green and 9.4% blue, the best of 562 weightings.
+        Contrasts lost: 0 of 3 sampled (ordinary brightness: 1)
+
+        Toner coverage on the copy:
+           33.4% (ordinary 43.1%)  mango.ppm
+        One book takes about 6.7 of a cartridge's rated pages (ordinary brightness: 8.6).
+
+        No sampled colors merge.
+
+        """,
+    }
+  })
+}
+
+test "one color can be found and the other named" with scenarios {
+  with_scan(() => {
+    (asked, line) = each(
+      ("--paper auto --print 101010", "Paper is #f0ebdc and print is #101010,"),
+      ("--paper e0e0e0 --print auto", "Paper is #e0e0e0 and print is #282328,"),
+    )
+    expect run_command("words.ppm -o out {asked}").stdout.starts_with(line)
+  })
+}
+
 test "the colors and the grain can be at their limits" with scenarios {
   with_scan(() => {
     printed = run_command("words.ppm -o out --paper 969696 --print 505050 --grain 30").stdout

@@ -14,6 +14,22 @@ pub fn cleaning_for(paper: Color, print: Color, grain: u8) -> Cleaning {
   }
 }
 
+// Each channel's middle value, over the pixels whose channels all lie from `low` to `high`.
+pub fn middle_color(book: [Picture], low: Int, high: Int) -> Color? {
+  var channels: [List<u8>; 3] = [[], [], []]
+  for page in book {
+    for pixel in page.rgb.chunks(3) {
+      if pixel.all(value => low <= value <= high) {
+        for i, value in pixel { channels[i].push(value) }
+      }
+    }
+  }
+
+  if channels[0].is_empty() { return none }
+  middles = channels.map(values => values.sorted()[(values.size - 1) / 2])
+  Color { red: middles[0], green: middles[1], blue: middles[2] }
+}
+
 pub fn cleaned(span: Span, value: Int) -> Int {
   (bottom, top) = (Int(span.bottom), Int(span.top))
   if value >= top { return 255 }

@@ -12,21 +12,28 @@ pub fn can_be_print(color: Color) -> Bool { color.highest() <= 80 }
 pub type Paper = Color where can_be_paper(it)
 pub type Print = Color where can_be_print(it)
 
-// A COLOR on the command line.
-pub data Asked { named: Color }
+// A COLOR on the command line, where `auto` names none.
+pub data Asked { named: Color? }
 
 pub Asked is Shown {
-  fn text(self) -> Text { @named.hex() }
+  fn text(self) -> Text {
+    if @named is some(color) { color.hex() } else { "auto" }
+  }
 }
 
 pub Asked is FromText {
-  misfit = "must be six hex digits"
+  misfit = "must be auto or six hex digits"
 
-  fn read(text: Str) -> Asked? { Asked { named: try Color.from_hex(text) } }
+  fn read(text: Str) -> Asked? {
+    if text == "auto" { Asked { named: none } } else { Asked { named: try Color.from_hex(text) } }
+  }
 }
 
-pub type AskedPaper = Asked where can_be_paper(it.named), "needs every channel to be 150 or more"
-pub type AskedPrint = Asked where can_be_print(it.named), "needs every channel to be 80 or less"
+pub type AskedPaper = Asked
+  where can_be_paper(it.named else white), "needs every channel to be 150 or more"
+
+pub type AskedPrint = Asked
+  where can_be_print(it.named else black), "needs every channel to be 80 or less"
 
 // A color that's none isn't cleaned.
 pub data ScanColors { paper: Paper? = none, print: Print? = none, grain: Grain = usual_grain }
