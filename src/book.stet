@@ -2,7 +2,7 @@
 import cores
 import ./census { Census }
 import ./choice { PageTrial, Trial, weightings }
-import ./cleaning { Cleaning }
+import ./cleaning { Cleaning, uncleaned }
 import ./conversion { Conversion, Copier, Strength, ordinary }
 import ./forecast { Standings }
 import ./gray_page { GrayPage, GrayPageMaker }
@@ -136,16 +136,18 @@ fn sample(
   )
 
   if take pass.drafter is some(drafter) { Forecast.keep(position, drafter.finish()) }
-  (found, erased) = erase(pass.sampler.found, cleaning)
+  (found, erased) = erase(pass.sampler.finish(), cleaning)
   trial = PageTrial(found, advice.savings, cleaning, copier)
   Forecast.add_page(trial.known)
   (SampledPage { page, reading, contrasts: proof_only(found), count: found.size, erased }, trial)
 }
 
 // Returns the contrasts that are left, and what became of the others.
-fn erase(found: [Contrast], cleaning: Cleaning) -> (List<Contrast>, Erased?) {
+fn erase(take found: List<Contrast>, cleaning: Cleaning) -> (List<Contrast>, Erased?) {
   claim result.0 == found.filter(contrast => not is_erased(contrast, cleaning))
   claim result.0.size + (result.1?.count else 0) == found.size
+
+  if cleaning == uncleaned { return (found, none) }
 
   left = found.filter(contrast => not cleaning.erases(contrast.first, contrast.second))
   if left.size == found.size { return (left, none) }
@@ -166,7 +168,7 @@ pub fn Survey.choose(self, saving: Strength) -> Conversion {
 
   // A book is only refused if it's cleaned, and no weighting will do at any saving down to none.
   claim if fails choice.LosesTooMuch {
-    @trial.cleaning != ordinary.cleaning and @trial.forces(0, saving) and @trial.is_in_vain(0)
+    @trial.cleaning != uncleaned and @trial.forces(0, saving) and @trial.is_in_vain(0)
   }
 
   // The saving is only lowered, by 5 at a time, while every weighting would lose too much.

@@ -1,7 +1,6 @@
 import io
 import system { FakeDisk }
 import ./choice { LosesTooMuch }
-import ./cleaning { uncleaned }
 import ./color { Color, black, neutral, white }
 import ./conversion { Weights }
 import ./pages { PageError }

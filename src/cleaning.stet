@@ -27,7 +27,12 @@ pub fn Span.stretch(self, value: u8) -> u8 {
   u8((255 * Int(value - @bottom) + width / 2) / width)
 }
 
-pub fn Cleaning.clean(self, color: Color) -> Color {
+pub inline fn Cleaning.clean(self, color: Color) -> Color {
+  claim result.red == @red.stretch(color.red)
+    and result.green == @green.stretch(color.green)
+    and result.blue == @blue.stretch(color.blue)
+
+  if self == uncleaned { return color }  // This only saves the divisions.
   Color {
     red: @red.stretch(color.red),
     green: @green.stretch(color.green),

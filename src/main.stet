@@ -41,7 +41,7 @@ data Options {
   pairs: Size = 10,             // list at most N pairs of colors that still merge
   paper: AskedPaper?,           // the paper's color, to make white: auto or six hex digits
   print: AskedPrint?,           // the print's color, to make black: auto or six hex digits
-  grain: Grain?,                // how far the scanner strays from those colors (default: 10)
+  grain: Grain?,                // how far the scanner strays from those colors, 10 unless given
 } where grain is none or paper is not none or print is not none, "--grain needs --paper or --print"
 
 type Files = List<cli.File> where it.size > 0

@@ -3,7 +3,7 @@
 // cleaning.stet with the program.
 import file_details
 import io
-import ./cleaning { Cleaning }
+import ./cleaning { Cleaning, uncleaned }
 import ./color { Color, black, white }
 import ./conversion { Conversion, Copier }
 import ./sampling { Contrast }
@@ -32,10 +32,10 @@ pub spec fn Printing.closer_than(self, limit: Int, contrasts: [Contrast]) -> Int
   contrasts.count(contrast => @gap(contrast.first, contrast.second) < limit)
 }
 
-// Whether both of its colors clean to pure white, or both to pure black.
+// Whether the book is cleaned, and both of the colors clean to pure white, or both to pure black.
 pub spec fn is_erased(contrast: Contrast, cleaning: Cleaning) -> Bool {
   (first, second) = (cleaning.clean(contrast.first), cleaning.clean(contrast.second))
-  first == second and (first == white or first == black)
+  cleaning != uncleaned and first == second and (first == white or first == black)
 }
 
 // The color of the pixel whose RGB bytes start at `at`.

@@ -89,6 +89,8 @@ pub fn Sampler.add_row(edit self, rgb: [u8]) {
   @next_y += 1
 }
 
+pub fn Sampler.finish(take self) -> List<Contrast> { @found }
+
 // The points that share a y. They're in one row of the grid, in columns that are evenly apart, and
 // `offset` pixels into their cells.
 data Line { row: Size, first: Size, apart: Side, offset: Size }
