@@ -36,19 +36,54 @@ so look at a page of colored print before you copy it.
 | `--saving 0..25` | 15 | How much to lighten a middle gray to save toner, in percent |
 | `--darkening 0..25` | 15 | The copier's darkening: 15 if a 50% gray comes out like a 65% one |
 | `--pairs N` | 10 | How many merging pairs to list |
+| `--paper COLOR` | | A scan's paper, to make white. Every channel has to be 150 or more |
+| `--print COLOR` | | A scan's print, to make black. Every channel has to be 80 or less |
+| `--grain 0..30` | 10 | How far the scanner strays from those colors. It needs one of them |
 
 A gray page only replaces a gray picture: an ordinary file that begins as a binary PGM, or as a PNG
 whose header says gray with no alpha. Anything else under a gray page's name refuses the whole book,
 so move it or choose another folder. A gray original that isn't in the run can't be told from an old
 gray page, and is replaced, so keep those out of the folder.
 
-It exits with 0 even if colors still merge, with 1 if a page can't be read or written or a file is
-in the way, and with 2 for a wrong command line.
+It exits with 0 even if colors still merge, with 1 if a page can't be read or written, a file is in
+the way or cleaning would lose too much, and with 2 for a wrong command line.
 
 On four cores, 128 pages of A4 at 300 dpi take 2 to 3.5 seconds and about 350 MB as scanned PNGs,
 and half a second and 50 MB as PNGs from a drawing program. Most of that memory is gray pages that
 were drafted with a guess at the winning weights, which saves decoding them again if it was right.
 PPM, PGM and interlaced PNG pages are read whole, and take about 50 MB more for each core.
+
+## Converting a scan
+A scan's cream paper comes out gray from edge to edge, and its print isn't black. Cleaning mends
+both. This imitation of a scan takes 33.7% without it:
+
+    $ tmp/graybook sample/scan/*.png --out tmp/clean --paper auto --print auto
+    Paper is #e1d7b9 and print is #282328, with a grain of 10.
+    Gray is 3.1% red, 84.4% green and 12.5% blue, the best of 562 weightings.
+    Contrasts lost: 0 of 4,776 sampled (ordinary brightness: 885)
+    Erased as paper or print: 594 contrasts, as at (412, 0) in sample/scan/mango.png
+
+    Toner coverage on the copy:
+       18.8% (ordinary 39.2%)  sample/scan/mango.png
+    One book takes about 3.8 of a cartridge's rated pages (ordinary brightness: 7.8).
+
+    No sampled colors merge.
+
+A COLOR is `auto` or six hex digits, as in `--paper e1d7b9` or `--print '#282328'`. A shell needs
+those quotes around a `#`. Each channel becomes white from the paper's less the grain, and black up
+to the print's plus the grain, and is stretched evenly in between. Raise the grain if the paper comes
+out speckled.
+
+`auto` takes the middle of all the book's pixels that are within the option's limits. So large pale
+or dark pictures, such as a sky or a night scene, can mislead it, and so can a lot of the scanner's
+lid. Check the report's first line, and name the color if it's wrong. It also reads the book once
+more, so those 128 scanned pages take about twice as long. Named colors take no longer than none.
+
+Whatever is paler than the paper in every channel vanishes, and so does what's darker than the
+print. Contrasts among such colors are reported as erased. Above, that's the lid beside the page, but
+it could be a white cloud, so look at the place that's given. If every weighting would lose more of
+the other contrasts than ordinary brightness does on the uncleaned scan, nothing is written. Try a
+smaller grain or other colors.
 
 ## What's proved
 The claims are stated in the plain terms of src/rules.stet, src/png_rules.stet and

@@ -1,6 +1,7 @@
 #!/usr/bin/env python3
 """Runs the built program, with its real vector instructions, against a plain version in Python."""
 import functools
+import math
 import os
 import random
 import re
@@ -9,9 +10,11 @@ import struct
 import subprocess
 import textwrap
 import zlib
+from fractions import Fraction
 from pathlib import Path
 
 MANGO, LEAF, WHITE, BLACK = bytes([220, 50, 40]), bytes([40, 140, 50]), b"\xff" * 3, b"\0" * 3
+CREAM, SOOT = bytes([215, 205, 175]), bytes([40, 35, 40])
 ADAM7 = [(0, 0, 8, 8), (4, 0, 8, 8), (0, 4, 4, 8), (2, 0, 4, 4), (0, 2, 2, 4), (1, 0, 2, 2),
          (0, 1, 1, 2)]
 
@@ -43,6 +46,11 @@ def copied(gray, darkening):
     return gray - 10 * darkening * gray * (255 - gray) // 2**16
 
 
+def cleaned(value, bottom, top):
+    stretched = Fraction(255 * (value - bottom), top - bottom)
+    return min(max(math.floor(stretched + Fraction(1, 2)), 0), 255)
+
+
 def chunk(kind, body):
     return struct.pack(">I", len(body)) + kind + body + struct.pack(">I", zlib.crc32(kind + body))
 
@@ -61,12 +69,15 @@ def filtered(kind, row, above, pixel_size=3):
     return out
 
 
-def the_readme_example_runs_as_shown():
+def the_readme_examples_run_as_shown():
     project = Path(__file__).resolve().parent.parent
     shutil.copytree(project / "sample", "sample")
-    report = run(*sorted(map(str, Path("sample").glob("*.png"))), "--out", "tmp/gray")
-    shown = textwrap.indent("$ tmp/graybook sample/*.png --out tmp/gray\n" + report, "    ")
-    assert shown in (project / "README.md").read_text(), report
+    for command in ["sample/*.png --out tmp/gray",
+                    "sample/scan/*.png --out tmp/clean --paper auto --print auto"]:
+        pattern, *options = command.split()
+        report = run(*sorted(map(str, Path().glob(pattern))), *options)
+        shown = textwrap.indent(f"$ tmp/graybook {command}\n{report}", "    ")
+        assert shown in (project / "README.md").read_text(), report
 
 
 def every_color_gets_the_plain_gray():
@@ -90,6 +101,28 @@ def every_color_gets_the_plain_gray():
         assert f" {100 * ink / (255 << 24):.1f}% (ordinary" in report, report
 
 
+def every_color_is_cleaned_as_in_the_plain_version():
+    """With each color once in all.ppm, auto finds the middle of each option's range."""
+    write_ppm("pair.ppm", 2, 50_000, (MANGO + LEAF) * 50_000)  # Ordinary brightness loses these.
+    for options, line, tops, bottoms in [
+        ("--paper auto --print auto", "Paper is #cacaca and print is #282828", [192] * 3, [50] * 3),
+        ("--paper 96fec9 --print 500021 --grain 30", "Paper is #96fec9",
+         [120, 224, 171], [110, 30, 63]),
+    ]:
+        report = run("all.ppm", "pair.ppm", "-o", "clean", "--format", "pgm", *options.split())
+        assert report.startswith(line), report
+        reds, greens, blues = [[weight * cleaned(value, bottom, top) for value in range(256)]
+                               for weight, bottom, top in zip(weights_in(report), bottoms, tops)]
+        saving = saving_in(report, 15)
+        by_sum = [lightened((total + 128) // 256, saving) for total in range(255 * 256 + 1)]
+        row_for = functools.cache(lambda start: bytes(by_sum[start + blue] for blue in blues))
+        expected = b"".join(row_for(red + green) for red in reds for green in greens)
+        assert Path("clean/all.pgm").read_bytes() == b"P5\n4096 4096\n255\n" + expected
+
+        ink = sum(expected.translate(bytes(255 - copied(gray, 15) for gray in range(256))))
+        assert f" {100 * ink / (255 << 24):.1f}% (ordinary" in report, report
+
+
 def a_book_of_64_pages_of_a4_at_300_dpi():
     picture = LEAF * 1000 + MANGO * 480 + LEAF * 1000
     write_ppm("p0.ppm", 2480, 3508, picture * 2000 + (WHITE * 60 + BLACK * 20) * 31 * 1508)
@@ -98,6 +131,25 @@ def a_book_of_64_pages_of_a4_at_300_dpi():
     report = run(*[f"p{page}.ppm" for page in range(64)], "-o", "book")
     assert re.search(r"lost: 0 of [\d,]+ sampled \(ordinary brightness: [1-9]", report), report
     assert len({Path(f"book/p{page}.png").read_bytes() for page in range(64)}) == 1
+
+
+def a_scan_of_64_pages_of_a4_comes_out_black_and_white():
+    rng = random.Random(4)
+
+    def grainy(color, count):
+        return bytes(level + rng.randint(-10, 10) for _ in range(count) for level in color)
+
+    rows = [WHITE * 80 + b"".join(grainy(CREAM, 60) + grainy(SOOT, 20) for _ in range(30))
+            for _ in range(4)]
+    write_ppm("c0.ppm", 2480, 3508, b"".join(rows) * 877)
+    for page in range(1, 64):
+        os.link("c0.ppm", f"c{page}.ppm")
+    report = run(*[f"c{page}.ppm" for page in range(64)], "-o", "scan", "--format", "pgm",
+                 "--paper", "auto", "--print", "auto", "--grain", "12")
+    assert "Contrasts lost: 0 of" in report and "Erased as paper or print" in report, report
+    row = b"\xff" * 80 + (b"\xff" * 60 + b"\0" * 20) * 30
+    for page in range(64):
+        assert Path(f"scan/c{page}.pgm").read_bytes() == b"P5\n2480 3508\n255\n" + row * 3508
 
 
 def a_png_gives_the_same_page_as_a_ppm():
@@ -219,9 +271,11 @@ def nothing_but_a_gray_picture_is_replaced():
                           for path in out.iterdir()}
 
 
-the_readme_example_runs_as_shown()
+the_readme_examples_run_as_shown()
 every_color_gets_the_plain_gray()
+every_color_is_cleaned_as_in_the_plain_version()
 a_book_of_64_pages_of_a4_at_300_dpi()
+a_scan_of_64_pages_of_a4_comes_out_black_and_white()
 a_png_gives_the_same_page_as_a_ppm()
 scanned_and_drawn_pngs_get_the_plain_grays()
 a_png_of_many_blocks_has_the_same_grays_as_a_pgm()
