@@ -53,9 +53,7 @@ pub fn pick(contrasts: [Contrast], cleaning: Cleaning, copier: Copier) -> List<R
   for done, contrast in contrasts {
     invariant stands_for(found, contrasts[..done], cleaning, copier)
 
-    if extremes.keep_clear(cleaning.clean(contrast.first), cleaning.clean(contrast.second)) {
-      continue
-    }
+    if extremes.keep_clear(contrast, cleaning) { continue }
 
     edit position = positions[slot(contrast)]
     if edit found.get(position) is some(earlier) and earlier.has_room_for(contrast) {
@@ -100,19 +98,18 @@ fn Extremes.new(copier: Copier) -> Extremes {
   Extremes { copier, darkest, palest }
 }
 
-// The colors have been cleaned.
-fn Extremes.keep_clear(self, a: Color, b: Color) -> Bool {
+fn Extremes.keep_clear(self, contrast: Contrast, cleaning: Cleaning) -> Bool {
   claim every conversion: Conversion {
-    printing = Printing { conversion, copier: @copier }
-    if result {
-      (printing.level_of_cleaned(a) - printing.level_of_cleaned(b)).abs() >= faint_below
+    if result and conversion.cleaning == cleaning {
+      Printing { conversion, copier: @copier }.gap(contrast.first, contrast.second) >= faint_below
     }
   } by {
-    // Each color's copy lies between the extremes for its channels.
-    bounds_hold(self, conversion, a)
-    bounds_hold(self, conversion, b)
+    // Each color's copy lies between the extremes for its cleaned channels.
+    bounds_hold(self, conversion, cleaning.clean(contrast.first))
+    bounds_hold(self, conversion, cleaning.clean(contrast.second))
   }
 
+  (a, b) = (cleaning.clean(contrast.first), cleaning.clean(contrast.second))
   max(@least_gap(a, b), @least_gap(b, a)) >= clear_gap
 }
 

@@ -51,8 +51,10 @@ pub fn LaneCopier.new(copier: Copier) -> LaneCopier {
 inline fn high_product(a: u16, b: u16) -> u16 { u16.wrap((u32(a) * u32(b)) >> 16) }
 
 inline fn LaneSpan.stretch(self, value: u8) -> u16 {
-  scaled = 255 *% (min(max(u16(value), @bottom), @top) -% @bottom) +% (@width >> 1)
+  @divide(255 *% (min(max(u16(value), @bottom), @top) -% @bottom) +% (@width >> 1))
+}
 
+inline fn LaneSpan.divide(self, scaled: u16) -> u16 {
   // This is the quotient or one less, and the remainder says which.
   quotient = high_product(scaled, @inverse)
   if scaled -% quotient *% @width >= @width { quotient +% 1 } else { quotient }
@@ -106,6 +108,23 @@ pub inline fn ColorRow.copied(
 
 proof fn a_lane_is_stretched_plainly(span: Span, value: u8) {
   claim LaneSpan(span).stretch(value) == span.stretch(value)
+
+  width = span.top - span.bottom
+  scaled = 255 * (value.clamp(span.bottom, span.top) - span.bottom) + width / 2
+  a_lane_divides_exactly(span, u16(scaled))
+  prove LaneSpan(span).stretch(value) == LaneSpan(span).divide(u16(scaled))
+  prove span.stretch(value) == scaled / width
+}
+
+proof fn a_lane_divides_exactly(span: Span, scaled: u16) {
+  spec width = span.top - span.bottom
+  claim LaneSpan(span).divide(scaled) == scaled / width
+
+  inverse = 65_535 / width
+  quotient = scaled * inverse / 65_536
+  prove 65_536 - width <= inverse * width <= 65_535
+  prove quotient * width <= scaled < (quotient + 2) * width
+  prove high_product(scaled, LaneSpan(span).inverse) == quotient
 }
 
 proof fn a_lane_is_weighted_plainly(conversion: Conversion, cleaned: Color) {

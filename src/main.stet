@@ -7,7 +7,7 @@ import ./book { Survey }
 import ./census { Census }
 import ./choice { LosesTooMuch }
 import ./conversion { Conversion, Copier, Strength, ordinary }
-import ./pages { PageError }
+import ./pages { Page, PageError }
 import ./report
 import ./rules { was_seen_free_or_gray }
 import ./scan_colors { Asked, AskedPaper, AskedPrint, Grain, ScanColors, usual_grain }
@@ -59,6 +59,36 @@ fn draft_room() -> Int {
   if Machine.memory() is :ok(memory) { memory.available / 4 } else { 0 }
 }
 
+// The pages' checksums come too, if the book had to be read for `auto`.
+fn find_colors(options: Options, planned: [Page]) -> (ScanColors, List<u32>) {
+  claim if succeeds { are_as_asked(result.0, options) }
+
+  needs_census =
+    options.paper is some(Asked { named: none }) or options.print is some(Asked { named: none })
+  (census, checksums) = if needs_census {
+    book.take_census(planned)
+  } else {
+    (Census(), List<u32>())
+  }
+
+  colors = ScanColors {
+    paper: options.paper.map(asked => asked.named else census.paper()),
+    print: options.print.map(asked => asked.named else census.print()),
+    grain: options.grain else usual_grain,
+  }
+
+  (colors, checksums)
+}
+
+// Whether just the colors that were asked for are cleaned, and any that was named is the one used.
+spec fn are_as_asked(colors: ScanColors, options: Options) -> Bool {
+  colors.grain == (options.grain else 10)
+    and (colors.paper is none) == (options.paper is none)
+    and (colors.print is none) == (options.print is none)
+    and (if options.paper?.named is some(named) { colors.paper == named })
+    and (if options.print?.named is some(named) { colors.print == named })
+}
+
 // Whether this is the one conversion that was chosen, for the user's saving and copier.
 spec fn was_chosen(conversion: Conversion, options: Options) -> Bool {
   any Survey.choose(survey, saving) returned chosen {
@@ -75,8 +105,24 @@ fn convert_book(options: Options) {
   claim before report.on_choice(_, reported, _) { was_chosen(reported, options) }
   claim before report.on_merges(_, reported, _) { was_chosen(reported, options) }
 
+  // Every page is cleaned for the colors that were asked for, and the report gives those.
+  claim find_colors.calls.size <= 1
+  claim before writing.save(_, gray) {
+    any find_colors(_, _) returned found {
+      are_as_asked(found.0, options) and gray.conversion.cleaning == found.0.cleaning()
+    }
+  }
+
+  claim before report.on_colors(reported) {
+    any find_colors(_, _) returned found { found.0 == reported }
+  }
+
+  // A book that's refused leaves no folder and no report.
+  claim before io.make_folders(_) { Survey.choose returned _ }
+  claim before io.write_stdout(_) { Survey.choose returned _ }
+
   // Nothing is saved until the whole book has been sampled, or with a conversion that loses more of
-  // its contrasts than ordinary brightness.
+  // its unerased contrasts than ordinary brightness does with no cleaning.
   claim before writing.save(_, gray) {
     any book.survey(sampled, _, _, _, _, _) returned survey {
       sampled.size == options.files.size and survey.lost(gray.conversion) <= survey.lost(ordinary)
@@ -87,20 +133,7 @@ fn convert_book(options: Options) {
 
   planned = pages.plan(options.files, options.out.path(), options.format)
   copier = Copier { darkening: options.darkening }
-  needs_census =
-    options.paper is some(Asked { named: none }) or options.print is some(Asked { named: none })
-  (census, checksums) = if needs_census {
-    book.take_census(planned)
-  } else {
-    (Census(), List<u32>())
-  }
-
-  colors = ScanColors {
-    paper: options.paper.map(asked => asked.named else census.paper()),
-    print: options.print.map(asked => asked.named else census.print()),
-    grain: options.grain else usual_grain,
-  }
-
+  (colors, checksums) = find_colors(options, planned)
   var survey =
     book.survey(planned, checksums, options.saving, colors.cleaning(), copier, draft_room())
   chosen = survey.choose(options.saving)
