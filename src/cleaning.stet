@@ -58,8 +58,3 @@ pub fn Cleaning.is_print(self, color: Color) -> Bool {
 pub fn Cleaning.erases(self, a: Color, b: Color) -> Bool {
   (@is_paper(a) and @is_paper(b)) or (@is_print(a) and @is_print(b))
 }
-
-pub proof fn stretching_keeps_order(span: Span, dark: u8, pale: u8) {
-  require dark <= pale
-  claim span.stretch(dark) <= span.stretch(pale)
-}

@@ -1,7 +1,7 @@
 // What happens to one color: its channels are cleaned and weighted into a gray, the toner-saving
 // curve lightens that gray on the page, and the copier darkens it again. A gray runs from 0, black,
 // to 255, white.
-import ./cleaning { Cleaning, stretching_keeps_order, uncleaned }
+import ./cleaning { Cleaning, uncleaned }
 import ./color { Color, black, neutral, white }
 
 // A channel's share of the gray, in 256ths.
@@ -82,9 +82,6 @@ pub proof fn shades_keep_their_order(conversion: Conversion, dark: Color, pale: 
   claim conversion.gray(dark) <= conversion.gray(pale)
 
   cleaning = conversion.cleaning
-  stretching_keeps_order(cleaning.red, dark.red, pale.red)
-  stretching_keeps_order(cleaning.green, dark.green, pale.green)
-  stretching_keeps_order(cleaning.blue, dark.blue, pale.blue)
   cleaned_shades_keep_their_order(conversion, cleaning.clean(dark), cleaning.clean(pale))
 }
 

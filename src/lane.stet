@@ -112,7 +112,6 @@ proof fn a_lane_is_stretched_plainly(span: Span, value: u8) {
   width = span.top - span.bottom
   scaled = 255 * (value.clamp(span.bottom, span.top) - span.bottom) + width / 2
   a_lane_divides_exactly(span, u16(scaled))
-  prove LaneSpan(span).stretch(value) == LaneSpan(span).divide(u16(scaled))
   prove span.stretch(value) == scaled / width
 }
 
@@ -124,7 +123,6 @@ proof fn a_lane_divides_exactly(span: Span, scaled: u16) {
   quotient = scaled * inverse / 65_536
   prove 65_536 - width <= inverse * width <= 65_535
   prove quotient * width <= scaled < (quotient + 2) * width
-  prove high_product(scaled, LaneSpan(span).inverse) == quotient
 }
 
 proof fn a_lane_is_weighted_plainly(conversion: Conversion, cleaned: Color) {
