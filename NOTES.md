@@ -1,8 +1,8 @@
 # Notes
 
 ## Open questions
-- **Does "in either case" cover `auto`?** We take it to be about the hex digits, so `AUTO` is a wrong
-  command line, as `--format PNG` is.
+- **Does "in either case" cover `auto`?** We take it to be about the hex digits, so `AUTO` is a
+  wrong command line, as `--format PNG` is.
 - **Is a cleaned book refused if it would lose too much with no saving, but not with the saving that
   was asked for?** That can happen, since the saving spreads dark grays apart. We convert it: the
   saving is lowered as before, and the book is only refused if that ends at 0 in vain.
@@ -31,9 +31,9 @@
 - Without `--paper` or `--print`, only pure white and pure black are kept exact. A scan's off-white
   paper isn't bleached unasked, though it can then take more toner than with ordinary brightness.
 - Cleaning changes each channel before it's weighted. The top is the paper's channel less the grain,
-  or 255 without `--paper`. The bottom is the print's plus the grain, or 0 without `--print`. A value
-  becomes 255 × (value − bottom) / (top − bottom), rounded to the nearest with halves up, or 255 from
-  the top up and 0 from the bottom down.
+  or 255 without `--paper`. The bottom is the print's plus the grain, or 0 without `--print`. A
+  value becomes 255 × (value − bottom) / (top − bottom), rounded to the nearest with halves up, or
+  255 from the top up and 0 from the bottom down.
 - `auto` finds one color for the book, from every pixel that's within its option's limits in all
   three channels. Each channel is their middle value, or the lower of two. With no such pixel, paper
   is pure white and print is pure black.

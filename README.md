@@ -71,8 +71,8 @@ both. This imitation of a scan takes 33.7% without it:
 
 A COLOR is `auto` or six hex digits, as in `--paper e1d7b9` or `--print '#282328'`. A shell needs
 those quotes around a `#`. Each channel becomes white from the paper's less the grain, and black up
-to the print's plus the grain, and is stretched evenly in between. Raise the grain if the paper comes
-out speckled.
+to the print's plus the grain, and is stretched evenly in between. Raise the grain if the paper
+comes out speckled.
 
 `auto` takes the middle of all the book's pixels that are within the option's limits. So large pale
 or dark pictures, such as a sky or a night scene, can mislead it, and so can a lot of the scanner's
@@ -80,10 +80,10 @@ lid. Check the report's first line, and name the color if it's wrong. It also re
 more, so those 128 scanned pages take about twice as long. Named colors take no longer than none.
 
 Whatever is paler than the paper in every channel vanishes, and so does what's darker than the
-print. Contrasts among such colors are reported as erased. Above, that's the lid beside the page, but
-it could be a white cloud, so look at the place that's given. If every weighting would lose more of
-the other contrasts than ordinary brightness does on the uncleaned scan, nothing is written. Try a
-smaller grain or other colors.
+print. Contrasts among such colors are reported as erased. Above, that's the lid beside the page,
+but it could be a white cloud, so look at the place that's given. If every weighting would lose more
+of the other contrasts than ordinary brightness does on the uncleaned scan, nothing is written. Try
+a smaller grain or other colors.
 
 ## What's proved
 The claims are stated in the plain terms of src/rules.stet, src/png_rules.stet and
@@ -91,9 +91,14 @@ src/deflate_rules.stet. They're about calls that return, so they don't rule out 
 
 **Grays**
 - The plain formula keeps pure white at 255 and pure black at 0. A color that's no brighter than
-  another in any channel never gets a lighter gray, on the page or in the copier model.
+  another in any channel never gets a lighter gray, on the page or in the copier model. Both hold
+  with any cleaning.
+- A pixel that's at or above the paper less the grain in every channel gets 255, and one that's at
+  or below the print plus the grain gets 0. A channel in between is stretched to the nearest level,
+  halves up. Without `--paper` and `--print`, cleaning changes nothing.
 - One conversion is chosen in a run, for your saving and copier. Every saved page was made with it,
-  drafted or not, and the report is given the same one.
+  drafted or not, and the report is given the same one. It cleans for the grain and the colors that
+  the report is given, and a color that you named is used as it is.
 - A gray page has each of the color rows that it was given, once and in order. Every pixel has the
   plain formula's gray, and the page's toner totals are the plain ones.
 - Its file has the width and height that the reader reported, and just those grays. For a PNG, that
@@ -102,11 +107,16 @@ src/deflate_rules.stet. They're about calls that return, so they don't rule out 
 **The choice**
 
 These are about the contrasts that were sampled. A speck or a very pale tint isn't among them, and
-can fade into the paper without being reported.
-- The chosen conversion loses no more contrasts than ordinary brightness does, with the requested
-  toner saving or with none. That's by a plain count over all that the sampler found on every page,
-  so screening contrasts, grouping repeats and counting in vectors change nothing.
-- The saving is only lowered while every weighting would lose more than ordinary brightness.
+can fade into the paper without being reported. With cleaning, they leave out just those whose
+colors both clean to pure white or both to pure black, and each weighting is judged on the cleaned
+colors.
+- The chosen conversion loses no more contrasts than ordinary brightness does with no cleaning and
+  no saving, or than the ordinary weights do with those that you asked for. That's by a plain count
+  over all that the sampler found on every page, so screening contrasts, grouping repeats and
+  counting in vectors change nothing.
+- The saving is only lowered while every weighting would lose more than ordinary brightness. A book
+  is only refused for its contrasts if it's cleaned and that's still so with no saving. No folder,
+  page or report is then made.
 - At that saving, the fewest lost contrasts win, then the fewest faint ones, and then the weighting
   that's nearest to ordinary brightness. So a book gets the ordinary weights unless others do
   better.
@@ -126,7 +136,7 @@ can fade into the paper without being reported.
 ## What's checked on every run
 - No page that you named would be overwritten, going by what the system says before the start.
 - No two pages would be saved under one name.
-- Each page is an ordinary file, and its CRC-32 hasn't changed since it was sampled.
+- Each page is an ordinary file, and its CRC-32 hasn't changed since it was first read.
 - Each gray page got as many rows as its height, and every page was written.
 - Each block's Huffman codes have no gap or overlap, and cover every symbol that it uses.
 
@@ -144,10 +154,13 @@ The first three refuse the book. The others could only fail by a bug, which woul
   the plain versions in src/plain.tests.
 - That a text which starts with P5 or a damaged header is refused too, that a gray picture isn't,
   and which file a refusal names.
-- How merging pairs are grouped, and the report's words and percentages.
+- Reading a COLOR, and finding one for `auto`, which is compared with sorting the book's pixels.
+  Only its last step, taking the middle of a channel's counts, is proved.
+- How merging pairs are grouped, which erased contrast is pointed to, and the words and figures of
+  the report and of a refusal.
 - That the formula and the claims' idea of a PNG are the right ones. test/whole_book.py compares the
-  built program's grays with a version in Python, for all 16 million colors and for scanned and
-  drawn PNGs, and has zlib read what it writes.
+  built program's grays with a version in Python, for all 16 million colors, cleaned and not, and
+  for scanned and drawn PNGs, and has zlib read what it writes.
 
 The copier model is the textbook curve of dot gain. Neither it nor the thresholds in NOTES.md were
 measured on a real copier, so try a page on yours.
@@ -157,7 +170,8 @@ src/book.stet runs the passes over the pages. Each module's opening comment says
 
 | Job | Modules in src/ |
 |-|-|
-| The formulas, plain and in 16 bits | conversion, lane |
+| The formulas, plain and in 16 bits | conversion, cleaning, lane |
+| A scan's paper and print, named or found | scan_colors, census |
 | Reading a PNG as a stream | png_stream, png_rows, wavefront, sparse_rows, rgba |
 | Reading any page whole | png, png_pixels, netpbm |
 | Finding and counting contrasts | sampling, at_risk, contrast_rows, merges |
