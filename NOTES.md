@@ -1,13 +1,12 @@
 # Notes
 
 ## Open questions
-- **Does "in either case" cover `auto`?** We take it to be about the hex digits, so `AUTO` is a
-  wrong command line, as `--format PNG` is.
-- **Is a cleaned book refused if it would lose too much with no saving, but not with the saving that
-  was asked for?** That can happen, since the saving spreads dark grays apart. We convert it: the
-  saving is lowered as before, and the book is only refused if that ends at 0 in vain.
-- **Do transparent pixels count toward `--paper auto`?** We count them as the white that they show,
-  so a wide transparent margin can mislead it, as a scanner's white lid can.
+- **Should `--darkest` lift pure black too?** Its ticket lifts every gray below N, but SPEC.md and
+  rule 1 keep black print exactly black, and the ticket doesn't name that rule. We keep the rule: a
+  color that's pure black, or cleans to it, stays 0, even in a picture. Every other color is lifted,
+  even one whose gray would be 0. So a shadow that's partly pure black can come out speckled.
+- **Was a book "cleaned" if its cleaning changes nothing,** as with `--paper ffffff --grain 0`? We
+  say no, so its refusal only suggests a lower `--darkest`.
 
 ## Rules that must always hold
 1. White paper stays exactly white, and black print stays exactly black. With cleaning, a pixel
@@ -24,10 +23,11 @@
 7. A book gets ordinary weights unless others keep more contrasts from being lost or faint, and then
    the nearest that do best.
 8. Converting a book never replaces a file that isn't a gray picture.
+9. The report's toner and lost contrasts are those of the grays that were written.
 
 ## Other rules
-- Ordinary brightness is Rec. 601's, with no cleaning and no toner-saving curve, put through the
-  same copier.
+- Ordinary brightness is Rec. 601's, with no cleaning, no toner-saving curve and no lifting, put
+  through the same copier.
 - Without `--paper` or `--print`, only pure white and pure black are kept exact. A scan's off-white
   paper isn't bleached unasked, though it can then take more toner than with ordinary brightness.
 - Cleaning changes each channel before it's weighted. The top is the paper's channel less the grain,
@@ -36,9 +36,12 @@
   255 from the top up and 0 from the bottom down.
 - `auto` finds one color for the book, from every pixel that's within its option's limits in all
   three channels. Each channel is their middle value, or the lower of two. With no such pixel, paper
-  is pure white and print is pure black.
+  is pure white and print is pure black. Transparent pixels count as the white that they show.
+- A COLOR's hex digits can be in either case, but `AUTO` is a wrong command line.
+- `--darkest N` lifts a gray that's below N to N, after cleaning, weighting and the saving, unless
+  rule 1 keeps it black. If N is above 0, the report says so, whether or not any gray changed.
 - Contrasts are sampled, and merging pairs are listed, in the scanned colors. Every weighting is
-  judged on the cleaned ones, for contrasts and for toner.
+  judged on the grays that would be written, cleaned and lifted, for contrasts and for toner.
 - A contrast is erased if both of its colors clean to pure white, or both to pure black. The report
   counts those and points to the first, in the pages' order. They count in no other figure.
 - Neighbors are sampled on a staggered grid of about 300 by 300 points, or at every pixel of a small
@@ -57,9 +60,13 @@
 - A weighting's distance is the sum of its three differences from 77 red, 150 green and 29 blue, in
   256ths, each without its sign. So 32, 192, 32 is 90 away.
 - The saving is lowered by 5 at a time, and only while the best weighting loses more contrasts than
-  ordinary brightness. The report then says so. If it still loses more with no saving, which takes
-  cleaning, the book is refused with both counts, and nothing is written or printed on standard
-  output.
+  ordinary brightness. The report then says so. `--darkest` is never lowered. If the best still
+  loses more with no saving, which takes cleaning or lifting, the book is refused with both counts,
+  and nothing is written or printed on standard output.
+- That refusal suggests a lower `--darkest` if it's above 0, and speaks of cleaning and the grain
+  only if the book was cleaned.
+- A book that passes at some saving on the way down is converted, even if it would be refused with
+  none. That can happen, since the saving spreads dark grays apart.
 - The chosen conversion may take more toner than ordinary brightness. The report shows both.
 - The toner estimate takes each picture to fill one sheet, and a rated page to be 5% covered.
 - Merging pairs that look alike are listed as one, commonest first. Pixels count from the top left.
