@@ -133,6 +133,16 @@ simd fn batch_losses(rows: [PairRow], conversion: Conversion, copier: Copier) ->
   claim result.lost == weight(rows, printing, lost_below)
   claim result.faint == weight(rows, printing, faint_below)
 
+  if conversion.darkest > 0 { return count_losses(rows, conversion, copier) }
+
+  // With a constant 0, this copy of the loop is compiled without the lifting.
+  count_losses(rows, Conversion { ..conversion, darkest: 0 }, copier)
+}
+
+inline fn count_losses(rows: [PairRow], conversion: Conversion, copier: Copier) -> Losses {
+  require rows.size <= rows_per_batch
+
+  spec printing = Printing { conversion, copier }
   (lane_conversion, lane_copier) = (LaneConversion(conversion), LaneCopier(copier))
   var lost = [u16(0); lanes], faint = [u16(0); lanes]
   for done, row in rows {

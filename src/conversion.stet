@@ -1,6 +1,6 @@
 // What happens to one color: its channels are cleaned and weighted into a gray, the toner-saving
-// curve lightens that gray on the page, and the copier darkens it again. A gray runs from 0, black,
-// to 255, white.
+// curve lightens that gray on the page, it's lifted if it's still too dark, and the copier darkens
+// it again. A gray runs from 0, black, to 255, white.
 import ./cleaning { Cleaning, uncleaned }
 import ./color { Color, black, neutral, white }
 
@@ -17,11 +17,19 @@ pub const max_strength = 25
 // Turns a Strength into the fixed-point factor of its curve.
 pub const strength_scale = 10
 
-pub data Conversion { weights: Weights, saving: Strength, cleaning: Cleaning = uncleaned }
+// The darkest gray that a page may have, apart from black print.
+pub type Darkest = Int where 0 <= it <= 128
+
+pub data Conversion {
+  weights: Weights,
+  saving: Strength,
+  cleaning: Cleaning = uncleaned,
+  darkest: Darkest = 0,
+}
 
 pub data Copier { darkening: Strength }
 
-// Rec. 601 brightness, with no cleaning and no toner-saving curve.
+// Rec. 601 brightness, with no cleaning, no toner-saving curve and no lifting.
 pub const ordinary = Conversion { weights: Weights { red: 77, green: 150, blue: 29 }, saving: 0 }
 
 // How far these are from ordinary brightness, in 256ths.
@@ -53,12 +61,16 @@ pub fn Conversion.gray(self, color: Color) -> u8 {
   claim if color == black { result == 0 }
   claim if @cleaning.is_paper(color) { result == 255 }
   claim if @cleaning.is_print(color) { result == 0 }
+  claim @cleaning.is_print(color) or result >= @darkest
 
   @gray_of_cleaned(@cleaning.clean(color))
 }
 
 pub fn Conversion.gray_of_cleaned(self, cleaned: Color) -> u8 {
-  lighten(@weights.mix(cleaned), @saving)
+  gray = lighten(@weights.mix(cleaned), @saving)
+
+  // Print is known by its color, since a weighting can give other colors a gray of 0 too.
+  if cleaned == black { gray } else { max(gray, u8(@darkest)) }
 }
 
 // The gray that comes out of the copier. This is the usual parabola of dot gain: toner spreads at
@@ -74,6 +86,19 @@ pub fn Copier.copied(self, gray: u8) -> u8 {
 // No weighting changes a page that's already gray.
 pub proof fn grays_are_mixed_unchanged(weights: Weights, level: u8) {
   claim weights.mix(neutral(level)) == level
+}
+
+// Lifting takes a gray that's too dark to just the limit, and leaves print and all others alone.
+pub proof fn only_dark_grays_are_lifted(conversion: Conversion, color: Color) {
+  spec unlifted = Conversion { ..conversion, darkest: 0 }.gray(color)
+  claim if unlifted < conversion.darkest and not conversion.cleaning.is_print(color) {
+    conversion.gray(color) == conversion.darkest
+  } else {
+    conversion.gray(color) == unlifted
+  }
+
+  claim unlifted
+    == lighten(conversion.weights.mix(conversion.cleaning.clean(color)), conversion.saving)
 }
 
 // Shading is never turned inside out.

@@ -17,7 +17,15 @@ pub type ColorRow { red: [u8; lanes], green: [u8; lanes], blue: [u8; lanes] }
 type LaneSpan { bottom: u16, top: u16, width: u16, inverse: u16 }
 type LaneCleaning { red: LaneSpan, green: LaneSpan, blue: LaneSpan }
 
-pub type LaneConversion { red: u16, green: u16, blue: u16, saving: u16, cleaning: LaneCleaning? }
+pub type LaneConversion {
+  red: u16,
+  green: u16,
+  blue: u16,
+  saving: u16,
+  cleaning: LaneCleaning?,
+  darkest: u16,
+}
+
 pub type LaneCopier { darkening: u16 }
 
 fn LaneSpan.new(span: Span) -> LaneSpan {
@@ -41,7 +49,15 @@ pub fn LaneConversion.new(conversion: Conversion) -> LaneConversion {
     } else {
       none
     },
+    darkest: u16(conversion.darkest),
   }
+}
+
+pub inline fn LaneConversion.lifts(self) -> Bool { @darkest > 0 }
+
+// A loop that's inlined with this is compiled without the lifting.
+pub inline fn LaneConversion.unlifted(self) -> LaneConversion {
+  LaneConversion { ..self, darkest: 0 }
 }
 
 pub fn LaneCopier.new(copier: Copier) -> LaneCopier {
@@ -60,20 +76,28 @@ inline fn LaneSpan.divide(self, scaled: u16) -> u16 {
   if scaled -% quotient *% @width >= @width { quotient +% 1 } else { quotient }
 }
 
+// Stands for pure black's mix where grays are lifted, since other colors can mix to 0 too.
+const print_mark = 256
+
 // The mix of channels that need no cleaning, or have had it.
 inline fn LaneConversion.weigh(self, red: u16, green: u16, blue: u16) -> u16 {
-  (@red *% red +% @green *% green +% @blue *% blue +% 128) >> 8
+  gray = (@red *% red +% @green *% green +% @blue *% blue +% 128) >> 8
+  marked = if (red | green | blue) == 0 { print_mark } else { gray }
+  if @darkest == 0 { gray } else { marked }
 }
 
-// The gray before the toner-saving curve.
+// The gray before the toner-saving curve, or `print_mark`.
 pub inline fn LaneConversion.mix(self, red: u8, green: u8, blue: u8) -> u16 {
   spans = @cleaning else return @weigh(red, green, blue)
   @weigh(spans.red.stretch(red), spans.green.stretch(green), spans.blue.stretch(blue))
 }
 
-pub inline fn LaneConversion.lighten(self, gray: u16) -> u16 {
-  ink = 255 -% gray
-  gray +% (high_product(gray *% ink, ink *% @saving) >> 7)
+// The gray on the page, after the toner-saving curve and any lifting.
+pub inline fn LaneConversion.lighten(self, mixed: u16) -> u16 {
+  ink = 255 -% mixed
+  gray = mixed +% (high_product(mixed *% ink, ink *% @saving) >> 7)
+  lifted = if mixed == print_mark { 0 } else { max(gray, @darkest) }
+  if @darkest == 0 { gray } else { lifted }
 }
 
 pub inline fn LaneCopier.copied(self, gray: u16) -> u16 {

@@ -15,7 +15,7 @@ test "a book's ink is the plain version's, over every pixel" (
   var palette = Palette()
   for page in book { palette.add_all(samples.palette_of(page)) }
 
-  conversion = plain.any_conversion(plain.any_cleaning())
+  conversion = plain.any_conversion(plain.any_cleaning(), plain.any_darkest())
   expect palette.rows(conversion.cleaning).ink(conversion, copier)
     == book.sum(page => plain.ink(page, conversion, copier))
 }

@@ -2,7 +2,7 @@
 import sim
 import ./cleaning { Cleaning, Span, uncleaned }
 import ./color { Color, are_distinct, squared_distance }
-import ./conversion { Conversion, Copier, Weights }
+import ./conversion { Conversion, Copier, Darkest, Weights }
 import ./picture { Picture }
 import ./sampling { Contrast }
 
@@ -39,11 +39,11 @@ pub fn cleaned(span: Span, value: Int) -> Int {
 
 pub fn gray(conversion: Conversion, red: Int, green: Int, blue: Int) -> Int {
   (weights, spans) = (conversion.weights, conversion.cleaning)
-  total = weights.red * cleaned(spans.red, red)
-    + weights.green * cleaned(spans.green, green)
-    + weights.blue * cleaned(spans.blue, blue)
-  mixed = (total + 128) / 256
-  mixed + 10 * conversion.saving * mixed * (255 - mixed).pow(2) / 8_388_608
+  levels = [cleaned(spans.red, red), cleaned(spans.green, green), cleaned(spans.blue, blue)]
+  mixed =
+    (weights.red * levels[0] + weights.green * levels[1] + weights.blue * levels[2] + 128) / 256
+  saved = mixed + 10 * conversion.saving * mixed * (255 - mixed).pow(2) / 8_388_608
+  if saved < conversion.darkest and levels != [0, 0, 0] { conversion.darkest } else { saved }
 }
 
 pub fn grays(picture: Picture, conversion: Conversion) -> List<u8> {
@@ -134,13 +134,18 @@ pub fn any_cleaning() -> Cleaning {
   Cleaning { red: any_span(), green: any_span(), blue: any_span() }
 }
 
-pub fn any_conversion(cleaning: Cleaning = uncleaned) -> Conversion {
+pub fn any_darkest() -> Darkest {
+  if Sim.below(2) == 0 { 0 } else { 1 + Sim.below(128) }
+}
+
+pub fn any_conversion(cleaning: Cleaning = uncleaned, darkest: Darkest = 0) -> Conversion {
   red = Sim.below(257)
   green = Sim.below(257 - red)
   Conversion {
     weights: Weights { red, green, blue: 256 - red - green },
     saving: Sim.below(26),
     cleaning,
+    darkest,
   }
 }
 

@@ -176,15 +176,24 @@ simd fn mix(blocks: [u32], rgb: [u8], conversion: LaneConversion, edit levels: [
   claim every block in blocks { is_mixed(levels[block], block, rgb, conversion) }
   claim every block, mixed in levels { lists(blocks, block) or mixed == (old levels)[block] }
 
-  usual = LaneConversion(ordinary)
   for block in blocks {
     colors = rgb.chunk(block, block_bytes)
-    edit mixed = levels[block]
-    for k in 0..block_pixels {
-      (red, green, blue) = (colors[3 * k], colors[3 * k + 1], colors[3 * k + 2])
-      mixed.chosen[k] = conversion.mix(red, green, blue)
-      mixed.ordinary[k] = usual.mix(red, green, blue)
+    if conversion.lifts() {
+      mix_block(colors, conversion, edit levels[block])
+    } else {
+      mix_block(colors, conversion.unlifted(), edit levels[block])
     }
+  }
+}
+
+inline fn mix_block(colors: [u8], conversion: LaneConversion, edit mixed: Levels) {
+  require colors.size == block_bytes
+
+  usual = LaneConversion(ordinary)
+  for k in 0..block_pixels {
+    (red, green, blue) = (colors[3 * k], colors[3 * k + 1], colors[3 * k + 2])
+    mixed.chosen[k] = conversion.mix(red, green, blue)
+    mixed.ordinary[k] = usual.mix(red, green, blue)
   }
 }
 
@@ -219,7 +228,12 @@ simd fn apply_curves(
   for done, block in blocks {
     invariant are_curved(old levels, levels, blocks[..done], conversion, copier)
 
-    curve_block(conversion, copier, edit levels[block], edit grays.chunk(block, block_pixels))
+    edit block_grays = grays.chunk(block, block_pixels)
+    if conversion.lifts() {
+      curve_block(conversion, copier, edit levels[block], edit block_grays)
+    } else {
+      curve_block(conversion.unlifted(), copier, edit levels[block], edit block_grays)
+    }
   }
 }
 

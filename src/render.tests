@@ -1,4 +1,5 @@
-import ./color { black, white }
+import ./color { Color, black, neutral, white }
+import ./conversion { Weights }
 import ./picture { Picture }
 import ./plain
 import ./samples { square }
@@ -31,7 +32,7 @@ test "pages of any width have the plain version's pixels and ink" (
     samples.noise(Int(width) + 1, 3, seed)
   }
 
-  conversion = plain.any_conversion(plain.any_cleaning())
+  conversion = plain.any_conversion(plain.any_cleaning(), plain.any_darkest())
   (grays, ink) = rendered(page, conversion, copier)
   expect grays == plain.grays(page, conversion)
   expect ink.chosen == plain.ink(page, conversion, copier)
@@ -46,8 +47,41 @@ test "a change in any one byte of a row is noticed" {
 
 test "paper stays white and print stays black" (is_print: [Bool; 70]) {
   picture = samples.painted(70, 1, (x, _) => if is_print[x] { black } else { white })
-  expect rendered(picture, plain.any_conversion(plain.any_cleaning()), usual_copier).0
-    == is_print.map(is_black => if is_black { u8(0) } else { 255 })
+  expect rendered(
+    picture,
+    plain.any_conversion(plain.any_cleaning(), plain.any_darkest()),
+    usual_copier,
+  ).0 == is_print.map(is_black => if is_black { u8(0) } else { 255 })
+}
+
+test "a color whose gray would be 0 is lifted, unless it's pure black" {
+  darkest = each(1, 2, 128)
+  colors = [
+    black,
+    Color { ..black, red: 1 },
+    Color { ..black, green: 1 },
+    Color { ..black, blue: 255 },
+  ]
+  conversion = Conversion {
+    weights: each(Weights { red: 256, green: 0, blue: 0 }, Weights { red: 0, green: 256, blue: 0 }),
+    saving: 0,
+    darkest,
+  }
+
+  (grays, _) = rendered(samples.painted(4, 1, (x, _) => colors[x]), conversion, usual_copier)
+  expect grays == [0, u8(darkest), u8(darkest), u8(darkest)]
+}
+
+test "print that cleans to black isn't lifted, and a color just above it is" {
+  colors = [black, neutral(50), Color { ..neutral(50), blue: 51 }]
+  conversion = Conversion {
+    ..ordinary,
+    cleaning: plain.cleaning_for(white, neutral(40), 10),
+    darkest: 90,
+  }
+
+  (grays, _) = rendered(samples.painted(3, 1, (x, _) => colors[x]), conversion, usual_copier)
+  expect grays == [0, 0, 90]
 }
 
 test "print covers its own area, on any copier" (conversion: Conversion, copier: Copier) {
