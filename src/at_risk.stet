@@ -5,8 +5,8 @@ import ./cleaning { Cleaning }
 import ./color { Color, neutral }
 import ./contrast_rows { clear_gap }
 import ./conversion {
-  Conversion, Copier, a_gray_stays_within_its_channels, copies_keep_their_order, max_strength,
-  ordinary,
+  Conversion, Copier, Darkest, a_gray_stays_within_its_channels, copies_keep_their_order,
+  max_strength, ordinary,
 }
 import ./rules { Printing, faint_below }
 import ./sampling { Contrast }
@@ -26,18 +26,19 @@ pub spec fn Repeated.weight(self, printing: Printing, limit: Int) -> Int {
   if printing.gap(@contrast.first, @contrast.second) < limit { @count } else { 0 }
 }
 
-// Whatever the weights and the saving, counting the entries is as good as counting all of the
-// contrasts.
+// Whatever the weights and the saving, and with any lifting up to `darkest`, counting the entries
+// is as good as counting all of the contrasts.
 pub spec fn stands_for(
   picked: [Repeated],
   contrasts: [Contrast],
   cleaning: Cleaning,
+  darkest: Darkest,
   copier: Copier,
 ) -> Bool {
   every conversion: Conversion {
     printing = Printing { conversion, copier }
     every limit in 0..=faint_below {
-      if conversion.cleaning == cleaning {
+      if conversion.cleaning == cleaning and conversion.darkest <= darkest {
         weight(picked, printing, limit) == printing.closer_than(limit, contrasts)
       }
     }
@@ -45,13 +46,18 @@ pub spec fn stands_for(
 }
 
 // The entries keep their scanned colors.
-pub fn pick(contrasts: [Contrast], cleaning: Cleaning, copier: Copier) -> List<Repeated> {
-  claim stands_for(result, contrasts, cleaning, copier)
+pub fn pick(
+  contrasts: [Contrast],
+  cleaning: Cleaning,
+  darkest: Darkest,
+  copier: Copier,
+) -> List<Repeated> {
+  claim stands_for(result, contrasts, cleaning, darkest, copier)
 
-  extremes = Extremes(copier)
+  extremes = Extremes(darkest, copier)
   var found = List<Repeated>(), positions = [Size(0); 1 << slot_bits]
   for done, contrast in contrasts {
-    invariant stands_for(found, contrasts[..done], cleaning, copier)
+    invariant stands_for(found, contrasts[..done], cleaning, darkest, copier)
 
     if extremes.keep_clear(contrast, cleaning) { continue }
 
@@ -77,30 +83,33 @@ fn Repeated.has_room_for(self, other: Contrast) -> Bool {
   @contrast.first == other.first and @contrast.second == other.second and @count < u8.max_value()
 }
 
-// The darkest and the palest that each mixed gray can come out of the copier, at any saving.
-type Extremes { copier: Copier, darkest: [u8; 256], palest: [u8; 256] }
+// The darkest and the palest that each mixed gray can come out of the copier, at any saving, and
+// with any lifting up to `lifted_to`.
+type Extremes { lifted_to: Darkest, copier: Copier, darkest: [u8; 256], palest: [u8; 256] }
   claim every level in 0..256 {
     @darkest[level] == @copier.copied(u8(level))
-      and @palest[level] == @copier.copied(lightest.gray_of_cleaned(neutral(u8(level))))
+      and @palest[level] == @copier.copied(lightest(@lifted_to).gray_of_cleaned(neutral(u8(level))))
   }
 
-const lightest = Conversion { ..ordinary, saving: max_strength }
+fn lightest(darkest: Darkest) -> Conversion {
+  Conversion { ..ordinary, saving: max_strength, darkest }
+}
 
-fn Extremes.new(copier: Copier) -> Extremes {
-  claim result.copier == copier
+fn Extremes.new(lifted_to: Darkest, copier: Copier) -> Extremes {
+  claim result.lifted_to == lifted_to and result.copier == copier
 
   var darkest = [u8(0); 256], palest = [u8(0); 256]
   for level in 0..256 {
     darkest[level] = copier.copied(u8(level))
-    palest[level] = copier.copied(lightest.gray_of_cleaned(neutral(u8(level))))
+    palest[level] = copier.copied(lightest(lifted_to).gray_of_cleaned(neutral(u8(level))))
   }
 
-  Extremes { copier, darkest, palest }
+  Extremes { lifted_to, copier, darkest, palest }
 }
 
 fn Extremes.keep_clear(self, contrast: Contrast, cleaning: Cleaning) -> Bool {
   claim every conversion: Conversion {
-    if result and conversion.cleaning == cleaning {
+    if result and conversion.cleaning == cleaning and conversion.darkest <= @lifted_to {
       Printing { conversion, copier: @copier }.gap(contrast.first, contrast.second) >= faint_below
     }
   } by {
@@ -119,12 +128,18 @@ fn Extremes.least_gap(self, dark: Color, pale: Color) -> Int {
 
 // Any mix of a color's channels lies between the lowest and the highest of them.
 proof fn bounds_hold(extremes: Extremes, conversion: Conversion, color: Color) {
+  require conversion.darkest <= extremes.lifted_to
   claim extremes.darkest[color.lowest()]
     <= extremes.copier.copied(conversion.gray_of_cleaned(color))
     <= extremes.palest[color.highest()]
 
   gray = conversion.gray_of_cleaned(color)
-  a_gray_stays_within_its_channels(conversion, color, lightest)
+  strongest = lightest(extremes.lifted_to)
+  a_gray_stays_within_its_channels(conversion, color, strongest)
   copies_keep_their_order(extremes.copier, color.lowest(), gray)
-  copies_keep_their_order(extremes.copier, gray, lightest.gray_of_cleaned(neutral(color.highest())))
+  copies_keep_their_order(
+    extremes.copier,
+    gray,
+    strongest.gray_of_cleaned(neutral(color.highest())),
+  )
 }

@@ -90,7 +90,7 @@ pub type PageTrial {
   pub readonly copier: Copier,
   pub readonly known: List<Scores>,
 }
-  claim stands_for(@at_risk, @sampled, @cleaning, @copier)
+  claim stands_for(@at_risk, @sampled, @cleaning, 0, @copier)
   claim @contrasts.picked == @at_risk and @contrasts.cleaning == @cleaning
   claim @allowed
     == Printing { conversion: ordinary, copier: @copier }.closer_than(lost_below, @sampled)
@@ -125,12 +125,12 @@ pub fn PageTrial.new(
 ) -> PageTrial {
   claim result.sampled == sampled and result.cleaning == cleaning and result.copier == copier
 
-  picked = at_risk.pick(sampled, cleaning, copier)
+  picked = at_risk.pick(sampled, cleaning, 0, copier)
   contrasts = ContrastRows.of(picked, cleaning)
   allowed = if cleaning == uncleaned {
     contrasts.losses(ordinary, copier).lost
   } else {
-    ContrastRows.of(at_risk.pick(sampled, uncleaned, copier), uncleaned)
+    ContrastRows.of(at_risk.pick(sampled, uncleaned, 0, copier), uncleaned)
       .losses(ordinary, copier).lost
   }
 

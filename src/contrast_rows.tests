@@ -6,9 +6,9 @@ import ./sampling { Contrast }
 test "counts what the plain version counts" (width: u8, seed: u32, copier: Copier) {
   var contrasts = samples.contrasts(samples.noise(Int(width) + 1, 1, seed))
   contrasts.append(copy contrasts[..contrasts.size / 2])
-  cleaning = plain.any_cleaning()
-  rows = ContrastRows.of(at_risk.pick(contrasts, cleaning, copier), cleaning)
-  conversion = plain.any_conversion(cleaning)
+  (cleaning, darkest) = (plain.any_cleaning(), plain.any_darkest())
+  rows = ContrastRows.of(at_risk.pick(contrasts, cleaning, darkest, copier), cleaning)
+  conversion = plain.any_conversion(cleaning, darkest)
   expect rows.losses(conversion, copier) == Losses {
     lost: plain.closer_than(20, contrasts, conversion, copier),
     faint: plain.closer_than(40, contrasts, conversion, copier),

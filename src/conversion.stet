@@ -121,13 +121,13 @@ proof fn cleaned_shades_keep_their_order(conversion: Conversion, dark: Color, pa
   )
 }
 
-// A stronger saving may lift a gray further, but no higher than it would lift the highest channel.
+// A stronger conversion may raise a gray further, but no higher than it would the highest channel.
 pub proof fn a_gray_stays_within_its_channels(
   conversion: Conversion,
   color: Color,
   stronger: Conversion,
 ) {
-  require conversion.saving <= stronger.saving
+  require conversion.saving <= stronger.saving, conversion.darkest <= stronger.darkest
   claim color.lowest()
     <= conversion.gray_of_cleaned(color)
     <= stronger.gray_of_cleaned(neutral(color.highest()))

@@ -16,7 +16,7 @@ test "shades of one pair are reported together, and before a rarer pair" {
   ] {
     merges.add_page(
       page,
-      at_risk.pick(samples.contrasts(picture), ordinary.cleaning, copier),
+      at_risk.pick(samples.contrasts(picture), ordinary.cleaning, 0, copier),
       ordinary,
       copier,
     )
@@ -31,9 +31,14 @@ test "shades of one pair are reported together, and before a rarer pair" {
 
 test "each lost contrast is in exactly one pair" (seed: u32, copier: Copier) {
   contrasts = samples.contrasts(samples.noise(12, 12, seed))
-  conversion = plain.any_conversion(plain.any_cleaning())
+  conversion = plain.any_conversion(plain.any_cleaning(), plain.any_darkest())
   var merges = Merges()
-  merges.add_page(0, at_risk.pick(contrasts, conversion.cleaning, copier), conversion, copier)
+  merges.add_page(
+    0,
+    at_risk.pick(contrasts, conversion.cleaning, conversion.darkest, copier),
+    conversion,
+    copier,
+  )
   expect merges.commonest(contrasts.size).sum(merge => merge.count)
     == plain.closer_than(20, contrasts, conversion, copier)
 }
