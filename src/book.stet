@@ -3,7 +3,7 @@ import cores
 import ./census { Census }
 import ./choice { PageTrial, Trial, weightings }
 import ./cleaning { Cleaning, uncleaned }
-import ./conversion { Conversion, Copier, Strength, ordinary }
+import ./conversion { Conversion, Copier, Darkest, Strength, ordinary }
 import ./forecast { Standings }
 import ./gray_page { GrayPage, GrayPageMaker }
 import ./merges { Merges }
@@ -73,6 +73,7 @@ pub fn survey(
   checksums: [u32],
   saving: Strength,
   cleaning: Cleaning,
+  darkest: Darkest,
   copier: Copier,
   draft_room: Int,
 ) -> Survey {
@@ -80,12 +81,14 @@ pub fn survey(
     result.trial.cleaning == cleaning and result.copier == copier and are_of(result.pages, book)
   }
 
+  claim if succeeds { result.trial.darkest == darkest }
+
   var pages = List<SampledPage>(), trials = List<PageTrial>()
-  with Forecast = Standings(book.size, saving, cleaning, draft_room) {
+  with Forecast = Standings(book.size, saving, cleaning, darkest, draft_room) {
     positions = List.filled_by(book.size, position => position)
     for done, (sampled, trial) in take cores.map(
       positions,
-      at => sample(book[at], checksums.get(at), at, cleaning, copier),
+      at => sample(book[at], checksums.get(at), at, cleaning, darkest, copier),
     ) {
       invariant are_of(pages, book[..done])
 
@@ -96,7 +99,7 @@ pub fn survey(
     for position, draft in take Forecast.take_drafts() { pages[position].draft = draft }
   }
 
-  Survey { pages, trial: Trial { pages: trials, cleaning }, copier }
+  Survey { pages, trial: Trial { pages: trials, cleaning, darkest }, copier }
 }
 
 type FirstPass { sampler: Sampler, drafter: GrayPageMaker? }
@@ -111,6 +114,7 @@ fn sample(
   earlier: u32?,
   position: Size,
   cleaning: Cleaning,
+  darkest: Darkest,
   copier: Copier,
 ) -> (SampledPage, PageTrial) {
   claim if succeeds {
@@ -137,7 +141,7 @@ fn sample(
 
   if take pass.drafter is some(drafter) { Forecast.keep(position, drafter.finish()) }
   (found, erased) = erase(pass.sampler.finish(), cleaning)
-  trial = PageTrial(found, advice.savings, cleaning, copier)
+  trial = PageTrial(found, advice.savings, cleaning, darkest, copier)
   Forecast.add_page(trial.known)
   (SampledPage { page, reading, contrasts: proof_only(found), count: found.size, erased }, trial)
 }
@@ -165,10 +169,14 @@ pub fn Survey.choose(self, saving: Strength) -> Conversion {
   }
 
   claim if succeeds { result.cleaning == @trial.cleaning }
+  claim if succeeds { result.darkest == @trial.darkest }
 
-  // A book is only refused if it's cleaned, and no weighting will do at any saving down to none.
+  // A book is only refused if it's cleaned or lifted, and no weighting will do at any saving down
+  // to none.
   claim if fails choice.LosesTooMuch {
-    @trial.cleaning != uncleaned and @trial.forces(0, saving) and @trial.is_in_vain(0)
+    (@trial.cleaning != uncleaned or @trial.darkest > 0)
+      and @trial.forces(0, saving)
+      and @trial.is_in_vain(0)
   }
 
   // The saving is only lowered, by 5 at a time, while every weighting would lose too much.

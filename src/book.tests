@@ -1,4 +1,5 @@
 import io
+import sim
 import system { FakeDisk }
 import ./choice { LosesTooMuch }
 import ./color { Color, black, neutral, white }
@@ -29,8 +30,9 @@ fn surveyed(
   saving: Strength = 15,
   copier: Copier = usual_copier,
   cleaning: Cleaning = uncleaned,
+  darkest: Darkest = 0,
 ) -> Survey {
-  survey(saved(pictures), [], saving, cleaning, copier, draft_room)
+  survey(saved(pictures), [], saving, cleaning, darkest, copier, draft_room)
 }
 
 // With no saving, three weightings that are equally near keep these colors apart.
@@ -41,10 +43,13 @@ test "whatever was drafted, and in whatever order, each page gets the chosen con
   pictures = [square(black, white), square(black, white), square(mango, leaf), square(leaf, mango)]
   draft_room = each(0, 1, 1 << 20)
   cleaning = each(uncleaned, plain.cleaning_for(cream, soot, 10))
+  darkest = each(0, 128)
   simulate(only: [], () => {
-    var found = surveyed(pictures, draft_room, cleaning: cleaning)
+    var found = surveyed(pictures, draft_room, cleaning: cleaning, darkest: darkest)
     chosen = found.choose(15)
-    expect found.trial.lost(chosen) == 0 and chosen.cleaning == cleaning
+    expect found.trial.lost(chosen) == 0
+      and chosen.cleaning == cleaning
+      and chosen.darkest == darkest
     written = found.write_pages(chosen)
     for i, picture in pictures {
       expect png.decode(io.read("./{i}.png")).rgb
@@ -80,7 +85,7 @@ test "the census is of every page, in whatever order they're read" {
     (census, checksums) = take_census(book)
     expect census.paper() == plain.middle_color(pictures, 150, 255)
     expect census.print() == plain.middle_color(pictures, 0, 80)
-    expect survey(book, checksums, 15, uncleaned, usual_copier, 0).pages.size == 5
+    expect survey(book, checksums, 15, uncleaned, 0, usual_copier, 0).pages.size == 5
   })
 }
 
@@ -88,7 +93,7 @@ test "a page that changes after the census is refused" {
   book = saved([square(soot, cream), square(cream, soot)])
   (_, checksums) = take_census(book)
   io.save("1.in", png_files.of_picture(square(mango, white)))
-  expect survey(book, checksums, 15, uncleaned, usual_copier, 0) fails PageError.changed(_)
+  expect survey(book, checksums, 15, uncleaned, 0, usual_copier, 0) fails PageError.changed(_)
 }
 
 test "a color picture that takes a page's name after the start isn't replaced" {
@@ -160,14 +165,41 @@ test "a book is refused if cleaning loses more than ordinary brightness, even wi
   cleaning = plain.cleaning_for(neutral(230), black, 10)
   saving = each(0, 3)
   expect surveyed(book, 0, saving, Copier { darkening: 25 }, cleaning)
-    .choose(saving) fails LosesTooMuch { lost: 32, allowed: 16 }
+    .choose(saving) fails LosesTooMuch { lost: 32, allowed: 16, .. }
 }
 
 test "a cleaned book that only the saving keeps readable isn't refused" {
   book = [square(neutral(50), black)]
   found = surveyed(book, 0, cleaning: plain.cleaning_for(white, neutral(25), 0))
   expect found.choose(15).saving == 15
-  expect found.choose(0) fails LosesTooMuch { lost: 16, allowed: 0 }
+  expect found.choose(0) fails LosesTooMuch { lost: 16, allowed: 0, .. }
+}
+
+test "a book is refused if lifting merges grays that ordinary brightness keeps apart" {
+  book = [square(neutral(10), neutral(125))]
+  expect surveyed(book, 0, 3, darkest: 128).choose(3) fails LosesTooMuch {
+    lost: 16,
+    allowed: 0,
+    is_cleaned: false,
+    is_lifted: true,
+  }
+}
+
+test "ordinary brightness isn't lifted, even where that would keep a contrast" {
+  found = surveyed([square(neutral(33), black)], 0, 0, Copier { darkening: 25 }, darkest: 128)
+  expect found.trial.allowed() == 16
+  expect found.trial.lost(found.choose(0)) == 0
+}
+
+test "a tie is settled by the toner of the lifted grays" {
+  // More blue would lighten the blue page, but not once it's lifted whatever the weights.
+  (darkest, winner) = each(
+    (0, Weights { red: 80, green: 128, blue: 48 }),
+    (50, Weights { red: 96, green: 128, blue: 32 }),
+  )
+  (dark, pale) = (Color { ..black, blue: 255 }, Color { ..white, blue: 55 })
+  book = [square(dark, dark), three_way_tie(), square(pale, pale)]
+  expect surveyed(book, 0, 0, Copier { darkening: 0 }, darkest: darkest).choose(0).weights == winner
 }
 
 test "a contrast within the paper or the print is erased, and counts for nothing else" {
@@ -188,7 +220,7 @@ test "a contrast isn't erased if one channel of one color is left between bottom
     each((Color { ..neutral(200), blue: 199 }, white), (Color { ..neutral(50), red: 51 }, black))
   found = surveyed([square(nearly, pure)], 0, cleaning: cleaning)
   expect found.pages[0].erased is none
-  expect found.choose(15) fails LosesTooMuch { lost: 16, allowed: 0 }
+  expect found.choose(15) fails LosesTooMuch { lost: 16, allowed: 0, .. }
 }
 
 // Neighbors that are only just distinct are the ones that a curve can merge.
@@ -210,13 +242,14 @@ test "a book gets the plain version's choice" (
     }
   }))
 
-  for cleaning in [uncleaned, plain.any_cleaning()] {
+  lifted = (plain.any_cleaning(), 1 + Sim.below(128))
+  for (cleaning, darkest) in [(uncleaned, 0), (plain.any_cleaning(), 0), lifted] {
     chosen = some(
-      surveyed(book, 0, saving, copier, cleaning).choose(saving)
+      surveyed(book, 0, saving, copier, cleaning, darkest).choose(saving)
     ) catch LosesTooMuch(_) {
       none
     }
 
-    expect chosen == plain.choose(book, saving, cleaning, copier)
+    expect chosen == plain.choose(book, saving, cleaning, darkest, copier)
   }
 }

@@ -3,7 +3,7 @@ import parallel
 import ./at_risk { Repeated, stands_for }
 import ./cleaning { Cleaning, uncleaned }
 import ./contrast_rows { ContrastRows, Losses }
-import ./conversion { Conversion, Copier, Strength, Weights, ordinary }
+import ./conversion { Conversion, Copier, Darkest, Strength, Weights, ordinary }
 import ./palette { PaletteRows }
 import ./rules { Printing, faint_below, lost_below }
 import ./sampling { Contrast }
@@ -53,16 +53,17 @@ fn Scores.best(self) -> Losses {
   @losses.min_by(losses => (losses.lost, losses.faint)) else panic("there are always weightings")
 }
 
-pub fn Scores.leaders(self, cleaning: Cleaning) -> List<Conversion> {
+pub fn Scores.leaders(self, cleaning: Cleaning, darkest: Darkest) -> List<Conversion> {
   claim every found in result {
     found.saving == @saving
       and found.cleaning == cleaning
+      and found.darkest == darkest
       and any i, losses in @losses { found.weights == weightings[i] and losses == @best() }
   }
 
   claim every i, losses in @losses {
     if losses == @best() {
-      result.has(Conversion { weights: weightings[i], saving: @saving, cleaning })
+      result.has(Conversion { weights: weightings[i], saving: @saving, cleaning, darkest })
     }
   }
 
@@ -70,7 +71,7 @@ pub fn Scores.leaders(self, cleaning: Cleaning) -> List<Conversion> {
   var leading = List<Conversion>()
   for i, losses in @losses {
     if losses == best {
-      leading.push(Conversion { weights: weightings[i], saving: @saving, cleaning })
+      leading.push(Conversion { weights: weightings[i], saving: @saving, cleaning, darkest })
     }
   }
 
@@ -80,40 +81,56 @@ pub fn Scores.leaders(self, cleaning: Cleaning) -> List<Conversion> {
 pub fn Scores.will_do(self) -> Bool { @best().lost <= @allowed }
 
 // One page's contrasts, with their scores at the savings that seemed likely to be needed. Only
-// those that are at risk after cleaning are kept. Ordinary brightness loses `allowed`, uncleaned.
+// those that are at risk after cleaning and lifting are kept. Ordinary brightness loses `allowed`,
+// with neither.
 pub type PageTrial {
   pub readonly sampled: ProofOnly<List<Contrast>>,
   pub readonly at_risk: List<Repeated>,
   contrasts: ContrastRows,
   allowed: Int,
   pub readonly cleaning: Cleaning,
+  pub readonly darkest: Darkest,
   pub readonly copier: Copier,
   pub readonly known: List<Scores>,
 }
-  claim stands_for(@at_risk, @sampled, @cleaning, 0, @copier)
+  claim stands_for(@at_risk, @sampled, @cleaning, @darkest, @copier)
   claim @contrasts.picked == @at_risk and @contrasts.cleaning == @cleaning
   claim @allowed
     == Printing { conversion: ordinary, copier: @copier }.closer_than(lost_below, @sampled)
-  claim every scores in @known { are_true(scores, @contrasts, @allowed, @copier) }
+  claim every scores in @known { are_true(scores, @contrasts, @allowed, @darkest, @copier) }
 
-spec fn are_true(scores: Scores, contrasts: ContrastRows, allowed: Int, copier: Copier) -> Bool {
+spec fn are_true(
+  scores: Scores,
+  contrasts: ContrastRows,
+  allowed: Int,
+  darkest: Darkest,
+  copier: Copier,
+) -> Bool {
   scores.allowed == allowed and every i, losses in scores.losses {
     tried = Conversion {
       weights: weightings[i],
       saving: scores.saving,
       cleaning: contrasts.cleaning,
+      darkest,
     }
 
     losses == contrasts.losses(tried, copier)
   }
 }
 
-fn score(contrasts: ContrastRows, allowed: Int, saving: Strength, copier: Copier) -> Scores {
-  claim result.saving == saving and are_true(result, contrasts, allowed, copier)
+fn score(
+  contrasts: ContrastRows,
+  allowed: Int,
+  saving: Strength,
+  darkest: Darkest,
+  copier: Copier,
+) -> Scores {
+  claim result.saving == saving and are_true(result, contrasts, allowed, darkest, copier)
 
   cleaning = contrasts.cleaning
-  losses =
-    weightings.map(weights => contrasts.losses(Conversion { weights, saving, cleaning }, copier))
+  losses = weightings.map(
+    weights => contrasts.losses(Conversion { weights, saving, cleaning, darkest }, copier)
+  )
   Scores { saving, losses, allowed }
 }
 
@@ -121,11 +138,13 @@ pub fn PageTrial.new(
   sampled: [Contrast],
   savings: [Strength],
   cleaning: Cleaning,
+  darkest: Darkest,
   copier: Copier,
 ) -> PageTrial {
   claim result.sampled == sampled and result.cleaning == cleaning and result.copier == copier
+  claim result.darkest == darkest
 
-  picked = at_risk.pick(sampled, cleaning, 0, copier)
+  picked = at_risk.pick(sampled, cleaning, darkest, copier)
   contrasts = ContrastRows.of(picked, cleaning)
   allowed = if cleaning == uncleaned {
     contrasts.losses(ordinary, copier).lost
@@ -134,13 +153,14 @@ pub fn PageTrial.new(
       .losses(ordinary, copier).lost
   }
 
-  known = savings.map(saving => score(contrasts, allowed, saving, copier))
+  known = savings.map(saving => score(contrasts, allowed, saving, darkest, copier))
   PageTrial {
     sampled: proof_only(sampled),
     at_risk: picked,
     contrasts,
     allowed,
     cleaning,
+    darkest,
     copier,
     known,
   }
@@ -151,7 +171,7 @@ pub spec fn PageTrial.closer_than(self, limit: Int, conversion: Conversion) -> I
 }
 
 fn PageTrial.lost(self, conversion: Conversion) -> Int {
-  require conversion.cleaning == @cleaning
+  require conversion.cleaning == @cleaning, conversion.darkest <= @darkest
   claim result == @closer_than(lost_below, conversion)
 
   @contrasts.losses(conversion, @copier).lost
@@ -160,22 +180,22 @@ fn PageTrial.lost(self, conversion: Conversion) -> Int {
 fn PageTrial.scores(self, saving: Strength) -> Scores {
   claim result.saving == saving and result.allowed == @closer_than(lost_below, ordinary)
   claim every i, losses in result.losses {
-    tried = Conversion { weights: weightings[i], saving, cleaning: @cleaning }
+    tried = Conversion { weights: weightings[i], saving, cleaning: @cleaning, darkest: @darkest }
     losses.lost == @closer_than(lost_below, tried)
       and losses.faint == @closer_than(faint_below, tried)
   }
 
   if @known.first_where(scores => scores.saving == saving) is some(scores) { return scores }
-  score(@contrasts, @allowed, saving, @copier)
+  score(@contrasts, @allowed, saving, @darkest, @copier)
 }
 
 // What the candidates are tried on.
-pub data Trial { pages: List<PageTrial>, cleaning: Cleaning }
-  where every page in pages { page.cleaning == cleaning }
+pub data Trial { pages: List<PageTrial>, cleaning: Cleaning, darkest: Darkest }
+  where every page in pages { page.cleaning == cleaning and page.darkest == darkest }
 
-// Even with no saving, the best weighting loses `lost` contrasts of the cleaned book, which is more
-// than the `allowed` that ordinary brightness loses of the scan.
-pub data LosesTooMuch { lost: Int, allowed: Int }
+// Even with no saving, the best weighting loses `lost` contrasts of the cleaned or lifted book,
+// which is more than the `allowed` that ordinary brightness loses of the original.
+pub data LosesTooMuch { lost: Int, allowed: Int, is_cleaned: Bool, is_lifted: Bool }
 
 // The plain count, over all that was sampled on every page.
 pub spec fn Trial.exactly_lost(self, conversion: Conversion) -> Int {
@@ -201,7 +221,8 @@ pub spec fn Trial.forces(self, saving: Int, wanted: Int) -> Bool {
 // Whether every weighting loses more than ordinary brightness at this saving.
 pub spec fn Trial.is_in_vain(self, saving: Strength) -> Bool {
   every weights in weightings {
-    @exactly_lost(Conversion { weights, saving, cleaning: @cleaning }) > @exactly_lost(ordinary)
+    @exactly_lost(Conversion { weights, saving, cleaning: @cleaning, darkest: @darkest })
+      > @exactly_lost(ordinary)
   }
 }
 
@@ -221,8 +242,12 @@ pub fn Trial.allowed(self) -> Int {
 fn Trial.scores(self, saving: Strength) -> Scores {
   claim result.saving == saving and result.allowed == @exactly_lost(ordinary)
   claim every i, losses in result.losses {
-    (losses.lost, losses.faint)
-      == @rank(Conversion { weights: weightings[i], saving, cleaning: @cleaning })
+    (losses.lost, losses.faint) == @rank(Conversion {
+      weights: weightings[i],
+      saving,
+      cleaning: @cleaning,
+      darkest: @darkest,
+    })
   }
 
   var total = Scores.blank(saving)
@@ -233,6 +258,7 @@ fn Trial.scores(self, saving: Strength) -> Scores {
         weights: weightings[i],
         saving,
         cleaning: @cleaning,
+        darkest: @darkest,
       }))
     }
 
@@ -245,9 +271,15 @@ fn Trial.scores(self, saving: Strength) -> Scores {
 // The conversions that keep contrasts best, which is usually just one. They save as much of
 // `wanted_saving` as they can without doing worse than ordinary brightness.
 pub fn Trial.finalists(self, wanted_saving: Strength) -> List<Conversion> {
-  spec usual = Conversion { ..ordinary, saving: wanted_saving, cleaning: @cleaning }
+  spec usual = Conversion {
+    ..ordinary,
+    saving: wanted_saving,
+    cleaning: @cleaning,
+    darkest: @darkest,
+  }
+
   claim fails == (@forces(0, wanted_saving) and @is_in_vain(0))
-  claim if @cleaning == uncleaned { succeeds }
+  claim if @cleaning == uncleaned and @darkest == 0 { succeeds }
   claim if succeeds {
     result.size > 0 and every found in result {
       @exactly_lost(found) <= @exactly_lost(ordinary)
@@ -259,6 +291,7 @@ pub fn Trial.finalists(self, wanted_saving: Strength) -> List<Conversion> {
     every found in result {
       weightings.has(found.weights)
         and found.cleaning == @cleaning
+        and found.darkest == @darkest
         and @forces(found.saving, wanted_saving)
     }
   }
@@ -284,9 +317,14 @@ pub fn Trial.finalists(self, wanted_saving: Strength) -> List<Conversion> {
 
     // The ordinary weights are among those tried, so the best does no worse than they do.
     prove scores.losses[0].lost == @exactly_lost(Conversion { ..usual, saving })
-    if scores.will_do() { return scores.leaders(@cleaning) }
+    if scores.will_do() { return scores.leaders(@cleaning, @darkest) }
     if saving == 0 {
-      fail LosesTooMuch { lost: scores.best().lost, allowed: scores.allowed }
+      fail LosesTooMuch {
+        lost: scores.best().lost,
+        allowed: scores.allowed,
+        is_cleaned: @cleaning != uncleaned,
+        is_lifted: @darkest > 0,
+      }
     }
 
     saving = next_saving(saving)

@@ -7,8 +7,9 @@ const usual_copier = Copier { darkening: 15 }
 
 fn trial_of(page: Picture, saving: Strength = 15, copier: Copier = usual_copier) -> Trial {
   Trial {
-    pages: [PageTrial(samples.contrasts(page), [saving], uncleaned, copier)],
+    pages: [PageTrial(samples.contrasts(page), [saving], uncleaned, 0, copier)],
     cleaning: uncleaned,
+    darkest: 0,
   }
 }
 

@@ -5,7 +5,7 @@
 // sampled needn't be read again. A guess changes no answer: a wrong draft is just thrown away.
 import ./choice { Scores }
 import ./cleaning { Cleaning }
-import ./conversion { Conversion, Strength }
+import ./conversion { Conversion, Darkest, Strength }
 import ./gray_page { GrayPage }
 
 // A wrong draft wastes about a third of what a right one saves, so a leader is trusted once it has
@@ -21,6 +21,7 @@ data Pile { drafts: List<(Size, GrayPage)> = [], last_led: Size }
 pub type Standings {
   book_size: Size,
   cleaning: Cleaning,
+  darkest: Darkest,
   room: Int,
   totals: List<Scores>,
   pages_seen: Size = 0,
@@ -33,9 +34,10 @@ pub fn Standings.new(
   book_size: Size,
   saving: Strength,
   cleaning: Cleaning,
+  darkest: Darkest,
   room: Int,
 ) -> Standings {
-  Standings { book_size, cleaning, room, totals: [Scores.blank(saving)] }
+  Standings { book_size, cleaning, darkest, room, totals: [Scores.blank(saving)] }
 }
 
 // What to do with the next page: which savings to score it at, and what to draft it with.
@@ -57,7 +59,7 @@ pub fn Standings.add_page(edit self, scores: [Scores]) {
 
   var leader: Conversion? = none
   if @totals.first_where(total => total.will_do()) is some(total) {
-    leader = choice.nearest(total.leaders(@cleaning))[0]
+    leader = choice.nearest(total.leaders(@cleaning, @darkest))[0]
   } else {
     lowest = @totals[@totals.size - 1].saving
     if lowest > 0 { @totals.push(Scores.blank(choice.next_saving(lowest))) }

@@ -11,7 +11,7 @@ fn Standings.see(edit self, page: Picture, times: Int) {
   copier = Copier { darkening: 0 }
   sampled = samples.contrasts(page)
   for _ in 0..times {
-    @add_page(PageTrial(sampled, @advice().savings, @cleaning, copier).known)
+    @add_page(PageTrial(sampled, @advice().savings, @cleaning, @darkest, copier).known)
   }
 }
 
@@ -24,7 +24,7 @@ fn Standings.draft(edit self, position: Size) {
 }
 
 test "a leader is trusted once it has held for a few pages" {
-  var standings = Standings(100, 15, uncleaned, 1000)
+  var standings = Standings(100, 15, uncleaned, 0, 1000)
   standings.see(square(mango, leaf), pages_to_hold)
   expect standings.advice().draft_with is none
   standings.see(square(mango, leaf), 1)
@@ -33,13 +33,13 @@ test "a leader is trusted once it has held for a few pages" {
 }
 
 test "of the weightings that keep contrasts best, the nearest is guessed" {
-  var standings = Standings(4, 15, uncleaned, 1000)
+  var standings = Standings(4, 15, uncleaned, 0, 1000)
   standings.see(square(mango, leaf), 1)
   expect standings.advice().draft_with?.weights == Weights { red: 32, green: 176, blue: 48 }
 }
 
 test "drafting stops when the room is used up" {
-  var standings = Standings(4, 15, uncleaned, 24)
+  var standings = Standings(4, 15, uncleaned, 0, 24)
   standings.see(square(mango, leaf), 1)
   standings.draft(1)
   expect standings.advice().draft_with is not none
@@ -50,7 +50,7 @@ test "drafting stops when the room is used up" {
 
 test "a draft is dropped once its conversion has been behind for long" {
   (pages_behind, is_kept) = each((5, true), (6, false))
-  var standings = Standings(12, 15, uncleaned, 12)
+  var standings = Standings(12, 15, uncleaned, 0, 12)
   standings.see(square(neutral(0), neutral(255)), 1)
   standings.draft(0)
   standings.see(square(mango, leaf), pages_behind)
@@ -59,29 +59,30 @@ test "a draft is dropped once its conversion has been behind for long" {
 }
 
 test "the guess follows a saving that has to be lowered" {
-  var standings = Standings(4, 25, uncleaned, 1000)
+  var standings = Standings(4, 25, uncleaned, 0, 1000)
   standings.see(square(neutral(170), neutral(202)), 3)
   expect standings.advice().savings == [25, 20, 15]
   expect standings.advice().draft_with?.saving == 15
 }
 
 test "a lower saving isn't scored once the one that was asked for will do again" {
-  var standings = Standings(4, 25, uncleaned, 1000)
+  var standings = Standings(4, 25, uncleaned, 0, 1000)
   standings.see(square(neutral(170), neutral(202)), 1)
   expect standings.advice().savings == [25, 20]
   standings.see(square(mango, leaf), 1)
   expect standings.advice().savings == [25]
 }
 
-test "a guess has the book's cleaning" {
+test "a guess has the book's cleaning and lifting" {
   cleaning = plain.cleaning_for(neutral(230), neutral(40), 10)
-  var standings = Standings(4, 15, cleaning, 1000)
+  var standings = Standings(4, 15, cleaning, 90, 1000)
   standings.see(square(mango, leaf), 1)
   expect standings.advice().draft_with?.cleaning == cleaning
+  expect standings.advice().draft_with?.darkest == 90
 }
 
 test "nothing is guessed while no saving will do, and none is scored twice" {
-  var standings = Standings(8, 10, plain.cleaning_for(neutral(230), neutral(0), 10), 1000)
+  var standings = Standings(8, 10, plain.cleaning_for(neutral(230), neutral(0), 10), 0, 1000)
   standings.see(square(neutral(215), neutral(255)), 6)
   expect standings.advice() == Advice { savings: [10, 5, 0], draft_with: none }
 }

@@ -124,7 +124,7 @@ fn convert_book(options: Options) {
   // Nothing is saved until the whole book has been sampled, or with a conversion that loses more of
   // its unerased contrasts than ordinary brightness does with no cleaning.
   claim before writing.save(_, gray) {
-    any book.survey(sampled, _, _, _, _, _) returned survey {
+    any book.survey(sampled, _, _, _, _, _, _) returned survey {
       sampled.size == options.files.size and survey.lost(gray.conversion) <= survey.lost(ordinary)
     }
   }
@@ -135,7 +135,7 @@ fn convert_book(options: Options) {
   copier = Copier { darkening: options.darkening }
   (colors, checksums) = find_colors(options, planned)
   var survey =
-    book.survey(planned, checksums, options.saving, colors.cleaning(), copier, draft_room())
+    book.survey(planned, checksums, options.saving, colors.cleaning(), 0, copier, draft_room())
   chosen = survey.choose(options.saving)
   io.make_folders(options.out.path())
   written = survey.write_pages(chosen)

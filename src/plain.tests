@@ -88,6 +88,7 @@ pub fn choose(
   book: [Picture],
   wanted_saving: Int,
   cleaning: Cleaning,
+  darkest: Darkest,
   copier: Copier,
 ) -> Conversion? {
   sampled =
@@ -95,13 +96,14 @@ pub fn choose(
   brightness = Conversion { weights: Weights { red: 77, green: 150, blue: 29 }, saving: 0 }
   var saving = wanted_saving
   loop {
-    var candidates: List<Conversion> = [Conversion { ..brightness, saving, cleaning }]
+    var candidates: List<Conversion> = [Conversion { ..brightness, saving, cleaning, darkest }]
     for red in 0..=256 by 8 {
       for green in 0..=256 - red by 8 {
         candidates.push(Conversion {
           weights: Weights { red, green, blue: 256 - red - green },
           saving,
           cleaning,
+          darkest,
         })
       }
     }
