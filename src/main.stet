@@ -6,7 +6,7 @@ import unix { Machine }
 import ./book { Survey }
 import ./census { Census }
 import ./choice { LosesTooMuch }
-import ./conversion { Conversion, Copier, Strength, ordinary }
+import ./conversion { Conversion, Copier, Darkest, Strength, ordinary }
 import ./pages { Page, PageError }
 import ./report
 import ./rules { was_seen_free_or_gray }
@@ -37,6 +37,7 @@ data Options {
   out: cli.File,                // the folder to write the gray pages in
   format: pages.Format = :png,  // the kind of file to write
   saving: Strength = 15,        // how much to lighten a middle gray to save toner, in percent
+  darkest: Darkest = 0,         // lift every gray below N to N, except pure black, to save toner
   darkening: Strength = 15,     // how much the copier darkens a middle gray, in percent
   pairs: Size = 10,             // list at most N pairs of colors that still merge
   paper: AskedPaper?,           // the paper's color, to make white: auto or six hex digits
@@ -89,11 +90,13 @@ spec fn are_as_asked(colors: ScanColors, options: Options) -> Bool {
     and (if options.print?.named is some(named) { colors.print == named })
 }
 
-// Whether this is the one conversion that was chosen, for the user's saving and copier.
+// Whether this is the one conversion that was chosen, for the user's saving, darkest gray and
+// copier.
 spec fn was_chosen(conversion: Conversion, options: Options) -> Bool {
   any Survey.choose(survey, saving) returned chosen {
     chosen == conversion
       and saving == options.saving
+      and chosen.darkest == options.darkest
       and survey.copier.darkening == options.darkening
   }
 }
@@ -122,7 +125,7 @@ fn convert_book(options: Options) {
   claim before io.write_stdout(_) { Survey.choose returned _ }
 
   // Nothing is saved until the whole book has been sampled, or with a conversion that loses more of
-  // its unerased contrasts than ordinary brightness does with no cleaning.
+  // its unerased contrasts than ordinary brightness does with no cleaning or lifting.
   claim before writing.save(_, gray) {
     any book.survey(sampled, _, _, _, _, _, _) returned survey {
       sampled.size == options.files.size and survey.lost(gray.conversion) <= survey.lost(ordinary)
@@ -134,8 +137,15 @@ fn convert_book(options: Options) {
   planned = pages.plan(options.files, options.out.path(), options.format)
   copier = Copier { darkening: options.darkening }
   (colors, checksums) = find_colors(options, planned)
-  var survey =
-    book.survey(planned, checksums, options.saving, colors.cleaning(), 0, copier, draft_room())
+  var survey = book.survey(
+    planned,
+    checksums,
+    options.saving,
+    colors.cleaning(),
+    options.darkest,
+    copier,
+    draft_room(),
+  )
   chosen = survey.choose(options.saving)
   io.make_folders(options.out.path())
   written = survey.write_pages(chosen)

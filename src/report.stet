@@ -30,6 +30,8 @@ pub fn on_choice(survey: Survey, chosen: Conversion, wanted_saving: Strength) ->
     text.add("The saving was lowered from {wanted_saving} to {chosen.saving} to keep contrasts.\n")
   }
 
+  if chosen.darkest > 0 { text.add("Dark grays are lifted to {chosen.darkest}.\n") }
+
   text.add("Contrasts lost: {survey.trial.lost(chosen).with_commas()} ")
   text.add("of {survey.pages.sum(page => page.count).with_commas()} sampled ")
   text.add("(ordinary brightness: {survey.trial.allowed().with_commas()})\n")
@@ -49,8 +51,15 @@ fn on_erased(survey: Survey) -> Text {
 }
 
 pub fn on_refusal(refusal: LosesTooMuch) -> Text {
-  "cleaning would lose {refusal.lost.with_noun("contrast", "contrasts")} where ordinary brightness "
-    + "loses {refusal.allowed.with_commas()}, so try a smaller --grain or other colors"
+  (cause, remedy) = match (refusal.is_cleaned, refusal.is_lifted) {
+    (_, false) => ("cleaning", "a smaller --grain or other colors")
+    (false, true) => ("lifting dark grays", "a lower --darkest")
+    (true, true) =>
+      ("cleaning and lifting dark grays", "a lower --darkest, a smaller --grain or other colors")
+  }
+
+  "{cause} would lose {refusal.lost.with_noun("contrast", "contrasts")} where ordinary brightness "
+    + "loses {refusal.allowed.with_commas()}, so try {remedy}"
 }
 
 pub fn on_toner(pages: [WrittenPage]) -> Text {
