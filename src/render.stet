@@ -176,7 +176,11 @@ simd fn mix(blocks: [u32], rgb: [u8], conversion: LaneConversion, edit levels: [
   claim every block in blocks { is_mixed(levels[block], block, rgb, conversion) }
   claim every block, mixed in levels { lists(blocks, block) or mixed == (old levels)[block] }
 
-  for block in blocks {
+  for done, block in blocks {
+    invariant every earlier in blocks[..done] {
+      earlier < levels.size and is_mixed(levels[earlier], earlier, rgb, conversion)
+    }
+
     colors = rgb.chunk(block, block_bytes)
     if conversion.lifts() {
       mix_block(colors, conversion, edit levels[block])
