@@ -34,6 +34,7 @@ so look at a page of colored print before you copy it.
 | `-o`, `--out FOLDER` | | Where the gray pages go, each under its own name |
 | `--format png\|pgm` | png | The kind of file to write |
 | `--saving 0..25` | 15 | How much to lighten a middle gray to save toner, in percent |
+| `--darkest 0..128` | 0 | The darkest gray to write, apart from black print. Darker ones are lifted to it |
 | `--darkening 0..25` | 15 | The copier's darkening: 15 if a 50% gray comes out like a 65% one |
 | `--pairs N` | 10 | How many merging pairs to list |
 | `--paper COLOR` | | A scan's paper, to make white. Every channel has to be 150 or more |
@@ -46,7 +47,7 @@ so move it or choose another folder. A gray original that isn't in the run can't
 gray page, and is replaced, so keep those out of the folder.
 
 It exits with 0 even if colors still merge, with 1 if a page can't be read or written, a file is in
-the way or cleaning would lose too much, and with 2 for a wrong command line.
+the way, or cleaning or lifting would lose too much, and with 2 for a wrong command line.
 
 On four cores, 128 pages of A4 at 300 dpi take 2 to 3.5 seconds and about 350 MB as scanned PNGs,
 and half a second and 50 MB as PNGs from a drawing program. Most of that memory is gray pages that
@@ -84,6 +85,31 @@ print. Contrasts among such colors are reported as erased. Above, that's the lid
 but it could be a white cloud, so look at the place that's given. If every weighting would lose more
 of the other contrasts than ordinary brightness does on the uncleaned scan, nothing is written. Try
 a smaller grain or other colors.
+
+## Limiting how dark the pictures get
+A night sky or a deep green tree comes out nearly solid on a copy, and `--saving` does little for
+it. With `--darkest N`, a color whose gray would be below N, after cleaning, weighting and the
+saving, gets N instead. Grays run from 0, black, to 255, white, and lighter ones aren't lifted.
+
+    $ tmp/graybook sample/*.png --out tmp/lifted --darkest 128
+    Gray is 0.0% red, 87.5% green and 12.5% blue, the best of 562 weightings.
+    Dark grays are lifted to 128.
+    Contrasts lost: 0 of 8,626 sampled (ordinary brightness: 1,531)
+
+    Toner coverage on the copy:
+       16.3% (ordinary 23.8%)  sample/fish.png
+       18.1% (ordinary 24.8%)  sample/mango.png
+    One book takes about 6.9 of a cartridge's rated pages (ordinary brightness: 9.7).
+
+    No sampled colors merge.
+
+Pure black isn't lifted, even in a picture, so that print stays black. A shadow that's partly pure
+black can therefore come out speckled. Print that's only nearly black, as in a scan, is lifted like
+any other color, so make it black with `--print`.
+
+The weightings are judged on the lifted grays, so another can win, as it does above. Ordinary
+brightness isn't lifted. If every weighting loses more contrasts than it does, even as the saving is
+lowered to 0, nothing is written. Try a lower `--darkest`.
 
 ## What's proved
 The claims are stated in the plain terms of src/rules.stet, src/png_rules.stet and

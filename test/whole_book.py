@@ -1,6 +1,7 @@
 #!/usr/bin/env python3
 """Runs the built program, with its real vector instructions, against a plain version in Python."""
 import functools
+import itertools
 import math
 import os
 import random
@@ -73,6 +74,7 @@ def the_readme_examples_run_as_shown():
     project = Path(__file__).resolve().parent.parent
     shutil.copytree(project / "sample", "sample")
     for command in ["sample/*.png --out tmp/gray",
+                    "sample/*.png --out tmp/lifted --darkest 128",
                     "sample/scan/*.png --out tmp/clean --paper auto --print auto"]:
         pattern, *options = command.split()
         report = run(*sorted(map(str, Path().glob(pattern))), *options)
@@ -118,6 +120,27 @@ def every_color_is_cleaned_as_in_the_plain_version():
         row_for = functools.cache(lambda start: bytes(by_sum[start + blue] for blue in blues))
         expected = b"".join(row_for(red + green) for red in reds for green in greens)
         assert Path("clean/all.pgm").read_bytes() == b"P5\n4096 4096\n255\n" + expected
+
+        ink = sum(expected.translate(bytes(255 - copied(gray, 15) for gray in range(256))))
+        assert f" {100 * ink / (255 << 24):.1f}% (ordinary" in report, report
+
+
+def every_dark_color_is_lifted_but_print():
+    write_ppm("pair.ppm", 2, 50_000, (MANGO + LEAF) * 50_000)  # Ordinary brightness loses these.
+    for darkest, options, bottom, top in [(1, "", 0, 255), (128, "", 0, 255),
+                                          (90, "--paper cacaca --print 282828", 50, 192)]:
+        report = run("all.ppm", "pair.ppm", "-o", "lifted", "--format", "pgm",
+                     f"--darkest={darkest}", *options.split())
+        reds, greens, blues = [[weight * cleaned(value, bottom, top) for value in range(256)]
+                               for weight in weights_in(report)]
+        saving = saving_in(report, 15)
+        by_sum = [max(lightened((total + 128) // 256, saving), darkest)
+                  for total in range(255 * 256 + 1)]
+        row_for = functools.cache(lambda start: bytes(by_sum[start + blue] for blue in blues))
+        expected = bytearray().join(row_for(red + green) for red in reds for green in greens)
+        for red, green, blue in itertools.product(range(bottom + 1), repeat=3):
+            expected[red << 16 | green << 8 | blue] = 0
+        assert Path("lifted/all.pgm").read_bytes() == b"P5\n4096 4096\n255\n" + expected
 
         ink = sum(expected.translate(bytes(255 - copied(gray, 15) for gray in range(256))))
         assert f" {100 * ink / (255 << 24):.1f}% (ordinary" in report, report
@@ -274,6 +297,7 @@ def nothing_but_a_gray_picture_is_replaced():
 the_readme_examples_run_as_shown()
 every_color_gets_the_plain_gray()
 every_color_is_cleaned_as_in_the_plain_version()
+every_dark_color_is_lifted_but_print()
 a_book_of_64_pages_of_a4_at_300_dpi()
 a_scan_of_64_pages_of_a4_comes_out_black_and_white()
 a_png_gives_the_same_page_as_a_ppm()
