@@ -118,13 +118,16 @@ src/deflate_rules.stet. They're about calls that return, so they don't rule out 
 **Grays**
 - The plain formula keeps pure white at 255 and pure black at 0. A color that's no brighter than
   another in any channel never gets a lighter gray, on the page or in the copier model. Both hold
-  with any cleaning.
+  with any cleaning and any `--darkest`.
 - A pixel that's at or above the paper less the grain in every channel gets 255, and one that's at
   or below the print plus the grain gets 0. A channel in between is stretched to the nearest level,
   halves up. Without `--paper` and `--print`, cleaning changes nothing.
-- One conversion is chosen in a run, for your saving and copier. Every saved page was made with it,
-  drafted or not, and the report is given the same one. It cleans for the grain and the colors that
-  the report is given, and a color that you named is used as it is.
+- With `--darkest N`, a gray that would be below N is exactly N, unless its color is pure black
+  after any cleaning. Every other gray is what the same weights and saving give without it.
+- One conversion is chosen in a run, for your saving and copier, and with just your `--darkest`.
+  Every saved page was made with it, drafted or not, and the report is given the same one. It cleans
+  for the grain and the colors that the report is given, and a color that you named is used as it
+  is.
 - A gray page has each of the color rows that it was given, once and in order. Every pixel has the
   plain formula's gray, and the page's toner totals are the plain ones.
 - Its file has the width and height that the reader reported, and just those grays. For a PNG, that
@@ -134,15 +137,15 @@ src/deflate_rules.stet. They're about calls that return, so they don't rule out 
 
 These are about the contrasts that were sampled. A speck or a very pale tint isn't among them, and
 can fade into the paper without being reported. With cleaning, they leave out just those whose
-colors both clean to pure white or both to pure black, and each weighting is judged on the cleaned
-colors.
-- The chosen conversion loses no more contrasts than ordinary brightness does with no cleaning and
-  no saving, or than the ordinary weights do with those that you asked for. That's by a plain count
-  over all that the sampler found on every page, so screening contrasts, grouping repeats and
-  counting in vectors change nothing.
+colors both clean to pure white or both to pure black, and each weighting is judged on the grays that
+it would write, cleaned and lifted.
+- The chosen conversion loses no more contrasts than ordinary brightness does with no cleaning,
+  saving or lifting, or than the ordinary weights do with those that you asked for. That's by a
+  plain count over all that the sampler found on every page, so screening contrasts, grouping
+  repeats and counting in vectors change nothing.
 - The saving is only lowered while every weighting would lose more than ordinary brightness. A book
-  is only refused for its contrasts if it's cleaned and that's still so with no saving. No folder,
-  page or report is then made.
+  is only refused for its contrasts if it's cleaned or lifted and that's still so with no saving. No
+  folder, page or report is then made.
 - At that saving, the fewest lost contrasts win, then the fewest faint ones, and then the weighting
   that's nearest to ordinary brightness. So a book gets the ordinary weights unless others do
   better.
@@ -183,10 +186,11 @@ The first three refuse the book. The others could only fail by a bug, which woul
 - Reading a COLOR, and finding one for `auto`, which is compared with sorting the book's pixels.
   Only its last step, taking the middle of a channel's counts, is proved.
 - How merging pairs are grouped, which erased contrast is pointed to, and the words and figures of
-  the report and of a refusal.
+  the report and of a refusal. The report's toner and lost contrasts are compared with those of the
+  written file.
 - That the formula and the claims' idea of a PNG are the right ones. test/whole_book.py compares the
-  built program's grays with a version in Python, for all 16 million colors, cleaned and not, and
-  for scanned and drawn PNGs, and has zlib read what it writes.
+  built program's grays with a version in Python, for all 16 million colors, with and without
+  cleaning and lifting, and for scanned and drawn PNGs, and has zlib read what it writes.
 
 The copier model is the textbook curve of dot gain. Neither it nor the thresholds in NOTES.md were
 measured on a real copier, so try a page on yours.

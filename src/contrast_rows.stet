@@ -172,6 +172,7 @@ inline fn count_losses(rows: [PairRow], conversion: Conversion, copier: Copier) 
       faint[k] = faint[k] +% (if gap < clear_gap { count } else { 0 })
     }
 
+    // What each lane gained adds up to the row's weight.
     proof lane.sums_add_up(
       lost_before,
       lost,

@@ -132,6 +132,7 @@ pub proof fn a_gray_stays_within_its_channels(
     <= conversion.gray_of_cleaned(color)
     <= stronger.gray_of_cleaned(neutral(color.highest()))
 
+  // The color lies between two neutral ones, which every weighting mixes alike.
   cleaned_shades_keep_their_order(conversion, neutral(color.lowest()), color)
   cleaned_shades_keep_their_order(conversion, color, neutral(color.highest()))
   grays_are_mixed_unchanged(conversion.weights, color.lowest())
