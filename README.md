@@ -107,9 +107,12 @@ Pure black isn't lifted, even in a picture, so that print stays black. A shadow 
 black can therefore come out speckled. Print that's only nearly black, as in a scan, is lifted like
 any other color, so make it black with `--print`.
 
-The weightings are judged on the lifted grays, so another can win, as it does above. Ordinary
-brightness isn't lifted. If every weighting loses more contrasts than it does, even as the saving is
-lowered to 0, nothing is written. Try a lower `--darkest`.
+The weightings are judged on the lifted grays, so another can win, as it does above. Contrast comes
+first, so a book can then take more toner than it did, as when the new weights darken a scan's cream
+paper. Compare the two reports.
+
+Ordinary brightness isn't lifted. If every weighting loses more contrasts than it does, even as the
+saving is lowered to 0, nothing is written. Try a lower `--darkest`.
 
 ## What's proved
 The claims are stated in the plain terms of src/rules.stet, src/png_rules.stet and
