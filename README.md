@@ -115,37 +115,38 @@ Ordinary brightness isn't lifted. If every weighting loses more contrasts than i
 saving is lowered to 0, nothing is written. Try a lower `--darkest`.
 
 ## What's proved
-The claims are stated in the plain terms of src/rules.stet, src/png_rules.stet and
-src/deflate_rules.stet. They're about calls that return, so they don't rule out a crash.
+The proofs don't rule out a crash. The claims' terms are defined in src/rules.stet,
+src/png_rules.stet and src/deflate_rules.stet.
 
 **Grays**
-- The plain formula keeps pure white at 255 and pure black at 0. A color that's no brighter than
-  another in any channel never gets a lighter gray, on the page or in the copier model. Both hold
-  with any cleaning and any `--darkest`.
+- Pure white gets 255 and pure black gets 0. A color that's no brighter than another in any channel
+  never gets a lighter gray, on the page or in the copier model. Both hold with any cleaning and any
+  `--darkest`.
 - A pixel that's at or above the paper less the grain in every channel gets 255, and one that's at
   or below the print plus the grain gets 0. A channel in between is stretched to the nearest level,
   halves up. Without `--paper` and `--print`, cleaning changes nothing.
-- With `--darkest N`, a gray that would be below N is exactly N, unless its color is pure black
-  after any cleaning. Every other gray is what the same weights and saving give without it.
-- One conversion is chosen in a run, for your saving and copier, and with just your `--darkest`.
-  Every saved page was made with it, drafted or not, and the report is given the same one. It cleans
-  for the grain and the colors that the report is given, and a color that you named is used as it
-  is.
-- A gray page has each of the color rows that it was given, once and in order. Every pixel has the
-  plain formula's gray, and the page's toner totals are the plain ones.
-- Its file has the width and height that the reader reported, and just those grays. For a PNG, that
-  covers the chunks, the filters and the compressor, but not zlib's final checksum.
+- With `--darkest N`, a gray that would be below N is exactly N, unless its color is pure black or
+  is cleaned to it, even in a picture. Every other gray is what the same weights and saving give
+  without the option.
+- One conversion is chosen in a run, from your `--saving`, `--darkening` and `--darkest`. Every
+  saved page is made with it, and the report is given the same one. It cleans with the grain and the
+  colors that the report is given, and a color that you named is used as it is.
+- A gray page has each of the color rows that it was given, once and in order. The fast loops give
+  the same grays and toner totals as working out one pixel at a time.
+- The page's file holds just those grays, with their width and height. For a PNG, that covers the
+  chunks, the filters and the compressor, but not zlib's final checksum.
 
 **The choice**
 
-These are about the contrasts that were sampled. A speck or a very pale tint isn't among them, and
-can fade into the paper without being reported. With cleaning, they leave out just those whose
-colors both clean to pure white or both to pure black, and each weighting is judged on the grays that
-it would write, cleaned and lifted.
-- The chosen conversion loses no more contrasts than ordinary brightness does with no cleaning,
-  saving or lifting, or than the ordinary weights do with those that you asked for. That's by a
-  plain count over all that the sampler found on every page, so screening contrasts, grouping
-  repeats and counting in vectors change nothing.
+These rules cover only the contrasts that were sampled, and it isn't proved that sampling finds any.
+It can miss a speck, a very pale tint, or a whole object whose edge is blurred over 2 mm or so on
+A4. Those can vanish while the report says that no sampled colors merge, so look at the gray pages.
+
+Each weighting is judged on the grays that it would write, cleaned and lifted. A contrast is left
+out only if both of its colors clean to pure white, or both to pure black.
+- The chosen conversion loses no more of the book's contrasts than ordinary brightness does with no
+  cleaning, saving or lifting. Nor does it lose more than the ordinary weights would with your
+  options. That's a total, so it can still lose a contrast that they keep.
 - The saving is only lowered while every weighting would lose more than ordinary brightness. A book
   is only refused for its contrasts if it's cleaned or lifted and that's still so with no saving. No
   folder, page or report is then made.
@@ -156,14 +157,13 @@ it would write, cleaned and lifted.
   counted. Then the least red does, and then the least green.
 
 **Reading and saving**
-- Given a PNG's decompressed lines, the streaming reader undoes each one's filter as the standard
-  says, in order, whichever of its loops it takes. Rows of 8-bit RGB with no transparent color keep
-  their colors, and those of 8-bit RGBA are laid on white paper.
+- In a PNG that's read a few rows at a time, as most are, each decompressed row's filter is undone
+  as the standard says. Rows of 8-bit RGB with no transparent color keep their colors, and those of
+  8-bit RGBA are laid on white paper.
 - Nothing is saved until every page has been sampled, and no file is changed but by saving a page.
-- A page is only saved after a look at its name, as part of that save, has found nothing there, or
-  an ordinary file that starts with P5 or has a PNG header that says gray with no alpha. Planning
-  the book takes the same look for every page. Another program could still put a file there in the
-  moment between the look and the end of the save.
+- Just before a page is saved, its name is found to be free, or to be that of an ordinary file that
+  starts with P5 or has a PNG header that says gray with no alpha. Every page's name gets the same
+  check before any is saved. Another program could still put a file there during the save.
 
 ## What's checked on every run
 - No page that you named would be overwritten, going by what the system says before the start.
@@ -188,9 +188,9 @@ The first three refuse the book. The others could only fail by a bug, which woul
   and which file a refusal names.
 - Reading a COLOR, and finding one for `auto`, which is compared with sorting the book's pixels.
   Only its last step, taking the middle of a channel's counts, is proved.
-- How merging pairs are grouped, which erased contrast is pointed to, and the words and figures of
-  the report and of a refusal. The report's toner and lost contrasts are compared with those of the
-  written file.
+- How merging pairs are grouped and which are listed, which erased contrast is pointed to, and the
+  words and figures of the report and of a refusal. The report's toner and lost contrasts are
+  compared with those of the written file.
 - That the formula and the claims' idea of a PNG are the right ones. test/whole_book.py compares the
   built program's grays with a version in Python, for all 16 million colors, with and without
   cleaning and lifting, and for scanned and drawn PNGs, and has zlib read what it writes.
