@@ -70,3 +70,68 @@ README.md or NOTES.md names each of these gaps. All were tried, and none gives a
    places.
 7. **Should a PNG's Exif orientation be kept?** It's dropped, so such a page can print sideways. A
    second picture in a PNG file is dropped too, where one in a PPM file is refused.
+
+## 2027-01-09, a second look, of 015af5b
+One more bug, and some more gaps. The program wasn't changed, so bugs 1 and 2 are still open.
+
+**Tried, with nothing wrong**
+- Go's 54 test PNGs, which include PngSuite files and photographs, with Go's decoder reading both
+  the color and the gray pages. The five invalid ones were refused, and the rest were right.
+- A4 pages that had been through JPEG, or had a light grain. No real scan was at hand.
+- The build from before `--darkest` (edd52e2) against this one: the same pages and reports for 39
+  books, and times within 3% on the three long ones.
+- Every place for a 4 cm hairline on A4, worked out from the grid's formula. Each meets a point.
+- A book in reverse order, `--pairs 1000000`, one core, four runs into one folder at once, a write
+  that fails part way, a full or closed standard output, few open files, `..` in `--out`, oddly
+  written numbers, and names that are very long or aren't UTF-8.
+
+### Bug 3: a dithered or halftoned page can lose an object that ordinary brightness keeps clear
+This is an A4 page at 300 dpi, with a 7 cm band of bright orange (#fa821e) on dark green (#326e3c).
+Its edges are sharp. It's dithered to the 216 web colors, as a GIF or an indexed PNG can be.
+
+    B = [0, 8, 2, 10, 12, 4, 14, 6, 3, 11, 1, 9, 15, 7, 13, 5]
+    rows = bytes(int(v / 51 + (B[4 * y + x % 4] + .5) / 16) * 51
+                 for y in range(4) for x in range(2480)
+                 for v in ((250, 130, 30) if 840 <= x < 1640 else (50, 110, 60)))
+    open("dither.ppm", "wb").write(b"P6 2480 3508 255\n" + rows * 877)
+
+    $ graybook dither.ppm -o out --format pgm
+
+The grays below are averages over the dots, whose pattern repeats every third of a millimeter.
+- **Right:** the band stands out, as it does undithered (182 on 129), or with ordinary brightness on
+  this same file (154 on 88). SPEC.md asks that different objects stay distinguishable, and neither
+  README.md nor NOTES.md warns of dots.
+- **Seen:** 126 on 131, which is 91 on 95 on the copy, where under 20 apart is lost. It exits with
+  0, and says "Contrasts lost: 0 of 85,526 sampled (ordinary brightness: 2)" and "No sampled colors
+  merge."
+
+Of 150 random pairs of a warm color and a green that ordinary brightness puts 30 or more apart, one
+came out under 10 apart on A4, and so did 6 of another 150 at 480 by 480 pixels. None was reported.
+
+Other kinds of dots do it too. On A4, a 7 cm disc of #c8783c on #46783c gets 180 on 141, but:
+
+| The same page | Disc | Ground |
+|-|-|-|
+| Floyd-Steinberg dithered by Go, to the web colors | 136 | 136 |
+| The same, to Go's 256 Plan 9 colors | 135 | 135 |
+| As an imitated scan of print: a 133-line halftone, blurred over 3 by 3 pixels | 158 | 158 |
+| With heavy grain: a standard deviation of 12 in each channel | 158 | 158 |
+
+Those four reports do list merging pairs, but the first is of dots within the ground, and each gives
+fewer lost contrasts than ordinary brightness. One such page also spoils a book's other pages:
+with the Plan 9 page among ten undithered ones, their disc got 137 on 137.
+
+### For the owner to decide
+These follow from rules in NOTES.md. All were tried.
+
+8. **Should colors with a thin line between them count as merging?** On A4, #286428 on #141e46 with
+   a white outline of 8 pixels (2 points) is refused at `--darkest 128`, though the two never touch.
+   With 9 pixels it passes. With a black outline of 6 the pair is still listed, though outlining is
+   README.md's remedy.
+9. **Should `--darkest` warn when it flattens shades that are too near to be a contrast?** #555555
+   on #373737 is 22 levels apart on an ordinary copy. At 128 the page is one gray, and the report
+   says that no sampled colors merge.
+10. **Should a PNG's gamma be ignored with no warning?** A middle gray that's stored in linear light
+    (16 bits, gAMA 1.0) gets 95 and covers 76% of the copy. As sRGB it gets 164 and covers 49%.
+11. **Should the toner estimate use a PNG's resolution?** A green picture that says it's 3 cm square
+    is put at 13.6 rated pages. At that size, which its gray PNG keeps, it would take about 0.2.
