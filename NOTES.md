@@ -1,12 +1,7 @@
 # Notes
 
 ## Open questions
-- **Should `--darkest` lift pure black too?** Its ticket lifts every gray below N, but SPEC.md and
-  rule 1 keep black print exactly black, and the ticket doesn't name that rule. We keep the rule: a
-  color that's pure black, or cleans to it, stays 0, even in a picture. Every other color is lifted,
-  even one whose gray would be 0. So a shadow that's partly pure black can come out speckled.
-- **Was a book "cleaned" if its cleaning changes nothing,** as with `--paper ffffff --grain 0`? We
-  say no, so its refusal only suggests a lower `--darkest`.
+None.
 
 ## Rules that must always hold
 1. White paper stays exactly white, and black print stays exactly black. With cleaning, a pixel
@@ -40,6 +35,8 @@
 - A COLOR's hex digits can be in either case, but `AUTO` is a wrong command line.
 - `--darkest N` lifts a gray that's below N to N, after cleaning, weighting and the saving, unless
   rule 1 keeps it black. If N is above 0, the report says so, whether or not any gray changed.
+- A color that's pure black, or cleans to it, is never lifted, even in a picture. Every other color
+  is, even one whose gray would be 0. So a shadow that's partly pure black can come out speckled.
 - Contrasts are sampled, and merging pairs are listed, in the scanned colors. Every weighting is
   judged on the grays that would be written, cleaned and lifted, for contrasts and for toner.
 - A contrast is erased if both of its colors clean to pure white, or both to pure black. The report
@@ -64,7 +61,8 @@
   loses more with no saving, which takes cleaning or lifting, the book is refused with both counts,
   and nothing is written or printed on standard output.
 - That refusal suggests a lower `--darkest` if it's above 0, and speaks of cleaning and the grain
-  only if the book was cleaned.
+  only if the book was cleaned. It wasn't if its cleaning changes nothing, as with
+  `--paper ffffff --grain 0`.
 - A book that passes at some saving on the way down is converted, even if it would be refused with
   none. That can happen, since the saving spreads dark grays apart.
 - The chosen conversion may take more toner than ordinary brightness. The report shows both.
