@@ -175,6 +175,25 @@ def a_scan_of_64_pages_of_a4_comes_out_black_and_white():
         assert Path(f"scan/c{page}.pgm").read_bytes() == b"P5\n2480 3508\n255\n" + row * 3508
 
 
+def convert_band(rows):
+    """Converts a page of A4 that repeats `rows`, and has an upright band from x = 840 to 1640.
+    Returns the report, and how far the band's average gray is from the ground's."""
+    write_ppm("band.ppm", 2480, 3508, b"".join(rows[y % len(rows)] for y in range(3508)))
+    report = run("band.ppm", "-o", "band", "--format", "pgm")
+    grays = Path("band/band.pgm").read_bytes()[-2480 * 3508:]
+    ground, band = [sum(sum(grays[at:at + 600]) for at in range(left, len(grays), 2480))
+                    for left in (100, 940)]
+    return report, abs(band - ground) / (600 * 3508)
+
+
+def a_band_with_soft_edges_stands_out():
+    for blend in [1, 12, 24, 40, 59]:
+        shares = [min(1, max(0, (400 - abs(x - 1240)) / blend + .5)) for x in range(2480)]
+        report, gap = convert_band([bytes(round(a + (b - a) * share) for share in shares
+                                          for a, b in [(90, 180), (140, 95), (60, 60)])])
+        assert gap >= 30 and report.endswith("No sampled colors merge.\n"), (blend, gap, report)
+
+
 def a_png_gives_the_same_page_as_a_ppm():
     rng = random.Random(1)
     levels = [0, 1, 2, 3, 100, 254, 255]
@@ -300,6 +319,7 @@ every_color_is_cleaned_as_in_the_plain_version()
 every_dark_color_is_lifted_but_print()
 a_book_of_64_pages_of_a4_at_300_dpi()
 a_scan_of_64_pages_of_a4_comes_out_black_and_white()
+a_band_with_soft_edges_stands_out()
 a_png_gives_the_same_page_as_a_ppm()
 scanned_and_drawn_pngs_get_the_plain_grays()
 a_png_of_many_blocks_has_the_same_grays_as_a_pgm()
