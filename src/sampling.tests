@@ -1,6 +1,7 @@
 import ./color { neutral }
 import ./plain
 import ./samples { contrasts, leaf, mango, painted, square }
+import ./scenes { Blend, Cutting, mixed, sampled }
 
 test "each side of an object is sampled" {
   found = contrasts(square(mango, leaf))
@@ -97,4 +98,28 @@ test "any grid finds what the plain version finds, in the same order" (
   for page in [samples.noise(width, height, seed), samples.drawing(width, height, seed), pale] {
     expect contrasts(page, grid_side) == plain.contrasts(page, grid_side)
   }
+}
+
+// How far apart two areas' colors are. Most are only just distinct, or not far from it.
+table Gap | levels: Int {
+  least   | 32
+  small   | 40
+  middle  | 60
+  large   | 120
+}
+
+test "two areas that blend over 5 mm or less are neighbors, in any direction" (
+  cutting: Cutting,
+  blend: Blend,
+  ground: Color,
+  toward: Color,
+  gap: Gap,
+) {
+  object = scenes.just_apart(ground, toward, gap.levels)
+  found = sampled(cutting.painted(beyond => mixed(ground, object, blend.share(beyond))))
+  expect found.count(contrast => scenes.joins(contrast, ground, object, 8)) >= 5
+}
+
+test "a sky that fades across the page is no contrast" (cutting: Cutting, from: Color, to: Color) {
+  expect sampled(cutting.painted(beyond => mixed(from, to, 0.5 + beyond / 210.0))).is_empty()
 }
