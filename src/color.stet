@@ -43,10 +43,12 @@ pub fn squared_distance(a: Color, b: Color) -> Int {
 
 // Whether `squared_distance` would be at least `levels` squared, in a form that suits vectors.
 pub inline fn packed_are_apart(a: u32, b: u32, levels: u8) -> Bool {
-  red = squared_gap(a, b)
-  green = squared_gap(a >> 8, b >> 8)
-  blue = squared_gap(a >> 16, b >> 16)
-  2 * red + 4 * green + 3 * blue >= 9 * i32(levels) * i32(levels)
+  packed_squares(a, b) >= 9 * i32(levels) * i32(levels)
+}
+
+// Nine times `squared_distance`, before that's rounded.
+pub inline fn packed_squares(a: u32, b: u32) -> i32 {
+  2 * squared_gap(a, b) + 4 * squared_gap(a >> 8, b >> 8) + 3 * squared_gap(a >> 16, b >> 16)
 }
 
 inline fn squared_gap(a: u32, b: u32) -> i32 {
