@@ -19,6 +19,8 @@ None.
    the nearest that do best.
 8. Converting a book never replaces a file that isn't a gray picture.
 9. The report's toner and lost contrasts are those of the grays that were written.
+10. Within README.md's limits, soft edges don't hide two areas that would be a contrast if they were
+    flat and sharp.
 
 ## Other rules
 - Ordinary brightness is Rec. 601's, with no cleaning, no toner-saving curve and no lifting, put
@@ -44,7 +46,10 @@ None.
 - Neighbors are sampled on a staggered grid of about 300 by 300 points, or at every pixel of a small
   page. Any level, upright or diagonal hairline that's 4 cm long on A4 at 300 dpi meets a point. A
   speck, a shorter stroke or a hairline at another slope can be missed.
-- Mixed colors along a soft edge are passed over.
+- Lengths are those of a page with A4's area, whatever resolution its file gives. A page of under
+  22,500 pixels is tiny, and is sampled only by its pixels. So is one that's under about 1 mm wide.
+- Mixed colors along a soft edge are passed over. Two areas that blend over 5 mm or less are sampled
+  as the colors where the blend levels off, about as often as a sharp edge would be.
 - Two neighbors are a contrast if their colors are as far apart as grays that differ by 32 levels.
   It's lost if their copies are under 20 levels apart, and faint if they're under 40.
 - Each sample counts once, so a long border matters more than a short one.

@@ -124,8 +124,10 @@ fn sample(
   claim if succeeds {
     any Page.read<FirstPass>(source, _, _, _) returned read {
       source == page
-        and result.0.contrasts
-          == read.0.sampler.found.filter(contrast => not is_erased(contrast, cleaning))
+        and any Sampler.finish(sampler) returned found {
+          identical(sampler, read.0.sampler)
+            and result.0.contrasts == found.filter(contrast => not is_erased(contrast, cleaning))
+        }
     }
   }
 

@@ -4,6 +4,7 @@ import ./cleaning { Cleaning, Span, uncleaned }
 import ./color { Color, are_distinct, squared_distance }
 import ./conversion { Conversion, Copier, Darkest, Weights }
 import ./picture { Picture }
+import ./plain_areas
 import ./sampling { Contrast }
 
 pub fn cleaning_for(paper: Color, print: Color, grain: u8) -> Cleaning {
@@ -151,30 +152,36 @@ pub fn any_conversion(cleaning: Cleaning = uncleaned, darkest: Darkest = 0) -> C
   }
 }
 
-// Walks a grid, and compares each point with the one before it in its row and in its column.
+// Walks a grid, and compares each point with the one before it in its row and in its column. The
+// borders between areas stand for the points that they explain.
 pub fn contrasts(picture: Picture, grid_side: Int = 300) -> List<Contrast> {
-  step = max(1, (picture.width * picture.height).isqrt() / grid_side)
+  side = (picture.width * picture.height).isqrt()
+  step = max(1, side / grid_side)
+  areas = plain_areas.find(picture, side * 300 / grid_side, step)
   var found = List<Contrast>()
-  var last_in_columns: List<Color?> = List.filled(picture.width.ceil_div(step), none)
+  var last_in_columns: List<(Int, Int)?> = List.filled(picture.width.ceil_div(step), none)
   for row in 0..picture.height.ceil_div(step) {
-    var last_in_row: Color? = none
+    var last_in_row: (Int, Int)? = none
     for column, edit last_in_column in last_in_columns {
       x = staggered(column, 2 * row + row / step, step, picture.width)
       y = staggered(row, column, step, picture.height)
       if is_on_soft_edge(picture, x, y, reach: step.ceil_div(3)) { continue }
 
-      here = picture.at(x, y)
       for neighbor in [last_in_row, last_in_column] {
-        if neighbor is some(first) and are_distinct(first, here) {
-          found.push(Contrast { first, second: here, x: u32(x), y: u32(y) })
+        from = neighbor else continue
+        (first, second) = (picture.at(from.0, from.1), picture.at(x, y))
+        if areas is some(known) and known.overrule(from, (x, y)) { continue }
+        if are_distinct(first, second) {
+          found.push(Contrast { first, second, x: u32(x), y: u32(y) })
         }
       }
 
-      last_in_row = here
-      last_in_column = here
+      last_in_row = (x, y)
+      last_in_column = (x, y)
     }
   }
 
+  if areas is some(known) { found.extend(known.borders) }
   found
 }
 

@@ -54,7 +54,7 @@ pub fn drawing(width: Int, height: Int, seed: u32) -> Picture {
 pub fn contrasts(picture: Picture, grid_side: Int = sampling.usual_grid_side) -> List<Contrast> {
   var sampler = Sampler(picture.sheet(), grid_side)
   for row in picture.rgb.chunks(3 * picture.width) { sampler.add_row(row) }
-  sampler.found
+  sampler.finish()
 }
 
 pub fn palette_of(picture: Picture) -> Palette {

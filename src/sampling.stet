@@ -1,7 +1,11 @@
 // Finds the places on a page where two distinct colors meet. It compares each point of a grid with
 // the one before it in its row and in its column, and sees the page's pixels only a row at a time.
+// Where pixels would mislead, areas.stet finds the contrasts instead.
 import masks
+import ./areas { Areas }
+import ./cells { Cells, Scale }
 import ./color { Color, distinct_levels, packed_are_apart, squared_distance }
+import ./overview { OverviewMaker }
 import ./picture { Sheet, Side, color_at }
 
 // Two distinct neighbors. `second` is at (x, y), and `first` is to its left or above it.
@@ -46,23 +50,38 @@ data Points {
 // No packed color has this value.
 const unknown = u32.max_value()
 
+// A contrast between two of the grid's points, with the place of its first color too.
+data Pair { contrast: Contrast, first_x: u32, first_y: u32 }
+
 // A row of pixels has colors for up to three of the grid's rows, which take turns in `open`.
+// `passed_in_columns` counts the points that have been passed over since `last_in_columns`.
 pub type Sampler {
   grid: Grid,
   next_y: Size = 0,
   open: [Points; 3],
   rows_done: Size = 0,
   last_in_columns: List<u32>,
-  pub readonly found: List<Contrast> = [],
+  passed_in_columns: List<Size>,
+  pairs: List<Pair> = [],
+  overview: OverviewMaker?,
 }
 
+// With a smaller `grid_side`, the page is sampled as if it were cut from a larger one.
 pub fn Sampler.new(sheet: Sheet, grid_side: Int = usual_grid_side) -> Sampler {
   (width, height) = (sheet.width, sheet.height)
-  step = max(1, (width * height).isqrt() / grid_side)
+  side = (width * height).isqrt()
+  step = max(1, side / grid_side)
   grid = Grid { width, height, step, reach: step.ceil_div(3), columns: width.ceil_div(step) }
   blank = List.filled(grid.columns.round_up(lanes) + 1, unknown)
   points = Points { here: blank, left: blank, right: blank, above: blank, below: blank }
-  Sampler { grid, open: [points, points, points], last_in_columns: blank }
+  scale = Scale { pixels: side * usual_grid_side / grid_side }
+  Sampler {
+    grid,
+    open: [points, points, points],
+    last_in_columns: blank,
+    passed_in_columns: List.filled(grid.columns, Size(0)),
+    overview: Cells.of(sheet, scale).map(cells => OverviewMaker(cells)),
+  }
 }
 
 pub fn Sampler.add_row(edit self, rgb: [u8]) {
@@ -86,10 +105,19 @@ pub fn Sampler.add_row(edit self, rgb: [u8]) {
     if above.first + 1 == above.apart { @compare_row() }
   }
 
+  if edit @overview is some(overview) { overview.add_row(rgb) }
   @next_y += 1
 }
 
-pub fn Sampler.finish(take self) -> List<Contrast> { @found }
+pub fn Sampler.finish(take self) -> List<Contrast> {
+  overview = take @overview else return @pairs.map(pair => pair.contrast)
+  areas = Areas(overview.finish(), @grid.step)
+  @pairs.filter_map(pair => if pair.is_real(areas) { pair.contrast } else { none }) + areas.borders
+}
+
+fn Pair.is_real(self, areas: Areas) -> Bool {
+  not areas.explains(@first_x, @first_y) and not areas.explains(@contrast.x, @contrast.y)
+}
 
 // The points that share a y. They're in one row of the grid, in columns that are evenly apart, and
 // `offset` pixels into their cells.
@@ -131,31 +159,40 @@ fn Grid.color_beside(self, rgb: [u8], row: Int, column: Int, shift: Int) -> u32 
 
 // Looks closely at the few points of the next grid row that aren't plainly like their neighbors.
 fn Sampler.compare_row(edit self) {
-  row = @rows_done
+  (grid, row) = (@grid, @rows_done)
   edit points = @open[row % 3]
-  var latest = copy points.here
-  for column in doubtful_columns(points, @last_in_columns, @grid.columns) {
+  var latest = copy points.here, passed = List.filled(grid.columns, Size(0)), kept_column = -1
+  for column in doubtful_columns(points, @last_in_columns, grid.columns) {
     last_in_row = if column == 0 { unknown } else { points.here[column - 1] }
+    if column > 0 and passed[column - 1] == 0 { kept_column = column - 1 }
     if points.is_on_soft_edge(column) {
       points.here[column] = last_in_row
       latest[column] = @last_in_columns[column]
+      passed[column] = @passed_in_columns[column] + 1
       continue
     }
 
     here = points.here[column]
-    for neighbor in [last_in_row, @last_in_columns[column]] {
+    for (neighbor, its_row, its_column) in [
+      (last_in_row, Int(row), kept_column),
+      (@last_in_columns[column], row - 1 - @passed_in_columns[column], Int(column)),
+    ] {
       if neighbor != unknown and packed_are_apart(neighbor, here, distinct_levels) {
-        @found.push(Contrast {
-          first: Color.unpacked(neighbor),
-          second: Color.unpacked(here),
-          x: u32(@grid.x(row, column)),
-          y: u32(@grid.y(row, column)),
+        @pairs.push(Pair {
+          contrast: Contrast {
+            first: Color.unpacked(neighbor),
+            second: Color.unpacked(here),
+            x: u32(grid.x(row, column)),
+            y: u32(grid.y(row, column)),
+          },
+          first_x: u32(grid.x(its_row, its_column)),
+          first_y: u32(grid.y(its_row, its_column)),
         })
       }
     }
   }
 
-  @last_in_columns = latest
+  (@last_in_columns, @passed_in_columns) = (latest, passed)
   @rows_done += 1
 }
 

@@ -123,3 +123,23 @@ test "two areas that blend over 5 mm or less are neighbors, in any direction" (
 test "a sky that fades across the page is no contrast" (cutting: Cutting, from: Color, to: Color) {
   expect sampled(cutting.painted(beyond => mixed(from, to, 0.5 + beyond / 210.0))).is_empty()
 }
+
+test "soft edges are found as the plain version finds them" (
+  drawn: Cutting,
+  blend: Blend,
+  colors: [Color; 3],
+) {
+  // A stripe of 3 mm is soft on one side, and its other side is sharp or has a line of 1 mm.
+  cutting = Cutting { ..drawn, step: 1 + drawn.step / 2 }
+  page = cutting.painted(beyond => {
+    if 3.0 < beyond < 4.0 {
+      colors[2]
+    } else if beyond > 3.0 {
+      colors[0]
+    } else {
+      mixed(colors[0], colors[1], blend.share(beyond))
+    }
+  })
+
+  expect sampled(page) == plain.contrasts(page, scenes.grid_side)
+}
