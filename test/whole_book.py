@@ -194,6 +194,45 @@ def a_band_with_soft_edges_stands_out():
         assert gap >= 30 and report.endswith("No sampled colors merge.\n"), (blend, gap, report)
 
 
+def dithered(color):
+    order = [0, 8, 2, 10, 12, 4, 14, 6, 3, 11, 1, 9, 15, 7, 13, 5]
+    return [bytes(int(level / 51 + (order[4 * y + x] + .5) / 16) * 51
+                  for x in range(4) for level in color) for y in range(4)]
+
+
+def scanned_halftone(color):
+    """A tile of 124 pixels has 55 dots each way, which is 133 to the inch at 300 dpi. The screens
+    are at 15, 75 and 0 degrees, and the scanner blurs them over 3 by 3 pixels."""
+    def printed(level, across, down):
+        spots = [math.cos(math.tau * (across * x + down * y + .3) / 124)
+                 + math.cos(math.tau * (across * y - down * x + .1) / 124)
+                 for y in range(124) for x in range(124)]
+        threshold = sorted(spots)[level * len(spots) // 255]
+        return [255 * (spot < threshold) for spot in spots]
+
+    plates = [printed(level, *screen) for level, screen in zip(color, [(53, 14), (14, 53), (55, 0)])]
+    return [bytes(round(sum(plate[(y + j) % 124 * 124 + (x + i) % 124]
+                            for i in range(3) for j in range(3)) / 9)
+                  for x in range(124) for plate in plates) for y in range(124)]
+
+
+def a_band_of_dots_stands_out():
+    for tile, ground, band in [(dithered, "326e3c", "fa821e"),
+                               (scanned_halftone, "46783c", "c8783c")]:
+        outside, inside = [[row * (3 * 2480 // len(row)) for row in tile(bytes.fromhex(color))]
+                           for color in (ground, band)]
+        report, gap = convert_band([a[:3 * 840] + b[3 * 840:3 * 1640] + a[3 * 1640:]
+                                    for a, b in zip(outside, inside)])
+        assert gap >= 30 and report.endswith("No sampled colors merge.\n"), (band, gap, report)
+
+        # With no blurring, each of the page's colors has just one gray.
+        rgb, grays = Path("band.ppm").read_bytes(), Path("band/band.pgm").read_bytes()
+        last_rows = zip(*[rgb[-3 * 2480 * 124:][channel::3] for channel in range(3)],
+                        grays[-2480 * 124:])
+        pixels = set(last_rows)
+        assert len(pixels) == len({pixel[:3] for pixel in pixels})
+
+
 def a_png_gives_the_same_page_as_a_ppm():
     rng = random.Random(1)
     levels = [0, 1, 2, 3, 100, 254, 255]
@@ -320,6 +359,7 @@ every_dark_color_is_lifted_but_print()
 a_book_of_64_pages_of_a4_at_300_dpi()
 a_scan_of_64_pages_of_a4_comes_out_black_and_white()
 a_band_with_soft_edges_stands_out()
+a_band_of_dots_stands_out()
 a_png_gives_the_same_page_as_a_ppm()
 scanned_and_drawn_pngs_get_the_plain_grays()
 a_png_of_many_blocks_has_the_same_grays_as_a_pgm()
