@@ -1,7 +1,8 @@
+import random
 import ./color { neutral }
 import ./plain
 import ./samples { contrasts, leaf, mango, painted, square }
-import ./scenes { Blend, Cutting, mixed, sampled }
+import ./scenes { Blend, Cutting, Dots, mixed, sampled }
 
 test "each side of an object is sampled" {
   found = contrasts(square(mango, leaf))
@@ -124,14 +125,76 @@ test "a sky that fades across the page is no contrast" (cutting: Cutting, from: 
   expect sampled(cutting.painted(beyond => mixed(from, to, 0.5 + beyond / 210.0))).is_empty()
 }
 
+test "areas of dots are sampled as their average colors, and their dots are no contrasts" (
+  drawn: Cutting,
+  dots: Dots,
+  blend: Blend,
+  vivid: Color,
+  toward: Color,
+  gap: Gap,
+) {
+  cutting = Cutting { ..drawn, step: max(drawn.step, dots.least_step()) }
+  ground = scenes.muted(vivid)
+  object = scenes.just_apart(ground, scenes.muted(toward), gap.levels + 4)
+  if not [ground, object].all(area => dots.are_fine(area, cutting)) { return }
+
+  page = cutting.painted(beyond => mixed(ground, object, blend.share(beyond)))
+  found = sampled(dots.print(page, cutting))
+  right = found.count(contrast => scenes.joins(contrast, ground, object, 8))
+
+  // The others are where the blend runs off the page, before it has reached the other color.
+  expect right >= 5 and 4 * right >= 3 * found.size
+  expect sampled(dots.print(cutting.painted(_ => ground), cutting)).is_empty()
+}
+
+test "strokes with 1 mm of plain ground between them are print, and not dots" (
+  drawn: Cutting,
+  is_hairline: Bool,
+) {
+  // The grid can miss a hairline that isn't level, upright or diagonal.
+  angle = if is_hairline { drawn.angle / 32 * 32 } else { drawn.angle }
+  cutting = Cutting { ..drawn, step: max(drawn.step, 5), angle }
+  width = if is_hairline { 1.0 / cutting.pixels_per_millimeter() } else { 0.4 }
+  found = sampled(cutting.painted(beyond => {
+    pitches = beyond / (1.0 + width)
+    if (pitches - pitches.floor()) * (1.0 + width) < width { mango } else { leaf }
+  }))
+
+  expect not found.is_empty() and found.all(contrast => scenes.joins(contrast, mango, leaf, 0))
+}
+
+test "so are level or upright ones that repeat every millimeter at 300 dpi, wherever they lie" {
+  (is_level, shift) = (each(true, false), each(0..6))
+  page = painted(300, 300, (x, y) => {
+    if ((if is_level { y } else { x }) + shift) % 12 < 4 { mango } else { leaf }
+  })
+
+  found = sampled(page)
+  expect found.size >= 300 and found.all(contrast => scenes.joins(contrast, mango, leaf, 0))
+}
+
+test "a hairline on a scan's lightly grained paper is found" (drawn: Cutting, seed: u32) {
+  cutting = Cutting { ..drawn, angle: drawn.angle / 32 * 32 }
+  (paper, pencil) = (neutral(220), neutral(170))
+  var rng = random.new(seed)
+  var page = cutting.painted(beyond => {
+    if 0.0 <= beyond * cutting.pixels_per_millimeter() < 1.0 { pencil } else { paper }
+  })
+
+  on_clean_paper = sampled(page).size
+  for edit level in page.rgb { level = level - 3 + u8(rng.below(7)) }
+  expect sampled(page).count(contrast => scenes.joins(contrast, paper, pencil, 3)) == on_clean_paper
+}
+
 test "soft edges are found as the plain version finds them" (
   drawn: Cutting,
   blend: Blend,
   colors: [Color; 3],
+  dots: Dots?,
 ) {
   // A stripe of 3 mm is soft on one side, and its other side is sharp or has a line of 1 mm.
   cutting = Cutting { ..drawn, step: 1 + drawn.step / 2 }
-  page = cutting.painted(beyond => {
+  var page = cutting.painted(beyond => {
     if 3.0 < beyond < 4.0 {
       colors[2]
     } else if beyond > 3.0 {
@@ -141,5 +204,6 @@ test "soft edges are found as the plain version finds them" (
     }
   })
 
+  if dots is some(kind) { page = kind.print(page, cutting) }
   expect sampled(page) == plain.contrasts(page, scenes.grid_side)
 }

@@ -1,6 +1,7 @@
 // Pages whose areas are known, drawn in millimeters at any resolution.
 import math
-import ./color { Color, are_distinct, squared_distance }
+import random
+import ./color { Color, neutral, are_distinct, squared_distance }
 import ./picture { Picture }
 import ./sampling { Contrast }
 import ./samples
@@ -65,3 +66,69 @@ pub fn joins(contrast: Contrast, a: Color, b: Color, levels: Int) -> Bool {
       <= levels * levels
   })
 }
+
+// Ways to print a color in dots that repeat within half a millimeter, or are as fine as that.
+pub type Dots = dither | diffusion | halftone(angle: u8, is_coarse: Bool) | grain(is_gray: Bool)
+
+// The coarsest cutting on which these dots are within the limit.
+pub fn Dots.least_step(self) -> Step {
+  match self {
+    :dither | :halftone(_, _) => 7
+    :diffusion => 4
+    :grain(_) => 3
+  }
+}
+
+// Error diffusion spaces its dots out as a color nears one of the palette's. This says whether
+// every square of half a millimeter would still have two.
+pub fn Dots.are_fine(self, color: Color, cutting: Cutting) -> Bool {
+  self is not :diffusion or [color.red, color.green, color.blue].any(level => {
+    F64(min(level % 51, 51 - level % 51)) / 51.0 * (cutting.pixels_per_millimeter() / 2.0).powi(2)
+      >= 2.0
+  })
+}
+
+// The picture in dots, which keep its average colors.
+pub fn Dots.print(self, take picture: Picture, cutting: Cutting) -> Picture {
+  var page = picture, rng = random.new(u32(cutting.shift))
+  var errors = List.filled(page.rgb.size + 3 * page.width + 6, 0), grain = 0
+  for at, edit level in page.rgb {
+    (x, y, channel) = (at / 3 % cutting.side(), at / 3 / cutting.side(), at % 3)
+    match self {
+      :dither => {
+        threshold = [0, 8, 2, 10, 12, 4, 14, 6, 3, 11, 1, 9, 15, 7, 13, 5][y % 4 * 4 + x % 4]
+        level = u8((32 * Int(level) + 51 * (2 * threshold + 1)) / (32 * 51) * 51)
+      }
+      :diffusion => {
+        wanted = 16 * Int(level) + errors[at] / 16
+        level = u8(((wanted + 8 * 51) / (16 * 51)).clamp(0, 5) * 51)
+        below = 3 * cutting.side()
+        for (offset, share) in [(3, 7), (below - 3, 3), (below, 5), (below + 3, 1)] {
+          errors[at + offset] += share * (wanted - 16 * Int(level))
+        }
+      }
+      :halftone(angle, is_coarse) => {
+        period = cutting.pixels_per_millimeter() * (if is_coarse { 0.5 } else { 0.3 })
+        turn = (F64(angle) + 30.0 * F64(channel)).to_radians()
+        (u, v) =
+          (F64(x) * turn.cos() + F64(y) * turn.sin(), F64(y) * turn.cos() - F64(x) * turn.sin())
+        wave = ((math.tau * u / period).cos() + (math.tau * v / period).cos()) / 2.0
+        level =
+          u8((F64(level) + wave * F64(min(level, 255 - level))).round().to_int_clamped(0, 255))
+      }
+      :grain(is_gray) => {
+        // This has a standard deviation of 12.
+        if channel == 0 or not is_gray {
+          grain = rng.below(25) + rng.below(25) + rng.below(25) - 36
+        }
+
+        level = u8((Int(level) + grain).clamp(0, 255))
+      }
+    }
+  }
+
+  page
+}
+
+// A color that leaves room for grain on both sides.
+pub fn muted(vivid: Color) -> Color { mixed(vivid, neutral(128), 0.3) }
