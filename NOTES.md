@@ -18,9 +18,10 @@ None.
 7. A book gets ordinary weights unless others keep more contrasts from being lost or faint, and then
    the nearest that do best.
 8. Converting a book never replaces a file that isn't a gray picture.
-9. The report's toner and lost contrasts are those of the grays that were written.
-10. Within README.md's limits, soft edges don't hide two areas that would be a contrast if they were
-    flat and sharp.
+9. The report's toner and lost contrasts are those of the grays that were written. An area of dots
+   counts as its average color, and is judged by the gray that the book gives that color.
+10. Within README.md's limits, soft edges and dots don't hide two areas that would be a contrast if
+    they were flat and sharp.
 
 ## Other rules
 - Ordinary brightness is Rec. 601's, with no cleaning, no toner-saving curve and no lifting, put
@@ -50,6 +51,11 @@ None.
   22,500 pixels is tiny, and is sampled only by its pixels. So is one that's under about 1 mm wide.
 - Mixed colors along a soft edge are passed over. Two areas that blend over 5 mm or less are sampled
   as the colors where the blend levels off, about as often as a sharp edge would be.
+- An area is dots if nearly every half millimeter of it, across some 3 mm, spreads over 24 levels or
+  more. It's sampled as its average color, and so is whatever lies on it or within about 1 mm of it.
+  A lighter grain is plain ground. A page of about 250,000 pixels or fewer is too coarse for dots.
+- A pair from a soft edge or from dots is listed in its averaged colors, which no one pixel may have.
+  On each page, such pairs come after those of sharp edges.
 - Two neighbors are a contrast if their colors are as far apart as grays that differ by 32 levels.
   It's lost if their copies are under 20 levels apart, and faint if they're under 40.
 - Each sample counts once, so a long border matters more than a short one.

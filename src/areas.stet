@@ -1,9 +1,10 @@
-// Finds the borders that pixels don't show, where one area blends into another. Along a row or a
-// column of cells, it starts from where the average color changes fastest, and follows the change
-// both ways until it levels off.
+// Finds the borders that pixels don't show: where one area blends into another, or where either is
+// made of dots. Along a row or a column of cells, it starts from where the average color changes
+// fastest, and follows the change both ways until it levels off.
 import masks
 import ./cells { Cells, zip }
 import ./color { Color, are_distinct, distinct_levels, packed_squares }
+import ./dots
 import ./overview { Overview, rough_levels }
 import ./sampling { Contrast }
 import ./taps { Tap, Taps }
@@ -26,7 +27,7 @@ const extra_cells = 8
 
 // `colors` are the overview's, smoothed over the cells around. A cell is in `near_sharp` if that
 // took in print or a sharp edge on plain ground, which the pixels show better. It's in `explained`
-// if it's on a border that was found here, where the pixels would mislead.
+// if it's among dots or on a border that was found here, where the pixels would mislead.
 pub type Areas {
   view: Overview,
   colors: List<u8>,
@@ -39,10 +40,11 @@ pub type Areas {
 // that they count for as much as sharp edges do.
 pub fn Areas.new(take view: Overview, grid_step: Int) -> Areas {
   cells = view.cells
+  dotted = dots.find(view)
   var areas = Areas {
     colors: smoothed(view),
-    near_sharp: cells.slide(sharp_cells(view), 1, taps.highest),
-    explained: List.filled(cells.map_size(), u8(0)),
+    near_sharp: cells.slide(sharp_cells(view, dotted), 1, taps.highest),
+    explained: dotted,
     view,
   }
 
@@ -78,11 +80,13 @@ fn Areas.add(edit self, border: Border, column: Int, row: Int) {
 pub fn Areas.explains(self, x: Int, y: Int) -> Bool { @explained[@view.cells.nearest(x, y)] != 0 }
 
 // The cells that hold two distinct colors, over and above the grain or the shading around them.
-fn sharp_cells(view: Overview) -> List<u8> {
+fn sharp_cells(view: Overview, dotted: [u8]) -> List<u8> {
   ground = view.cells.slide(view.calmest, 1, taps.lowest)
-  zip(ground, view.roughest, (calm, rough) => {
+  sharp = zip(ground, view.roughest, (calm, rough) => {
     u8(rough >= distinct_levels + min(calm, rough_levels))
   })
+
+  zip(sharp, dotted, (is_sharp, is_dotted) => is_sharp & ~is_dotted)
 }
 
 fn smoothed(view: Overview) -> List<u8> {

@@ -28,7 +28,8 @@ pub fn find(picture: Picture, scale: Int, grid_step: Int) -> Found? {
     List.filled_by(columns * rows, i => plain_cells.cell(picture, side, i % columns, i / columns))
   var found = Found { scale, side, columns, rows, cells }
   places = List.filled_by(cells.size, i => (i % columns, i / columns))
-  sharp = places.filter(place => found.is_sharp(place))
+  if side > 1 { found.explained = found.dots(places) }
+  sharp = places.filter(place => found.is_sharp(place) and not found.explained.has(place))
   found.near_sharp = widened(sharp, 1)
   for row in 0..rows {
     for way in [(1, 0), (0, 1)] {
@@ -58,6 +59,21 @@ fn Found.cell(self, place: Place) -> Cell {
 fn Found.is_sharp(self, place: Place) -> Bool {
   ground = around(place, 1).map(other => @cell(other).calmest).min() else panic("there are nine")
   @cell(place).roughest >= 32 + min(ground, 24)
+}
+
+fn Found.dots(self, places: [Place]) -> Set<Place> {
+  var found = places.filter(
+    place => around(place, 3).count(other => {
+      cell = @cell(other)
+      cell.roughest >= 24 and cell.calmest >= cell.roughest / 3
+    }) >= 40
+  )
+
+  for _ in 0..10 {
+    found = widened(found, 1).keys().filter(place => @cell(place).roughest >= 24)
+  }
+
+  widened(found, 2)
 }
 
 fn Found.color(self, place: Place) -> Color {

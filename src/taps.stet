@@ -93,3 +93,12 @@ inline fn extremes_block<n>(bytes: [u8], starts: [Size], edit out: [u8], pick: f
     for k in 0..lanes { out[v * lanes + k] = pick(low[v][k], high[v][k]) }
   }
 }
+
+// The sum, which has to fit in a byte.
+pub simd fn sum(bytes: [u8], starts: [Size], edit out: [u8]) {
+  out.fill(0)
+  for start in starts {
+    part = bytes[start..][..out.size]
+    for i in 0..out.size { out[i] += part[i] }
+  }
+}
