@@ -207,3 +207,12 @@ test "soft edges are found as the plain version finds them" (
   if dots is some(kind) { page = kind.print(page, cutting) }
   expect sampled(page) == plain.contrasts(page, scenes.grid_side)
 }
+
+test "a scan's blurred outline of 1 mm parts a mango from a leaf, at any slant" {
+  // Its edges are blurred over 3 pixels of its 12.
+  found = sampled(Cutting { step: 10, angle: u8(4 * each(16..32)), shift: 128 }.painted(beyond => {
+    mixed(if beyond < 0.0 { leaf } else { mango }, color.black, 0.5 + 4.0 * (0.5 - beyond.abs()))
+  }))
+
+  expect found.count(contrast => scenes.joins(contrast, leaf, mango, 32)) == 0
+}
