@@ -186,6 +186,32 @@ test "a hairline on a scan's lightly grained paper is found" (drawn: Cutting, se
   expect sampled(page).count(contrast => scenes.joins(contrast, paper, pencil, 3)) == on_clean_paper
 }
 
+test "colors with 1 mm of outline or paper between them aren't neighbors" (
+  drawn: Cutting,
+  dots: Dots?,
+  is_paper: Bool,
+  blur: u8,
+) {
+  cutting = Cutting { ..drawn, step: max(drawn.step, dots?.least_step() else 2) }
+  outline = if is_paper { color.white } else { color.black }
+  page = cutting.painted(beyond => {
+    mixed(
+      if beyond < 0.0 { leaf } else { mango },
+      outline,
+      0.5 + (0.5 - beyond.abs()) * 1000.0 / F64(1 + Int(blur)),
+    )
+  })
+
+  found = sampled(if dots is some(kind) { kind.print(page, cutting) } else { page })
+  expect not found.any(contrast => scenes.joins(contrast, leaf, mango, 32))
+}
+
+test "colors with a thinner outline between them still are neighbors" {
+  page =
+    painted(300, 300, (x, _) => if x < 150 { leaf } else if x < 156 { color.black } else { mango })
+  expect sampled(page).any(contrast => scenes.joins(contrast, leaf, mango, 0))
+}
+
 test "soft edges are found as the plain version finds them" (
   drawn: Cutting,
   blend: Blend,
