@@ -56,6 +56,8 @@ None.
   A lighter grain is plain ground. A page of about 250,000 pixels or fewer is too coarse for dots.
 - A pair from a soft edge or from dots is listed in its averaged colors, which no one pixel may have.
   On each page, such pairs come after those of sharp edges.
+- Two points that are over 1 mm apart aren't neighbors if a third color lies between them. Nearer
+  ones are, whatever is between them, so a thinner outline may leave its colors on the list.
 - Two neighbors are a contrast if their colors are as far apart as grays that differ by 32 levels.
   It's lost if their copies are under 20 levels apart, and faint if they're under 40.
 - Each sample counts once, so a long border matters more than a short one.

@@ -61,7 +61,7 @@ both. This imitation of a scan takes 33.7% without it:
     $ tmp/graybook sample/scan/*.png --out tmp/clean --paper auto --print auto
     Paper is #e1d7b9 and print is #282328, with a grain of 10.
     Gray is 3.1% red, 84.4% green and 12.5% blue, the best of 562 weightings.
-    Contrasts lost: 0 of 4,776 sampled (ordinary brightness: 885)
+    Contrasts lost: 0 of 4,774 sampled (ordinary brightness: 885)
     Erased as paper or print: 594 contrasts, as at (412, 0) in sample/scan/mango.png
 
     Toner coverage on the copy:

@@ -79,6 +79,30 @@ fn Areas.add(edit self, border: Border, column: Int, row: Int) {
 // Whether a pixel is in a place whose contrasts are all among `borders`.
 pub fn Areas.explains(self, x: Int, y: Int) -> Bool { @explained[@view.cells.nearest(x, y)] != 0 }
 
+// Whether an outline or paper lies between a contrast's points, the first of which is at (x, y).
+// Points that are within a millimeter are neighbors whatever is between them.
+pub fn Areas.is_parted(self, contrast: Contrast, x: Int, y: Int) -> Bool {
+  (cells, across, down) = (@view.cells, contrast.x - x, contrast.y - y)
+  if not cells.exceeds_a_millimeter(across, down) { return false }
+
+  parts = max(across.abs(), down.abs()) / cells.side + 1
+  for part in 1..parts {
+    at = cells.nearest(x + across * part / parts, y + down * part / parts)
+    if is_third_color(color_in(@view.colors, at), contrast.first, contrast.second) { return true }
+  }
+
+  false
+}
+
+// Whether a color is off every mix of two others by a third of their own distance. Paint and light
+// don't mix in a straight line, but they stray less than that.
+fn is_third_color(color: Color, first: Color, second: Color) -> Bool {
+  (whole, part) = (Change(first, second), Change(first, color))
+  (length, along) = (whole.steepness(), part.along(whole))
+  nearest = along.clamp(0, length)
+  9 * (part.steepness() * length - 2 * nearest * along + nearest * nearest) > length * length
+}
+
 // The cells that hold two distinct colors, over and above the grain or the shading around them.
 fn sharp_cells(view: Overview, dotted: [u8]) -> List<u8> {
   ground = view.cells.slide(view.calmest, 1, taps.lowest)

@@ -36,6 +36,10 @@ pub fn Cells.spanning(self, millimeters: Int) -> Int {
   (millimeters * @scale.pixels).ceil_div(millimeters_per_side * @side)
 }
 
+pub fn Cells.exceeds_a_millimeter(self, across: Int, down: Int) -> Bool {
+  (across * across + down * down) > @scale.pixels.pow(2) / millimeters_per_side.pow(2)
+}
+
 // The x of a column's centers, or the y of a row's.
 pub fn Cells.center(self, line: Int) -> Int { (line + 1) * @side }
 

@@ -170,7 +170,7 @@ pub fn contrasts(picture: Picture, grid_side: Int = 300) -> List<Contrast> {
       for neighbor in [last_in_row, last_in_column] {
         from = neighbor else continue
         (first, second) = (picture.at(from.0, from.1), picture.at(x, y))
-        if areas is some(known) and known.overrule(from, (x, y)) { continue }
+        if areas is some(known) and known.overrule(from, (x, y), first, second) { continue }
         if are_distinct(first, second) {
           found.push(Contrast { first, second, x: u32(x), y: u32(y) })
         }

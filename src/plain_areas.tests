@@ -166,7 +166,24 @@ fn Found.nearest(self, pixel: Place) -> Place {
   ((pixel.0 + @side / 2) / @side - 1, (pixel.1 + @side / 2) / @side - 1)
 }
 
-// Whether two of the grid's points aren't to be compared.
-pub fn Found.overrule(self, from: Place, to: Place) -> Bool {
-  [from, to].any(pixel => @explained.has(@nearest(pixel)))
+// Whether two of the grid's points, with these colors, aren't to be compared.
+pub fn Found.overrule(self, from: Place, to: Place, first: Color, second: Color) -> Bool {
+  [from, to].any(pixel => @explained.has(@nearest(pixel))) or @parts(from, to, first, second)
+}
+
+fn Found.parts(self, from: Place, to: Place, first: Color, second: Color) -> Bool {
+  (across, down) = (to.0 - from.0, to.1 - from.1)
+  if 250 * 250 * (across * across + down * down) <= @scale * @scale { return false }
+
+  (whole, count) = (change(first, second), max(across.abs(), down.abs()) / @side + 1)
+  List.filled_by(count - 1, i => i + 1).any(i => {
+    between = @cell(@nearest((from.0 + across * i / count, from.1 + down * i / count))).color
+    part = change(first, between)
+    if dot(part, whole) <= 0 { return 9 * square(part) > square(whole) }
+    if dot(part, whole) >= square(whole) {
+      return 9 * square(change(second, between)) > square(whole)
+    }
+
+    9 * (square(part) * square(whole) - dot(part, whole).pow(2)) > square(whole).pow(2)
+  })
 }

@@ -116,7 +116,9 @@ pub fn Sampler.finish(take self) -> List<Contrast> {
 }
 
 fn Pair.is_real(self, areas: Areas) -> Bool {
-  not areas.explains(@first_x, @first_y) and not areas.explains(@contrast.x, @contrast.y)
+  not areas.explains(@first_x, @first_y)
+    and not areas.explains(@contrast.x, @contrast.y)
+    and not areas.is_parted(@contrast, @first_x, @first_y)
 }
 
 // The points that share a y. They're in one row of the grid, in columns that are evenly apart, and
