@@ -711,3 +711,69 @@ test "the report's toner and lost contrasts are those of the grays in the file" 
     expect printed.contains("#0a0a0a and #4b4b4b: 1 contrast") == printed.contains("lifted to 128")
   })
 }
+
+// Each pair of colors, `count` times over, with white paper around it.
+fn write_pairs(name: Str, pairs: [(Int, Int, Int)]) {
+  colors = pairs.flat_map(((first, second, count)) => [0xffffff, first, second].repeat(count))
+  write_row(name, twice(colors + [0xffffff]))
+}
+
+test "a short list has the commonest pairs, even one that's split among shades" with scenarios {
+  with_book(() => {
+    write_pairs("pairs.ppm", [
+      (0x646464, 0xaa6464, 13),
+      (0x646464, 0x649664, 13),
+      (0x7d6464, 0x7d64a0, 4),
+      (0x826464, 0x8264a0, 3),
+      (0x1e9664, 0x1e96a0, 5),
+    ])
+    first = "  #7d6464 and #7d64a0: 7 contrasts on 1 page, as at (160, 0) in pairs.ppm\n"
+    (limit, list) = each(
+      (0, "  Raise --pairs to list the other 12 contrasts.\n"),
+      (1, "{first}  Raise --pairs to list the other 5 contrasts.\n"),
+      (2, "{first}  #1e9664 and #1e96a0: 5 contrasts on 1 page, as at (202, 0) in pairs.ppm\n"),
+    )
+    expect run_command("pairs.ppm -o out --pairs {limit}") == CommandResult {
+      stdout: """
+        Gray is 31.3% red, 59.4% green and 9.4% blue, the best of 562 weightings.
+        Contrasts lost: 12 of 114 sampled (ordinary brightness: 25)
+
+        Toner coverage on the copy:
+           35.7% (ordinary 46.3%)  pairs.ppm
+        One book takes about 7.1 of a cartridge's rated pages (ordinary brightness: 9.3).
+
+        Colors that still merge:
+        {list}
+        """,
+    }
+  })
+}
+
+test "a pair's shades are counted together even if they're on different pages" with scenarios {
+  with_book(() => {
+    write_pairs("one.ppm", [
+      (0x646464, 0xaa6464, 21),
+      (0x646464, 0x649664, 21),
+      (0x7d6464, 0x7d64a0, 4),
+      (0x1e9664, 0x1e96a0, 6),
+    ])
+    write_pairs("two.ppm", [(0x826464, 0x8264a0, 3), (0xc83228, 0xc83264, 5)])
+    expect run_command("one.ppm two.ppm -o out --pairs 2") == CommandResult {
+      stdout: """
+        Gray is 31.3% red, 59.4% green and 9.4% blue, the best of 562 weightings.
+        Contrasts lost: 18 of 180 sampled (ordinary brightness: 39)
+
+        Toner coverage on the copy:
+           35.8% (ordinary 46.4%)  one.ppm
+           36.4% (ordinary 46.9%)  two.ppm
+        One book takes about 14.4 of a cartridge's rated pages (ordinary brightness: 18.7).
+
+        Colors that still merge:
+          #7d6464 and #7d64a0: 7 contrasts on 2 pages, as at (256, 0) in one.ppm
+          #1e9664 and #1e96a0: 6 contrasts on 1 page, as at (280, 0) in one.ppm
+          Raise --pairs to list the other 5 contrasts.
+
+        """,
+    }
+  })
+}
