@@ -42,3 +42,14 @@ test "each lost contrast is in exactly one pair" (seed: u32, copier: Copier) {
   expect merges.commonest(contrasts.size).sum(merge => merge.count)
     == plain.closer_than(20, contrasts, conversion, copier)
 }
+
+test "a shorter list is the start of the whole one, which has the commonest first" (seed: u32) {
+  (contrasts, copier) = (samples.contrasts(samples.noise(24, 24, seed)), Copier { darkening: 15 })
+  var merges = Merges()
+  merges.add_page(0, at_risk.pick(contrasts, ordinary.cleaning, 0, copier), ordinary, copier)
+  whole = merges.commonest(contrasts.size)
+  expect whole.map(merge => -merge.count).is_sorted()
+  for limit in [0, 1, 2, 10, whole.size - 1] {
+    expect merges.commonest(limit) == whole.first_items(limit)
+  }
+}
