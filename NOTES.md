@@ -22,6 +22,7 @@ None.
    counts as its average color, and is judged by the gray that the book gives that color.
 10. Within README.md's limits, soft edges and dots don't hide two areas that would be a contrast if
     they were flat and sharp.
+11. A shorter list of merging pairs is always the start of a longer one.
 
 ## Other rules
 - Ordinary brightness is Rec. 601's, with no cleaning, no toner-saving curve and no lifting, put

@@ -38,10 +38,13 @@ pub fn Merges.add_page(
   }
 }
 
-// At most `limit` pairs, commonest first. Each takes in the smaller groups that look like it.
+// At most `limit` pairs, commonest first. Each takes in the smaller groups that look like it, and
+// may then pass an earlier one, so they're all gathered before the list is cut.
 pub fn Merges.commonest(self, limit: Size) -> List<Merge> {
   var left = @by_cells.values().sorted_by(merge => merge.count), found = List<Merge>()
-  while found.size < limit {
+  loop {
+    decreases left.size
+
     var merge = left.pop() else break
     for other in left {
       if look_alike(merge.example, other.example) {
@@ -54,7 +57,9 @@ pub fn Merges.commonest(self, limit: Size) -> List<Merge> {
     found.push(merge)
   }
 
-  found.sorted_by(merge => -merge.count)
+  found.sort_by(merge => -merge.count)
+  found.truncate(limit)
+  found
 }
 
 fn is_lost(contrast: Contrast, conversion: Conversion, copier: Copier) -> Bool {
