@@ -777,3 +777,24 @@ test "a pair's shades are counted together even if they're on different pages" w
     }
   })
 }
+
+test "a sky, an outline and a fence on tiny pages are sampled by their pixels" with scenarios {
+  with_book(() => {
+    write_row("sky.ppm", List.filled_by(40, x => 0x6496fa + x / 2 * 0x050000 + x / 3 * 0x000500))
+    expect run_command("sky.ppm -o out").stdout
+      .contains("lost: 0 of 0 sampled (ordinary brightness: 0)")
+
+    (green, brown) = (0x5a8c3c, 0xb45f3c)
+    write_row("outline.ppm", twice([green, green, 0, brown, brown, 0, green, green]))
+    expect run_command("outline.ppm -o out").stdout.starts_with("""
+      Gray is 30.1% red, 58.6% green and 11.3% blue, the best of 562 weightings.
+      Contrasts lost: 0 of 4 sampled (ordinary brightness: 0)
+      """)
+
+    write_file("fence.ppm", concat(["P6\n8 4\n51\n", [u8(18), 28, 12, 36, 19, 12].repeat(16)]))
+    expect run_command("fence.ppm -o out").stdout.starts_with("""
+      Gray is 65.6% red, 25.0% green and 9.4% blue, the best of 562 weightings.
+      Contrasts lost: 0 of 28 sampled (ordinary brightness: 28)
+      """)
+  })
+}
