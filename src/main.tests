@@ -5,6 +5,7 @@ import ./netpbm
 import ./plain
 import ./png
 import ./png_files
+import ./png_writer { chunk }
 import ./samples { leaf, mango, ppm, square }
 
 fn with_book(scene: fn()) {
@@ -796,5 +797,15 @@ test "a sky, an outline and a fence on tiny pages are sampled by their pixels" w
       Gray is 65.6% red, 25.0% green and 9.4% blue, the best of 562 weightings.
       Contrasts lost: 0 of 28 sampled (ordinary brightness: 28)
       """)
+  })
+}
+
+test "a page that's stored on its side stays upright" with scenarios {
+  with_book(() => {
+    page = png_files.of_picture(samples.painted(4, 2, (x, _) => if x < 1 { black } else { white }))
+    write_file("side.png", png_files.with_chunk(page, "IDAT", chunk("eXIf", png_files.exif_of(6))))
+    expect run_command("side.png -o out").exit_code == 0
+    expect png_files.bodies(written("out/side.png"), "eXIf") == [png_files.exif_of(6)]
+    expect grays_in("out/side.png") == [0, 255, 255, 255, 0, 255, 255, 255]
   })
 }

@@ -31,3 +31,29 @@ pub fn of_picture(picture: Picture) -> List<u8> {
   rows = picture.rgb.chunks(3 * picture.width).map(row => concat([[0], row])).flatten()
   file_of(u32(picture.width), u32(picture.height), [8, 2, 0], rows)
 }
+
+// The file, with another chunk just before the first one of the kind `next`.
+pub fn with_chunk(file: [u8], next: Str, added: [u8]) -> List<u8> {
+  at = (file.find_bytes(next) else panic("the file has one")) - 4
+  concat([file[..at], added, file[at..]])
+}
+
+// The body of each chunk of this kind, whether that's before the pixels or not.
+pub fn bodies(file: [u8], kind: Str) -> List<List<u8>> {
+  var found = List<List<u8>>(), at = signature.size
+  while at < file.size {
+    size = Int(file.load_be32(at))
+    if file[at + 4..at + 8] == kind.bytes { found.push(file[at + 8..][..size]) }
+    at += size + 12
+  }
+
+  found
+}
+
+// The least Exif that gives an orientation: a header, and a directory of one entry with no next.
+pub fn exif_of(orientation: u8) -> List<u8> {
+  concat([
+    "MM",
+    [0, 42, 0, 0, 0, 8, 0, 1, 1, 0x12, 0, 3, 0, 0, 0, 1, 0, orientation, 0, 0, 0, 0, 0, 0],
+  ])
+}
