@@ -809,3 +809,31 @@ test "a page that's stored on its side stays upright" with scenarios {
     expect grays_in("out/side.png") == [0, 255, 255, 255, 0, 255, 255, 255]
   })
 }
+
+test "a gray PNG gets any orientation of 2 to 8 from before the pixels, and no other Exif" (
+  exif: png_files.Exif,
+  is_before_pixels: Bool,
+  is_interlaced: Bool,
+) with scenarios {
+  with_book(() => {
+    // An interlaced page is read whole, and the last of several pages is drafted.
+    page = png_files.file_of(1, 1, [8, 2, u8(is_interlaced)], "\0abc")
+    next = if is_before_pixels { "IDAT" } else { "IEND" }
+    names = List.filled_by(6, i => "{i}.png")
+    for name in names {
+      write_file(name, png_files.with_chunk(page, next, chunk("eXIf", exif.bytes())))
+    }
+
+    write_file("plain.png", page)
+    expect run_command("plain.png {names.join(" ")} -o out").exit_code == 0
+
+    expected = if is_before_pixels and 2 <= exif.orientation <= 8 {
+      kept = chunk("eXIf", png_files.exif_of(u8(exif.orientation)))
+      png_files.with_chunk(written("out/plain.png"), "IDAT", kept)
+    } else {
+      written("out/plain.png")
+    }
+
+    for name in names { expect written("out/{name}") == expected }
+  })
+}

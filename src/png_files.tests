@@ -57,3 +57,27 @@ pub fn exif_of(orientation: u8) -> List<u8> {
     [0, 42, 0, 0, 0, 8, 0, 1, 1, 0x12, 0, 3, 0, 0, 0, 1, 0, orientation, 0, 0, 0, 0, 0, 0],
   ])
 }
+
+// Exif as a camera writes it. Its first directory is `gap` bytes after the header, and has some
+// other entries, each with a tag and a number, on either side of the orientation.
+pub data Exif { is_big_endian: Bool, gap: u8, before: Entries, orientation: Number, after: Entries }
+
+type Number = u16 where it <= 10 or it == 0x600
+type Entries = List<(u16, u16)> where it.size <= 3 and it.all(((tag, _)) => tag != 0x112)
+
+pub fn Exif.bytes(self) -> List<u8> {
+  entries = @before + [(0x112, @orientation)] + @after
+  var fields: List<(Int, Int)> = [(42, 2), (8 + Int(@gap), 4)]
+  fields.append(List.filled(@gap, (7, 1)) + [(entries.size, 2)])
+  for (tag, number) in entries {
+    fields.extend([(Int(tag), 2), (3, 2), (1, 4), (Int(number), 2), (0, 2)])
+  }
+
+  var bytes = concat([if @is_big_endian { "MM" } else { "II" }])
+  for (number, size) in fields + [(0, 4)] {
+    little = u32(number).le_bytes()[..size]
+    bytes.extend(if @is_big_endian { little.reversed() } else { little })
+  }
+
+  bytes + "Made at home".bytes
+}
