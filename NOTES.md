@@ -23,6 +23,8 @@ None.
 10. Within README.md's limits, soft edges and dots don't hide two areas that would be a contrast if
     they were flat and sharp.
 11. A shorter list of merging pairs is always the start of a longer one.
+12. A gray PNG shows the same way up as its color page, if that has an Exif orientation of 2 to 8
+    before its pixels.
 
 ## Other rules
 - Ordinary brightness is Rec. 601's, with no cleaning, no toner-saving curve and no lifting, put
@@ -83,7 +85,10 @@ None.
 - The toner estimate takes each picture to fill one sheet, and a rated page to be 5% covered.
 - Merging pairs that look alike are listed as one, commonest first. Pixels count from the top left.
 - Pages are PNG or binary PPM or PGM, one file to a page. What follows a PNG's end is ignored, even
-  a second picture, and so is an Exif orientation.
+  a second picture.
+- A gray PNG gets the first such orientation that can be understood, and no other Exif. That's one
+  16-bit number in the first directory of an `eXIf` chunk, which starts with II or MM. Pixels and
+  the report's places stay as they're stored.
 - Transparent pixels show white paper. Deeper samples are rounded to 8 bits, and color profiles are
   ignored. A PNG's resolution is kept if the gray page is a PNG too.
 - Nothing is written until every page has been read. Pages are read twice, and once more for `auto`,

@@ -7,15 +7,28 @@ pub type Side = Int where 1 <= it < 1 << 31
 // The body of a PNG's pHYs chunk. It's passed on unread, so that a page prints at its old size.
 pub type Resolution = [u8; 9]
 
+// How a page has to be turned or mirrored to be shown, by Exif's numbers. It's passed on too.
+pub type Orientation = u8 where 2 <= it <= 8
+
 // The pixels run row by row from the top left, with three bytes each.
-pub data Picture { width: Side, height: Side, rgb: List<u8>, resolution: Resolution? = none }
-  where rgb.size % 3 == 0 and rgb.size / 3 == width * height
+pub data Picture {
+  width: Side,
+  height: Side,
+  rgb: List<u8>,
+  resolution: Resolution? = none,
+  orientation: Orientation? = none,
+} where rgb.size % 3 == 0 and rgb.size / 3 == width * height
 
 // What's known of a page before its pixels are read.
-pub data Sheet { width: Side, height: Side, resolution: Resolution? = none }
+pub data Sheet {
+  width: Side,
+  height: Side,
+  resolution: Resolution? = none,
+  orientation: Orientation? = none,
+}
 
 pub fn Picture.sheet(self) -> Sheet {
-  Sheet { width: @width, height: @height, resolution: @resolution }
+  Sheet { width: @width, height: @height, resolution: @resolution, orientation: @orientation }
 }
 
 // Why a file isn't a page.

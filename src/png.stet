@@ -1,7 +1,8 @@
 // Reads any PNG file, whole.
 import crc
 import gzip
-import ./picture { Picture, Resolution, Side, Unreadable }
+import ./exif
+import ./picture { Orientation, Picture, Resolution, Side, Unreadable }
 import ./png_pixels { ColorType, Depth, Layout }
 
 pub const signature: [u8; 8] = [0x89, 'P', 'N', 'G', '\r', '\n', 0x1a, '\n']
@@ -28,6 +29,7 @@ pub fn decode(file: [u8]) -> Picture {
   var at: Size = signature.size
   var layout = read_header(read_chunk(file, edit at))
   var compressed = List<u8>(), resolution: Resolution? = none
+  var orientation: Orientation? = none, has_pixels = false
   loop {
     decreases file.size - at
 
@@ -36,7 +38,13 @@ pub fn decode(file: [u8]) -> Picture {
       "PLTE" => layout.palette = chunk.body
       "tRNS" => layout.transparency = chunk.body
       "pHYs" => resolution = read_resolution(chunk.body)
-      "IDAT" => compressed.extend(chunk.body)
+      "eXIf" => if not has_pixels {
+        orientation = orientation else exif.read_orientation(chunk.body)
+      }
+      "IDAT" => {
+        compressed.extend(chunk.body)
+        has_pixels = true
+      }
       "IEND" => break
       else => if not may_be_passed_over(chunk.kind) { fail Unreadable.damaged }
     }
@@ -45,7 +53,13 @@ pub fn decode(file: [u8]) -> Picture {
   size = layout.rows_size() else fail Unreadable.cut_short
   rows = gzip.decompress(compressed, size, :zlib) catch _ { fail Unreadable.damaged }
   if rows.size < size { fail Unreadable.cut_short }
-  Picture { width: layout.width, height: layout.height, rgb: layout.to_rgb(rows), resolution }
+  Picture {
+    width: layout.width,
+    height: layout.height,
+    rgb: layout.to_rgb(rows),
+    resolution,
+    orientation,
+  }
 }
 
 pub fn may_be_passed_over(kind: Str) -> Bool { kind[0] is 'a'..='z' }

@@ -94,7 +94,15 @@ pub spec fn gray_opening(sheet: Sheet, bodies: [List<u8>]) -> [u8] {
   [0x89, 0x50, 0x4e, 0x47, 0x0d, 0x0a, 0x1a, 0x0a]
     + chunk("IHDR", size + [8, 0, 0, 0, 0])
     + (if sheet.resolution is some(resolution) { chunk("pHYs", resolution) } else { [] })
+    + (if sheet.orientation is some(turn) { chunk("eXIf", only_orientation(turn)) } else { [] })
     + bodies.flat_map(body => chunk("IDAT", body))
+}
+
+// Big-endian Exif with one directory, whose one entry is the orientation.
+spec fn only_orientation(orientation: u8) -> [u8] {
+  [0x4d, 0x4d, 0, 42, 0, 0, 0, 8, 0, 1]
+    + [0x01, 0x12, 0, 3, 0, 0, 0, 1, 0, orientation, 0, 0]
+    + [0, 0, 0, 0]
 }
 
 pub proof fn one_more_chunk(sheet: Sheet, bodies: [List<u8>], body: [u8]) {
@@ -110,7 +118,7 @@ pub spec fn GrayPng.explains(self, file: [u8], sheet: Sheet, rows: [List<u8>]) -
     and are_filtered(@lines, rows, 1)
 }
 
-// Whether the file has the sheet's size and resolution in its header, and decodes to these rows.
+// Whether the file has the sheet's size, resolution and orientation, and decodes to these rows.
 pub spec fn is_gray_png(file: [u8], sheet: Sheet, rows: [List<u8>]) -> Bool {
   any parts: GrayPng { parts.explains(file, sheet, rows) }
 }

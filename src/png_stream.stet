@@ -4,8 +4,9 @@
 // `png.decode` has to read the file instead, and say what's wrong with it if anything is.
 import crc
 import gzip
+import ./exif
 import ./file_reader { FileReader }
-import ./picture { Resolution, Sheet }
+import ./picture { Orientation, Resolution, Sheet }
 import ./png { Chunk }
 import ./png_pixels { Layout }
 import ./png_rows { Band, band_rows }
@@ -75,19 +76,23 @@ pub fn PngStream.open(path: Path) -> PngStream {
   var layout = png.read_header(Chunk { kind: chunks.kind, body: header })
   if layout.is_interlaced { fail Unusual {} }
 
-  var resolution: Resolution? = none
+  var resolution: Resolution? = none, orientation: Orientation? = none
   loop {
     chunks.start_next()
     match chunks.kind {
       "PLTE" => layout.palette = chunks.body()
       "tRNS" => layout.transparency = chunks.body()
       "pHYs" => resolution = png.read_resolution(chunks.body())
+      "eXIf" => {
+        found = exif.read_orientation(chunks.body())
+        orientation = orientation else found
+      }
       "IDAT" => break
       else => chunks.pass_over()
     }
   }
 
-  sheet = Sheet { width: layout.width, height: layout.height, resolution }
+  sheet = Sheet { width: layout.width, height: layout.height, resolution, orientation }
   var stream = PngStream { sheet, layout, chunks, decompressor: gzip.Decompressor.new(:zlib) }
   stream.fill_band(0)
   stream

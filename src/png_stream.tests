@@ -14,7 +14,13 @@ fn streamed(file: [u8]) -> Picture {
   checksum = stream.read_rows(row => rgb.extend(row))
   expect checksum == crc.crc32(0, file)
   sheet = stream.sheet
-  Picture { width: sheet.width, height: sheet.height, rgb, resolution: sheet.resolution }
+  Picture {
+    width: sheet.width,
+    height: sheet.height,
+    rgb,
+    resolution: sheet.resolution,
+    orientation: sheet.orientation,
+  }
 }
 
 // A gray page of 2 by 2 pixels, with `chunks` between its header and its end.
@@ -54,6 +60,16 @@ test "the data may be cut into chunks anywhere, with others among them" {
     chunk("IDAT", data[cut..]),
   ]) + [1, 2, 3]
   expect streamed(file) == png.decode(file)
+}
+
+test "the first orientation that's understood is kept, if it's before any of the pixels" {
+  (data, junk) = (pixel_data(), chunk("eXIf", "junk"))
+  (three, six) = (chunk("eXIf", png_files.exif_of(3)), chunk("eXIf", png_files.exif_of(6)))
+  file = file_with([junk, six, three, junk, chunk("IDAT", data)])
+  expect streamed(file).orientation == 6 and png.decode(file).orientation == 6
+
+  late = file_with([chunk("IDAT", []), six, chunk("IDAT", data)])
+  expect streamed(late).orientation is none and png.decode(late).orientation is none
 }
 
 test "a file that's longer than the buffers streams as it reads whole" {
@@ -115,6 +131,7 @@ table Kind     | text: Str {
   pixels       | "IDAT"
   end          | "IEND"
   comment      | "tEXt"
+  exif         | "eXIf"
   unknown      | "ABCD"
 }
 
@@ -145,6 +162,7 @@ test "whatever streams is also accepted whole, as the same picture" (mishaps: Mi
     (:palette, [1, 2, 3, 4, 5, 6]),
     (:transparency, [99]),
     (:resolution, List.filled(9, u8(7))),
+    (:exif, png_files.exif_of(6)),
     (:pixels, gzip.compress([u8(0), 0, 2, 1, 4, 0].repeat(22), :zlib)),
     (:end, []),
   ]

@@ -3,6 +3,7 @@ import crc
 import masks
 import cpu/simd512
 import ./deflate { Deflater }
+import ./exif
 import ./picture { Sheet }
 import ./png
 import ./filters
@@ -45,6 +46,7 @@ pub fn PngWriter.new(sheet: Sheet) -> PngWriter {
     == big_endian_bytes(sheet.width, 4) + big_endian_bytes(sheet.height, 4) + [8, 0, 0, 0, 0]
   start.append(chunk("IHDR", header))
   if sheet.resolution is some(resolution) { start.append(chunk("pHYs", resolution)) }
+  if sheet.orientation is some(turn) { start.append(chunk("eXIf", exif.with_only(turn))) }
   prove start == gray_opening(sheet, [])
   PngWriter { sheet, pieces: [start], deflater: Deflater(), above: List.filled(sheet.width, u8(0)) }
 }
