@@ -334,6 +334,22 @@ def a_named_pipe_is_refused_and_not_waited_for():
     assert not Path("piped").exists()
 
 
+def a_link_out_of_the_folder_is_refused_in_one_line():
+    write_ppm("a.ppm", 1, 1, MANGO)
+    Path("elsewhere.pgm").write_bytes(b"P5 1 1 255\na")
+    os.mkdir("out")
+    os.symlink("../elsewhere.pgm", "out/a.pgm")
+    done = subprocess.run([os.environ["PROGRAM"], "a.ppm", "-o", "out", "--format", "pgm"],
+                          capture_output=True, text=True)
+    assert (done.returncode, done.stdout, done.stderr) == (1, "", in_the_way("out/a.pgm")), done
+    assert os.readlink("out/a.pgm") == "../elsewhere.pgm"
+    assert Path("elsewhere.pgm").read_bytes() == b"P5 1 1 255\na"
+
+
+def in_the_way(name):
+    return f"graybook: {name} isn't a gray picture, so move it or choose another folder for --out\n"
+
+
 def nothing_but_a_gray_picture_is_replaced():
     write_ppm("a.ppm", 1, 1, MANGO)
     write_ppm("b.ppm", 1, 1, LEAF)
@@ -365,4 +381,5 @@ scanned_and_drawn_pngs_get_the_plain_grays()
 a_png_of_many_blocks_has_the_same_grays_as_a_pgm()
 no_link_leads_to_overwriting_a_page()
 a_named_pipe_is_refused_and_not_waited_for()
+a_link_out_of_the_folder_is_refused_in_one_line()
 nothing_but_a_gray_picture_is_replaced()
