@@ -26,6 +26,21 @@ def run(*arguments, exit_code=0):
     return done.stdout
 
 
+def refusal(*arguments):
+    done = subprocess.run([os.environ["PROGRAM"], *arguments], capture_output=True, text=True,
+                          timeout=30)
+    assert (done.returncode, done.stdout) == (1, ""), done
+    return done.stderr
+
+
+def in_the_way(name):
+    return f"graybook: {name} isn't a gray picture, so move it or choose another folder for --out\n"
+
+
+def overwritten(name):
+    return f"graybook: {name} would be overwritten, so choose another folder for --out\n"
+
+
 def write_ppm(name, width, height, rgb):
     Path(name).write_bytes(b"P6 %d %d 255\n" % (width, height) + rgb)
 
@@ -320,10 +335,22 @@ def no_link_leads_to_overwriting_a_page():
     write_ppm("color/a.png", 1, 1, MANGO)
     os.symlink("color", "alias")
     os.symlink("../color/a.png", "linked/a.png")
-    for page, out in [("color/a.png", "alias"), ("color/a.png", "linked"),
-                      ("linked/a.png", "color"), ("linked/a.png", "linked")]:
-        run(page, "-o", out, exit_code=1)
+    os.symlink("a.png", "color/b.png")
+    write_ppm("b.ppm", 1, 1, LEAF)
+    for page, out, message in [
+        ("color/a.png", "alias", overwritten("color/a.png")),
+        ("color/a.png", "linked", in_the_way("linked/a.png")),
+        ("linked/a.png", "color", overwritten("linked/a.png")),
+        ("linked/a.png", "linked", overwritten("linked/a.png")),
+        ("color/b.png", "color", overwritten("color/b.png")),
+    ]:
+        assert refusal(page, "-o", out) == message
         assert Path(page).read_bytes().endswith(MANGO)
+
+    # A link that leads to one of the run's pages is reported before a file that's in the way.
+    write_ppm("color/c.ppm", 1, 1, LEAF)
+    os.symlink("c.ppm", "color/c.png")
+    assert refusal("b.ppm", "color/c.ppm", "-o", "color") == overwritten("color/c.ppm")
 
 
 def a_named_pipe_is_refused_and_not_waited_for():
@@ -339,31 +366,26 @@ def a_link_out_of_the_folder_is_refused_in_one_line():
     Path("elsewhere.pgm").write_bytes(b"P5 1 1 255\na")
     os.mkdir("out")
     os.symlink("../elsewhere.pgm", "out/a.pgm")
-    done = subprocess.run([os.environ["PROGRAM"], "a.ppm", "-o", "out", "--format", "pgm"],
-                          capture_output=True, text=True)
-    assert (done.returncode, done.stdout, done.stderr) == (1, "", in_the_way("out/a.pgm")), done
+    assert refusal("a.ppm", "-o", "out", "--format", "pgm") == in_the_way("out/a.pgm")
     assert os.readlink("out/a.pgm") == "../elsewhere.pgm"
     assert Path("elsewhere.pgm").read_bytes() == b"P5 1 1 255\na"
-
-
-def in_the_way(name):
-    return f"graybook: {name} isn't a gray picture, so move it or choose another folder for --out\n"
 
 
 def nothing_but_a_gray_picture_is_replaced():
     write_ppm("a.ppm", 1, 1, MANGO)
     write_ppm("b.ppm", 1, 1, LEAF)
     makers = [os.mkfifo, os.mkdir, lambda name: write_png(name, 1, 1, b"\0" + WHITE)]
-    makers += [functools.partial(os.symlink, to) for to in ["a.png", "b.png", "none", "../a.ppm"]]
+    os.symlink("a.ppm", "hop")
+    inside = ["a.png", "b.png", "none", ".", "none/a.png"]
+    outside = ["../a.ppm", "../none", "..", "../hop", os.path.abspath("b.ppm"), "/dev/null"]
+    makers += [functools.partial(os.symlink, to) for to in inside + outside]
+    makers += [lambda name: (os.symlink("c", name), os.symlink("../a.ppm", name.parent / "c"))]
     for number, make in enumerate(makers):
         out = Path(f"kept{number}")
         run("a.ppm", "-o", out)
         make(out / "b.png")
         before = {path: (path.lstat().st_ino, path.lstat().st_mtime_ns) for path in out.iterdir()}
-        done = subprocess.run([os.environ["PROGRAM"], "a.ppm", "b.ppm", "-o", out],
-                              capture_output=True, text=True, timeout=30)
-        assert (done.returncode, done.stdout) == (1, ""), done
-        assert f"graybook: {out}/b.png isn't a gray picture, so move it" in done.stderr, done
+        assert refusal("a.ppm", "b.ppm", "-o", out) == in_the_way(out / "b.png"), number
         assert before == {path: (path.lstat().st_ino, path.lstat().st_mtime_ns)
                           for path in out.iterdir()}
 
