@@ -102,7 +102,8 @@ None.
   reached its color type, or a PGM that has P5 on a line of its own and then just numbers. A text
   such as "P5 is the room", or a header that's invalid or fails its checksum, refuses the book.
 - A page is never saved through a symbolic link. Any link under a gray page's name refuses the book,
-  even one to a gray picture.
+  even one to a gray picture. It's reported as overwriting a page only if the page was named by that
+  link, or the link leads straight to the page by a path below the folder.
 - A file that's in the way refuses the book before any page is written, with nothing on standard
   output. The first in the pages' order is named, unless a page of the run would be overwritten,
   which is reported first. One that appears during the run stops it when its page is to be saved.

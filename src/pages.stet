@@ -1,7 +1,9 @@
 // The book's files: where each page is read from, and where its gray version goes.
 import cli
 import crc
+import file_details
 import io
+import system
 import unicode
 import ./file_reader { FileReader }
 import ./netpbm
@@ -59,9 +61,16 @@ pub fn plan(files: [cli.File], folder: Path, format: Format) -> List<Page> {
     every page in result { was_seen_free_or_gray(page.target) }
   }
 
-  // However long the book is, and wherever it is, each page takes two stats and one check at most.
-  claim never uses files except [io.stat, Page.check_target]
-  claim io.stat.calls.size <= 2 * files.size and Page.check_target.calls.size <= files.size
+  // However long the book is, and wherever it is, each page takes a few looks and one check at
+  // most.
+  claim never uses files except [io.stat, look_at, linked_file, Page.check_target]
+  claim io.stat.calls.size <= files.size and Page.check_target.calls.size <= files.size
+  claim look_at.calls.size <= 2 * files.size and linked_file.calls.size <= files.size
+
+  // No target is followed, since the runtime complains aloud if a link leads out of the folder.
+  claim before io.stat(path) {
+    any file in files { path == file.path() }
+  }
 
   var pages = List<Page>(), names_by_target = Map<Text, Text>()
   for file in files {
@@ -75,24 +84,31 @@ pub fn plan(files: [cli.File], folder: Path, format: Format) -> List<Page> {
     pages.push(Page { source: file.path(), target: "{folder}/{target_name}", format, name })
   }
 
-  // A target that can't be looked up may be a link, which is refused below in its turn.
-  var replaced = Set<FileId>(), failure: io.Error? = none
+  // A target that can't be looked up, or is a link, is refused below in its turn.
+  var replaced = Set<FileId>(), failure: io.Error? = none, has_link = false
   for done, page in pages {
     invariant failure is not none
       or every other in pages[..done] { is_missing_or_among(other.target, replaced) }
 
-    found = io.stat(page.target) catch e {
+    found = look_at(page.target) catch e {
       if failure is none { failure = e }
       continue
     }
 
-    if found is some(stat) { replaced.add(id_of(stat)) }
+    there = found else continue
+    replaced.add(there.id)
+    if there.is_link {
+      has_link = true
+      if linked_file(page.target, folder) is some(id) { replaced.add(id) }
+    }
   }
 
   for done, page in pages {
     invariant every other in pages[..done] { is_not_among(other.source, replaced) }
 
-    if io.stat(page.source) is some(stat) and replaced.has(id_of(stat)) {
+    // A page may have been named by one of those links.
+    if (has_link and look_at(page.source) is some(there) and replaced.has(there.id))
+        or (io.stat(page.source) is some(stat) and replaced.has(id_of(stat))) {
       fail PageError.would_overwrite(page.name)
     }
   }
@@ -100,6 +116,27 @@ pub fn plan(files: [cli.File], folder: Path, format: Format) -> List<Page> {
   for page in pages { page.check_target() }
   if failure is some(e) { fail e }
   pages
+}
+
+data Entry { id: FileId, is_link: Bool }
+
+// What has this name, without following it if it's a link.
+fn look_at(path: Path) -> Entry? {
+  found = try file_details.metadata(path, follow: false)
+  Entry { id: FileId { device: found.device, inode: found.inode }, is_link: found.kind is :link }
+}
+
+// Is none unless the link leads straight to something in or below the folder. It refuses the book
+// either way.
+fn linked_file(link: Path, folder: Path) -> FileId? {
+  found = {
+    below = system.decode_file_name(file_details.link_target(link))
+    io.Folder.open_to_read(folder).stat(below)
+  } catch _ {
+    return none
+  }
+
+  found.map(id_of)
 }
 
 fn Page.check_target(self) {
@@ -111,8 +148,9 @@ fn Page.check_target(self) {
 }
 
 spec fn is_missing_or_among(path: Path, ids: Set<FileId>) -> Bool {
-  any io.stat(asked) returned found {
-    asked == path and (if found is some(stat) { ids.has(id_of(stat)) })
+  any file_details.metadata(asked, _) returned found {
+    asked == path
+      and (if found is some(there) { ids.has(FileId { device: there.device, inode: there.inode }) })
   }
 }
 
@@ -129,8 +167,12 @@ fn id_of(stat: io.Stat) -> FileId { FileId { device: stat.device, inode: stat.in
 
 spec fn were_seen_apart(source: Path, target: Path) -> Bool {
   any io.stat(first) returned at_source {
-    first == source and any io.stat(second) returned at_target {
-      second == target and not (at_source is some(a) and at_target is some(b) and a.is_same_file(b))
+    first == source and any file_details.metadata(second, _) returned at_target {
+      second == target
+        and not (at_source is some(a)
+          and at_target is some(b)
+          and a.device == b.device
+          and a.inode == b.inode)
     }
   }
 }
