@@ -1,7 +1,10 @@
 # Notes
 
 ## Open questions
-None.
+- **Must a narrow area of dots count as its average color too?** The ticket gives no least size, but
+  asks that print still be found, and a few dots can't be told from a small letter. We take dots to
+  be an area from about 3 mm across. A narrower one, such as a halftoned stem, is sampled dot by
+  dot.
 
 ## Rules that must always hold
 1. White paper stays exactly white, and black print stays exactly black. With cleaning, a pixel
@@ -57,8 +60,8 @@ None.
 - An area is dots if nearly every half millimeter of it, across some 3 mm, spreads over 24 levels or
   more. It's sampled as its average color, and so is whatever lies on it or within about 1 mm of it.
   A lighter grain is plain ground. A page of about 250,000 pixels or fewer is too coarse for dots.
-- A pair from a soft edge or from dots is listed in its averaged colors, which no one pixel may have.
-  On each page, such pairs come after those of sharp edges.
+- A pair from a soft edge or from dots is listed in its averaged colors, which no one pixel may
+  have. On each page, such pairs come after those of sharp edges.
 - Two points that are over 1 mm apart aren't neighbors if a third color lies between them. Nearer
   ones are, whatever is between them, so a thinner outline may leave its colors on the list.
 - Two neighbors are a contrast if their colors are as far apart as grays that differ by 32 levels.

@@ -21,7 +21,12 @@ contrasts. It also estimates toner use, and points out the colors that still mer
 
 Name all of a book's pages in one run, as PNG or binary PPM or PGM files. Export a PDF or JPEG pages
 to one of those first. A pair that still merges is listed with a page and a pixel where it occurs,
-so that you can recolor or outline it.
+so that you can recolor it, or outline it. An outline of 1 mm, or 12 pixels on A4 at 300 dpi, takes
+a pair off the list, and a thinner one may not.
+
+A gray PNG keeps its color PNG's Exif orientation, if that comes before the pixels, and no other
+Exif. A PGM can't keep it, so such a page can come out sideways with `--format pgm`. The report's
+places are those of the pixels as they're stored.
 
 Of the weightings that keep contrasts best, the nearest to ordinary brightness wins, so red print
 (#dc1e1e) on white gets a gray of 130. But a book can still get an extreme weighting because it
@@ -49,10 +54,45 @@ gray page, and is replaced, so keep those out of the folder.
 It exits with 0 even if colors still merge, with 1 if a page can't be read or written, a file is in
 the way, or cleaning or lifting would lose too much, and with 2 for a wrong command line.
 
-On four cores, 128 pages of A4 at 300 dpi take 2 to 3.5 seconds and about 350 MB as scanned PNGs,
-and half a second and 50 MB as PNGs from a drawing program. Most of that memory is gray pages that
+On four cores, 128 pages of A4 at 300 dpi take 2.5 to 4 seconds and about 350 MB as scanned PNGs,
+and under a second and 60 MB as PNGs from a drawing program. Most of that memory is gray pages that
 were drafted with a guess at the winning weights, which saves decoding them again if it was right.
-PPM, PGM and interlaced PNG pages are read whole, and take about 50 MB more for each core.
+PPM, PGM and interlaced PNG pages are read whole, and take about 50 MB more for each core. A book
+whose best weightings tie is read once more for its toner, and can take two or three times as long.
+
+## What's sampled, and what's missed
+Lengths are for a page of A4, and scale with the page's size in pixels. At 300 dpi, 1 mm is 12
+pixels. Whatever is missed can vanish while the report says that no sampled colors merge, so look at
+the gray pages.
+
+- **Soft edges.** Two areas that blend into each other over 5 mm or less, in any direction, are
+  neighbors, as at a sharp edge. A blend of over about 1 cm is a fade, like a sky's, and is no
+  contrast. One in between may be missed. So may an area with under 2 mm of its own color between
+  two blends, or a blend that has a line drawn all along it.
+- **Dots.** A halftone or a dither that repeats within half a millimeter, or error diffusion or
+  heavy grain as fine as that, counts as its average color, and its dots are no contrasts. Each
+  pixel is still converted by its own color, so the average of the grays can be some way from the
+  gray that was judged. Coarser or sparser dots, and dotted areas under about 3 mm wide, are
+  sampled dot by dot. They can then be listed, and can outvote a real object.
+- **Print and hairlines** are found on plain or lightly grained ground. On dots, or within 1 mm of
+  them, they're averaged too, so a hairline can be missed and small print is sampled paler than it
+  is. Hatching with under 1 mm between its strokes, or a little more below 150 dpi, can pass for
+  dots.
+- **Small pages.** One of about 250,000 pixels or fewer is too coarse to have dots. Under 22,500,
+  only its pixels are compared.
+
+These gaps give no warning either. REVIEWS.md has an example of each.
+- A speck or a small mark can be missed, and so can a pale shape, such as #ffffc8 on white. A white
+  cloud that's near the paper's color vanishes with `--paper`, and isn't counted as erased.
+- Colored print can come out pale, as above.
+- Colors with under 1 mm of outline between them can still count as merging, and can get a book
+  refused with `--darkest`.
+- `--darkest` can flatten shades that are too near to be a contrast. It doesn't lift pure black in a
+  picture, and does lift print that's only nearly black.
+- `--print auto` can take a night sky for the print.
+- A gray original in the output folder is replaced.
+- A PNG's gamma and color profile are ignored, and so is a second picture after its end.
+- The toner estimate takes each picture to fill a sheet, whatever size its file gives.
 
 ## Converting a scan
 A scan's cream paper comes out gray from edge to edge, and its print isn't black. Cleaning mends
@@ -134,13 +174,13 @@ src/png_rules.stet and src/deflate_rules.stet.
 - A gray page has each of the color rows that it was given, once and in order. The fast loops give
   the same grays and toner totals as working out one pixel at a time.
 - The page's file holds just those grays, with their width and height. For a PNG, that covers the
-  chunks, the filters and the compressor, but not zlib's final checksum.
+  chunks, the filters and the compressor, but not zlib's final checksum. Its only Exif is the
+  orientation that it was given, if any.
 
 **The choice**
 
 These rules cover only the contrasts that were sampled, and it isn't proved that sampling finds any.
-It can miss a speck, a very pale tint, or a whole object whose edge is blurred over 2 mm or so on
-A4. Those can vanish while the report says that no sampled colors merge, so look at the gray pages.
+What it can miss is listed above.
 
 Each weighting is judged on the grays that it would write, cleaned and lifted. A contrast is left
 out only if both of its colors clean to pure white, or both to pure black.
@@ -160,6 +200,7 @@ out only if both of its colors clean to pure white, or both to pure black.
 - In a PNG that's read a few rows at a time, as most are, each decompressed row's filter is undone
   as the standard says. Rows of 8-bit RGB with no transparent color keep their colors, and those of
   8-bit RGBA are laid on white paper.
+- No Exif can crash the code that reads an orientation from it.
 - Nothing is saved until every page has been sampled, and no file is changed but by saving a page.
 - Just before a page is saved, its name is found to be free, or to be that of an ordinary file that
   starts with P5 or has a PNG header that says gray with no alpha. Every page's name gets the same
@@ -184,13 +225,17 @@ The first three refuse the book. The others could only fail by a bug, which woul
 - Which neighbors are sampled, that the list has all 562 weightings, and the formula for their
   distance from ordinary brightness. The sampler and the choice for a whole book are compared with
   the plain versions in src/plain.tests.
+- That soft edges and dots don't hide two areas, that an outline parts them, and that print isn't
+  taken for dots. Those are tried on generated pages, with any colors, direction and resolution. The
+  halftones are imitations, since no real scan was at hand.
+- That the right orientation is read from a color PNG, and reaches its gray page.
 - That a text which starts with P5 or a damaged header is refused too, that a gray picture isn't,
-  and which file a refusal names.
+  which file a refusal names, and that a link in the way is refused in one line.
 - Reading a COLOR, and finding one for `auto`, which is compared with sorting the book's pixels.
   Only its last step, taking the middle of a channel's counts, is proved.
-- How merging pairs are grouped and which are listed, which erased contrast is pointed to, and the
-  words and figures of the report and of a refusal. The report's toner and lost contrasts are
-  compared with those of the written file.
+- How merging pairs are grouped, that a shorter list is the start of a longer one, which erased
+  contrast is pointed to, and the words and figures of the report and of a refusal. The report's
+  toner and lost contrasts are compared with those of the written file.
 - That the formula and the claims' idea of a PNG are the right ones. test/whole_book.py compares the
   built program's grays with a version in Python, for all 16 million colors, with and without
   cleaning and lifting, and for scanned and drawn PNGs, and has zlib read what it writes.
@@ -206,8 +251,9 @@ src/book.stet runs the passes over the pages. Each module's opening comment says
 | The formulas, plain and in 16 bits | conversion, cleaning, lane |
 | A scan's paper and print, named or found | scan_colors, census |
 | Reading a PNG as a stream | png_stream, png_rows, wavefront, sparse_rows, rgba |
-| Reading any page whole | png, png_pixels, netpbm |
+| Reading any page whole | png, png_pixels, exif, netpbm |
 | Finding and counting contrasts | sampling, at_risk, contrast_rows, merges |
+| Seeing soft edges and dots | cells, overview, taps, dots, areas |
 | Choosing, guessing the choice early, and settling a tie | choice, forecast, palette |
 | Making and saving a gray page | render, gray_page, png_writer, writing, replacing |
 | Compressing it | deflate, repeats, grain, huffman |

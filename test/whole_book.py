@@ -225,7 +225,8 @@ def scanned_halftone(color):
         threshold = sorted(spots)[level * len(spots) // 255]
         return [255 * (spot < threshold) for spot in spots]
 
-    plates = [printed(level, *screen) for level, screen in zip(color, [(53, 14), (14, 53), (55, 0)])]
+    screens = [(53, 14), (14, 53), (55, 0)]
+    plates = [printed(level, *screen) for level, screen in zip(color, screens)]
     return [bytes(round(sum(plate[(y + j) % 124 * 124 + (x + i) % 124]
                             for i in range(3) for j in range(3)) / 9)
                   for x in range(124) for plate in plates) for y in range(124)]
