@@ -3,7 +3,6 @@
 // A patch is a square of pixels as wide as a cell's side, or a pixel more on a coarse page. Its
 // spread in a channel is the widest range along its top row or down any of its columns. A cell has
 // two rows of patches, with one patch starting at each of `side` pixels.
-import arrays
 import ./cells { Cells, margin }
 import ./color
 import ./taps { Tap, Taps, lanes, spaced }
@@ -141,7 +140,7 @@ type Reducer {
   pitch: Size,
   hat_down: Taps,
   hat_across: Taps,
-  patch_rows: [PatchRow; 2],
+  patch_rows: List<PatchRow>,
   patch_columns: List<Size>,
   patches: List<Size>,
   first: List<u8>,
@@ -163,7 +162,7 @@ fn Reducer.new(side: Size, columns: Size) -> Reducer {
     pitch,
     hat_down: hat(side, pitch),
     hat_across: hat(side, 3),
-    patch_rows: arrays.map([upper, upper + side / 2], top => PatchRow {
+    patch_rows: [upper, upper + side / 2].map(top => PatchRow {
       down: spaced(top * pitch, patch, pitch),
       across: spaced(top * pitch, patch, 3),
     }),
