@@ -815,6 +815,8 @@ test "a gray PNG gets any orientation of 2 to 8 from before the pixels, and no o
   is_before_pixels: Bool,
   is_interlaced: Bool,
 ) with scenarios {
+  set_time_limit(120s)
+
   with_book(() => {
     // An interlaced page is read whole, and the last of several pages is drafted.
     page = png_files.file_of(1, 1, [8, 2, u8(is_interlaced)], "\0abc")

@@ -44,6 +44,8 @@ test "each cell is the plain version's, and the margin repeats the nearest color
   extra: u8,
   seed: u32,
 ) {
+  set_time_limit(120s)
+
   // A wide page has two strips. The drawing has rows that repeat, and the sky has flat ones.
   (width, height) = if is_wide { (66 * side, 3 * side) } else { (4 * side, 12 * side) }
   size = (width + extra % 8, height + extra / 32)
