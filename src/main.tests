@@ -839,3 +839,97 @@ test "a gray PNG gets any orientation of 2 to 8 from before the pixels, and no o
     for name in names { expect written("out/{name}") == expected }
   })
 }
+
+test "the whole report on a fog that needs a lower saving" with scenarios {
+  with_book(() => {
+    write_row("fog.ppm", twice([0xffffff, 0xaaaaaa, 0xcdcdcd, 0xffffff]))
+    expect run_command("fog.ppm -o out --saving 25 --darkening 0") == CommandResult {
+      stdout: """
+        Gray is 30.1% red, 58.6% green and 11.3% blue, the best of 562 weightings.
+        The saving was lowered from 25 to 15 to keep contrasts.
+        Contrasts lost: 0 of 3 sampled (ordinary brightness: 0)
+
+        Toner coverage on the copy:
+           10.3% (ordinary 13.2%)  fog.ppm
+        One book takes about 2.1 of a cartridge's rated pages (ordinary brightness: 2.6).
+
+        No sampled colors merge.
+
+        """,
+    }
+  })
+}
+
+test "the whole report on a night that a dark copier merges with black" with scenarios {
+  with_book(() => {
+    write_row("night.ppm", twice([0xffffff, 0x000000, 0x232323, 0xffffff]))
+    expect run_command("night.ppm -o out --darkening 25 --saving 0") == CommandResult {
+      stdout: """
+        Gray is 30.1% red, 58.6% green and 11.3% blue, the best of 562 weightings.
+        Contrasts lost: 1 of 3 sampled (ordinary brightness: 1)
+
+        Toner coverage on the copy:
+           49.4% (ordinary 49.4%)  night.ppm
+        One book takes about 9.9 of a cartridge's rated pages (ordinary brightness: 9.9).
+
+        Colors that still merge:
+          #000000 and #232323: 1 contrast on 1 page, as at (4, 0) in night.ppm
+
+        """,
+    }
+  })
+}
+
+test "a PGM with a comment and two bytes to a pixel is a page" with scenarios {
+  with_book(() => {
+    pixels = [u8(0x7f), 0x40, 0, 0x7f].flat_map(byte => [byte; 4])
+    write_file("deep.pgm", concat(["P5\n# scanned\n8 1\n32639\n", pixels]))
+    expect run_command("deep.pgm -o out") == CommandResult {
+      stdout: """
+        Gray is 30.1% red, 58.6% green and 11.3% blue, the best of 562 weightings.
+        Contrasts lost: 0 of 3 sampled (ordinary brightness: 0)
+
+        Toner coverage on the copy:
+           37.1% (ordinary 41.0%)  deep.pgm
+        One book takes about 7.4 of a cartridge's rated pages (ordinary brightness: 8.2).
+
+        No sampled colors merge.
+
+        """,
+    }
+  })
+}
+
+test "two pages whose names differ only by folder and case are refused" with scenarios {
+  with_book(() => {
+    for name in ["mango.ppm", "old/Mango.ppm"] { write_file(name, stripes([white, black, white])) }
+    expect run_command("mango.ppm old/Mango.ppm -o out")
+      == refusal("mango.ppm and old/Mango.ppm would be written to the same file")
+    expect read_file_bytes("out/mango.png") is none
+  })
+}
+
+test "a gray page of the run is reported before a text that's in an earlier page's way"
+    with scenarios {
+  with_two_pages(() => {
+    write_file("out/a.pgm", "Order 40 copies.\n")
+    write_file("out/b.pgm", "P5\n2 1\n255\nAB")
+    expect run_command("a.ppm out/b.pgm -o out --format pgm")
+      == refusal("out/b.pgm would be overwritten, so choose another folder for --out")
+    expect written("out/a.pgm") == "Order 40 copies.\n".bytes
+    expect written("out/b.pgm") == "P5\n2 1\n255\nAB".bytes
+  })
+}
+
+test "a PPM that lacks its last byte, or has a second picture, refuses the book" with scenarios {
+  with_two_pages(() => {
+    page = stripes([white, black, white])
+    write_file("torn.ppm", page[..page.size - 1])
+    write_file("both.ppm", page + page)
+    expect run_command("a.ppm torn.ppm -o out") == refusal("can't read torn.ppm: it's cut short")
+    expect run_command("both.ppm -o out") == refusal(
+      "can't read both.ppm: it has more data after the picture, and each page needs a file of its own"
+    )
+    expect read_file_bytes("out/a.png") is none and read_file_bytes("out/both.png") is none
+  })
+}
