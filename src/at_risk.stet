@@ -1,15 +1,14 @@
 // Picks out the sampled contrasts that some conversion might merge, or leave faint. Print on paper
 // is clear under all of them, and flat colors meet in the same way thousands of times, so few are
 // left to try the candidates on.
-import ./cleaning { Cleaning }
 import ./color { Color, neutral }
 import ./contrast_rows { clear_gap }
 import ./conversion {
-  Conversion, Copier, Darkest, a_gray_stays_within_its_channels, copies_keep_their_order,
-  max_strength, ordinary,
+  Conversion, a_gray_stays_within_its_channels, copies_keep_their_order, max_strength, ordinary,
 }
 import ./rules { Printing, faint_below }
 import ./sampling { Contrast }
+import ./settings { Settings }
 
 // `count` contrasts between the same two colors, of which `contrast` was the first.
 pub data Repeated { contrast: Contrast, count: u8 }
@@ -26,19 +25,13 @@ pub spec fn Repeated.weight(self, printing: Printing, limit: Int) -> Int {
   if printing.gap(@contrast.first, @contrast.second) < limit { @count } else { 0 }
 }
 
-// Whatever the weights and the saving, and with any lifting up to `darkest`, counting the entries
-// is as good as counting all of the contrasts.
-pub spec fn stands_for(
-  picked: [Repeated],
-  contrasts: [Contrast],
-  cleaning: Cleaning,
-  darkest: Darkest,
-  copier: Copier,
-) -> Bool {
+// Whatever the weights and the saving, counting the entries is as good as counting all of the
+// contrasts.
+pub spec fn stands_for(picked: [Repeated], contrasts: [Contrast], settings: Settings) -> Bool {
   every conversion: Conversion {
-    printing = Printing { conversion, copier }
+    printing = Printing { conversion, copier: settings.copier }
     every limit in 0..=faint_below {
-      if conversion.cleaning == cleaning and conversion.darkest <= darkest {
+      if settings.cover(conversion) {
         weight(picked, printing, limit) == printing.closer_than(limit, contrasts)
       }
     }
@@ -46,20 +39,15 @@ pub spec fn stands_for(
 }
 
 // The entries keep their scanned colors.
-pub fn pick(
-  contrasts: [Contrast],
-  cleaning: Cleaning,
-  darkest: Darkest,
-  copier: Copier,
-) -> List<Repeated> {
-  claim stands_for(result, contrasts, cleaning, darkest, copier)
+pub fn pick(contrasts: [Contrast], settings: Settings) -> List<Repeated> {
+  claim stands_for(result, contrasts, settings)
 
-  extremes = Extremes(darkest, copier)
+  extremes = Extremes(settings)
   var found = List<Repeated>(), positions = [Size(0); 1 << slot_bits]
   for done, contrast in contrasts {
-    invariant stands_for(found, contrasts[..done], cleaning, darkest, copier)
+    invariant stands_for(found, contrasts[..done], settings)
 
-    if extremes.keep_clear(contrast, cleaning) { continue }
+    if extremes.keep_clear(contrast) { continue }
 
     edit position = positions[slot(contrast)]
     if edit found.get(position) is some(earlier) and earlier.has_room_for(contrast) {
@@ -83,42 +71,44 @@ fn Repeated.has_room_for(self, other: Contrast) -> Bool {
   @contrast.first == other.first and @contrast.second == other.second and @count < u8.max_value()
 }
 
-// The darkest and the palest that each mixed gray can come out of the copier, at any saving, and
-// with any lifting up to `lifted_to`.
-type Extremes { lifted_to: Darkest, copier: Copier, darkest: [u8; 256], palest: [u8; 256] }
+// The darkest and the palest that each mixed gray can come out of the copier, by any conversion
+// that the settings cover.
+type Extremes { settings: Settings, darkest: [u8; 256], palest: [u8; 256] }
   claim every level in 0..256 {
-    @darkest[level] == @copier.copied(u8(level))
-      and @palest[level] == @copier.copied(lightest(@lifted_to).gray_of_cleaned(neutral(u8(level))))
+    @darkest[level] == @settings.copier.copied(u8(level))
+      and @palest[level]
+        == @settings.copier.copied(lightest(@settings).gray_of_cleaned(neutral(u8(level))))
   }
 
-fn lightest(darkest: Darkest) -> Conversion {
-  Conversion { ..ordinary, saving: max_strength, darkest }
+fn lightest(settings: Settings) -> Conversion {
+  settings.conversion(ordinary.weights, max_strength)
 }
 
-fn Extremes.new(lifted_to: Darkest, copier: Copier) -> Extremes {
-  claim result.lifted_to == lifted_to and result.copier == copier
+fn Extremes.new(settings: Settings) -> Extremes {
+  claim result.settings == settings
 
   var darkest = [u8(0); 256], palest = [u8(0); 256]
   for level in 0..256 {
-    darkest[level] = copier.copied(u8(level))
-    palest[level] = copier.copied(lightest(lifted_to).gray_of_cleaned(neutral(u8(level))))
+    darkest[level] = settings.copier.copied(u8(level))
+    palest[level] = settings.copier.copied(lightest(settings).gray_of_cleaned(neutral(u8(level))))
   }
 
-  Extremes { lifted_to, copier, darkest, palest }
+  Extremes { settings, darkest, palest }
 }
 
-fn Extremes.keep_clear(self, contrast: Contrast, cleaning: Cleaning) -> Bool {
+fn Extremes.keep_clear(self, contrast: Contrast) -> Bool {
   claim every conversion: Conversion {
-    if result and conversion.cleaning == cleaning and conversion.darkest <= @lifted_to {
-      Printing { conversion, copier: @copier }.gap(contrast.first, contrast.second) >= faint_below
+    printing = Printing { conversion, copier: @settings.copier }
+    if result and @settings.cover(conversion) {
+      printing.gap(contrast.first, contrast.second) >= faint_below
     }
   } by {
     // Each color's copy lies between the extremes for its cleaned channels.
-    bounds_hold(self, conversion, cleaning.clean(contrast.first))
-    bounds_hold(self, conversion, cleaning.clean(contrast.second))
+    bounds_hold(self, conversion, @settings.cleaning.clean(contrast.first))
+    bounds_hold(self, conversion, @settings.cleaning.clean(contrast.second))
   }
 
-  (a, b) = (cleaning.clean(contrast.first), cleaning.clean(contrast.second))
+  (a, b) = (@settings.cleaning.clean(contrast.first), @settings.cleaning.clean(contrast.second))
   max(@least_gap(a, b), @least_gap(b, a)) >= clear_gap
 }
 
@@ -128,18 +118,16 @@ fn Extremes.least_gap(self, dark: Color, pale: Color) -> Int {
 
 // Any mix of a color's channels lies between the lowest and the highest of them.
 proof fn bounds_hold(extremes: Extremes, conversion: Conversion, color: Color) {
-  require conversion.darkest <= extremes.lifted_to
+  require conversion.darkest <= extremes.settings.darkest
+
+  spec copier = extremes.settings.copier
   claim extremes.darkest[color.lowest()]
-    <= extremes.copier.copied(conversion.gray_of_cleaned(color))
+    <= copier.copied(conversion.gray_of_cleaned(color))
     <= extremes.palest[color.highest()]
 
   gray = conversion.gray_of_cleaned(color)
-  strongest = lightest(extremes.lifted_to)
+  strongest = lightest(extremes.settings)
   a_gray_stays_within_its_channels(conversion, color, strongest)
-  copies_keep_their_order(extremes.copier, color.lowest(), gray)
-  copies_keep_their_order(
-    extremes.copier,
-    gray,
-    strongest.gray_of_cleaned(neutral(color.highest())),
-  )
+  copies_keep_their_order(copier, color.lowest(), gray)
+  copies_keep_their_order(copier, gray, strongest.gray_of_cleaned(neutral(color.highest())))
 }

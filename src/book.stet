@@ -3,7 +3,7 @@ import cores
 import ./census { Census }
 import ./choice { PageTrial, Trial, weightings }
 import ./cleaning { Cleaning, uncleaned }
-import ./conversion { Conversion, Copier, Darkest, Strength, ordinary }
+import ./conversion { Conversion, Copier, Strength, ordinary }
 import ./forecast { Standings }
 import ./gray_page { GrayPage, GrayPageMaker }
 import ./merges { Merges }
@@ -11,6 +11,7 @@ import ./pages { Page, Reading }
 import ./palette { Palette }
 import ./rules { Printing, is_erased, lost_below }
 import ./sampling { Contrast, Sampler }
+import ./settings { Settings }
 import ./writing { WrittenPage }
 
 // The contrasts on a page that cleaning erased.
@@ -27,23 +28,19 @@ pub type SampledPage {
 }
   claim @count == @contrasts.size
 
-pub type Survey {
-  pub readonly pages: List<SampledPage>,
-  pub readonly trial: Trial,
-  pub readonly copier: Copier,
-}
-  // Every page's contrasts reach the trial, and are tried on the book's copier.
-  claim @trial.pages.size == @pages.size and every i, tried in @trial.pages {
-    tried.sampled == @pages[i].contrasts and tried.copier == @copier
-  }
+pub type Survey { pub readonly pages: List<SampledPage>, pub readonly trial: Trial }
+  // Every page's contrasts reach the trial.
+  claim @trial.pages.size == @pages.size
+    and every i, tried in @trial.pages { tried.sampled == @pages[i].contrasts }
+
+pub fn Survey.settings(self) -> Settings { @trial.settings }
 
 // How many of the book's unerased contrasts come out of the copier merged, by the plain count.
 pub spec fn Survey.lost(self, conversion: Conversion) -> Int {
   claim result == @trial.exactly_lost(conversion)
 
-  @pages.sum(
-    page => Printing { conversion, copier: @copier }.closer_than(lost_below, page.contrasts)
-  )
+  printing = Printing { conversion, copier: @settings().copier }
+  @pages.sum(page => printing.closer_than(lost_below, page.contrasts))
 }
 
 locked port Forecast = Standings { advice, add_page, keep, take_drafts }
@@ -72,23 +69,17 @@ pub fn survey(
   book: [Page],
   checksums: [u32],
   saving: Strength,
-  cleaning: Cleaning,
-  darkest: Darkest,
-  copier: Copier,
+  settings: Settings,
   draft_room: Int,
 ) -> Survey {
-  claim if succeeds {
-    result.trial.cleaning == cleaning and result.copier == copier and are_of(result.pages, book)
-  }
-
-  claim if succeeds { result.trial.darkest == darkest }
+  claim if succeeds { result.settings() == settings and are_of(result.pages, book) }
 
   var pages = List<SampledPage>(), trials = List<PageTrial>()
-  with Forecast = Standings(book.size, saving, cleaning, darkest, draft_room) {
+  with Forecast = Standings(book.size, saving, settings, draft_room) {
     positions = List.filled_by(book.size, position => position)
     for done, (sampled, trial) in take cores.map(
       positions,
-      at => sample(book[at], checksums.get(at), at, cleaning, darkest, copier),
+      at => sample(book[at], checksums.get(at), at, settings),
     ) {
       invariant are_of(pages, book[..done])
 
@@ -99,7 +90,7 @@ pub fn survey(
     for position, draft in take Forecast.take_drafts() { pages[position].draft = draft }
   }
 
-  Survey { pages, trial: Trial { pages: trials, cleaning, darkest }, copier }
+  Survey { pages, trial: Trial(trials, settings) }
 }
 
 type FirstPass { sampler: Sampler, drafter: GrayPageMaker? }
@@ -113,12 +104,12 @@ fn sample(
   page: Page,
   earlier: u32?,
   position: Size,
-  cleaning: Cleaning,
-  darkest: Darkest,
-  copier: Copier,
+  settings: Settings,
 ) -> (SampledPage, PageTrial) {
   claim if succeeds {
-    result.0.page == page and result.1.sampled == result.0.contrasts and result.1.copier == copier
+    result.0.page == page
+      and result.1.sampled == result.0.contrasts
+      and result.1.settings == settings
   }
 
   claim if succeeds {
@@ -126,7 +117,8 @@ fn sample(
       source == page
         and any Sampler.finish(sampler) returned found {
           identical(sampler, read.0.sampler)
-            and result.0.contrasts == found.filter(contrast => not is_erased(contrast, cleaning))
+            and result.0.contrasts
+              == found.filter(contrast => not is_erased(contrast, settings.cleaning))
         }
     }
   }
@@ -136,14 +128,16 @@ fn sample(
     earlier,
     sheet => FirstPass {
       sampler: Sampler(sheet),
-      drafter: advice.draft_with.map(guess => GrayPageMaker(sheet, page.format, guess, copier)),
+      drafter: advice.draft_with.map(
+        guess => GrayPageMaker(sheet, page.format, guess, settings.copier)
+      ),
     },
     FirstPass.add_row,
   )
 
   if take pass.drafter is some(drafter) { Forecast.keep(position, drafter.finish()) }
-  (found, erased) = erase(pass.sampler.finish(), cleaning)
-  trial = PageTrial(found, advice.savings, cleaning, darkest, copier)
+  (found, erased) = erase(pass.sampler.finish(), settings.cleaning)
+  trial = PageTrial(found, advice.savings, settings)
   Forecast.add_page(trial.known)
   (SampledPage { page, reading, contrasts: proof_only(found), count: found.size, erased }, trial)
 }
@@ -170,13 +164,12 @@ pub fn Survey.choose(self, saving: Strength) -> Conversion {
     @lost(result) <= @lost(Conversion { ..result, weights: ordinary.weights, saving })
   }
 
-  claim if succeeds { result.cleaning == @trial.cleaning }
-  claim if succeeds { result.darkest == @trial.darkest }
+  claim if succeeds { @settings().are_kept_by(result) }
 
   // A book is only refused if it's cleaned or lifted, and no weighting will do at any saving down
   // to none.
   claim if fails choice.LosesTooMuch {
-    (@trial.cleaning != uncleaned or @trial.darkest > 0)
+    (@settings().cleaning != uncleaned or @settings().darkest > 0)
       and @trial.forces(0, saving)
       and @trial.is_in_vain(0)
   }
@@ -211,7 +204,7 @@ pub fn Survey.choose(self, saving: Strength) -> Conversion {
       is_as_near = weights.distance() == result.weights.distance()
       if other != result and is_as_near and @trial.rank(other) == @trial.rank(result) {
         any Survey.palette(survey) returned palette {
-          identical(survey, self) and wins_tie(result, other, palette, @copier)
+          identical(survey, self) and wins_tie(result, other, palette, @settings().copier)
         }
       }
     }
@@ -231,7 +224,7 @@ pub fn Survey.choose(self, saving: Strength) -> Conversion {
   }
 
   if tied.size == 1 { return tied[0] }
-  choice.cheapest(tied, @palette().rows(@trial.cleaning), @copier)
+  choice.cheapest(tied, @palette().rows(@settings().cleaning), @settings().copier)
 }
 
 spec fn wins_tie(chosen: Conversion, other: Conversion, palette: Palette, copier: Copier) -> Bool {
@@ -251,7 +244,10 @@ fn Survey.palette(self) -> Palette {
 
 pub fn Survey.still_merged(self, chosen: Conversion) -> Merges {
   var found = Merges()
-  for position, tried in @trial.pages { found.add_page(position, tried.at_risk, chosen, @copier) }
+  for position, tried in @trial.pages {
+    found.add_page(position, tried.at_risk, chosen, @settings().copier)
+  }
+
   found
 }
 
@@ -261,5 +257,5 @@ pub fn Survey.write_pages(edit self, chosen: Conversion) -> List<WrittenPage> {
     if sampled.draft?.conversion != chosen { sampled.draft = none }
   }
 
-  writing.write_pages(@pages, chosen, @copier)
+  writing.write_pages(@pages, chosen, @settings().copier)
 }

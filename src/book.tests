@@ -8,12 +8,13 @@ import ./pages { PageError }
 import ./picture { Picture }
 import ./plain
 import ./png
-import ./samples { leaf, mango, square }
+import ./samples { leaf, mango, square, usual_copier, usual_settings }
 import ./png_files
 
 with Fs, Disk, FileInfo, FileControl = FakeDisk.new()
 
-const usual_copier = Copier { darkening: 15 }
+const true_copier = Copier { darkening: 0 }
+const dark_copier = Copier { darkening: 25 }
 const cream = Color { red: 0xf0, green: 0xeb, blue: 0xdc }
 const soot = Color { red: 0x28, green: 0x23, blue: 0x28 }
 
@@ -28,11 +29,9 @@ fn surveyed(
   pictures: [Picture],
   draft_room: Int,
   saving: Strength = 15,
-  copier: Copier = usual_copier,
-  cleaning: Cleaning = uncleaned,
-  darkest: Darkest = 0,
+  settings: Settings = usual_settings,
 ) -> Survey {
-  survey(saved(pictures), [], saving, cleaning, darkest, copier, draft_room)
+  survey(saved(pictures), [], saving, settings, draft_room)
 }
 
 // With no saving, three weightings that are equally near keep these colors apart.
@@ -45,7 +44,7 @@ test "whatever was drafted, and in whatever order, each page gets the chosen con
   cleaning = each(uncleaned, plain.cleaning_for(cream, soot, 10))
   darkest = each(0, 128)
   simulate(only: [], () => {
-    var found = surveyed(pictures, draft_room, cleaning: cleaning, darkest: darkest)
+    var found = surveyed(pictures, draft_room, 15, Settings { ..usual_settings, cleaning, darkest })
     chosen = found.choose(15)
     expect found.trial.lost(chosen) == 0
       and chosen.cleaning == cleaning
@@ -85,7 +84,7 @@ test "the census is of every page, in whatever order they're read" {
     (census, checksums) = take_census(book)
     expect census.paper() == plain.middle_color(pictures, 150, 255)
     expect census.print() == plain.middle_color(pictures, 0, 80)
-    expect survey(book, checksums, 15, uncleaned, 0, usual_copier, 0).pages.size == 5
+    expect survey(book, checksums, 15, usual_settings, 0).pages.size == 5
   })
 }
 
@@ -93,7 +92,7 @@ test "a page that changes after the census is refused" {
   book = saved([square(soot, cream), square(cream, soot)])
   (_, checksums) = take_census(book)
   io.save("1.in", png_files.of_picture(square(mango, white)))
-  expect survey(book, checksums, 15, uncleaned, 0, usual_copier, 0) fails PageError.changed(_)
+  expect survey(book, checksums, 15, usual_settings, 0) fails PageError.changed(_)
 }
 
 test "a color picture that takes a page's name after the start isn't replaced" {
@@ -150,7 +149,7 @@ test "a tie is settled by the whole book's toner, on the user's copier" {
   )
   (dark, pale) = (Color { ..black, blue: 255 }, Color { ..white, blue: 55 })
   book = [square(dark, dark), three_way_tie(), square(pale, pale)]
-  expect surveyed(book, 0, 0, Copier { darkening }).choose(0).weights == winner
+  expect surveyed(book, 0, 0, Settings { copier: Copier { darkening } }).choose(0).weights == winner
 }
 
 test "no page is read again for its toner if one weighting is nearest" {
@@ -164,20 +163,22 @@ test "a book is refused if cleaning loses more than ordinary brightness, even wi
   book = [square(neutral(215), white), square(neutral(33), black)]
   cleaning = plain.cleaning_for(neutral(230), black, 10)
   saving = each(0, 3)
-  expect surveyed(book, 0, saving, Copier { darkening: 25 }, cleaning)
+  expect surveyed(book, 0, saving, Settings { copier: dark_copier, cleaning })
     .choose(saving) fails LosesTooMuch { lost: 32, allowed: 16, .. }
 }
 
 test "a cleaned book that only the saving keeps readable isn't refused" {
   book = [square(neutral(50), black)]
-  found = surveyed(book, 0, cleaning: plain.cleaning_for(white, neutral(25), 0))
+  cleaning = plain.cleaning_for(white, neutral(25), 0)
+  found = surveyed(book, 0, 15, Settings { ..usual_settings, cleaning })
   expect found.choose(15).saving == 15
   expect found.choose(0) fails LosesTooMuch { lost: 16, allowed: 0, .. }
 }
 
 test "a book is refused if lifting merges grays that ordinary brightness keeps apart" {
   book = [square(neutral(10), neutral(125))]
-  expect surveyed(book, 0, 3, darkest: 128).choose(3) fails LosesTooMuch {
+  lifted = Settings { ..usual_settings, darkest: 128 }
+  expect surveyed(book, 0, 3, lifted).choose(3) fails LosesTooMuch {
     lost: 16,
     allowed: 0,
     is_cleaned: false,
@@ -186,7 +187,8 @@ test "a book is refused if lifting merges grays that ordinary brightness keeps a
 }
 
 test "ordinary brightness isn't lifted, even where that would keep a contrast" {
-  found = surveyed([square(neutral(33), black)], 0, 0, Copier { darkening: 25 }, darkest: 128)
+  lifted = Settings { copier: dark_copier, darkest: 128 }
+  found = surveyed([square(neutral(33), black)], 0, 0, lifted)
   expect found.trial.allowed() == 16
   expect found.trial.lost(found.choose(0)) == 0
 }
@@ -199,13 +201,13 @@ test "a tie is settled by the toner of the lifted grays" {
   )
   (dark, pale) = (Color { ..black, blue: 255 }, Color { ..white, blue: 55 })
   book = [square(dark, dark), three_way_tie(), square(pale, pale)]
-  expect surveyed(book, 0, 0, Copier { darkening: 0 }, darkest: darkest).choose(0).weights == winner
+  expect surveyed(book, 0, 0, Settings { copier: true_copier, darkest }).choose(0).weights == winner
 }
 
 test "a contrast within the paper or the print is erased, and counts for nothing else" {
   cleaning = plain.cleaning_for(neutral(210), soot, 10)
   book = [square(soot, cream), square(neutral(200), white), square(neutral(33), black)]
-  found = surveyed(book, 0, 15, Copier { darkening: 25 }, cleaning)
+  found = surveyed(book, 0, 15, Settings { copier: dark_copier, cleaning })
   expect found.pages.map(page => page.count) == [16, 0, 0]
   expect found.pages.map(page => page.erased?.count) == [none, 16, 16]
   expect found.pages[1].erased?.first == Contrast { first: white, second: neutral(200), x: 2, y: 2 }
@@ -218,7 +220,7 @@ test "a contrast isn't erased if one channel of one color is left between bottom
   cleaning = plain.cleaning_for(neutral(210), neutral(40), 10)
   (nearly, pure) =
     each((Color { ..neutral(200), blue: 199 }, white), (Color { ..neutral(50), red: 51 }, black))
-  found = surveyed([square(nearly, pure)], 0, cleaning: cleaning)
+  found = surveyed([square(nearly, pure)], 0, 15, Settings { ..usual_settings, cleaning })
   expect found.pages[0].erased is none
   expect found.choose(15) fails LosesTooMuch { lost: 16, allowed: 0, .. }
 }
@@ -242,14 +244,10 @@ test "a book gets the plain version's choice" (
     }
   }))
 
-  lifted = (plain.any_cleaning(), 1 + Sim.below(128))
-  for (cleaning, darkest) in [(uncleaned, 0), (plain.any_cleaning(), 0), lifted] {
-    chosen = some(
-      surveyed(book, 0, saving, copier, cleaning, darkest).choose(saving)
-    ) catch LosesTooMuch(_) {
-      none
-    }
-
-    expect chosen == plain.choose(book, saving, cleaning, darkest, copier)
+  cleaned = Settings { copier, cleaning: plain.any_cleaning() }
+  lifted = Settings { copier, cleaning: plain.any_cleaning(), darkest: 1 + Sim.below(128) }
+  for settings in [Settings { copier }, cleaned, lifted] {
+    chosen = some(surveyed(book, 0, saving, settings).choose(saving)) catch LosesTooMuch(_) { none }
+    expect chosen == plain.choose(book, saving, settings)
   }
 }

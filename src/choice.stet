@@ -1,12 +1,13 @@
 // Tries many conversions on a book, and chooses one for all of its pages.
 import parallel
 import ./at_risk { Repeated, stands_for }
-import ./cleaning { Cleaning, uncleaned }
+import ./cleaning { uncleaned }
 import ./contrast_rows { ContrastRows, Losses }
-import ./conversion { Conversion, Copier, Darkest, Strength, Weights, ordinary }
+import ./conversion { Conversion, Copier, Strength, Weights, ordinary }
 import ./palette { PaletteRows }
 import ./rules { Printing, faint_below, lost_below }
 import ./sampling { Contrast }
+import ./settings { Settings }
 
 const share_step = 8
 const saving_step = 5
@@ -53,26 +54,21 @@ fn Scores.best(self) -> Losses {
   @losses.min_by(losses => (losses.lost, losses.faint)) else panic("there are always weightings")
 }
 
-pub fn Scores.leaders(self, cleaning: Cleaning, darkest: Darkest) -> List<Conversion> {
+pub fn Scores.leaders(self, settings: Settings) -> List<Conversion> {
   claim every found in result {
-    found.saving == @saving
-      and found.cleaning == cleaning
-      and found.darkest == darkest
-      and any i, losses in @losses { found.weights == weightings[i] and losses == @best() }
+    any i, losses in @losses {
+      found == settings.conversion(weightings[i], @saving) and losses == @best()
+    }
   }
 
   claim every i, losses in @losses {
-    if losses == @best() {
-      result.has(Conversion { weights: weightings[i], saving: @saving, cleaning, darkest })
-    }
+    if losses == @best() { result.has(settings.conversion(weightings[i], @saving)) }
   }
 
   best = @best()
   var leading = List<Conversion>()
   for i, losses in @losses {
-    if losses == best {
-      leading.push(Conversion { weights: weightings[i], saving: @saving, cleaning, darkest })
-    }
+    if losses == best { leading.push(settings.conversion(weightings[i], @saving)) }
   }
 
   leading
@@ -88,110 +84,86 @@ pub type PageTrial {
   pub readonly at_risk: List<Repeated>,
   contrasts: ContrastRows,
   allowed: Int,
-  pub readonly cleaning: Cleaning,
-  pub readonly darkest: Darkest,
-  pub readonly copier: Copier,
+  pub readonly settings: Settings,
   pub readonly known: List<Scores>,
 }
-  claim stands_for(@at_risk, @sampled, @cleaning, @darkest, @copier)
-  claim @contrasts.picked == @at_risk and @contrasts.cleaning == @cleaning
+  claim stands_for(@at_risk, @sampled, @settings)
+  claim @contrasts.picked == @at_risk and @contrasts.cleaning == @settings.cleaning
   claim @allowed
-    == Printing { conversion: ordinary, copier: @copier }.closer_than(lost_below, @sampled)
-  claim every scores in @known { are_true(scores, @contrasts, @allowed, @darkest, @copier) }
+    == Printing { conversion: ordinary, copier: @settings.copier }.closer_than(lost_below, @sampled)
+  claim every scores in @known { are_true(scores, @contrasts, @allowed, @settings) }
 
 spec fn are_true(
   scores: Scores,
   contrasts: ContrastRows,
   allowed: Int,
-  darkest: Darkest,
-  copier: Copier,
+  settings: Settings,
 ) -> Bool {
-  scores.allowed == allowed and every i, losses in scores.losses {
-    tried = Conversion {
-      weights: weightings[i],
-      saving: scores.saving,
-      cleaning: contrasts.cleaning,
-      darkest,
+  contrasts.cleaning == settings.cleaning
+    and scores.allowed == allowed
+    and every i, losses in scores.losses {
+      losses == contrasts.losses(settings.conversion(weightings[i], scores.saving), settings.copier)
     }
-
-    losses == contrasts.losses(tried, copier)
-  }
 }
 
-fn score(
-  contrasts: ContrastRows,
-  allowed: Int,
-  saving: Strength,
-  darkest: Darkest,
-  copier: Copier,
-) -> Scores {
-  claim result.saving == saving and are_true(result, contrasts, allowed, darkest, copier)
+fn score(contrasts: ContrastRows, allowed: Int, saving: Strength, settings: Settings) -> Scores {
+  proved require contrasts.cleaning == settings.cleaning
+  claim result.saving == saving and are_true(result, contrasts, allowed, settings)
 
-  cleaning = contrasts.cleaning
   losses = weightings.map(
-    weights => contrasts.losses(Conversion { weights, saving, cleaning, darkest }, copier)
+    weights => contrasts.losses(settings.conversion(weights, saving), settings.copier)
   )
   Scores { saving, losses, allowed }
 }
 
-pub fn PageTrial.new(
-  sampled: [Contrast],
-  savings: [Strength],
-  cleaning: Cleaning,
-  darkest: Darkest,
-  copier: Copier,
-) -> PageTrial {
-  claim result.sampled == sampled and result.cleaning == cleaning and result.copier == copier
-  claim result.darkest == darkest
+pub fn PageTrial.new(sampled: [Contrast], savings: [Strength], settings: Settings) -> PageTrial {
+  claim result.sampled == sampled and result.settings == settings
 
-  picked = at_risk.pick(sampled, cleaning, darkest, copier)
-  contrasts = ContrastRows.of(picked, cleaning)
-  allowed = if cleaning == uncleaned {
-    contrasts.losses(ordinary, copier).lost
+  picked = at_risk.pick(sampled, settings)
+  contrasts = ContrastRows.of(picked, settings.cleaning)
+  allowed = if settings.cleaning == uncleaned {
+    contrasts.losses(ordinary, settings.copier).lost
   } else {
-    ContrastRows.of(at_risk.pick(sampled, uncleaned, 0, copier), uncleaned)
-      .losses(ordinary, copier).lost
+    ContrastRows.of(at_risk.pick(sampled, settings.for_ordinary()), uncleaned)
+      .losses(ordinary, settings.copier).lost
   }
 
-  known = savings.map(saving => score(contrasts, allowed, saving, darkest, copier))
-  PageTrial {
-    sampled: proof_only(sampled),
-    at_risk: picked,
-    contrasts,
-    allowed,
-    cleaning,
-    darkest,
-    copier,
-    known,
-  }
+  known = savings.map(saving => score(contrasts, allowed, saving, settings))
+  PageTrial { sampled: proof_only(sampled), at_risk: picked, contrasts, allowed, settings, known }
 }
 
 pub spec fn PageTrial.closer_than(self, limit: Int, conversion: Conversion) -> Int {
-  Printing { conversion, copier: @copier }.closer_than(limit, @sampled)
+  Printing { conversion, copier: @settings.copier }.closer_than(limit, @sampled)
 }
 
 fn PageTrial.lost(self, conversion: Conversion) -> Int {
-  require conversion.cleaning == @cleaning, conversion.darkest <= @darkest
+  require conversion.cleaning == @settings.cleaning, conversion.darkest <= @settings.darkest
   claim result == @closer_than(lost_below, conversion)
 
-  @contrasts.losses(conversion, @copier).lost
+  @contrasts.losses(conversion, @settings.copier).lost
 }
 
 fn PageTrial.scores(self, saving: Strength) -> Scores {
   claim result.saving == saving and result.allowed == @closer_than(lost_below, ordinary)
   claim every i, losses in result.losses {
-    tried = Conversion { weights: weightings[i], saving, cleaning: @cleaning, darkest: @darkest }
+    tried = @settings.conversion(weightings[i], saving)
     losses.lost == @closer_than(lost_below, tried)
       and losses.faint == @closer_than(faint_below, tried)
   }
 
   if @known.first_where(scores => scores.saving == saving) is some(scores) { return scores }
-  score(@contrasts, @allowed, saving, @darkest, @copier)
+  score(@contrasts, @allowed, saving, @settings)
 }
 
 // What the candidates are tried on.
-pub data Trial { pages: List<PageTrial>, cleaning: Cleaning, darkest: Darkest }
-  where every page in pages { page.cleaning == cleaning and page.darkest == darkest }
+pub type Trial { pub readonly pages: List<PageTrial>, pub readonly settings: Settings }
+  claim every page in @pages { page.settings == @settings }
+
+pub fn Trial.new(take pages: List<PageTrial>, settings: Settings) -> Trial {
+  proved require every page in pages { page.settings == settings }
+
+  Trial { pages, settings }
+}
 
 // Even with no saving, the best weighting loses `lost` contrasts of the cleaned or lifted book,
 // which is more than the `allowed` that ordinary brightness loses of the original.
@@ -221,8 +193,7 @@ pub spec fn Trial.forces(self, saving: Int, wanted: Int) -> Bool {
 // Whether every weighting loses more than ordinary brightness at this saving.
 pub spec fn Trial.is_in_vain(self, saving: Strength) -> Bool {
   every weights in weightings {
-    @exactly_lost(Conversion { weights, saving, cleaning: @cleaning, darkest: @darkest })
-      > @exactly_lost(ordinary)
+    @exactly_lost(@settings.conversion(weights, saving)) > @exactly_lost(ordinary)
   }
 }
 
@@ -242,24 +213,16 @@ pub fn Trial.allowed(self) -> Int {
 fn Trial.scores(self, saving: Strength) -> Scores {
   claim result.saving == saving and result.allowed == @exactly_lost(ordinary)
   claim every i, losses in result.losses {
-    (losses.lost, losses.faint) == @rank(Conversion {
-      weights: weightings[i],
-      saving,
-      cleaning: @cleaning,
-      darkest: @darkest,
-    })
+    (losses.lost, losses.faint) == @rank(@settings.conversion(weightings[i], saving))
   }
 
   var total = Scores.blank(saving)
   for done, scores in parallel.map(@pages, page => page.scores(saving)) {
     // Each weighting's total is its count over the pages so far.
     invariant every i, losses in total.losses {
-      losses.lost == @pages[..done].sum(page => page.closer_than(lost_below, Conversion {
-        weights: weightings[i],
-        saving,
-        cleaning: @cleaning,
-        darkest: @darkest,
-      }))
+      losses.lost == @pages[..done].sum(
+        page => page.closer_than(lost_below, @settings.conversion(weightings[i], saving))
+      )
     }
 
     total.add(scores)
@@ -271,15 +234,9 @@ fn Trial.scores(self, saving: Strength) -> Scores {
 // The conversions that keep contrasts best, which is usually just one. They save as much of
 // `wanted_saving` as they can without doing worse than ordinary brightness.
 pub fn Trial.finalists(self, wanted_saving: Strength) -> List<Conversion> {
-  spec usual = Conversion {
-    ..ordinary,
-    saving: wanted_saving,
-    cleaning: @cleaning,
-    darkest: @darkest,
-  }
-
+  spec usual = @settings.conversion(ordinary.weights, wanted_saving)
   claim fails == (@forces(0, wanted_saving) and @is_in_vain(0))
-  claim if @cleaning == uncleaned and @darkest == 0 { succeeds }
+  claim if @settings.cleaning == uncleaned and @settings.darkest == 0 { succeeds }
   claim if succeeds {
     result.size > 0 and every found in result {
       @exactly_lost(found) <= @exactly_lost(ordinary)
@@ -290,8 +247,7 @@ pub fn Trial.finalists(self, wanted_saving: Strength) -> List<Conversion> {
   claim if succeeds {
     every found in result {
       weightings.has(found.weights)
-        and found.cleaning == @cleaning
-        and found.darkest == @darkest
+        and @settings.are_kept_by(found)
         and @forces(found.saving, wanted_saving)
     }
   }
@@ -317,13 +273,13 @@ pub fn Trial.finalists(self, wanted_saving: Strength) -> List<Conversion> {
 
     // The ordinary weights are among those tried, so the best does no worse than they do.
     prove scores.losses[0].lost == @exactly_lost(Conversion { ..usual, saving })
-    if scores.will_do() { return scores.leaders(@cleaning, @darkest) }
+    if scores.will_do() { return scores.leaders(@settings) }
     if saving == 0 {
       fail LosesTooMuch {
         lost: scores.best().lost,
         allowed: scores.allowed,
-        is_cleaned: @cleaning != uncleaned,
-        is_lifted: @darkest > 0,
+        is_cleaned: @settings.cleaning != uncleaned,
+        is_lifted: @settings.darkest > 0,
       }
     }
 

@@ -1,16 +1,11 @@
 import ./color { Color, black, neutral, white }
 import ./picture { Picture }
 import ./plain
-import ./samples { leaf, mango, square }
-
-const usual_copier = Copier { darkening: 15 }
+import ./samples { leaf, mango, square, usual_copier }
 
 fn trial_of(page: Picture, saving: Strength = 15, copier: Copier = usual_copier) -> Trial {
-  Trial {
-    pages: [PageTrial(samples.contrasts(page), [saving], uncleaned, 0, copier)],
-    cleaning: uncleaned,
-    darkest: 0,
-  }
+  settings = Settings { copier }
+  Trial([PageTrial(samples.contrasts(page), [saving], settings)], settings)
 }
 
 fn choose(page: Picture, saving: Strength, copier: Copier = usual_copier) -> Conversion {

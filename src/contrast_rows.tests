@@ -1,14 +1,14 @@
 import ./conversion { ordinary }
 import ./plain
-import ./samples { leaf, mango }
+import ./samples { leaf, mango, usual_copier }
 import ./sampling { Contrast }
 
 test "counts what the plain version counts" (width: u8, seed: u32, copier: Copier) {
   var contrasts = samples.contrasts(samples.noise(Int(width) + 1, 1, seed))
   contrasts.append(copy contrasts[..contrasts.size / 2])
-  (cleaning, darkest) = (plain.any_cleaning(), plain.any_darkest())
-  rows = ContrastRows.of(at_risk.pick(contrasts, cleaning, darkest, copier), cleaning)
-  conversion = plain.any_conversion(cleaning, darkest)
+  settings = plain.any_settings(copier)
+  rows = ContrastRows.of(at_risk.pick(contrasts, settings), settings.cleaning)
+  conversion = plain.any_conversion(settings.cleaning, settings.darkest)
   expect rows.losses(conversion, copier) == Losses {
     lost: plain.closer_than(20, contrasts, conversion, copier),
     faint: plain.closer_than(40, contrasts, conversion, copier),
@@ -26,5 +26,5 @@ test "a count goes on past what a lane holds" {
     ordinary.cleaning,
   )
 
-  expect rows.losses(ordinary, Copier { darkening: 15 }) == Losses { lost: 153_000, faint: 153_000 }
+  expect rows.losses(ordinary, usual_copier) == Losses { lost: 153_000, faint: 153_000 }
 }

@@ -4,9 +4,9 @@
 // Reading a page takes most of the time, and a page that's drafted with the right guess as it's
 // sampled needn't be read again. A guess changes no answer: a wrong draft is just thrown away.
 import ./choice { Scores }
-import ./cleaning { Cleaning }
-import ./conversion { Conversion, Darkest, Strength }
+import ./conversion { Conversion, Strength }
 import ./gray_page { GrayPage }
+import ./settings { Settings }
 
 // A wrong draft wastes about a third of what a right one saves, so a leader is trusted once it has
 // held for a few pages, or a fair part of the book is in.
@@ -20,8 +20,7 @@ data Pile { drafts: List<(Size, GrayPage)> = [], last_led: Size }
 // how many more bytes of drafts may be kept.
 pub type Standings {
   book_size: Size,
-  cleaning: Cleaning,
-  darkest: Darkest,
+  settings: Settings,
   room: Int,
   totals: List<Scores>,
   pages_seen: Size = 0,
@@ -33,11 +32,10 @@ pub type Standings {
 pub fn Standings.new(
   book_size: Size,
   saving: Strength,
-  cleaning: Cleaning,
-  darkest: Darkest,
+  settings: Settings,
   room: Int,
 ) -> Standings {
-  Standings { book_size, cleaning, darkest, room, totals: [Scores.blank(saving)] }
+  Standings { book_size, settings, room, totals: [Scores.blank(saving)] }
 }
 
 // What to do with the next page: which savings to score it at, and what to draft it with.
@@ -59,7 +57,7 @@ pub fn Standings.add_page(edit self, scores: [Scores]) {
 
   var leader: Conversion? = none
   if @totals.first_where(total => total.will_do()) is some(total) {
-    leader = choice.nearest(total.leaders(@cleaning, @darkest))[0]
+    leader = choice.nearest(total.leaders(@settings))[0]
   } else {
     lowest = @totals[@totals.size - 1].saving
     if lowest > 0 { @totals.push(Scores.blank(choice.next_saving(lowest))) }

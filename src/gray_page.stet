@@ -60,7 +60,7 @@ fn GrayPageMaker.format(self) -> Format {
 }
 
 // What stays the same from a maker's start to the page that it makes.
-pub spec fn GrayPageMaker.settings(self) -> (Sheet, Format, Conversion, Copier) {
+pub spec fn GrayPageMaker.job(self) -> (Sheet, Format, Conversion, Copier) {
   (@sheet, @format(), @renderer.conversion, @renderer.copier)
 }
 
@@ -70,7 +70,7 @@ pub fn GrayPageMaker.new(
   conversion: Conversion,
   copier: Copier,
 ) -> GrayPageMaker {
-  claim result.settings() == (sheet, format, conversion, copier) and result.colors.is_empty()
+  claim result.job() == (sheet, format, conversion, copier) and result.colors.is_empty()
 
   writer: Writer = match format {
     :png => :png(PngWriter(sheet))
@@ -81,7 +81,7 @@ pub fn GrayPageMaker.new(
 }
 
 pub fn GrayPageMaker.add_row(edit self, rgb: [u8]) {
-  claim @colors == old @colors + [rgb] and @settings() == (old self).settings()
+  claim @colors == old @colors + [rgb] and @job() == (old self).job()
 
   @renderer.add_row(rgb)
   match edit @writer {
@@ -97,7 +97,7 @@ pub fn GrayPageMaker.add_row(edit self, rgb: [u8]) {
 pub fn GrayPageMaker.finish(take self) -> GrayPage {
   require @rows_done == @sheet.height
   claim result.colors == @colors
-    and (result.sheet, result.format, result.conversion, result.copier) == @settings()
+    and (result.sheet, result.format, result.conversion, result.copier) == @job()
 
   format = @format()
   pieces: List<List<u8>> = match take @writer {

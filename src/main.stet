@@ -11,6 +11,7 @@ import ./pages { Page, PageError }
 import ./report
 import ./rules { was_seen_free_or_gray }
 import ./scan_colors { Asked, AskedPaper, AskedPrint, Grain, ScanColors, usual_grain }
+import ./settings { Settings }
 import ./writing
 
 // A file is only ever changed by saving a gray page.
@@ -97,7 +98,7 @@ spec fn was_chosen(conversion: Conversion, options: Options) -> Bool {
     chosen == conversion
       and saving == options.saving
       and chosen.darkest == options.darkest
-      and survey.copier.darkening == options.darkening
+      and survey.settings().copier.darkening == options.darkening
   }
 }
 
@@ -127,7 +128,7 @@ fn convert_book(options: Options) {
   // Nothing is saved until the whole book has been sampled, or with a conversion that loses more of
   // its unerased contrasts than ordinary brightness does with no cleaning or lifting.
   claim before writing.save(_, gray) {
-    any book.survey(sampled, _, _, _, _, _, _) returned survey {
+    any book.survey(sampled, _, _, _, _) returned survey {
       sampled.size == options.files.size and survey.lost(gray.conversion) <= survey.lost(ordinary)
     }
   }
@@ -135,17 +136,14 @@ fn convert_book(options: Options) {
   claim if succeeds { writing.write_pages returned _ }
 
   planned = pages.plan(options.files, options.out.path(), options.format)
-  copier = Copier { darkening: options.darkening }
   (colors, checksums) = find_colors(options, planned)
-  var survey = book.survey(
-    planned,
-    checksums,
-    options.saving,
-    colors.cleaning(),
-    options.darkest,
-    copier,
-    draft_room(),
-  )
+  settings = Settings {
+    copier: Copier { darkening: options.darkening },
+    cleaning: colors.cleaning(),
+    darkest: options.darkest,
+  }
+
+  var survey = book.survey(planned, checksums, options.saving, settings, draft_room())
   chosen = survey.choose(options.saving)
   io.make_folders(options.out.path())
   written = survey.write_pages(chosen)

@@ -1,12 +1,11 @@
 import ./color { black, white }
 import ./conversion { ordinary }
 import ./plain
-import ./samples { leaf, mango, square }
+import ./samples { leaf, mango, square, usual_copier, usual_settings }
 
 test "shades of one pair are reported together, and before a rarer pair" {
   riper = Color { ..mango, red: 230 }
   plum = Color { red: 150, green: 60, blue: 200 }
-  copier = Copier { darkening: 15 }
   var merges = Merges()
   for page, picture in [
     square(plum, leaf),
@@ -14,12 +13,8 @@ test "shades of one pair are reported together, and before a rarer pair" {
     square(black, white),
     square(leaf, riper),
   ] {
-    merges.add_page(
-      page,
-      at_risk.pick(samples.contrasts(picture), ordinary.cleaning, 0, copier),
-      ordinary,
-      copier,
-    )
+    picked = at_risk.pick(samples.contrasts(picture), usual_settings)
+    merges.add_page(page, picked, ordinary, usual_copier)
   }
 
   found = merges.commonest(10)
@@ -31,22 +26,18 @@ test "shades of one pair are reported together, and before a rarer pair" {
 
 test "each lost contrast is in exactly one pair" (seed: u32, copier: Copier) {
   contrasts = samples.contrasts(samples.noise(12, 12, seed))
-  conversion = plain.any_conversion(plain.any_cleaning(), plain.any_darkest())
+  settings = plain.any_settings(copier)
+  conversion = plain.any_conversion(settings.cleaning, settings.darkest)
   var merges = Merges()
-  merges.add_page(
-    0,
-    at_risk.pick(contrasts, conversion.cleaning, conversion.darkest, copier),
-    conversion,
-    copier,
-  )
+  merges.add_page(0, at_risk.pick(contrasts, settings), conversion, copier)
   expect merges.commonest(contrasts.size).sum(merge => merge.count)
     == plain.closer_than(20, contrasts, conversion, copier)
 }
 
 test "a shorter list is the start of the whole one, which has the commonest first" (seed: u32) {
-  (contrasts, copier) = (samples.contrasts(samples.noise(24, 24, seed)), Copier { darkening: 15 })
+  contrasts = samples.contrasts(samples.noise(24, 24, seed))
   var merges = Merges()
-  merges.add_page(0, at_risk.pick(contrasts, ordinary.cleaning, 0, copier), ordinary, copier)
+  merges.add_page(0, at_risk.pick(contrasts, usual_settings), ordinary, usual_copier)
   whole = merges.commonest(contrasts.size)
   expect whole.map(merge => -merge.count).is_sorted()
   for limit in [0, 1, 2, 10, whole.size - 1] {

@@ -24,5 +24,5 @@ test "a count and a sum go on past what a lane holds" {
   count = each(65_535, 65_536, 5_000_000_000)
   var palette = Palette()
   palette.add(black, count)
-  expect palette.rows(ordinary.cleaning).ink(ordinary, Copier { darkening: 15 }) == 255 * count
+  expect palette.rows(ordinary.cleaning).ink(ordinary, samples.usual_copier) == 255 * count
 }

@@ -6,6 +6,7 @@ import ./conversion { Conversion, Copier, Darkest, Weights }
 import ./picture { Picture }
 import ./plain_areas
 import ./sampling { Contrast }
+import ./settings { Settings }
 
 pub fn cleaning_for(paper: Color, print: Color, grain: u8) -> Cleaning {
   Cleaning {
@@ -85,13 +86,8 @@ fn distance(weights: Weights) -> Int {
 
 // The choice as NOTES.md gives it, with every weighting tried on every page. It's none if the book
 // is refused.
-pub fn choose(
-  book: [Picture],
-  wanted_saving: Int,
-  cleaning: Cleaning,
-  darkest: Darkest,
-  copier: Copier,
-) -> Conversion? {
+pub fn choose(book: [Picture], wanted_saving: Int, settings: Settings) -> Conversion? {
+  Settings { copier, cleaning, darkest } = settings
   sampled =
     book.flat_map(page => contrasts(page)).filter(contrast => not is_erased(contrast, cleaning))
   brightness = Conversion { weights: Weights { red: 77, green: 150, blue: 29 }, saving: 0 }
@@ -139,6 +135,10 @@ pub fn any_cleaning() -> Cleaning {
 
 pub fn any_darkest() -> Darkest {
   if Sim.below(2) == 0 { 0 } else { 1 + Sim.below(128) }
+}
+
+pub fn any_settings(copier: Copier) -> Settings {
+  Settings { copier, cleaning: any_cleaning(), darkest: any_darkest() }
 }
 
 pub fn any_conversion(cleaning: Cleaning = uncleaned, darkest: Darkest = 0) -> Conversion {

@@ -2,9 +2,7 @@ import ./color { Color, black, neutral, white }
 import ./conversion { Weights }
 import ./picture { Picture }
 import ./plain
-import ./samples { square }
-
-const usual_copier = Copier { darkening: 15 }
+import ./samples { square, usual_copier }
 
 fn rendered(page: Picture, conversion: Conversion, copier: Copier) -> (List<u8>, Ink) {
   var renderer = Renderer(page.width, conversion, copier), grays = List<u8>()

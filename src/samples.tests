@@ -1,13 +1,19 @@
-// Pictures that several modules' tests share.
+// Pictures and settings that several modules' tests share.
 import random
 import ./color { Color }
+import ./conversion { Copier }
 import ./palette { Palette }
 import ./picture { Picture }
 import ./sampling { Contrast, Sampler }
+import ./settings { Settings }
 
 // Ordinary brightness gives these two nearly the same gray.
 pub const mango = Color { red: 220, green: 50, blue: 40 }
 pub const leaf = Color { red: 40, green: 140, blue: 50 }
+
+// What a command line with no options gives.
+pub const usual_copier = Copier { darkening: 15 }
+pub const usual_settings = Settings { copier: usual_copier }
 
 pub fn painted(width: Int, height: Int, paint: fn(Int, Int) -> Color) -> Picture {
   var rgb = List<u8>()
