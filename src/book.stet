@@ -7,11 +7,12 @@ import ./conversion { Conversion, Copier, Strength, ordinary }
 import ./forecast { Standings }
 import ./gray_page { GrayPage, GrayPageMaker }
 import ./merges { Merges }
-import ./pages { Page, Reading }
+import ./pages { Page }
 import ./palette { Palette }
 import ./rules { Printing, is_erased, lost_below }
 import ./sampling { Contrast, Sampler }
 import ./settings { Settings }
+import ./source { Reading, Source }
 import ./writing { WrittenPage }
 
 // The contrasts on a page that cleaning erased.
@@ -55,7 +56,7 @@ pub fn take_census(book: [Page]) -> (Census, List<u32>) {
     book,
     :in_order,
     (Census(), List<u32>()),
-    page => page.read(none, _ => Census(), Census.add_pixels),
+    page => page.source.read(none, _ => Census(), Census.add_pixels),
     (edit so_far, take read) => {
       so_far.0.add_all(read.0)
       so_far.1.push(read.1.checksum)
@@ -113,8 +114,8 @@ fn sample(
   }
 
   claim if succeeds {
-    any Page.read<FirstPass>(source, _, _, _) returned read {
-      source == page
+    any Source.read<FirstPass>(source, _, _, _) returned read {
+      source == page.source
         and any Sampler.finish(sampler) returned found {
           identical(sampler, read.0.sampler)
             and result.0.contrasts
@@ -124,7 +125,7 @@ fn sample(
   }
 
   advice = Forecast.advice()
-  var (pass, reading) = page.read(
+  var (pass, reading) = page.source.read(
     earlier,
     sheet => FirstPass {
       sampler: Sampler(sheet),
@@ -237,7 +238,11 @@ fn Survey.palette(self) -> Palette {
     @pages,
     :any_order,
     Palette(),
-    sampled => sampled.page.read(sampled.reading.checksum, _ => Palette(), Palette.add_pixels).0,
+    sampled => sampled.page.source.read(
+      sampled.reading.checksum,
+      _ => Palette(),
+      Palette.add_pixels,
+    ).0,
     (edit so_far, take palette) => so_far.add_all(palette),
   )
 }

@@ -10,6 +10,7 @@ import ./plain
 import ./png
 import ./samples { leaf, mango, square, usual_copier, usual_settings }
 import ./png_files
+import ./source { SourceError }
 
 with Fs, Disk, FileInfo, FileControl = FakeDisk.new()
 
@@ -64,7 +65,7 @@ test "a page that changes after it was drafted is refused" {
   expect found.pages[7].draft?.conversion == chosen
 
   io.save("7.in", png_files.of_picture(square(white, black)))
-  expect found.write_pages(chosen) fails PageError.changed(_)
+  expect found.write_pages(chosen) fails SourceError.changed(_)
   expect not io.exists("7.png")
 }
 
@@ -72,8 +73,8 @@ test "a page that changes is refused when it's read again, to settle a tie or to
   var found = surveyed([three_way_tie(), square(white, black)], 0, saving: 0)
   chosen = found.choose(0)
   io.save("1.in", png_files.of_picture(square(mango, white)))
-  expect found.choose(0) fails PageError.changed(_)
-  expect found.write_pages(chosen) fails PageError.changed(_)
+  expect found.choose(0) fails SourceError.changed(_)
+  expect found.write_pages(chosen) fails SourceError.changed(_)
   expect not io.exists("1.png")
 }
 
@@ -92,7 +93,7 @@ test "a page that changes after the census is refused" {
   book = saved([square(soot, cream), square(cream, soot)])
   (_, checksums) = take_census(book)
   io.save("1.in", png_files.of_picture(square(mango, white)))
-  expect survey(book, checksums, 15, usual_settings, 0) fails PageError.changed(_)
+  expect survey(book, checksums, 15, usual_settings, 0) fails SourceError.changed(_)
 }
 
 test "a color picture that takes a page's name after the start isn't replaced" {

@@ -12,6 +12,7 @@ import ./report
 import ./rules { was_seen_free_or_gray }
 import ./scan_colors { Asked, AskedPaper, AskedPrint, Grain, ScanColors, usual_grain }
 import ./settings { Settings }
+import ./source { SourceError }
 import ./writing
 
 // A file is only ever changed by saving a gray page.
@@ -156,13 +157,15 @@ fn convert_book(options: Options) {
   io.write_stdout(sections.join("\n"))
 }
 
+fn refuse(message: Str) -> u8 { io.report(1, "graybook: {system.unquoted_line(message)}") }
+
 fn main() -> u8 {
   options = cli.read<Options>("graybook") catch e { return cli.report(e) }
   convert_book(options) catch e {
     return match e {
-      PageError(error) => io.report(1, "graybook: {system.unquoted_line(error.message())}")
-      LosesTooMuch(refusal) =>
-        io.report(1, "graybook: {system.unquoted_line(report.on_refusal(refusal))}")
+      PageError(error) => refuse(error.message())
+      SourceError(error) => refuse(error.message())
+      LosesTooMuch(refusal) => refuse(report.on_refusal(refusal))
       io.Error(error) => io.report(1, "graybook: {error}")
     }
   }

@@ -1,31 +1,23 @@
 // The book's files: where each page is read from, and where its gray version goes.
 import cli
-import crc
 import file_details
 import io
 import system
 import unicode
-import ./file_reader { FileReader }
-import ./netpbm
-import ./picture { Picture, Sheet }
-import ./png
-import ./png_stream { PngStream }
 import ./replacing
 import ./rules { was_seen_free_or_gray }
+import ./source { Source }
 
 // A format that gray pages can be written in. Its name is its extension.
 pub type Format = png | pgm
 
-pub type Page { source: Path, target: Path, pub readonly format: Format, pub readonly name: Text }
+pub type Page { pub readonly source: Source, target: Path, pub readonly format: Format }
 
 pub type PageError =
   | same_target(first: Text, second: Text)
   | would_overwrite(name: Text)
   | in_the_way(target: Text)
   | unreadable_target(cause: io.Error)
-  | not_a_file(name: Text)
-  | changed(name: Text)
-  | unreadable(name: Text, reason: picture.Unreadable)
 
 pub fn PageError.message(self) -> Text {
   match self {
@@ -35,9 +27,6 @@ pub fn PageError.message(self) -> Text {
       "{target} isn't a gray picture, so move it or choose another folder for --out"
     :unreadable_target(cause) =>
       "can't read {cause.unquoted()}, so move it or choose another folder for --out"
-    :not_a_file(name) => "{name} isn't an ordinary file"
-    :changed(name) => "{name} changed after it was sampled"
-    :unreadable(name, reason) => "can't read {name}: {reason.message}"
   }
 }
 
@@ -45,14 +34,15 @@ pub fn PageError.message(self) -> Text {
 // anything but a gray picture.
 pub fn plan(files: [cli.File], folder: Path, format: Format) -> List<Page> {
   claim if succeeds {
-    result.size == files.size
-      and every i, page in result { page.source == files[i].path() and page.format == format }
+    result.size == files.size and every i, page in result {
+      page.source.path == files[i].path() and page.format == format
+    }
   }
 
   // The system said of each color page that it isn't the file at any page's target.
   claim if succeeds {
     every page in result {
-      every other in result { were_seen_apart(page.source, other.target) }
+      every other in result { were_seen_apart(page.source.path, other.target) }
     }
   }
 
@@ -81,7 +71,7 @@ pub fn plan(files: [cli.File], folder: Path, format: Format) -> List<Page> {
     key = unicode.name_key(target_name)
     if names_by_target.get(key) is some(first) { fail PageError.same_target(first, name) }
     names_by_target[key] = name
-    pages.push(Page { source: file.path(), target: "{folder}/{target_name}", format, name })
+    pages.push(Page { source: Source(file), target: "{folder}/{target_name}", format })
   }
 
   // A target that can't be looked up, or is a link, is refused below in its turn.
@@ -104,12 +94,12 @@ pub fn plan(files: [cli.File], folder: Path, format: Format) -> List<Page> {
   }
 
   for done, page in pages {
-    invariant every other in pages[..done] { is_not_among(other.source, replaced) }
+    invariant every other in pages[..done] { is_not_among(other.source.path, replaced) }
 
     // A page may have been named by one of those links.
-    if (has_link and look_at(page.source) is some(there) and replaced.has(there.id))
-        or (io.stat(page.source) is some(stat) and replaced.has(id_of(stat))) {
-      fail PageError.would_overwrite(page.name)
+    if (has_link and look_at(page.source.path) is some(there) and replaced.has(there.id))
+        or (io.stat(page.source.path) is some(stat) and replaced.has(id_of(stat))) {
+      fail PageError.would_overwrite(page.source.name)
     }
   }
 
@@ -174,66 +164,6 @@ spec fn were_seen_apart(source: Path, target: Path) -> Bool {
           and a.device == b.device
           and a.inode == b.inode)
     }
-  }
-}
-
-// How a file was read. One that wasn't streamed had all of its pixels in memory at once.
-pub data Reading { checksum: u32, is_streamed: Bool }
-
-// Makes a value from the page's size by `start`, and has `add_row` add each row's RGB bytes to it.
-// Given an `earlier` reading's checksum, it refuses a page that isn't the one that the conversion
-// was chosen for.
-pub fn Page.read<T: Owned>(
-  self,
-  earlier: u32?,
-  start: fn(Sheet) -> T,
-  add_row: fn(edit T, [u8]),
-) -> (T, Reading) {
-  @check_is_file()
-  if take @stream(start, add_row) is some((made, checksum)) {
-    @check(checksum, earlier)
-    return (made, Reading { checksum, is_streamed: true })
-  }
-
-  file = io.read(@source)
-  checksum = crc.crc32(0, file)
-  @check(checksum, earlier)
-  picture = @decode(file)
-  var made = start(picture.sheet())
-  for row in picture.rgb.chunks(3 * picture.width) { add_row(edit made, row) }
-  (made, Reading { checksum, is_streamed: false })
-}
-
-// Is none if the file has to be read whole, which also reports any failure properly.
-fn Page.stream<T: Owned>(self, start: fn(Sheet) -> T, add_row: fn(edit T, [u8])) -> (T, u32)? {
-  {
-    var stream = PngStream.open(@source), made = start(stream.sheet)
-    checksum = stream.read_rows(row => add_row(edit made, row))
-    some((made, checksum))
-  } catch _ {
-    none
-  }
-}
-
-// Pages are read more than once, so a pipe or a device won't do.
-fn Page.check_is_file(self) {
-  stat = io.stat(@source) else fail io.error(@source, :missing)
-  if stat.kind is not :file { fail PageError.not_a_file(@name) }
-}
-
-pub fn Page.check_unchanged(self, earlier: u32) {
-  @check_is_file()
-  var reader = FileReader.open(@source)
-  @check(reader.finish(), earlier)
-}
-
-fn Page.check(self, checksum: u32, earlier: u32?) {
-  if earlier is some(expected) and checksum != expected { fail PageError.changed(@name) }
-}
-
-fn Page.decode(self, file: [u8]) -> Picture {
-  (if png.is_png(file) { png.decode(file) } else { netpbm.decode(file) }) catch reason {
-    fail PageError.unreadable(@name, reason)
   }
 }
 

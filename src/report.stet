@@ -100,7 +100,7 @@ fn on_merge(merge: Merge, survey: Survey) -> Text {
 }
 
 fn place(contrast: Contrast, page: Page) -> Text {
-  "as at ({contrast.x}, {contrast.y}) in {shown(page.name)}"
+  "as at ({contrast.x}, {contrast.y}) in {shown(page.source.name)}"
 }
 
 fn share(in_256ths: Int) -> Text { percent(F64(in_256ths) / 256.0) }

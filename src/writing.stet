@@ -51,11 +51,11 @@ fn Progress.results(self) -> List<WrittenPage> {
 fn write_page(sampled: SampledPage, chosen: Conversion, copier: Copier) -> WrittenPage {
   page = sampled.page
   if sampled.draft is some(draft) and draft.conversion == chosen {
-    page.check_unchanged(sampled.reading.checksum)
+    page.source.check_unchanged(sampled.reading.checksum)
     return save(page, draft)
   }
 
-  var maker = page.read(
+  var maker = page.source.read(
     sampled.reading.checksum,
     sheet => GrayPageMaker(sheet, page.format, chosen, copier),
     GrayPageMaker.add_row,
@@ -70,7 +70,7 @@ fn save(page: Page, gray: GrayPage) -> WrittenPage {
   page.save(gray.pieces)
   pixels = gray.sheet.width * gray.sheet.height
   WrittenPage {
-    name: page.name,
+    name: page.source.name,
     coverage: toner.coverage(gray.ink.chosen, pixels),
     ordinary_coverage: toner.coverage(gray.ink.ordinary, pixels),
   }
