@@ -1,9 +1,8 @@
 // The book's files: where each page is read from, and where its gray version goes.
 import cli
-import file_details
 import io
-import system
 import unicode
+import ./occupants { Occupants, linked_file, look_at, was_seen_not_to_be, were_seen_apart }
 import ./replacing
 import ./rules { was_seen_free_or_gray }
 import ./source { Source }
@@ -62,71 +61,44 @@ pub fn plan(files: [cli.File], folder: Path, format: Format) -> List<Page> {
     any file in files { path == file.path() }
   }
 
-  var pages = List<Page>(), names_by_target = Map<Text, Text>()
-  for file in files {
-    name = file.text()
-    target_name = "{stem(name)}.{format.name}"
+  pages = files.map(file => {
+    Page { source: Source(file), target: "{folder}/{target_name(file.text(), format)}", format }
+  })
 
-    // A memory stick takes É.png and é.png for one file, and a Mac both ways to encode the accent.
-    key = unicode.name_key(target_name)
-    if names_by_target.get(key) is some(first) { fail PageError.same_target(first, name) }
-    names_by_target[key] = name
-    pages.push(Page { source: Source(file), target: "{folder}/{target_name}", format })
-  }
-
-  // A target that can't be looked up, or is a link, is refused below in its turn.
-  var replaced = Set<FileId>(), failure: io.Error? = none, has_link = false
-  for done, page in pages {
-    invariant failure is not none
-      or every other in pages[..done] { is_missing_or_among(other.target, replaced) }
-
-    found = look_at(page.target) catch e {
-      if failure is none { failure = e }
-      continue
-    }
-
-    there = found else continue
-    replaced.add(there.id)
-    if there.is_link {
-      has_link = true
-      if linked_file(page.target, folder) is some(id) { replaced.add(id) }
-    }
-  }
-
-  for done, page in pages {
-    invariant every other in pages[..done] { is_not_among(other.source.path, replaced) }
-
-    // A page may have been named by one of those links.
-    if (has_link and look_at(page.source.path) is some(there) and replaced.has(there.id))
-        or (io.stat(page.source.path) is some(stat) and replaced.has(id_of(stat))) {
-      fail PageError.would_overwrite(page.source.name)
-    }
-  }
-
+  // If several things are wrong, the first of these checks to fail gives the refusal.
+  check_names_differ(pages)
+  found = occupants.find(pages.map(page => page.target), folder)
+  check_none_is_overwritten(pages, found)
   for page in pages { page.check_target() }
-  if failure is some(e) { fail e }
+
+  // A look that failed has usually just failed again, in its page's turn. If it hasn't, there's
+  // still a file that wasn't compared with the pages.
+  if found.failure is some(e) { fail e }
   pages
 }
 
-data Entry { id: FileId, is_link: Bool }
+fn check_names_differ(pages: [Page]) {
+  var names_by_target = Map<Text, Text>()
+  for page in pages {
+    name = page.source.name
 
-// What has this name, without following it if it's a link.
-fn look_at(path: Path) -> Entry? {
-  found = try file_details.metadata(path, follow: false)
-  Entry { id: FileId { device: found.device, inode: found.inode }, is_link: found.kind is :link }
+    // A memory stick takes É.png and é.png for one file, and a Mac both ways to encode the accent.
+    key = unicode.name_key(target_name(name, page.format))
+    if names_by_target.get(key) is some(first) { fail PageError.same_target(first, name) }
+    names_by_target[key] = name
+  }
 }
 
-// Is none unless the link leads straight to something in or below the folder. It refuses the book
-// either way.
-fn linked_file(link: Path, folder: Path) -> FileId? {
-  found = {
-    below = system.decode_file_name(file_details.link_target(link))
-    io.Folder.open_to_read(folder).stat(below)
-  } catch _ {
-    return none
+fn check_none_is_overwritten(pages: [Page], found: Occupants) {
+  claim if succeeds {
+    every page in pages {
+      every id in found.ids { was_seen_not_to_be(page.source.path, id) }
+    }
   }
 
-  found.map(id_of)
+  for page in pages {
+    if found.include(page.source.path) { fail PageError.would_overwrite(page.source.name) }
+  }
 }
 
 fn Page.check_target(self) {
@@ -137,40 +109,12 @@ fn Page.check_target(self) {
   if not may_replace { fail PageError.in_the_way(@target.display()) }
 }
 
-spec fn is_missing_or_among(path: Path, ids: Set<FileId>) -> Bool {
-  any file_details.metadata(asked, _) returned found {
-    asked == path
-      and (if found is some(there) { ids.has(FileId { device: there.device, inode: there.inode }) })
-  }
-}
-
-spec fn is_not_among(path: Path, ids: Set<FileId>) -> Bool {
-  any io.stat(asked) returned found {
-    asked == path and (if found is some(stat) { not ids.has(id_of(stat)) })
-  }
-}
-
-// What a file is known by, whichever path leads to it.
-data FileId { device: Int, inode: Int }
-
-fn id_of(stat: io.Stat) -> FileId { FileId { device: stat.device, inode: stat.inode } }
-
-spec fn were_seen_apart(source: Path, target: Path) -> Bool {
-  any io.stat(first) returned at_source {
-    first == source and any file_details.metadata(second, _) returned at_target {
-      second == target
-        and not (at_source is some(a)
-          and at_target is some(b)
-          and a.device == b.device
-          and a.inode == b.inode)
-    }
-  }
-}
-
 pub fn Page.save(self, pieces: [List<u8>]) {
   @check_target()  // A file may have been put there while the book was being read.
   io.save_with(@target, add => for piece in pieces { add(piece) })
 }
+
+fn target_name(source: Str, format: Format) -> Text { "{stem(source)}.{format.name}" }
 
 // A file's name, without its folder or its extension.
 fn stem(path: Str) -> Str {
