@@ -4,9 +4,9 @@
 import masks
 import ./cells { Cells, zip }
 import ./color { Color, are_distinct, distinct_levels, packed_squares }
+import ./contrast { Contrast }
 import ./dots
 import ./overview { Overview, rough_levels }
-import ./sampling { Contrast }
 import ./taps { Tap, Taps }
 
 // A slope is the change from the cell before one to the cell after it. The faintest contrast makes

@@ -2,12 +2,12 @@
 // is clear under all of them, and flat colors meet in the same way thousands of times, so few are
 // left to try the candidates on.
 import ./color { Color, neutral }
+import ./contrast { Contrast }
 import ./contrast_rows { clear_gap }
 import ./conversion {
   Conversion, a_gray_stays_within_its_channels, copies_keep_their_order, max_strength, ordinary,
 }
 import ./rules { Printing, faint_below }
-import ./sampling { Contrast }
 import ./settings { Settings }
 
 // `count` contrasts between the same two colors, of which `contrast` was the first.

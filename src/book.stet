@@ -3,6 +3,7 @@ import cores
 import ./census { Census }
 import ./choice { PageTrial, Trial, weightings }
 import ./cleaning { Cleaning, uncleaned }
+import ./contrast { Contrast }
 import ./conversion { Conversion, Copier, Strength, ordinary }
 import ./forecast { Standings }
 import ./gray_page { GrayPage, GrayPageMaker }
@@ -10,7 +11,7 @@ import ./merges { Merges }
 import ./pages { Page }
 import ./palette { Palette }
 import ./rules { Printing, is_erased, lost_below }
-import ./sampling { Contrast, Sampler }
+import ./sampling { Sampler }
 import ./settings { Settings }
 import ./source { Reading, Source }
 import ./writing { WrittenPage }

@@ -2,11 +2,11 @@
 import parallel
 import ./at_risk { Repeated, stands_for }
 import ./cleaning { uncleaned }
+import ./contrast { Contrast }
 import ./contrast_rows { ContrastRows, Losses }
 import ./conversion { Conversion, Copier, Strength, Weights, ordinary }
 import ./palette { PaletteRows }
 import ./rules { Printing, faint_below, lost_below }
-import ./sampling { Contrast }
 import ./settings { Settings }
 
 const share_step = 8

@@ -1,7 +1,7 @@
+import ./contrast { Contrast }
 import ./conversion { ordinary }
 import ./plain
 import ./samples { leaf, mango, usual_copier }
-import ./sampling { Contrast }
 
 test "counts what the plain version counts" (width: u8, seed: u32, copier: Copier) {
   var contrasts = samples.contrasts(samples.noise(Int(width) + 1, 1, seed))

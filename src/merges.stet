@@ -1,9 +1,9 @@
 // Gathers the contrasts that are still lost into a few pairs of colors that a person can act on.
 import ./at_risk { Repeated }
 import ./color { Color, are_distinct }
+import ./contrast { Contrast }
 import ./contrast_rows { visible_gap }
 import ./conversion { Conversion, Copier }
-import ./sampling { Contrast }
 
 // Lost contrasts between much the same two colors. Pages are positions in the book.
 pub data Merge { example: Contrast, example_page: Size, pages: Set<Size>, count: Int }

@@ -2,10 +2,10 @@
 import sim
 import ./cleaning { Cleaning, Span, uncleaned }
 import ./color { Color, are_distinct, squared_distance }
+import ./contrast { Contrast }
 import ./conversion { Conversion, Copier, Darkest, Weights }
 import ./picture { Picture }
 import ./plain_areas
-import ./sampling { Contrast }
 import ./settings { Settings }
 
 pub fn cleaning_for(paper: Color, print: Color, grain: u8) -> Cleaning {

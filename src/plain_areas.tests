@@ -1,8 +1,8 @@
 // The plain version of areas.stet, with sets of cells and none of the program's maps or limits.
 import ./color { Color, are_distinct }
+import ./contrast { Contrast }
 import ./picture { Picture }
 import ./plain_cells { Cell, average, color_by, levels }
-import ./sampling { Contrast }
 
 // A cell's column and row, or a pixel's x and y.
 type Place = (Int, Int)

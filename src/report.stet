@@ -2,10 +2,10 @@
 import printf
 import ./book { Survey }
 import ./choice { LosesTooMuch }
+import ./contrast { Contrast }
 import ./conversion { Conversion, Strength }
 import ./merges { Merge }
 import ./pages { Page }
-import ./sampling { Contrast }
 import ./scan_colors { ScanColors }
 import ./toner
 import ./writing { WrittenPage }

@@ -5,8 +5,8 @@ import file_details
 import io
 import ./cleaning { Cleaning, uncleaned }
 import ./color { Color, black, white }
+import ./contrast { Contrast }
 import ./conversion { Conversion, Copier }
-import ./sampling { Contrast }
 
 // NOTES.md calls a contrast lost or faint if its copies are fewer levels apart than these.
 pub const lost_below = 20

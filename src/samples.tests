@@ -1,10 +1,11 @@
 // Pictures and settings that several modules' tests share.
 import random
 import ./color { Color }
+import ./contrast { Contrast }
 import ./conversion { Copier }
 import ./palette { Palette }
 import ./picture { Picture }
-import ./sampling { Contrast, Sampler }
+import ./sampling { Sampler }
 import ./settings { Settings }
 
 // Ordinary brightness gives these two nearly the same gray.

@@ -5,11 +5,9 @@ import masks
 import ./areas { Areas }
 import ./cells { Cells, Scale }
 import ./color { Color, distinct_levels, packed_are_apart, squared_distance }
+import ./contrast { Contrast }
 import ./overview { OverviewMaker }
 import ./picture { Sheet, Side, color_at }
-
-// Two distinct neighbors. `second` is at (x, y), and `first` is to its left or above it.
-pub data Contrast { first: Color, second: Color, x: u32, y: u32 }
 
 // A square page has at least this many grid points each way, whatever its resolution. On A4 they
 // are under a millimeter apart.

@@ -2,8 +2,8 @@
 import math
 import random
 import ./color { Color, neutral, are_distinct, squared_distance }
+import ./contrast { Contrast }
 import ./picture { Picture }
-import ./sampling { Contrast }
 import ./samples
 
 // The pixels in a step of the sampler's grid. That's about 1 for each 30 dpi of a page of A4.
