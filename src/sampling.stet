@@ -51,15 +51,28 @@ const unknown = u32.max_value()
 // A contrast between two of the grid's points, with the place of its first color too.
 data Pair { contrast: Contrast, first_x: u32, first_y: u32 }
 
+// One of the grid's points, with its packed color.
+data Point { color: u32, row: Int, column: Int }
+
+// The lowest point so far in each of the grid's columns that wasn't passed over. The colors are in
+// a list of their own for vectors to read, and are `unknown` until a column has such a point.
+data Kept { colors: List<u32>, rows: List<Int> }
+
+fn Kept.point(self, column: Int) -> Point {
+  Point { color: @colors[column], row: @rows[column], column }
+}
+
+fn Kept.put(edit self, point: Point) {
+  (@colors[point.column], @rows[point.column]) = (point.color, point.row)
+}
+
 // A row of pixels has colors for up to three of the grid's rows, which take turns in `open`.
-// `passed_in_columns` counts the points that have been passed over since `last_in_columns`.
 pub type Sampler {
   grid: Grid,
   next_y: Size = 0,
   open: [Points; 3],
   rows_done: Size = 0,
-  last_in_columns: List<u32>,
-  passed_in_columns: List<Size>,
+  kept: Kept,
   pairs: List<Pair> = [],
   overview: OverviewMaker?,
 }
@@ -76,8 +89,7 @@ pub fn Sampler.new(sheet: Sheet, grid_side: Int = usual_grid_side) -> Sampler {
   Sampler {
     grid,
     open: [points, points, points],
-    last_in_columns: blank,
-    passed_in_columns: List.filled(grid.columns, Size(0)),
+    kept: Kept { colors: blank, rows: List.filled(grid.columns, -1) },
     overview: Cells.of(sheet, scale).map(cells => OverviewMaker(cells)),
   }
 }
@@ -157,47 +169,52 @@ fn Grid.color_beside(self, rgb: [u8], row: Int, column: Int, shift: Int) -> u32 
   color_at(rgb, (@x(row, column) + shift).clamp(0, @width - 1)).packed()
 }
 
-// Looks closely at the few points of the next grid row that aren't plainly like their neighbors.
+// Compares each point of the grid's next row with the nearest kept one to its left, and above it.
+// Only the few doubtful points are visited, since all of the others are kept and have no contrast.
 fn Sampler.compare_row(edit self) {
   (grid, row) = (@grid, @rows_done)
-  edit points = @open[row % 3]
-  var latest = copy points.here, passed = List.filled(grid.columns, Size(0)), kept_column = -1
-  for column in doubtful_columns(points, @last_in_columns, grid.columns) {
-    last_in_row = if column == 0 { unknown } else { points.here[column - 1] }
-    if column > 0 and passed[column - 1] == 0 { kept_column = column - 1 }
+  points = @open[row % 3]
+  var kept = Kept { colors: points.here, rows: List.filled(grid.columns, Int(row)) }
+  var left = Point { color: unknown, row, column: -1 }
+  for column in doubtful_columns(points, @kept.colors, grid.columns) {
+    // If the last column's point was passed over, this one has the same neighbor as that had.
+    if column > 0 and kept.rows[column - 1] == row { left = kept.point(column - 1) }
+
+    above = @kept.point(column)
     if points.is_on_soft_edge(column) {
-      points.here[column] = last_in_row
-      latest[column] = @last_in_columns[column]
-      passed[column] = @passed_in_columns[column] + 1
+      kept.put(above)
       continue
     }
 
-    here = points.here[column]
-    for (neighbor, its_row, its_column) in [
-      (last_in_row, Int(row), kept_column),
-      (@last_in_columns[column], row - 1 - @passed_in_columns[column], Int(column)),
-    ] {
-      if neighbor != unknown and packed_are_apart(neighbor, here, distinct_levels) {
-        @pairs.push(Pair {
-          contrast: Contrast {
-            first: Color.unpacked(neighbor),
-            second: Color.unpacked(here),
-            x: u32(grid.x(row, column)),
-            y: u32(grid.y(row, column)),
-          },
-          first_x: u32(grid.x(its_row, its_column)),
-          first_y: u32(grid.y(its_row, its_column)),
-        })
-      }
+    for neighbor in [left, above] {
+      if grid.pair(neighbor, kept.point(column)) is some(pair) { @pairs.push(pair) }
     }
   }
 
-  (@last_in_columns, @passed_in_columns) = (latest, passed)
+  @kept = kept
   @rows_done += 1
 }
 
+// Is none unless the two points have distinct colors.
+inline fn Grid.pair(self, first: Point, second: Point) -> Pair? {
+  if first.color == unknown or not packed_are_apart(first.color, second.color, distinct_levels) {
+    return none
+  }
+
+  Pair {
+    contrast: Contrast {
+      first: Color.unpacked(first.color),
+      second: Color.unpacked(second.color),
+      x: u32(@x(second.row, second.column)),
+      y: u32(@y(second.row, second.column)),
+    },
+    first_x: u32(@x(first.row, first.column)),
+    first_y: u32(@y(first.row, first.column)),
+  }
+}
+
 // The points that may be on a soft edge or just after one, or that are distinct from a neighbor.
-simd fn doubtful_columns(points: Points, last_in_columns: [u32], columns: Size) -> List<Size> {
+simd fn doubtful_columns(points: Points, kept_colors: [u32], columns: Size) -> List<Size> {
   var found = List<Size>(), carried: u64 = 0
   for start in 0..columns by lanes {
     (here, next) = (points.here[start..][..lanes], points.here[start + 1..][..lanes])
@@ -205,7 +222,7 @@ simd fn doubtful_columns(points: Points, last_in_columns: [u32], columns: Size) 
     down = apart(here, points.above[start..], grain) & apart(here, points.below[start..], grain)
     following = (across | down | apart(here, next, distinct_levels)) << 1 | carried
     var doubtful =
-      across | down | following & 0xffff | apart(here, last_in_columns[start..], distinct_levels)
+      across | down | following & 0xffff | apart(here, kept_colors[start..], distinct_levels)
     carried = following >> lanes
     while doubtful != 0 {
       column = start + masks.first_set_bit(doubtful)
