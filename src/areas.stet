@@ -3,7 +3,8 @@
 // fastest, and follows the change both ways until it levels off.
 import masks
 import ./cells { Cells, zip }
-import ./color { Color, are_distinct, distinct_levels, packed_squares }
+import ./change { Change, is_third_color }
+import ./color { Color, are_distinct, distinct_levels, packed_squares, squares_for }
 import ./contrast { Contrast }
 import ./dots
 import ./overview { Overview, rough_levels }
@@ -13,9 +14,6 @@ import ./taps { Tap, Taps }
 // one of 4.5 levels if it's blended over 5 mm on a diagonal, and a fade from black to white across
 // the page makes 1.2, or 2 after rounding.
 const least_peak_levels = 3
-
-// Averaging leaves slopes of a few levels among dots, in any direction.
-const least_turn_levels = 8
 
 // How far a blend is followed once it has all but ended.
 const settling_cells = 2
@@ -94,15 +92,6 @@ pub fn Areas.is_parted(self, contrast: Contrast, x: Int, y: Int) -> Bool {
   false
 }
 
-// Whether a color is off every mix of two others by a third of their own distance. Paint and light
-// don't mix in a straight line, but they stray less than that.
-fn is_third_color(color: Color, first: Color, second: Color) -> Bool {
-  (whole, part) = (Change(first, second), Change(first, color))
-  (length, along) = (whole.steepness(), part.along(whole))
-  nearest = along.clamp(0, length)
-  9 * (part.steepness() * length - 2 * nearest * along + nearest * nearest) > length * length
-}
-
 // The cells that hold two distinct colors, over and above the grain or the shading around them.
 fn sharp_cells(view: Overview, dotted: [u8]) -> List<u8> {
   ground = view.cells.slide(view.calmest, 1, taps.lowest)
@@ -143,7 +132,7 @@ simd fn Areas.find_peaks(self, start: Size, step: Size, edit found: List<Size>) 
   for first in 0..columns by 16 {
     at = start + first
     here = @steepnesses(at, step)
-    var left: u64 = masks.bitmask_x16(k => here[k] >= 9 * least_peak_levels * least_peak_levels)
+    var left: u64 = masks.bitmask_x16(k => here[k] >= squares_for(least_peak_levels))
     if left == 0 { continue }
 
     (before, after) = (@steepnesses(at - step, step), @steepnesses(at + step, step))
@@ -164,38 +153,6 @@ inline fn Areas.steepnesses(self, at: Int, step: Int) -> [i32; 16] {
   }
 
   found
-}
-
-// How one color differs from another.
-data Change { red: i32, green: i32, blue: i32 }
-
-fn Change.new(from: Color, to: Color) -> Change {
-  Change {
-    red: i32(to.red) - from.red,
-    green: i32(to.green) - from.green,
-    blue: i32(to.blue) - from.blue,
-  }
-}
-
-// The product of the two lengths, in gray levels, times 9 and the cosine of the angle between them.
-fn Change.along(self, other: Change) -> Int {
-  2 * @red * other.red + 4 * @green * other.green + 3 * @blue * other.blue
-}
-
-fn Change.steepness(self) -> Int { @along(self) }
-
-// Whether it goes under a sixth as far as `peak` does in that direction, or under 2.5 levels.
-fn Change.is_tail_of(self, peak: Change) -> Bool {
-  along = @along(peak)
-  6 * along < peak.steepness() or 4 * along * along < 9 * 25 * peak.steepness()
-}
-
-// Whether it's over 45 degrees off, as in the middle of an outline or where another border starts,
-// and too steep to be what's left of some dots.
-fn Change.turns_from(self, peak: Change) -> Bool {
-  along = @along(peak)
-  @steepness() >= 9 * least_turn_levels * least_turn_levels
-    and (along < 0 or 2 * along * along < @steepness() * peak.steepness())
 }
 
 // A row or a column of `size` cells. In a map they're `step` apart, and `aside` from the next line.

@@ -32,28 +32,34 @@ expect Color.from_hex(each("f0EB0c", "#F0eb0C")) == Color { red: 0xf0, green: 0x
 expect Color.from_hex(each("", "#", "fff", "f0ebdc0", "##f0ebdc", "0xf0eb", "+f0ebd", "f0ebdg"))
   is none
 
-// The square of a distance that's measured in gray levels, so that two neutral colors are as far
-// apart as their levels. Weights of 2, 4 and 3 are a common stand-in for the eye's sensitivity.
-pub fn squared_distance(a: Color, b: Color) -> Int {
-  red = Int(a.red) - b.red
-  green = Int(a.green) - b.green
-  blue = Int(a.blue) - b.blue
-  (2 * red * red + 4 * green * green + 3 * blue * blue) / 9
+// What a product of two differences counts for in each channel. These weights are a common stand-in
+// for the eye's sensitivity.
+pub inline fn weighted(red: i32, green: i32, blue: i32) -> i32 { 2 * red + 4 * green + 3 * blue }
+
+// The weighted squares of a difference that's as large as `levels` of gray.
+pub inline fn squares_for(levels: u8) -> i32 {
+  square = i32(levels) * i32(levels)
+  weighted(square, square, square)
 }
 
-// Whether `squared_distance` would be at least `levels` squared, in a form that suits vectors.
-pub inline fn packed_are_apart(a: u32, b: u32, levels: u8) -> Bool {
-  packed_squares(a, b) >= 9 * i32(levels) * i32(levels)
-}
-
-// Nine times `squared_distance`, before that's rounded.
+// The weighted squares of the differences between two packed colors, in a form that suits vectors.
 pub inline fn packed_squares(a: u32, b: u32) -> i32 {
-  2 * squared_gap(a, b) + 4 * squared_gap(a >> 8, b >> 8) + 3 * squared_gap(a >> 16, b >> 16)
+  weighted(squared_gap(a, b), squared_gap(a >> 8, b >> 8), squared_gap(a >> 16, b >> 16))
 }
 
 inline fn squared_gap(a: u32, b: u32) -> i32 {
   gap = i32(a & 255) - i32(b & 255)
   gap * gap
+}
+
+pub inline fn packed_are_apart(a: u32, b: u32, levels: u8) -> Bool {
+  packed_squares(a, b) >= squares_for(levels)
+}
+
+// The square of a distance that's measured in gray levels, so that two neutral colors are as far
+// apart as their levels. It's rounded down.
+pub fn squared_distance(a: Color, b: Color) -> Int {
+  packed_squares(a.packed(), b.packed()) / squares_for(1)
 }
 
 // A reader takes colors that are this far apart for different ones at a glance.

@@ -225,7 +225,7 @@ fn Reducer.measure(edit self, pixels: [u8], edit roughest: [u8], edit calmest: [
 simd fn lengths(colors: [u32; lanes]) -> [u8; lanes] {
   var found = [u8(0); lanes]
   for k in 0..lanes {
-    square = F32(color.packed_squares(colors[k], 0)) / 9.0
+    square = F32(color.packed_squares(colors[k], 0)) / F32(color.squares_for(1))
     found[k] = u8(square.sqrt().to_int_clamped(0, 255))
   }
 

@@ -1,11 +1,12 @@
 // The plain version: one pixel at a time, in Ints, with none of the program's arithmetic.
 import sim
 import ./cleaning { Cleaning, Span, uncleaned }
-import ./color { Color, are_distinct, squared_distance }
+import ./color { Color }
 import ./contrast { Contrast }
 import ./conversion { Conversion, Copier, Darkest, Weights }
 import ./picture { Picture }
 import ./plain_areas
+import ./plain_cells { are_distinct, squared_distance }
 import ./settings { Settings }
 
 pub fn cleaning_for(paper: Color, print: Color, grain: u8) -> Cleaning {

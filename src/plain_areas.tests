@@ -1,8 +1,8 @@
 // The plain version of areas.stet, with sets of cells and none of the program's maps or limits.
-import ./color { Color, are_distinct }
+import ./color { Color }
 import ./contrast { Contrast }
 import ./picture { Picture }
-import ./plain_cells { Cell, average, color_by, levels }
+import ./plain_cells { Cell, are_distinct, average, color_by, levels }
 
 // A cell's column and row, or a pixel's x and y.
 type Place = (Int, Int)

@@ -1,5 +1,5 @@
 // The plain version of a page's overview: each cell by itself, from the picture's pixels.
-import ./color { Color, black, squared_distance }
+import ./color { Color, black }
 import ./picture { Picture }
 
 pub data Cell { color: Color, roughest: Int, calmest: Int }
@@ -9,6 +9,13 @@ pub fn levels(color: Color) -> [Int; 3] { [color.red, color.green, color.blue] }
 pub fn color_by(level: fn(Int) -> Int) -> Color {
   Color { red: u8(level(0)), green: u8(level(1)), blue: u8(level(2)) }
 }
+
+pub fn squared_distance(a: Color, b: Color) -> Int {
+  (red, green, blue) = (Int(a.red) - b.red, Int(a.green) - b.green, Int(a.blue) - b.blue)
+  (2 * red * red + 4 * green * green + 3 * blue * blue) / 9
+}
+
+pub fn are_distinct(a: Color, b: Color) -> Bool { squared_distance(a, b) >= 32 * 32 }
 
 // The weights are in 256ths, and the first is for `value(1)`.
 pub fn average(weights: [Int], value: fn(Int) -> Int) -> Int {
