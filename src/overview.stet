@@ -4,13 +4,15 @@
 // spread in a channel is the widest range along its top row or down any of its columns. A cell has
 // two rows of patches, with one patch starting at each of `side` pixels.
 import ./cells { Cells, margin }
-import ./color
+import ./color { Color }
 import ./taps { Tap, Taps, lanes, spaced }
 
 // Three maps. `colors` has four bytes for each cell, and repeats the outermost ones in its margin.
 // `roughest` is the distance, in gray levels, that the channels' widest spreads make together.
 // `calmest` is the widest spread of the patch where that's least. Both are 0 in the margin.
 pub data Overview { cells: Cells, colors: List<u8>, roughest: List<u8>, calmest: List<u8> }
+
+pub fn color_in(colors: [u8], index: Int) -> Color { Color.unpacked(colors.load_le32(4 * index)) }
 
 // Pixels that spread over fewer gray levels than this are plain ground, with a light grain at most.
 pub const rough_levels = 24
