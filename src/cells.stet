@@ -77,6 +77,13 @@ pub fn Cells.slide(
   slid
 }
 
+// A map with 1 for the cells that have at least this value, and 0 for the others.
+pub simd fn at_least(take map: List<u8>, least: u8) -> List<u8> {
+  var marks = map
+  for edit value in marks { value = u8(value >= least) }
+  marks
+}
+
 // Combines two maps, cell by cell.
 pub simd fn zip(take map: List<u8>, other: [u8], combine: fn(u8, u8) -> u8) -> List<u8> {
   require map.size == other.size

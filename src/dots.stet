@@ -3,12 +3,15 @@
 // Print has patches of plain ground between its strokes, and dots don't. But a small part of a
 // letter can pass for dots, and the edge of some dots for print. So they're first found where they
 // fill a square of some 3.5 mm, and are then followed to their edges.
-import ./cells { zip }
+import ./cells { at_least, zip }
 import ./overview { Overview, rough_levels }
 import ./taps
 
-// A cell is busy if it's rough, and so is each of its patches. This many of a square's 49 cells
-// have to be, since grain and error diffusion leave a few calm patches by chance.
+// A cell is busy if it's rough, and even its calmest patch has a third of its spread.
+const calm_divisor = 3
+
+// This many of a square's 49 cells have to be busy, since grain and error diffusion leave a few
+// calm patches by chance.
 const square_radius = 3
 const least_busy_cells = 40
 
@@ -26,11 +29,11 @@ pub fn find(view: Overview) -> List<u8> {
   if cells.side == 1 { return List.filled(cells.map_size(), u8(0)) }
 
   busy = zip(view.calmest, view.roughest, (calm, rough) => {
-    u8(rough >= rough_levels and calm >= rough / 3)
+    u8(rough >= rough_levels and calm >= rough / calm_divisor)
   })
 
   counts = cells.slide(busy, square_radius, taps.sum)
-  var dots = zip(counts, view.roughest, (count, _) => u8(count >= least_busy_cells))
+  var dots = at_least(counts, least_busy_cells)
   if not dots.has(1) { return dots }
 
   for _ in 0..max_growth {

@@ -136,7 +136,7 @@ fn Overview.add_blank_rows(edit self, count: Size) {
 
 // Works out a strip's row of cells, from `2 * side` rows of pixels that are `pitch` bytes apart.
 // Each filter is run at every pixel, and then the cells pick theirs. What a filter reads beyond the
-// end of a row only reaches pixels that no cell picks. The last four fields are scratch space.
+// end of a row only reaches pixels that no cell picks.
 type Reducer {
   side: Size,
   pitch: Size,
@@ -145,10 +145,15 @@ type Reducer {
   patch_rows: List<PatchRow>,
   patch_columns: List<Size>,
   patches: List<Size>,
-  first: List<u8>,
-  second: List<u8>,
-  spreads: List<u8>,
-  widest: List<u8>,
+
+  // The rest is scratch space, with one list for each step's result.
+  mixed_down: List<u8>,    // the average down each column of pixels
+  mixed: List<u8>,         // those averaged across too
+  ranges: List<u8>,        // the range down each column of a patch, and then along its top row
+  spreads: List<u8>,       // each patch's spread in each channel, for both rows of patches
+  widest: List<u8>,        // the widest of each patch's three spreads
+  cell_spreads: List<u8>,  // each channel's widest spread among a cell's patches
+  cell_calmest: List<u8>,  // the least of `widest` among them
 }
 
 // Where the rows of the leftmost patch start, and the pixels of its top row.
@@ -157,6 +162,10 @@ data PatchRow { down: List<Size>, across: List<Size> }
 fn Reducer.new(side: Size, columns: Size) -> Reducer {
   pitch = row_size(side, columns)
   patch = if side <= 2 { side + 1 } else { side }
+
+  // The two rows of patches start a quarter and three quarters of a side down, so that they're
+  // centered in the cell, and evenly spaced down the page. A half rounds to the row above, or the
+  // lower patches would leave a cell whose side is 2.
   upper = (side + 1) / 4
   blank = List.filled(3 * pitch, u8(0))
   Reducer {
@@ -170,10 +179,13 @@ fn Reducer.new(side: Size, columns: Size) -> Reducer {
     }),
     patch_columns: spaced(0, patch, 3) + [pitch],
     patches: spaced(0, side, 3) + spaced(pitch, side, 3),
-    first: blank,
-    second: blank,
+    mixed_down: blank,
+    mixed: blank,
+    ranges: blank,
     spreads: blank,
     widest: blank,
+    cell_spreads: blank,
+    cell_calmest: blank,
   }
 }
 
@@ -195,10 +207,10 @@ fn hat(side: Size, step: Size) -> Taps {
 
 fn Reducer.average(edit self, pixels: [u8], edit colors: [u8]) {
   size = row_size(@side, colors.size / 4)
-  taps.mix(pixels, @hat_down, edit @first[..size])
-  taps.mix(@first, @hat_across, edit @second[..size])
+  taps.mix(pixels, @hat_down, edit @mixed_down[..size])
+  taps.mix(@mixed_down, @hat_across, edit @mixed[..size])
   for column in 0..colors.size / 4 {
-    colors.store_le32(4 * column, @second.load_le32(3 * @side * column) & 0xff_ffff)
+    colors.store_le32(4 * column, @mixed.load_le32(3 * @side * column) & 0xff_ffff)
   }
 }
 
@@ -206,18 +218,18 @@ fn Reducer.measure(edit self, pixels: [u8], edit roughest: [u8], edit calmest: [
   (pitch, size) = (@pitch, row_size(@side, calmest.size))
   for i, row in @patch_rows {
     at = i * pitch
-    taps.range(pixels, row.down, edit @first[..size])
-    taps.range(pixels, row.across, edit @first[pitch..][..size])
-    taps.highest(@first, @patch_columns, edit @spreads[at..][..size])
+    taps.range(pixels, row.down, edit @ranges[..size])
+    taps.range(pixels, row.across, edit @ranges[pitch..][..size])
+    taps.highest(@ranges, @patch_columns, edit @spreads[at..][..size])
     taps.highest(@spreads, [at, at + 1, at + 2], edit @widest[at..][..size])
   }
 
-  taps.highest(@spreads, @patches, edit @first[..size])
-  taps.lowest(@widest, @patches, edit @second[..size])
+  taps.highest(@spreads, @patches, edit @cell_spreads[..size])
+  taps.lowest(@widest, @patches, edit @cell_calmest[..size])
   var picked = [u32(0); lanes]
   for column in 0..calmest.size {
-    picked[column] = @first.load_le32(3 * @side * column)
-    calmest[column] = @second[3 * @side * column]
+    picked[column] = @cell_spreads.load_le32(3 * @side * column)
+    calmest[column] = @cell_calmest[3 * @side * column]
   }
 
   roughest.copy_from(lengths(picked)[..roughest.size])
