@@ -59,7 +59,11 @@ pub inline fn packed_are_apart(a: u32, b: u32, levels: u8) -> Bool {
 // The square of a distance that's measured in gray levels, so that two neutral colors are as far
 // apart as their levels. It's rounded down.
 pub fn squared_distance(a: Color, b: Color) -> Int {
-  packed_squares(a.packed(), b.packed()) / squares_for(1)
+  packed_squared_distance(a.packed(), b.packed())
+}
+
+pub inline fn packed_squared_distance(a: u32, b: u32) -> i32 {
+  packed_squares(a, b) / squares_for(1)
 }
 
 // A reader takes colors that are this far apart for different ones at a glance.

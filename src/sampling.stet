@@ -4,7 +4,7 @@
 import masks
 import ./areas { Areas }
 import ./cells { Cells, Scale }
-import ./color { Color, distinct_levels, packed_are_apart, squared_distance }
+import ./color { Color, distinct_levels, packed_are_apart, packed_squared_distance }
 import ./contrast { Contrast }
 import ./overview { OverviewMaker }
 import ./picture { Sheet, Side, color_at }
@@ -54,16 +54,21 @@ data Pair { contrast: Contrast, first_x: u32, first_y: u32 }
 // One of the grid's points, with its packed color.
 data Point { color: u32, row: Int, column: Int }
 
-// The lowest point so far in each of the grid's columns that wasn't passed over. The colors are in
-// a list of their own for vectors to read, and are `unknown` until a column has such a point.
-data Kept { colors: List<u32>, rows: List<Int> }
+// The lowest point in each of the grid's columns, down to `row`, that wasn't passed over. It's
+// `rows_up` above that row. Its color is `unknown` until a column has such a point.
+data Kept { row: Int, colors: List<u32>, rows_up: List<Size> }
 
-fn Kept.point(self, column: Int) -> Point {
-  Point { color: @colors[column], row: @rows[column], column }
+// A row as it is if none of its points is passed over.
+fn Kept.new(row: Int, colors: [u32]) -> Kept {
+  Kept { row, colors, rows_up: List.filled(colors.size, Size(0)) }
 }
 
-fn Kept.put(edit self, point: Point) {
-  (@colors[point.column], @rows[point.column]) = (point.color, point.row)
+inline fn Kept.point(self, column: Int) -> Point {
+  Point { color: @colors[column], row: @row - @rows_up[column], column }
+}
+
+inline fn Kept.put(edit self, point: Point) {
+  (@colors[point.column], @rows_up[point.column]) = (point.color, @row - point.row)
 }
 
 // A row of pixels has colors for up to three of the grid's rows, which take turns in `open`.
@@ -89,7 +94,7 @@ pub fn Sampler.new(sheet: Sheet, grid_side: Int = usual_grid_side) -> Sampler {
   Sampler {
     grid,
     open: [points, points, points],
-    kept: Kept { colors: blank, rows: List.filled(grid.columns, -1) },
+    kept: Kept(-1, blank),
     overview: Cells.of(sheet, scale).map(cells => OverviewMaker(cells)),
   }
 }
@@ -174,11 +179,10 @@ fn Grid.color_beside(self, rgb: [u8], row: Int, column: Int, shift: Int) -> u32 
 fn Sampler.compare_row(edit self) {
   (grid, row) = (@grid, @rows_done)
   points = @open[row % 3]
-  var kept = Kept { colors: points.here, rows: List.filled(grid.columns, Int(row)) }
-  var left = Point { color: unknown, row, column: -1 }
+  var kept = Kept(row, points.here), left = Point { color: unknown, row, column: -1 }
   for column in doubtful_columns(points, @kept.colors, grid.columns) {
     // If the last column's point was passed over, this one has the same neighbor as that had.
-    if column > 0 and kept.rows[column - 1] == row { left = kept.point(column - 1) }
+    if column > 0 and kept.rows_up[column - 1] == 0 { left = kept.point(column - 1) }
 
     above = @kept.point(column)
     if points.is_on_soft_edge(column) {
@@ -186,9 +190,9 @@ fn Sampler.compare_row(edit self) {
       continue
     }
 
-    for neighbor in [left, above] {
-      if grid.pair(neighbor, kept.point(column)) is some(pair) { @pairs.push(pair) }
-    }
+    here = Point { color: points.here[column], row, column }
+    if grid.pair(left, here) is some(pair) { @pairs.push(pair) }
+    if grid.pair(above, here) is some(pair) { @pairs.push(pair) }
   }
 
   @kept = kept
@@ -253,7 +257,6 @@ fn is_between(start: u32, middle: u32, end: u32) -> Bool {
     return false
   }
 
-  (first, between, last) = (Color.unpacked(start), Color.unpacked(middle), Color.unpacked(end))
-  max(squared_distance(first, between), squared_distance(between, last))
-    < squared_distance(first, last)
+  max(packed_squared_distance(start, middle), packed_squared_distance(middle, end))
+    < packed_squared_distance(start, end)
 }
