@@ -70,11 +70,11 @@ the gray pages.
   contrast. One in between may be missed. So may an area with under 2 mm of its own color between
   two blends, or a blend that has a line drawn all along it.
 - **Dots.** A halftone or a dither that repeats within half a millimeter, or error diffusion or
-  heavy grain as fine as that, counts as its average color, and its dots are no contrasts. Each
+  heavy noise as fine as that, counts as its average color, and its dots are no contrasts. Each
   pixel is still converted by its own color, so the average of the grays can be some way from the
   gray that was judged. Coarser or sparser dots, and dotted areas under about 3 mm wide, are
   sampled dot by dot. They can then be listed, and can outvote a real object.
-- **Print and hairlines** are found on plain or lightly grained ground. On dots, or within 1 mm of
+- **Print and hairlines** are found on plain or slightly noisy ground. On dots, or within 1 mm of
   them, they're averaged too, so a hairline can be missed and small print is sampled paler than it
   is. Hatching with under 1 mm between its strokes, or a little more below 150 dpi, can pass for
   dots.
@@ -256,5 +256,5 @@ src/book.stet runs the passes over the pages. Each module's opening comment says
 | Seeing soft edges and dots | cells, overview, taps, dots, areas |
 | Choosing, guessing the choice early, and settling a tie | choice, forecast, palette |
 | Making and saving a gray page | render, gray_page, png_writer, writing, replacing |
-| Compressing it | deflate, repeats, grain, huffman |
+| Compressing it | deflate, repeats, literals, huffman |
 | What the claims mean, and longer lemmas | rules, png_rules, deflate_rules, proofs/ |

@@ -42,7 +42,7 @@ pub fn Areas.is_parted(self, contrast: Contrast, x: Int, y: Int) -> Bool {
   false
 }
 
-// The cells that hold two distinct colors, over and above the grain or the shading around them.
+// The cells that hold two distinct colors, over and above the noise or the shading around them.
 fn sharp_cells(view: Overview, dotted: [u8]) -> List<u8> {
   ground = view.cells.slide(view.calmest, 1, taps.lowest)
   sharp = zip(ground, view.roughest, (calm, rough) => {

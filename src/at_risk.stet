@@ -71,12 +71,12 @@ fn Repeated.has_room_for(self, other: Contrast) -> Bool {
   @contrast.first == other.first and @contrast.second == other.second and @count < u8.max_value()
 }
 
-// The darkest and the palest that each mixed gray can come out of the copier, by any conversion
-// that the settings cover.
-type Extremes { settings: Settings, darkest: [u8; 256], palest: [u8; 256] }
+// The lowest and the highest level at which each weighted gray can come out of the copier, by any
+// conversion that the settings cover.
+type Extremes { settings: Settings, lowest_copy: [u8; 256], highest_copy: [u8; 256] }
   claim every level in 0..256 {
-    @darkest[level] == @settings.copier.copied(u8(level))
-      and @palest[level]
+    @lowest_copy[level] == @settings.copier.copied(u8(level))
+      and @highest_copy[level]
         == @settings.copier.copied(lightest(@settings).gray_of_cleaned(neutral(u8(level))))
   }
 
@@ -87,13 +87,14 @@ fn lightest(settings: Settings) -> Conversion {
 fn Extremes.new(settings: Settings) -> Extremes {
   claim result.settings == settings
 
-  var darkest = [u8(0); 256], palest = [u8(0); 256]
+  var lowest_copy = [u8(0); 256], highest_copy = [u8(0); 256]
   for level in 0..256 {
-    darkest[level] = settings.copier.copied(u8(level))
-    palest[level] = settings.copier.copied(lightest(settings).gray_of_cleaned(neutral(u8(level))))
+    lowest_copy[level] = settings.copier.copied(u8(level))
+    highest_copy[level] =
+      settings.copier.copied(lightest(settings).gray_of_cleaned(neutral(u8(level))))
   }
 
-  Extremes { settings, darkest, palest }
+  Extremes { settings, lowest_copy, highest_copy }
 }
 
 fn Extremes.keep_clear(self, contrast: Contrast) -> Bool {
@@ -113,7 +114,7 @@ fn Extremes.keep_clear(self, contrast: Contrast) -> Bool {
 }
 
 fn Extremes.least_gap(self, dark: Color, pale: Color) -> Int {
-  Int(@darkest[pale.lowest()]) - @palest[dark.highest()]
+  Int(@lowest_copy[pale.lowest()]) - @highest_copy[dark.highest()]
 }
 
 // Any mix of a color's channels lies between the lowest and the highest of them.
@@ -121,9 +122,9 @@ proof fn bounds_hold(extremes: Extremes, conversion: Conversion, color: Color) {
   require conversion.darkest <= extremes.settings.darkest
 
   spec copier = extremes.settings.copier
-  claim extremes.darkest[color.lowest()]
+  claim extremes.lowest_copy[color.lowest()]
     <= copier.copied(conversion.gray_of_cleaned(color))
-    <= extremes.palest[color.highest()]
+    <= extremes.highest_copy[color.highest()]
 
   gray = conversion.gray_of_cleaned(color)
   strongest = lightest(extremes.settings)

@@ -7,7 +7,7 @@ import ./deflate_rules {
   Block, Step, Zlib, code, compresses, distance_bases, distance_extras, field, has_code, header,
   length_bases, length_extras, opening, range_of, spell, steps_in,
 }
-import ./grain
+import ./literals
 import ./huffman {
   BitWriter, Bits, all_hold, are_canonical, bits, holds, join, size_of, sizes_of, spelled,
 }
@@ -49,7 +49,7 @@ pub fn Deflater.add(edit self, data: [u8]) {
   claim @input == old @input + data and @drained() == (old self).drained()
 
   @checksum = gzip.adler32_update(@checksum, data)
-  if grain.is_grainy(data) { return @add_grain(data) }
+  if literals.is_noisy(data) { return @add_literals(data) }
 
   spec earlier = @tokens
   @finder.tokenize(data, edit @tokens)
@@ -99,12 +99,12 @@ fn Deflater.flush_tokens(edit self) {
   @tokens.clear()
 }
 
-fn Deflater.add_grain(edit self, data: [u8]) {
+fn Deflater.add_literals(edit self, data: [u8]) {
   claim @input == old @input + data and @drained() == (old self).drained()
 
   if not @tokens.is_empty() { @flush_tokens() }
 
-  block = write_grain(edit @out, data)
+  block = write_literals(edit @out, data)
   proof deflate_rules.spellings_join(steps_in(@blocks), @input, block.steps, data, data.size)
   @blocks = proof_only(@blocks + [block])
   @input = proof_only(@input + data)
@@ -114,15 +114,15 @@ spec fn has_written(before: BitWriter, after: BitWriter, added: [Bool]) -> Bool 
   after.written() == before.written() + added and after.drained == before.drained
 }
 
-fn write_grain(edit out: BitWriter, data: [u8]) -> ProofOnly<Block> {
+fn write_literals(edit out: BitWriter, data: [u8]) -> ProofOnly<Block> {
   claim result.is_valid() and spell(result.steps, data, data.size)
   claim has_written(old out, out, result.bits(false))
 
   // The last count is the end of the block's.
-  codes = huffman.codes_for(grain.sampled_counts(data).list() + [1], grain.max_code_size)
+  codes = huffman.codes_for(literals.sampled_counts(data).list() + [1], literals.max_code_size)
   distances = huffman.codes_for([0, 0], 1)
   write_header(edit out, codes, distances, is_last: false)
-  grain.write_bytes(edit out, data, codes)
+  literals.write_bytes(edit out, data, codes)
   out.add([codes[end_of_block]])
 
   spec block = Block {
@@ -134,7 +134,7 @@ fn write_grain(edit out: BitWriter, data: [u8]) -> ProofOnly<Block> {
   prove every end in 0..=data.size { spell(block.steps[..end], data, end) }
   proof flat_map_same(
     data,
-    byte => grain.code_of(byte, codes),
+    byte => literals.code_of(byte, codes),
     block.steps,
     step => step.bits(block.sizes, block.distance_sizes),
   )

@@ -1,4 +1,4 @@
-// Finds the parts of a page that are made of dots: halftones, dithering and heavy grain.
+// Finds the parts of a page that are made of dots: halftones, dithering and heavy noise.
 //
 // Print has patches of plain ground between its strokes, and dots don't. But a small part of a
 // letter can pass for dots, and the edge of some dots for print. So they're first found where they
@@ -10,7 +10,7 @@ import ./taps
 // A cell is busy if it's rough, and even its calmest patch has a third of its spread.
 const calm_divisor = 3
 
-// This many of a square's 49 cells have to be busy, since grain and error diffusion leave a few
+// This many of a square's 49 cells have to be busy, since noise and error diffusion leave a few
 // calm patches by chance.
 const square_radius = 3
 const least_busy_cells = 40

@@ -8,11 +8,11 @@ import ./conversion { Conversion, Copier }
 // Lost contrasts between much the same two colors. Pages are positions in the book.
 pub data Merge { example: Contrast, example_page: Size, pages: Set<Size>, count: Int }
 
-// A scan has countless shades of each color. Counting them by coarse cells first leaves few enough
+// A scan has countless shades of each color. Counting them by coarse bins first leaves few enough
 // groups to compare with each other.
-pub type Merges { by_cells: Map<(Int, Int), Merge> }
+pub type Merges { by_bins: Map<(Int, Int), Merge> }
 
-pub fn Merges.new() -> Merges { Merges { by_cells: Map() } }
+pub fn Merges.new() -> Merges { Merges { by_bins: Map() } }
 
 pub fn Merges.add_page(
   edit self,
@@ -25,8 +25,8 @@ pub fn Merges.add_page(
     contrast = repeated.contrast
     if not is_lost(contrast, conversion, copier) { continue }
 
-    (a, b) = (cell(contrast.first), cell(contrast.second))
-    edit merge = @by_cells.get_or_insert_by((min(a, b), max(a, b)), () => Merge {
+    (a, b) = (bin(contrast.first), bin(contrast.second))
+    edit merge = @by_bins.get_or_insert_by((min(a, b), max(a, b)), () => Merge {
       example: contrast,
       example_page: page,
       pages: Set(),
@@ -41,7 +41,7 @@ pub fn Merges.add_page(
 // At most `limit` pairs, commonest first. Each takes in the smaller groups that look like it, and
 // may then pass an earlier one, so they're all gathered before the list is cut.
 pub fn Merges.commonest(self, limit: Size) -> List<Merge> {
-  var left = @by_cells.values().sorted_by(merge => merge.count), found = List<Merge>()
+  var left = @by_bins.values().sorted_by(merge => merge.count), found = List<Merge>()
   loop {
     decreases left.size
 
@@ -68,7 +68,7 @@ fn is_lost(contrast: Contrast, conversion: Conversion, copier: Copier) -> Bool {
   (Int(first) - second).abs() < visible_gap
 }
 
-fn cell(color: Color) -> Int {
+fn bin(color: Color) -> Int {
   (Int(color.red) / 32 * 8 + color.green / 32) * 8 + color.blue / 32
 }
 

@@ -14,7 +14,7 @@ pub data Overview { cells: Cells, colors: List<u8>, roughest: List<u8>, calmest:
 
 pub fn color_in(colors: [u8], index: Int) -> Color { Color.unpacked(colors.load_le32(4 * index)) }
 
-// Pixels that spread over fewer gray levels than this are plain ground, with a light grain at most.
+// Pixels that spread over fewer gray levels than this are plain ground, with light noise at most.
 pub const rough_levels = 24
 
 // With the last cell's far half, a strip's row of pixels fills whole vectors.

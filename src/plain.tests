@@ -166,7 +166,7 @@ pub fn contrasts(picture: Picture, grid_side: Int = 300) -> List<Contrast> {
     for column, edit last_in_column in last_in_columns {
       x = staggered(column, 2 * row + row / step, step, picture.width)
       y = staggered(row, column, step, picture.height)
-      if is_on_soft_edge(picture, x, y, reach: step.ceil_div(3)) { continue }
+      if is_on_mixed_pixel(picture, x, y, reach: step.ceil_div(3)) { continue }
 
       for neighbor in [last_in_row, last_in_column] {
         from = neighbor else continue
@@ -186,12 +186,12 @@ pub fn contrasts(picture: Picture, grid_side: Int = 300) -> List<Contrast> {
   found
 }
 
-fn staggered(cell: Int, turn: Int, step: Int, size: Int) -> Int {
-  start = cell * step
+fn staggered(square: Int, turn: Int, step: Int, size: Int) -> Int {
+  start = square * step
   start + turn % min(step, size - start)
 }
 
-fn is_on_soft_edge(picture: Picture, x: Int, y: Int, reach: Int) -> Bool {
+fn is_on_mixed_pixel(picture: Picture, x: Int, y: Int, reach: Int) -> Bool {
   here = picture.at(x, y)
   left = picture.at(max(x - reach, 0), y)
   right = picture.at(min(x + reach, picture.width - 1), y)

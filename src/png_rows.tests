@@ -13,7 +13,7 @@ fn decoded(layout: Layout, rows: [u8]) -> List<u8> {
 
 const kinds: List<(ColorType, Int)> = [(:rgb, 8), (:rgb_alpha, 8), (:gray_alpha, 16)]
 
-test "grainy rows with any filters get the plain version's colors" (
+test "noisy rows with any filters get the plain version's colors" (
   width: u8,
   height: u8,
   seed: u32,

@@ -114,7 +114,7 @@ simd fn filter(row: [u8], above: [u8], edit errors: [u8]) -> u8 {
     return up_filter
   }
 
-  // Two neighbors' average has less grain than one of them.
+  // Two neighbors' average has less noise than one of them.
   errors[0] = row[0] -% above[0] / 2
   for x in 1..row.size { errors[x] = row[x] -% filters.average(row[x - 1], above[x]) }
   average_filter

@@ -22,9 +22,9 @@ test "a written file reads back" (rows: [[u8; 5]; 3], resolution: Resolution?) {
     == Picture { width: 5, height: 3, rgb: grays.flat_map(g => [g, g, g]), resolution }
 }
 
-test "grainy rows among flat ones read back" (seed: u32, is_grainy: [Bool; 12]) {
+test "noisy rows among flat ones read back" (seed: u32, is_noisy: [Bool; 12]) {
   var rng = random.new(seed)
-  grays = List.filled_by(12 * 200, i => if is_grainy[i / 200] { u8(rng.below(256)) } else { 255 })
+  grays = List.filled_by(12 * 200, i => if is_noisy[i / 200] { u8(rng.below(256)) } else { 255 })
   expect png.decode(file_of(grays, 200)).rgb == grays.flat_map(g => [g, g, g])
 }
 

@@ -13,16 +13,17 @@ import ./picture { Sheet, Side, color_at }
 // are under a millimeter apart.
 pub const usual_grid_side = 300
 
-// A smaller distance between nearby pixels is a scan's grain or gentle shading, and not an edge.
-const grain = 8
+// A smaller distance between nearby pixels is a scan's noise or gentle shading, and not an edge.
+const edge_levels = 8
 
-// `reach` is how far a point looks each way for a soft edge.
+// `reach` is how far a point looks each way, to see whether it's on a mixed pixel.
 data Grid { width: Side, height: Side, step: Side, reach: Side, columns: Side }
 
 // Where a grid point is along a side of `size` pixels. Each `turn` takes the next pixel of the
-// cell, or else a ruled line could lie between two rows of the grid, and be turned white unnoticed.
-fn staggered(cell: Int, turn: Int, step: Int, size: Int) -> Int {
-  start = cell * step
+// point's square, or else a ruled line could lie between two rows of the grid, and be turned white
+// unnoticed.
+fn staggered(square: Int, turn: Int, step: Int, size: Int) -> Int {
+  start = square * step
   start + turn % min(step, size - start)
 }
 
@@ -137,7 +138,7 @@ fn Pair.is_real(self, areas: Areas) -> Bool {
 }
 
 // The points that share a y. They're in one row of the grid, in columns that are evenly apart, and
-// `offset` pixels into their cells.
+// `offset` pixels into their squares.
 data Line { row: Size, first: Size, apart: Side, offset: Size }
 
 fn Grid.line(self, y: Size) -> Line {
@@ -181,11 +182,11 @@ fn Sampler.compare_row(edit self) {
   points = @open[row % 3]
   var kept = Kept(row, points.here), left = Point { color: unknown, row, column: -1 }
   for column in doubtful_columns(points, @kept.colors, grid.columns) {
-    // If the last column's point was passed over, this one has the same neighbor as that had.
+    // If the point just before this one was passed over, `left` stays where it was.
     if column > 0 and kept.rows_up[column - 1] == 0 { left = kept.point(column - 1) }
 
     above = @kept.point(column)
-    if points.is_on_soft_edge(column) {
+    if points.is_on_mixed_pixel(column) {
       kept.put(above)
       continue
     }
@@ -217,13 +218,15 @@ inline fn Grid.pair(self, first: Point, second: Point) -> Pair? {
   }
 }
 
-// The points that may be on a soft edge or just after one, or that are distinct from a neighbor.
+// The points that may be on a mixed pixel or just after one, or that are distinct from a neighbor.
 simd fn doubtful_columns(points: Points, kept_colors: [u32], columns: Size) -> List<Size> {
   var found = List<Size>(), carried: u64 = 0
   for start in 0..columns by lanes {
     (here, next) = (points.here[start..][..lanes], points.here[start + 1..][..lanes])
-    across = apart(here, points.left[start..], grain) & apart(here, points.right[start..], grain)
-    down = apart(here, points.above[start..], grain) & apart(here, points.below[start..], grain)
+    across = apart(here, points.left[start..], edge_levels)
+      & apart(here, points.right[start..], edge_levels)
+    down = apart(here, points.above[start..], edge_levels)
+      & apart(here, points.below[start..], edge_levels)
     following = (across | down | apart(here, next, distinct_levels)) << 1 | carried
     var doubtful =
       across | down | following & 0xffff | apart(here, kept_colors[start..], distinct_levels)
@@ -247,13 +250,14 @@ inline fn apart(a: [u32], b: [u32], levels: u8) -> u64 {
 // Scanning and anti-aliasing mix two objects' colors along their edge. Passing over such a point
 // compares the objects themselves, where keeping it would report two weak contrasts that aren't
 // real.
-fn Points.is_on_soft_edge(self, column: Size) -> Bool {
+fn Points.is_on_mixed_pixel(self, column: Size) -> Bool {
   is_between(@left[column], @here[column], @right[column])
     or is_between(@above[column], @here[column], @below[column])
 }
 
 fn is_between(start: u32, middle: u32, end: u32) -> Bool {
-  if not packed_are_apart(start, middle, grain) or not packed_are_apart(middle, end, grain) {
+  if not packed_are_apart(start, middle, edge_levels)
+      or not packed_are_apart(middle, end, edge_levels) {
     return false
   }
 

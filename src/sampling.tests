@@ -17,7 +17,7 @@ test "a flat page, a single pixel and gentle shading have no contrasts" {
   expect contrasts(painted(50, 2, (x, _) => neutral(u8(5 * x)))).is_empty()
 }
 
-test "a soft edge is one contrast, between the colors on either side of it" {
+test "an edge with mixed pixels is one contrast, between the colors on either side of them" {
   line = [
     mango,
     mango,
@@ -31,7 +31,7 @@ test "a soft edge is one contrast, between the colors on either side of it" {
     == [Contrast { first: mango, second: leaf, x: 0, y: 4 }]
 }
 
-test "a thin line isn't taken for a soft edge" {
+test "a thin line isn't taken for a mixed pixel" {
   expect contrasts(painted(5, 1, (x, _) => if x == 2 { mango } else { leaf })).size == 2
 }
 
@@ -92,7 +92,7 @@ test "any grid finds what the plain version finds, in the same order" (
   grid_side: Small,
   seed: u32,
 ) {
-  // Pale noise is often within the grain, or close to being distinct.
+  // Pale noise is often too faint for an edge, or close to being distinct.
   var pale = samples.noise(width, height, seed)
   for edit level in pale.rgb { level = 255 - level / u8(2 + seed % 16) }
 
@@ -173,7 +173,7 @@ test "so are level or upright ones that repeat every millimeter at 300 dpi, wher
   expect found.size >= 300 and found.all(contrast => scenes.joins(contrast, mango, leaf, 0))
 }
 
-test "a hairline on a scan's lightly grained paper is found" (drawn: Cutting, seed: u32) {
+test "a hairline on a scan's slightly noisy paper is found" (drawn: Cutting, seed: u32) {
   cutting = Cutting { ..drawn, angle: drawn.angle / 32 * 32 }
   (paper, pencil) = (neutral(220), neutral(170))
   var rng = random.new(seed)

@@ -68,14 +68,14 @@ pub fn joins(contrast: Contrast, a: Color, b: Color, levels: Int) -> Bool {
 }
 
 // Ways to print a color in dots that repeat within half a millimeter, or are as fine as that.
-pub type Dots = dither | diffusion | halftone(angle: u8, is_coarse: Bool) | grain(is_gray: Bool)
+pub type Dots = dither | diffusion | halftone(angle: u8, is_coarse: Bool) | noise(is_gray: Bool)
 
 // The coarsest cutting on which these dots are within the limit.
 pub fn Dots.least_step(self) -> Step {
   match self {
     :dither | :halftone(_, _) => 7
     :diffusion => 4
-    :grain(_) => 3
+    :noise(_) => 3
   }
 }
 
@@ -91,7 +91,7 @@ pub fn Dots.are_fine(self, color: Color, cutting: Cutting) -> Bool {
 // The picture in dots, which keep its average colors.
 pub fn Dots.print(self, take picture: Picture, cutting: Cutting) -> Picture {
   var page = picture, rng = random.new(u32(cutting.shift))
-  var errors = List.filled(page.rgb.size + 3 * page.width + 6, 0), grain = 0
+  var errors = List.filled(page.rgb.size + 3 * page.width + 6, 0), noise = 0
   for at, edit level in page.rgb {
     (x, y, channel) = (at / 3 % cutting.side(), at / 3 / cutting.side(), at % 3)
     match self {
@@ -116,13 +116,13 @@ pub fn Dots.print(self, take picture: Picture, cutting: Cutting) -> Picture {
         level =
           u8((F64(level) + wave * F64(min(level, 255 - level))).round().to_int_clamped(0, 255))
       }
-      :grain(is_gray) => {
+      :noise(is_gray) => {
         // This has a standard deviation of 12.
         if channel == 0 or not is_gray {
-          grain = rng.below(25) + rng.below(25) + rng.below(25) - 36
+          noise = rng.below(25) + rng.below(25) + rng.below(25) - 36
         }
 
-        level = u8((Int(level) + grain).clamp(0, 255))
+        level = u8((Int(level) + noise).clamp(0, 255))
       }
     }
   }
@@ -130,5 +130,5 @@ pub fn Dots.print(self, take picture: Picture, cutting: Cutting) -> Picture {
   page
 }
 
-// A color that leaves room for grain on both sides.
+// A color that leaves room for noise on both sides.
 pub fn muted(vivid: Color) -> Color { mixed(vivid, neutral(128), 0.3) }

@@ -174,10 +174,10 @@ def a_book_of_64_pages_of_a4_at_300_dpi():
 def a_scan_of_64_pages_of_a4_comes_out_black_and_white():
     rng = random.Random(4)
 
-    def grainy(color, count):
+    def noisy(color, count):
         return bytes(level + rng.randint(-10, 10) for _ in range(count) for level in color)
 
-    rows = [WHITE * 80 + b"".join(grainy(CREAM, 60) + grainy(SOOT, 20) for _ in range(30))
+    rows = [WHITE * 80 + b"".join(noisy(CREAM, 60) + noisy(SOOT, 20) for _ in range(30))
             for _ in range(4)]
     write_ppm("c0.ppm", 2480, 3508, b"".join(rows) * 877)
     for page in range(1, 64):
@@ -315,14 +315,14 @@ def scanned_and_drawn_pngs_get_the_plain_grays():
 
 
 def a_png_of_many_blocks_has_the_same_grays_as_a_pgm():
-    """Has zlib read what our compressor writes, as it turns from grain to repeats and back."""
+    """Has zlib read what our compressor writes, as it turns from noise to repeats and back."""
     rng, width = random.Random(3), 1021
     tiles = [rng.randbytes(rng.randrange(3, 40)) * rng.randrange(1, 9) for _ in range(300)]
-    grain, size = bytes(250 + level % 5 for level in range(256)), 400 * width
+    noise, size = bytes(250 + level % 5 for level in range(256)), 400 * width
     grays = b""
     for _ in range(2):
         grays += b"".join(rng.choices(tiles, k=size // 20))[:size] + rng.randbytes(size)
-        grays += b"\xff" * size + rng.randbytes(size).translate(grain)
+        grays += b"\xff" * size + rng.randbytes(size).translate(noise)
     Path("mixed.pgm").write_bytes(b"P5\n%d %d\n255\n" % (width, len(grays) // width) + grays)
     for kind in ["png", "pgm"]:
         run("mixed.pgm", "-o", "mixed", "--format", kind, "--saving=0")

@@ -19,9 +19,9 @@ test "the vector loop writes each byte's code" (seed: u32, size: u8, rarity: u8)
     == written((edit out) => out.add(data.map(byte => codes[Int(byte)])))
 }
 
-test "grain is told from blank paper and from a pattern" {
+test "noise is told from blank paper and from a pattern" {
   var rng = random.new(1)
-  expect is_grainy(List.filled_by(9000, _ => u8(rng.below(5))))
-  expect not is_grainy(List.filled(9000, u8(0)))
-  expect not is_grainy(List.filled_by(9000, i => u8(i % 13)))
+  expect is_noisy(List.filled_by(9000, _ => u8(rng.below(5))))
+  expect not is_noisy(List.filled(9000, u8(0)))
+  expect not is_noisy(List.filled_by(9000, i => u8(i % 13)))
 }

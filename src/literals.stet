@@ -1,5 +1,5 @@
-// A scan's grain never repeats, so it's quicker and no larger to code each byte by itself.
-part proofs/grain
+// A scan's noise never repeats, so it's quicker and no larger to code each byte as a literal.
+part proofs/literals
 
 import ./deflate_rules { field }
 import ./huffman { BitWriter, Bits, all_hold, bits, is_clean, size_of, spelled }
@@ -11,7 +11,7 @@ const probes = 256
 const probe_slot_bits = 9
 
 // Whether few of a sample of `data`'s words are alike.
-pub fn is_grainy(data: [u8]) -> Bool {
+pub fn is_noisy(data: [u8]) -> Bool {
   if data.size < 8 * probes { return false }
 
   var seen = [u64(0); 1 << probe_slot_bits], repeats = 0

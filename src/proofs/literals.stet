@@ -1,5 +1,5 @@
 // Lemmas about runs of codes.
-part of grain
+part of literals
 
 // Joins the two runs of `count` bytes that begin at `start`.
 proof fn runs_join(
