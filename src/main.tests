@@ -35,7 +35,7 @@ test "a color has one gray on every page, though each page alone would choose an
     write_file("leaf.ppm", ppm(square(leaf, mango)))
     expect run_command("mango.ppm leaf.ppm -o gray --format pgm").exit_code == 0
     first = netpbm.decode(written("gray/mango.pgm"))
-    (mango_gray, leaf_gray) = (first.at(3, 3), first.at(0, 0))
+    (mango_gray, leaf_gray) = (samples.pixel(first, 3, 3), samples.pixel(first, 0, 0))
     expect color.are_distinct(mango_gray, leaf_gray)
     expect first == square(mango_gray, leaf_gray)
     expect netpbm.decode(written("gray/leaf.pgm")) == square(leaf_gray, mango_gray)
@@ -302,7 +302,7 @@ test "an old gray page is replaced, and other files in the folder don't matter" 
         """,
     }
 
-    expect netpbm.decode(written("out/a.pgm")).width == 10
+    expect netpbm.decode(written("out/a.pgm")).sheet.width == 10
     expect written("out/b.png") == "Order 40 copies.\n".bytes
   })
 }

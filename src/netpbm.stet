@@ -50,7 +50,7 @@ pub fn decode(file: [u8]) -> Picture {
 
   levels = to_levels(raster[..size], max_value)
   rgb = if is_color { levels } else { List.filled_by(3 * levels.size, i => levels[i / 3]) }
-  Picture { width, height, rgb }
+  Picture { sheet: Sheet { width, height }, rgb }
 }
 
 // A streamed page's height is only its header's word, so a larger file grows as its rows come.

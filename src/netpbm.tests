@@ -2,7 +2,7 @@ fn file_of(header: Str, raster: [u8]) -> List<u8> { concat([header, raster]) }
 
 test "reads a PPM whose header has comments, and whose first pixel looks like white space" {
   expect decode(file_of("P6 # a mango\n2 1\n#\r255\n", [10, 32, 9, 4, 5, 6]))
-    == Picture { width: 2, height: 1, rgb: [10, 32, 9, 4, 5, 6] }
+    == Picture { sheet: Sheet { width: 2, height: 1 }, rgb: [10, 32, 9, 4, 5, 6] }
 }
 
 test "other depths are scaled so that white and black stay exact" {
@@ -12,8 +12,9 @@ test "other depths are scaled so that white and black stay exact" {
 
 test "a gray page that's written reads back" (first: u8, rest: List<u8>) {
   grays = [first] + rest
-  picture = decode(start_gray_file(Sheet { width: 1, height: grays.size }) + grays)
-  expect picture == Picture { width: 1, height: grays.size, rgb: grays.flat_map(g => [g, g, g]) }
+  sheet = Sheet { width: 1, height: grays.size }
+  expect decode(start_gray_file(sheet) + grays)
+    == Picture { sheet, rgb: grays.flat_map(g => [g, g, g]) }
 }
 
 test "a file that isn't one whole picture is refused" {

@@ -5,8 +5,8 @@ import ./plain_cells { Cell }
 import ./samples { leaf, mango, painted }
 
 fn overview_of(page: Picture, side: Int) -> Overview? {
-  var maker = OverviewMaker(try Cells.of(page.sheet(), Scale { pixels: 500 * side }))
-  for row in page.rgb.chunks(3 * page.width) { maker.add_row(row) }
+  var maker = OverviewMaker(try Cells.of(page.sheet, Scale { pixels: 500 * side }))
+  for row in page.rgb.chunks(3 * page.sheet.width) { maker.add_row(row) }
   maker.finish()
 }
 

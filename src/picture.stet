@@ -10,15 +10,6 @@ pub type Resolution = [u8; 9]
 // How a page has to be turned or mirrored to be shown, by Exif's numbers. It's passed on too.
 pub type Orientation = u8 where 2 <= it <= 8
 
-// The pixels run row by row from the top left, with three bytes each.
-pub data Picture {
-  width: Side,
-  height: Side,
-  rgb: List<u8>,
-  resolution: Resolution? = none,
-  orientation: Orientation? = none,
-} where rgb.size % 3 == 0 and rgb.size / 3 == width * height
-
 // What's known of a page before its pixels are read.
 pub data Sheet {
   width: Side,
@@ -27,9 +18,9 @@ pub data Sheet {
   orientation: Orientation? = none,
 }
 
-pub fn Picture.sheet(self) -> Sheet {
-  Sheet { width: @width, height: @height, resolution: @resolution, orientation: @orientation }
-}
+// The pixels run row by row from the top left, with three bytes each.
+pub data Picture { sheet: Sheet, rgb: List<u8> }
+  where rgb.size % 3 == 0 and rgb.size / 3 == sheet.width * sheet.height
 
 // Why a file isn't a page.
 pub table Unreadable | message: Str {
@@ -42,10 +33,4 @@ pub table Unreadable | message: Str {
 
 pub fn color_at(rgb: [u8], index: Size) -> Color {
   Color { red: rgb[3 * index], green: rgb[3 * index + 1], blue: rgb[3 * index + 2] }
-}
-
-pub fn Picture.at(self, x: Int, y: Int) -> Color {
-  require 0 <= x < @width, 0 <= y < @height
-
-  color_at(@rgb, y * @width + x)
 }

@@ -7,6 +7,7 @@ import ./conversion { Conversion, Copier, Darkest, Weights }
 import ./picture { Picture }
 import ./plain_areas
 import ./plain_cells { are_distinct, squared_distance }
+import ./samples { pixel }
 import ./settings { Settings }
 
 pub fn cleaning_for(paper: Color, print: Color, grain: u8) -> Cleaning {
@@ -21,9 +22,9 @@ pub fn cleaning_for(paper: Color, print: Color, grain: u8) -> Cleaning {
 pub fn middle_color(book: [Picture], low: Int, high: Int) -> Color? {
   var channels: [List<u8>; 3] = [[], [], []]
   for page in book {
-    for pixel in page.rgb.chunks(3) {
-      if pixel.all(value => low <= value <= high) {
-        for i, value in pixel { channels[i].push(value) }
+    for rgb in page.rgb.chunks(3) {
+      if rgb.all(value => low <= value <= high) {
+        for i, value in rgb { channels[i].push(value) }
       }
     }
   }
@@ -50,7 +51,7 @@ pub fn gray(conversion: Conversion, red: Int, green: Int, blue: Int) -> Int {
 }
 
 pub fn grays(picture: Picture, conversion: Conversion) -> List<u8> {
-  picture.rgb.chunks(3).map(pixel => u8(gray(conversion, pixel[0], pixel[1], pixel[2])))
+  picture.rgb.chunks(3).map(rgb => u8(gray(conversion, rgb[0], rgb[1], rgb[2])))
 }
 
 pub fn copied(copier: Copier, level: Int) -> Int {
@@ -156,21 +157,21 @@ pub fn any_conversion(cleaning: Cleaning = uncleaned, darkest: Darkest = 0) -> C
 // Walks a grid, and compares each point with the one before it in its row and in its column. The
 // borders between areas stand for the points that they explain.
 pub fn contrasts(picture: Picture, grid_side: Int = 300) -> List<Contrast> {
-  side = (picture.width * picture.height).isqrt()
+  side = (picture.sheet.width * picture.sheet.height).isqrt()
   step = max(1, side / grid_side)
   areas = plain_areas.find(picture, side * 300 / grid_side, step)
   var found = List<Contrast>()
-  var last_in_columns: List<(Int, Int)?> = List.filled(picture.width.ceil_div(step), none)
-  for row in 0..picture.height.ceil_div(step) {
+  var last_in_columns: List<(Int, Int)?> = List.filled(picture.sheet.width.ceil_div(step), none)
+  for row in 0..picture.sheet.height.ceil_div(step) {
     var last_in_row: (Int, Int)? = none
     for column, edit last_in_column in last_in_columns {
-      x = staggered(column, 2 * row + row / step, step, picture.width)
-      y = staggered(row, column, step, picture.height)
+      x = staggered(column, 2 * row + row / step, step, picture.sheet.width)
+      y = staggered(row, column, step, picture.sheet.height)
       if is_on_mixed_pixel(picture, x, y, reach: step.ceil_div(3)) { continue }
 
       for neighbor in [last_in_row, last_in_column] {
         from = neighbor else continue
-        (first, second) = (picture.at(from.0, from.1), picture.at(x, y))
+        (first, second) = (pixel(picture, from.0, from.1), pixel(picture, x, y))
         if areas is some(known) and known.overrule(from, (x, y), first, second) { continue }
         if are_distinct(first, second) {
           found.push(Contrast { first, second, x: u32(x), y: u32(y) })
@@ -192,11 +193,11 @@ fn staggered(square: Int, turn: Int, step: Int, size: Int) -> Int {
 }
 
 fn is_on_mixed_pixel(picture: Picture, x: Int, y: Int, reach: Int) -> Bool {
-  here = picture.at(x, y)
-  left = picture.at(max(x - reach, 0), y)
-  right = picture.at(min(x + reach, picture.width - 1), y)
-  above = picture.at(x, max(y - reach, 0))
-  below = picture.at(x, min(y + reach, picture.height - 1))
+  here = pixel(picture, x, y)
+  left = pixel(picture, max(x - reach, 0), y)
+  right = pixel(picture, min(x + reach, picture.sheet.width - 1), y)
+  above = pixel(picture, x, max(y - reach, 0))
+  below = pixel(picture, x, min(y + reach, picture.sheet.height - 1))
   is_between(left, here, right) or is_between(above, here, below)
 }
 

@@ -21,7 +21,7 @@ pub type Found {
 
 pub fn find(picture: Picture, scale: Int, grid_step: Int) -> Found? {
   side = max(scale.ceil_div(500), 1)
-  (columns, rows) = (picture.width / side - 1, picture.height / side - 1)
+  (columns, rows) = (picture.sheet.width / side - 1, picture.sheet.height / side - 1)
   if scale < 150 or columns < 1 or rows < 1 { return none }
 
   cells =

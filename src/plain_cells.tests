@@ -1,6 +1,7 @@
 // The plain version of a page's overview: each cell by itself, from the picture's pixels.
 import ./color { Color, black }
 import ./picture { Picture }
+import ./samples { pixel }
 
 pub data Cell { color: Color, roughest: Int, calmest: Int }
 
@@ -39,9 +40,9 @@ fn range(count: Int, value: fn(Int) -> Int) -> Int {
 }
 
 fn spread(picture: Picture, x: Int, y: Int, size: Int, channel: Int) -> Int {
-  var widest = range(size, i => levels(picture.at(x + i, y))[channel])
+  var widest = range(size, i => levels(pixel(picture, x + i, y))[channel])
   for column in x..x + size {
-    widest = max(widest, range(size, i => levels(picture.at(column, y + i))[channel]))
+    widest = max(widest, range(size, i => levels(pixel(picture, column, y + i))[channel]))
   }
 
   widest
@@ -50,7 +51,7 @@ fn spread(picture: Picture, x: Int, y: Int, size: Int, channel: Int) -> Int {
 pub fn cell(picture: Picture, side: Int, column: Int, row: Int) -> Cell {
   (left, top, weights) = (column * side, row * side, hat(side))
   color = color_by(channel => average(weights, x => {
-    average(weights, y => levels(picture.at(left + x, top + y))[channel])
+    average(weights, y => levels(pixel(picture, left + x, top + y))[channel])
   }))
 
   size = if side <= 2 { side + 1 } else { side }

@@ -2,7 +2,7 @@
 import crc
 import gzip
 import ./exif
-import ./picture { Orientation, Picture, Resolution, Side, Unreadable }
+import ./picture { Picture, Resolution, Sheet, Side, Unreadable }
 import ./png_pixels { ColorType, Depth, Layout }
 
 pub const signature: [u8; 8] = [0x89, 'P', 'N', 'G', '\r', '\n', 0x1a, '\n']
@@ -28,8 +28,8 @@ pub fn decode(file: [u8]) -> Picture {
 
   var at: Size = signature.size
   var layout = read_header(read_chunk(file, edit at))
-  var compressed = List<u8>(), resolution: Resolution? = none
-  var orientation: Orientation? = none, has_pixels = false
+  var sheet = Sheet { width: layout.width, height: layout.height }
+  var compressed = List<u8>(), has_pixels = false
   loop {
     decreases file.size - at
 
@@ -37,9 +37,9 @@ pub fn decode(file: [u8]) -> Picture {
     match chunk.kind {
       "PLTE" => layout.palette = chunk.body
       "tRNS" => layout.transparency = chunk.body
-      "pHYs" => resolution = read_resolution(chunk.body)
+      "pHYs" => sheet.resolution = read_resolution(chunk.body)
       "eXIf" => if not has_pixels {
-        orientation = orientation else exif.read_orientation(chunk.body)
+        sheet.orientation = sheet.orientation else exif.read_orientation(chunk.body)
       }
       "IDAT" => {
         compressed.extend(chunk.body)
@@ -53,13 +53,7 @@ pub fn decode(file: [u8]) -> Picture {
   size = layout.rows_size() else fail Unreadable.cut_short
   rows = gzip.decompress(compressed, size, :zlib) catch _ { fail Unreadable.damaged }
   if rows.size < size { fail Unreadable.cut_short }
-  Picture {
-    width: layout.width,
-    height: layout.height,
-    rgb: layout.to_rgb(rows),
-    resolution,
-    orientation,
-  }
+  Picture { sheet, rgb: layout.to_rgb(rows) }
 }
 
 pub fn may_be_passed_over(kind: Str) -> Bool { kind[0] is 'a'..='z' }

@@ -28,8 +28,8 @@ pub fn file_of(
 }
 
 pub fn of_picture(picture: Picture) -> List<u8> {
-  rows = picture.rgb.chunks(3 * picture.width).map(row => concat([[0], row])).flatten()
-  file_of(u32(picture.width), u32(picture.height), [8, 2, 0], rows)
+  rows = picture.rgb.chunks(3 * picture.sheet.width).map(row => concat([[0], row])).flatten()
+  file_of(u32(picture.sheet.width), u32(picture.sheet.height), [8, 2, 0], rows)
 }
 
 // The file, with another chunk just before the first one of the kind `next`.

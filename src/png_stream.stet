@@ -6,7 +6,7 @@ import crc
 import gzip
 import ./exif
 import ./file_reader { FileReader }
-import ./picture { Orientation, Resolution, Sheet }
+import ./picture { Sheet }
 import ./png { Chunk }
 import ./png_pixels { Layout }
 import ./png_rows { Band, band_rows }
@@ -76,23 +76,22 @@ pub fn PngStream.open(path: Path) -> PngStream {
   var layout = png.read_header(Chunk { kind: chunks.kind, body: header })
   if layout.is_interlaced { fail Unusual {} }
 
-  var resolution: Resolution? = none, orientation: Orientation? = none
+  var sheet = Sheet { width: layout.width, height: layout.height }
   loop {
     chunks.start_next()
     match chunks.kind {
       "PLTE" => layout.palette = chunks.body()
       "tRNS" => layout.transparency = chunks.body()
-      "pHYs" => resolution = png.read_resolution(chunks.body())
+      "pHYs" => sheet.resolution = png.read_resolution(chunks.body())
       "eXIf" => {
         found = exif.read_orientation(chunks.body())
-        orientation = orientation else found
+        sheet.orientation = sheet.orientation else found
       }
       "IDAT" => break
       else => chunks.pass_over()
     }
   }
 
-  sheet = Sheet { width: layout.width, height: layout.height, resolution, orientation }
   var stream = PngStream { sheet, layout, chunks, decompressor: gzip.Decompressor.new(:zlib) }
   stream.fill_band(0)
   stream

@@ -13,14 +13,7 @@ fn streamed(file: [u8]) -> Picture {
   var stream = PngStream.open("a.png"), rgb = List<u8>()
   checksum = stream.read_rows(row => rgb.extend(row))
   expect checksum == crc.crc32(0, file)
-  sheet = stream.sheet
-  Picture {
-    width: sheet.width,
-    height: sheet.height,
-    rgb,
-    resolution: sheet.resolution,
-    orientation: sheet.orientation,
-  }
+  Picture { sheet: stream.sheet, rgb }
 }
 
 // A gray page of 2 by 2 pixels, with `chunks` between its header and its end.
@@ -66,10 +59,10 @@ test "the first orientation that's understood is kept, if it's before any of the
   (data, junk) = (pixel_data(), chunk("eXIf", "junk"))
   (three, six) = (chunk("eXIf", png_files.exif_of(3)), chunk("eXIf", png_files.exif_of(6)))
   file = file_with([junk, six, three, junk, chunk("IDAT", data)])
-  expect streamed(file).orientation == 6 and png.decode(file).orientation == 6
+  expect streamed(file).sheet.orientation == 6 and png.decode(file).sheet.orientation == 6
 
   late = file_with([chunk("IDAT", []), six, chunk("IDAT", data)])
-  expect streamed(late).orientation is none and png.decode(late).orientation is none
+  expect streamed(late).sheet.orientation is none and png.decode(late).sheet.orientation is none
 }
 
 test "a file that's longer than the buffers streams as it reads whole" {

@@ -18,8 +18,10 @@ test "a written file has its size, its resolution and its filtered rows" {
 
 test "a written file reads back" (rows: [[u8; 5]; 3], resolution: Resolution?) {
   grays = rows.flat_map(row => row)
-  expect png.decode(file_of(grays, 5, resolution))
-    == Picture { width: 5, height: 3, rgb: grays.flat_map(g => [g, g, g]), resolution }
+  expect png.decode(file_of(grays, 5, resolution)) == Picture {
+    sheet: Sheet { width: 5, height: 3, resolution },
+    rgb: grays.flat_map(g => [g, g, g]),
+  }
 }
 
 test "noisy rows among flat ones read back" (seed: u32, is_noisy: [Bool; 12]) {

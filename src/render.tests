@@ -5,8 +5,8 @@ import ./plain
 import ./samples { square, usual_copier }
 
 fn rendered(page: Picture, conversion: Conversion, copier: Copier) -> (List<u8>, Ink) {
-  var renderer = Renderer(page.width, conversion, copier), grays = List<u8>()
-  for row in page.rgb.chunks(3 * page.width) {
+  var renderer = Renderer(page.sheet.width, conversion, copier), grays = List<u8>()
+  for row in page.rgb.chunks(3 * page.sheet.width) {
     renderer.add_row(row)
     grays.extend(renderer.latest_grays())
   }
@@ -15,7 +15,7 @@ fn rendered(page: Picture, conversion: Conversion, copier: Copier) -> (List<u8>,
 }
 
 fn coverage(page: Picture, conversion: Conversion, copier: Copier) -> F64 {
-  toner.coverage(rendered(page, conversion, copier).1.chosen, page.width * page.height)
+  toner.coverage(rendered(page, conversion, copier).1.chosen, page.sheet.width * page.sheet.height)
 }
 
 test "pages of any width have the plain version's pixels and ink" (

@@ -4,7 +4,7 @@ import ./color { Color }
 import ./contrast { Contrast }
 import ./conversion { Copier }
 import ./palette { Palette }
-import ./picture { Picture }
+import ./picture { Picture, Sheet, color_at }
 import ./sampling { Sampler }
 import ./settings { Settings }
 
@@ -25,7 +25,13 @@ pub fn painted(width: Int, height: Int, paint: fn(Int, Int) -> Color) -> Picture
     }
   }
 
-  Picture { width, height, rgb }
+  Picture { sheet: Sheet { width, height }, rgb }
+}
+
+pub fn pixel(picture: Picture, x: Int, y: Int) -> Color {
+  require 0 <= x < picture.sheet.width, 0 <= y < picture.sheet.height
+
+  color_at(picture.rgb, y * picture.sheet.width + x)
 }
 
 // A square of 4 by 4 pixels, in the middle of a page of 8 by 8.
@@ -35,11 +41,12 @@ pub fn square(inside: Color, outside: Color) -> Picture {
 
 pub fn noise(width: Int, height: Int, seed: u32) -> Picture {
   var rng = random.new(seed)
-  Picture { width, height, rgb: List.filled_by(3 * width * height, _ => u8(rng.below(256))) }
+  rgb = List.filled_by(3 * width * height, _ => u8(rng.below(256)))
+  Picture { sheet: Sheet { width, height }, rgb }
 }
 
 pub fn ppm(picture: Picture) -> List<u8> {
-  concat(["P6\n{picture.width} {picture.height}\n255\n", picture.rgb])
+  concat(["P6\n{picture.sheet.width} {picture.sheet.height}\n255\n", picture.rgb])
 }
 
 // A few flat rectangles on white paper.
@@ -59,8 +66,8 @@ pub fn drawing(width: Int, height: Int, seed: u32) -> Picture {
 
 // What the program's own sampler finds.
 pub fn contrasts(picture: Picture, grid_side: Int = sampling.usual_grid_side) -> List<Contrast> {
-  var sampler = Sampler(picture.sheet(), grid_side)
-  for row in picture.rgb.chunks(3 * picture.width) { sampler.add_row(row) }
+  var sampler = Sampler(picture.sheet, grid_side)
+  for row in picture.rgb.chunks(3 * picture.sheet.width) { sampler.add_row(row) }
   sampler.finish()
 }
 

@@ -91,7 +91,7 @@ pub fn Dots.are_fine(self, color: Color, cutting: Cutting) -> Bool {
 // The picture in dots, which keep its average colors.
 pub fn Dots.print(self, take picture: Picture, cutting: Cutting) -> Picture {
   var page = picture, rng = random.new(u32(cutting.shift))
-  var errors = List.filled(page.rgb.size + 3 * page.width + 6, 0), noise = 0
+  var errors = List.filled(page.rgb.size + 3 * page.sheet.width + 6, 0), noise = 0
   for at, edit level in page.rgb {
     (x, y, channel) = (at / 3 % cutting.side(), at / 3 / cutting.side(), at % 3)
     match self {

@@ -48,8 +48,8 @@ pub fn Source.read<T: Owned>(
   checksum = crc.crc32(0, file)
   @check(checksum, earlier)
   picture = @decode(file)
-  var made = start(picture.sheet())
-  for row in picture.rgb.chunks(3 * picture.width) { add_row(edit made, row) }
+  var made = start(picture.sheet)
+  for row in picture.rgb.chunks(3 * picture.sheet.width) { add_row(edit made, row) }
   (made, Reading { checksum, is_streamed: false })
 }
 
