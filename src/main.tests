@@ -74,19 +74,22 @@ test "the report on a page that's a quarter black" with scenarios {
   })
 }
 
-// A page that's one pixel high, with each of the colors twice.
-fn stripes(colors: [Color]) -> List<u8> {
-  ppm(samples.painted(2 * colors.size, 1, (x, _) => colors[x / 2]))
+// A PPM that's one pixel high, with a stripe of each color, which is given as 0xrrggbb.
+fn stripes(colors: [Int], width: Int = 2) -> List<u8> {
+  ppm(samples.painted(width * colors.size, 1, (x, _) => {
+    rgb = colors[x / width]
+    Color { red: u8(rgb >> 16), green: u8(rgb >> 8 & 255), blue: u8(rgb & 255) }
+  }))
 }
 
 fn grays_in(path: Str) -> List<u8> { png.decode(written(path)).rgb.chunks(3).map(rgb => rgb[0]) }
 
-const red_print = Color { red: 0xdc, green: 0x1e, blue: 0x1e }
-const blue_print = Color { red: 0x1e, green: 0x46, blue: 0xd2 }
+const red_print = 0xdc1e1e
+const blue_print = 0x1e46d2
 
 test "red print stays dark enough to read" with scenarios {
   with_book(() => {
-    write_file("words.ppm", stripes([white, black, white, red_print, white]))
+    write_file("words.ppm", stripes([0xffffff, 0x000000, 0xffffff, red_print, 0xffffff]))
     expect run_command("words.ppm -o out") == CommandResult {
       stdout: """
         Gray is 30.1% red, 58.6% green and 11.3% blue, the best of 562 weightings.
@@ -107,9 +110,8 @@ test "red print stays dark enough to read" with scenarios {
 
 test "blue print stays dark too, and a pale tint doesn't turn white" with scenarios {
   with_book(() => {
-    tint = Color { ..white, blue: 0xcd }
-    write_file("words.ppm", stripes([white, black, white, blue_print, white]))
-    write_file("tint.ppm", ppm(samples.painted(4, 1, (x, _) => [white, tint, tint, white][x])))
+    write_file("words.ppm", stripes([0xffffff, 0x000000, 0xffffff, blue_print, 0xffffff]))
+    write_file("tint.ppm", stripes([0xffffff, 0xffffcd, 0xffffcd, 0xffffff], width: 1))
     expect run_command("words.ppm tint.ppm -o out") == CommandResult {
       stdout: """
         Gray is 30.1% red, 58.6% green and 11.3% blue, the best of 562 weightings.
@@ -133,9 +135,8 @@ test "blue print stays dark too, and a pale tint doesn't turn white" with scenar
 test "the nearest weighting that keeps a contrast wins, and toner decides between those as near"
     with scenarios {
   with_book(() => {
-    (fruit, foliage) =
-      (Color { red: 190, green: 55, blue: 40 }, Color { red: 35, green: 135, blue: 55 })
-    write_file("mango.ppm", stripes([white, foliage, fruit, foliage, white]))
+    (fruit, foliage) = (0xbe3728, 0x238737)
+    write_file("mango.ppm", stripes([0xffffff, foliage, fruit, foliage, 0xffffff]))
     expect run_command("mango.ppm -o out") == CommandResult {
       stdout: """
         Gray is 12.5% red, 75.0% green and 12.5% blue, the best of 562 weightings.
@@ -150,8 +151,7 @@ test "the nearest weighting that keeps a contrast wins, and toner decides betwee
         """,
     }
 
-    sky = Color { red: 100, green: 150, blue: 250 }
-    write_file("sky.ppm", stripes(List.filled(6, sky)))
+    write_file("sky.ppm", stripes([0x6496fa], width: 12))
     expect run_command("mango.ppm sky.ppm -o out") == CommandResult {
       stdout: """
         Gray is 12.5% red, 71.9% green and 15.6% blue, the best of 562 weightings.
@@ -220,8 +220,8 @@ test "a color original that isn't in the run is left alone" with scenarios {
 
 fn with_two_pages(scene: fn()) {
   with_book(() => {
-    write_file("a.ppm", stripes([white, black, white, red_print, white]))
-    write_file("b.ppm", ppm(samples.painted(4, 1, (x, _) => [white, black, black, white][x])))
+    write_file("a.ppm", stripes([0xffffff, 0x000000, 0xffffff, red_print, 0xffffff]))
+    write_file("b.ppm", stripes([0xffffff, 0x000000, 0x000000, 0xffffff], width: 1))
     scene()
   })
 }
@@ -347,20 +347,13 @@ test "a wrong command line exits with 2" with scenarios {
   })
 }
 
-// The ticket's pages are one pixel high, and their levels run to 51, so each is a fifth of these.
-fn write_row(name: Str, colors: [Int]) {
-  levels = colors.flat_map(rgb => [16, 8, 0].map(shift => u8((rgb >> shift & 255) / 5)))
-  write_file(name, concat(["P6\n{colors.size} 1\n51\n", levels]))
-}
-
-fn twice(colors: [Int]) -> List<Int> { colors.flat_map(rgb => [rgb, rgb]) }
-
 fn with_scan(scene: fn()) {
   with_book(() => {
-    write_row("words.ppm", [
+    colors = [
       0xf0ebdc, 0xe6e1d2, 0x282328, 0x322d32, 0xf0ebdc, 0xf5e6e1, 0xdc3228, 0xdc3228, 0xf0ebdc,
       0xf0ebdc,
-    ])
+    ]
+    write_file("words.ppm", stripes(colors, width: 1))
     scene()
   })
 }
@@ -389,8 +382,8 @@ test "cream paper comes out white, and print black" with scenarios {
 test "the scanner's lid beside the page is erased, and the report points to the first"
     with scenarios {
   with_book(() => {
-    write_row("one.ppm", twice([0xd7cdaf, 0x282328, 0xd7cdaf]))
-    write_row("two.ppm", twice([0xd7cdaf, 0xffffff, 0xd7cdaf, 0x282328, 0x000000]))
+    write_file("one.ppm", stripes([0xd7cdaf, 0x282328, 0xd7cdaf]))
+    write_file("two.ppm", stripes([0xd7cdaf, 0xffffff, 0xd7cdaf, 0x282328, 0x000000]))
     cleaned = "-o out --paper d7cdaf --print 282328"
     expect run_command("one.ppm two.ppm {cleaned}") == CommandResult {
       stdout: """
@@ -409,7 +402,7 @@ test "the scanner's lid beside the page is erased, and the report points to the 
         """,
     }
 
-    write_row("lid.ppm", twice([0xd7cdaf, 0xd7cdaf, 0xffffff]))
+    write_file("lid.ppm", stripes([0xd7cdaf, 0xd7cdaf, 0xffffff]))
     expect run_command("lid.ppm {cleaned}").stdout
       .contains("print: 1 contrast, as at (4, 0) in lid.ppm\n")
     expect run_command("one.ppm lid.ppm two.ppm {cleaned}").stdout
@@ -419,7 +412,7 @@ test "the scanner's lid beside the page is erased, and the report points to the 
 
 test "a pair that merges once it's cleaned is listed in its scanned colors" with scenarios {
   with_book(() => {
-    write_row("mist.ppm", twice([0xc8c8c8, 0xa5a5a5, 0x232323, 0x000000]))
+    write_file("mist.ppm", stripes([0xc8c8c8, 0xa5a5a5, 0x232323, 0x000000]))
     expect run_command("mist.ppm -o out --paper aaaaaa --grain 0") == CommandResult {
       stdout: """
         Paper is #aaaaaa, with a grain of 0.
@@ -442,7 +435,7 @@ test "a pair that merges once it's cleaned is listed in its scanned colors" with
 
 test "nothing is written if cleaning would lose a cloud that the scan shows" with scenarios {
   with_book(() => {
-    write_row("cloud.ppm", twice([0xffffff, 0xd7d7d7]))
+    write_file("cloud.ppm", stripes([0xffffff, 0xd7d7d7]))
     expect run_command("cloud.ppm -o out --paper e6e6e6") == refusal(
       "cleaning would lose 1 contrast where ordinary brightness loses 0, so try a smaller --grain or other colors"
     )
@@ -452,8 +445,11 @@ test "nothing is written if cleaning would lose a cloud that the scan shows" wit
 
 test "auto finds one paper and one print for the whole book, a channel at a time" with scenarios {
   with_book(() => {
-    write_row("a.ppm", [0xf0ebdc, 0xf5e1d7, 0x281e2d, 0x23281e, 0xebf0e1, 0xebf0e1])
-    write_row("b.ppm", twice([0x96c8f0, 0x501914, 0x91c8f0, 0x551914]))
+    write_file(
+      "a.ppm",
+      stripes([0xf0ebdc, 0xf5e1d7, 0x281e2d, 0x23281e, 0xebf0e1, 0xebf0e1], width: 1),
+    )
+    write_file("b.ppm", stripes([0x96c8f0, 0x501914, 0x91c8f0, 0x551914]))
     expect run_command("a.ppm b.ppm -o out --paper auto --print auto --grain 5") == CommandResult {
       stdout: """
         Paper is #ebe1e1 and print is #281914, with a grain of 5.
@@ -477,7 +473,7 @@ test "auto finds one paper and one print for the whole book, a channel at a time
 
 test "auto takes print to be pure black in a book that has none" with scenarios {
   with_book(() => {
-    write_row("mango.ppm", twice([0xf0ebdc, 0xdc3228, 0x288c32, 0xf0ebdc]))
+    write_file("mango.ppm", stripes([0xf0ebdc, 0xdc3228, 0x288c32, 0xf0ebdc]))
     expect run_command("mango.ppm -o out --print auto --grain 0 --format pgm") == CommandResult {
       stdout: """
         Print is #000000, with a grain of 0.
@@ -536,7 +532,7 @@ test "a wrong color or grain exits with 2, and names its option" with scenarios 
 
 test "a night sky is lifted, and its moon stays as it is" with scenarios {
   with_book(() => {
-    write_row("night.ppm", twice([0xffffff, 0x141e5a, 0xfad728, 0x141e5a, 0xffffff]))
+    write_file("night.ppm", stripes([0xffffff, 0x141e5a, 0xfad728, 0x141e5a, 0xffffff]))
     expect run_command("night.ppm -o out --darkest 90") == CommandResult {
       stdout: """
         Gray is 30.1% red, 58.6% green and 11.3% blue, the best of 562 weightings.
@@ -558,7 +554,7 @@ test "a night sky is lifted, and its moon stays as it is" with scenarios {
 
 test "a darkest gray of 0 lifts nothing, and isn't reported" with scenarios {
   with_book(() => {
-    write_row("plain.ppm", twice([0xffffff, 0x141e5a, 0xfad728, 0x141e5a, 0xffffff]))
+    write_file("plain.ppm", stripes([0xffffff, 0x141e5a, 0xfad728, 0x141e5a, 0xffffff]))
     expect run_command("plain.ppm -o out --darkest 0") == CommandResult {
       stdout: """
         Gray is 30.1% red, 58.6% green and 11.3% blue, the best of 562 weightings.
@@ -579,7 +575,7 @@ test "a darkest gray of 0 lifts nothing, and isn't reported" with scenarios {
 
 test "a gray at the darkest or just above it isn't moved" with scenarios {
   with_book(() => {
-    write_row("steps.ppm", twice([0x555555, 0xffffff, 0x5a5a5a, 0xffffff, 0x5f5f5f]))
+    write_file("steps.ppm", stripes([0x555555, 0xffffff, 0x5a5a5a, 0xffffff, 0x5f5f5f]))
     expect run_command("steps.ppm -o out --darkest 90 --saving 0 --format pgm") == CommandResult {
       stdout: """
         Gray is 30.1% red, 58.6% green and 11.3% blue, the best of 562 weightings.
@@ -602,8 +598,8 @@ test "a gray at the darkest or just above it isn't moved" with scenarios {
 
 test "the weightings are judged on the lifted grays" with scenarios {
   with_book(() => {
-    write_row("tree.ppm", twice([0xffffff, 0x145a3c, 0xc82828, 0x145a3c, 0xffffff]))
-    write_row("moon.ppm", twice([0xffffff, 0x141e5a, 0xfad728, 0x141e5a, 0xffffff]))
+    write_file("tree.ppm", stripes([0xffffff, 0x145a3c, 0xc82828, 0x145a3c, 0xffffff]))
+    write_file("moon.ppm", stripes([0xffffff, 0x141e5a, 0xfad728, 0x141e5a, 0xffffff]))
     expect run_command("tree.ppm moon.ppm -o out --darkest 128") == CommandResult {
       stdout: """
         Gray is 56.3% red, 43.8% green and 0.0% blue, the best of 562 weightings.
@@ -627,7 +623,7 @@ test "the weightings are judged on the lifted grays" with scenarios {
 
 test "a scan is cleaned and then lifted" with scenarios {
   with_book(() => {
-    write_row("scan.ppm", twice([0xf0ebdc, 0x373c78, 0xebcd46, 0xf0ebdc]))
+    write_file("scan.ppm", stripes([0xf0ebdc, 0x373c78, 0xebcd46, 0xf0ebdc]))
     expect run_command("scan.ppm -o out --paper f0ebdc --print 282328 --darkest 70")
       == CommandResult {
         stdout: """
@@ -660,7 +656,7 @@ test "black print isn't lifted, and the report has its line though no gray chang
 
 test "a scan's print stays black beside a lifted sky" with scenarios {
   with_book(() => {
-    write_row("scan.ppm", twice([0xf0ebdc, 0x282328, 0x373c78, 0x322d32]))
+    write_file("scan.ppm", stripes([0xf0ebdc, 0x282328, 0x373c78, 0x322d32]))
     printed = run_command("scan.ppm -o out --paper f0ebdc --print 282328 --darkest 128").stdout
     expect printed.contains("Contrasts lost: 0 of 3 sampled")
     expect grays_in("out/scan.png") == [255, 255, 0, 0, 128, 128, 0, 0]
@@ -678,7 +674,7 @@ test "the saving is lowered in a lifted book, and the darkest gray isn't" with s
 
 test "nothing is written if lifting would merge two dark rocks" with scenarios {
   with_book(() => {
-    write_row("rocks.ppm", twice([0xffffff, 0x2d2d2d, 0x5a5a5a, 0xffffff]))
+    write_file("rocks.ppm", stripes([0xffffff, 0x2d2d2d, 0x5a5a5a, 0xffffff]))
     words = "lifting dark grays would lose 1 contrast where ordinary brightness loses 0, "
       + "so try a lower --darkest"
     expect run_command("rocks.ppm -o out --darkest 128") == refusal(words)
@@ -699,8 +695,8 @@ test "a wrong darkest gray exits with 2, and names its option" with scenarios {
 test "the report's toner and lost contrasts are those of the grays in the file" with scenarios {
   with_book(() => {
     // Ordinary brightness loses the mangoes, which leaves room to lose the rocks.
-    (dark_rock, rock) = (color.neutral(10), color.neutral(75))
-    colors = [leaf, mango, leaf, mango, leaf, white, dark_rock, rock, black, blue_print]
+    (fruit, foliage, dark_rock, rock) = (0xdc3228, 0x288c32, 0x0a0a0a, 0x4b4b4b)
+    colors = [foliage, fruit, foliage, fruit, foliage, 0xffffff, dark_rock, rock, 0, blue_print]
     write_file("rocks.ppm", stripes(colors))
     printed = run_command("rocks.ppm -o out --darkest {each(0, 1, 90, 128)}").stdout
 
@@ -716,7 +712,7 @@ test "the report's toner and lost contrasts are those of the grays in the file" 
 // Each pair of colors, `count` times over, with white paper around it.
 fn write_pairs(name: Str, pairs: [(Int, Int, Int)]) {
   colors = pairs.flat_map(((first, second, count)) => [0xffffff, first, second].repeat(count))
-  write_row(name, twice(colors + [0xffffff]))
+  write_file(name, stripes(colors + [0xffffff]))
 }
 
 test "a short list has the commonest pairs, even one that's split among shades" with scenarios {
@@ -781,12 +777,13 @@ test "a pair's shades are counted together even if they're on different pages" w
 
 test "a sky, an outline and a fence on tiny pages are sampled by their pixels" with scenarios {
   with_book(() => {
-    write_row("sky.ppm", List.filled_by(40, x => 0x6496fa + x / 2 * 0x050000 + x / 3 * 0x000500))
+    fade = List.filled_by(40, x => 0x6496fa + x / 2 * 0x050000 + x / 3 * 0x000500)
+    write_file("sky.ppm", stripes(fade, width: 1))
     expect run_command("sky.ppm -o out").stdout
       .contains("lost: 0 of 0 sampled (ordinary brightness: 0)")
 
     (green, brown) = (0x5a8c3c, 0xb45f3c)
-    write_row("outline.ppm", twice([green, green, 0, brown, brown, 0, green, green]))
+    write_file("outline.ppm", stripes([green, green, 0, brown, brown, 0, green, green]))
     expect run_command("outline.ppm -o out").stdout.starts_with("""
       Gray is 30.1% red, 58.6% green and 11.3% blue, the best of 562 weightings.
       Contrasts lost: 0 of 4 sampled (ordinary brightness: 0)
@@ -842,7 +839,7 @@ test "a gray PNG gets any orientation of 2 to 8 from before the pixels, and no o
 
 test "the whole report on a fog that needs a lower saving" with scenarios {
   with_book(() => {
-    write_row("fog.ppm", twice([0xffffff, 0xaaaaaa, 0xcdcdcd, 0xffffff]))
+    write_file("fog.ppm", stripes([0xffffff, 0xaaaaaa, 0xcdcdcd, 0xffffff]))
     expect run_command("fog.ppm -o out --saving 25 --darkening 0") == CommandResult {
       stdout: """
         Gray is 30.1% red, 58.6% green and 11.3% blue, the best of 562 weightings.
@@ -862,7 +859,7 @@ test "the whole report on a fog that needs a lower saving" with scenarios {
 
 test "the whole report on a night that a dark copier merges with black" with scenarios {
   with_book(() => {
-    write_row("night.ppm", twice([0xffffff, 0x000000, 0x232323, 0xffffff]))
+    write_file("night.ppm", stripes([0xffffff, 0x000000, 0x232323, 0xffffff]))
     expect run_command("night.ppm -o out --darkening 25 --saving 0") == CommandResult {
       stdout: """
         Gray is 30.1% red, 58.6% green and 11.3% blue, the best of 562 weightings.
@@ -902,7 +899,10 @@ test "a PGM with a comment and two bytes to a pixel is a page" with scenarios {
 
 test "two pages whose names differ only by folder and case are refused" with scenarios {
   with_book(() => {
-    for name in ["mango.ppm", "old/Mango.ppm"] { write_file(name, stripes([white, black, white])) }
+    for name in ["mango.ppm", "old/Mango.ppm"] {
+      write_file(name, stripes([0xffffff, 0x000000, 0xffffff]))
+    }
+
     expect run_command("mango.ppm old/Mango.ppm -o out")
       == refusal("mango.ppm and old/Mango.ppm would be written to the same file")
     expect read_file_bytes("out/mango.png") is none
@@ -923,7 +923,7 @@ test "a gray page of the run is reported before a text that's in an earlier page
 
 test "a PPM that lacks its last byte, or has a second picture, refuses the book" with scenarios {
   with_two_pages(() => {
-    page = stripes([white, black, white])
+    page = stripes([0xffffff, 0x000000, 0xffffff])
     write_file("torn.ppm", page[..page.size - 1])
     write_file("both.ppm", page + page)
     expect run_command("a.ppm torn.ppm -o out") == refusal("can't read torn.ppm: it's cut short")
