@@ -1,4 +1,5 @@
-// These tests run the real main on a simulated machine.
+// Runs the real main on a simulated machine. The tests in command/ share these helpers, and each
+// file there has one subject.
 import server/scenarios { CommandResult, read_file_bytes, run_command, write_file }
 import ./color { Color, black, white }
 import ./netpbm
@@ -6,9 +7,12 @@ import ./plain
 import ./png
 import ./png_files
 import ./png_writer { chunk }
-import ./samples { leaf, mango, ppm, square }
+import ./samples { leaf, mango, ppm, square, usual_copier }
 
-fn with_book(scene: fn()) {
+pub const red_print = 0xdc1e1e
+pub const blue_print = 0x1e46d2
+
+pub fn with_book(scene: fn()) {
   scenarios.run(main, autostart: false, () => {
     write_file("mango.ppm", ppm(square(mango, leaf)))
     write_file("words.ppm", ppm(square(black, white)))
@@ -16,181 +20,32 @@ fn with_book(scene: fn()) {
   })
 }
 
-fn written(path: Str) -> List<u8> { read_file_bytes(path) else panic("the page wasn't written") }
-
-fn refusal(message: Str) -> CommandResult {
-  CommandResult { exit_code: 1, stderr: "graybook: {message}\n" }
-}
-
-test "black print on white paper comes out unchanged" with scenarios {
+pub fn with_two_pages(scene: fn()) {
   with_book(() => {
-    expect run_command("mango.ppm words.ppm -o gray --format pgm --saving 25").exit_code == 0
-    expect netpbm.decode(written("gray/words.pgm")) == square(black, white)
-  })
-}
-
-test "a color has one gray on every page, though each page alone would choose another"
-    with scenarios {
-  with_book(() => {
-    write_file("leaf.ppm", ppm(square(leaf, mango)))
-    expect run_command("mango.ppm leaf.ppm -o gray --format pgm").exit_code == 0
-    first = netpbm.decode(written("gray/mango.pgm"))
-    (mango_gray, leaf_gray) = (samples.pixel(first, 3, 3), samples.pixel(first, 0, 0))
-    expect color.are_distinct(mango_gray, leaf_gray)
-    expect first == square(mango_gray, leaf_gray)
-    expect netpbm.decode(written("gray/leaf.pgm")) == square(leaf_gray, mango_gray)
-  })
-}
-
-test "a page that was drafted gets the same file and toner as one that wasn't" with scenarios {
-  with_book(() => {
-    // The first page is read before there's any guess, and the last once the guess is trusted. On a
-    // gray page the guess is right, since no weighting does better than the ordinary one.
-    names = List.filled_by(10, i => "{i}.ppm")
-    for name in names { write_file(name, ppm(square(color.neutral(100), white))) }
-    format = each("pgm", "png")
-    printed = run_command("{names.join(" ")} -o gray --format {format} --darkening 25").stdout
-    expect written("gray/9.{format}") == written("gray/0.{format}")
-
-    first_line =
-      printed.lines().first_where(line => line.ends_with("0.ppm")) else panic("it's listed")
-    expect printed.contains(first_line.replace("0.ppm", "9.ppm"))
-  })
-}
-
-test "the report on a page that's a quarter black" with scenarios {
-  with_book(() => {
-    expect run_command("words.ppm -o gray").stdout == """
-      Gray is 30.1% red, 58.6% green and 11.3% blue, the best of 562 weightings.
-      Contrasts lost: 0 of 16 sampled (ordinary brightness: 0)
-
-      Toner coverage on the copy:
-         25.0% (ordinary 25.0%)  words.ppm
-      One book takes about 5.0 of a cartridge's rated pages (ordinary brightness: 5.0).
-
-      No sampled colors merge.
-
-      """
+    write_file("a.ppm", stripes([0xffffff, 0x000000, 0xffffff, red_print, 0xffffff]))
+    write_file("b.ppm", stripes([0xffffff, 0x000000, 0x000000, 0xffffff], width: 1))
+    scene()
   })
 }
 
 // A PPM that's one pixel high, with a stripe of each color, which is given as 0xrrggbb.
-fn stripes(colors: [Int], width: Int = 2) -> List<u8> {
+pub fn stripes(colors: [Int], width: Int = 2) -> List<u8> {
   ppm(samples.painted(width * colors.size, 1, (x, _) => {
     rgb = colors[x / width]
     Color { red: u8(rgb >> 16), green: u8(rgb >> 8 & 255), blue: u8(rgb & 255) }
   }))
 }
 
-fn grays_in(path: Str) -> List<u8> { png.decode(written(path)).rgb.chunks(3).map(rgb => rgb[0]) }
-
-const red_print = 0xdc1e1e
-const blue_print = 0x1e46d2
-
-test "red print stays dark enough to read" with scenarios {
-  with_book(() => {
-    write_file("words.ppm", stripes([0xffffff, 0x000000, 0xffffff, red_print, 0xffffff]))
-    expect run_command("words.ppm -o out") == CommandResult {
-      stdout: """
-        Gray is 30.1% red, 58.6% green and 11.3% blue, the best of 562 weightings.
-        Contrasts lost: 0 of 4 sampled (ordinary brightness: 0)
-
-        Toner coverage on the copy:
-           32.7% (ordinary 35.8%)  words.ppm
-        One book takes about 6.5 of a cartridge's rated pages (ordinary brightness: 7.2).
-
-        No sampled colors merge.
-
-        """,
-    }
-
-    expect grays_in("out/words.png") == [255, 255, 0, 0, 255, 255, 130, 130, 255, 255]
-  })
+pub fn written(path: Str) -> List<u8> {
+  read_file_bytes(path) else panic("the page wasn't written")
 }
 
-test "blue print stays dark too, and a pale tint doesn't turn white" with scenarios {
-  with_book(() => {
-    write_file("words.ppm", stripes([0xffffff, 0x000000, 0xffffff, blue_print, 0xffffff]))
-    write_file("tint.ppm", stripes([0xffffff, 0xffffcd, 0xffffcd, 0xffffff], width: 1))
-    expect run_command("words.ppm tint.ppm -o out") == CommandResult {
-      stdout: """
-        Gray is 30.1% red, 58.6% green and 11.3% blue, the best of 562 weightings.
-        Contrasts lost: 0 of 4 sampled (ordinary brightness: 0)
-
-        Toner coverage on the copy:
-           33.6% (ordinary 36.5%)  words.ppm
-            1.8% (ordinary  1.8%)  tint.ppm
-        One book takes about 7.1 of a cartridge's rated pages (ordinary brightness: 7.7).
-
-        No sampled colors merge.
-
-        """,
-    }
-
-    expect grays_in("out/words.png") == [255, 255, 0, 0, 255, 255, 117, 117, 255, 255]
-    expect grays_in("out/tint.png") == [255, 249, 249, 255]
-  })
+pub fn grays_in(path: Str) -> List<u8> {
+  png.decode(written(path)).rgb.chunks(3).map(rgb => rgb[0])
 }
 
-test "the nearest weighting that keeps a contrast wins, and toner decides between those as near"
-    with scenarios {
-  with_book(() => {
-    (fruit, foliage) = (0xbe3728, 0x238737)
-    write_file("mango.ppm", stripes([0xffffff, foliage, fruit, foliage, 0xffffff]))
-    expect run_command("mango.ppm -o out") == CommandResult {
-      stdout: """
-        Gray is 12.5% red, 75.0% green and 12.5% blue, the best of 562 weightings.
-        Contrasts lost: 0 of 4 sampled (ordinary brightness: 2)
-
-        Toner coverage on the copy:
-           35.5% (ordinary 45.6%)  mango.ppm
-        One book takes about 7.1 of a cartridge's rated pages (ordinary brightness: 9.1).
-
-        No sampled colors merge.
-
-        """,
-    }
-
-    write_file("sky.ppm", stripes([0x6496fa], width: 12))
-    expect run_command("mango.ppm sky.ppm -o out") == CommandResult {
-      stdout: """
-        Gray is 12.5% red, 71.9% green and 15.6% blue, the best of 562 weightings.
-        Contrasts lost: 0 of 4 sampled (ordinary brightness: 2)
-
-        Toner coverage on the copy:
-           35.8% (ordinary 45.6%)  mango.ppm
-           38.8% (ordinary 56.9%)  sky.ppm
-        One book takes about 14.9 of a cartridge's rated pages (ordinary brightness: 20.5).
-
-        No sampled colors merge.
-
-        """,
-    }
-  })
-}
-
-test "the report says when the saving was lowered, and the page gets the lower one" with scenarios {
-  with_book(() => {
-    write_file("fog.ppm", ppm(square(color.neutral(170), color.neutral(202))))
-    printed = run_command("fog.ppm -o gray --saving 25 --darkening 0").stdout
-    expect printed.contains("The saving was lowered from 25 to 15 to keep contrasts.\n")
-
-    // A saving of 25 would print these as 206 and 218.
-    expect png.decode(written("gray/fog.png")) == square(color.neutral(191), color.neutral(212))
-  })
-}
-
-test "the report points out colors that no weighting keeps apart" with scenarios {
-  with_book(() => {
-    write_file("night.ppm", ppm(square(color.neutral(33), black)))
-    expect run_command("words.ppm night.ppm -o gray --darkening 25").stdout.ends_with("""
-      Colors that still merge:
-        #000000 and #212121: 16 contrasts on 1 page, as at (2, 2) in night.ppm
-
-      """)
-    printed = run_command("night.ppm -o gray --darkening 25 --pairs 0").stdout
-    expect printed.ends_with("merge:\n  Raise --pairs to list the other 16 contrasts.\n")
-  })
+pub fn refusal(message: Str) -> CommandResult {
+  CommandResult { exit_code: 1, stderr: "graybook: {message}\n" }
 }
 
 test "no page is overwritten" with scenarios {
@@ -215,14 +70,6 @@ test "a color original that isn't in the run is left alone" with scenarios {
     write_file("masters/mango.png", original)
     expect run_command("scans/mango.png -o masters") == in_the_way("masters/mango.png")
     expect written("masters/mango.png") == original
-  })
-}
-
-fn with_two_pages(scene: fn()) {
-  with_book(() => {
-    write_file("a.ppm", stripes([0xffffff, 0x000000, 0xffffff, red_print, 0xffffff]))
-    write_file("b.ppm", stripes([0xffffff, 0x000000, 0x000000, 0xffffff], width: 1))
-    scene()
   })
 }
 
@@ -700,100 +547,12 @@ test "the report's toner and lost contrasts are those of the grays in the file" 
     write_file("rocks.ppm", stripes(colors))
     printed = run_command("rocks.ppm -o out --darkest {each(0, 1, 90, 128)}").stdout
 
-    copies = grays_in("out/rocks.png").map(gray => plain.copied(Copier { darkening: 15 }, gray))
+    copies = grays_in("out/rocks.png").map(gray => plain.copied(usual_copier, gray))
     lost = List.filled_by(9, i => (copies[2 * i] - copies[2 * i + 2]).abs()).count(gap => gap < 20)
     percent = 100.0 * F64(copies.sum(level => 255 - level)) / F64(255 * copies.size)
     expect printed.contains("Contrasts lost: {lost} of 9 sampled (ordinary brightness: 4)\n")
     expect printed.contains(" {percent.to_fixed(1)}% (ordinary")
     expect printed.contains("#0a0a0a and #4b4b4b: 1 contrast") == printed.contains("lifted to 128")
-  })
-}
-
-// Each pair of colors, `count` times over, with white paper around it.
-fn write_pairs(name: Str, pairs: [(Int, Int, Int)]) {
-  colors = pairs.flat_map(((first, second, count)) => [0xffffff, first, second].repeat(count))
-  write_file(name, stripes(colors + [0xffffff]))
-}
-
-test "a short list has the commonest pairs, even one that's split among shades" with scenarios {
-  with_book(() => {
-    write_pairs("pairs.ppm", [
-      (0x646464, 0xaa6464, 13),
-      (0x646464, 0x649664, 13),
-      (0x7d6464, 0x7d64a0, 4),
-      (0x826464, 0x8264a0, 3),
-      (0x1e9664, 0x1e96a0, 5),
-    ])
-    first = "  #7d6464 and #7d64a0: 7 contrasts on 1 page, as at (160, 0) in pairs.ppm\n"
-    (limit, list) = each(
-      (0, "  Raise --pairs to list the other 12 contrasts.\n"),
-      (1, "{first}  Raise --pairs to list the other 5 contrasts.\n"),
-      (2, "{first}  #1e9664 and #1e96a0: 5 contrasts on 1 page, as at (202, 0) in pairs.ppm\n"),
-    )
-    expect run_command("pairs.ppm -o out --pairs {limit}") == CommandResult {
-      stdout: """
-        Gray is 31.3% red, 59.4% green and 9.4% blue, the best of 562 weightings.
-        Contrasts lost: 12 of 114 sampled (ordinary brightness: 25)
-
-        Toner coverage on the copy:
-           35.7% (ordinary 46.3%)  pairs.ppm
-        One book takes about 7.1 of a cartridge's rated pages (ordinary brightness: 9.3).
-
-        Colors that still merge:
-        {list}
-        """,
-    }
-  })
-}
-
-test "a pair's shades are counted together even if they're on different pages" with scenarios {
-  with_book(() => {
-    write_pairs("one.ppm", [
-      (0x646464, 0xaa6464, 21),
-      (0x646464, 0x649664, 21),
-      (0x7d6464, 0x7d64a0, 4),
-      (0x1e9664, 0x1e96a0, 6),
-    ])
-    write_pairs("two.ppm", [(0x826464, 0x8264a0, 3), (0xc83228, 0xc83264, 5)])
-    expect run_command("one.ppm two.ppm -o out --pairs 2") == CommandResult {
-      stdout: """
-        Gray is 31.3% red, 59.4% green and 9.4% blue, the best of 562 weightings.
-        Contrasts lost: 18 of 180 sampled (ordinary brightness: 39)
-
-        Toner coverage on the copy:
-           35.8% (ordinary 46.4%)  one.ppm
-           36.4% (ordinary 46.9%)  two.ppm
-        One book takes about 14.4 of a cartridge's rated pages (ordinary brightness: 18.7).
-
-        Colors that still merge:
-          #7d6464 and #7d64a0: 7 contrasts on 2 pages, as at (256, 0) in one.ppm
-          #1e9664 and #1e96a0: 6 contrasts on 1 page, as at (280, 0) in one.ppm
-          Raise --pairs to list the other 5 contrasts.
-
-        """,
-    }
-  })
-}
-
-test "a sky, an outline and a fence on tiny pages are sampled by their pixels" with scenarios {
-  with_book(() => {
-    fade = List.filled_by(40, x => 0x6496fa + x / 2 * 0x050000 + x / 3 * 0x000500)
-    write_file("sky.ppm", stripes(fade, width: 1))
-    expect run_command("sky.ppm -o out").stdout
-      .contains("lost: 0 of 0 sampled (ordinary brightness: 0)")
-
-    (green, brown) = (0x5a8c3c, 0xb45f3c)
-    write_file("outline.ppm", stripes([green, green, 0, brown, brown, 0, green, green]))
-    expect run_command("outline.ppm -o out").stdout.starts_with("""
-      Gray is 30.1% red, 58.6% green and 11.3% blue, the best of 562 weightings.
-      Contrasts lost: 0 of 4 sampled (ordinary brightness: 0)
-      """)
-
-    write_file("fence.ppm", concat(["P6\n8 4\n51\n", [u8(18), 28, 12, 36, 19, 12].repeat(16)]))
-    expect run_command("fence.ppm -o out").stdout.starts_with("""
-      Gray is 65.6% red, 25.0% green and 9.4% blue, the best of 562 weightings.
-      Contrasts lost: 0 of 28 sampled (ordinary brightness: 28)
-      """)
   })
 }
 
@@ -834,46 +593,6 @@ test "a gray PNG gets any orientation of 2 to 8 from before the pixels, and no o
     }
 
     for name in names { expect written("out/{name}") == expected }
-  })
-}
-
-test "the whole report on a fog that needs a lower saving" with scenarios {
-  with_book(() => {
-    write_file("fog.ppm", stripes([0xffffff, 0xaaaaaa, 0xcdcdcd, 0xffffff]))
-    expect run_command("fog.ppm -o out --saving 25 --darkening 0") == CommandResult {
-      stdout: """
-        Gray is 30.1% red, 58.6% green and 11.3% blue, the best of 562 weightings.
-        The saving was lowered from 25 to 15 to keep contrasts.
-        Contrasts lost: 0 of 3 sampled (ordinary brightness: 0)
-
-        Toner coverage on the copy:
-           10.3% (ordinary 13.2%)  fog.ppm
-        One book takes about 2.1 of a cartridge's rated pages (ordinary brightness: 2.6).
-
-        No sampled colors merge.
-
-        """,
-    }
-  })
-}
-
-test "the whole report on a night that a dark copier merges with black" with scenarios {
-  with_book(() => {
-    write_file("night.ppm", stripes([0xffffff, 0x000000, 0x232323, 0xffffff]))
-    expect run_command("night.ppm -o out --darkening 25 --saving 0") == CommandResult {
-      stdout: """
-        Gray is 30.1% red, 58.6% green and 11.3% blue, the best of 562 weightings.
-        Contrasts lost: 1 of 3 sampled (ordinary brightness: 1)
-
-        Toner coverage on the copy:
-           49.4% (ordinary 49.4%)  night.ppm
-        One book takes about 9.9 of a cartridge's rated pages (ordinary brightness: 9.9).
-
-        Colors that still merge:
-          #000000 and #232323: 1 contrast on 1 page, as at (4, 0) in night.ppm
-
-        """,
-    }
   })
 }
 
