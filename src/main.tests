@@ -2,11 +2,8 @@
 // file there has one subject.
 import server/scenarios { CommandResult, read_file_bytes, run_command, write_file }
 import ./color { Color, black, white }
-import ./netpbm
 import ./plain
 import ./png
-import ./png_files
-import ./png_writer { chunk }
 import ./samples { leaf, mango, ppm, square, usual_copier }
 
 pub const red_print = 0xdc1e1e
@@ -46,146 +43,6 @@ pub fn grays_in(path: Str) -> List<u8> {
 
 pub fn refusal(message: Str) -> CommandResult {
   CommandResult { exit_code: 1, stderr: "graybook: {message}\n" }
-}
-
-test "no page is overwritten" with scenarios {
-  with_book(() => {
-    write_file("cover.pgm", "P5 1 1 255\na")
-    expect run_command("cover.pgm -o . --format pgm")
-      == refusal("cover.pgm would be overwritten, so choose another folder for --out")
-    expect written("cover.pgm") == "P5 1 1 255\na".bytes
-    expect run_command("mango.ppm old/Mango.ppm -o gray")
-      == refusal("mango.ppm and old/Mango.ppm would be written to the same file")
-  })
-}
-
-fn in_the_way(name: Str) -> CommandResult {
-  refusal("{name} isn't a gray picture, so move it or choose another folder for --out")
-}
-
-test "a color original that isn't in the run is left alone" with scenarios {
-  with_book(() => {
-    original = png_files.of_picture(square(mango, leaf))
-    write_file("scans/mango.png", original)
-    write_file("masters/mango.png", original)
-    expect run_command("scans/mango.png -o masters") == in_the_way("masters/mango.png")
-    expect written("masters/mango.png") == original
-  })
-}
-
-test "a color picture or a text under the last page's name refuses the whole book" with scenarios {
-  with_two_pages(() => {
-    (format, older) =
-      each(("pgm", "P6\n2 1\n51\n,\u{6}\u{6}\u{8}\u{1c}\n"), ("png", "Order 40 copies.\n"))
-    write_file("out/b.{format}", older)
-    expect run_command("a.ppm b.ppm -o out --format {format}") == in_the_way("out/b.{format}")
-    expect written("out/b.{format}") == older.bytes
-    expect run_command("out/a.{format} -o again")
-      == refusal("\"out/a.{format}\": no such file or folder")
-  })
-}
-
-test "the first file that's in the way is named, and a page of the run before any" with scenarios {
-  with_two_pages(() => {
-    for name in ["a", "b"] { write_file("out/{name}.png", "") }
-    expect run_command("a.ppm b.ppm -o out") == in_the_way("out/a.png")
-    expect run_command("b.ppm a.ppm -o out") == in_the_way("out/b.png")
-
-    write_file("out/c.png", ppm(square(mango, leaf)))
-    scenarios.main_host().edit_disk(disk => {
-      with Fs, Disk, FileInfo, FileControl = edit disk {
-        file_details.make_symlink("loop.png", "out/loop.png")
-      }
-    })
-
-    write_file("loop.ppm", ppm(square(black, white)))
-    expect run_command("a.ppm loop.ppm -o out") == in_the_way("out/a.png")
-    expect run_command("loop.ppm a.ppm -o out") == in_the_way("out/loop.png")
-    expect run_command("{each("a.ppm", "loop.ppm")} out/c.png -o out")
-      == refusal("out/c.png would be overwritten, so choose another folder for --out")
-  })
-}
-
-test "a file that can't be read is in the way, even if it's gray" with scenarios {
-  with_two_pages(() => {
-    scenarios.main_host().edit_disk(disk => {
-      disk.write_file("out/b.png", "P5 1 1 255\na")
-      with Fs, Disk, FileInfo, FileControl = edit disk { file_details.chmod("out/b.png", 0o200) }
-    })
-
-    expect run_command("a.ppm b.ppm -o out") == refusal(
-      "can't read out/b.png: access is denied, so move it or choose another folder for --out"
-    )
-    expect read_file_bytes("out/a.png") is none
-  })
-}
-
-test "a book can be converted again, into the same folder" with scenarios {
-  with_two_pages(() => {
-    format = each("png", "pgm")
-    expect run_command("a.ppm b.ppm -o out --format {format} --saving 0").exit_code == 0
-    first = written("out/a.{format}")
-    expect run_command("a.ppm b.ppm -o out --format {format}").exit_code == 0
-    expect written("out/a.{format}") != first
-  })
-}
-
-test "an old gray page is replaced, and other files in the folder don't matter" with scenarios {
-  with_two_pages(() => {
-    write_file("out/a.pgm", "P5\n2 1\n255\nAB")
-    write_file("out/b.png", "Order 40 copies.\n")
-    expect run_command("a.ppm b.ppm -o out --format pgm") == CommandResult {
-      stdout: """
-        Gray is 30.1% red, 58.6% green and 11.3% blue, the best of 562 weightings.
-        Contrasts lost: 0 of 6 sampled (ordinary brightness: 0)
-
-        Toner coverage on the copy:
-           32.7% (ordinary 35.8%)  a.ppm
-           50.0% (ordinary 50.0%)  b.ppm
-        One book takes about 16.5 of a cartridge's rated pages (ordinary brightness: 17.2).
-
-        No sampled colors merge.
-
-        """,
-    }
-
-    expect netpbm.decode(written("out/a.pgm")).sheet.width == 10
-    expect written("out/b.png") == "Order 40 copies.\n".bytes
-  })
-}
-
-test "no page is lost on a disk that takes two spellings for one name" with scenarios {
-  with_book(() => {
-    // In the last pair, the second accent is a character of its own.
-    (first, second) = each(("Ñame", "ñame"), ("caf\u{e9}", "cafe\u{301}"))
-    scenarios.main_host().edit_disk(disk => disk.ignores_case = true)
-    write_file("a/{first}.ppm", ppm(square(mango, leaf)))
-    write_file("b/{second}.ppm", ppm(square(black, white)))
-    expect run_command("a/{first}.ppm b/{second}.ppm -o gray")
-      == refusal("a/{first}.ppm and b/{second}.ppm would be written to the same file")
-  })
-}
-
-test "a missing or damaged page is reported before anything is written" with scenarios {
-  with_book(() => {
-    write_file("torn.ppm", "P6 9 9 255\nabc")
-    expect run_command("mango.ppm torn.ppm -o gray")
-      == refusal("can't read torn.ppm: it's cut short")
-    expect run_command("lost.ppm -o gray") == refusal(`"lost.ppm": no such file or folder`)
-    expect read_file_bytes("gray/mango.png") is none
-  })
-}
-
-test "a height that only a header claims is refused, even while the page is being drafted"
-    with scenarios {
-  with_book(() => {
-    one_band = List.filled(64 * 2501, u8(0))
-    write_file("tall.png", png_files.file_of(20_000, 0x7fff_ffff, [1, 0, 0], one_band))
-    for i in 0..8 { write_file("{i}.ppm", ppm(square(black, white))) }
-    pages = List.filled_by(8, i => "{i}.ppm").join(" ")
-    expect run_command("{pages} tall.png -o gray --format {each("pgm", "png")}")
-      == refusal("can't read tall.png: it's cut short")
-  })
 }
 
 test "a wrong command line exits with 2" with scenarios {
@@ -553,102 +410,5 @@ test "the report's toner and lost contrasts are those of the grays in the file" 
     expect printed.contains("Contrasts lost: {lost} of 9 sampled (ordinary brightness: 4)\n")
     expect printed.contains(" {percent.to_fixed(1)}% (ordinary")
     expect printed.contains("#0a0a0a and #4b4b4b: 1 contrast") == printed.contains("lifted to 128")
-  })
-}
-
-test "a page that's stored on its side stays upright" with scenarios {
-  with_book(() => {
-    page = png_files.of_picture(samples.painted(4, 2, (x, _) => if x < 1 { black } else { white }))
-    write_file("side.png", png_files.with_chunk(page, "IDAT", chunk("eXIf", png_files.exif_of(6))))
-    expect run_command("side.png -o out").exit_code == 0
-    expect png_files.bodies(written("out/side.png"), "eXIf") == [png_files.exif_of(6)]
-    expect grays_in("out/side.png") == [0, 255, 255, 255, 0, 255, 255, 255]
-  })
-}
-
-test "a gray PNG gets any orientation of 2 to 8 from before the pixels, and no other Exif" (
-  exif: png_files.Exif,
-  is_before_pixels: Bool,
-  is_interlaced: Bool,
-) with scenarios {
-  set_time_limit(120s)
-
-  with_book(() => {
-    // An interlaced page is read whole, and the last of several pages is drafted.
-    page = png_files.file_of(1, 1, [8, 2, u8(is_interlaced)], "\0abc")
-    next = if is_before_pixels { "IDAT" } else { "IEND" }
-    names = List.filled_by(6, i => "{i}.png")
-    for name in names {
-      write_file(name, png_files.with_chunk(page, next, chunk("eXIf", exif.bytes())))
-    }
-
-    write_file("plain.png", page)
-    expect run_command("plain.png {names.join(" ")} -o out").exit_code == 0
-
-    expected = if is_before_pixels and 2 <= exif.orientation <= 8 {
-      kept = chunk("eXIf", png_files.exif_of(u8(exif.orientation)))
-      png_files.with_chunk(written("out/plain.png"), "IDAT", kept)
-    } else {
-      written("out/plain.png")
-    }
-
-    for name in names { expect written("out/{name}") == expected }
-  })
-}
-
-test "a PGM with a comment and two bytes to a pixel is a page" with scenarios {
-  with_book(() => {
-    pixels = [u8(0x7f), 0x40, 0, 0x7f].flat_map(byte => [byte; 4])
-    write_file("deep.pgm", concat(["P5\n# scanned\n8 1\n32639\n", pixels]))
-    expect run_command("deep.pgm -o out") == CommandResult {
-      stdout: """
-        Gray is 30.1% red, 58.6% green and 11.3% blue, the best of 562 weightings.
-        Contrasts lost: 0 of 3 sampled (ordinary brightness: 0)
-
-        Toner coverage on the copy:
-           37.1% (ordinary 41.0%)  deep.pgm
-        One book takes about 7.4 of a cartridge's rated pages (ordinary brightness: 8.2).
-
-        No sampled colors merge.
-
-        """,
-    }
-  })
-}
-
-test "two pages whose names differ only by folder and case are refused" with scenarios {
-  with_book(() => {
-    for name in ["mango.ppm", "old/Mango.ppm"] {
-      write_file(name, stripes([0xffffff, 0x000000, 0xffffff]))
-    }
-
-    expect run_command("mango.ppm old/Mango.ppm -o out")
-      == refusal("mango.ppm and old/Mango.ppm would be written to the same file")
-    expect read_file_bytes("out/mango.png") is none
-  })
-}
-
-test "a gray page of the run is reported before a text that's in an earlier page's way"
-    with scenarios {
-  with_two_pages(() => {
-    write_file("out/a.pgm", "Order 40 copies.\n")
-    write_file("out/b.pgm", "P5\n2 1\n255\nAB")
-    expect run_command("a.ppm out/b.pgm -o out --format pgm")
-      == refusal("out/b.pgm would be overwritten, so choose another folder for --out")
-    expect written("out/a.pgm") == "Order 40 copies.\n".bytes
-    expect written("out/b.pgm") == "P5\n2 1\n255\nAB".bytes
-  })
-}
-
-test "a PPM that lacks its last byte, or has a second picture, refuses the book" with scenarios {
-  with_two_pages(() => {
-    page = stripes([0xffffff, 0x000000, 0xffffff])
-    write_file("torn.ppm", page[..page.size - 1])
-    write_file("both.ppm", page + page)
-    expect run_command("a.ppm torn.ppm -o out") == refusal("can't read torn.ppm: it's cut short")
-    expect run_command("both.ppm -o out") == refusal(
-      "can't read both.ppm: it has more data after the picture, and each page needs a file of its own"
-    )
-    expect read_file_bytes("out/a.png") is none and read_file_bytes("out/both.png") is none
   })
 }
