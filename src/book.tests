@@ -8,7 +8,7 @@ import ./pages { PageError }
 import ./picture { Picture }
 import ./plain
 import ./png
-import ./samples { leaf, mango, square, usual_copier, usual_settings }
+import ./samples { Offset, leaf, mango, square, usual_copier, usual_settings }
 import ./png_files
 import ./source { SourceError }
 
@@ -225,9 +225,6 @@ test "a contrast isn't erased if one channel of one color is left between bottom
   expect found.pages[0].erased is none
   expect found.choose(15) fails LosesTooMuch { lost: 16, allowed: 0, .. }
 }
-
-// Neighbors that are only just distinct are the ones that a curve can merge.
-type Offset = u8 where it <= 60
 
 test "a book gets the plain version's choice" (
   bases: [u8; 3],

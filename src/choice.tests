@@ -1,7 +1,7 @@
 import ./color { Color, black, neutral, white }
 import ./picture { Picture }
 import ./plain
-import ./samples { leaf, mango, square, usual_copier }
+import ./samples { Offset, leaf, mango, square, usual_copier }
 
 fn trial_of(page: Picture, saving: Strength = 15, copier: Copier = usual_copier) -> Trial {
   settings = Settings { copier }
@@ -46,9 +46,6 @@ test "the saving is weakened if it would merge two grays" {
   page = square(neutral(170), neutral(202))
   expect choose(page, 25, Copier { darkening: 0 }).saving == 15
 }
-
-// Neighbors that are only just distinct are the ones that a curve can merge.
-type Offset = u8 where it <= 60
 
 test "by the plain count, the choice loses no more than ordinary brightness" (
   base: u8,

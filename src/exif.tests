@@ -9,7 +9,7 @@ test "Exif that's cut short before the orientation is ignored" (exif: Exif) {
   }
 }
 
-test "so is a wrong header, a missing directory, or an entry of another kind" {
+test "Exif with a wrong header, a missing directory or an entry of another kind is ignored" {
   // These are the byte order, the 42, the directory's place and size, the tag, type and count.
   at = each(0, 1, 3, 4, 9, 11, 13, 17)
   var changed = exif_of(6)

@@ -43,7 +43,7 @@ test "any binary PGM may be replaced" {
   expect may_replace("P5\n#{"long ".repeat(2000)}\n1 1 255\na")
 }
 
-test "no other picture may, and no text, even one that starts like a PGM" {
+test "no other Netpbm picture may be replaced, and no text, even one that starts like a PGM" {
   expect not may_replace(each("", "P6 1 1 255\naaa", "P6\n1", "P2 1 1 255\n0", "P4 8 1\na"))
   expect not may_replace(
     each("P5", "P5 is the room", "P5 2027\n", "P5\n# Order 40 copies\n", "P512 30 40 boxes")
@@ -57,7 +57,7 @@ test "a file that can't be read may not be replaced" {
   expect is_free_or_gray("a") fails CantRead { .. }
 }
 
-test "nor may a folder, a pipe or a link" {
+test "a folder, a pipe or a link may not be replaced" {
   Fs.files["gray"] = copy "P5 1 1 255\na".bytes
   io.make_folders("folder")
   file_details.make_pipe("pipe", 0o600)

@@ -16,6 +16,10 @@ pub const leaf = Color { red: 40, green: 140, blue: 50 }
 pub const usual_copier = Copier { darkening: 15 }
 pub const usual_settings = Settings { copier: usual_copier }
 
+// How far a channel is above its page's base. Neighbors that are only just distinct are the ones
+// that a curve can merge.
+pub type Offset = u8 where it <= 60
+
 pub fn painted(width: Int, height: Int, paint: fn(Int, Int) -> Color) -> Picture {
   var rgb = List<u8>()
   for y in 0..height {

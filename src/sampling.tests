@@ -163,7 +163,7 @@ test "strokes with 1 mm of plain ground between them are print, and not dots" (
   expect not found.is_empty() and found.all(contrast => scenes.joins(contrast, mango, leaf, 0))
 }
 
-test "so are level or upright ones that repeat every millimeter at 300 dpi, wherever they lie" {
+test "level or upright strokes every millimeter at 300 dpi are print, wherever they lie" {
   (is_level, shift) = (each(true, false), each(0..6))
   page = painted(300, 300, (x, y) => {
     if ((if is_level { y } else { x }) + shift) % 12 < 4 { mango } else { leaf }
