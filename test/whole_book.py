@@ -14,15 +14,16 @@ import zlib
 from fractions import Fraction
 from pathlib import Path
 
+PROJECT = Path(__file__).resolve().parent.parent
 MANGO, LEAF, WHITE, BLACK = bytes([220, 50, 40]), bytes([40, 140, 50]), b"\xff" * 3, b"\0" * 3
 CREAM, SOOT = bytes([215, 205, 175]), bytes([40, 35, 40])
 ADAM7 = [(0, 0, 8, 8), (4, 0, 8, 8), (0, 4, 4, 8), (2, 0, 4, 4), (0, 2, 2, 4), (1, 0, 2, 2),
          (0, 1, 1, 2)]
 
 
-def run(*arguments, exit_code=0):
+def run(*arguments):
     done = subprocess.run([os.environ["PROGRAM"], *arguments], capture_output=True, text=True)
-    assert done.returncode == exit_code, done
+    assert done.returncode == 0, done
     return done.stdout
 
 
@@ -86,79 +87,67 @@ def filtered(kind, row, above, pixel_size=3):
 
 
 def the_readme_examples_run_as_shown():
-    project = Path(__file__).resolve().parent.parent
-    shutil.copytree(project / "sample", "sample")
+    shutil.copytree(PROJECT / "sample", "sample")
     for command in ["sample/*.png --out tmp/gray",
                     "sample/*.png --out tmp/lifted --darkest 128",
                     "sample/scan/*.png --out tmp/clean --paper auto --print auto"]:
         pattern, *options = command.split()
         report = run(*sorted(map(str, Path().glob(pattern))), *options)
         shown = textwrap.indent(f"$ tmp/graybook {command}\n{report}", "    ")
-        assert shown in (project / "README.md").read_text(), report
+        assert shown in (PROJECT / "README.md").read_text(), report
 
 
-def every_color_gets_the_plain_gray():
+def check_every_color(options="", saving=15, darkening=15, darkest=0, bottoms=(0, 0, 0),
+                      tops=(255, 255, 255), with_mangoes=True):
+    """Converts a page that has each color once, and compares its grays and its toner with the plain
+    ones. `options` should lead to the cleaning in `bottoms` and `tops`. Returns the report."""
     rgb = bytearray(3 << 24)
     rgb[0::3] = b"".join(bytes([red]) * 65536 for red in range(256))
     rgb[1::3] = b"".join(bytes([green]) * 256 for green in range(256)) * 256
     rgb[2::3] = bytes(range(256)) * 65536
     write_ppm("all.ppm", 4096, 4096, rgb)
-    for wanted, darkening in [(0, 0), (15, 15), (25, 25)]:
-        report = run("all.ppm", "-o", "all", "--format", "pgm",
-                     f"--saving={wanted}", f"--darkening={darkening}")
-        red, green, blue = weights_in(report)
-        saving = saving_in(report, wanted)
-        by_sum = bytes(lightened((total + 128) // 256, saving) for total in range(255 * 256 + 1))
-        starts = [red * r + green * g for r in range(256) for g in range(256)]
-        expected = b"".join(by_sum[at:at + 256 * blue:blue] if blue else by_sum[at:at + 1] * 256
-                            for at in starts)
-        assert Path("all/all.pgm").read_bytes() == b"P5\n4096 4096\n255\n" + expected
+    pages = ["all.ppm"]
+    if with_mangoes:
+        # Ordinary brightness loses these, which leaves room for cleaning or lifting to lose others.
+        write_ppm("mangoes.ppm", 2, 50_000, (MANGO + LEAF) * 50_000)
+        pages.append("mangoes.ppm")
+    report = run(*pages, "-o", "out", "--format", "pgm", f"--saving={saving}",
+                 f"--darkening={darkening}", f"--darkest={darkest}", *options.split())
 
-        ink = sum(expected.translate(bytes(255 - copied(gray, darkening) for gray in range(256))))
-        assert f" {100 * ink / (255 << 24):.1f}% (ordinary" in report, report
+    reds, greens, blues = [[weight * cleaned(value, bottom, top) for value in range(256)]
+                           for weight, bottom, top in zip(weights_in(report), bottoms, tops)]
+    saving = saving_in(report, saving)
+    by_sum = [max(lightened((total + 128) // 256, saving), darkest)
+              for total in range(255 * 256 + 1)]
+    row_for = functools.cache(lambda start: bytes([by_sum[start + blue] for blue in blues]))
+    expected = bytearray().join(row_for(red + green) for red in reds for green in greens)
+    for red, green, blue in itertools.product(*[range(bottom + 1) for bottom in bottoms]):
+        expected[red << 16 | green << 8 | blue] = 0  # Print isn't lifted.
+    assert Path("out/all.pgm").read_bytes() == b"P5\n4096 4096\n255\n" + expected
+
+    ink = sum(expected.translate(bytes(255 - copied(gray, darkening) for gray in range(256))))
+    assert f" {100 * ink / (255 << 24):.1f}% (ordinary" in report, report
+    return report
+
+
+def every_color_gets_the_plain_gray():
+    for strength in [0, 15, 25]:
+        check_every_color(saving=strength, darkening=strength, with_mangoes=False)
 
 
 def every_color_is_cleaned_as_in_the_plain_version():
-    """With each color once in all.ppm, auto finds the middle of each option's range."""
-    write_ppm("pair.ppm", 2, 50_000, (MANGO + LEAF) * 50_000)  # Ordinary brightness loses these.
-    for options, line, tops, bottoms in [
-        ("--paper auto --print auto", "Paper is #cacaca and print is #282828", [192] * 3, [50] * 3),
-        ("--paper 96fec9 --print 500021 --grain 30", "Paper is #96fec9",
-         [120, 224, 171], [110, 30, 63]),
-    ]:
-        report = run("all.ppm", "pair.ppm", "-o", "clean", "--format", "pgm", *options.split())
-        assert report.startswith(line), report
-        reds, greens, blues = [[weight * cleaned(value, bottom, top) for value in range(256)]
-                               for weight, bottom, top in zip(weights_in(report), bottoms, tops)]
-        saving = saving_in(report, 15)
-        by_sum = [lightened((total + 128) // 256, saving) for total in range(255 * 256 + 1)]
-        row_for = functools.cache(lambda start: bytes(by_sum[start + blue] for blue in blues))
-        expected = b"".join(row_for(red + green) for red in reds for green in greens)
-        assert Path("clean/all.pgm").read_bytes() == b"P5\n4096 4096\n255\n" + expected
-
-        ink = sum(expected.translate(bytes(255 - copied(gray, 15) for gray in range(256))))
-        assert f" {100 * ink / (255 << 24):.1f}% (ordinary" in report, report
+    # With each color there once, auto finds the middle of each option's range.
+    report = check_every_color("--paper auto --print auto", bottoms=[50] * 3, tops=[192] * 3)
+    assert report.startswith("Paper is #cacaca and print is #282828"), report
+    report = check_every_color("--paper 96fec9 --print 500021 --grain 30",
+                               bottoms=[110, 30, 63], tops=[120, 224, 171])
+    assert report.startswith("Paper is #96fec9"), report
 
 
 def every_dark_color_is_lifted_but_print():
-    write_ppm("pair.ppm", 2, 50_000, (MANGO + LEAF) * 50_000)  # Ordinary brightness loses these.
-    for darkest, options, bottom, top in [(1, "", 0, 255), (128, "", 0, 255),
-                                          (90, "--paper cacaca --print 282828", 50, 192)]:
-        report = run("all.ppm", "pair.ppm", "-o", "lifted", "--format", "pgm",
-                     f"--darkest={darkest}", *options.split())
-        reds, greens, blues = [[weight * cleaned(value, bottom, top) for value in range(256)]
-                               for weight in weights_in(report)]
-        saving = saving_in(report, 15)
-        by_sum = [max(lightened((total + 128) // 256, saving), darkest)
-                  for total in range(255 * 256 + 1)]
-        row_for = functools.cache(lambda start: bytes(by_sum[start + blue] for blue in blues))
-        expected = bytearray().join(row_for(red + green) for red in reds for green in greens)
-        for red, green, blue in itertools.product(range(bottom + 1), repeat=3):
-            expected[red << 16 | green << 8 | blue] = 0
-        assert Path("lifted/all.pgm").read_bytes() == b"P5\n4096 4096\n255\n" + expected
-
-        ink = sum(expected.translate(bytes(255 - copied(gray, 15) for gray in range(256))))
-        assert f" {100 * ink / (255 << 24):.1f}% (ordinary" in report, report
+    check_every_color(darkest=1)
+    check_every_color(darkest=128)
+    check_every_color("--paper cacaca --print 282828", darkest=90, bottoms=[50] * 3, tops=[192] * 3)
 
 
 def a_book_of_64_pages_of_a4_at_300_dpi():
@@ -356,9 +345,7 @@ def no_link_leads_to_overwriting_a_page():
 
 def a_named_pipe_is_refused_and_not_waited_for():
     os.mkfifo("pipe.ppm")
-    done = subprocess.run([os.environ["PROGRAM"], "pipe.ppm", "-o", "piped"],
-                          capture_output=True, text=True, timeout=30)
-    assert (done.returncode, done.stderr) == (1, "graybook: pipe.ppm isn't an ordinary file\n"), done
+    assert refusal("pipe.ppm", "-o", "piped") == "graybook: pipe.ppm isn't an ordinary file\n"
     assert not Path("piped").exists()
 
 
@@ -391,18 +378,27 @@ def nothing_but_a_gray_picture_is_replaced():
                           for path in out.iterdir()}
 
 
-the_readme_examples_run_as_shown()
-every_color_gets_the_plain_gray()
-every_color_is_cleaned_as_in_the_plain_version()
-every_dark_color_is_lifted_but_print()
-a_book_of_64_pages_of_a4_at_300_dpi()
-a_scan_of_64_pages_of_a4_comes_out_black_and_white()
-a_band_with_soft_edges_stands_out()
-a_band_of_dots_stands_out()
-a_png_gives_the_same_page_as_a_ppm()
-scanned_and_drawn_pngs_get_the_plain_grays()
-a_png_of_many_blocks_has_the_same_grays_as_a_pgm()
-no_link_leads_to_overwriting_a_page()
-a_named_pipe_is_refused_and_not_waited_for()
-a_link_out_of_the_folder_is_refused_in_one_line()
-nothing_but_a_gray_picture_is_replaced()
+TESTS = [
+    the_readme_examples_run_as_shown,
+    every_color_gets_the_plain_gray,
+    every_color_is_cleaned_as_in_the_plain_version,
+    every_dark_color_is_lifted_but_print,
+    a_book_of_64_pages_of_a4_at_300_dpi,
+    a_scan_of_64_pages_of_a4_comes_out_black_and_white,
+    a_band_with_soft_edges_stands_out,
+    a_band_of_dots_stands_out,
+    a_png_gives_the_same_page_as_a_ppm,
+    scanned_and_drawn_pngs_get_the_plain_grays,
+    a_png_of_many_blocks_has_the_same_grays_as_a_pgm,
+    no_link_leads_to_overwriting_a_page,
+    a_named_pipe_is_refused_and_not_waited_for,
+    a_link_out_of_the_folder_is_refused_in_one_line,
+    nothing_but_a_gray_picture_is_replaced,
+]
+
+# Each test starts in an empty folder, so that none can depend on what another left.
+for test in TESTS:
+    os.mkdir(test.__name__)
+    os.chdir(test.__name__)
+    test()
+    os.chdir("..")
