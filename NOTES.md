@@ -41,6 +41,8 @@
 - Ordinary brightness is Rec. 601's 77 red, 150 green and 29 blue, in 256ths, on the same copier.
   The other weightings are every mix in 32nds, and none is negative. How near one is goes by the sum
   of its three differences from those numbers, each without its sign, so 32, 192, 32 is 90 away.
+- Each weighting is tried on the sampled contrasts. Only those that are still tied are tried on
+  every pixel, for their toner.
 - The saving is lowered by 5 at a time, and `--darkest` is never lowered. A book that passes at some
   saving on the way down is converted, even if it would be refused with none.
 - A refusal for lost contrasts gives both counts. It suggests a lower `--darkest` if that's above 0,
